@@ -1,0 +1,24 @@
+# Notes
+
+## Open questions about the spec
+- **Must an allowed drop be used?** The spec says "may be dropped", but then no sum would ever drop a
+  score above zero. So a category says which it means: `may_drop(n)` or `must_drop(n)`.
+- **May every result of a category be dropped?** Yes, if its rule allows that many. Some gradebooks
+  always keep one, but the spec gives no such limit.
+- **What does a replacement weigh?** A substitute brings its own points earned and possible, and
+  isn't scaled to the result that it replaces. It counts only as a replacement, so never twice.
+- **Can a missed compulsory result be replaced?** Yes, by a substitute that names it. The substitute
+  then counts, and can't be dropped either.
+- **Is a result that's both compulsory and excused counted?** No. It's excused.
+- **What is a band?** A name with a lowest total: points for a sum, and a percentage for a ratio.
+
+## Rules that must always hold
+1. No selection that the rules allow would have given me a better total, even one that keeps my
+   lowest score.
+2. No category drops more of my results, or fewer, than its rule says.
+3. A compulsory result is never dropped.
+4. An excused result adds nothing to my points earned or my points possible.
+5. Only a missed result is replaced, only by a substitute that names it, and no substitute is used
+   twice.
+6. The total is exactly what the results that are shown as counting add up to.
+7. My band is the highest one that my exact total reaches. Rounding never moves me across a line.
