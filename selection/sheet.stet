@@ -1,0 +1,93 @@
+// Checks the input, and turns its names into positions.
+
+import ../counted { Category, Problem, Quota, Result, max_points }
+
+// The fewest and the most results that a category may drop.
+pub data Drops { least: Int, most: Int }
+
+pub type Sheet {
+  pub readonly results: [Result],
+  // For each result, the position of its category.
+  pub readonly category_of: List<Size>,
+  // One for each category.
+  pub readonly drops: List<Drops>,
+}
+
+pub fn Sheet.new(results: [Result], categories: [Category]) -> Sheet fails Problem {
+  check_points(results)
+  _ = positions_by_name(results.map(entry => entry.name)) catch repeated {
+    fail :duplicate_result(repeated.name)
+  }
+
+  category_of = find_categories(results, categories)
+  Sheet { results, category_of, drops: allowed_drops(results, categories, category_of) }
+}
+
+// Whether a result is one of those that its category's quota is about.
+pub fn takes_a_place(entry: Result) -> Bool { entry.score is not :excused }
+
+pub fn is_droppable(entry: Result) -> Bool { takes_a_place(entry) and entry.role is :regular }
+
+fn check_points(results: [Result]) fails Problem {
+  var earned: i128 = 0, possible: i128 = 0
+  for entry in results {
+    if entry.possible < 0 { fail :negative_possible(entry.name) }
+    earned += i128(entry.earned().units).abs()
+    possible += entry.possible.units
+    if max(earned, possible) > max_points.units { fail :too_many_points }
+  }
+}
+
+type Repeated { name: Text }
+
+fn positions_by_name(names: [Text]) -> Map<Text, Size> fails Repeated {
+  var positions = Map<Text, Size>()
+  for at, name in names {
+    if positions.has(name) { fail Repeated { name } }
+    positions[name] = at
+  }
+
+  positions
+}
+
+fn find_categories(results: [Result], categories: [Category]) -> List<Size> fails Problem {
+  positions = positions_by_name(categories.map(category => category.name)) catch repeated {
+    fail :duplicate_category(repeated.name)
+  }
+
+  var category_of = List<Size>()
+  for entry in results {
+    category_of.push(positions.get(entry.category) else fail :unknown_category(entry.category))
+  }
+
+  category_of
+}
+
+fn allowed_drops(results: [Result], categories: [Category], category_of: [Size]) -> List<Drops>
+    fails Problem {
+  var places = List.filled(categories.size, 0), droppable = List.filled(categories.size, 0)
+  for at, entry in results {
+    if takes_a_place(entry) { places[category_of[at]] += 1 }
+    if is_droppable(entry) { droppable[category_of[at]] += 1 }
+  }
+
+  var allowed = List<Drops>()
+  for at, category in categories {
+    drops = drops_for(category.quota, places[at], droppable[at])
+    if drops.least > droppable[at] { fail :too_many_compulsory(category.name) }
+    allowed.push(drops)
+  }
+
+  allowed
+}
+
+fn drops_for(quota: Quota, places: Int, droppable: Int) -> Drops {
+  match quota {
+    :all => exactly(0)
+    :best(count) => exactly(max(places - count, 0))
+    :may_drop(count) => Drops { least: 0, most: count }
+    :must_drop(count) => exactly(min(count, droppable))
+  }
+}
+
+fn exactly(count: Int) -> Drops { Drops { least: count, most: count } }

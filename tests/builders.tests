@@ -1,0 +1,21 @@
+// Short ways to write a test's input.
+
+import counted { Category, Points, Quota, Result, Rules, Score }
+
+// A result in the category "main".
+pub fn entry(name: Str, score: Score, possible: Points) -> Result {
+  Result { name, category: "main", score, possible }
+}
+
+pub fn scored(name: Str, earned: Points, possible: Points) -> Result {
+  entry(name, :scored(earned), possible)
+}
+
+pub fn compulsory(take base: Result) -> Result { Result { ..base, role: :compulsory } }
+
+// Moves a result to the category "other", in which everything counts.
+pub fn elsewhere(take base: Result) -> Result { Result { ..base, category: "other" } }
+
+pub fn by_sum(quota: Quota) -> Rules {
+  Rules { categories: [Category { name: "main", quota }, Category { name: "other", quota: :all }] }
+}

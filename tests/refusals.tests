@@ -1,0 +1,43 @@
+import counted { Category, Points, Problem, Result, Rules, max_points, select }
+import ./builders { by_sum, compulsory, scored }
+
+test "a name that's repeated or unknown is refused" {
+  first = scored("a", 1, 2)
+  expect select([first, first], by_sum(:all)) fails :duplicate_result("a")
+  expect select([Result { ..first, category: "mian" }], by_sum(:all)) fails :unknown_category(
+    "mian"
+  )
+
+  main = Category { name: "main", quota: :all }
+  expect select([first], Rules {
+    ..by_sum(:all),
+    categories: [main, main],
+  }) fails :duplicate_category("main")
+}
+
+test "more compulsory results than may count are refused" {
+  finals = [compulsory(scored("a", 1, 2)), compulsory(scored("b", 1, 2))]
+  expect select(finals, by_sum(:best(1))) fails :too_many_compulsory("main")
+  expect select(finals, by_sum(:best(2))).earned == 2
+}
+
+test "negative points possible are refused" {
+  expect select([scored("a", 1, -0.0001)], by_sum(:all)) fails :negative_possible("a")
+}
+
+test "points may add up to the limit, and no further" {
+  largest = scored("a", max_points, max_points)
+  expect select([largest], by_sum(:all)).earned == max_points
+
+  extra = each(
+    scored("b", 0.0001, 0),
+    scored("b", -0.0001, 0),
+    scored("b", 0, 0.0001),
+    scored("b", Points.units(Int.min_value()), Points.units(Int.max_value())),
+  )
+
+  expect select([largest, extra], by_sum(:all)) fails :too_many_points
+}
+
+expect "{Problem.too_many_points}" == "the points add up to more than 100,000,000,000,000"
+expect "{Problem.unknown_category("mian")}" == `the rules have no category named "mian"`
