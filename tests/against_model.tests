@@ -1,0 +1,64 @@
+import counted { Category, Points, Quota, Result, Role, Rules, Score, select }
+import random
+import ./model
+
+fn draw_quota(edit rng: random.Rng) -> Quota {
+  count = Size(rng.below(5))
+  match rng.below(7) {
+    0 => :all
+    1 | 2 => :best(count)
+    3 | 4 => :may_drop(count)
+    else => :must_drop(count)
+  }
+}
+
+// With a small `top`, many results tie.
+fn draw_result(edit rng: random.Rng, name: Str, category: Str, top: Size) -> Result {
+  possible = rng.below(top + 1)
+  score: Score = match rng.below(12) {
+    0 => :excused
+    1..=4 => :missed
+    5 => :scored(Points.units(rng.below(3 * top + 1) - top))
+    else => :scored(Points.units(rng.below(possible + 1)))
+  }
+
+  role: Role = if rng.below(6) == 0 { :compulsory } else { :regular }
+  Result { name, category, score, possible: Points.units(possible), role }
+}
+
+fn draw_case(edit rng: random.Rng) -> (List<Result>, Rules) {
+  var categories = List<Category>(), results = List<Result>()
+  for at in 0..=rng.below(3) {
+    categories.push(Category { name: "c{at}", quota: draw_quota(edit rng) })
+  }
+
+  // The largest of these brings ten results to the limit on points.
+  tops: [Size; 4] = [2, 10, 1_000_000, 50_000_000_000_000_000]
+  top = tops[rng.below(4)]
+  for at in 0..rng.below(11) {
+    category = rng.below(categories.size)
+    results.push(draw_result(edit rng, "r{at}", "c{category}", top))
+  }
+
+  (results, Rules { categories })
+}
+
+fn expect_the_best(results: [Result], rules: Rules) {
+  permitted = model.permitted_reports(results, rules)
+  if permitted.is_empty() {
+    expect select(results, rules) fails :too_many_compulsory(_)
+    return
+  }
+
+  report = select(results, rules)
+  expect permitted.has(report)
+  expect permitted.all(other => other.earned <= report.earned)
+}
+
+test "the selection is permitted, and no permitted one is better" (seed: u64) {
+  var rng = random.new(seed)
+  for _ in 0..20 {
+    (results, rules) = draw_case(edit rng)
+    expect_the_best(results, rules)
+  }
+}

@@ -1,0 +1,55 @@
+// A slow and obvious version of the package, which tries every selection. It calls none of the
+// package's functions.
+
+import counted { Category, Points, Report, Result, Rules, Status }
+
+// Returns a report for each selection that the rules allow.
+pub fn permitted_reports(results: [Result], rules: Rules) -> List<Report> {
+  var selections: List<List<Status>> = [[]]
+  for entry in results {
+    selections = selections.flat_map(start => choices(entry).map(status => start + [status]))
+  }
+
+  selections
+    .filter(statuses => rules.categories.all(category => meets_quota(results, statuses, category)))
+    .map(statuses => add_up(results, statuses))
+}
+
+fn choices(entry: Result) -> List<Status> {
+  if entry.score is :excused { return [:excused] }
+  match entry.role {
+    :regular => [:counted, :dropped]
+    :compulsory => [:counted]
+  }
+}
+
+fn meets_quota(results: [Result], statuses: [Status], category: Category) -> Bool {
+  var kept = 0, dropped = 0, could_drop_more = false
+  for at, entry in results {
+    if entry.category != category.name or statuses[at] is :excused { continue }
+    if statuses[at] is :dropped {
+      dropped += 1
+    } else {
+      kept += 1
+      if entry.role is :regular { could_drop_more = true }
+    }
+  }
+
+  match category.quota {
+    :all => dropped == 0
+    :best(count) => kept == count or (kept < count and dropped == 0)
+    :may_drop(count) => dropped <= count
+    :must_drop(count) => dropped == count or (dropped < count and not could_drop_more)
+  }
+}
+
+fn add_up(results: [Result], statuses: [Status]) -> Report {
+  var earned: Points = 0, possible: Points = 0
+  for at, entry in results {
+    if statuses[at] is not :counted { continue }
+    if entry.score is :scored(points) { earned += points }
+    possible += entry.possible
+  }
+
+  Report { earned, possible, statuses }
+}
