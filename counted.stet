@@ -3,7 +3,7 @@
 
 pub module
 
-import ./selection/search
+import ./selection/best { Selection, best_ratio, best_sum }
 import ./selection/sheet { Sheet }
 
 // An exact number, with up to four decimal places.
@@ -47,11 +47,35 @@ pub type Quota =
 
 pub data Category { name: Text, quota: Quota }
 
-pub data Rules { categories: List<Category> }
+pub type Goal =
+  // The most points earned.
+  | sum
+  // The most points earned per point possible, over all categories together.
+  | ratio
+
+pub data Rules { goal: Goal, categories: List<Category> }
 
 pub type Status = counted | dropped | excused
 
+pub type Total =
+  | sum(Points)
+  // It's rounded down. The exact ratio is the report's `earned` over its `possible`.
+  | percent(Points)
+  // The goal is a ratio, and no permitted selection has any points possible.
+  | nothing_possible
+
+Total is Shown {
+  fn text(self) -> Text {
+    match self {
+      :sum(points) => points.text().without_trailing_zeros()
+      :percent(percent) => "{percent.text().without_trailing_zeros()}%"
+      :nothing_possible => "no total"
+    }
+  }
+}
+
 pub data Report {
+  total: Total,
   // The points of the results that count.
   earned: Points,
   possible: Points,
@@ -67,6 +91,8 @@ pub type Problem =
   | negative_possible(Text)
   | too_many_compulsory(Text)
   | too_many_points
+  // The percentage doesn't fit in Points.
+  | ratio_too_large
 
 Problem is Shown {
   fn text(self) -> Text {
@@ -77,6 +103,7 @@ Problem is Shown {
       :negative_possible(name) => "\"{name}\" has a negative number of points possible"
       :too_many_compulsory(name) => "\"{name}\" has more compulsory results than may count"
       :too_many_points => "the points add up to more than {max_points.to_int(:down).with_commas()}"
+      :ratio_too_large => "the ratio is too large to give as a percentage"
     }
   }
 }
@@ -84,20 +111,26 @@ Problem is Shown {
 // Finds the selection of results with the best total that the rules allow.
 pub fn select(results: [Result], rules: Rules) -> Report fails Problem {
   sheet = Sheet.new(results, rules.categories)
-  statuses = search.most_valuable(sheet, results.map(entry => i128(entry.earned().units)))
-
-  var earned: Points = 0, possible: Points = 0
-  for at, entry in results {
-    if statuses[at] is :counted {
-      earned += entry.earned()
-      possible += entry.possible
-    }
+  selection = match rules.goal {
+    :sum => best_sum(sheet)
+    :ratio => best_ratio(sheet)
   }
 
-  Report { earned, possible, statuses }
+  total = total_of(selection, rules.goal)
+  Selection { statuses, earned, possible } = take selection
+  Report { total, earned, possible, statuses }
 }
 
 // The points that this result earns if it counts.
 pub fn Result.earned(self) -> Points {
   if @score is :scored(points) { points } else { 0 }
+}
+
+fn total_of(selection: Selection, goal: Goal) -> Total fails Problem {
+  if goal is :sum { return :sum(selection.earned) }
+  if selection.possible == 0 { return :nothing_possible }
+
+  scaled = i128(selection.earned.units) * Points(100).units
+  units = Int.of(scaled.floor_div(selection.possible.units)) else fail :ratio_too_large
+  :percent(Points.units(units))
 }

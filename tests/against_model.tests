@@ -1,6 +1,6 @@
-import counted { Category, Points, Quota, Result, Role, Rules, Score, select }
+import counted { Category, Goal, Points, Quota, Report, Result, Role, Rules, Score, select }
 import random
-import ./model
+import ./model { Outcome }
 
 fn draw_quota(edit rng: random.Rng) -> Quota {
   count = Size(rng.below(5))
@@ -26,7 +26,7 @@ fn draw_result(edit rng: random.Rng, name: Str, category: Str, top: Size) -> Res
   Result { name, category, score, possible: Points.units(possible), role }
 }
 
-fn draw_case(edit rng: random.Rng) -> (List<Result>, Rules) {
+fn draw_case(edit rng: random.Rng, goal: Goal) -> (List<Result>, Rules) {
   var categories = List<Category>(), results = List<Result>()
   for at in 0..=rng.below(3) {
     categories.push(Category { name: "c{at}", quota: draw_quota(edit rng) })
@@ -40,25 +40,43 @@ fn draw_case(edit rng: random.Rng) -> (List<Result>, Rules) {
     results.push(draw_result(edit rng, "r{at}", "c{category}", top))
   }
 
-  (results, Rules { categories })
+  (results, Rules { goal, categories })
 }
 
 fn expect_the_best(results: [Result], rules: Rules) {
-  permitted = model.permitted_reports(results, rules)
+  permitted = model.permitted_outcomes(results, rules)
   if permitted.is_empty() {
     expect select(results, rules) fails :too_many_compulsory(_)
     return
   }
 
   report = select(results, rules)
-  expect permitted.has(report)
-  expect permitted.all(other => other.earned <= report.earned)
+  Report { statuses, earned, possible, .. } = report
+  expect permitted.has(Outcome { statuses, earned, possible })
+
+  if rules.goal is :sum {
+    expect report.total == :sum(earned)
+    expect permitted.all(other => other.earned <= earned)
+  } else if permitted.all(other => other.possible == 0) {
+    expect report.total == :nothing_possible
+  } else {
+    :percent(percent) = report.total else panic("a permitted selection has a ratio")
+    expect times(percent, possible) <= times(earned, 100)
+    expect times(earned, 100) < times(percent + 0.0001, possible)
+    for other in permitted {
+      if other.possible == 0 { continue }
+      lead = times(earned, other.possible) - times(other.earned, possible)
+      expect lead > 0 or (lead == 0 and possible >= other.possible)
+    }
+  }
 }
 
-test "the selection is permitted, and no permitted one is better" (seed: u64) {
+fn times(a: Points, b: Points) -> i128 { i128(a.units) * b.units }
+
+test "the selection is permitted, and no permitted one is better" (seed: u64, goal: Goal) {
   var rng = random.new(seed)
   for _ in 0..20 {
-    (results, rules) = draw_case(edit rng)
+    (results, rules) = draw_case(edit rng, goal)
     expect_the_best(results, rules)
   }
 }

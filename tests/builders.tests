@@ -17,5 +17,8 @@ pub fn compulsory(take base: Result) -> Result { Result { ..base, role: :compuls
 pub fn elsewhere(take base: Result) -> Result { Result { ..base, category: "other" } }
 
 pub fn by_sum(quota: Quota) -> Rules {
-  Rules { categories: [Category { name: "main", quota }, Category { name: "other", quota: :all }] }
+  categories = [Category { name: "main", quota }, Category { name: "other", quota: :all }]
+  Rules { goal: :sum, categories }
 }
+
+pub fn by_ratio(quota: Quota) -> Rules { Rules { ..by_sum(quota), goal: :ratio } }

@@ -1,10 +1,12 @@
 // A slow and obvious version of the package, which tries every selection. It calls none of the
 // package's functions.
 
-import counted { Category, Points, Report, Result, Rules, Status }
+import counted { Category, Points, Result, Rules, Status }
 
-// Returns a report for each selection that the rules allow.
-pub fn permitted_reports(results: [Result], rules: Rules) -> List<Report> {
+pub data Outcome { statuses: List<Status>, earned: Points, possible: Points }
+
+// Returns the outcome of each selection that the rules allow.
+pub fn permitted_outcomes(results: [Result], rules: Rules) -> List<Outcome> {
   var selections: List<List<Status>> = [[]]
   for entry in results {
     selections = selections.flat_map(start => choices(entry).map(status => start + [status]))
@@ -43,7 +45,7 @@ fn meets_quota(results: [Result], statuses: [Status], category: Category) -> Boo
   }
 }
 
-fn add_up(results: [Result], statuses: [Status]) -> Report {
+fn add_up(results: [Result], statuses: [Status]) -> Outcome {
   var earned: Points = 0, possible: Points = 0
   for at, entry in results {
     if statuses[at] is not :counted { continue }
@@ -51,5 +53,5 @@ fn add_up(results: [Result], statuses: [Status]) -> Report {
     possible += entry.possible
   }
 
-  Report { earned, possible, statuses }
+  Outcome { statuses, earned, possible }
 }

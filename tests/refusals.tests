@@ -1,5 +1,5 @@
 import counted { Category, Points, Problem, Result, Rules, max_points, select }
-import ./builders { by_sum, compulsory, scored }
+import ./builders { by_ratio, by_sum, compulsory, scored }
 
 test "a name that's repeated or unknown is refused" {
   first = scored("a", 1, 2)
@@ -37,6 +37,13 @@ test "points may add up to the limit, and no further" {
   )
 
   expect select([largest, extra], by_sum(:all)) fails :too_many_points
+}
+
+test "a ratio that no percentage can hold is refused" {
+  expect select(
+    [scored("a", each(max_points, -max_points), 1)],
+    by_ratio(:all),
+  ) fails :ratio_too_large
 }
 
 expect "{Problem.too_many_points}" == "the points add up to more than 100,000,000,000,000"

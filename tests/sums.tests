@@ -3,8 +3,12 @@ import ./builders { by_sum, compulsory, elsewhere, entry, scored }
 
 test "the best two of four count" {
   races = [scored("a", 10, 25), scored("b", 25, 25), entry("c", :missed, 25), scored("d", 18, 25)]
-  expect select(races, by_sum(:best(2)))
-    == Report { earned: 43, possible: 50, statuses: [:dropped, :counted, :dropped, :counted] }
+  expect select(races, by_sum(:best(2))) == Report {
+    total: :sum(43),
+    earned: 43,
+    possible: 50,
+    statuses: [:dropped, :counted, :dropped, :counted],
+  }
 }
 
 test "a compulsory result takes one of the best places, however bad it is" {
@@ -22,7 +26,7 @@ test "must_drop gives up points, and may_drop only gives up a penalty" {
 test "an excused result adds nothing and uses no drop, even if it's compulsory" {
   races = [compulsory(entry("a", :excused, 25)), scored("b", 3, 25), scored("c", 9, 25)]
   expect select(races, by_sum(each(Quota.must_drop(1), Quota.best(1))))
-    == Report { earned: 9, possible: 25, statuses: [:excused, :dropped, :counted] }
+    == Report { total: :sum(9), earned: 9, possible: 25, statuses: [:excused, :dropped, :counted] }
 }
 
 test "a quota applies to its own category alone" {
@@ -42,5 +46,6 @@ test "of two equal results, the earlier one counts" {
 }
 
 test "no results add up to nothing" {
-  expect select([], by_sum(:best(3))) == Report { earned: 0, possible: 0, statuses: [] }
+  expect select([], by_sum(:best(3)))
+    == Report { total: :sum(0), earned: 0, possible: 0, statuses: [] }
 }
