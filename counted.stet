@@ -32,10 +32,13 @@ pub type Score =
 
 pub type Role =
   | regular
-  // Is never dropped.
+  // Is never dropped. If it's missed, a substitute that names it can still replace it.
   | compulsory
+  // Counts only in place of one of the results with these names, which has to be missed. It then
+  // brings its own points earned and possible, and takes that result's place in its category.
+  | substitute(List<Text>)
 
-// How many of a category's results count. It's about those that aren't excused.
+// How many of a category's results count. Excused results and substitutes are left out.
 pub type Quota =
   | all
   // This many count, including the compulsory ones. If there are fewer, they all do.
@@ -55,7 +58,20 @@ pub type Goal =
 
 pub data Rules { goal: Goal, categories: List<Category> }
 
-pub type Status = counted | dropped | excused
+// A Size is the position of another result.
+pub type Status =
+  | counted
+  | dropped
+  | excused
+  // A missed result, whose substitute counts in its place.
+  | replaced_by(Size)
+  // A substitute that counts.
+  | replaces(Size)
+  // A substitute that doesn't.
+  | unused
+
+// Whether the result's points are in the total.
+pub fn Status.counts(self) -> Bool { self is :counted | :replaces(_) }
 
 pub type Total =
   | sum(Points)
@@ -88,6 +104,9 @@ pub type Problem =
   | duplicate_result(Text)
   | duplicate_category(Text)
   | unknown_category(Text)
+  // A substitute names a result that isn't there, or one that's a substitute too.
+  | unknown_result(Text)
+  | replaces_substitute(Text)
   | negative_possible(Text)
   | too_many_compulsory(Text)
   | too_many_points
@@ -100,6 +119,8 @@ Problem is Shown {
       :duplicate_result(name) => "two results are named \"{name}\""
       :duplicate_category(name) => "two categories are named \"{name}\""
       :unknown_category(name) => "the rules have no category named \"{name}\""
+      :unknown_result(name) => "a substitute names \"{name}\", but there's no such result"
+      :replaces_substitute(name) => "\"{name}\" is a substitute, so it can't be replaced"
       :negative_possible(name) => "\"{name}\" has a negative number of points possible"
       :too_many_compulsory(name) => "\"{name}\" has more compulsory results than may count"
       :too_many_points => "the points add up to more than {max_points.to_int(:down).with_commas()}"

@@ -72,7 +72,7 @@ fn most_valuable(sheet: Sheet, values: [i128]) -> Selection {
 
   var earned: Points = 0, possible: Points = 0
   for at, entry in sheet.results {
-    if statuses[at] is :counted {
+    if statuses[at].counts() {
       earned += entry.earned()
       possible += entry.possible
     }

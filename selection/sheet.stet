@@ -9,22 +9,24 @@ pub type Sheet {
   pub readonly results: [Result],
   // For each result, the position of its category.
   pub readonly category_of: List<Size>,
+  // For each result, the positions of those that it can replace.
+  pub readonly targets_of: List<List<Size>>,
   // One for each category.
   pub readonly drops: List<Drops>,
 }
 
 pub fn Sheet.new(results: [Result], categories: [Category]) -> Sheet fails Problem {
   check_points(results)
-  _ = positions_by_name(results.map(entry => entry.name)) catch repeated {
-    fail :duplicate_result(repeated.name)
-  }
-
+  targets_of = find_targets(results)
   category_of = find_categories(results, categories)
-  Sheet { results, category_of, drops: allowed_drops(results, categories, category_of) }
+  drops = allowed_drops(results, categories, category_of)
+  Sheet { results, category_of, targets_of, drops }
 }
 
 // Whether a result is one of those that its category's quota is about.
-pub fn takes_a_place(entry: Result) -> Bool { entry.score is not :excused }
+pub fn takes_a_place(entry: Result) -> Bool {
+  entry.score is not :excused and entry.role is not :substitute(_)
+}
 
 pub fn is_droppable(entry: Result) -> Bool { takes_a_place(entry) and entry.role is :regular }
 
@@ -48,6 +50,27 @@ fn positions_by_name(names: [Text]) -> Map<Text, Size> fails Repeated {
   }
 
   positions
+}
+
+fn find_targets(results: [Result]) -> List<List<Size>> fails Problem {
+  positions = positions_by_name(results.map(entry => entry.name)) catch repeated {
+    fail :duplicate_result(repeated.name)
+  }
+
+  results.map(entry => targets_for(entry, results, positions))
+}
+
+fn targets_for(entry: Result, results: [Result], positions: Map<Text, Size>) -> List<Size>
+    fails Problem {
+  :substitute(names) = entry.role else return []
+  var targets = List<Size>()
+  for name in names {
+    target = positions.get(name) else fail :unknown_result(name)
+    if results[target].role is :substitute(_) { fail :replaces_substitute(name) }
+    if entry.score is :scored(_) and results[target].score is :missed { targets.push(target) }
+  }
+
+  targets
 }
 
 fn find_categories(results: [Result], categories: [Category]) -> List<Size> fails Problem {

@@ -40,6 +40,18 @@ fn draw_case(edit rng: random.Rng, goal: Goal) -> (List<Result>, Rules) {
     results.push(draw_result(edit rng, "r{at}", "c{category}", top))
   }
 
+  // Some become substitutes, each for about half of the others. A missed one rarely does.
+  is_substitute = results.map(entry => rng.below(if entry.score is :missed { 12 } else { 2 }) == 0)
+  for at in 0..results.size {
+    if not is_substitute[at] { continue }
+    var names = List<Text>()
+    for other in 0..results.size {
+      if not is_substitute[other] and rng.below(2) == 0 { names.push("r{other}") }
+    }
+
+    results[at].role = :substitute(names)
+  }
+
   (results, Rules { goal, categories })
 }
 

@@ -13,6 +13,10 @@ pub fn scored(name: Str, earned: Points, possible: Points) -> Result {
 
 pub fn compulsory(take base: Result) -> Result { Result { ..base, role: :compulsory } }
 
+pub fn standing_in(take base: Result, take names: List<Text>) -> Result {
+  Result { ..base, role: :substitute(names) }
+}
+
 // Moves a result to the category "other", in which everything counts.
 pub fn elsewhere(take base: Result) -> Result { Result { ..base, category: "other" } }
 

@@ -12,6 +12,12 @@ pub fn permitted_outcomes(results: [Result], rules: Rules) -> List<Outcome> {
     selections = selections.flat_map(start => choices(entry).map(status => start + [status]))
   }
 
+  for at, entry in results {
+    if entry.role is :substitute(names) and entry.score is :scored(_) {
+      selections = selections.flat_map(statuses => uses_of(at, names, results, statuses))
+    }
+  }
+
   selections
     .filter(statuses => rules.categories.all(category => meets_quota(results, statuses, category)))
     .map(statuses => add_up(results, statuses))
@@ -22,13 +28,35 @@ fn choices(entry: Result) -> List<Status> {
   match entry.role {
     :regular => [:counted, :dropped]
     :compulsory => [:counted]
+    :substitute(_) => [:unused]
   }
+}
+
+// The selection as it is, and with the substitute in place of each result that it could replace.
+fn uses_of(
+  substitute: Size,
+  names: [Text],
+  results: [Result],
+  statuses: List<Status>,
+) -> List<List<Status>> {
+  var selections: List<List<Status>> = [statuses]
+  for at, entry in results {
+    if entry.score is :missed and statuses[at] is :counted and names.has(entry.name) {
+      var changed = copy statuses
+      changed[at] = :replaced_by(substitute)
+      changed[substitute] = :replaces(at)
+      selections.push(changed)
+    }
+  }
+
+  selections
 }
 
 fn meets_quota(results: [Result], statuses: [Status], category: Category) -> Bool {
   var kept = 0, dropped = 0, could_drop_more = false
   for at, entry in results {
     if entry.category != category.name or statuses[at] is :excused { continue }
+    if entry.role is :substitute(_) { continue }
     if statuses[at] is :dropped {
       dropped += 1
     } else {
@@ -48,7 +76,7 @@ fn meets_quota(results: [Result], statuses: [Status], category: Category) -> Boo
 fn add_up(results: [Result], statuses: [Status]) -> Outcome {
   var earned: Points = 0, possible: Points = 0
   for at, entry in results {
-    if statuses[at] is not :counted { continue }
+    if statuses[at] is not (:counted | :replaces(_)) { continue }
     if entry.score is :scored(points) { earned += points }
     possible += entry.possible
   }

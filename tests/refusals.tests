@@ -1,5 +1,5 @@
 import counted { Category, Points, Problem, Result, Rules, max_points, select }
-import ./builders { by_ratio, by_sum, compulsory, scored }
+import ./builders { by_ratio, by_sum, compulsory, scored, standing_in }
 
 test "a name that's repeated or unknown is refused" {
   first = scored("a", 1, 2)
@@ -13,6 +13,14 @@ test "a name that's repeated or unknown is refused" {
     ..by_sum(:all),
     categories: [main, main],
   }) fails :duplicate_category("main")
+}
+
+test "a substitute has to name results that could be replaced" {
+  retake = scored("retake", 1, 2)
+  expect select([standing_in(retake, ["exam"])], by_sum(:all)) fails :unknown_result("exam")
+  expect select([standing_in(retake, ["retake"])], by_sum(:all)) fails :replaces_substitute(
+    "retake"
+  )
 }
 
 test "more compulsory results than may count are refused" {
