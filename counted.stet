@@ -3,6 +3,7 @@
 
 pub module
 
+import ./selection/bands
 import ./selection/best { Selection, best_ratio, best_sum }
 import ./selection/sheet { Sheet }
 
@@ -56,7 +57,12 @@ pub type Goal =
   // The most points earned per point possible, over all categories together.
   | ratio
 
-pub data Rules { goal: Goal, categories: List<Category> }
+// A grade or a tier. `from` is the lowest total in it: points for a sum, and a percentage for a
+// ratio.
+pub data Band { name: Text, from: Points }
+
+// The bands may be in any order.
+pub data Rules { goal: Goal, categories: List<Category>, bands: List<Band> = [] }
 
 // A Size is the position of another result.
 pub type Status =
@@ -92,6 +98,8 @@ Total is Shown {
 
 pub data Report {
   total: Total,
+  // The highest band that the exact total reaches, if there is one.
+  band: Band?,
   // The points of the results that count.
   earned: Points,
   possible: Points,
@@ -99,10 +107,12 @@ pub data Report {
   statuses: List<Status>,
 }
 
-// Why the input was refused. A Text is the name of the result or the category at fault.
+// Why the input was refused. A Text is the name of the result, category or band at fault.
 pub type Problem =
   | duplicate_result(Text)
   | duplicate_category(Text)
+  // This band starts at the same total as an earlier one.
+  | duplicate_band(Text)
   | unknown_category(Text)
   // A substitute names a result that isn't there, or one that's a substitute too.
   | unknown_result(Text)
@@ -118,6 +128,7 @@ Problem is Shown {
     match self {
       :duplicate_result(name) => "two results are named \"{name}\""
       :duplicate_category(name) => "two categories are named \"{name}\""
+      :duplicate_band(name) => "the band \"{name}\" starts at the same total as another"
       :unknown_category(name) => "the rules have no category named \"{name}\""
       :unknown_result(name) => "a substitute names \"{name}\", but there's no such result"
       :replaces_substitute(name) => "\"{name}\" is a substitute, so it can't be replaced"
@@ -131,6 +142,7 @@ Problem is Shown {
 
 // Finds the selection of results with the best total that the rules allow.
 pub fn select(results: [Result], rules: Rules) -> Report fails Problem {
+  bands.check(rules.bands)
   sheet = Sheet.new(results, rules.categories)
   selection = match rules.goal {
     :sum => best_sum(sheet)
@@ -138,8 +150,15 @@ pub fn select(results: [Result], rules: Rules) -> Report fails Problem {
   }
 
   total = total_of(selection, rules.goal)
+
+  // A band starts at a whole number of Points' units, so rounding down never crosses its line.
+  band = match total {
+    :sum(points) | :percent(points) => bands.highest_reached(rules.bands, points)
+    :nothing_possible => none
+  }
+
   Selection { statuses, earned, possible } = take selection
-  Report { total, earned, possible, statuses }
+  Report { total, band, earned, possible, statuses }
 }
 
 // The points that this result earns if it counts.

@@ -5,6 +5,7 @@ test "the best two of four count" {
   races = [scored("a", 10, 25), scored("b", 25, 25), entry("c", :missed, 25), scored("d", 18, 25)]
   expect select(races, by_sum(:best(2))) == Report {
     total: :sum(43),
+    band: none,
     earned: 43,
     possible: 50,
     statuses: [:dropped, :counted, :dropped, :counted],
@@ -25,8 +26,13 @@ test "must_drop gives up points, and may_drop only gives up a penalty" {
 
 test "an excused result adds nothing and uses no drop, even if it's compulsory" {
   races = [compulsory(entry("a", :excused, 25)), scored("b", 3, 25), scored("c", 9, 25)]
-  expect select(races, by_sum(each(Quota.must_drop(1), Quota.best(1))))
-    == Report { total: :sum(9), earned: 9, possible: 25, statuses: [:excused, :dropped, :counted] }
+  expect select(races, by_sum(each(Quota.must_drop(1), Quota.best(1)))) == Report {
+    total: :sum(9),
+    band: none,
+    earned: 9,
+    possible: 25,
+    statuses: [:excused, :dropped, :counted],
+  }
 }
 
 test "a quota applies to its own category alone" {
@@ -47,5 +53,5 @@ test "of two equal results, the earlier one counts" {
 
 test "no results add up to nothing" {
   expect select([], by_sum(:best(3)))
-    == Report { total: :sum(0), earned: 0, possible: 0, statuses: [] }
+    == Report { total: :sum(0), band: none, earned: 0, possible: 0, statuses: [] }
 }
