@@ -1,12 +1,14 @@
 // Checks the input, and turns its names into positions.
 
 import ../counted { Category, Problem, Quota, Result, max_points }
+import ./meaning { allows, can_replace, entered_in, is_entered, is_optional, optional_in }
 
 // The fewest and the most results that a category may drop.
 pub data Drops { least: Int, most: Int }
 
 pub type Sheet {
   pub readonly results: [Result],
+  pub readonly categories: [Category],
   // For each result, the position of its category.
   pub readonly category_of: List<Size>,
   // For each result, the positions of those that it can replace.
@@ -14,13 +16,46 @@ pub type Sheet {
   // One for each category.
   pub readonly drops: List<Drops>,
 }
+  claim are_categories_of(@results, @categories, @category_of)
+  claim @targets_of.size == @results.size
+  claim every at in 0..@results.size { are_targets_of(@results[at], @results, @targets_of[at]) }
+  claim @drops.size == @categories.size
+  claim every at in 0..@categories.size { are_drops_of(@categories[at], @results, @drops[at]) }
+
+spec fn are_categories_of(results: [Result], categories: [Category], category_of: [Size]) -> Bool {
+  category_of.size == results.size and every at in 0..results.size {
+    category_of[at] < categories.size and every category in 0..categories.size {
+      (category_of[at] == category) == (results[at].category == categories[category].name)
+    }
+  }
+}
+
+spec fn are_targets_of(entry: Result, results: [Result], targets: [Size]) -> Bool {
+  (every target in targets { target < results.size })
+    and every at in 0..results.size { targets.has(Size(at)) == can_replace(entry, results[at]) }
+}
+
+spec fn are_drops_of(category: Category, results: [Result], drops: Drops) -> Bool {
+  every dropped in 0..=results.size {
+    allows(results, category, dropped) == (drops.least <= dropped <= drops.most)
+  }
+}
+
+spec fn are_positions_of(names: [Text], positions: Map<Text, Size>) -> Bool {
+  (every at, name in names { positions.get(name) is some(found) and found == at })
+    and every name, at in positions { at < names.size and names[at] == name }
+}
 
 pub fn Sheet.new(results: [Result], categories: [Category]) -> Sheet fails Problem {
+  claim if succeeds {
+    result.results == results and result.categories == categories
+  }
+
   check_points(results)
   targets_of = find_targets(results)
   category_of = find_categories(results, categories)
   drops = allowed_drops(results, categories, category_of)
-  Sheet { results, category_of, targets_of, drops }
+  Sheet { results, categories, category_of, targets_of, drops }
 }
 
 // Whether a result is one of those that its category's quota is about.
@@ -43,8 +78,12 @@ fn check_points(results: [Result]) fails Problem {
 type Repeated { name: Text }
 
 fn positions_by_name(names: [Text]) -> Map<Text, Size> fails Repeated {
+  claim if succeeds { are_positions_of(names, result) }
+
   var positions = Map<Text, Size>()
   for at, name in names {
+    invariant are_positions_of(names[..at], positions)
+
     if positions.has(name) { fail Repeated { name } }
     positions[name] = at
   }
@@ -53,6 +92,11 @@ fn positions_by_name(names: [Text]) -> Map<Text, Size> fails Repeated {
 }
 
 fn find_targets(results: [Result]) -> List<List<Size>> fails Problem {
+  claim if succeeds {
+    result.size == results.size
+      and every at in 0..results.size { are_targets_of(results[at], results, result[at]) }
+  }
+
   positions = positions_by_name(results.map(entry => entry.name)) catch repeated {
     fail :duplicate_result(repeated.name)
   }
@@ -62,9 +106,18 @@ fn find_targets(results: [Result]) -> List<List<Size>> fails Problem {
 
 fn targets_for(entry: Result, results: [Result], positions: Map<Text, Size>) -> List<Size>
     fails Problem {
+  proved require are_positions_of(results.map(other => other.name), positions)
+  claim if succeeds { are_targets_of(entry, results, result) }
+
   :substitute(names) = entry.role else return []
   var targets = List<Size>()
-  for name in names {
+  for done, name in names {
+    invariant every target in targets { target < results.size }
+    invariant every at in 0..results.size {
+      targets.has(Size(at))
+        == (can_replace(entry, results[at]) and names[..done].has(results[at].name))
+    }
+
     target = positions.get(name) else fail :unknown_result(name)
     if results[target].role is :substitute(_) { fail :replaces_substitute(name) }
     if entry.score is :scored(_) and results[target].score is :missed { targets.push(target) }
@@ -74,12 +127,16 @@ fn targets_for(entry: Result, results: [Result], positions: Map<Text, Size>) -> 
 }
 
 fn find_categories(results: [Result], categories: [Category]) -> List<Size> fails Problem {
+  claim if succeeds { are_categories_of(results, categories, result) }
+
   positions = positions_by_name(categories.map(category => category.name)) catch repeated {
     fail :duplicate_category(repeated.name)
   }
 
   var category_of = List<Size>()
-  for entry in results {
+  for at, entry in results {
+    invariant are_categories_of(results[..at], categories, category_of)
+
     category_of.push(positions.get(entry.category) else fail :unknown_category(entry.category))
   }
 
@@ -88,14 +145,29 @@ fn find_categories(results: [Result], categories: [Category]) -> List<Size> fail
 
 fn allowed_drops(results: [Result], categories: [Category], category_of: [Size]) -> List<Drops>
     fails Problem {
+  proved require are_categories_of(results, categories, category_of)
+  claim if succeeds {
+    result.size == categories.size
+      and every at in 0..categories.size { are_drops_of(categories[at], results, result[at]) }
+  }
+
   var places = List.filled(categories.size, 0), droppable = List.filled(categories.size, 0)
   for at, entry in results {
+    invariant places.size == categories.size and droppable.size == categories.size
+    invariant every index, category in categories {
+      places[index] == entered_in(results[..at], category.name)
+        and droppable[index] == optional_in(results[..at], category.name)
+    }
+
     if takes_a_place(entry) { places[category_of[at]] += 1 }
     if is_droppable(entry) { droppable[category_of[at]] += 1 }
   }
 
   var allowed = List<Drops>()
   for at, category in categories {
+    invariant allowed.size == at
+    invariant every done in 0..at { are_drops_of(categories[done], results, allowed[done]) }
+
     drops = drops_for(category.quota, places[at], droppable[at])
     if drops.least > droppable[at] { fail :too_many_compulsory(category.name) }
     allowed.push(drops)

@@ -1,0 +1,76 @@
+// What the rules mean, in the words that the package's claims use. None of this runs, and it calls
+// none of the code that it judges. Points are counted in their units here.
+
+import ../counted { Category, Result, Status }
+
+// Whether the rules allow this selection.
+pub spec fn is_permitted(results: [Result], categories: [Category], statuses: [Status]) -> Bool {
+  statuses.size == results.size
+    and (every at in 0..results.size { has_fitting_status(results, statuses, at) })
+    and (every category in categories {
+      allows(results, category, dropped_in(results, statuses, category.name))
+    })
+}
+
+pub spec fn has_fitting_status(results: [Result], statuses: [Status], at: Int) -> Bool {
+  require 0 <= at < results.size, statuses.size == results.size
+
+  entry = results[at]
+  match statuses[at] {
+    :counted => is_entered(entry)
+    :dropped => is_optional(entry)
+    :excused => entry.score is :excused
+    :unused => entry.score is not :excused and entry.role is :substitute(_)
+    :replaced_by(other) => other < results.size
+      and can_replace(results[other], entry)
+      and statuses[other] is :replaces(back)
+      and back == at
+    :replaces(other) => other < results.size
+      and can_replace(entry, results[other])
+      and statuses[other] is :replaced_by(back)
+      and back == at
+  }
+}
+
+// Whether a result counts unless it's dropped or replaced.
+pub spec fn is_entered(entry: Result) -> Bool {
+  entry.score is not :excused and entry.role is not :substitute(_)
+}
+
+pub spec fn is_optional(entry: Result) -> Bool {
+  entry.score is not :excused and entry.role is :regular
+}
+
+pub spec fn can_replace(substitute: Result, entry: Result) -> Bool {
+  substitute.role is :substitute(names)
+    and names.has(entry.name)
+    and substitute.score is :scored(_)
+    and entry.score is :missed
+    and is_entered(entry)
+}
+
+// Whether a category may drop just this many results.
+pub spec fn allows(results: [Result], category: Category, dropped: Int) -> Bool {
+  entered = entered_in(results, category.name)
+  match category.quota {
+    :all => dropped == 0
+    :best(count) => entered - dropped == min(count, entered)
+    :may_drop(count) => 0 <= dropped <= count
+    :must_drop(count) => dropped == min(count, optional_in(results, category.name))
+  }
+}
+
+pub spec fn entered_in(results: [Result], category: Str) -> Int {
+  results.count(entry => entry.category == category and is_entered(entry))
+}
+
+pub spec fn optional_in(results: [Result], category: Str) -> Int {
+  results.count(entry => entry.category == category and is_optional(entry))
+}
+
+pub spec fn dropped_in(results: [Result], statuses: [Status], category: Str) -> Int {
+  require statuses.size >= results.size
+
+  range_list(0, results.size)
+    .count(at => results[at].category == category and statuses[at] is :dropped)
+}
