@@ -2,6 +2,7 @@
 // selection under suitable values.
 
 import ../counted { Points, Result, Status }
+import ./audit
 import ./search
 import ./sheet { Sheet }
 
@@ -68,7 +69,10 @@ fn values_at(results: [Result], rates: Rates) -> List<i128> {
 }
 
 fn most_valuable(sheet: Sheet, values: [i128]) -> Selection {
-  statuses = search.most_valuable(sheet, values)
+  (statuses, evidence) = search.most_valuable(sheet, values)
+  if not audit.confirms(sheet, values, statuses, evidence) {
+    panic("the search finds a permitted selection, and shows that none is better")
+  }
 
   var earned: Points = 0, possible: Points = 0
   for at, entry in sheet.results {

@@ -6,6 +6,7 @@
 // take over a result from another, if that one can then remove something else.
 
 import ../counted { Status }
+import ./audit { Evidence }
 import ./sheet { Sheet, is_droppable, takes_a_place }
 
 type Remover {
@@ -26,6 +27,7 @@ type Remover {
 
 type Matching {
   values: [i128],
+  // The categories' drops come first, in order, and then the substitutes.
   removers: List<Remover>,
   // For each result, the remover that holds it.
   holder: List<Size?>,
@@ -37,10 +39,10 @@ data Handover { previous: Size, target: Size }
 // A remover that could be made to remove something else. The first step has no handover.
 data Step { remover: Size, handover: Handover? }
 
-pub fn most_valuable(sheet: Sheet, values: [i128]) -> List<Status> {
+pub fn most_valuable(sheet: Sheet, values: [i128]) -> (List<Status>, Evidence) {
   var matching = Matching.new(sheet, values)
   matching.solve()
-  matching.statuses(sheet)
+  (matching.statuses(sheet), matching.evidence(sheet))
 }
 
 fn Matching.new(sheet: Sheet, values: [i128]) -> Matching {
@@ -160,4 +162,47 @@ fn Matching.statuses(self, sheet: Sheet) -> List<Status> {
   }
 
   statuses
+}
+
+fn Matching.evidence(edit self, sheet: Sheet) -> Evidence {
+  offers = @offers()
+  var ceilings = List.filled_by(@values.size, at => {
+    if takes_a_place(sheet.results[at]) { @values[at] } else { i128(0) }
+  })
+
+  for at, holder in @holder {
+    remover = holder else continue
+    ceilings[at] = offers[remover]
+    if @removers[remover].substitute is some(substitute) {
+      ceilings[substitute] = @values[substitute] - offers[remover]
+    }
+  }
+
+  Evidence { ceilings, drop_values: offers[..sheet.drops.size] }
+}
+
+// For each remover, the most that it can offer a result without tempting one that it doesn't hold.
+// If it's used more often than it has to be, that's also no more than its own value.
+fn Matching.offers(edit self) -> List<i128> {
+  highest = max(@values.max() else 0, 0)
+  var offers =
+    @removers.map(remover => if remover.used > remover.least { remover.value } else { highest })
+  for at in 0..offers.size {
+    if @worst_counted(at) is some(target) { offers[at] = min(offers[at], @values[target]) }
+  }
+
+  var is_settled = false
+  while not is_settled {
+    is_settled = true
+    for at, remover in @removers {
+      for target in remover.contested {
+        if @holder[target] is some(holder) and offers[holder] < offers[at] {
+          offers[at] = offers[holder]
+          is_settled = false
+        }
+      }
+    }
+  }
+
+  offers
 }

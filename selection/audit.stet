@@ -1,0 +1,94 @@
+// Confirms that a selection is permitted, and that no permitted one is worth more. The search is
+// too clever to trust, so each of its answers comes with evidence, and goes through here.
+
+import ../counted { Status }
+import ./sheet { Drops, Sheet, is_droppable, takes_a_place }
+
+// A solution to the dual of the matching problem. Each result is given a ceiling that covers all
+// that could be done with it, so the ceilings limit what any selection is worth. A selection that
+// reaches every ceiling can't be beaten.
+pub data Evidence {
+  // One for each result. A substitute and the result that it replaces pool theirs.
+  ceilings: List<i128>,
+  // For each category, how much of a result's ceiling is reached by dropping it.
+  drop_values: List<i128>,
+}
+
+pub fn confirms(sheet: Sheet, values: [i128], statuses: [Status], evidence: Evidence) -> Bool {
+  count = sheet.results.size
+  if statuses.size != count or values.size != count or evidence.ceilings.size != count {
+    return false
+  }
+
+  if evidence.drop_values.size != sheet.drops.size { return false }
+
+  for at in 0..count {
+    if not status_fits(sheet, statuses, at) { return false }
+    if not ceiling_covers(sheet, values, evidence, at) { return false }
+    if not ceiling_is_reached(sheet, values, statuses, evidence, at) { return false }
+  }
+
+  for category, dropped in count_drops(sheet, statuses) {
+    if not drops_are_best(sheet.drops[category], evidence.drop_values[category], dropped) {
+      return false
+    }
+  }
+
+  true
+}
+
+fn status_fits(sheet: Sheet, statuses: [Status], at: Size) -> Bool {
+  entry = sheet.results[at]
+  match statuses[at] {
+    :counted => takes_a_place(entry)
+    :dropped => is_droppable(entry)
+    :excused => entry.score is :excused
+    :unused => entry.score is not :excused and entry.role is :substitute(_)
+    :replaced_by(other) => statuses.get(other) == :replaces(at) and sheet.targets_of[other].has(at)
+    :replaces(other) => statuses.get(other) == :replaced_by(at) and sheet.targets_of[at].has(other)
+  }
+}
+
+fn ceiling_covers(sheet: Sheet, values: [i128], evidence: Evidence, at: Size) -> Bool {
+  entry = sheet.results[at]
+  ceiling = evidence.ceilings[at]
+  if is_droppable(entry) and ceiling < evidence.drop_values[sheet.category_of[at]] { return false }
+  if takes_a_place(entry) { return ceiling >= values[at] }
+
+  ceiling >= 0
+    and sheet.targets_of[at].all(target => ceiling + evidence.ceilings[target] >= values[at])
+}
+
+fn ceiling_is_reached(
+  sheet: Sheet,
+  values: [i128],
+  statuses: [Status],
+  evidence: Evidence,
+  at: Size,
+) -> Bool {
+  ceiling = evidence.ceilings[at]
+  match statuses[at] {
+    :counted => ceiling == values[at]
+    :dropped => ceiling == evidence.drop_values[sheet.category_of[at]]
+    :excused | :unused => ceiling == 0
+    :replaced_by(other) => ceiling + evidence.ceilings[other] == values[other]
+    :replaces(other) => ceiling + evidence.ceilings[other] == values[at]
+  }
+}
+
+// A dropped result really adds 0. So if its category's drop value is below that, each drop is a
+// gain and they all have to be used, and if it's above that, no more may be used than have to be.
+fn drops_are_best(drops: Drops, drop_value: i128, dropped: Int) -> Bool {
+  drops.least <= dropped <= drops.most
+    and (drop_value >= 0 or dropped == drops.most)
+    and (drop_value <= 0 or dropped == drops.least)
+}
+
+fn count_drops(sheet: Sheet, statuses: [Status]) -> List<Int> {
+  var dropped = List.filled(sheet.drops.size, 0)
+  for at, status in statuses {
+    if status is :dropped { dropped[sheet.category_of[at]] += 1 }
+  }
+
+  dropped
+}
