@@ -1,7 +1,13 @@
 // Confirms that a selection is permitted, and that no permitted one is worth more. The search is
 // too clever to trust, so each of its answers comes with evidence, and goes through here.
 
+part audit_proof
+
 import ../counted { Status }
+import ./meaning {
+  allows, can_replace, dropped_in, has_fitting_status, is_entered, is_in_total, is_optional,
+  is_permitted, value_of,
+}
 import ./sheet { Drops, Sheet, is_droppable, takes_a_place }
 
 // A solution to the dual of the matching problem. Each result is given a ceiling that covers all
@@ -15,6 +21,16 @@ pub data Evidence {
 }
 
 pub fn confirms(sheet: Sheet, values: [i128], statuses: [Status], evidence: Evidence) -> Bool {
+  claim if result {
+    values.size == sheet.results.size and is_permitted(sheet.results, sheet.categories, statuses)
+  }
+
+  claim every other: List<Status> {
+    if result and is_permitted(sheet.results, sheet.categories, other) {
+      value_of(values, other) <= value_of(values, statuses)
+    }
+  }
+
   count = sheet.results.size
   if statuses.size != count or values.size != count or evidence.ceilings.size != count {
     return false
@@ -23,14 +39,46 @@ pub fn confirms(sheet: Sheet, values: [i128], statuses: [Status], evidence: Evid
   if evidence.drop_values.size != sheet.drops.size { return false }
 
   for at in 0..count {
+    invariant every done in 0..at {
+      has_fitting_status(sheet.results, statuses, done)
+        and covers(sheet, values, evidence, done)
+        and pair_shortfall(sheet, values, evidence, statuses, done) == 0
+    }
+
     if not status_fits(sheet, statuses, at) { return false }
     if not ceiling_covers(sheet, values, evidence, at) { return false }
     if not ceiling_is_reached(sheet, values, statuses, evidence, at) { return false }
   }
 
   for category, dropped in count_drops(sheet, statuses) {
+    invariant every done in 0..category {
+      allows(
+        sheet.results,
+        sheet.categories[done],
+        dropped_in(sheet.results, statuses, sheet.categories[done].name),
+      )
+        and has_least_credit(
+          sheet.drops[done],
+          evidence.drop_values[done],
+          dropped_in(sheet.results, statuses, sheet.categories[done].name),
+        )
+    }
+
     if not drops_are_best(sheet.drops[category], evidence.drop_values[category], dropped) {
       return false
+    }
+  }
+
+  proof {
+    permitted_are_paired(sheet, statuses)
+    meets_ceilings(sheet, values, evidence, statuses)
+    prove every other: List<Status> {
+      if is_permitted(sheet.results, sheet.categories, other) {
+        value_of(values, other) <= value_of(values, statuses)
+      }
+    } by {
+      stays_under_ceilings(sheet, values, evidence, other)
+      gets_least_credit(sheet, evidence, statuses, other)
     }
   }
 
@@ -38,6 +86,9 @@ pub fn confirms(sheet: Sheet, values: [i128], statuses: [Status], evidence: Evid
 }
 
 fn status_fits(sheet: Sheet, statuses: [Status], at: Size) -> Bool {
+  proved require at < statuses.size and statuses.size == sheet.results.size
+  claim result == has_fitting_status(sheet.results, statuses, at)
+
   entry = sheet.results[at]
   match statuses[at] {
     :counted => takes_a_place(entry)
@@ -50,6 +101,9 @@ fn status_fits(sheet: Sheet, statuses: [Status], at: Size) -> Bool {
 }
 
 fn ceiling_covers(sheet: Sheet, values: [i128], evidence: Evidence, at: Size) -> Bool {
+  proved require fits(sheet, values, evidence) and at < values.size
+  claim if result { covers(sheet, values, evidence, at) }
+
   entry = sheet.results[at]
   ceiling = evidence.ceilings[at]
   if is_droppable(entry) and ceiling < evidence.drop_values[sheet.category_of[at]] { return false }
@@ -66,6 +120,10 @@ fn ceiling_is_reached(
   evidence: Evidence,
   at: Size,
 ) -> Bool {
+  proved require fits(sheet, values, evidence) and statuses.size == values.size and at < values.size
+  proved require has_fitting_status(sheet.results, statuses, at)
+  claim if result { pair_shortfall(sheet, values, evidence, statuses, at) == 0 }
+
   ceiling = evidence.ceilings[at]
   match statuses[at] {
     :counted => ceiling == values[at]
@@ -85,8 +143,19 @@ fn drops_are_best(drops: Drops, drop_value: i128, dropped: Int) -> Bool {
 }
 
 fn count_drops(sheet: Sheet, statuses: [Status]) -> List<Int> {
+  proved require statuses.size == sheet.results.size
+  claim result.size == sheet.categories.size
+  claim every at, category in sheet.categories {
+    result[at] == dropped_in(sheet.results, statuses, category.name)
+  }
+
   var dropped = List.filled(sheet.drops.size, 0)
   for at, status in statuses {
+    invariant dropped.size == sheet.categories.size
+    invariant every index, category in sheet.categories {
+      dropped[index] == dropped_in(sheet.results[..at], statuses, category.name)
+    }
+
     if status is :dropped { dropped[sheet.category_of[at]] += 1 }
   }
 

@@ -74,3 +74,12 @@ pub spec fn dropped_in(results: [Result], statuses: [Status], category: Str) -> 
   range_list(0, results.size)
     .count(at => results[at].category == category and statuses[at] is :dropped)
 }
+
+pub spec fn is_in_total(status: Status) -> Bool { status is :counted | :replaces(_) }
+
+// What a selection is worth, if each result has a value.
+pub spec fn value_of(values: [i128], statuses: [Status]) -> Int {
+  require statuses.size >= values.size
+
+  range_list(0, values.size).sum(at => if is_in_total(statuses[at]) { values[at] } else { 0 })
+}

@@ -1,0 +1,248 @@
+// Why a selection that reaches every ceiling can't be beaten. Any permitted selection is worth the
+// sum of the ceilings, less its shortfalls, less what its drops were credited with.
+
+part of audit
+
+spec fn fits(sheet: Sheet, values: [i128], evidence: Evidence) -> Bool {
+  values.size == sheet.results.size
+    and evidence.ceilings.size == sheet.results.size
+    and evidence.drop_values.size == sheet.categories.size
+}
+
+spec fn covers(sheet: Sheet, values: [i128], evidence: Evidence, at: Int) -> Bool {
+  require fits(sheet, values, evidence), 0 <= at < values.size
+
+  entry = sheet.results[at]
+  ceiling = evidence.ceilings[at]
+  ceiling >= (if is_entered(entry) { values[at] } else { 0 })
+    and (not is_optional(entry) or ceiling >= evidence.drop_values[sheet.category_of[at]])
+    and every other in 0..values.size {
+      if can_replace(entry, sheet.results[other]) {
+        ceiling + evidence.ceilings[other] >= values[at]
+      }
+    }
+}
+
+// The result that this one replaces or is replaced by, or else itself.
+spec fn partner(statuses: [Status], at: Int) -> Int {
+  require 0 <= at < statuses.size
+
+  if statuses[at] is (:replaced_by(other) | :replaces(other)) { other } else { at }
+}
+
+spec fn are_paired(statuses: [Status]) -> Bool {
+  every at in 0..statuses.size {
+    0 <= partner(statuses, at) < statuses.size and partner(statuses, partner(statuses, at)) == at
+  }
+}
+
+// What a result is credited with for being dropped.
+spec fn credit(sheet: Sheet, evidence: Evidence, statuses: [Status], at: Int) -> Int {
+  require 0 <= at < statuses.size, statuses.size == sheet.results.size
+  require evidence.drop_values.size == sheet.categories.size
+
+  if statuses[at] is :dropped { evidence.drop_values[sheet.category_of[at]] } else { 0 }
+}
+
+// How far a result is below its ceiling.
+spec fn shortfall(
+  sheet: Sheet,
+  values: [i128],
+  evidence: Evidence,
+  statuses: [Status],
+  at: Int,
+) -> Int {
+  require fits(sheet, values, evidence), statuses.size == values.size, 0 <= at < values.size
+
+  evidence.ceilings[at]
+    - credit(sheet, evidence, statuses, at)
+    - (if is_in_total(statuses[at]) { values[at] } else { 0 })
+}
+
+spec fn pair_shortfall(
+  sheet: Sheet,
+  values: [i128],
+  evidence: Evidence,
+  statuses: [Status],
+  at: Int,
+) -> Int {
+  require fits(sheet, values, evidence), statuses.size == values.size, 0 <= at < values.size
+  require 0 <= partner(statuses, at) < values.size
+
+  shortfall(sheet, values, evidence, statuses, at)
+    + shortfall(sheet, values, evidence, statuses, partner(statuses, at))
+}
+
+// No allowed number of drops gets a category less credit than this one does.
+spec fn has_least_credit(drops: Drops, drop_value: i128, dropped: Int) -> Bool {
+  (drop_value >= 0 or dropped == drops.most) and (drop_value <= 0 or dropped == drops.least)
+}
+
+// If no pair adds up to less than 0, neither does the whole. This clears one pair at a time.
+proof fn pairs_add_up(amounts: [Int], statuses: [Status], cleared: Int) {
+  require amounts.size == statuses.size, are_paired(statuses), 0 <= cleared <= amounts.size
+  require every at in 0..amounts.size { amounts[at] + amounts[partner(statuses, at)] >= 0 }
+  require every at in 0..cleared { amounts[at] == 0 }
+  decreases amounts.size - cleared
+  claim amounts.sum() >= 0
+
+  if cleared < amounts.size {
+    rest = amounts.with_item_at(cleared, 0).with_item_at(partner(statuses, cleared), 0)
+    pairs_add_up(rest, statuses, cleared + 1)
+  }
+}
+
+// The credits can be added up by result or by category.
+proof fn credits_by_category(sheet: Sheet, evidence: Evidence, statuses: [Status], count: Int) {
+  require statuses.size == sheet.results.size, evidence.drop_values.size == sheet.categories.size
+  require 0 <= count <= statuses.size
+  decreases count
+  claim range_list(0, count).sum(at => credit(sheet, evidence, statuses, at))
+    == range_list(0, sheet.categories.size)
+      .sum(category => category_credit(sheet, evidence, statuses, category, count))
+
+  if count > 0 {
+    credits_by_category(sheet, evidence, statuses, count - 1)
+    prove every category in 0..sheet.categories.size {
+      category_credit(sheet, evidence, statuses, category, count)
+        == category_credit(sheet, evidence, statuses, category, count - 1)
+          + (if category == sheet.category_of[count - 1] {
+            credit(sheet, evidence, statuses, count - 1)
+          } else {
+            0
+          })
+    }
+
+    sum_differs_at(
+      range_list(0, sheet.categories.size),
+      sheet.category_of[count - 1],
+      category => category_credit(sheet, evidence, statuses, category, count),
+      category => category_credit(sheet, evidence, statuses, category, count - 1),
+    )
+  }
+}
+
+// The credit that a category gets for its drops among the first `count` results.
+spec fn category_credit(
+  sheet: Sheet,
+  evidence: Evidence,
+  statuses: [Status],
+  category: Int,
+  count: Int,
+) -> Int {
+  require statuses.size == sheet.results.size, evidence.drop_values.size == sheet.categories.size
+  require 0 <= count <= statuses.size, 0 <= category < sheet.categories.size
+
+  evidence.drop_values[category]
+    * dropped_in(sheet.results[..count], statuses, sheet.categories[category].name)
+}
+
+proof fn permitted_are_paired(sheet: Sheet, statuses: [Status]) {
+  require is_permitted(sheet.results, sheet.categories, statuses)
+  claim are_paired(statuses)
+
+  prove every at in 0..statuses.size {
+    has_fitting_status(sheet.results, statuses, at)
+      and 0 <= partner(statuses, at) < statuses.size
+      and partner(statuses, partner(statuses, at)) == at
+  }
+}
+
+spec fn total_credit(sheet: Sheet, evidence: Evidence, statuses: [Status]) -> Int {
+  require statuses.size == sheet.results.size, evidence.drop_values.size == sheet.categories.size
+
+  range_list(0, statuses.size).sum(at => credit(sheet, evidence, statuses, at))
+}
+
+proof fn shortfalls_add_up(
+  sheet: Sheet,
+  values: [i128],
+  evidence: Evidence,
+  statuses: [Status],
+  count: Int,
+) {
+  require fits(sheet, values, evidence), statuses.size == values.size, 0 <= count <= values.size
+  decreases count
+
+  spec first = range_list(0, count)
+  claim first.map(at => shortfall(sheet, values, evidence, statuses, at)).sum()
+    == first.sum(at => evidence.ceilings[at])
+      - first.sum(at => credit(sheet, evidence, statuses, at))
+      - first.sum(at => if is_in_total(statuses[at]) { values[at] } else { 0 })
+  claim first.map(at => -shortfall(sheet, values, evidence, statuses, at)).sum()
+    == -first.map(at => shortfall(sheet, values, evidence, statuses, at)).sum()
+
+  if count > 0 {
+    shortfalls_add_up(sheet, values, evidence, statuses, count - 1)
+  }
+}
+
+proof fn stays_under_ceilings(
+  sheet: Sheet,
+  values: [i128],
+  evidence: Evidence,
+  statuses: [Status],
+) {
+  require fits(sheet, values, evidence), is_permitted(sheet.results, sheet.categories, statuses)
+  require every at in 0..values.size { covers(sheet, values, evidence, at) }
+  claim value_of(values, statuses) + total_credit(sheet, evidence, statuses)
+    <= range_list(0, values.size).sum(at => evidence.ceilings[at])
+
+  permitted_are_paired(sheet, statuses)
+  prove every at in 0..values.size {
+    pair_shortfall(sheet, values, evidence, statuses, at) >= 0
+  } by {
+    prove has_fitting_status(sheet.results, statuses, at)
+    prove covers(sheet, values, evidence, at)
+      and covers(sheet, values, evidence, partner(statuses, at))
+    cases statuses[at]
+  }
+
+  shortfalls_add_up(sheet, values, evidence, statuses, values.size)
+  pairs_add_up(
+    range_list(0, values.size).map(at => shortfall(sheet, values, evidence, statuses, at)),
+    statuses,
+    0,
+  )
+}
+
+proof fn meets_ceilings(sheet: Sheet, values: [i128], evidence: Evidence, statuses: [Status]) {
+  require fits(sheet, values, evidence), statuses.size == values.size, are_paired(statuses)
+  require every at in 0..values.size { pair_shortfall(sheet, values, evidence, statuses, at) == 0 }
+  claim value_of(values, statuses) + total_credit(sheet, evidence, statuses)
+    >= range_list(0, values.size).sum(at => evidence.ceilings[at])
+
+  shortfalls_add_up(sheet, values, evidence, statuses, values.size)
+  pairs_add_up(
+    range_list(0, values.size).map(at => -shortfall(sheet, values, evidence, statuses, at)),
+    statuses,
+    0,
+  )
+}
+
+proof fn gets_least_credit(sheet: Sheet, evidence: Evidence, statuses: [Status], other: [Status]) {
+  require statuses.size == sheet.results.size, evidence.drop_values.size == sheet.categories.size
+  require is_permitted(sheet.results, sheet.categories, other)
+  require every at in 0..sheet.categories.size {
+    has_least_credit(
+      sheet.drops[at],
+      evidence.drop_values[at],
+      dropped_in(sheet.results, statuses, sheet.categories[at].name),
+    )
+  }
+
+  claim total_credit(sheet, evidence, statuses) <= total_credit(sheet, evidence, other)
+
+  count = statuses.size
+  credits_by_category(sheet, evidence, statuses, count)
+  credits_by_category(sheet, evidence, other, count)
+  prove every at in 0..sheet.categories.size {
+    category_credit(sheet, evidence, statuses, at, count)
+      <= category_credit(sheet, evidence, other, at, count)
+  } by {
+    dropped = dropped_in(sheet.results, other, sheet.categories[at].name)
+    prove sheet.results[..count] == sheet.results
+    prove allows(sheet.results, sheet.categories[at], dropped)
+    prove sheet.drops[at].least <= dropped <= sheet.drops[at].most
+  }
+}
