@@ -5,6 +5,9 @@ pub module
 
 import ./selection/bands
 import ./selection/best { Selection, best_ratio, best_sum }
+import ./selection/meaning {
+  earned_by, is_permitted, is_unbeaten_ratio, is_unbeaten_sum, possible_by,
+}
 import ./selection/sheet { Sheet }
 
 // An exact number, with up to four decimal places.
@@ -142,6 +145,21 @@ Problem is Shown {
 
 // Finds the selection of results with the best total that the rules allow.
 pub fn select(results: [Result], rules: Rules) -> Report fails Problem {
+  // The rules allow the selection, and its points are those of the results that count.
+  claim if succeeds {
+    is_permitted(results, rules.categories, result.statuses)
+      and result.earned.units == earned_by(results, result.statuses)
+      and result.possible.units == possible_by(results, result.statuses)
+  }
+
+  // No selection that the rules allow is better.
+  claim if succeeds {
+    match rules.goal {
+      :sum => is_unbeaten_sum(results, rules.categories, result.earned)
+      :ratio => is_unbeaten_ratio(results, rules.categories, result.earned, result.possible)
+    }
+  }
+
   bands.check(rules.bands)
   sheet = Sheet.new(results, rules.categories)
   selection = match rules.goal {

@@ -1,8 +1,14 @@
 // Finds the selection with the best sum or the best ratio, by asking for the most valuable
 // selection under suitable values.
 
+part best_proof
+
 import ../counted { Points, Result, Status }
 import ./audit
+import ./meaning {
+  earned_by, is_in_total, is_permitted, is_unbeaten_ratio, is_unbeaten_sum, possible_by, score_of,
+  value_of,
+}
 import ./search
 import ./sheet { Sheet }
 
@@ -15,7 +21,10 @@ const by_earned = Rates { earned: 1, possible: 0 }
 const by_possible = Rates { earned: 0, possible: 1 }
 
 pub fn best_sum(sheet: Sheet) -> Selection {
-  most_valuable(sheet, values_at(sheet.results, by_earned))
+  claim is_sound(sheet, result)
+  claim is_unbeaten_sum(sheet.results, sheet.categories, result.earned)
+
+  best_at(sheet, by_earned)
 }
 
 // This is Dinkelbach's method. Each round looks for the selection that beats the best ratio so far
@@ -23,10 +32,18 @@ pub fn best_sum(sheet: Sheet) -> Selection {
 // with the most points possible has the widest margin, and so wins. A selection with no points
 // possible has no ratio, so one is only returned if there's no other kind.
 pub fn best_ratio(sheet: Sheet) -> Selection {
-  var best = most_valuable(sheet, values_at(sheet.results, by_possible))
+  claim is_sound(sheet, result)
+  claim is_unbeaten_ratio(sheet.results, sheet.categories, result.earned, result.possible)
+
+  var best = best_at(sheet, by_possible)
   if best.possible == 0 { return best_sum(sheet) }
 
-  while best_rival(sheet, margin_over(best)) is some(rival) { best = rival }
+  while best_rival(sheet, margin_over(best)) is some(rival) {
+    invariant is_sound(sheet, best) and best.possible > 0
+
+    best = rival
+  }
+
   best
 }
 
@@ -37,27 +54,105 @@ fn margin_over(best: Selection) -> Rates {
 
 // Of the selections that have a ratio and are worth more than 0, returns the one that's worth most.
 fn best_rival(sheet: Sheet, rates: Rates) -> Selection? {
-  values = values_at(sheet.results, rates)
-  top = most_valuable(sheet, values)
+  claim if result is some(rival) { is_sound(sheet, rival) and rival.possible > 0 }
+  claim every other: List<Status> {
+    if result is none and is_allowed(sheet, other) and possible_by(sheet.results, other) > 0 {
+      exact_worth(sheet.results, rates, other) <= 0
+    }
+  }
+
+  top = best_at(sheet, rates)
   margin = worth(rates, top.earned, top.possible)
   if margin <= 0 { return none }
   if top.possible > 0 { return top }
 
   // Only extra credit counts in `top`, so each result that would give it a ratio is tried in turn.
-  // Adding `margin` to its value gets it picked whenever a selection with it is worth more than 0.
+  values = values_at(sheet.results, rates)
+  prove every other: List<Status> {
+    if is_allowed(sheet, other) {
+      value_of(values, other) == exact_worth(sheet.results, rates, other)
+    }
+  } by {
+    value_is_worth(sheet.results, rates, values, other)
+  }
+
   var rival: Selection? = none, rival_margin: i128 = 0
   for at, entry in sheet.results {
+    invariant if rival is some(found) {
+      is_sound(sheet, found) and found.possible > 0
+    } else {
+      rival_margin == 0
+    }
+
+    invariant every done in 0..at {
+      if rival is none and sheet.results[done].possible > 0 { never_gains(sheet, values, done) }
+    }
+
     if entry.possible == 0 { continue }
-    var favored = copy values
-    favored[at] += margin
-    candidate = most_valuable(sheet, favored)
+    candidate = favoring(sheet, values, at, margin)
     candidate_margin = worth(rates, candidate.earned, candidate.possible)
+    proof when_points_are_possible(sheet.results, candidate.statuses)
     if candidate.possible > 0 and candidate_margin > rival_margin {
       (rival, rival_margin) = (candidate, candidate_margin)
     }
   }
 
+  prove every other: List<Status> {
+    if rival is none and is_allowed(sheet, other) and possible_by(sheet.results, other) > 0 {
+      value_of(values, other) <= 0
+    }
+  } by {
+    when_points_are_possible(sheet.results, other)
+  }
+
   rival
+}
+
+// Adds `most`, which no selection is worth more than, to one result's value. That gets it picked
+// whenever a selection with it is worth more than 0.
+fn favoring(sheet: Sheet, values: [i128], at: Size, most: i128) -> Selection {
+  proved require values.size == sheet.results.size and at < values.size
+  proved require every other: List<Status> {
+    if is_allowed(sheet, other) { value_of(values, other) <= most }
+  }
+
+  claim is_sound(sheet, result)
+  claim never_gains(sheet, values, at)
+    or (is_in_total(result.statuses[at]) and value_of(values, result.statuses) > 0)
+
+  var favored = copy values
+  favored[at] += most
+  selection = most_valuable(sheet, favored)
+  prove every other: List<Status> {
+    if is_allowed(sheet, other) {
+      value_of(favored, other)
+        == value_of(values, other) + (if is_in_total(other[at]) { most } else { 0 })
+    }
+  } by {
+    favor_adds(values, favored, at, other)
+  }
+
+  selection
+}
+
+fn best_at(sheet: Sheet, rates: Rates) -> Selection {
+  claim is_sound(sheet, result)
+  claim every other: List<Status> {
+    if is_allowed(sheet, other) {
+      exact_worth(sheet.results, rates, other) <= exact_worth(sheet.results, rates, result.statuses)
+    }
+  }
+
+  values = values_at(sheet.results, rates)
+  prove every other: List<Status> {
+    if is_allowed(sheet, other) {
+      value_of(values, other) == exact_worth(sheet.results, rates, other)
+    }
+  } by {
+    value_is_worth(sheet.results, rates, values, other)
+  }
+
+  most_valuable(sheet, values)
 }
 
 fn worth(rates: Rates, earned: Points, possible: Points) -> i128 {
@@ -65,10 +160,17 @@ fn worth(rates: Rates, earned: Points, possible: Points) -> i128 {
 }
 
 fn values_at(results: [Result], rates: Rates) -> List<i128> {
+  claim are_values_at(results, rates, result)
+
   results.map(entry => worth(rates, entry.earned(), entry.possible))
 }
 
 fn most_valuable(sheet: Sheet, values: [i128]) -> Selection {
+  claim values.size == sheet.results.size and is_sound(sheet, result)
+  claim every other: List<Status> {
+    if is_allowed(sheet, other) { value_of(values, other) <= value_of(values, result.statuses) }
+  }
+
   (statuses, evidence) = search.most_valuable(sheet, values)
   if not audit.confirms(sheet, values, statuses, evidence) {
     panic("the search finds a permitted selection, and shows that none is better")
@@ -76,6 +178,9 @@ fn most_valuable(sheet: Sheet, values: [i128]) -> Selection {
 
   var earned: Points = 0, possible: Points = 0
   for at, entry in sheet.results {
+    invariant earned.units == earned_by(sheet.results[..at], statuses)
+    invariant possible.units == possible_by(sheet.results[..at], statuses) and possible >= 0
+
     if statuses[at].counts() {
       earned += entry.earned()
       possible += entry.possible

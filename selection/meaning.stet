@@ -1,7 +1,7 @@
 // What the rules mean, in the words that the package's claims use. None of this runs, and it calls
 // none of the code that it judges. Points are counted in their units here.
 
-import ../counted { Category, Result, Status }
+import ../counted { Category, Points, Result, Status }
 
 // Whether the rules allow this selection.
 pub spec fn is_permitted(results: [Result], categories: [Category], statuses: [Status]) -> Bool {
@@ -76,6 +76,46 @@ pub spec fn dropped_in(results: [Result], statuses: [Status], category: Str) -> 
 }
 
 pub spec fn is_in_total(status: Status) -> Bool { status is :counted | :replaces(_) }
+
+pub spec fn score_of(entry: Result) -> Int {
+  if entry.score is :scored(points) { points.units } else { 0 }
+}
+
+pub spec fn earned_by(results: [Result], statuses: [Status]) -> Int {
+  require statuses.size >= results.size
+
+  range_list(0, results.size)
+    .sum(at => if is_in_total(statuses[at]) { score_of(results[at]) } else { 0 })
+}
+
+pub spec fn possible_by(results: [Result], statuses: [Status]) -> Int {
+  require statuses.size >= results.size
+
+  range_list(0, results.size)
+    .sum(at => if is_in_total(statuses[at]) { results[at].possible.units } else { 0 })
+}
+
+// No permitted selection earns more than this.
+pub spec fn is_unbeaten_sum(results: [Result], categories: [Category], earned: Points) -> Bool {
+  every other: List<Status> {
+    if is_permitted(results, categories, other) { earned_by(results, other) <= earned.units }
+  }
+}
+
+// If any permitted selection has a ratio, then this is a ratio too, and at least as high.
+pub spec fn is_unbeaten_ratio(
+  results: [Result],
+  categories: [Category],
+  earned: Points,
+  possible: Points,
+) -> Bool {
+  every other: List<Status> {
+    if is_permitted(results, categories, other) and possible_by(results, other) > 0 {
+      possible > 0
+        and earned_by(results, other) * possible.units <= earned.units * possible_by(results, other)
+    }
+  }
+}
 
 // What a selection is worth, if each result has a value.
 pub spec fn value_of(values: [i128], statuses: [Status]) -> Int {

@@ -16,6 +16,7 @@ pub type Sheet {
   // One for each category.
   pub readonly drops: List<Drops>,
 }
+  claim every entry in @results { entry.possible >= 0 }
   claim are_categories_of(@results, @categories, @category_of)
   claim @targets_of.size == @results.size
   claim every at in 0..@results.size { are_targets_of(@results[at], @results, @targets_of[at]) }

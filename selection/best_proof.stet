@@ -1,0 +1,79 @@
+// Ties what a selection is worth at some rates to its points.
+
+part of best
+
+spec fn is_allowed(sheet: Sheet, statuses: [Status]) -> Bool {
+  is_permitted(sheet.results, sheet.categories, statuses)
+}
+
+// The selection is permitted, and its points are those of the results that count.
+spec fn is_sound(sheet: Sheet, selection: Selection) -> Bool {
+  is_allowed(sheet, selection.statuses)
+    and selection.earned.units == earned_by(sheet.results, selection.statuses)
+    and selection.possible.units == possible_by(sheet.results, selection.statuses)
+    and selection.possible >= 0
+}
+
+spec fn are_values_at(results: [Result], rates: Rates, values: [i128]) -> Bool {
+  values.size == results.size and every at in 0..results.size {
+    values[at] == rates.earned * score_of(results[at]) + rates.possible * results[at].possible.units
+  }
+}
+
+spec fn exact_worth(results: [Result], rates: Rates, statuses: [Status]) -> Int {
+  require statuses.size >= results.size
+
+  rates.earned * earned_by(results, statuses) + rates.possible * possible_by(results, statuses)
+}
+
+// No permitted selection in which this result counts is worth more than 0.
+spec fn never_gains(sheet: Sheet, values: [i128], at: Int) -> Bool {
+  require values.size == sheet.results.size, 0 <= at < values.size
+
+  every other: List<Status> {
+    if is_allowed(sheet, other) and is_in_total(other[at]) { value_of(values, other) <= 0 }
+  }
+}
+
+proof fn value_is_worth(results: [Result], rates: Rates, values: [i128], statuses: [Status]) {
+  require are_values_at(results, rates, values), statuses.size >= results.size
+  decreases results.size
+  claim value_of(values, statuses) == exact_worth(results, rates, statuses)
+
+  if results.size > 0 {
+    last = results.size - 1
+    value_is_worth(results[..last], rates, values[..last], statuses)
+    prove value_of(values, statuses)
+      == value_of(values[..last], statuses)
+        + (if is_in_total(statuses[last]) { values[last] } else { 0 })
+    prove earned_by(results, statuses)
+      == earned_by(results[..last], statuses)
+        + (if is_in_total(statuses[last]) { score_of(results[last]) } else { 0 })
+    prove possible_by(results, statuses)
+      == possible_by(results[..last], statuses)
+        + (if is_in_total(statuses[last]) { results[last].possible.units } else { 0 })
+    cases is_in_total(statuses[last])
+  }
+}
+
+proof fn favor_adds(values: [i128], favored: [i128], at: Int, statuses: [Status]) {
+  require favored.size == values.size, statuses.size == values.size, 0 <= at < values.size
+  require every other in 0..values.size { other == at or favored[other] == values[other] }
+  claim value_of(favored, statuses)
+    == value_of(values, statuses)
+      + (if is_in_total(statuses[at]) { favored[at] - values[at] } else { 0 })
+
+  sum_differs_at(
+    range_list(0, values.size),
+    at,
+    index => if is_in_total(statuses[index]) { favored[index] } else { 0 },
+    index => if is_in_total(statuses[index]) { values[index] } else { 0 },
+  )
+}
+
+proof fn when_points_are_possible(results: [Result], statuses: [Status]) {
+  require statuses.size >= results.size, every entry in results { entry.possible >= 0 }
+  claim possible_by(results, statuses) >= 0
+  claim (possible_by(results, statuses) > 0)
+    == any at in 0..results.size { is_in_total(statuses[at]) and results[at].possible > 0 }
+}
