@@ -6,7 +6,7 @@ pub module
 import ./selection/bands
 import ./selection/best { Selection, best_ratio, best_sum }
 import ./selection/meaning {
-  earned_by, is_permitted, is_unbeaten_ratio, is_unbeaten_sum, possible_by,
+  earned_by, is_permitted, is_unbeaten_ratio, is_unbeaten_sum, possible_by, reaches,
 }
 import ./selection/sheet { Sheet }
 
@@ -157,6 +157,58 @@ pub fn select(results: [Result], rules: Rules) -> Report fails Problem {
     match rules.goal {
       :sum => is_unbeaten_sum(results, rules.categories, result.earned)
       :ratio => is_unbeaten_ratio(results, rules.categories, result.earned, result.possible)
+    }
+  }
+
+  // A compulsory result counts, unless it's excused, or it's missed and its substitute counts.
+  claim if succeeds {
+    every at, entry in results {
+      if entry.role is :compulsory and entry.score is not :excused {
+        result.statuses[at] is :counted
+          or (entry.score is :missed
+            and result.statuses[at] is :replaced_by(other)
+            and result.statuses[other] is :replaces(_))
+      }
+    }
+  }
+
+  // Just the excused results are shown as excused, so they're in neither sum above.
+  claim if succeeds {
+    every at, entry in results {
+      (entry.score is :excused) == (result.statuses[at] is :excused)
+    }
+  }
+
+  // No substitute replaces two results.
+  claim if succeeds {
+    every later in 0..results.size {
+      every at in 0..later {
+        if result.statuses[at] is :replaced_by(_) { result.statuses[later] != result.statuses[at] }
+      }
+    }
+  }
+
+  // The total that's shown is the exact one, rounded down.
+  claim if succeeds {
+    match result.total {
+      :sum(points) => rules.goal is :sum and points == result.earned
+      :percent(percent) => rules.goal is :ratio
+        and reaches(result, :ratio, percent.units)
+        and not reaches(result, :ratio, percent.units + 1)
+      :nothing_possible => rules.goal is :ratio and result.possible == 0
+    }
+  }
+
+  // The band is one that the exact total reaches, and it reaches no higher one.
+  claim if succeeds and result.band is some(band) {
+    rules.bands.has(band) and reaches(result, rules.goal, band.from.units)
+  }
+
+  claim if succeeds {
+    every other in rules.bands {
+      if reaches(result, rules.goal, other.from.units) {
+        result.band is some(band) and band.from >= other.from
+      }
     }
   }
 

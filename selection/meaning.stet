@@ -1,7 +1,7 @@
 // What the rules mean, in the words that the package's claims use. None of this runs, and it calls
 // none of the code that it judges. Points are counted in their units here.
 
-import ../counted { Category, Points, Result, Status }
+import ../counted { Category, Goal, Points, Report, Result, Status }
 
 // Whether the rules allow this selection.
 pub spec fn is_permitted(results: [Result], categories: [Category], statuses: [Status]) -> Bool {
@@ -114,6 +114,15 @@ pub spec fn is_unbeaten_ratio(
       possible > 0
         and earned_by(results, other) * possible.units <= earned.units * possible_by(results, other)
     }
+  }
+}
+
+// Whether a report's exact total is at least `mark`, which is a percentage if the goal is a ratio.
+pub spec fn reaches(report: Report, goal: Goal, mark: Int) -> Bool {
+  match goal {
+    :sum => report.earned.units >= mark
+    :ratio => report.possible > 0
+      and report.earned.units * Points(100).units >= mark * report.possible.units
   }
 }
 
