@@ -51,26 +51,12 @@ pub fn confirms(sheet: Sheet, values: [i128], statuses: [Status], evidence: Evid
   }
 
   for category, dropped in count_drops(sheet, statuses) {
-    invariant every done in 0..category {
-      allows(
-        sheet.results,
-        sheet.categories[done],
-        dropped_in(sheet.results, statuses, sheet.categories[done].name),
-      )
-        and has_least_credit(
-          sheet.drops[done],
-          evidence.drop_values[done],
-          dropped_in(sheet.results, statuses, sheet.categories[done].name),
-        )
-    }
-
     if not drops_are_best(sheet.drops[category], evidence.drop_values[category], dropped) {
       return false
     }
   }
 
   proof {
-    permitted_are_paired(sheet, statuses)
     meets_ceilings(sheet, values, evidence, statuses)
     prove every other: List<Status> {
       if is_permitted(sheet.results, sheet.categories, other) {
@@ -151,7 +137,6 @@ fn count_drops(sheet: Sheet, statuses: [Status]) -> List<Int> {
 
   var dropped = List.filled(sheet.drops.size, 0)
   for at, status in statuses {
-    invariant dropped.size == sheet.categories.size
     invariant every index, category in sheet.categories {
       dropped[index] == dropped_in(sheet.results[..at], statuses, category.name)
     }

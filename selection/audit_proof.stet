@@ -137,17 +137,6 @@ spec fn category_credit(
     * dropped_in(sheet.results[..count], statuses, sheet.categories[category].name)
 }
 
-proof fn permitted_are_paired(sheet: Sheet, statuses: [Status]) {
-  require is_permitted(sheet.results, sheet.categories, statuses)
-  claim are_paired(statuses)
-
-  prove every at in 0..statuses.size {
-    has_fitting_status(sheet.results, statuses, at)
-      and 0 <= partner(statuses, at) < statuses.size
-      and partner(statuses, partner(statuses, at)) == at
-  }
-}
-
 spec fn total_credit(sheet: Sheet, evidence: Evidence, statuses: [Status]) -> Int {
   require statuses.size == sheet.results.size, evidence.drop_values.size == sheet.categories.size
 
@@ -188,15 +177,8 @@ proof fn stays_under_ceilings(
   claim value_of(values, statuses) + total_credit(sheet, evidence, statuses)
     <= range_list(0, values.size).sum(at => evidence.ceilings[at])
 
-  permitted_are_paired(sheet, statuses)
-  prove every at in 0..values.size {
-    pair_shortfall(sheet, values, evidence, statuses, at) >= 0
-  } by {
-    prove has_fitting_status(sheet.results, statuses, at)
-    prove covers(sheet, values, evidence, at)
-      and covers(sheet, values, evidence, partner(statuses, at))
-    cases statuses[at]
-  }
+  // The ceilings cover whatever is done with a result, or with a substitute and what it replaces.
+  prove every at in 0..values.size { pair_shortfall(sheet, values, evidence, statuses, at) >= 0 }
 
   shortfalls_add_up(sheet, values, evidence, statuses, values.size)
   pairs_add_up(

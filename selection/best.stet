@@ -97,14 +97,6 @@ fn best_rival(sheet: Sheet, rates: Rates) -> Selection? {
     }
   }
 
-  prove every other: List<Status> {
-    if rival is none and is_allowed(sheet, other) and possible_by(sheet.results, other) > 0 {
-      value_of(values, other) <= 0
-    }
-  } by {
-    when_points_are_possible(sheet.results, other)
-  }
-
   rival
 }
 

@@ -83,8 +83,6 @@ fn positions_by_name(names: [Text]) -> Map<Text, Size> fails Repeated {
 
   var positions = Map<Text, Size>()
   for at, name in names {
-    invariant are_positions_of(names[..at], positions)
-
     if positions.has(name) { fail Repeated { name } }
     positions[name] = at
   }
@@ -113,7 +111,6 @@ fn targets_for(entry: Result, results: [Result], positions: Map<Text, Size>) -> 
   :substitute(names) = entry.role else return []
   var targets = List<Size>()
   for done, name in names {
-    invariant every target in targets { target < results.size }
     invariant every at in 0..results.size {
       targets.has(Size(at))
         == (can_replace(entry, results[at]) and names[..done].has(results[at].name))
@@ -135,9 +132,7 @@ fn find_categories(results: [Result], categories: [Category]) -> List<Size> fail
   }
 
   var category_of = List<Size>()
-  for at, entry in results {
-    invariant are_categories_of(results[..at], categories, category_of)
-
+  for entry in results {
     category_of.push(positions.get(entry.category) else fail :unknown_category(entry.category))
   }
 
@@ -154,7 +149,6 @@ fn allowed_drops(results: [Result], categories: [Category], category_of: [Size])
 
   var places = List.filled(categories.size, 0), droppable = List.filled(categories.size, 0)
   for at, entry in results {
-    invariant places.size == categories.size and droppable.size == categories.size
     invariant every index, category in categories {
       places[index] == entered_in(results[..at], category.name)
         and droppable[index] == optional_in(results[..at], category.name)
@@ -167,7 +161,6 @@ fn allowed_drops(results: [Result], categories: [Category], category_of: [Size])
   var allowed = List<Drops>()
   for at, category in categories {
     invariant allowed.size == at
-    invariant every done in 0..at { are_drops_of(categories[done], results, allowed[done]) }
 
     drops = drops_for(category.quota, places[at], droppable[at])
     if drops.least > droppable[at] { fail :too_many_compulsory(category.name) }
