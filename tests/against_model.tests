@@ -1,4 +1,6 @@
-import counted { Category, Goal, Points, Quota, Report, Result, Role, Rules, Score, select }
+import counted {
+  Category, Goal, Points, Quota, Report, Result, Role, Rules, Score, max_points, select,
+}
 import random
 import ./model { Outcome }
 
@@ -13,7 +15,7 @@ fn draw_quota(edit rng: random.Rng) -> Quota {
 }
 
 // With a small `top`, many results tie.
-fn draw_result(edit rng: random.Rng, name: Str, category: Str, top: Size) -> Result {
+fn draw_result(edit rng: random.Rng, name: Str, category: Str, top: Int) -> Result {
   possible = rng.below(top + 1)
   score: Score = match rng.below(12) {
     0 => :excused
@@ -26,16 +28,16 @@ fn draw_result(edit rng: random.Rng, name: Str, category: Str, top: Size) -> Res
   Result { name, category, score, possible: Points.units(possible), role }
 }
 
-fn draw_case(edit rng: random.Rng, goal: Goal) -> (List<Result>, Rules) {
+fn draw_case(edit rng: random.Rng, goal: Goal, max_results: Int) -> (List<Result>, Rules) {
   var categories = List<Category>(), results = List<Result>()
   for at in 0..=rng.below(3) {
     categories.push(Category { name: "c{at}", quota: draw_quota(edit rng) })
   }
 
-  // The largest of these brings ten results to the limit on points.
-  tops: [Size; 4] = [2, 10, 1_000_000, 50_000_000_000_000_000]
+  // The largest of these can bring the results to the limit on points.
+  tops: [Int; 4] = [2, 10, 1_000_000, max_points.units / (2 * max_results)]
   top = tops[rng.below(4)]
-  for at in 0..rng.below(11) {
+  for at in 0..rng.below(max_results + 1) {
     category = rng.below(categories.size)
     results.push(draw_result(edit rng, "r{at}", "c{category}", top))
   }
@@ -88,7 +90,23 @@ fn times(a: Points, b: Points) -> i128 { i128(a.units) * b.units }
 test "the selection is permitted, and no permitted one is better" (seed: u64, goal: Goal) {
   var rng = random.new(seed)
   for _ in 0..20 {
-    (results, rules) = draw_case(edit rng, goal)
+    (results, rules) = draw_case(edit rng, goal, 10)
     expect_the_best(results, rules)
   }
+}
+
+// These are too large for the model, but `select` panics if its own audit fails.
+test "the order of the results doesn't change the total" (seed: u64, goal: Goal) {
+  var rng = random.new(seed)
+  (results, rules) = draw_case(edit rng, goal, 80)
+  var shuffled = copy results
+  rng.shuffle(edit shuffled)
+
+  report = select(results, rules) catch :too_many_compulsory(name) {
+    expect select(shuffled, rules) fails :too_many_compulsory(same) and same == name
+    return
+  }
+
+  other = select(shuffled, rules)
+  expect (other.total, other.earned) == (report.total, report.earned)
 }

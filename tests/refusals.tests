@@ -1,4 +1,4 @@
-import counted { Category, Points, Problem, Result, Rules, max_points, select }
+import counted { Band, Category, Goal, Points, Problem, Quota, Result, Rules, max_points, select }
 import ./builders { by_ratio, by_sum, compulsory, scored, standing_in }
 
 test "a name that's repeated or unknown is refused" {
@@ -52,6 +52,32 @@ test "a ratio that no percentage can hold is refused" {
     [scored("a", each(max_points, -max_points), 1)],
     by_ratio(:all),
   ) fails :ratio_too_large
+}
+
+test "no input causes a panic" (
+  results: List<Result>,
+  quota: Quota,
+  goal: Goal,
+  bands: List<Band>,
+) {
+  named =
+    List.filled_by(results.size, at => Result { ..results[at], name: "{at}", category: "main" })
+  _ = select(named, Rules { ..by_sum(quota), goal, bands }) catch _ { return }
+}
+
+test "a problem's message names what's at fault" {
+  problem = each(
+    Problem.duplicate_result("x"),
+    Problem.duplicate_category("x"),
+    Problem.duplicate_band("x"),
+    Problem.unknown_category("x"),
+    Problem.unknown_result("x"),
+    Problem.replaces_substitute("x"),
+    Problem.negative_possible("x"),
+    Problem.too_many_compulsory("x"),
+  )
+
+  expect "{problem}".contains(`"x"`)
 }
 
 expect "{Problem.too_many_points}" == "the points add up to more than 100,000,000,000,000"
