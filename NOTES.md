@@ -22,3 +22,18 @@
    twice.
 6. The total is exactly what the results that are shown as counting add up to.
 7. My band is the highest one that my exact total reaches. Rounding never moves me across a line.
+
+## Other rules
+- A higher total is always the better one. For low-point scoring, negate the scores.
+- Of selections with the same best ratio, the one with the most points possible is chosen. For a sum,
+  no optional drop or replacement is made unless it raises the total.
+- Of two scored results in a category that are alike but for their names, the later one is dropped first.
+- A substitute that was itself missed or excused replaces nothing.
+- A substitute may replace a result in another category, and then takes that result's place in the
+  quota there. Its own category has to exist, but has no effect.
+- Extra credit with no points possible is an ordinary result, and takes a place in its quota. A ratio
+  always keeps something with points possible, if the rules allow that.
+- If no permitted selection has any points possible, a ratio's report shows the one with the best sum,
+  and has no band.
+- Excused results and unused substitutes are checked like the others, and their points count toward
+  the limit of 10^14.
