@@ -1,5 +1,5 @@
 import counted {
-  Category, Goal, Points, Quota, Report, Result, Role, Rules, Score, max_points, select,
+  Category, Goal, Points, Quota, Report, Result, Role, Rules, Score, Status, max_points, select,
 }
 import random
 import ./model { Outcome }
@@ -68,11 +68,17 @@ fn expect_the_best(results: [Result], rules: Rules) {
   Report { statuses, earned, possible, .. } = report
   expect permitted.has(Outcome { statuses, earned, possible })
 
+  expect_earlier_twins_kept(results, statuses)
+
   if rules.goal is :sum {
     expect report.total == :sum(earned)
     expect permitted.all(other => other.earned <= earned)
+    expect permitted.all(
+      other => other.earned < earned or removals(other.statuses) >= removals(statuses)
+    )
   } else if permitted.all(other => other.possible == 0) {
     expect report.total == :nothing_possible
+    expect permitted.all(other => other.earned <= earned)
   } else {
     :percent(percent) = report.total else panic("a permitted selection has a ratio")
     expect times(percent, possible) <= times(earned, 100)
@@ -83,6 +89,19 @@ fn expect_the_best(results: [Result], rules: Rules) {
       expect lead > 0 or (lead == 0 and possible >= other.possible)
     }
   }
+}
+
+fn expect_earlier_twins_kept(results: [Result], statuses: [Status]) {
+  for later, entry in results {
+    if entry.score is not :scored(_) or statuses[later] is not :counted { continue }
+    for at in 0..later {
+      if (Result { ..results[at], name: entry.name }) == entry { expect statuses[at] is :counted }
+    }
+  }
+}
+
+fn removals(statuses: [Status]) -> Int {
+  statuses.count(status => status is :dropped | :replaced_by(_))
 }
 
 fn times(a: Points, b: Points) -> i128 { i128(a.units) * b.units }
