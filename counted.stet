@@ -9,6 +9,7 @@ import ./selection/meaning {
   earned_by, is_permitted, is_unbeaten_ratio, is_unbeaten_sum, possible_by, reaches,
 }
 import ./selection/sheet { Sheet }
+import ./selection/validity { are_ordinary, has_best_ratio, has_problem, is_huge, is_valid }
 
 // An exact number, with up to four decimal places.
 pub type Points = Decimal(4)
@@ -145,6 +146,16 @@ Problem is Shown {
 
 // Finds the selection of results with the best total that the rules allow.
 pub fn select(results: [Result], rules: Rules) -> Report fails Problem {
+  // Invalid input is refused, and valid input only is if its percentage can't be given.
+  claim if succeeds { is_valid(results, rules) }
+  claim if fails problem { not is_valid(results, rules) or problem is :ratio_too_large }
+
+  // A problem is true of the input, and names what's at fault.
+  claim if fails problem { has_problem(results, rules, problem) }
+
+  // Nobody is left without a total for ordinary scores, from zero to full marks.
+  claim if is_valid(results, rules) and are_ordinary(results) { succeeds }
+
   // The rules allow the selection, and its points are those of the results that count.
   claim if succeeds {
     is_permitted(results, rules.categories, result.statuses)
@@ -219,6 +230,11 @@ pub fn select(results: [Result], rules: Rules) -> Report fails Problem {
     :ratio => best_ratio(sheet)
   }
 
+  prove if rules.goal is :ratio and selection.possible > 0 {
+    has_best_ratio(results, rules.categories, selection.statuses)
+  }
+
+  prove if are_ordinary(results) { 0 <= selection.earned <= selection.possible }
   total = total_of(selection, rules.goal)
 
   // A band starts at a whole number of Points' units, so rounding down never crosses its line.
@@ -237,6 +253,14 @@ pub fn Result.earned(self) -> Points {
 }
 
 fn total_of(selection: Selection, goal: Goal) -> Total fails Problem {
+  proved require selection.possible >= 0
+  claim if fails problem {
+    problem is :ratio_too_large
+      and goal is :ratio
+      and selection.possible > 0
+      and is_huge(selection.earned.units, selection.possible.units)
+  }
+
   if goal is :sum { return :sum(selection.earned) }
   if selection.possible == 0 { return :nothing_possible }
 

@@ -1,11 +1,22 @@
 // Finds the band that a total is in.
 
 import ../counted { Band, Points, Problem }
+import ./validity { have_distinct_starts, repeats_a_start }
 
 // Two bands that start at the same total would make the answer depend on their order.
 pub fn check(bands: [Band]) fails Problem {
+  claim succeeds == have_distinct_starts(bands)
+  claim if fails problem {
+    problem is :duplicate_band(name) and repeats_a_start(bands, name)
+  }
+
   var starts = Set<Points>()
-  for band in bands {
+  for at, band in bands {
+    invariant have_distinct_starts(bands[..at])
+    invariant every start: Points {
+      starts.has(start) == any done in 0..at { bands[done].from == start }
+    }
+
     if starts.has(band.from) { fail :duplicate_band(band.name) }
     starts.add(band.from)
   }

@@ -2,6 +2,11 @@
 
 import ../counted { Category, Problem, Quota, Result, max_points }
 import ./meaning { allows, can_replace, entered_in, is_entered, is_optional, optional_in }
+import ./validity {
+  all_earned, all_possible, are_distinct, are_within_limit, compulsory_in, has_category,
+  has_room_for_compulsory, have_valid_points, is_named_wrongly, is_repeated, is_valid_sheet,
+  names_replaceable_results, sheet_has_problem,
+}
 
 // The fewest and the most results that a category may drop.
 pub data Drops { least: Int, most: Int }
@@ -52,6 +57,9 @@ pub fn Sheet.new(results: [Result], categories: [Category]) -> Sheet fails Probl
     result.results == results and result.categories == categories
   }
 
+  claim succeeds == is_valid_sheet(results, categories)
+  claim if fails problem { sheet_has_problem(results, categories, problem) }
+
   check_points(results)
   targets_of = find_targets(results)
   category_of = find_categories(results, categories)
@@ -67,9 +75,22 @@ pub fn takes_a_place(entry: Result) -> Bool {
 pub fn is_droppable(entry: Result) -> Bool { takes_a_place(entry) and entry.role is :regular }
 
 fn check_points(results: [Result]) fails Problem {
-  var earned: i128 = 0, possible: i128 = 0
+  claim succeeds == have_valid_points(results)
+  claim if fails problem {
+    problem is (:negative_possible(_) | :too_many_points)
+      and sheet_has_problem(results, [], problem)
+  }
+
+  // This comes first, since the sums are only known to be too large if nothing can lower them.
   for entry in results {
     if entry.possible < 0 { fail :negative_possible(entry.name) }
+  }
+
+  var earned: i128 = 0, possible: i128 = 0
+  for at, entry in results {
+    invariant earned == all_earned(results[..at]) and possible == all_possible(results[..at])
+    invariant are_within_limit(results[..at])
+
     earned += i128(entry.earned().units).abs()
     possible += entry.possible.units
     if max(earned, possible) > max_points.units { fail :too_many_points }
@@ -80,6 +101,8 @@ type Repeated { name: Text }
 
 fn positions_by_name(names: [Text]) -> Map<Text, Size> fails Repeated {
   claim if succeeds { are_positions_of(names, result) }
+  claim succeeds == are_distinct(names)
+  claim if fails repeated { is_repeated(names, repeated.name) }
 
   var positions = Map<Text, Size>()
   for at, name in names {
@@ -96,6 +119,14 @@ fn find_targets(results: [Result]) -> List<List<Size>> fails Problem {
       and every at in 0..results.size { are_targets_of(results[at], results, result[at]) }
   }
 
+  claim succeeds
+    == (are_distinct(results.map(entry => entry.name))
+      and every entry in results { names_replaceable_results(entry, results) })
+  claim if fails problem {
+    problem is (:duplicate_result(_) | :unknown_result(_) | :replaces_substitute(_))
+      and sheet_has_problem(results, [], problem)
+  }
+
   positions = positions_by_name(results.map(entry => entry.name)) catch repeated {
     fail :duplicate_result(repeated.name)
   }
@@ -107,6 +138,8 @@ fn targets_for(entry: Result, results: [Result], positions: Map<Text, Size>) -> 
     fails Problem {
   proved require are_positions_of(results.map(other => other.name), positions)
   claim if succeeds { are_targets_of(entry, results, result) }
+  claim succeeds == names_replaceable_results(entry, results)
+  claim if fails problem { is_named_wrongly(entry, results, problem) }
 
   :substitute(names) = entry.role else return []
   var targets = List<Size>()
@@ -126,6 +159,10 @@ fn targets_for(entry: Result, results: [Result], positions: Map<Text, Size>) -> 
 
 fn find_categories(results: [Result], categories: [Category]) -> List<Size> fails Problem {
   claim if succeeds { are_categories_of(results, categories, result) }
+  claim succeeds
+    == (are_distinct(categories.map(category => category.name))
+      and every entry in results { has_category(categories, entry.category) })
+  claim if fails problem { sheet_has_problem(results, categories, problem) }
 
   positions = positions_by_name(categories.map(category => category.name)) catch repeated {
     fail :duplicate_category(repeated.name)
@@ -147,6 +184,9 @@ fn allowed_drops(results: [Result], categories: [Category], category_of: [Size])
       and every at in 0..categories.size { are_drops_of(categories[at], results, result[at]) }
   }
 
+  claim succeeds == every category in categories { has_room_for_compulsory(results, category) }
+  claim if fails problem { sheet_has_problem(results, categories, problem) }
+
   var places = List.filled(categories.size, 0), droppable = List.filled(categories.size, 0)
   for at, entry in results {
     invariant every index, category in categories {
@@ -162,6 +202,7 @@ fn allowed_drops(results: [Result], categories: [Category], category_of: [Size])
   for at, category in categories {
     invariant allowed.size == at
 
+    prove compulsory_in(results, category.name) == places[at] - droppable[at]
     drops = drops_for(category.quota, places[at], droppable[at])
     if drops.least > droppable[at] { fail :too_many_compulsory(category.name) }
     allowed.push(drops)

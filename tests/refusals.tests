@@ -33,6 +33,11 @@ test "negative points possible are refused" {
   expect select([scored("a", 1, -0.0001)], by_sum(:all)) fails :negative_possible("a")
 }
 
+test "points possible that cancel out aren't said to add up to too many" {
+  work = [scored("a", 1, max_points + 1), scored("b", 1, -max_points)]
+  expect select(work, by_sum(:all)) fails :negative_possible("b")
+}
+
 test "points may add up to the limit, and no further" {
   largest = scored("a", max_points, max_points)
   expect select([largest], by_sum(:all)).earned == max_points
@@ -52,6 +57,14 @@ test "a ratio that no percentage can hold is refused" {
     [scored("a", each(max_points, -max_points), 1)],
     by_ratio(:all),
   ) fails :ratio_too_large
+}
+
+test "the largest percentages that Points can hold are given" {
+  expect select([scored("a", 922_337_203.6854, 0.0001)], by_ratio(:all)).total
+    == :percent(922_337_203_685_400)
+  expect select([scored("a", -922_337_203.6854, 0.0001)], by_ratio(:all)).total
+    == :percent(-922_337_203_685_400)
+  expect select([scored("a", 922_337_203.6855, 0.0001)], by_ratio(:all)) fails :ratio_too_large
 }
 
 test "no input causes a panic" (

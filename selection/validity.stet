@@ -1,0 +1,147 @@
+// Which input is valid, and what each Problem says about input that isn't. Like meaning.stet, this
+// is only for the claims, and calls none of the code that it judges.
+
+import ../counted { Band, Category, Problem, Result, Rules, Status }
+import ./meaning { earned_by, is_permitted, possible_by, score_of }
+
+pub spec fn is_valid(results: [Result], rules: Rules) -> Bool {
+  have_distinct_starts(rules.bands) and is_valid_sheet(results, rules.categories)
+}
+
+pub spec fn is_valid_sheet(results: [Result], categories: [Category]) -> Bool {
+  have_valid_points(results)
+    and are_distinct(results.map(entry => entry.name))
+    and (every entry in results { names_replaceable_results(entry, results) })
+    and are_distinct(categories.map(category => category.name))
+    and (every entry in results { has_category(categories, entry.category) })
+    and (every category in categories { has_room_for_compulsory(results, category) })
+}
+
+pub spec fn have_distinct_starts(bands: [Band]) -> Bool {
+  every later in 0..bands.size {
+    every at in 0..later { bands[at].from != bands[later].from }
+  }
+}
+
+pub spec fn are_distinct(names: [Text]) -> Bool {
+  every later in 0..names.size {
+    every at in 0..later { names[at] != names[later] }
+  }
+}
+
+pub spec fn have_valid_points(results: [Result]) -> Bool {
+  (every entry in results { entry.possible >= 0 }) and are_within_limit(results)
+}
+
+// The limit is README.md's 10^14 points, in units. It's written out so as not to follow the code's.
+pub spec fn are_within_limit(results: [Result]) -> Bool {
+  limit = 1_000_000_000_000_000_000
+  all_earned(results) <= limit and all_possible(results) <= limit
+}
+
+// The scores of all the results, whether they count or not, ignoring their signs.
+pub spec fn all_earned(results: [Result]) -> Int {
+  results.sum(entry => max(score_of(entry), -score_of(entry)))
+}
+
+pub spec fn all_possible(results: [Result]) -> Int { results.sum(entry => entry.possible.units) }
+
+pub spec fn names_replaceable_results(entry: Result, results: [Result]) -> Bool {
+  if entry.role is :substitute(names) {
+    every name in names {
+      any other in results { other.name == name and other.role is not :substitute(_) }
+    }
+  } else {
+    true
+  }
+}
+
+pub spec fn has_category(categories: [Category], name: Str) -> Bool {
+  any category in categories { category.name == name }
+}
+
+pub spec fn has_room_for_compulsory(results: [Result], category: Category) -> Bool {
+  if category.quota is :best(count) { compulsory_in(results, category.name) <= count } else { true }
+}
+
+pub spec fn compulsory_in(results: [Result], category: Str) -> Int {
+  results.count(entry => {
+    entry.category == category and entry.role is :compulsory and entry.score is not :excused
+  })
+}
+
+pub spec fn are_ordinary(results: [Result]) -> Bool {
+  every entry in results { 0 <= score_of(entry) <= entry.possible.units }
+}
+
+// Whether the input really has this problem, and the name in it is that of what's at fault.
+pub spec fn has_problem(results: [Result], rules: Rules, problem: Problem) -> Bool {
+  match problem {
+    :duplicate_band(name) => repeats_a_start(rules.bands, name)
+    :ratio_too_large => rules.goal is :ratio and has_huge_best_ratio(results, rules.categories)
+    else => sheet_has_problem(results, rules.categories, problem)
+  }
+}
+
+pub spec fn sheet_has_problem(results: [Result], categories: [Category], problem: Problem) -> Bool {
+  match problem {
+    :duplicate_result(name) => is_repeated(results.map(entry => entry.name), name)
+    :duplicate_category(name) => is_repeated(categories.map(category => category.name), name)
+    :unknown_category(name) => not has_category(categories, name)
+      and any entry in results { entry.category == name }
+    :unknown_result(_) | :replaces_substitute(_) => any entry in results {
+      is_named_wrongly(entry, results, problem)
+    }
+    :negative_possible(name) => any entry in results { entry.name == name and entry.possible < 0 }
+    :too_many_compulsory(name) => any category in categories {
+      category.name == name and not has_room_for_compulsory(results, category)
+    }
+    :too_many_points => not are_within_limit(results)
+    :duplicate_band(_) | :ratio_too_large => false
+  }
+}
+
+// Whether `entry` is a substitute that has this problem with one of the names that it gives.
+pub spec fn is_named_wrongly(entry: Result, results: [Result], problem: Problem) -> Bool {
+  entry.role is :substitute(names) and match problem {
+    :unknown_result(name) => names.has(name) and every other in results { other.name != name }
+    :replaces_substitute(name) => names.has(name)
+      and any other in results { other.name == name and other.role is :substitute(_) }
+    else => false
+  }
+}
+
+pub spec fn is_repeated(names: [Text], name: Str) -> Bool {
+  any later in 0..names.size {
+    names[later] == name and any at in 0..later { names[at] == name }
+  }
+}
+
+pub spec fn repeats_a_start(bands: [Band], name: Str) -> Bool {
+  any later in 0..bands.size {
+    bands[later].name == name and any at in 0..later { bands[at].from == bands[later].from }
+  }
+}
+
+pub spec fn has_huge_best_ratio(results: [Result], categories: [Category]) -> Bool {
+  any best: List<Status> {
+    has_best_ratio(results, categories, best)
+      and is_huge(earned_by(results, best), possible_by(results, best))
+  }
+}
+
+pub spec fn has_best_ratio(results: [Result], categories: [Category], best: [Status]) -> Bool {
+  is_permitted(results, categories, best)
+    and possible_by(results, best) > 0
+    and every other: List<Status> {
+      if is_permitted(results, categories, other) and possible_by(results, other) > 0 {
+        earned_by(results, other) * possible_by(results, best)
+          <= earned_by(results, best) * possible_by(results, other)
+      }
+    }
+}
+
+// Whether a percentage, rounded down to four places, is beyond the 64 bits of Points.
+pub spec fn is_huge(earned: Int, possible: Int) -> Bool {
+  earned * 1_000_000 >= (1 << 63) * possible or earned * 1_000_000 < -(1 << 63) * possible
+}
