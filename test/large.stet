@@ -1,69 +1,163 @@
 // Runs inputs that are far larger than any real season or course, and prints how long each took.
-// An argument multiplies their sizes.
+// `select` audits its own answers, so a wrong one panics. An argument multiplies the sizes.
 
-import counted { Category, Points, Quota, Result, Rules, Score, Status }
+import counted { Category, Goal, Points, Quota, Result, Rules, Score }
 import random
 
-fn draw(edit rng: random.Rng, name: Str, category: Str) -> Result {
-  possible = 1 + rng.below(1_000_000)
-  score = Score.scored(Points.units(rng.below(possible + 1)))
-  Result { name, category, score, possible: Points.units(possible) }
+// Each shape is run for both goals, and with each kind of quota.
+type Shape =
+  | one_category
+  | small_categories
+  // Every result is missed, and has a make-up that names only it.
+  | own_make_ups
+  // Each substitute names a miss and the next two.
+  | chained_substitutes
+  // Each substitute names two misses, drawn from three categories.
+  | substitutes_across_categories
+  // Has every kind of score and role, in a hundred categories.
+  | everything_at_once
+  // The size is the number of names, so there are far fewer results.
+  | any_substitute_for_any_miss
+
+data Case { results: List<Result>, categories: Int }
+
+fn drawn(edit rng: random.Rng, size: Int, categories: Int) -> List<Result> {
+  List.filled_by(size, at => {
+    possible = 1 + rng.below(1_000_000)
+    Result {
+      name: "r{at}",
+      category: "c{at % categories}",
+      score: :scored(Points.units(rng.below(possible + 1))),
+      possible: Points.units(possible),
+    }
+  })
 }
 
-fn drawn(size: Int, categories: Int) -> List<Result> {
-  var rng = random.new(1)
-  List.filled_by(size, at => draw(edit rng, "r{at}", "c{at % categories}"))
-}
-
-fn run(title: Str, results: [Result], categories: Int, quota: Quota) -> List<Status> {
-  rules = Rules {
-    goal: :ratio,
-    categories: List.filled_by(categories, at => Category { name: "c{at}", quota }),
-  }
-
-  start = Clock.monotonic()
-  report = counted.select(results, rules)
-  Console.print(
-    "{title}: {results.size} results, {report.total}, {(Clock.monotonic() - start).ms()} ms"
-  )
-  report.statuses
-}
-
-fn expect_count(statuses: [Status], expected: Int) {
-  found = statuses.count(status => status.counts())
-  if found != expected { panic("{found} results count, and not {expected}") }
-}
-
-// Every other result is missed, and each has a substitute that may replace it or the next few.
-fn with_substitutes(size: Int, reach: Int) -> List<Result> {
-  var results = drawn(size, 1)
-  for at in 0..size by 2 {
+// The first half of the results are missed, and the others are substitutes for those that `named`
+// gives.
+fn with_substitutes(
+  edit rng: random.Rng,
+  misses: Int,
+  categories: Int,
+  named: fn(Int) -> List<Int>,
+) -> Case {
+  var results = drawn(edit rng, 2 * misses, categories)
+  for at in 0..misses {
     results[at].score = :missed
-    results[at + 1].role = :substitute(List.filled_by(reach, step => "r{(at + 2 * step) % size}"))
+    results[at].possible = Points(1 + rng.below(100))
+    edit substitute = results[misses + at]
+    substitute.score = :scored(Points.units(rng.below(1_000_001)))
+    substitute.possible = 100
+    substitute.role = :substitute(named(at).map(miss => "r{miss}"))
   }
 
-  results
+  Case { results, categories }
+}
+
+fn everything_at_once(edit rng: random.Rng, size: Int) -> Case {
+  var results = drawn(edit rng, size, 100)
+  replaceable = size * 3 / 4
+  for at in 0..size {
+    edit entry = results[at]
+    match rng.below(12) {
+      0 => entry.score = :excused
+      1 => entry.score = :scored(-entry.earned())
+      2 => entry.possible = 0
+      3..=6 if at < replaceable => entry.score = :missed
+      else => {}
+    }
+
+    if at >= replaceable {
+      entry.role = :substitute(List.filled_by(rng.below(8), _ => "r{rng.below(replaceable)}"))
+    } else if at / 100 % 8 == 7 {
+      entry.role = :compulsory
+    }
+  }
+
+  Case { results, categories: 100 }
+}
+
+fn Shape.case(self, size: Int) -> Case {
+  var rng = random.new(1), naming = random.new(2)
+  half = size / 2
+  match self {
+    :one_category => Case { results: drawn(edit rng, size, 1), categories: 1 }
+    :small_categories => Case { results: drawn(edit rng, size, size / 10), categories: size / 10 }
+    :own_make_ups => with_substitutes(edit rng, half, 1, at => [at])
+    :chained_substitutes =>
+      with_substitutes(edit rng, half, 1, at => [at, (at + 1) % half, (at + 2) % half])
+    :substitutes_across_categories =>
+      with_substitutes(edit rng, half, 3, _ => [naming.below(half), naming.below(half)])
+    :everything_at_once => everything_at_once(edit rng, size)
+    :any_substitute_for_any_miss =>
+      with_substitutes(edit rng, size.isqrt(), 1, _ => List.filled_by(size.isqrt(), at => at))
+  }
+}
+
+fn is_entered(entry: Result) -> Bool {
+  entry.score is not :excused and entry.role is not :substitute(_)
+}
+
+// Returns how long `select` took.
+fn run(case: Case, goal: Goal, quota: Quota) -> Duration {
+  categories = List.filled_by(case.categories, at => Category { name: "c{at}", quota })
+  start = Clock.monotonic()
+  report = counted.select(case.results, Rules { goal, categories })
+  time = Clock.monotonic() - start
+
+  dropped = report.statuses.count(status => status is :dropped)
+  places = case.results.count(entry => is_entered(entry))
+  meets_quota = match quota {
+    :all => dropped == 0
+    :best(count) => places - dropped == count * case.categories
+    :may_drop(count) => dropped <= count * case.categories
+    :must_drop(count) => dropped == count * case.categories
+  }
+
+  if not meets_quota {
+    panic("{dropped} of {places} results were dropped under {quota}")
+  }
+
+  time
+}
+
+// Returns the longest that a call took.
+fn run_every_way(case: Case) -> Duration {
+  places = case.results.count(entry => is_entered(entry)) / case.categories
+  quotas: List<Quota> = [
+    :all,
+    :best(Size(places / 2)),
+    :may_drop(Size(places / 3)),
+    :must_drop(Size(places / 10)),
+  ]
+  var longest = 0s
+  for goal in Goal.all {
+    for quota in quotas { longest = max(longest, run(case, goal, quota)) }
+  }
+
+  longest
 }
 
 fn main() {
   scale = (Env.args().first()?.to_int()) else 1
-  many = 100_000 * scale
+  for shape in Shape.all {
+    size = if shape is :one_category | :small_categories { 100_000 } else { 2_000 }
+    case = shape.case(size * scale)
+    Console.print("{shape.name}: {case.results.size} results, {run_every_way(case).ms()} ms")
+  }
+
+  var rng = random.new(1)
   few = 400 * scale
-
-  expect_count(run("one category", drawn(many, 1), 1, :best(Size(many / 2))), many / 2)
-  expect_count(run("small categories", drawn(many, many / 10), many / 10, :best(7)), many / 10 * 7)
-  expect_count(
-    run("chained substitutes", with_substitutes(few, 2), 1, :best(Size(few / 4))),
-    few / 4,
-  )
-  expect_count(
-    run("any substitute for any miss", with_substitutes(few, few / 2), 1, :best(Size(few / 4))),
-    few / 4,
-  )
-
   bonus = Result { name: "bonus", category: "c0", score: :scored(5), possible: 0 }
-  expect_count(
-    run("extra credit could count alone", drawn(few, 1) + [bonus], 1, :may_drop(Size(few))),
-    2,
+  results = drawn(edit rng, few, 1) + [bonus]
+  rules = Rules { goal: :ratio, categories: [Category { name: "c0", quota: :may_drop(Size(few)) }] }
+  start = Clock.monotonic()
+  kept = counted.select(results, rules).statuses.count(status => status.counts())
+  if kept != 2 {
+    panic("extra credit counts with {kept - 1} results, and not with one")
+  }
+
+  Console.print(
+    "extra credit could count alone: {few} results, {(Clock.monotonic() - start).ms()} ms"
   )
 }

@@ -4,8 +4,8 @@ import counted {
 import random
 import ./model { Outcome }
 
-fn draw_quota(edit rng: random.Rng) -> Quota {
-  count = Size(rng.below(5))
+fn draw_quota(edit rng: random.Rng, max_count: Int = 4) -> Quota {
+  count = Size(rng.below(max_count + 1))
   match rng.below(7) {
     0 => :all
     1 | 2 => :best(count)
@@ -52,6 +52,34 @@ fn draw_case(edit rng: random.Rng, goal: Goal, max_results: Int) -> (List<Result
     }
 
     results[at].role = :substitute(names)
+  }
+
+  (results, Rules { goal, categories })
+}
+
+// Each substitute names just a few of the others, so making room for one can move many more. The
+// quotas can be as large as their categories.
+fn draw_sparse_case(edit rng: random.Rng, goal: Goal, max_places: Int) -> (List<Result>, Rules) {
+  places = 1 + rng.below(max_places)
+  count = 1 + rng.below(4)
+  categories = List.filled_by(count, at => Category {
+    name: "c{at}",
+    quota: draw_quota(edit rng, places / count + 1),
+  })
+
+  tops: [Int; 3] = [2, 10, 1_000_000]
+  top = tops[rng.below(3)]
+  var results = List<Result>()
+  for at in 0..places + rng.below(places + 1) {
+    category = rng.below(count)
+    var entry = draw_result(edit rng, "r{at}", "c{category}", top)
+    if at >= places {
+      entry.role = :substitute(List.filled_by(1 + rng.below(3), _ => "r{rng.below(places)}"))
+    } else if rng.below(2) == 0 {
+      entry.score = :missed
+    }
+
+    results.push(entry)
   }
 
   (results, Rules { goal, categories })
@@ -114,10 +142,31 @@ test "the selection is permitted, and no permitted one is better" (seed: u64, go
   }
 }
 
+test "no permitted selection is better where substitutes name few results" (seed: u64, goal: Goal) {
+  var rng = random.new(seed)
+  for _ in 0..10 {
+    (results, rules) = draw_sparse_case(edit rng, goal, 6)
+    expect_the_best(results, rules)
+  }
+}
+
 // These are too large for the model, but `select` panics if its own audit fails.
 test "the order of the results doesn't change the total" (seed: u64, goal: Goal) {
   var rng = random.new(seed)
   (results, rules) = draw_case(edit rng, goal, 80)
+  expect_same_total_shuffled(edit rng, results, rules)
+}
+
+test "the order doesn't change the total where hundreds of substitutes compete" (
+  seed: u64,
+  goal: Goal,
+) {
+  var rng = random.new(seed)
+  (results, rules) = draw_sparse_case(edit rng, goal, 300)
+  expect_same_total_shuffled(edit rng, results, rules)
+}
+
+fn expect_same_total_shuffled(edit rng: random.Rng, results: [Result], rules: Rules) {
   var shuffled = copy results
   rng.shuffle(edit shuffled)
 
@@ -126,6 +175,7 @@ test "the order of the results doesn't change the total" (seed: u64, goal: Goal)
     return
   }
 
+  expect_earlier_twins_kept(results, report.statuses)
   other = select(shuffled, rules)
   expect (other.total, other.earned) == (report.total, report.earned)
 }
