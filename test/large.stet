@@ -138,26 +138,38 @@ fn run_every_way(case: Case) -> Duration {
   longest
 }
 
-fn main() {
-  scale = (Env.args().first()?.to_int()) else 1
-  for shape in Shape.all {
-    size = if shape is :one_category | :small_categories { 100_000 } else { 2_000 }
-    case = shape.case(size * scale)
-    Console.print("{shape.name}: {case.results.size} results, {run_every_way(case).ms()} ms")
-  }
-
+// This takes a search for each result, so it's quadratic, as README.md says.
+fn run_with_extra_credit_alone(size: Size) {
   var rng = random.new(1)
-  few = 400 * scale
   bonus = Result { name: "bonus", category: "c0", score: :scored(5), possible: 0 }
-  results = drawn(edit rng, few, 1) + [bonus]
-  rules = Rules { goal: :ratio, categories: [Category { name: "c0", quota: :may_drop(Size(few)) }] }
+  results = drawn(edit rng, size, 1) + [bonus]
+  rules = Rules { goal: :ratio, categories: [Category { name: "c0", quota: :may_drop(size) }] }
   start = Clock.monotonic()
   kept = counted.select(results, rules).statuses.count(status => status.counts())
+  time = Clock.monotonic() - start
   if kept != 2 {
     panic("extra credit counts with {kept - 1} results, and not with one")
   }
 
-  Console.print(
-    "extra credit could count alone: {few} results, {(Clock.monotonic() - start).ms()} ms"
-  )
+  Console.print("extra credit could count alone: {size} results, {time.ms()} ms")
+}
+
+fn main() {
+  scale = (Env.args().first()?.to_int()) else 1
+  times = Shape.all.map(shape => {
+    case = shape.case(100_000 * scale)
+    time = run_every_way(case)
+    Console.print("{shape.name}: {case.results.size} results, {time.ms()} ms")
+    time
+  })
+
+  // Comparing the shapes leaves the machine's speed out of it. The slowest takes about 3 times as
+  // long as the plainest, and a quadratic search would take over 1,000 times.
+  for shape in Shape.all {
+    if times[Int(shape)] > times[Int(Shape.one_category)] * 50 {
+      panic("{shape.name} has become slow")
+    }
+  }
+
+  run_with_extra_credit_alone(Size(400 * scale))
 }
