@@ -3,14 +3,16 @@
 
 part best_proof
 
-import ../counted { Points, Result, Status }
+import ../counted { Points, Result, Status, max_points }
 import ./audit
+import ./matching { is_bounded }
 import ./meaning {
   earned_by, is_in_total, is_permitted, is_unbeaten_ratio, is_unbeaten_sum, possible_by, score_of,
   value_of,
 }
 import ./search
 import ./sheet { Sheet }
+import ./validity { all_earned, all_possible }
 
 pub data Selection { statuses: List<Status>, earned: Points, possible: Points }
 
@@ -54,6 +56,7 @@ fn margin_over(best: Selection) -> Rates {
 
 // Of the selections that have a ratio and are worth more than 0, returns the one that's worth most.
 fn best_rival(sheet: Sheet, rates: Rates) -> Selection? {
+  proved require are_modest(rates)
   claim if result is some(rival) { is_sound(sheet, rival) and rival.possible > 0 }
   claim every other: List<Status> {
     if result is none and is_allowed(sheet, other) and possible_by(sheet.results, other) > 0 {
@@ -104,6 +107,7 @@ fn best_rival(sheet: Sheet, rates: Rates) -> Selection? {
 // whenever a selection with it is worth more than 0.
 fn favoring(sheet: Sheet, values: [i128], at: Size, most: i128) -> Selection {
   proved require values.size == sheet.results.size and at < values.size
+  proved require is_modest_worth(most) and every value in values { is_modest_worth(value) }
   proved require every other: List<Status> {
     if is_allowed(sheet, other) { value_of(values, other) <= most }
   }
@@ -128,6 +132,7 @@ fn favoring(sheet: Sheet, values: [i128], at: Size, most: i128) -> Selection {
 }
 
 fn best_at(sheet: Sheet, rates: Rates) -> Selection {
+  proved require are_modest(rates)
   claim is_sound(sheet, result)
   claim every other: List<Status> {
     if is_allowed(sheet, other) {
@@ -148,17 +153,22 @@ fn best_at(sheet: Sheet, rates: Rates) -> Selection {
 }
 
 fn worth(rates: Rates, earned: Points, possible: Points) -> i128 {
+  proved require are_modest(rates) and is_modest(earned.units) and is_modest(possible.units)
+  claim is_modest_worth(result)
+
   rates.earned * earned.units + rates.possible * possible.units
 }
 
 fn values_at(results: [Result], rates: Rates) -> List<i128> {
-  claim are_values_at(results, rates, result)
+  proved require are_modest(rates) and have_modest_points(results)
+  claim are_values_at(results, rates, result) and every value in result { is_modest_worth(value) }
 
   results.map(entry => worth(rates, entry.earned(), entry.possible))
 }
 
 fn most_valuable(sheet: Sheet, values: [i128]) -> Selection {
-  claim values.size == sheet.results.size and is_sound(sheet, result)
+  proved require values.size == sheet.results.size and every value in values { is_bounded(value) }
+  claim is_sound(sheet, result)
   claim every other: List<Status> {
     if is_allowed(sheet, other) { value_of(values, other) <= value_of(values, result.statuses) }
   }
@@ -172,6 +182,8 @@ fn most_valuable(sheet: Sheet, values: [i128]) -> Selection {
   for at, entry in sheet.results {
     invariant earned.units == earned_by(sheet.results[..at], statuses)
     invariant possible.units == possible_by(sheet.results[..at], statuses) and possible >= 0
+    invariant -all_earned(sheet.results[..at]) <= earned.units <= all_earned(sheet.results[..at])
+    invariant possible.units <= all_possible(sheet.results[..at])
 
     if statuses[at].counts() {
       earned += entry.earned()

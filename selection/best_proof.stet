@@ -12,6 +12,24 @@ spec fn is_sound(sheet: Sheet, selection: Selection) -> Bool {
     and selection.earned.units == earned_by(sheet.results, selection.statuses)
     and selection.possible.units == possible_by(sheet.results, selection.statuses)
     and selection.possible >= 0
+    and is_modest(selection.earned.units)
+    and is_modest(selection.possible.units)
+}
+
+// The limit on points keeps every product and sum far inside an i128.
+spec fn is_modest(units: Int) -> Bool { -max_points.units <= units <= max_points.units }
+
+spec fn are_modest(rates: Rates) -> Bool { is_modest(rates.earned) and is_modest(rates.possible) }
+
+spec fn have_modest_points(results: [Result]) -> Bool {
+  every entry in results {
+    is_modest(score_of(entry)) and is_modest(entry.possible.units)
+  }
+}
+
+spec fn is_modest_worth(worth: Int) -> Bool {
+  limit = 2 * max_points.units * max_points.units
+  -limit <= worth <= limit
 }
 
 spec fn are_values_at(results: [Result], rates: Rates, values: [i128]) -> Bool {

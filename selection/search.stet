@@ -1,18 +1,20 @@
 // Given a value for each result, finds the permitted selection whose values have the greatest sum.
 // This puts the question to matching.stet, and turns its answer into statuses and evidence.
 
+part search_proof
+
 import ../counted { Status }
 import ./audit { Evidence }
-import ./matching { Remover, Solution }
+import ./matching { Remover, Solution, has_ranked_targets, is_bounded, is_solvable }
+import ./meaning { can_replace, is_optional, optional_in }
 import ./sheet { Sheet, is_droppable, takes_a_place }
 
 pub fn most_valuable(sheet: Sheet, values: [i128]) -> (List<Status>, Evidence) {
+  proved require are_values_for(sheet, values)
+
   substitutes = useful_substitutes(sheet)
-
-  // The categories' drops come first, in order, and then the substitutes.
-  var removers = drop_removers(sheet, values)
-  removers.append(substitutes.map(at => substitute_remover(sheet, values, at)))
-
+  removers = removers_for(sheet, values, substitutes)
+  proof removers_are_solvable(sheet, values, substitutes, removers)
   solution = matching.solve(values, removers)
   statuses = statuses_of(sheet, substitutes, solution)
   (statuses, evidence_of(sheet, values, statuses, solution))
@@ -20,20 +22,50 @@ pub fn most_valuable(sheet: Sheet, values: [i128]) -> (List<Status>, Evidence) {
 
 // The positions of the substitutes that can replace something.
 fn useful_substitutes(sheet: Sheet) -> List<Size> {
+  claim are_useful_substitutes(sheet, result, sheet.results.size)
+
   var substitutes = List<Size>()
   for at, targets in sheet.targets_of {
+    invariant are_useful_substitutes(sheet, substitutes, at)
+
     if not targets.is_empty() { substitutes.push(at) }
   }
 
   substitutes
 }
 
+// The categories' drops come first, in order, and then the substitutes.
+fn removers_for(sheet: Sheet, values: [i128], substitutes: [Size]) -> List<Remover> {
+  proved require are_values_for(sheet, values)
+    and are_useful_substitutes(sheet, substitutes, values.size)
+  claim are_removers_for(sheet, values, substitutes, result)
+
+  drop_removers(sheet, values) + substitutes.map(at => substitute_remover(sheet, values, at))
+}
+
 fn drop_removers(sheet: Sheet, values: [i128]) -> List<Remover> {
+  proved require are_values_for(sheet, values)
+  claim result.size == sheet.drops.size
+  claim every at in 0..result.size { is_drop_remover(sheet, values, at, result[at]) }
+
   var members = List.filled(sheet.drops.size, List<Size>())
-  var is_alone = List.filled(sheet.drops.size, true)
   for at, entry in sheet.results {
+    invariant members.size == sheet.drops.size
+    invariant every category in 0..members.size {
+      are_members_of(sheet, category, members[category], at)
+    }
+
     if is_droppable(entry) { members[sheet.category_of[at]].push(at) }
-    for target in sheet.targets_of[at] { is_alone[sheet.category_of[target]] = false }
+  }
+
+  var is_alone = List.filled(sheet.drops.size, true)
+  for at, targets in sheet.targets_of {
+    invariant is_alone.size == sheet.drops.size
+    invariant every done in 0..at {
+      every target in sheet.targets_of[done] { not is_alone[sheet.category_of[target]] }
+    }
+
+    for target in targets { is_alone[sheet.category_of[target]] = false }
   }
 
   List.filled_by(sheet.drops.size, at => Remover {
@@ -46,12 +78,22 @@ fn drop_removers(sheet: Sheet, values: [i128]) -> List<Remover> {
 }
 
 fn substitute_remover(sheet: Sheet, values: [i128], at: Size) -> Remover {
+  proved require are_values_for(sheet, values) and at < values.size
+  claim is_substitute_remover(sheet, values, at, result)
+
   targets = worst_first(sheet.targets_of[at], values)
   Remover { value: values[at], least: 0, most: 1, targets, is_alone: false }
 }
 
 // Of two results that are worth the same, the later one goes first.
 fn worst_first(targets: [Size], values: [i128]) -> List<Size> {
+  proved require every target in targets { target < values.size }
+  claim result.size == targets.size and every at: Size { result.has(at) == targets.has(at) }
+  claim if are_all_different(targets) { are_all_different(result) }
+  claim every later in 0..result.size {
+    every at in 0..later { values[result[at]] <= values[result[later]] }
+  }
+
   targets.sorted_by(target => (values[target], -Int(target)))
 }
 

@@ -22,6 +22,7 @@ pub type Sheet {
   pub readonly drops: List<Drops>,
 }
   claim every entry in @results { entry.possible >= 0 }
+  claim are_within_limit(@results)
   claim are_categories_of(@results, @categories, @category_of)
   claim @targets_of.size == @results.size
   claim every at in 0..@results.size { are_targets_of(@results[at], @results, @targets_of[at]) }
@@ -42,9 +43,10 @@ spec fn are_targets_of(entry: Result, results: [Result], targets: [Size]) -> Boo
 }
 
 spec fn are_drops_of(category: Category, results: [Result], drops: Drops) -> Bool {
-  every dropped in 0..=results.size {
-    allows(results, category, dropped) == (drops.least <= dropped <= drops.most)
-  }
+  0 <= drops.least <= min(drops.most, optional_in(results, category.name))
+    and every dropped in 0..=results.size {
+      allows(results, category, dropped) == (drops.least <= dropped <= drops.most)
+    }
 }
 
 spec fn are_positions_of(names: [Text], positions: Map<Text, Size>) -> Bool {
