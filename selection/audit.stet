@@ -20,7 +20,27 @@ pub data Evidence {
   drop_values: List<i128>,
 }
 
+// What the audit looks for.
+pub spec fn is_convincing(
+  sheet: Sheet,
+  values: [i128],
+  statuses: [Status],
+  evidence: Evidence,
+) -> Bool {
+  fits(sheet, values, evidence)
+    and statuses.size == values.size
+    and (every at in 0..values.size { has_fitting_status(sheet.results, statuses, at) })
+    and (every at in 0..values.size { covers(sheet, values, evidence, at) })
+    and (every at in 0..values.size { pair_shortfall(sheet, values, evidence, statuses, at) == 0 })
+    and every at, category in sheet.categories {
+      dropped = dropped_in(sheet.results, statuses, category.name)
+      sheet.drops[at].least <= dropped <= sheet.drops[at].most
+        and has_least_credit(sheet.drops[at], evidence.drop_values[at], dropped)
+    }
+}
+
 pub fn confirms(sheet: Sheet, values: [i128], statuses: [Status], evidence: Evidence) -> Bool {
+  claim if is_convincing(sheet, values, statuses, evidence) { result }
   claim if result {
     values.size == sheet.results.size and is_permitted(sheet.results, sheet.categories, statuses)
   }
@@ -88,7 +108,7 @@ fn status_fits(sheet: Sheet, statuses: [Status], at: Size) -> Bool {
 
 fn ceiling_covers(sheet: Sheet, values: [i128], evidence: Evidence, at: Size) -> Bool {
   proved require fits(sheet, values, evidence) and at < values.size
-  claim if result { covers(sheet, values, evidence, at) }
+  claim result == covers(sheet, values, evidence, at)
 
   entry = sheet.results[at]
   ceiling = evidence.ceilings[at]
@@ -108,7 +128,7 @@ fn ceiling_is_reached(
 ) -> Bool {
   proved require fits(sheet, values, evidence) and statuses.size == values.size and at < values.size
   proved require has_fitting_status(sheet.results, statuses, at)
-  claim if result { pair_shortfall(sheet, values, evidence, statuses, at) == 0 }
+  claim result == (pair_shortfall(sheet, values, evidence, statuses, at) == 0)
 
   ceiling = evidence.ceilings[at]
   match statuses[at] {

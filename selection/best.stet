@@ -175,6 +175,7 @@ fn most_valuable(sheet: Sheet, values: [i128]) -> Selection {
 
   (statuses, evidence) = search.most_valuable(sheet, values)
   if not audit.confirms(sheet, values, statuses, evidence) {
+    prove false
     panic("the search finds a permitted selection, and shows that none is better")
   }
 

@@ -3,21 +3,31 @@
 
 part search_proof
 
-import ../counted { Status }
-import ./audit { Evidence }
-import ./matching { Remover, Solution, has_ranked_targets, is_bounded, is_solvable }
-import ./meaning { can_replace, is_optional, optional_in }
+import ../counted { Result, Status }
+import ./audit { Evidence, is_convincing }
+import ./matching {
+  Fate, Remover, Solution, are_in_range, has_ranked_targets, held_by, is_best, is_bounded,
+  is_solvable, price_of,
+}
+import ./meaning {
+  can_replace, dropped_in, has_fitting_status, is_entered, is_optional, optional_in,
+}
 import ./sheet { Sheet, is_droppable, takes_a_place }
 
 pub fn most_valuable(sheet: Sheet, values: [i128]) -> (List<Status>, Evidence) {
   proved require are_values_for(sheet, values)
+  claim is_convincing(sheet, values, result.0, result.1)
 
   substitutes = useful_substitutes(sheet)
   removers = removers_for(sheet, values, substitutes)
   proof removers_are_solvable(sheet, values, substitutes, removers)
   solution = matching.solve(values, removers)
-  statuses = statuses_of(sheet, substitutes, solution)
-  (statuses, evidence_of(sheet, values, statuses, solution))
+  proof fates_are_lawful(sheet, values, substitutes, removers, solution)
+  statuses = statuses_of(sheet, substitutes, solution.fates)
+  proof statuses_fit(sheet, substitutes, solution.fates, statuses)
+  evidence = evidence_of(sheet, values, statuses, solution)
+  proof best_is_convincing(sheet, values, substitutes, removers, solution, statuses, evidence)
+  (statuses, evidence)
 }
 
 // The positions of the substitutes that can replace something.
@@ -97,13 +107,18 @@ fn worst_first(targets: [Size], values: [i128]) -> List<Size> {
   targets.sorted_by(target => (values[target], -Int(target)))
 }
 
-fn statuses_of(sheet: Sheet, substitutes: [Size], solution: Solution) -> List<Status> {
+fn statuses_of(sheet: Sheet, substitutes: [Size], fates: [Fate]) -> List<Status> {
+  proved require are_lawful(sheet, substitutes, fates)
+  claim show_fates(sheet, substitutes, fates, result, fates.size)
+
   var statuses = sheet.results.map(entry => {
     if takes_a_place(entry) { return Status.counted }
     if entry.score is :excused { Status.excused } else { Status.unused }
   })
 
-  for at, fate in solution.fates {
+  for at, fate in fates {
+    invariant show_fates(sheet, substitutes, fates, statuses, at)
+
     :removed_by(remover) = fate else continue
     if remover < sheet.drops.size {
       statuses[at] = :dropped
@@ -118,6 +133,16 @@ fn statuses_of(sheet: Sheet, substitutes: [Size], solution: Solution) -> List<St
 }
 
 fn evidence_of(sheet: Sheet, values: [i128], statuses: [Status], solution: Solution) -> Evidence {
+  proved require are_values_for(sheet, values) and statuses.size == values.size
+  proved require solution.fates.size == values.size and solution.offers.size >= sheet.drops.size
+  proved require every at in 0..values.size { has_fitting_status(sheet.results, statuses, at) }
+  proved require every fate in solution.fates {
+    if fate is :removed_by(holder) { holder < solution.offers.size }
+  }
+
+  proved require every offer in solution.offers { is_bounded(offer) }
+  claim is_evidence_of(sheet, values, statuses, solution, result)
+
   ceilings = List.filled_by(values.size, at => match statuses[at] {
     :counted | :dropped | :replaced_by(_) => price(values, solution, at)
     :replaces(other) => values[at] - price(values, solution, other)

@@ -90,3 +90,169 @@ proof fn removers_are_solvable(
   require are_removers_for(sheet, values, substitutes, removers)
   claim is_solvable(values, removers)
 }
+
+// Each result is removed by something that may remove it, and no substitute removes two.
+spec fn are_lawful(sheet: Sheet, substitutes: [Size], fates: [Fate]) -> Bool {
+  fates.size == sheet.results.size
+    and are_useful_substitutes(sheet, substitutes, fates.size)
+    and every at, fate in fates {
+      if fate is :removed_by(holder) {
+        if holder < sheet.drops.size {
+          can_drop(sheet, holder, at)
+        } else {
+          holder - sheet.drops.size < substitutes.size
+            and can_replace(
+              sheet.results[substitutes[holder - sheet.drops.size]],
+              sheet.results[at],
+            )
+            and every other in 0..at { fates[other] != fate }
+        }
+      }
+    }
+}
+
+spec fn untouched_status(entry: Result) -> Status {
+  if is_entered(entry) { :counted } else if entry.score is :excused { :excused } else { :unused }
+}
+
+// The statuses show what became of the first `count` results.
+spec fn show_fates(
+  sheet: Sheet,
+  substitutes: [Size],
+  fates: [Fate],
+  statuses: [Status],
+  count: Int,
+) -> Bool {
+  require are_lawful(sheet, substitutes, fates), 0 <= count <= fates.size
+
+  statuses.size == fates.size and every at, status in statuses {
+    if at < count and fates[at] is :removed_by(holder) {
+      if holder < sheet.drops.size {
+        status is :dropped
+      } else {
+        substitute = substitutes[holder - sheet.drops.size]
+        status == :replaced_by(substitute) and statuses[substitute] == :replaces(at)
+      }
+    } else if status is :replaces(other) {
+      other < count
+        and fates[other] is :removed_by(holder)
+        and holder >= sheet.drops.size
+        and substitutes[holder - sheet.drops.size] == at
+    } else {
+      status == untouched_status(sheet.results[at])
+    }
+  }
+}
+
+spec fn is_evidence_of(
+  sheet: Sheet,
+  values: [i128],
+  statuses: [Status],
+  solution: Solution,
+  evidence: Evidence,
+) -> Bool {
+  require values.size == sheet.results.size,
+    statuses.size == values.size,
+    solution.fates.size == values.size
+  require solution.offers.size >= sheet.drops.size
+
+  evidence.drop_values == solution.offers[..sheet.drops.size]
+    and evidence.ceilings.size == values.size
+    and every at, ceiling in evidence.ceilings {
+      match statuses[at] {
+        :counted | :dropped | :replaced_by(_) => ceiling == price_of(values, solution, at)
+        :replaces(other) =>
+          other < values.size and ceiling == values[at] - price_of(values, solution, other)
+        :excused | :unused => ceiling == 0
+      }
+    }
+}
+
+proof fn fates_are_lawful(
+  sheet: Sheet,
+  values: [i128],
+  substitutes: [Size],
+  removers: [Remover],
+  solution: Solution,
+) {
+  require are_removers_for(sheet, values, substitutes, removers), are_in_range(values, removers)
+  require is_best(values, removers, solution)
+  claim are_lawful(sheet, substitutes, solution.fates)
+}
+
+proof fn statuses_fit(sheet: Sheet, substitutes: [Size], fates: [Fate], statuses: [Status]) {
+  require are_lawful(sheet, substitutes, fates),
+    show_fates(sheet, substitutes, fates, statuses, fates.size)
+  claim every at in 0..fates.size { has_fitting_status(sheet.results, statuses, at) }
+}
+
+proof fn drops_are_held(
+  sheet: Sheet,
+  substitutes: [Size],
+  fates: [Fate],
+  statuses: [Status],
+  category: Int,
+  count: Int,
+) {
+  require are_lawful(sheet, substitutes, fates),
+    show_fates(sheet, substitutes, fates, statuses, fates.size)
+  require 0 <= category < sheet.categories.size, 0 <= count <= fates.size
+  decreases count
+  claim dropped_in(sheet.results[..count], statuses, sheet.categories[category].name)
+    == held_by(fates[..count], category)
+
+  if count > 0 {
+    drops_are_held(sheet, substitutes, fates, statuses, category, count - 1)
+  }
+}
+
+proof fn best_is_convincing(
+  sheet: Sheet,
+  values: [i128],
+  substitutes: [Size],
+  removers: [Remover],
+  solution: Solution,
+  statuses: [Status],
+  evidence: Evidence,
+) {
+  require are_removers_for(sheet, values, substitutes, removers), are_in_range(values, removers)
+  require is_best(values, removers, solution), are_lawful(sheet, substitutes, solution.fates)
+  require show_fates(sheet, substitutes, solution.fates, statuses, values.size)
+  require is_evidence_of(sheet, values, statuses, solution, evidence)
+  claim is_convincing(sheet, values, statuses, evidence)
+
+  statuses_fit(sheet, substitutes, solution.fates, statuses)
+  prove every at, category in sheet.categories {
+    dropped_in(sheet.results, statuses, category.name) == held_by(solution.fates, at)
+  } by {
+    drops_are_held(sheet, substitutes, solution.fates, statuses, at, values.size)
+  }
+
+  // A substitute's ceiling is what it's worth beyond its offer.
+  prove every index, at in substitutes {
+    evidence.ceilings[at] >= 0
+      and evidence.ceilings[at] >= values[at] - solution.offers[sheet.drops.size + index]
+  } by {
+    remover = sheet.drops.size + index
+    prove is_substitute_remover(sheet, values, at, removers[remover])
+    prove (held_by(solution.fates, remover) > 0) == (statuses[at] is :replaces(_))
+  }
+
+  prove every index, at in substitutes {
+    every other in 0..values.size {
+      if can_replace(sheet.results[at], sheet.results[other]) {
+        evidence.ceilings[at] + evidence.ceilings[other] >= values[at]
+      }
+    }
+  } by {
+    prove is_substitute_remover(sheet, values, at, removers[sheet.drops.size + index])
+  }
+
+  prove every at in 0..values.size {
+    if is_optional(sheet.results[at]) {
+      evidence.ceilings[at] >= solution.offers[sheet.category_of[at]]
+    }
+  } by {
+    prove removers[sheet.category_of[at]].targets.has(Size(at))
+  }
+}
