@@ -146,6 +146,10 @@ Problem is Shown {
 
 // Finds the selection of results with the best total that the rules allow.
 pub fn select(results: [Result], rules: Rules) -> Report fails Problem {
+  // Every call ends, with a report or a problem.
+  claim never panics
+  claim terminates
+
   // Invalid input is refused, and valid input only is if its percentage can't be given.
   claim if succeeds { is_valid(results, rules) }
   claim if fails problem { not is_valid(results, rules) or problem is :ratio_too_large }

@@ -39,7 +39,14 @@ pub spec fn is_convincing(
     }
 }
 
+// Any two of these ceilings can be added up in an i128.
+pub spec fn has_bounded_ceilings(evidence: Evidence) -> Bool {
+  every ceiling in evidence.ceilings { -(1 << 126) < ceiling < 1 << 126 }
+}
+
 pub fn confirms(sheet: Sheet, values: [i128], statuses: [Status], evidence: Evidence) -> Bool {
+  proved require has_bounded_ceilings(evidence)
+  claim never panics
   claim if is_convincing(sheet, values, statuses, evidence) { result }
   claim if result {
     values.size == sheet.results.size and is_permitted(sheet.results, sheet.categories, statuses)
@@ -108,6 +115,7 @@ fn status_fits(sheet: Sheet, statuses: [Status], at: Size) -> Bool {
 
 fn ceiling_covers(sheet: Sheet, values: [i128], evidence: Evidence, at: Size) -> Bool {
   proved require fits(sheet, values, evidence) and at < values.size
+  proved require has_bounded_ceilings(evidence)
   claim result == covers(sheet, values, evidence, at)
 
   entry = sheet.results[at]
@@ -127,7 +135,7 @@ fn ceiling_is_reached(
   at: Size,
 ) -> Bool {
   proved require fits(sheet, values, evidence) and statuses.size == values.size and at < values.size
-  proved require has_fitting_status(sheet.results, statuses, at)
+  proved require has_fitting_status(sheet.results, statuses, at) and has_bounded_ceilings(evidence)
   claim result == (pair_shortfall(sheet, values, evidence, statuses, at) == 0)
 
   ceiling = evidence.ceilings[at]

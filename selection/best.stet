@@ -42,7 +42,9 @@ pub fn best_ratio(sheet: Sheet) -> Selection {
 
   while best_rival(sheet, margin_over(best)) is some(rival) {
     invariant is_sound(sheet, best) and best.possible > 0
+    decreases room_above(best.earned.units, best.possible.units)
 
+    proof higher_leaves_less_room(best, rival)
     best = rival
   }
 
@@ -57,7 +59,12 @@ fn margin_over(best: Selection) -> Rates {
 // Of the selections that have a ratio and are worth more than 0, returns the one that's worth most.
 fn best_rival(sheet: Sheet, rates: Rates) -> Selection? {
   proved require are_modest(rates)
-  claim if result is some(rival) { is_sound(sheet, rival) and rival.possible > 0 }
+  claim if result is some(rival) {
+    is_sound(sheet, rival)
+      and rival.possible > 0
+      and exact_worth(sheet.results, rates, rival.statuses) > 0
+  }
+
   claim every other: List<Status> {
     if result is none and is_allowed(sheet, other) and possible_by(sheet.results, other) > 0 {
       exact_worth(sheet.results, rates, other) <= 0
@@ -82,7 +89,10 @@ fn best_rival(sheet: Sheet, rates: Rates) -> Selection? {
   var rival: Selection? = none, rival_margin: i128 = 0
   for at, entry in sheet.results {
     invariant if rival is some(found) {
-      is_sound(sheet, found) and found.possible > 0
+      is_sound(sheet, found)
+        and found.possible > 0
+        and exact_worth(sheet.results, rates, found.statuses) > 0
+        and rival_margin > 0
     } else {
       rival_margin == 0
     }
@@ -168,6 +178,7 @@ fn values_at(results: [Result], rates: Rates) -> List<i128> {
 
 fn most_valuable(sheet: Sheet, values: [i128]) -> Selection {
   proved require values.size == sheet.results.size and every value in values { is_bounded(value) }
+  claim never panics
   claim is_sound(sheet, result)
   claim every other: List<Status> {
     if is_allowed(sheet, other) { value_of(values, other) <= value_of(values, result.statuses) }
@@ -175,7 +186,6 @@ fn most_valuable(sheet: Sheet, values: [i128]) -> Selection {
 
   (statuses, evidence) = search.most_valuable(sheet, values)
   if not audit.confirms(sheet, values, statuses, evidence) {
-    prove false
     panic("the search finds a permitted selection, and shows that none is better")
   }
 
@@ -186,6 +196,8 @@ fn most_valuable(sheet: Sheet, values: [i128]) -> Selection {
     invariant -all_earned(sheet.results[..at]) <= earned.units <= all_earned(sheet.results[..at])
     invariant possible.units <= all_possible(sheet.results[..at])
 
+    prove all_earned(sheet.results[..at + 1]) <= all_earned(sheet.results)
+    prove all_possible(sheet.results[..at + 1]) <= all_possible(sheet.results)
     if statuses[at].counts() {
       earned += entry.earned()
       possible += entry.possible

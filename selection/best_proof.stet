@@ -95,3 +95,41 @@ proof fn when_points_are_possible(results: [Result], statuses: [Status]) {
   claim (possible_by(results, statuses) > 0)
     == any at in 0..results.size { is_in_total(statuses[at]) and results[at].possible > 0 }
 }
+
+// How far a ratio is below the highest that there can be, in steps so fine that any two differ by
+// one.
+spec fn room_above(earned: Int, possible: Int) -> Int {
+  limit = max_points.units
+  if possible <= 0 {
+    0
+  } else {
+    limit * limit * limit - (earned * limit * limit).floor_div(possible)
+  }
+}
+
+proof fn higher_leaves_less_room(lower: Selection, higher: Selection) {
+  require 0 < lower.possible <= max_points,
+    0 < higher.possible <= max_points,
+    higher.earned <= max_points
+  require higher.earned.units * lower.possible.units > lower.earned.units * higher.possible.units
+  claim 0
+    <= room_above(higher.earned.units, higher.possible.units)
+    < room_above(lower.earned.units, lower.possible.units)
+
+  steps_apart(lower.earned.units, lower.possible.units, higher.earned.units, higher.possible.units)
+}
+
+// If a / p is less than b / q, it's less by at least 1 / (p * q).
+proof fn steps_apart(a: Int, p: Int, b: Int, q: Int) {
+  spec limit = max_points.units
+
+  require 0 < p <= limit, 0 < q <= limit, a * q < b * p
+
+  claim (a * limit * limit).floor_div(p) < (b * limit * limit).floor_div(q)
+
+  lower = (a * limit * limit).floor_div(p)
+  prove p * q <= limit * limit
+  prove lower * p * q <= a * limit * limit * q
+  prove (lower + 1) * q * p <= b * limit * limit * p
+  prove (lower + 1) * q <= b * limit * limit
+}

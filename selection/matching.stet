@@ -544,6 +544,8 @@ fn Matching.search_from(edit self, first: Size) -> (List<Step>, Size?) {
       }
     }
 
+    decreases (@stuck_at.size - steps.size, steps.sum(step => step.left) + turns.size)
+
     if steps[at].left == 0 { continue }
     steps[at].left -= 1
     turns.push_back(at)
@@ -556,6 +558,7 @@ fn Matching.search_from(edit self, first: Size) -> (List<Step>, Size?) {
     turns.push_back(steps.size)
     handover = Handover { previous: at, target }
     steps.push(Step { remover: holder, handover, left: @removers[holder].targets.size })
+    proof pigeonhole_in_range(steps, step => step.remover, 0, @stuck_at.size)
     if @first_open(holder) is some(open) { return (steps, open) }
   }
 

@@ -4,7 +4,7 @@
 part search_proof
 
 import ../counted { Result, Status }
-import ./audit { Evidence, is_convincing }
+import ./audit { Evidence, has_bounded_ceilings, is_convincing }
 import ./matching {
   Fate, Remover, Solution, are_in_range, has_ranked_targets, held_by, is_best, is_bounded,
   is_solvable, price_of,
@@ -16,7 +16,7 @@ import ./sheet { Sheet, is_droppable, takes_a_place }
 
 pub fn most_valuable(sheet: Sheet, values: [i128]) -> (List<Status>, Evidence) {
   proved require are_values_for(sheet, values)
-  claim is_convincing(sheet, values, result.0, result.1)
+  claim is_convincing(sheet, values, result.0, result.1) and has_bounded_ceilings(result.1)
 
   substitutes = useful_substitutes(sheet)
   removers = removers_for(sheet, values, substitutes)
@@ -141,7 +141,7 @@ fn evidence_of(sheet: Sheet, values: [i128], statuses: [Status], solution: Solut
   }
 
   proved require every offer in solution.offers { is_bounded(offer) }
-  claim is_evidence_of(sheet, values, statuses, solution, result)
+  claim is_evidence_of(sheet, values, statuses, solution, result) and has_bounded_ceilings(result)
 
   ceilings = List.filled_by(values.size, at => match statuses[at] {
     :counted | :dropped | :replaced_by(_) => price(values, solution, at)
