@@ -6,7 +6,8 @@ pub module
 import ./selection/bands
 import ./selection/best { Selection, best_ratio, best_sum }
 import ./selection/meaning {
-  earned_by, is_permitted, is_unbeaten_ratio, is_unbeaten_sum, possible_by, reaches,
+  earned_by, is_in_total, is_permitted, is_unbeaten_ratio, is_unbeaten_sum, is_weightiest,
+  possible_by, reaches,
 }
 import ./selection/sheet { Sheet }
 import ./selection/validity { are_ordinary, has_best_ratio, has_problem, is_huge, is_valid }
@@ -81,7 +82,11 @@ pub type Status =
   | unused
 
 // Whether the result's points are in the total.
-pub fn Status.counts(self) -> Bool { self is :counted | :replaces(_) }
+pub fn Status.counts(self) -> Bool {
+  claim result == is_in_total(self)
+
+  self is :counted | :replaces(_)
+}
 
 pub type Total =
   | sum(Points)
@@ -172,6 +177,16 @@ pub fn select(results: [Result], rules: Rules) -> Report fails Problem {
     match rules.goal {
       :sum => is_unbeaten_sum(results, rules.categories, result.earned)
       :ratio => is_unbeaten_ratio(results, rules.categories, result.earned, result.possible)
+    }
+  }
+
+  // Of the selections with the best ratio, it has the most points possible. If none has a ratio, it
+  // has the best sum.
+  claim if succeeds and rules.goal is :ratio {
+    if result.possible > 0 {
+      is_weightiest(results, rules.categories, result.earned, result.possible)
+    } else {
+      is_unbeaten_sum(results, rules.categories, result.earned)
     }
   }
 

@@ -7,8 +7,8 @@ import ../counted { Points, Result, Status, max_points }
 import ./audit
 import ./matching { is_bounded }
 import ./meaning {
-  earned_by, is_in_total, is_permitted, is_unbeaten_ratio, is_unbeaten_sum, possible_by, score_of,
-  value_of,
+  earned_by, is_in_total, is_permitted, is_unbeaten_ratio, is_unbeaten_sum, is_weightiest,
+  possible_by, score_of, value_of,
 }
 import ./search
 import ./sheet { Sheet }
@@ -36,15 +36,35 @@ pub fn best_sum(sheet: Sheet) -> Selection {
 pub fn best_ratio(sheet: Sheet) -> Selection {
   claim is_sound(sheet, result)
   claim is_unbeaten_ratio(sheet.results, sheet.categories, result.earned, result.possible)
+  claim if result.possible > 0 {
+    is_weightiest(sheet.results, sheet.categories, result.earned, result.possible)
+  } else {
+    is_unbeaten_sum(sheet.results, sheet.categories, result.earned)
+  }
 
   var best = best_at(sheet, by_possible)
   if best.possible == 0 { return best_sum(sheet) }
 
   while best_rival(sheet, margin_over(best)) is some(rival) {
     invariant is_sound(sheet, best) and best.possible > 0
+    invariant is_weightiest(sheet.results, sheet.categories, best.earned, best.possible)
     decreases room_above(best.earned.units, best.possible.units)
 
     proof higher_leaves_less_room(best, rival)
+    prove every other: List<Status> {
+      if is_allowed(sheet, other) and possible_by(sheet.results, other) > rival.possible.units {
+        earned_by(sheet.results, other) * rival.possible.units
+          < rival.earned.units * possible_by(sheet.results, other)
+      }
+    } by {
+      heavier_is_lower(
+        best,
+        rival,
+        earned_by(sheet.results, other),
+        possible_by(sheet.results, other),
+      )
+    }
+
     best = rival
   }
 
@@ -66,8 +86,9 @@ fn best_rival(sheet: Sheet, rates: Rates) -> Selection? {
   }
 
   claim every other: List<Status> {
-    if result is none and is_allowed(sheet, other) and possible_by(sheet.results, other) > 0 {
-      exact_worth(sheet.results, rates, other) <= 0
+    if is_allowed(sheet, other) and possible_by(sheet.results, other) > 0 {
+      exact_worth(sheet.results, rates, other)
+        <= if result is some(rival) { exact_worth(sheet.results, rates, rival.statuses) } else { 0 }
     }
   }
 
@@ -91,14 +112,14 @@ fn best_rival(sheet: Sheet, rates: Rates) -> Selection? {
     invariant if rival is some(found) {
       is_sound(sheet, found)
         and found.possible > 0
-        and exact_worth(sheet.results, rates, found.statuses) > 0
+        and exact_worth(sheet.results, rates, found.statuses) == rival_margin
         and rival_margin > 0
     } else {
       rival_margin == 0
     }
 
     invariant every done in 0..at {
-      if rival is none and sheet.results[done].possible > 0 { never_gains(sheet, values, done) }
+      if sheet.results[done].possible > 0 { gains_at_most(sheet, values, done, rival_margin) }
     }
 
     if entry.possible == 0 { continue }
@@ -123,8 +144,12 @@ fn favoring(sheet: Sheet, values: [i128], at: Size, most: i128) -> Selection {
   }
 
   claim is_sound(sheet, result)
-  claim never_gains(sheet, values, at)
-    or (is_in_total(result.statuses[at]) and value_of(values, result.statuses) > 0)
+  claim gains_at_most(
+    sheet,
+    values,
+    at,
+    if is_in_total(result.statuses[at]) { value_of(values, result.statuses) } else { 0 },
+  )
 
   var favored = copy values
   favored[at] += most

@@ -44,12 +44,12 @@ spec fn exact_worth(results: [Result], rates: Rates, statuses: [Status]) -> Int 
   rates.earned * earned_by(results, statuses) + rates.possible * possible_by(results, statuses)
 }
 
-// No permitted selection in which this result counts is worth more than 0.
-spec fn never_gains(sheet: Sheet, values: [i128], at: Int) -> Bool {
+// No permitted selection in which this result counts is worth more than `gain`.
+spec fn gains_at_most(sheet: Sheet, values: [i128], at: Int, gain: Int) -> Bool {
   require values.size == sheet.results.size, 0 <= at < values.size
 
   every other: List<Status> {
-    if is_allowed(sheet, other) and is_in_total(other[at]) { value_of(values, other) <= 0 }
+    if is_allowed(sheet, other) and is_in_total(other[at]) { value_of(values, other) <= gain }
   }
 }
 
@@ -132,4 +132,19 @@ proof fn steps_apart(a: Int, p: Int, b: Int, q: Int) {
   prove lower * p * q <= a * limit * limit * q
   prove (lower + 1) * q * p <= b * limit * limit * p
   prove (lower + 1) * q <= b * limit * limit
+}
+
+// If a heavier selection than `rival` beats `best` by no wider a margin, it has a lower ratio.
+proof fn heavier_is_lower(best: Selection, rival: Selection, earned: Int, possible: Int) {
+  spec margin = best.possible.units * rival.earned.units - best.earned.units * rival.possible.units
+
+  require best.possible > 0, 0 < rival.possible.units < possible, margin > 0
+  require best.possible.units * earned - best.earned.units * possible <= margin
+
+  claim earned * rival.possible.units < rival.earned.units * possible
+
+  prove (best.possible.units * earned - best.earned.units * possible) * rival.possible.units
+    < margin * possible
+  prove best.possible.units * (earned * rival.possible.units)
+    < best.possible.units * (rival.earned.units * possible)
 }

@@ -117,6 +117,22 @@ pub spec fn is_unbeaten_ratio(
   }
 }
 
+// No permitted selection with this ratio, or a higher one, has more points possible.
+pub spec fn is_weightiest(
+  results: [Result],
+  categories: [Category],
+  earned: Points,
+  possible: Points,
+) -> Bool {
+  every other: List<Status> {
+    if is_permitted(results, categories, other)
+        and earned_by(results, other) * possible.units
+          >= earned.units * possible_by(results, other) {
+      possible_by(results, other) <= possible.units
+    }
+  }
+}
+
 // Whether a report's exact total is at least `mark`, which is a percentage if the goal is a ratio.
 pub spec fn reaches(report: Report, goal: Goal, mark: Int) -> Bool {
   match goal {
