@@ -69,3 +69,4 @@ test "a percentage is rounded down" {
 }
 
 expect "{Total.sum(120)} {Total.percent(67.5)} {Total.nothing_possible}" == "120 67.5% no total"
+expect "{Total.sum(0)} {Total.sum(-0.05)} {Total.percent(100)}" == "0 -0.05 100%"

@@ -95,3 +95,11 @@ test "a problem's message names what's at fault" {
 
 expect "{Problem.too_many_points}" == "the points add up to more than 100,000,000,000,000"
 expect "{Problem.unknown_category("mian")}" == `the rules have no category named "mian"`
+expect "{Problem.duplicate_result("x")}" == `two results are named "x"`
+expect "{Problem.duplicate_category("x")}" == `two categories are named "x"`
+expect "{Problem.duplicate_band("x")}" == `the band "x" starts at the same total as another`
+expect "{Problem.unknown_result("x")}" == `a substitute names "x", but there's no such result`
+expect "{Problem.replaces_substitute("x")}" == `"x" is a substitute, so it can't be replaced`
+expect "{Problem.negative_possible("x")}" == `"x" has a negative number of points possible`
+expect "{Problem.too_many_compulsory("x")}" == `"x" has more compulsory results than may count`
+expect "{Problem.ratio_too_large}" == "the ratio is too large to give as a percentage"
