@@ -12,7 +12,6 @@ pub fn check(bands: [Band]) fails Problem {
 
   var starts = Set<Points>()
   for at, band in bands {
-    invariant have_distinct_starts(bands[..at])
     invariant every start: Points {
       starts.has(start) == any done in 0..at { bands[done].from == start }
     }

@@ -46,6 +46,7 @@ pub fn best_ratio(sheet: Sheet) -> Selection {
   if best.possible == 0 { return best_sum(sheet) }
 
   while best_rival(sheet, margin_over(best)) is some(rival) {
+    // Each round raises the ratio, and keeps to the heaviest selection that reaches it.
     invariant is_sound(sheet, best) and best.possible > 0
     invariant is_weightiest(sheet.results, sheet.categories, best.earned, best.possible)
     decreases room_above(best.earned.units, best.possible.units)

@@ -130,7 +130,6 @@ proof fn steps_apart(a: Int, p: Int, b: Int, q: Int) {
   lower = (a * limit * limit).floor_div(p)
   prove p * q <= limit * limit
   prove lower * p * q <= a * limit * limit * q
-  prove (lower + 1) * q * p <= b * limit * limit * p
   prove (lower + 1) * q <= b * limit * limit
 }
 
@@ -145,6 +144,4 @@ proof fn heavier_is_lower(best: Selection, rival: Selection, earned: Int, possib
 
   prove (best.possible.units * earned - best.earned.units * possible) * rival.possible.units
     < margin * possible
-  prove best.possible.units * (earned * rival.possible.units)
-    < best.possible.units * (rival.earned.units * possible)
 }

@@ -156,7 +156,6 @@ pub fn solve(values: [i128], removers: [Remover]) -> Solution {
   matching.start()
   matching.take_turns()
   offers = matching.stuck_at.map(level => level else matching.level)
-  prove every at in 0..values.size { not matching.is_waiting(at) }
   Solution { fates: take matching.fates, offers }
 }
 
@@ -218,18 +217,6 @@ fn Matching.remove_worst(edit self, remover: Size, count: Int) {
   }
 
   for done in 0..count {
-    invariant @fates.size == @values.size
-    invariant every at in 0..@values.size {
-      @fates[at]
-        == if targets[..done].has(Size(at)) { :removed_by(remover) } else { (old @fates)[at] }
-    }
-
-    invariant every other in 0..@removers.size {
-      held_by(@fates, other)
-        == held_by(old @fates, other) + (if other == remover { done } else { 0 })
-    }
-
-    prove @fates[targets[done]] is :open
     @fates[@removers[remover].targets[done]] = :removed_by(remover)
   }
 }
@@ -345,10 +332,6 @@ fn Matching.take_turns(edit self) {
   }
 }
 
-spec fn has_turn(turns: [Turn], from: Size, at: Int) -> Bool {
-  any later in from..turns.size { turns[later].at == at }
-}
-
 // Highest value first. Of two that are equal, the earlier one is first.
 fn best_first(values: [i128], is_waiting: [Bool]) -> List<Turn> {
   proved require is_waiting.size == values.size
@@ -370,10 +353,6 @@ fn best_first(values: [i128], is_waiting: [Bool]) -> List<Turn> {
   for at, value in values {
     invariant every turn in turns {
       turn.at < at and is_waiting[turn.at] and turn.value == values[turn.at]
-    }
-
-    invariant every done in 0..at {
-      if is_waiting[done] { has_turn(turns, 0, done) }
     }
 
     invariant every later in 0..turns.size {
@@ -412,9 +391,6 @@ fn Matching.make_optional_removals(edit self, remover: Size) {
 
   for held in @removers[remover].least..@removers[remover].most {
     invariant @is_sound() and @follows(old self) and held_by(@fates, remover) == held
-    invariant every other in 0..@removers.size {
-      other == remover or held_by(@fates, other) == held_by(old @fates, other)
-    }
 
     if not @remove_one_more(remover) { break }
   }
@@ -458,19 +434,16 @@ fn Matching.remove_one_more(edit self, first: Size) -> Bool {
   if @stuck_at[first] is not none { return false }
   if @first_open(first) is some(target) {
     @fates[target] = :removed_by(first)
-    proof moves_keep_prices(old self, self)
     return true
   }
 
   (steps, open) = @search_from(first)
   if open is some(target) {
     @hand_over(steps, target)
-    proof moves_keep_prices(old self, self)
     return true
   }
 
   for done, step in steps {
-    invariant @stuck_at.size == @removers.size
     invariant every remover in 0..@removers.size {
       @stuck_at[remover]
         == if is_reached(steps[..done], remover) { @level } else { (old @stuck_at)[remover] }
@@ -479,13 +452,10 @@ fn Matching.remove_one_more(edit self, first: Size) -> Bool {
     @stuck_at[step.remover] = @level
   }
 
-  prove @is_shaped()
   prove every remover in 0..@removers.size {
     @stuck_at[remover] == if is_reached(steps, remover) { @level } else { (old @stuck_at)[remover] }
   }
 
-  prove every remover in 0..@removers.size { @offer(remover) == (old self).offer(remover) }
-  prove every at in 0..@values.size { @price(at) == (old self).price(at) }
   prove @stays_stuck()
   false
 }
@@ -587,8 +557,6 @@ fn Matching.hand_over(edit self, steps: [Step], open: Size) {
   var at = steps.size - 1
   @fates[open] = :removed_by(steps[at].remover)
   while steps[at].handover is some(handover) {
-    invariant 0 <= at < steps.size
-    invariant are_moves_of(@fates, old @fates, @stuck_at) and are_held_by_suitors(@removers, @fates)
     invariant every remover in 0..@removers.size {
       held_by(@fates, remover)
         == held_by(old @fates, remover) + (if remover == steps[at].remover { 1 } else { 0 })
@@ -604,8 +572,6 @@ fn Matching.hand_over(edit self, steps: [Step], open: Size) {
 
     decreases at
 
-    prove can_hand_over(@removers, old @fates, steps, at)
-    prove @fates[handover.target] == :removed_by(steps[at].remover)
     at = handover.previous
     @fates[handover.target] = :removed_by(steps[at].remover)
   }
@@ -622,7 +588,6 @@ fn Matching.first_open(edit self, remover: Size) -> Size? {
 
   targets = @removers[remover].targets
   while @taken[remover] < targets.size {
-    invariant @is_shaped()
     decreases targets.size - @taken[remover]
 
     target = targets[@taken[remover]]

@@ -122,6 +122,10 @@ spec fn Matching.follows(self, before: Matching) -> Bool {
     }
 }
 
+spec fn has_turn(turns: [Turn], from: Size, at: Int) -> Bool {
+  any later in from..turns.size { turns[later].at == at }
+}
+
 spec fn are_open(fates: [Fate], targets: [Size]) -> Bool {
   every target in targets { target < fates.size and fates[target] is :open }
 }
@@ -175,19 +179,4 @@ spec fn is_loose(fate: Fate, stuck_at: [i128?]) -> Bool {
 
 spec fn has_none_open(fates: [Fate], targets: [Size]) -> Bool {
   every target in targets { target < fates.size and fates[target] is not :open }
-}
-
-proof fn moves_keep_prices(before: Matching, after: Matching) {
-  require before.has_fair_prices(), after.has_sizes()
-  require after.values == before.values, after.removers == before.removers
-  require after.level == before.level, after.stuck_at == before.stuck_at
-  require are_bookmarks_in(after.removers, before.fates, after.taken, after.cursors)
-  require are_moves_of(after.fates, before.fates, before.stuck_at)
-  require are_held_by_suitors(after.removers, after.fates)
-  claim after.has_fair_prices() and after.follows(before)
-
-  prove after.is_shaped()
-  prove every at in 0..after.values.size {
-    after.price(at) == before.price(at) and after.is_waiting(at) == before.is_waiting(at)
-  }
 }

@@ -22,9 +22,7 @@ pub fn most_valuable(sheet: Sheet, values: [i128]) -> (List<Status>, Evidence) {
   removers = removers_for(sheet, values, substitutes)
   proof removers_are_solvable(sheet, values, substitutes, removers)
   solution = matching.solve(values, removers)
-  proof fates_are_lawful(sheet, values, substitutes, removers, solution)
   statuses = statuses_of(sheet, substitutes, solution.fates)
-  proof statuses_fit(sheet, substitutes, solution.fates, statuses)
   evidence = evidence_of(sheet, values, statuses, solution)
   proof best_is_convincing(sheet, values, substitutes, removers, solution, statuses, evidence)
   (statuses, evidence)
@@ -36,8 +34,6 @@ fn useful_substitutes(sheet: Sheet) -> List<Size> {
 
   var substitutes = List<Size>()
   for at, targets in sheet.targets_of {
-    invariant are_useful_substitutes(sheet, substitutes, at)
-
     if not targets.is_empty() { substitutes.push(at) }
   }
 
@@ -60,7 +56,6 @@ fn drop_removers(sheet: Sheet, values: [i128]) -> List<Remover> {
 
   var members = List.filled(sheet.drops.size, List<Size>())
   for at, entry in sheet.results {
-    invariant members.size == sheet.drops.size
     invariant every category in 0..members.size {
       are_members_of(sheet, category, members[category], at)
     }
@@ -70,7 +65,6 @@ fn drop_removers(sheet: Sheet, values: [i128]) -> List<Remover> {
 
   var is_alone = List.filled(sheet.drops.size, true)
   for at, targets in sheet.targets_of {
-    invariant is_alone.size == sheet.drops.size
     invariant every done in 0..at {
       every target in sheet.targets_of[done] { not is_alone[sheet.category_of[target]] }
     }

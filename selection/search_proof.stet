@@ -168,18 +168,6 @@ spec fn is_evidence_of(
     }
 }
 
-proof fn fates_are_lawful(
-  sheet: Sheet,
-  values: [i128],
-  substitutes: [Size],
-  removers: [Remover],
-  solution: Solution,
-) {
-  require are_removers_for(sheet, values, substitutes, removers), are_in_range(values, removers)
-  require is_best(values, removers, solution)
-  claim are_lawful(sheet, substitutes, solution.fates)
-}
-
 proof fn statuses_fit(sheet: Sheet, substitutes: [Size], fates: [Fate], statuses: [Status]) {
   require are_lawful(sheet, substitutes, fates),
     show_fates(sheet, substitutes, fates, statuses, fates.size)
@@ -252,7 +240,5 @@ proof fn best_is_convincing(
     if is_optional(sheet.results[at]) {
       evidence.ceilings[at] >= solution.offers[sheet.category_of[at]]
     }
-  } by {
-    prove removers[sheet.category_of[at]].targets.has(Size(at))
   }
 }

@@ -91,7 +91,6 @@ fn check_points(results: [Result]) fails Problem {
   var earned: i128 = 0, possible: i128 = 0
   for at, entry in results {
     invariant earned == all_earned(results[..at]) and possible == all_possible(results[..at])
-    invariant are_within_limit(results[..at])
 
     earned += i128(entry.earned().units).abs()
     possible += entry.possible.units
