@@ -22,12 +22,16 @@
    twice.
 6. The total is exactly what the results that are shown as counting add up to.
 7. My band is the highest one that my exact total reaches. Rounding never moves me across a line.
+8. If my input is valid, I get a report, unless my percentage is too large to give. It never crashes
+   or hangs my program.
+9. If my input isn't valid, it's refused, for a reason that's true and that names what's at fault.
 
 ## Other rules
 - A higher total is always the better one. For low-point scoring, negate the scores.
 - Of selections with the same best ratio, the one with the most points possible is chosen. For a sum,
   no optional drop or replacement is made unless it raises the total.
 - Of two scored results in a category that are alike but for their names, the later one is dropped first.
+- Which selection wins any other tie isn't promised, nor which problem is given if there are several.
 - A substitute that was itself missed or excused replaces nothing.
 - A substitute may replace a result in another category, and then takes that result's place in the
   quota there. Its own category has to exist, but has no effect.

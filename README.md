@@ -74,24 +74,51 @@ results than its `:best(n)`. It also fails if the points add up to more than 10^
 is beyond about 9 × 10^14.
 
 ## How sure it is
-**Checked on every call.** The search itself isn't proved. Each answer that it gives goes through an
-audit, and `select` panics if that fails. It's proved that whenever a report is returned:
+**Proved, for every input:**
+- `select` ends, and never panics.
+- Valid input gets a report, unless its best percentage is too large to give, which can't happen with
+  scores from zero to full marks. Invalid input is refused.
+- A `Problem` is true of the input, and the name in it is that of what's at fault.
 - No selection that the rules allow has a better sum, or a better ratio.
+- Of those with the best ratio, the report's has the most points possible. If none has a ratio, the
+  report's has the best sum.
 - Each category keeps to its quota.
 - A compulsory result counts, unless it's excused, or it's missed and its substitute counts.
 - An excused result is in neither the points earned nor the points possible.
 - Only a missed result is replaced, by a substitute that names it, and no substitute is used twice.
+- `earned` and `possible` are the sums over the results that count, the total is worked out from them
+  exactly before it's rounded down, and the band is the highest one that's reached.
 
-**Proved outright.** `earned` and `possible` are the sums over the results that count, the total is
-worked out from them exactly before it's rounded down, and the band is the highest one that's reached.
+**Where the proofs stop.** They take the rules to mean what
+[selection/meaning.stet](selection/meaning.stet) says, and valid input to be what
+[selection/validity.stet](selection/validity.stet) says. They trust Stet's standard library, assume
+that memory doesn't run out, and don't say how long a call takes.
 
-[selection/meaning.stet](selection/meaning.stet) has the definitions that these claims use.
+**Checked on every call.** Each answer of the search also goes through an audit, which is proved
+always to pass.
 
-**Only tested.** That valid input always gets a report, with no refusal, panic or endless search;
-that bad input is refused; and how ties are broken. Random cases of up to ten results are compared
-with a model that tries every selection, and larger ones rely on the audit.
+**Only tested.** The text of a `Problem` or a `Total`, and two rules on ties: that a sum makes no
+optional drop or replacement that doesn't raise it, and that the later of two like results is dropped
+first. Random cases of up to twelve results are compared with a model that tries every selection,
+which also checks the definitions that the proofs use.
 
 ## Speed
-Half a million results take about 1.5 s. Two unusual inputs grow faster than that. A thousand
-substitutes that can each replace any of a thousand missed results take 12 s. A ratio of 2,000
-results takes 2 s if the rules would let extra credit, with no points possible, count alone.
+These times were measured on one machine, and no bound is proved.
+
+| Input | Time |
+|-|-|
+| Half a million results, with no substitutes | About 1 s |
+| Half a million, of which half are missed and each has a make-up of its own | 1 to 4 s |
+| A thousand substitutes that can each replace any of a thousand missed results | Under 1 s |
+
+[test/large.stet](test/large.stet) runs smaller ones of these shapes and of some others, and fails if
+one becomes far slower than a plain category.
+
+Two kinds of input are known to grow much faster than their size, and there may be more:
+- **A ratio whose rules would let extra credit, with no points possible, count alone** takes a search
+  for each result. That's about 1 s for 2,000 results, and 18 s for 8,000.
+- **Substitutes that compete for the same misses** can each take a search through all the others. If
+  each names three misses at random, 50,000 have taken 1.3 s, and 250,000 a minute. If the first
+  names one miss, the second two, and so on, 1,000 have taken 1.4 s, and 2,000 have taken 14 s.
+
+So if strangers supply the input, limit its size or the time that a call may take.

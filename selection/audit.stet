@@ -1,5 +1,6 @@
-// Confirms that a selection is permitted, and that no permitted one is worth more. The search is
-// too clever to trust, so each of its answers comes with evidence, and goes through here.
+// Confirms that a selection is permitted, and that no permitted one is worth more. Each answer
+// of the search comes with evidence, and goes through here. The search is proved to pass, but the
+// rules hold even of one that isn't, as while it's being tuned.
 
 part audit_proof
 

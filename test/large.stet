@@ -1,5 +1,5 @@
 // Runs inputs that are far larger than any real season or course, and prints how long each took.
-// `select` audits its own answers, so a wrong one panics. An argument multiplies the sizes.
+// It fails if a shape is far slower than the others. An argument multiplies the sizes.
 
 import counted { Category, Goal, Points, Quota, Result, Rules, Score }
 import random
