@@ -3,6 +3,7 @@
 
 import counted { Category, Goal, Points, Quota, Result, Rules, Score }
 import random
+import tasks
 
 // Each shape is run for both goals, and with each kind of quota.
 type Shape =
@@ -138,14 +139,21 @@ fn run_every_way(case: Case) -> Duration {
   longest
 }
 
-// This takes a search for each result, so it's quadratic, as README.md says.
-fn run_with_extra_credit_alone(size: Size) {
+// Every result may be dropped, so the extra credit could count alone.
+fn run_with_extra_credit_alone(size: Size, limit: Duration) {
   var rng = random.new(1)
   bonus = Result { name: "bonus", category: "c0", score: :scored(5), possible: 0 }
   results = drawn(edit rng, size, 1) + [bonus]
   rules = Rules { goal: :ratio, categories: [Category { name: "c0", quota: :may_drop(size) }] }
   start = Clock.monotonic()
-  kept = counted.select(results, rules).statuses.count(status => status.counts())
+  report = tasks.isolated(
+    limits: tasks.Limits { cpu: :total(limit) },
+    () => counted.select(results, rules),
+  ) catch tasks.StopReport(stop) {
+    panic("extra credit that could count alone: {stop}")
+  }
+
+  kept = report.statuses.count(status => status.counts())
   time = Clock.monotonic() - start
   if kept != 2 {
     panic("extra credit counts with {kept - 1} results, and not with one")
@@ -165,11 +173,10 @@ fn main() {
 
   // Comparing the shapes leaves the machine's speed out of it. The slowest takes about 3 times as
   // long as the plainest, and a quadratic search would take over 1,000 times.
+  limit = times[Int(Shape.one_category)] * 50
   for shape in Shape.all {
-    if times[Int(shape)] > times[Int(Shape.one_category)] * 50 {
-      panic("{shape.name} has become slow")
-    }
+    if times[Int(shape)] > limit { panic("{shape.name} has become slow") }
   }
 
-  run_with_extra_credit_alone(Size(400 * scale))
+  run_with_extra_credit_alone(Size(100_000 * scale), limit)
 }
