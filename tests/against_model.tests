@@ -85,6 +85,23 @@ fn draw_sparse_case(edit rng: random.Rng, goal: Goal, max_places: Int) -> (List<
   (results, Rules { goal, categories })
 }
 
+// Much of it is extra credit, and the quotas often let that count alone.
+fn draw_extra_credit_case(edit rng: random.Rng) -> (List<Result>, Rules) {
+  var (results, rules) = draw_case(edit rng, :ratio, 10)
+  for edit entry in results {
+    if entry.role is :compulsory or rng.below(3) == 0 { entry.possible = 0 }
+  }
+
+  for edit category in rules.categories {
+    weighted = Size(results.count(entry => entry.category == category.name and entry.possible > 0))
+    if rng.below(3) > 0 {
+      category.quota = if rng.below(2) == 0 { :may_drop(weighted) } else { :must_drop(weighted) }
+    }
+  }
+
+  (results, rules)
+}
+
 fn expect_the_best(results: [Result], rules: Rules) {
   permitted = model.permitted_outcomes(results, rules)
   if permitted.is_empty() {
@@ -146,6 +163,14 @@ test "no permitted selection is better where substitutes name few results" (seed
   var rng = random.new(seed)
   for _ in 0..10 {
     (results, rules) = draw_sparse_case(edit rng, goal, 6)
+    expect_the_best(results, rules)
+  }
+}
+
+test "no permitted selection is better where extra credit could count alone" (seed: u64) {
+  var rng = random.new(seed)
+  for _ in 0..20 {
+    (results, rules) = draw_extra_credit_case(edit rng)
     expect_the_best(results, rules)
   }
 }
