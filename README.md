@@ -114,9 +114,7 @@ These times were measured on one machine, and no bound is proved.
 [test/large.stet](test/large.stet) runs smaller ones of these shapes and of some others, and fails if
 one becomes far slower than a plain category.
 
-Two kinds of input are known to grow much faster than their size, and there may be more:
-- **A ratio whose rules would let extra credit, with no points possible, count alone** takes a search
-  for each result. That's about 1 s for 2,000 results, and 18 s for 8,000.
+One kind of input is known to grow much faster than its size, and there may be more:
 - **Substitutes that compete for the same misses** can each take a search through all the others. If
   each names three misses at random, 50,000 have taken 1.3 s, and 250,000 a minute. If the first
   names one miss, the second two, and so on, 1,000 have taken 1.4 s, and 2,000 have taken 14 s.

@@ -98,7 +98,8 @@ fn best_rival(sheet: Sheet, rates: Rates) -> Selection? {
   if margin <= 0 { return none }
   if top.possible > 0 { return top }
 
-  // Only extra credit counts in `top`, so each result that would give it a ratio is tried in turn.
+  // Only extra credit counts in `top`, so a result that gives it a ratio has to be brought in. The
+  // first that's tried is the best, but the proof only relies on the loop to rule out the others.
   values = values_at(sheet.results, rates)
   prove every other: List<Status> {
     if is_allowed(sheet, other) {
@@ -109,7 +110,8 @@ fn best_rival(sheet: Sheet, rates: Rates) -> Selection? {
   }
 
   var rival: Selection? = none, rival_margin: i128 = 0
-  for at, entry in sheet.results {
+  var is_untried = sheet.results.map(entry => entry.possible > 0)
+  while cheapest_to_count(sheet, rates, is_untried, margin, rival_margin) is some(at) {
     invariant if rival is some(found) {
       is_sound(sheet, found)
         and found.possible > 0
@@ -119,11 +121,15 @@ fn best_rival(sheet: Sheet, rates: Rates) -> Selection? {
       rival_margin == 0
     }
 
-    invariant every done in 0..at {
-      if sheet.results[done].possible > 0 { gains_at_most(sheet, values, done, rival_margin) }
+    invariant is_untried.size == values.size and every done in 0..values.size {
+      if sheet.results[done].possible > 0 and not is_untried[done] {
+        gains_at_most(sheet, values, done, rival_margin)
+      }
     }
 
-    if entry.possible == 0 { continue }
+    decreases is_untried.count(untried => untried)
+
+    is_untried[at] = false
     candidate = favoring(sheet, values, at, margin)
     candidate_margin = worth(rates, candidate.earned, candidate.possible)
     proof when_points_are_possible(sheet.results, candidate.statuses)
@@ -133,6 +139,90 @@ fn best_rival(sheet: Sheet, rates: Rates) -> Selection? {
   }
 
   rival
+}
+
+// Finds the untried result that costs least to bring into a selection that's worth `most`, or none
+// if no selection with one is worth more than `to_beat`.
+//
+// Each pass lets in those that cost no more than an allowance. One of them costs no more than their
+// average, so that's the next allowance. Like the ratio, it takes only a few passes to settle.
+fn cheapest_to_count(
+  sheet: Sheet,
+  rates: Rates,
+  is_untried: [Bool],
+  most: i128,
+  to_beat: i128,
+) -> Size? {
+  proved require are_modest(rates) and is_untried.size == sheet.results.size
+  proved require is_modest_worth(most) and to_beat >= 0
+  proved require every other: List<Status> {
+    if is_allowed(sheet, other) { exact_worth(sheet.results, rates, other) <= most }
+  }
+
+  claim if result is some(at) { at < is_untried.size and is_untried[at] }
+  claim every other: List<Status> {
+    if result is none and is_allowed(sheet, other) and counts_any(is_untried, other) {
+      exact_worth(sheet.results, rates, other) <= to_beat
+    }
+  }
+
+  var cheapest: Size? = none, allowance = most - to_beat - 1
+  while allowance >= 0 {
+    invariant allowance < most
+      and if cheapest is some(at) {
+        at < is_untried.size and is_untried[at]
+      } else {
+        allowance == most - to_beat - 1
+      }
+
+    decreases allowance + 1
+
+    selection = allowing(sheet, rates, is_untried, allowance)
+    is_let_in =
+      List.filled_by(is_untried.size, at => is_untried[at] and selection.statuses[at].counts())
+    cheapest = is_let_in.find(true) else break
+    cost = most - worth(rates, selection.earned, selection.possible)
+    allowance = min(cost / is_let_in.count(is_in => is_in), allowance - 1)
+  }
+
+  cheapest
+}
+
+// The most valuable selection, if each untried result is worth `allowance` and a half more. Without
+// the half, a tie would decide whether one that costs just the allowance counts.
+fn allowing(sheet: Sheet, rates: Rates, is_untried: [Bool], allowance: i128) -> Selection {
+  proved require are_modest(rates) and is_untried.size == sheet.results.size
+  proved require is_modest_worth(allowance) and allowance >= 0
+  claim is_sound(sheet, result)
+
+  // If none of them counts even so, each costs more than the allowance.
+  claim every other: List<Status> {
+    if is_allowed(sheet, other)
+        and counts_any(is_untried, other)
+        and not counts_any(is_untried, result.statuses) {
+      exact_worth(sheet.results, rates, other) + allowance
+        < exact_worth(sheet.results, rates, result.statuses)
+    }
+  }
+
+  values = values_at(sheet.results, rates)
+  bonus = 2 * allowance + 1
+  doubled =
+    List.filled_by(values.size, at => 2 * values[at] + (if is_untried[at] { bonus } else { 0 }))
+  prove every other: List<Status> {
+    if is_allowed(sheet, other) {
+      if counts_any(is_untried, other) {
+        value_of(doubled, other) >= 2 * exact_worth(sheet.results, rates, other) + bonus
+      } else {
+        value_of(doubled, other) == 2 * exact_worth(sheet.results, rates, other)
+      }
+    }
+  } by {
+    value_is_worth(sheet.results, rates, values, other)
+    bonus_adds(values, doubled, is_untried, bonus, other)
+  }
+
+  most_valuable(sheet, doubled)
 }
 
 // Adds `most`, which no selection is worth more than, to one result's value. That gets it picked

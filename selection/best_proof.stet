@@ -53,6 +53,12 @@ spec fn gains_at_most(sheet: Sheet, values: [i128], at: Int, gain: Int) -> Bool 
   }
 }
 
+spec fn counts_any(is_marked: [Bool], statuses: [Status]) -> Bool {
+  require statuses.size >= is_marked.size
+
+  any at in 0..is_marked.size { is_marked[at] and is_in_total(statuses[at]) }
+}
+
 proof fn value_is_worth(results: [Result], rates: Rates, values: [i128], statuses: [Status]) {
   require are_values_at(results, rates, values), statuses.size >= results.size
   decreases results.size
@@ -87,6 +93,32 @@ proof fn favor_adds(values: [i128], favored: [i128], at: Int, statuses: [Status]
     index => if is_in_total(statuses[index]) { favored[index] } else { 0 },
     index => if is_in_total(statuses[index]) { values[index] } else { 0 },
   )
+}
+
+proof fn bonus_adds(
+  values: [i128],
+  doubled: [i128],
+  is_marked: [Bool],
+  bonus: Int,
+  statuses: [Status],
+) {
+  require doubled.size == values.size, is_marked.size == values.size, statuses.size >= values.size
+  require bonus >= 0,
+    every at in 0..values.size {
+      doubled[at] == 2 * values[at] + (if is_marked[at] { bonus } else { 0 })
+    }
+
+  decreases values.size
+  claim if counts_any(is_marked, statuses) {
+    value_of(doubled, statuses) >= 2 * value_of(values, statuses) + bonus
+  } else {
+    value_of(doubled, statuses) == 2 * value_of(values, statuses)
+  }
+
+  if values.size > 0 {
+    last = values.size - 1
+    bonus_adds(values[..last], doubled[..last], is_marked[..last], bonus, statuses)
+  }
 }
 
 proof fn when_points_are_possible(results: [Result], statuses: [Status]) {
