@@ -1,7 +1,7 @@
 // Runs inputs that are far larger than any real season or course, and prints how long each took.
 // It fails if a shape is far slower than the others. An argument multiplies the sizes.
 
-import counted { Category, Goal, Points, Quota, Result, Rules, Score }
+import counted { Category, Goal, Points, Quota, Report, Result, Rules, Score }
 import random
 import tasks
 
@@ -139,27 +139,61 @@ fn run_every_way(case: Case) -> Duration {
   longest
 }
 
+// Works out a ratio, and fails if that takes longer than `limit`.
+fn run_within(limit: Duration, name: Str, case: Case, quota: Quota) -> Report {
+  categories = List.filled_by(case.categories, at => Category { name: "c{at}", quota })
+  start = Clock.monotonic()
+  report = tasks.isolated(
+    limits: tasks.Limits { cpu: :total(limit) },
+    () => counted.select(case.results, Rules { goal: :ratio, categories }),
+  ) catch tasks.StopReport(stop) {
+    panic("{name}: {stop}")
+  }
+
+  Console.print("{name}: {case.results.size} results, {(Clock.monotonic() - start).ms()} ms")
+  report
+}
+
 // Every result may be dropped, so the extra credit could count alone.
 fn run_with_extra_credit_alone(size: Size, limit: Duration) {
   var rng = random.new(1)
   bonus = Result { name: "bonus", category: "c0", score: :scored(5), possible: 0 }
-  results = drawn(edit rng, size, 1) + [bonus]
-  rules = Rules { goal: :ratio, categories: [Category { name: "c0", quota: :may_drop(size) }] }
-  start = Clock.monotonic()
-  report = tasks.isolated(
-    limits: tasks.Limits { cpu: :total(limit) },
-    () => counted.select(results, rules),
-  ) catch tasks.StopReport(stop) {
-    panic("extra credit that could count alone: {stop}")
-  }
-
+  case = Case { results: drawn(edit rng, size, 1) + [bonus], categories: 1 }
+  report = run_within(limit, "extra credit that could count alone", case, :may_drop(size))
   kept = report.statuses.count(status => status.counts())
-  time = Clock.monotonic() - start
   if kept != 2 {
     panic("extra credit counts with {kept - 1} results, and not with one")
   }
+}
 
-  Console.print("extra credit could count alone: {size} results, {time.ms()} ms")
+// Makes each miss heavier than the next, and each substitute better than the next.
+fn Case.put_in_falling_order(edit self) {
+  misses = @results.size / 2
+  for at in 0..misses {
+    @results[at].possible = Points(misses - at)
+    @results[misses + at].score = :scored(Points.units(misses - at))
+  }
+}
+
+// The last substitutes and drops each have to move many others to get a place.
+fn run_with_three_random_misses(misses: Int, limit: Duration) {
+  var rng = random.new(1), naming = random.new(2)
+  var case = with_substitutes(
+    edit rng,
+    misses,
+    misses / 20,
+    _ => List.filled_by(3, _ => naming.below(misses)),
+  )
+  case.put_in_falling_order()
+  _ = run_within(limit, "three random misses each", case, :must_drop(2))
+}
+
+// The first substitute names one miss, the second two, and so on.
+fn run_with_nested_lists(misses: Int, limit: Duration) {
+  var rng = random.new(1)
+  var case = with_substitutes(edit rng, misses, 1, last => List.filled_by(last + 1, at => at))
+  case.put_in_falling_order()
+  _ = run_within(limit, "nested lists of misses", case, :must_drop(Size(misses / 10)))
 }
 
 fn main() {
@@ -179,4 +213,6 @@ fn main() {
   }
 
   run_with_extra_credit_alone(Size(100_000 * scale), limit)
+  run_with_three_random_misses(100_000 * scale, limit)
+  run_with_nested_lists((4_000_000 * scale).isqrt(), limit)
 }
