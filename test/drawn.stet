@@ -1,5 +1,5 @@
 // Draws large inputs from recipes, and fails if one takes far longer than a plain category of its
-// size. An argument is the seed, for trying other recipes.
+// size. The first argument multiplies the sizes, and the second is the seed, for other recipes.
 
 import counted { Category, Goal, Points, Quota, Result, Rules, Score }
 import random
@@ -10,6 +10,19 @@ const max_slowdown = 30
 
 // How a number varies from one result to the next.
 type Order = shuffled | rising | falling | equal
+
+// Which misses each substitute names.
+type Naming =
+  | own
+  | own_and_two_at_random
+  | three_at_random
+  | five_at_random
+  | five_in_a_row
+  // Its own, and those beside it if the misses are laid out in a square.
+  | neighbors
+  // These two have far more names than results.
+  | own_and_earlier
+  | own_and_later
 
 type QuotaKind = keep_all | best | may_drop | must_drop
 
@@ -22,6 +35,7 @@ data Recipe {
   weights: Order,
   // Each miss brings a substitute with it.
   percent_missed: Int,
+  naming: Naming = :own,
   // How many results with no points possible each category has besides, and their scores.
   bonuses: Int,
   bonus_scores: Order,
@@ -63,6 +77,29 @@ fn draw_extra_credit_recipe(edit rng: random.Rng, places: Int) -> Recipe {
   }
 }
 
+// A ratio with many substitutes, which name the same misses.
+fn draw_competing_recipe(edit rng: random.Rng, naming: Naming, size: Int) -> Recipe {
+  places = if naming is :own_and_earlier | :own_and_later { (40 * size).isqrt() } else { size }
+  Recipe { ..draw_recipe(edit rng, places), goal: :ratio, percent_missed: 100, naming, bonuses: 0 }
+}
+
+// Which of `count` misses the substitute for the one at `at` names.
+fn Naming.misses(self, edit rng: random.Rng, at: Int, count: Int) -> List<Int> {
+  match self {
+    :own => [at]
+    :own_and_two_at_random => [at, rng.below(count), rng.below(count)]
+    :three_at_random => List.filled_by(3, _ => rng.below(count))
+    :five_at_random => List.filled_by(5, _ => rng.below(count))
+    :five_in_a_row => {
+      first = rng.below(count)
+      List.filled_by(5, step => (first + step) % count)
+    }
+    :neighbors => [0, 1, count.isqrt(), -count.isqrt()].map(step => (at + step).floor_mod(count))
+    :own_and_earlier => List.filled_by(at + 1, step => at - step)
+    :own_and_later => List.filled_by(count - at, step => at + step)
+  }
+}
+
 // The points of one of `count` results, which are above 0 and at most 100.
 fn Order.points(self, edit rng: random.Rng, at: Int, count: Int) -> Points {
   most = Points(100).units
@@ -84,13 +121,14 @@ fn Recipe.results(self, edit rng: random.Rng) -> List<Result> {
     if is_missed { misses.push("r{at}") }
   }
 
-  for at, miss in misses {
+  for at in 0..misses.size {
+    names = @naming.misses(edit rng, at, misses.size).map(miss => misses[miss])
     results.push(Result {
       name: "s{at}",
       category: "c0",
       score: :scored(@scores.points(edit rng, at, misses.size)),
       possible: 100,
-      role: :substitute([miss]),
+      role: :substitute(names),
     })
   }
 
@@ -117,9 +155,10 @@ fn Recipe.rules(self) -> Rules {
   }
 }
 
-// How long a ratio of this many results takes, in one category with nothing special about it.
+// How long a ratio takes for each thousand results, in one category with nothing special about it.
 // Comparing with that leaves the machine's speed out of it.
-fn plain_time(size: Int) -> Duration {
+fn plain_time() -> Duration {
+  size = 200_000
   var rng = random.new(1)
   recipe = Recipe {
     goal: :ratio,
@@ -134,7 +173,7 @@ fn plain_time(size: Int) -> Duration {
     drops: size / 2,
   }
 
-  time(recipe.results(edit rng), recipe.rules())
+  time(recipe.results(edit rng), recipe.rules()) * 1000 / size
 }
 
 fn time(results: [Result], rules: Rules) -> Duration {
@@ -143,11 +182,13 @@ fn time(results: [Result], rules: Rules) -> Duration {
   Clock.monotonic() - start
 }
 
-// `plain` is the time of a plain category with as many results as the recipe has places.
 fn run(recipe: Recipe, edit rng: random.Rng, plain: Duration) {
   Console.print("{recipe}")
   results = recipe.results(edit rng)
-  expected = plain * results.size / recipe.places
+
+  // A name in a substitute's list costs about a tenth of what a result does.
+  names = results.sum(entry => if entry.role is :substitute(named) { named.size } else { 0 })
+  expected = plain * (results.size + names / 10) / 1000
   taken = tasks.isolated(
     limits: tasks.Limits { cpu: :total(expected * max_slowdown) },
     () => time(results, recipe.rules()),
@@ -157,10 +198,17 @@ fn run(recipe: Recipe, edit rng: random.Rng, plain: Duration) {
 }
 
 fn main() {
-  var rng = random.new((Env.args().first()?.to_u64()) else 1)
-  plain = plain_time(20_000)
-  for _ in 0..20 { run(draw_recipe(edit rng, 20_000), edit rng, plain) }
+  scale = (Env.args().get(0)?.to_int()) else 1
+  var rng = random.new((Env.args().get(1)?.to_u64()) else 1)
+  plain = plain_time()
+  for _ in 0..20 { run(draw_recipe(edit rng, 20_000 * scale), edit rng, plain) }
   for _ in 0..20 {
-    run(draw_extra_credit_recipe(edit rng, 20_000), edit rng, plain)
+    run(draw_extra_credit_recipe(edit rng, 20_000 * scale), edit rng, plain)
+  }
+
+  for naming in Naming.all {
+    for _ in 0..2 {
+      run(draw_competing_recipe(edit rng, naming, 100_000 * scale), edit rng, plain)
+    }
   }
 }
