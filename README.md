@@ -109,14 +109,14 @@ These times were measured on one machine, and no bound is proved.
 |-|-|
 | Half a million results, with no substitutes | About 1 s |
 | Half a million, of which half are missed and each has a make-up of its own | 1 to 4 s |
+| Half a million, of which half are missed and half each name a few of those at random | 2 to 8 s |
 | A thousand substitutes that can each replace any of a thousand missed results | Under 1 s |
+| A hundred thousand, under rules that would let extra credit count alone | About 1 s |
 
-[test/large.stet](test/large.stet) runs smaller ones of these shapes and of some others, and fails if
-one becomes far slower than a plain category.
+The scripts in [test/](test) run such shapes, and others that are drawn at random, and fail if one
+is far slower than a plain category. [slow/drawn.sh](slow/drawn.sh) does that with a million results.
 
-One kind of input is known to grow much faster than its size, and there may be more:
-- **Substitutes that compete for the same misses** can each take a search through all the others. If
-  each names three misses at random, 50,000 have taken 1.3 s, and 250,000 a minute. If the first
-  names one miss, the second two, and so on, 1,000 have taken 1.4 s, and 2,000 have taken 14 s.
-
-So if strangers supply the input, limit its size or the time that a call may take.
+The time can still grow faster than the input where substitutes compete for the same misses. The
+worst that's known has them in hundreds of layers, each naming misses in its own layer and the next.
+That took 0.6 s for 100,000 results, and 5.5 s for 400,000. So if strangers supply the input, limit
+its size or the time that a call may take.

@@ -47,6 +47,8 @@ type Matching {
   // For each remover, the target that a search looks at next. It goes round and round them, so that
   // each search doesn't go over the same dead ends as the last.
   cursors: List<Size>,
+  // For each remover, how many times its cursor has gone round.
+  laps: List<Int>,
 }
 
 // The remover of the step `previous` takes over `target` from this step's remover.
@@ -55,6 +57,9 @@ data Handover { previous: Size, target: Size }
 // A remover that a search has reached, and how many of its targets are left to look at. The first
 // step has no handover.
 data Step { remover: Size, handover: Handover?, left: Size }
+
+// A step that a search has yet to finish, and its remover's laps when it was reached.
+data Lead { step: Size, laps: Int }
 
 // A result or a remover, by its position.
 data Turn { value: i128, at: Size }
@@ -168,6 +173,7 @@ fn Matching.new(values: [i128], removers: [Remover]) -> Matching {
     stuck_at: List.filled_by(removers.size, _ => none),
     taken: List.filled(removers.size, Size(0)),
     cursors: List.filled(removers.size, Size(0)),
+    laps: List.filled(removers.size, 0),
   }
 }
 
@@ -461,8 +467,7 @@ fn Matching.remove_one_more(edit self, first: Size) -> Bool {
 }
 
 // Follows chains of handovers until one reaches a remover with an open target, which is then the
-// last step. The removers take turns to look at one target each, since a category's drops may have
-// far more targets than it takes to finish a chain.
+// last step. Leads are followed in the order of `is_likelier`, which is only for speed.
 fn Matching.search_from(edit self, first: Size) -> (List<Step>, Size?) {
   proved require @is_shaped() and first < @removers.size and @stuck_at[first] is none
   proved require has_none_open(@fates, @removers[first].targets)
@@ -484,16 +489,14 @@ fn Matching.search_from(edit self, first: Size) -> (List<Step>, Size?) {
   var steps: List<Step> = [
     Step { remover: first, handover: none, left: @removers[first].targets.size },
   ]
-  var seen = Set.of([first]), turns = Deque<Size>.of([0])
-  while turns.pop_front() is some(at) {
+  var seen = Set.of([first]), leads = Heap<Lead>()
+  leads.push(Lead { step: 0, laps: @laps[first] }, is_likelier)
+  while leads.peek()?.step is some(at) {
     invariant @is_shaped() and are_steps_from(@stuck_at, steps, first)
     invariant every index in 0..steps.size { can_hand_over(@removers, @fates, steps, index) }
     invariant every remover: Size { seen.has(remover) == is_reached(steps, remover) }
-    invariant every index: Size {
-      if turns.has(index) { index < steps.size }
-    }
-
-    invariant every index, step in steps { step.left == 0 or turns.has(index) }
+    invariant every lead in leads.items() { lead.step < steps.size }
+    invariant every index, step in steps { step.left == 0 or has_lead(leads.items(), index) }
     invariant every step in steps {
       step.left <= @removers[step.remover].targets.size
         and has_none_open(@fates, @removers[step.remover].targets)
@@ -514,18 +517,20 @@ fn Matching.search_from(edit self, first: Size) -> (List<Step>, Size?) {
       }
     }
 
-    decreases (@stuck_at.size - steps.size, steps.sum(step => step.left) + turns.size)
+    decreases (@stuck_at.size - steps.size, steps.sum(step => step.left) + leads.size)
 
-    if steps[at].left == 0 { continue }
+    if steps[at].left == 0 {
+      leads.pop(is_likelier)
+      continue
+    }
+
     steps[at].left -= 1
-    turns.push_back(at)
-
     target = @next_target(steps[at].remover)
     :removed_by(holder) = @fates[target] else continue
     if holder == steps[at].remover or @stuck_at[holder] is not none or seen.has(holder) { continue }
 
     seen.add(holder)
-    turns.push_back(steps.size)
+    leads.push(Lead { step: steps.size, laps: @laps[holder] }, is_likelier)
     handover = Handover { previous: at, target }
     steps.push(Step { remover: holder, handover, left: @removers[holder].targets.size })
     proof pigeonhole_in_range(steps, step => step.remover, 0, @stuck_at.size)
@@ -533,6 +538,13 @@ fn Matching.search_from(edit self, first: Size) -> (List<Step>, Size?) {
   }
 
   (steps, none)
+}
+
+// A remover that earlier searches have gone round often is probably far from any open result, so
+// it's left until last. Without that, each search would go through the same removers as the last
+// did, and the time would grow as the square of their number. Among equals, a search goes deeper.
+fn is_likelier(a: Lead, b: Lead) -> Bool {
+  a.laps < b.laps or (a.laps == b.laps and a.step > b.step)
 }
 
 // The last step's remover takes an open result, and each handover that leads to it is made.
@@ -601,6 +613,14 @@ fn Matching.first_open(edit self, remover: Size) -> Size? {
 fn Matching.next_target(edit self, remover: Size) -> Size {
   targets = @removers[remover].targets
   at = @cursors[remover]
-  @cursors[remover] = if at + 1 == targets.size { 0 } else { at + 1 }
+  if at + 1 < targets.size {
+    @cursors[remover] = at + 1
+  } else {
+    @cursors[remover] = 0
+
+    // The count is only a hint, so it may stop at the largest Int.
+    @laps[remover] = @laps[remover].saturating_add(1)
+  }
+
   targets[at]
 }

@@ -9,6 +9,7 @@ spec fn Matching.has_sizes(self) -> Bool {
     and @stuck_at.size == @removers.size
     and @taken.size == @removers.size
     and @cursors.size == @removers.size
+    and @laps.size == @removers.size
 }
 
 // Every position is in range, and removers hold only their own targets.
@@ -158,6 +159,10 @@ spec fn can_hand_over(removers: [Remover], fates: [Fate], steps: [Step], at: Int
 
 spec fn is_reached(steps: [Step], remover: Int) -> Bool {
   any step in steps { step.remover == remover }
+}
+
+spec fn has_lead(leads: [Lead], step: Int) -> Bool {
+  any lead in leads { lead.step == step }
 }
 
 // Whether a target is among the `left` that a cursor comes to next.
