@@ -85,11 +85,16 @@ fn draw_sparse_case(edit rng: random.Rng, goal: Goal, max_places: Int) -> (List<
   (results, Rules { goal, categories })
 }
 
-// Much of it is extra credit, and the quotas often let that count alone.
+// Much of it is extra credit, and the quotas often let that count alone. Most have a pair of twins.
 fn draw_extra_credit_case(edit rng: random.Rng) -> (List<Result>, Rules) {
   var (results, rules) = draw_case(edit rng, :ratio, 10)
   for edit entry in results {
     if entry.role is :compulsory or rng.below(3) == 0 { entry.possible = 0 }
+  }
+
+  // Ten results can already be at the limit on points.
+  if results.size < 10 and rng.choice(results) is some(entry) {
+    results.push(Result { ..entry, name: "twin" })
   }
 
   for edit category in rules.categories {
