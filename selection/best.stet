@@ -46,8 +46,10 @@ pub fn best_ratio(sheet: Sheet) -> Selection {
   if best.possible == 0 { return best_sum(sheet) }
 
   while best_rival(sheet, margin_over(best)) is some(rival) {
-    // Each round raises the ratio, and keeps to the heaviest selection that reaches it.
+    // Each round raises the ratio.
     invariant is_sound(sheet, best) and best.possible > 0
+
+    // It keeps to the heaviest selection that reaches that ratio.
     invariant is_weightiest(sheet.results, sheet.categories, best.earned, best.possible)
     decreases room_above(best.earned.units, best.possible.units)
 
@@ -142,7 +144,7 @@ fn best_rival(sheet: Sheet, rates: Rates) -> Selection? {
 }
 
 // Finds the untried result that costs least to bring into a selection that's worth `most`, or none
-// if no selection with one is worth more than `to_beat`.
+// if no selection with one is worth more than `to_beat`. Of two that are alike, it's the earlier.
 //
 // Each pass lets in those that cost no more than an allowance. One of them costs no more than their
 // average, so that's the next allowance. Like the ratio, it takes only a few passes to settle.
