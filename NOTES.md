@@ -4,11 +4,19 @@
 - **Must an allowed drop be used?** The spec says "may be dropped", but then no sum would ever drop a
   score above zero. So a category says which it means: `may_drop(n)` or `must_drop(n)`.
 - **May every result of a category be dropped?** Yes, if its rule allows that many. Some gradebooks
-  always keep one, but the spec gives no such limit.
+  always keep one, but the spec gives no such limit. So under `must_drop(1)`, someone with one result
+  so far, or who was excused from the others, loses it.
 - **What does a replacement weigh?** A substitute brings its own points earned and possible, and
-  isn't scaled to the result that it replaces. It counts only as a replacement, so never twice.
+  isn't scaled to the result that it replaces. So a light one all but drops a miss, even a compulsory
+  one: 90/100 and a missed final of 100 make 45%, and a substitute that scored 0/1 makes that 89.1%.
+  The alternatives are to scale it, or to refuse one of another weight.
+- **Can a substitute also count in its own right,** as a final that stands in for a missed midterm
+  does? No, it counts only as a replacement. For that rule, the caller enters it twice.
 - **Can a missed compulsory result be replaced?** Yes, by a substitute that names it. The substitute
   then counts, and can't be dropped either.
+- **Should extra credit take a place in its quota?** One with no points possible does, like any
+  result. So under `best(2)`, 90/100, 10/100 and a bonus of 1 make 91%, where they'd make 50.5% if it
+  were added on top. For that, the caller gives it a category of its own.
 - **Is a result that's both compulsory and excused counted?** No. It's excused.
 - **What is a band?** A name with a lowest total: points for a sum, and a percentage for a ratio.
 
@@ -35,8 +43,8 @@
 - A substitute that was itself missed or excused replaces nothing.
 - A substitute may replace a result in another category, and then takes that result's place in the
   quota there. Its own category has to exist, but has no effect.
-- Extra credit with no points possible is an ordinary result, and takes a place in its quota. A ratio
-  always keeps something with points possible, if the rules allow that.
+- A ratio always keeps something with points possible, if the rules allow that.
+- Two bands may have the same name, and a substitute may name a result more than once.
 - If no permitted selection has any points possible, a ratio's report shows the one with the best sum,
   and has no band.
 - Excused results and unused substitutes are checked like the others, and their points count toward

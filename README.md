@@ -41,7 +41,7 @@ weight. Points are exact, with up to four decimal places.
 |-|-|
 | `:scored(points)` | Those points, out of its points possible. Penalties and extra credit are fine. |
 | `:missed` | 0, out of its points possible. |
-| `:excused` | Nothing to either. It doesn't use up a drop. |
+| `:excused` | Nothing to either. Its category's quota applies as if it weren't there. |
 
 | Its `role` | Means |
 |-|-|
@@ -59,6 +59,9 @@ possible, across all categories), a quota for each category, and any bands.
 | `:may_drop(n)` | Up to n are dropped, where that helps. |
 | `:must_drop(n)` | n are dropped, or as many as can be, even if that hurts. Use this for "drop the worst two" in a sum. |
 
+Of two selections with the same ratio, the one with more points possible wins. So a substitute can
+also count where it leaves the ratio as it was.
+
 A **Band** has a name and the lowest total in it: points for a sum, and a percentage for a ratio.
 
 ## The report
@@ -68,10 +71,10 @@ A **Band** has a name and the lowest total in it: points for a sum, and a percen
 - `statuses` has one for each result, in order: `:counted`, `:dropped`, `:excused`, `:replaced_by(i)`,
   and for a substitute, `:replaces(i)` or `:unused`. `i` is the other result's position.
 
-`select` fails with a `Problem` if a name is repeated or unknown, a substitute names a substitute,
-two bands start at the same total, points possible are negative, or a category has more compulsory
-results than its `:best(n)`. It also fails if the points add up to more than 10^14, or the percentage
-is beyond about 9 × 10^14.
+`select` fails with a `Problem` if two results or two categories have the same name, a name is
+unknown, a substitute names a substitute, two bands start at the same total, points possible are
+negative, or a category has more compulsory results than its `:best(n)`. It also fails if the points
+add up to more than 10^14, or the percentage is beyond about 9 × 10^14.
 
 ## How sure it is
 **Proved, for every input:**

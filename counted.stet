@@ -33,7 +33,8 @@ pub type Score =
   | scored(Points)
   // Earns nothing, out of its points possible.
   | missed
-  // Adds nothing to the points earned or possible, and doesn't use up a drop.
+  // Adds nothing to the points earned or possible. Its category's quota applies as if it weren't
+  // there.
   | excused
 
 pub type Role =

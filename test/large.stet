@@ -205,8 +205,8 @@ fn main() {
     time
   })
 
-  // Comparing the shapes leaves the machine's speed out of it. The slowest takes about 3 times as
-  // long as the plainest, and a quadratic search would take over 1,000 times.
+  // Comparing the shapes leaves the machine's speed out of it. The slowest takes about 8 times as
+  // long as the plainest.
   limit = times[Int(Shape.one_category)] * 50
   for shape in Shape.all {
     if times[Int(shape)] > limit { panic("{shape.name} has become slow") }

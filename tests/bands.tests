@@ -29,6 +29,11 @@ test "with no ratio there's no band, not even the lowest" {
   expect select([], rules).band is none
 }
 
+test "two bands may have the same name" {
+  rules = Rules { ..by_sum(:all), bands: grades + [Band { name: "A", from: 0 }] }
+  expect select([], rules).band == Band { name: "A", from: 0 }
+}
+
 test "two bands can't start at the same total" {
   rules = Rules { ..by_sum(:all), bands: grades + [Band { name: "B+", from: 80 }] }
   expect select([], rules) fails :duplicate_band("B+")
