@@ -6,8 +6,8 @@ pub module
 import ./selection/bands
 import ./selection/best { Selection, best_ratio, best_sum }
 import ./selection/meaning {
-  earned_by, is_in_total, is_permitted, is_unbeaten_ratio, is_unbeaten_sum, is_weightiest,
-  possible_by, reaches,
+  earned_by, entered_in, is_in_total, is_permitted, is_unbeaten_ratio, is_unbeaten_sum,
+  is_weightiest, possible_by, reaches,
 }
 import ./selection/sheet { Sheet }
 import ./selection/validity { are_ordinary, has_best_ratio, has_problem, is_huge, is_valid }
@@ -199,6 +199,18 @@ pub fn select(results: [Result], rules: Rules) -> Report fails Problem {
           or (entry.score is :missed
             and result.statuses[at] is :replaced_by(other)
             and result.statuses[other] is :replaces(_))
+      }
+    }
+  }
+
+  // A forced drop never leaves nothing in a category that had a result.
+  claim if succeeds {
+    every category in rules.categories {
+      if category.quota is :must_drop(_) and entered_in(results, category.name) > 0 {
+        any at in 0..results.size {
+          results[at].category == category.name
+            and result.statuses[at] is (:counted | :replaced_by(_))
+        }
       }
     }
   }

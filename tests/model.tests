@@ -69,7 +69,8 @@ fn meets_quota(results: [Result], statuses: [Status], category: Category) -> Boo
     :all => dropped == 0
     :best(count) => kept == count or (kept < count and dropped == 0)
     :may_drop(count) => dropped <= count
-    :must_drop(count) => dropped == count or (dropped < count and not could_drop_more)
+    :must_drop(count) => (kept > 0 or dropped == 0)
+      and (dropped == count or (dropped < count and (kept == 1 or not could_drop_more)))
   }
 }
 
