@@ -3,9 +3,6 @@
 ## Open questions about the spec
 - **Must an allowed drop be used?** The spec says "may be dropped", but then no sum would ever drop a
   score above zero. So a category says which it means: `may_drop(n)` or `must_drop(n)`.
-- **May every result of a category be dropped?** Yes, if its rule allows that many. Some gradebooks
-  always keep one, but the spec gives no such limit. So under `must_drop(1)`, someone with one result
-  so far, or who was excused from the others, loses it.
 - **What does a replacement weigh?** A substitute brings its own points earned and possible, and
   isn't scaled to the result that it replaces. So a light one all but drops a miss, even a compulsory
   one: 90/100 and a missed final of 100 make 45%, and a substitute that scored 0/1 makes that 89.1%.
@@ -33,6 +30,7 @@
 8. If my input is valid, I get a report, unless my percentage is too large to give. It never crashes
    or hangs my program.
 9. If my input isn't valid, it's refused, for a reason that's true and that names what's at fault.
+10. A forced drop never leaves me with nothing in a category where I had a result.
 
 ## Other rules
 - A higher total is always the better one. For low-point scoring, negate the scores.

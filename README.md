@@ -57,7 +57,11 @@ possible, across all categories), a quota for each category, and any bands.
 | `:all` | Every result counts. |
 | `:best(n)` | n results count, including the compulsory ones, or all of them if there are fewer. |
 | `:may_drop(n)` | Up to n are dropped, where that helps. |
-| `:must_drop(n)` | n are dropped, or as many as can be, even if that hurts. Use this for "drop the worst two" in a sum. |
+| `:must_drop(n)` | n are dropped, even if that hurts, but never the category's last result. Use this for "drop the worst two" in a sum. |
+
+The result that `:must_drop` leaves may be a compulsory or a missed one, but not an excused one or a
+substitute. `:best(0)` and `:may_drop` can empty a category, so use `:may_drop` for one that counts
+only if it helps.
 
 Of two selections with the same ratio, the one with more points possible wins. So a substitute can
 also count where it leaves the ratio as it was.
@@ -85,7 +89,7 @@ add up to more than 10^14, or the percentage is beyond about 9 × 10^14.
 - No selection that the rules allow has a better sum, or a better ratio.
 - Of those with the best ratio, the report's has the most points possible. If none has a ratio, the
   report's has the best sum.
-- Each category keeps to its quota.
+- Each category keeps to its quota, and `:must_drop` never leaves nothing in one that had a result.
 - A compulsory result counts, unless it's excused, or it's missed and its substitute counts.
 - An excused result is in neither the points earned nor the points possible.
 - Only a missed result is replaced, by a substitute that names it, and no substitute is used twice.

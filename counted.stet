@@ -52,7 +52,8 @@ pub type Quota =
   | best(Size)
   // Up to this many are dropped, where that improves the total.
   | may_drop(Size)
-  // This many are dropped, even if that lowers the total. If fewer can be, those are.
+  // This many are dropped, even if that lowers the total. It stops short of compulsory results, and
+  // of the category's last result.
   | must_drop(Size)
 
 pub data Category { name: Text, quota: Quota }

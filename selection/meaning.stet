@@ -56,7 +56,10 @@ pub spec fn allows(results: [Result], category: Category, dropped: Int) -> Bool 
     :all => dropped == 0
     :best(count) => entered - dropped == min(count, entered)
     :may_drop(count) => 0 <= dropped <= count
-    :must_drop(count) => dropped == min(count, optional_in(results, category.name))
+    :must_drop(count) => {
+      all_but_one = max(entered - 1, 0)
+      dropped == min(count, min(optional_in(results, category.name), all_but_one))
+    }
   }
 }
 

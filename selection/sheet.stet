@@ -217,7 +217,7 @@ fn drops_for(quota: Quota, places: Int, droppable: Int) -> Drops {
     :all => exactly(0)
     :best(count) => exactly(max(places - count, 0))
     :may_drop(count) => Drops { least: 0, most: count }
-    :must_drop(count) => exactly(min(count, droppable))
+    :must_drop(count) => exactly(min(count, min(droppable, max(places - 1, 0))))
   }
 }
 

@@ -64,8 +64,7 @@ test "with no points possible there's no ratio" {
   expect select([], by_ratio(:all)).total == :nothing_possible
   expect select([entry("a", :excused, 10)], by_ratio(:all)).total == :nothing_possible
   expect select([scored("bonus", 5, 0)], by_ratio(:all)).total == :nothing_possible
-  expect select([scored("a", 5, 10)], by_ratio(each(Quota.best(0), Quota.must_drop(1)))).total
-    == :nothing_possible
+  expect select([scored("a", 5, 10)], by_ratio(:best(0))).total == :nothing_possible
 }
 
 test "a percentage is rounded down" {
