@@ -6,8 +6,8 @@ pub module
 import ./selection/bands
 import ./selection/best { Selection, best_ratio, best_sum }
 import ./selection/meaning {
-  earned_by, entered_in, is_in_total, is_permitted, is_unbeaten_ratio, is_unbeaten_sum,
-  is_weightiest, possible_by, reaches,
+  earned_by, earned_in_place, entered_in, is_in_total, is_permitted, is_unbeaten_ratio,
+  is_unbeaten_sum, is_weightiest, possible_by, reaches, score_of,
 }
 import ./selection/sheet { Sheet }
 import ./selection/validity { are_ordinary, has_best_ratio, has_problem, is_huge, is_valid }
@@ -283,6 +283,40 @@ pub fn select(results: [Result], rules: Rules) -> Report fails Problem {
 // The points that this result earns if it counts.
 pub fn Result.earned(self) -> Points {
   if @score is :scored(points) { points } else { 0 }
+}
+
+// The points that this substitute earns in place of `miss`: the same share of the miss's points
+// possible as it scored of its own, rounded up. If it has none of its own, it's just its score.
+// This doesn't fail for a replacement that's in a report.
+pub fn Result.scaled_score(self, miss: Result) -> Points fails Problem {
+  claim never panics
+  claim if succeeds { result.units == earned_in_place(self, miss) }
+
+  // Rounding never costs anything, and gives less than 0.0001.
+  claim if succeeds and @possible > 0 {
+    (result.units - 1) * @possible.units
+      < score_of(self) * miss.possible.units
+      <= result.units * @possible.units
+  }
+
+  claim succeeds
+    == (@possible >= 0
+      and miss.possible >= 0
+      and -max_points.units <= earned_in_place(self, miss) <= max_points.units)
+  claim if fails problem and @possible >= 0 and miss.possible >= 0 { problem is :too_many_points }
+
+  if @possible < 0 { fail :negative_possible(@name) }
+  if miss.possible < 0 { fail :negative_possible(miss.name) }
+
+  score = i128(@earned().units)
+  units = if @possible == 0 {
+    score
+  } else {
+    -(-score * miss.possible.units).floor_div(@possible.units)
+  }
+
+  if units.abs() > max_points.units { fail :too_many_points }
+  Points.units(Int(units))
 }
 
 fn total_of(selection: Selection, goal: Goal) -> Total fails Problem {

@@ -84,6 +84,15 @@ pub spec fn score_of(entry: Result) -> Int {
   if entry.score is :scored(points) { points.units } else { 0 }
 }
 
+// What a substitute would earn in place of a miss.
+pub spec fn earned_in_place(substitute: Result, miss: Result) -> Int {
+  if substitute.possible > 0 {
+    (score_of(substitute) * miss.possible.units).ceil_div(substitute.possible.units)
+  } else {
+    score_of(substitute)
+  }
+}
+
 pub spec fn earned_by(results: [Result], statuses: [Status]) -> Int {
   require statuses.size >= results.size
 
