@@ -21,6 +21,9 @@ pub data Remover {
   targets: List<Size>,
   // If this is true, no other remover has any of its targets.
   is_alone: Bool,
+  // For each target, how much less than `value` it adds there. An even remover, which adds the same
+  // everywhere, has none. Only auction.stet can place one that's uneven.
+  discounts: List<i128> = [],
 }
 
 // A result that's kept stays kept, and one that's removed is never open again.
