@@ -6,7 +6,7 @@ pub module
 import ./selection/bands
 import ./selection/best { Selection, best_ratio, best_sum }
 import ./selection/meaning {
-  earned_by, earned_in_place, entered_in, is_in_total, is_permitted, is_unbeaten_ratio,
+  earned_by, earned_in_place, entered_in, is_entered, is_in_total, is_permitted, is_unbeaten_ratio,
   is_unbeaten_sum, is_weightiest, possible_by, reaches, score_of,
 }
 import ./selection/sheet { Sheet }
@@ -202,6 +202,17 @@ pub fn select(results: [Result], rules: Rules) -> Report fails Problem {
             and result.statuses[other] is :replaces(_))
       }
     }
+  }
+
+  // Only a drop takes a result's weight out of the total, and a substitute adds none.
+  claim if succeeds {
+    result.possible.units == range_list(0, results.size).sum(at => {
+      if is_entered(results[at]) and result.statuses[at] is not :dropped {
+        results[at].possible.units
+      } else {
+        0
+      }
+    })
   }
 
   // A forced drop never leaves nothing in a category that had a result.

@@ -82,6 +82,14 @@ fn draw_sparse_case(edit rng: random.Rng, goal: Goal, max_places: Int) -> (List<
     results.push(entry)
   }
 
+  // Misses that all weigh the same are shared out by another method, so half of the cases have
+  // those.
+  if rng.below(2) == 0 {
+    for edit entry in results {
+      if entry.score is :missed { entry.possible = Points.units(top) }
+    }
+  }
+
   (results, Rules { goal, categories })
 }
 
@@ -108,6 +116,11 @@ fn draw_extra_credit_case(edit rng: random.Rng) -> (List<Result>, Rules) {
 }
 
 fn expect_the_best(results: [Result], rules: Rules) {
+  if model.has_too_many_points(results) {
+    expect select(results, rules) fails :too_many_points
+    return
+  }
+
   permitted = model.permitted_outcomes(results, rules)
   if permitted.is_empty() {
     expect select(results, rules) fails :too_many_compulsory(_)
@@ -199,6 +212,11 @@ test "the order doesn't change the total where hundreds of substitutes compete" 
 fn expect_same_total_shuffled(edit rng: random.Rng, results: [Result], rules: Rules) {
   var shuffled = copy results
   rng.shuffle(edit shuffled)
+
+  if model.has_too_many_points(results) {
+    expect select(shuffled, rules) fails :too_many_points
+    return
+  }
 
   report = select(results, rules) catch :too_many_compulsory(name) {
     expect select(shuffled, rules) fails :too_many_compulsory(same) and same == name

@@ -41,7 +41,8 @@ fn uses_of(
 ) -> List<List<Status>> {
   var selections: List<List<Status>> = [statuses]
   for at, entry in results {
-    if entry.score is :missed and statuses[at] is :counted and names.has(entry.name) {
+    if entry.score is not :missed or statuses[at] is not :counted { continue }
+    if names.has(entry.name) and scaled_units(results[substitute], entry) > 0 {
       var changed = copy statuses
       changed[at] = :replaced_by(substitute)
       changed[substitute] = :replaces(at)
@@ -50,6 +51,34 @@ fn uses_of(
   }
 
   selections
+}
+
+fn own_units(entry: Result) -> i128 {
+  if entry.score is :scored(points) { points.units } else { 0 }
+}
+
+fn scaled_units(substitute: Result, miss: Result) -> i128 {
+  if substitute.possible == 0 { return own_units(substitute) }
+  product = own_units(substitute) * miss.possible.units
+  toward_zero = product / substitute.possible.units
+  if toward_zero * substitute.possible.units < product { toward_zero + 1 } else { toward_zero }
+}
+
+pub fn has_too_many_points(results: [Result]) -> Bool {
+  var earned: i128 = 0, possible: i128 = 0
+  for entry in results {
+    var largest = own_units(entry).abs()
+    for miss in results {
+      if entry.role is :substitute(names) and miss.score is :missed and names.has(miss.name) {
+        largest = max(largest, scaled_units(entry, miss).abs())
+      }
+    }
+
+    earned += largest
+    possible += entry.possible.units
+  }
+
+  max(earned, possible) > Points(100_000_000_000_000).units
 }
 
 fn meets_quota(results: [Result], statuses: [Status], category: Category) -> Bool {
@@ -77,8 +106,12 @@ fn meets_quota(results: [Result], statuses: [Status], category: Category) -> Boo
 fn add_up(results: [Result], statuses: [Status]) -> Outcome {
   var earned: Points = 0, possible: Points = 0
   for at, entry in results {
-    if statuses[at] is not (:counted | :replaces(_)) { continue }
+    if statuses[at] is not (:counted | :replaced_by(_)) { continue }
     if entry.score is :scored(points) { earned += points }
+    if statuses[at] is :replaced_by(substitute) {
+      earned += Points.units(Int(scaled_units(results[substitute], entry)))
+    }
+
     possible += entry.possible
   }
 
