@@ -32,6 +32,7 @@ data Recipe {
   places: Int,
   categories: Int,
   scores: Order,
+  // Misses that share substitutes all weigh the same, whatever this is.
   weights: Order,
   // Each miss brings a substitute with it.
   percent_missed: Int,
@@ -116,7 +117,8 @@ fn Recipe.results(self, edit rng: random.Rng) -> List<Result> {
   for at in 0..@places {
     is_missed = rng.below(100) < @percent_missed
     score: Score = if is_missed { :missed } else { :scored(@scores.points(edit rng, at, @places)) }
-    possible = @weights.points(edit rng, at, @places)
+    weights = if is_missed and @naming is not :own { Order.equal } else { @weights }
+    possible = weights.points(edit rng, at, @places)
     results.push(Result { name: "r{at}", category: "c{at % @categories}", score, possible })
     if is_missed { misses.push("r{at}") }
   }

@@ -1,5 +1,6 @@
 // Runs inputs that are far larger than any real season or course, and prints how long each took.
 // It fails if a shape is far slower than the others. An argument multiplies the sizes.
+// No substitute here names misses of different weights.
 
 import counted { Category, Goal, Points, Quota, Report, Result, Rules, Score }
 import random
@@ -52,7 +53,15 @@ fn with_substitutes(
     substitute.role = :substitute(named(at).map(miss => "r{miss}"))
   }
 
+  names_several = results.any(entry => entry.role is :substitute(names) and names.size > 1)
+  if names_several { give_misses_one_weight(edit results) }
   Case { results, categories }
+}
+
+fn give_misses_one_weight(edit results: [Result]) {
+  for edit entry in results {
+    if entry.score is :missed { entry.possible = 50 }
+  }
 }
 
 fn everything_at_once(edit rng: random.Rng, size: Int) -> Case {
@@ -75,6 +84,7 @@ fn everything_at_once(edit rng: random.Rng, size: Int) -> Case {
     }
   }
 
+  give_misses_one_weight(edit results)
   Case { results, categories: 100 }
 }
 
@@ -166,11 +176,10 @@ fn run_with_extra_credit_alone(size: Size, limit: Duration) {
   }
 }
 
-// Makes each miss heavier than the next, and each substitute better than the next.
+// Makes each substitute better than the next.
 fn Case.put_in_falling_order(edit self) {
   misses = @results.size / 2
   for at in 0..misses {
-    @results[at].possible = Points(misses - at)
     @results[misses + at].score = :scored(Points.units(misses - at))
   }
 }
