@@ -15,8 +15,9 @@ import ./selection/validity { are_ordinary, has_best_ratio, has_problem, is_huge
 // An exact number, with up to four decimal places.
 pub type Points = Decimal(4)
 
-// The most that all the scores, ignoring their signs, or all the points possible may add up to.
-// It lets totals be compared exactly in 128 bits.
+// The most that all the scores, ignoring their signs, or all the points possible may add up to. A
+// substitute counts for its largest scaled score, if that's more than its own. The limit lets
+// totals be compared exactly in 128 bits.
 pub const max_points: Points = 100_000_000_000_000
 
 // One race, assignment or inspection. No two may have the same name.

@@ -109,8 +109,8 @@ fn status_fits(sheet: Sheet, statuses: [Status], at: Size) -> Bool {
     :dropped => is_droppable(entry)
     :excused => entry.score is :excused
     :unused => entry.score is not :excused and entry.role is :substitute(_)
-    :replaced_by(other) => statuses.get(other) == :replaces(at) and sheet.targets_of[other].has(at)
-    :replaces(other) => statuses.get(other) == :replaced_by(at) and sheet.targets_of[at].has(other)
+    :replaced_by(other) => statuses.get(other) == :replaces(at) and sheet.can_replace(other, at)
+    :replaces(other) => statuses.get(other) == :replaced_by(at) and sheet.can_replace(at, other)
   }
 }
 
@@ -125,7 +125,7 @@ fn ceiling_covers(sheet: Sheet, values: [i128], evidence: Evidence, at: Size) ->
   if takes_a_place(entry) { return ceiling >= values[at] }
 
   ceiling >= 0
-    and sheet.targets_of[at].all(target => ceiling + evidence.ceilings[target] >= values[at])
+    and sheet.targets_of[at].all(target => ceiling + evidence.ceilings[target.at] >= values[at])
 }
 
 fn ceiling_is_reached(

@@ -42,6 +42,11 @@ pub spec fn is_optional(entry: Result) -> Bool {
 }
 
 pub spec fn can_replace(substitute: Result, entry: Result) -> Bool {
+  stands_in_for(substitute, entry) and earned_in_place(substitute, entry) > 0
+}
+
+// Whether a substitute has a score for this miss, however low.
+pub spec fn stands_in_for(substitute: Result, entry: Result) -> Bool {
   substitute.role is :substitute(names)
     and names.has(entry.name)
     and substitute.score is :scored(_)

@@ -12,7 +12,7 @@ import ./matching {
 import ./meaning {
   can_replace, dropped_in, has_fitting_status, is_entered, is_optional, optional_in,
 }
-import ./sheet { Sheet, is_droppable, takes_a_place }
+import ./sheet { Sheet, has_target, is_droppable, takes_a_place }
 
 pub fn most_valuable(sheet: Sheet, values: [i128]) -> (List<Status>, Evidence) {
   proved require are_values_for(sheet, values)
@@ -66,10 +66,10 @@ fn drop_removers(sheet: Sheet, values: [i128]) -> List<Remover> {
   var is_alone = List.filled(sheet.drops.size, true)
   for at, targets in sheet.targets_of {
     invariant every done in 0..at {
-      every target in sheet.targets_of[done] { not is_alone[sheet.category_of[target]] }
+      every target in sheet.targets_of[done] { not is_alone[sheet.category_of[target.at]] }
     }
 
-    for target in targets { is_alone[sheet.category_of[target]] = false }
+    for target in targets { is_alone[sheet.category_of[target.at]] = false }
   }
 
   List.filled_by(sheet.drops.size, at => Remover {
@@ -85,7 +85,7 @@ fn substitute_remover(sheet: Sheet, values: [i128], at: Size) -> Remover {
   proved require are_values_for(sheet, values) and at < values.size
   claim is_substitute_remover(sheet, values, at, result)
 
-  targets = worst_first(sheet.targets_of[at], values)
+  targets = worst_first(sheet.targets_of[at].map(target => target.at), values)
   Remover { value: values[at], least: 0, most: 1, targets, is_alone: false }
 }
 

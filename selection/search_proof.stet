@@ -46,7 +46,7 @@ spec fn is_drop_remover(sheet: Sheet, values: [i128], category: Int, remover: Re
     and has_ranked_targets(remover, values)
     and every targets in sheet.targets_of {
       every target in targets {
-        not remover.is_alone or sheet.category_of[target] != category
+        not remover.is_alone or sheet.category_of[target.at] != category
       }
     }
 }
@@ -59,7 +59,7 @@ spec fn is_substitute_remover(sheet: Sheet, values: [i128], at: Size, remover: R
     and remover.most == 1
     and not remover.is_alone
     and every target: Size {
-      remover.targets.has(target) == sheet.targets_of[at].has(target)
+      remover.targets.has(target) == has_target(sheet.targets_of[at], target)
     }
 }
 

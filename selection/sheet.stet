@@ -1,27 +1,33 @@
 // Checks the input, and turns its names into positions.
 
-import ../counted { Category, Problem, Quota, Result, max_points }
-import ./meaning { allows, can_replace, entered_in, is_entered, is_optional, optional_in }
+import ../counted { Category, Points, Problem, Quota, Result, max_points }
+import ./meaning {
+  allows, can_replace, earned_in_place, entered_in, is_entered, is_optional, optional_in,
+  stands_in_for,
+}
 import ./validity {
-  all_earned, all_possible, are_distinct, are_within_limit, compulsory_in, has_category,
-  has_room_for_compulsory, have_valid_points, is_named_wrongly, is_repeated, is_valid_sheet,
-  names_replaceable_results, sheet_has_problem,
+  all_possible, are_distinct, are_within_limit, compulsory_in, has_category,
+  has_room_for_compulsory, have_valid_names, have_weights, is_named_wrongly, is_repeated,
+  is_valid_sheet, largest_score, names_replaceable_results, sheet_has_problem,
 }
 
 // The fewest and the most results that a category may drop.
 pub data Drops { least: Int, most: Int }
+
+// A miss that a substitute names, and the points that count if it's replaced by that substitute.
+pub data Target { at: Size, earned: Points, possible: Points }
 
 pub type Sheet {
   pub readonly results: [Result],
   pub readonly categories: [Category],
   // For each result, the position of its category.
   pub readonly category_of: List<Size>,
-  // For each result, the positions of those that it can replace.
-  pub readonly targets_of: List<List<Size>>,
+  // For each result, those that it can replace, latest first.
+  pub readonly targets_of: List<List<Target>>,
   // One for each category.
   pub readonly drops: List<Drops>,
 }
-  claim every entry in @results { entry.possible >= 0 }
+  claim have_weights(@results)
   claim are_within_limit(@results)
   claim are_categories_of(@results, @categories, @category_of)
   claim @targets_of.size == @results.size
@@ -37,9 +43,29 @@ spec fn are_categories_of(results: [Result], categories: [Category], category_of
   }
 }
 
-spec fn are_targets_of(entry: Result, results: [Result], targets: [Size]) -> Bool {
-  (every target in targets { target < results.size })
-    and every at in 0..results.size { targets.has(Size(at)) == can_replace(entry, results[at]) }
+spec fn are_targets_of(entry: Result, results: [Result], targets: [Target]) -> Bool {
+  (every target in targets { is_scaled(entry, results, target) and target.earned > 0 })
+    and every at in 0..results.size {
+      if can_replace(entry, results[at]) { has_target(targets, at) }
+    }
+}
+
+// These are the misses that a result has a score for, even one that's too low to replace them.
+spec fn are_misses_of(entry: Result, results: [Result], targets: [Target]) -> Bool {
+  (every target in targets { is_scaled(entry, results, target) }) and every at in 0..results.size {
+    if stands_in_for(entry, results[at]) { has_target(targets, at) }
+  }
+}
+
+spec fn is_scaled(entry: Result, results: [Result], target: Target) -> Bool {
+  target.at < results.size
+    and stands_in_for(entry, results[target.at])
+    and target.earned.units == earned_in_place(entry, results[target.at])
+    and target.possible == results[target.at].possible
+}
+
+pub spec fn has_target(targets: [Target], at: Int) -> Bool {
+  any target in targets { target.at == at }
 }
 
 spec fn are_drops_of(category: Category, results: [Result], drops: Drops) -> Bool {
@@ -62,11 +88,24 @@ pub fn Sheet.new(results: [Result], categories: [Category]) -> Sheet fails Probl
   claim succeeds == is_valid_sheet(results, categories)
   claim if fails problem { sheet_has_problem(results, categories, problem) }
 
-  check_points(results)
-  targets_of = find_targets(results)
+  // This comes first, since the sums are only known to be too large if nothing can lower them.
+  for entry in results {
+    if entry.possible < 0 { fail :negative_possible(entry.name) }
+  }
+
+  var targets_of = find_misses(results)
+  check_limit(results, targets_of)
+  for edit targets in targets_of { keep_useful(edit targets) }
   category_of = find_categories(results, categories)
   drops = allowed_drops(results, categories, category_of)
   Sheet { results, categories, category_of, targets_of, drops }
+}
+
+pub fn Sheet.can_replace(self, substitute: Size, miss: Size) -> Bool {
+  proved require substitute < @results.size and miss < @results.size
+  claim result == can_replace(@results[substitute], @results[miss])
+
+  @targets_of[substitute].any(target => target.at == miss)
 }
 
 // Whether a result is one of those that its category's quota is about.
@@ -76,26 +115,39 @@ pub fn takes_a_place(entry: Result) -> Bool {
 
 pub fn is_droppable(entry: Result) -> Bool { takes_a_place(entry) and entry.role is :regular }
 
-fn check_points(results: [Result]) fails Problem {
-  claim succeeds == have_valid_points(results)
-  claim if fails problem {
-    problem is (:negative_possible(_) | :too_many_points)
-      and sheet_has_problem(results, [], problem)
-  }
-
-  // This comes first, since the sums are only known to be too large if nothing can lower them.
-  for entry in results {
-    if entry.possible < 0 { fail :negative_possible(entry.name) }
-  }
+fn check_limit(results: [Result], misses_of: [List<Target>]) fails Problem {
+  proved require have_weights(results) and misses_of.size == results.size
+  proved require every at in 0..results.size { are_misses_of(results[at], results, misses_of[at]) }
+  claim succeeds == are_within_limit(results)
+  claim if fails problem { problem is :too_many_points }
 
   var earned: i128 = 0, possible: i128 = 0
   for at, entry in results {
-    invariant earned == all_earned(results[..at]) and possible == all_possible(results[..at])
+    invariant earned == results[..at].sum(done => largest_score(done, results))
+    invariant possible == all_possible(results[..at])
 
-    earned += i128(entry.earned().units).abs()
+    earned += largest_of(entry.earned(), misses_of[at])
     possible += entry.possible.units
     if max(earned, possible) > max_points.units { fail :too_many_points }
   }
+}
+
+// The largest of a score and its scaled scores, ignoring signs.
+fn largest_of(score: Points, misses: [Target]) -> i128 {
+  var largest = i128(score.units).abs()
+  for miss in misses { largest = max(largest, i128(miss.earned.units).abs()) }
+  largest
+}
+
+// Leaves out repeats, and replacements that would earn nothing or less.
+fn keep_useful(edit targets: List<Target>) {
+  claim every target: Target {
+    targets.has(target) == ((old targets).has(target) and target.earned > 0)
+  }
+
+  targets.retain(target => target.earned > 0)
+  targets.sort_by_int(target => -Int(target.at))
+  targets.dedup()
 }
 
 type Repeated { name: Text }
@@ -114,17 +166,23 @@ fn positions_by_name(names: [Text]) -> Map<Text, Size> fails Repeated {
   positions
 }
 
-fn find_targets(results: [Result]) -> List<List<Size>> fails Problem {
+fn find_misses(results: [Result]) -> List<List<Target>> fails Problem {
+  proved require have_weights(results)
   claim if succeeds {
     result.size == results.size
-      and every at in 0..results.size { are_targets_of(results[at], results, result[at]) }
+      and (every at in 0..results.size { are_misses_of(results[at], results, result[at]) })
+      and have_valid_names(results)
   }
 
-  claim succeeds
-    == (are_distinct(results.map(entry => entry.name))
-      and every entry in results { names_replaceable_results(entry, results) })
+  claim if fails {
+    not (have_valid_names(results) and are_within_limit(results))
+  }
+
   claim if fails problem {
-    problem is (:duplicate_result(_) | :unknown_result(_) | :replaces_substitute(_))
+    problem is (:duplicate_result(_)
+        | :unknown_result(_)
+        | :replaces_substitute(_)
+        | :too_many_points)
       and sheet_has_problem(results, [], problem)
   }
 
@@ -132,27 +190,41 @@ fn find_targets(results: [Result]) -> List<List<Size>> fails Problem {
     fail :duplicate_result(repeated.name)
   }
 
-  results.map(entry => targets_for(entry, results, positions))
+  results.map(entry => misses_for(entry, results, positions))
 }
 
-fn targets_for(entry: Result, results: [Result], positions: Map<Text, Size>) -> List<Size>
+fn misses_for(entry: Result, results: [Result], positions: Map<Text, Size>) -> List<Target>
     fails Problem {
   proved require are_positions_of(results.map(other => other.name), positions)
-  claim if succeeds { are_targets_of(entry, results, result) }
-  claim succeeds == names_replaceable_results(entry, results)
-  claim if fails problem { is_named_wrongly(entry, results, problem) }
+  proved require have_weights(results) and entry.possible >= 0
+  claim if succeeds {
+    are_misses_of(entry, results, result) and names_replaceable_results(entry, results)
+  }
+
+  claim if fails problem {
+    if problem is :too_many_points {
+      largest_score(entry, results) > max_points.units
+    } else {
+      is_named_wrongly(entry, results, problem) and not names_replaceable_results(entry, results)
+    }
+  }
 
   :substitute(names) = entry.role else return []
-  var targets = List<Size>()
+  var targets = List<Target>()
   for done, name in names {
+    invariant every target in targets { is_scaled(entry, results, target) }
     invariant every at in 0..results.size {
-      targets.has(Size(at))
-        == (can_replace(entry, results[at]) and names[..done].has(results[at].name))
+      if stands_in_for(entry, results[at]) and names[..done].has(results[at].name) {
+        has_target(targets, at)
+      }
     }
 
-    target = positions.get(name) else fail :unknown_result(name)
-    if results[target].role is :substitute(_) { fail :replaces_substitute(name) }
-    if entry.score is :scored(_) and results[target].score is :missed { targets.push(target) }
+    at = positions.get(name) else fail :unknown_result(name)
+    named = results[at]
+    if named.role is :substitute(_) { fail :replaces_substitute(name) }
+    if entry.score is :scored(_) and named.score is :missed {
+      targets.push(Target { at, earned: entry.scaled_score(named), possible: named.possible })
+    }
   }
 
   targets

@@ -2,16 +2,16 @@
 // is only for the claims, and calls none of the code that it judges.
 
 import ../counted { Band, Category, Problem, Result, Rules, Status }
-import ./meaning { earned_by, is_permitted, possible_by, score_of }
+import ./meaning { earned_by, earned_in_place, is_permitted, possible_by, score_of, stands_in_for }
 
 pub spec fn is_valid(results: [Result], rules: Rules) -> Bool {
   have_distinct_starts(rules.bands) and is_valid_sheet(results, rules.categories)
 }
 
 pub spec fn is_valid_sheet(results: [Result], categories: [Category]) -> Bool {
-  have_valid_points(results)
-    and are_distinct(results.map(entry => entry.name))
-    and (every entry in results { names_replaceable_results(entry, results) })
+  have_weights(results)
+    and are_within_limit(results)
+    and have_valid_names(results)
     and are_distinct(categories.map(category => category.name))
     and (every entry in results { has_category(categories, entry.category) })
     and (every category in categories { has_room_for_compulsory(results, category) })
@@ -29,8 +29,13 @@ pub spec fn are_distinct(names: [Text]) -> Bool {
   }
 }
 
-pub spec fn have_valid_points(results: [Result]) -> Bool {
-  (every entry in results { entry.possible >= 0 }) and are_within_limit(results)
+pub spec fn have_weights(results: [Result]) -> Bool {
+  every entry in results { entry.possible >= 0 }
+}
+
+pub spec fn have_valid_names(results: [Result]) -> Bool {
+  are_distinct(results.map(entry => entry.name))
+    and every entry in results { names_replaceable_results(entry, results) }
 }
 
 // The limit is README.md's 10^14 points, in units. It's written out so as not to follow the code's.
@@ -39,10 +44,28 @@ pub spec fn are_within_limit(results: [Result]) -> Bool {
   all_earned(results) <= limit and all_possible(results) <= limit
 }
 
-// The scores of all the results, whether they count or not, ignoring their signs.
+// The scores of all the results, whether they count or not.
 pub spec fn all_earned(results: [Result]) -> Int {
-  results.sum(entry => max(score_of(entry), -score_of(entry)))
+  results.sum(entry => largest_score(entry, results))
 }
+
+// The largest of a result's own score and its scaled scores for these misses, ignoring signs.
+pub spec fn largest_score(entry: Result, misses: [Result]) -> Int {
+  claim result >= magnitude(score_of(entry))
+  claim every miss in misses {
+    if stands_in_for(entry, miss) { result >= magnitude(earned_in_place(entry, miss)) }
+  }
+
+  claim result == magnitude(score_of(entry)) or any miss in misses {
+    stands_in_for(entry, miss) and result == magnitude(earned_in_place(entry, miss))
+  }
+
+  last = misses.last() else return magnitude(score_of(entry))
+  scaled = if stands_in_for(entry, last) { magnitude(earned_in_place(entry, last)) } else { 0 }
+  max(largest_score(entry, misses[..misses.size - 1]), scaled)
+}
+
+pub spec fn magnitude(units: Int) -> Int { max(units, -units) }
 
 pub spec fn all_possible(results: [Result]) -> Int { results.sum(entry => entry.possible.units) }
 
