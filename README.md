@@ -41,13 +41,21 @@ weight. Points are exact, with up to four decimal places.
 |-|-|
 | `:scored(points)` | Those points, out of its points possible. Penalties and extra credit are fine. |
 | `:missed` | 0, out of its points possible. |
-| `:excused` | Nothing to either. Its category's quota applies as if it weren't there. |
+| `:excused` | Nothing to either, even if it's compulsory. Its category's quota applies as if it weren't there. |
 
 | Its `role` | Means |
 |-|-|
 | `:regular` | It may be dropped. This is the default. |
-| `:compulsory` | It's never dropped. |
-| `:substitute(["Midterm 1", "Midterm 2"])` | It counts only in place of one of those that was missed, if that helps. It brings its own points earned and possible. |
+| `:compulsory` | It's never dropped. If it's missed, a substitute can still replace it. |
+| `:substitute(["Midterm 1", "Midterm 2"])` | It counts only in place of one of those that was missed, if that helps. |
+
+A miss that's replaced keeps its points possible. It earns the substitute's score, times the miss's
+points possible, over the substitute's, rounded up to four places. So 10/20 earns 50 for a missed
+exam of 100. A substitute with no points possible earns its score as it is. A replacement that would
+earn nothing, or less, isn't made. A substitute may name misses of any weights, in any categories.
+
+A substitute doesn't count in its own right. If a final both counts and stands in for a missed
+midterm, enter it twice under two names, once as a substitute.
 
 The **Rules** have a `goal`, which is `:sum` (points earned) or `:ratio` (points earned over points
 possible, across all categories), a quota for each category, and any bands.
@@ -63,8 +71,11 @@ The result that `:must_drop` leaves may be a compulsory or a missed one, but not
 substitute. `:best(0)` and `:may_drop` can empty a category, so use `:may_drop` for one that counts
 only if it helps.
 
-Of two selections with the same ratio, the one with more points possible wins. So a substitute can
-also count where it leaves the ratio as it was.
+Extra credit with no points possible takes a place in its category's quota, like any result. If it
+goes on top, give it a category of its own, with the quota `:all`.
+
+Of two selections with the same ratio, the one with more points possible wins. So a miss is replaced
+and not dropped, where either gives the same ratio.
 
 A **Band** has a name and the lowest total in it: points for a sum, and a percentage for a ratio.
 
@@ -74,11 +85,15 @@ A **Band** has a name and the lowest total in it: points for a sum, and a percen
 - `band` is the highest one that the exact total reaches, if any.
 - `statuses` has one for each result, in order: `:counted`, `:dropped`, `:excused`, `:replaced_by(i)`,
   and for a substitute, `:replaces(i)` or `:unused`. `i` is the other result's position.
+- For a substitute at `at` whose status is `:replaces(i)`, `results[at].scaled_score(results[i])` is
+  what it earned there, to show to the student.
 
 `select` fails with a `Problem` if two results or two categories have the same name, a name is
 unknown, a substitute names a substitute, two bands start at the same total, points possible are
 negative, or a category has more compulsory results than its `:best(n)`. It also fails if the points
-add up to more than 10^14, or the percentage is beyond about 9 × 10^14.
+add up to more than 10^14, or the percentage is beyond about 9 × 10^14. Signs are ignored in
+that sum, and a substitute counts for the largest of its own score and its scaled scores for the
+misses that it names.
 
 ## How sure it is
 **Proved, for every input:**

@@ -6,8 +6,8 @@ pub module
 import ./selection/bands
 import ./selection/best { Selection, best_ratio, best_sum }
 import ./selection/meaning {
-  earned_by, earned_in_place, entered_in, is_entered, is_in_total, is_permitted, is_unbeaten_ratio,
-  is_unbeaten_sum, is_weightiest, possible_by, reaches, score_of,
+  earned_at, earned_by, earned_in_place, entered_in, is_entered, is_in_total, is_permitted,
+  is_unbeaten_ratio, is_unbeaten_sum, is_weightiest, possible_by, reaches, score_of,
 }
 import ./selection/sheet { Sheet }
 import ./selection/validity { are_ordinary, has_best_ratio, has_problem, is_huge, is_valid }
@@ -42,8 +42,8 @@ pub type Role =
   | regular
   // Is never dropped. If it's missed, a substitute that names it can still replace it.
   | compulsory
-  // Counts only in place of one of the results with these names, which has to be missed. It then
-  // brings its own points earned and possible, and takes that result's place in its category.
+  // Counts only in place of one of the results with these names, which has to be missed. That
+  // result keeps its points possible and its place in its category, and earns the `scaled_score`.
   | substitute(List<Text>)
 
 // How many of a category's results count. Excused results and substitutes are left out.
@@ -84,7 +84,7 @@ pub type Status =
   // A substitute that doesn't.
   | unused
 
-// Whether the result's points are in the total.
+// Whether the result's score is in the total. A substitute's is scaled.
 pub fn Status.counts(self) -> Bool {
   claim result == is_in_total(self)
 
@@ -112,7 +112,8 @@ pub data Report {
   total: Total,
   // The highest band that the exact total reaches, if there is one.
   band: Band?,
-  // The points of the results that count.
+  // The points of the results that count. A replacement adds its scaled score, out of the miss's
+  // points possible.
   earned: Points,
   possible: Points,
   // One for each result, in the order that they were given.
@@ -216,6 +217,15 @@ pub fn select(results: [Result], rules: Rules) -> Report fails Problem {
     })
   }
 
+  // A caller can get what each replacement earned, and that's always something.
+  claim if succeeds {
+    every at, status in result.statuses {
+      if status is :replaces(miss) {
+        0 < results[at].scaled_score(results[miss]).units == earned_at(results, result.statuses, at)
+      }
+    }
+  }
+
   // A forced drop never leaves nothing in a category that had a result.
   claim if succeeds {
     every category in rules.categories {
@@ -292,7 +302,7 @@ pub fn select(results: [Result], rules: Rules) -> Report fails Problem {
   Report { total, band, earned, possible, statuses }
 }
 
-// The points that this result earns if it counts.
+// The points that this result earns if it counts. For a substitute, see `scaled_score`.
 pub fn Result.earned(self) -> Points {
   if @score is :scored(points) { points } else { 0 }
 }

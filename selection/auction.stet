@@ -5,7 +5,9 @@
 // so on, until one takes a result that was kept, or can't offer more and gives up. (This is the
 // Hungarian method, with Dijkstra's search for the cheapest such chain.)
 
-import ./matching { Fate, Remover, max_value }
+import ./matching {
+  Fate, Remover, are_in_range, held_by, is_best_use, is_bounded, is_solvable, max_value,
+}
 
 pub data Auction {
   // One for each result.
@@ -35,8 +37,68 @@ type Search {
   ending: Ending,
 }
 
+pub spec fn discount_of(remover: Remover, index: Int) -> Int { remover.discounts.get(index) else 0 }
+
+pub spec fn has_discount(remover: Remover, target: Int, discount: Int) -> Bool {
+  any index in 0..remover.targets.size {
+    remover.targets[index] == target and discount_of(remover, index) == discount
+  }
+}
+
+// A remover that has to remove something is even, and has no choice of how many.
+pub spec fn can_bid(remover: Remover) -> Bool {
+  (remover.least == 0 or (remover.least == remover.most and remover.discounts.size == 0))
+    and (remover.discounts.size == 0 or remover.discounts.size == remover.targets.size)
+    and every discount in remover.discounts { 0 <= discount <= 2 * max_value }
+}
+
 // The first `even` removers are even, and each of the others may remove one result.
+pub spec fn can_auction(values: [i128], removers: [Remover], even: Size) -> Bool {
+  even <= removers.size
+    and is_solvable(values, removers[..even])
+    and are_in_range(values, removers)
+    and every at, remover in removers {
+      can_bid(remover)
+        and if at < even {
+          remover.discounts.size == 0
+        } else {
+          remover.least == 0 and remover.most == 1
+        }
+    }
+}
+
+// A place's price is the value or the bid of what has it, and nothing else that wants it is higher.
+pub spec fn has_fair_prices(auction: Auction, values: [i128], removers: [Remover]) -> Bool {
+  are_in_range(values, removers)
+    and auction.fates.size == values.size
+    and auction.prices.size == values.size
+    and auction.offers.size <= removers.size
+    and (every at, price in auction.prices {
+      values[at] <= price <= max_value
+        and if auction.fates[at] is :removed_by(holder) {
+          holder < auction.offers.size
+            and has_discount(removers[holder], at, auction.offers[holder] - price)
+        } else {
+          price == values[at]
+        }
+    })
+    and every at, offer in auction.offers {
+      is_bounded(offer) and every index, target in removers[at].targets {
+        offer - discount_of(removers[at], index) <= auction.prices[target]
+      }
+    }
+}
+
+pub spec fn is_settled(auction: Auction, values: [i128], removers: [Remover]) -> Bool {
+  has_fair_prices(auction, values, removers) and every at, offer in auction.offers {
+    is_best_use(removers[at], offer, held_by(auction.fates, at))
+  }
+}
+
 pub fn solve(values: [i128], removers: [Remover], even: Size) -> Auction {
+  proved require can_auction(values, removers, even)
+  claim is_settled(result, values, removers) and result.offers.size == removers.size
+
   solution = matching.solve(values, removers[..even])
   prices = List.filled_by(values.size, at => {
     if solution.fates[at] is :removed_by(holder) { solution.offers[holder] } else { values[at] }

@@ -6,10 +6,10 @@ part audit_proof
 
 import ../counted { Status }
 import ./meaning {
-  allows, can_replace, dropped_in, has_fitting_status, is_entered, is_in_total, is_optional,
-  is_permitted, value_of,
+  allows, can_replace, dropped_in, has_fitting_status, is_entered, is_optional, is_permitted,
 }
 import ./sheet { Drops, Sheet, is_droppable, takes_a_place }
+import ./valuation { Valuation, is_valuation_for, own_value, replacement_value, value_at, value_of }
 
 // A solution to the dual of the matching problem. Each result is given a ceiling that covers all
 // that could be done with it, so the ceilings limit what any selection is worth. A selection that
@@ -24,15 +24,17 @@ pub data Evidence {
 // What the audit looks for.
 pub spec fn is_convincing(
   sheet: Sheet,
-  values: [i128],
+  valuation: Valuation,
   statuses: [Status],
   evidence: Evidence,
 ) -> Bool {
-  fits(sheet, values, evidence)
-    and statuses.size == values.size
-    and (every at in 0..values.size { has_fitting_status(sheet.results, statuses, at) })
-    and (every at in 0..values.size { covers(sheet, values, evidence, at) })
-    and (every at in 0..values.size { pair_shortfall(sheet, values, evidence, statuses, at) == 0 })
+  fits(sheet, valuation, evidence)
+    and statuses.size == sheet.results.size
+    and (every at in 0..sheet.results.size { has_fitting_status(sheet.results, statuses, at) })
+    and (every at in 0..sheet.results.size { covers(sheet, valuation, evidence, at) })
+    and (every at in 0..sheet.results.size {
+      pair_shortfall(sheet, valuation, evidence, statuses, at) == 0
+    })
     and every at, category in sheet.categories {
       dropped = dropped_in(sheet.results, statuses, category.name)
       sheet.drops[at].least <= dropped <= sheet.drops[at].most
@@ -45,37 +47,36 @@ pub spec fn has_bounded_ceilings(evidence: Evidence) -> Bool {
   every ceiling in evidence.ceilings { -(1 << 126) < ceiling < 1 << 126 }
 }
 
-pub fn confirms(sheet: Sheet, values: [i128], statuses: [Status], evidence: Evidence) -> Bool {
-  proved require has_bounded_ceilings(evidence)
+pub fn confirms(
+  sheet: Sheet,
+  valuation: Valuation,
+  statuses: [Status],
+  evidence: Evidence,
+) -> Bool {
+  proved require is_valuation_for(sheet.results, valuation) and has_bounded_ceilings(evidence)
   claim never panics
-  claim if is_convincing(sheet, values, statuses, evidence) { result }
-  claim if result {
-    values.size == sheet.results.size and is_permitted(sheet.results, sheet.categories, statuses)
-  }
-
+  claim if is_convincing(sheet, valuation, statuses, evidence) { result }
+  claim if result { is_permitted(sheet.results, sheet.categories, statuses) }
   claim every other: List<Status> {
     if result and is_permitted(sheet.results, sheet.categories, other) {
-      value_of(values, other) <= value_of(values, statuses)
+      value_of(sheet.results, valuation, other) <= value_of(sheet.results, valuation, statuses)
     }
   }
 
   count = sheet.results.size
-  if statuses.size != count or values.size != count or evidence.ceilings.size != count {
-    return false
-  }
-
+  if statuses.size != count or evidence.ceilings.size != count { return false }
   if evidence.drop_values.size != sheet.drops.size { return false }
 
   for at in 0..count {
     invariant every done in 0..at {
       has_fitting_status(sheet.results, statuses, done)
-        and covers(sheet, values, evidence, done)
-        and pair_shortfall(sheet, values, evidence, statuses, done) == 0
+        and covers(sheet, valuation, evidence, done)
+        and pair_shortfall(sheet, valuation, evidence, statuses, done) == 0
     }
 
     if not status_fits(sheet, statuses, at) { return false }
-    if not ceiling_covers(sheet, values, evidence, at) { return false }
-    if not ceiling_is_reached(sheet, values, statuses, evidence, at) { return false }
+    if not ceiling_covers(sheet, valuation, evidence, at) { return false }
+    if not ceiling_is_reached(sheet, valuation, statuses, evidence, at) { return false }
   }
 
   for category, dropped in count_drops(sheet, statuses) {
@@ -85,13 +86,13 @@ pub fn confirms(sheet: Sheet, values: [i128], statuses: [Status], evidence: Evid
   }
 
   proof {
-    meets_ceilings(sheet, values, evidence, statuses)
+    meets_ceilings(sheet, valuation, evidence, statuses)
     prove every other: List<Status> {
       if is_permitted(sheet.results, sheet.categories, other) {
-        value_of(values, other) <= value_of(values, statuses)
+        value_of(sheet.results, valuation, other) <= value_of(sheet.results, valuation, statuses)
       }
     } by {
-      stays_under_ceilings(sheet, values, evidence, other)
+      stays_under_ceilings(sheet, valuation, evidence, other)
       gets_least_credit(sheet, evidence, statuses, other)
     }
   }
@@ -114,38 +115,44 @@ fn status_fits(sheet: Sheet, statuses: [Status], at: Size) -> Bool {
   }
 }
 
-fn ceiling_covers(sheet: Sheet, values: [i128], evidence: Evidence, at: Size) -> Bool {
-  proved require fits(sheet, values, evidence) and at < values.size
+fn ceiling_covers(sheet: Sheet, valuation: Valuation, evidence: Evidence, at: Size) -> Bool {
+  proved require fits(sheet, valuation, evidence) and at < sheet.results.size
   proved require has_bounded_ceilings(evidence)
-  claim result == covers(sheet, values, evidence, at)
+  claim result == covers(sheet, valuation, evidence, at)
 
   entry = sheet.results[at]
   ceiling = evidence.ceilings[at]
   if is_droppable(entry) and ceiling < evidence.drop_values[sheet.category_of[at]] { return false }
-  if takes_a_place(entry) { return ceiling >= values[at] }
+  if takes_a_place(entry) { return ceiling >= valuation.of_result(sheet, at) }
 
   ceiling >= 0
-    and sheet.targets_of[at].all(target => ceiling + evidence.ceilings[target.at] >= values[at])
+    and sheet.targets_of[at].all(
+      target => ceiling + evidence.ceilings[target.at] >= valuation.of_replacement(at, target)
+    )
 }
 
 fn ceiling_is_reached(
   sheet: Sheet,
-  values: [i128],
+  valuation: Valuation,
   statuses: [Status],
   evidence: Evidence,
   at: Size,
 ) -> Bool {
-  proved require fits(sheet, values, evidence) and statuses.size == values.size and at < values.size
+  proved require fits(sheet, valuation, evidence)
+    and statuses.size == sheet.results.size
+    and at < sheet.results.size
   proved require has_fitting_status(sheet.results, statuses, at) and has_bounded_ceilings(evidence)
-  claim result == (pair_shortfall(sheet, values, evidence, statuses, at) == 0)
+  claim result == (pair_shortfall(sheet, valuation, evidence, statuses, at) == 0)
 
   ceiling = evidence.ceilings[at]
   match statuses[at] {
-    :counted => ceiling == values[at]
+    :counted => ceiling == valuation.of_result(sheet, at)
     :dropped => ceiling == evidence.drop_values[sheet.category_of[at]]
     :excused | :unused => ceiling == 0
-    :replaced_by(other) => ceiling + evidence.ceilings[other] == values[other]
-    :replaces(other) => ceiling + evidence.ceilings[other] == values[at]
+    :replaced_by(other) =>
+      ceiling + evidence.ceilings[other] == valuation.of_replacement(other, sheet.target(other, at))
+    :replaces(other) =>
+      ceiling + evidence.ceilings[other] == valuation.of_replacement(at, sheet.target(at, other))
   }
 }
 

@@ -1,22 +1,25 @@
 import ../counted { Category, Result, Role, Score }
+import ./valuation { Rates }
 
 fn entry(name: Str, score: Score, role: Role = :regular) -> Result {
-  Result { name, category: "main", score, possible: 10, role }
+  Result { name, category: "main", score, possible: 0.0010, role }
 }
 
+// Each 0.0001 of a point is worth 1.
 const results: List<Result> = [
-  entry("a", :scored(9)),
-  entry("b", :scored(2)),
+  entry("a", :scored(0.0009)),
+  entry("b", :scored(0.0002)),
   entry("c", :missed),
-  entry("final", :scored(1), :compulsory),
-  entry("retake", :scored(8), :substitute(["c"])),
+  entry("final", :scored(0.0001), :compulsory),
+  entry("retake", :scored(0.0008), :substitute(["c"])),
 ]
 
 const categories: List<Category> = [Category { name: "main", quota: :must_drop(1) }]
 
 fn is_confirmed(statuses: [Status], ceilings: [i128], drop_value: i128) -> Bool {
   evidence = Evidence { ceilings, drop_values: [drop_value] }
-  confirms(Sheet.new(results, categories), [9, 2, 0, 1, 8], statuses, evidence)
+  valuation = Valuation { rates: Rates { earned: 1, possible: 0 }, bonuses: [0, 0, 0, 0, 0] }
+  confirms(Sheet.new(results, categories), valuation, statuses, evidence)
 }
 
 expect is_confirmed(

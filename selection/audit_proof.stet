@@ -3,22 +3,22 @@
 
 part of audit
 
-spec fn fits(sheet: Sheet, values: [i128], evidence: Evidence) -> Bool {
-  values.size == sheet.results.size
+spec fn fits(sheet: Sheet, valuation: Valuation, evidence: Evidence) -> Bool {
+  is_valuation_for(sheet.results, valuation)
     and evidence.ceilings.size == sheet.results.size
     and evidence.drop_values.size == sheet.categories.size
 }
 
-spec fn covers(sheet: Sheet, values: [i128], evidence: Evidence, at: Int) -> Bool {
-  require fits(sheet, values, evidence), 0 <= at < values.size
+spec fn covers(sheet: Sheet, valuation: Valuation, evidence: Evidence, at: Int) -> Bool {
+  require fits(sheet, valuation, evidence), 0 <= at < sheet.results.size
 
   entry = sheet.results[at]
   ceiling = evidence.ceilings[at]
-  ceiling >= (if is_entered(entry) { values[at] } else { 0 })
+  ceiling >= (if is_entered(entry) { own_value(sheet.results, valuation, at) } else { 0 })
     and (not is_optional(entry) or ceiling >= evidence.drop_values[sheet.category_of[at]])
-    and every other in 0..values.size {
+    and every other in 0..sheet.results.size {
       if can_replace(entry, sheet.results[other]) {
-        ceiling + evidence.ceilings[other] >= values[at]
+        ceiling + evidence.ceilings[other] >= replacement_value(sheet.results, valuation, at, other)
       }
     }
 }
@@ -47,30 +47,34 @@ spec fn credit(sheet: Sheet, evidence: Evidence, statuses: [Status], at: Int) ->
 // How far a result is below its ceiling.
 spec fn shortfall(
   sheet: Sheet,
-  values: [i128],
+  valuation: Valuation,
   evidence: Evidence,
   statuses: [Status],
   at: Int,
 ) -> Int {
-  require fits(sheet, values, evidence), statuses.size == values.size, 0 <= at < values.size
+  require fits(sheet, valuation, evidence),
+    statuses.size == sheet.results.size,
+    0 <= at < sheet.results.size
 
   evidence.ceilings[at]
     - credit(sheet, evidence, statuses, at)
-    - (if is_in_total(statuses[at]) { values[at] } else { 0 })
+    - value_at(sheet.results, valuation, statuses, at)
 }
 
 spec fn pair_shortfall(
   sheet: Sheet,
-  values: [i128],
+  valuation: Valuation,
   evidence: Evidence,
   statuses: [Status],
   at: Int,
 ) -> Int {
-  require fits(sheet, values, evidence), statuses.size == values.size, 0 <= at < values.size
-  require 0 <= partner(statuses, at) < values.size
+  require fits(sheet, valuation, evidence),
+    statuses.size == sheet.results.size,
+    0 <= at < sheet.results.size
+  require 0 <= partner(statuses, at) < sheet.results.size
 
-  shortfall(sheet, values, evidence, statuses, at)
-    + shortfall(sheet, values, evidence, statuses, partner(statuses, at))
+  shortfall(sheet, valuation, evidence, statuses, at)
+    + shortfall(sheet, valuation, evidence, statuses, partner(statuses, at))
 }
 
 // No allowed number of drops gets a category less credit than this one does.
@@ -145,58 +149,74 @@ spec fn total_credit(sheet: Sheet, evidence: Evidence, statuses: [Status]) -> In
 
 proof fn shortfalls_add_up(
   sheet: Sheet,
-  values: [i128],
+  valuation: Valuation,
   evidence: Evidence,
   statuses: [Status],
   count: Int,
 ) {
-  require fits(sheet, values, evidence), statuses.size == values.size, 0 <= count <= values.size
+  require fits(sheet, valuation, evidence),
+    statuses.size == sheet.results.size,
+    0 <= count <= sheet.results.size
   decreases count
 
   spec first = range_list(0, count)
-  claim first.map(at => shortfall(sheet, values, evidence, statuses, at)).sum()
+  claim first.map(at => shortfall(sheet, valuation, evidence, statuses, at)).sum()
     == first.sum(at => evidence.ceilings[at])
       - first.sum(at => credit(sheet, evidence, statuses, at))
-      - first.sum(at => if is_in_total(statuses[at]) { values[at] } else { 0 })
-  claim first.map(at => -shortfall(sheet, values, evidence, statuses, at)).sum()
-    == -first.map(at => shortfall(sheet, values, evidence, statuses, at)).sum()
+      - first.sum(at => value_at(sheet.results, valuation, statuses, at))
+  claim first.map(at => -shortfall(sheet, valuation, evidence, statuses, at)).sum()
+    == -first.map(at => shortfall(sheet, valuation, evidence, statuses, at)).sum()
 
   if count > 0 {
-    shortfalls_add_up(sheet, values, evidence, statuses, count - 1)
+    shortfalls_add_up(sheet, valuation, evidence, statuses, count - 1)
   }
 }
 
 proof fn stays_under_ceilings(
   sheet: Sheet,
-  values: [i128],
+  valuation: Valuation,
   evidence: Evidence,
   statuses: [Status],
 ) {
-  require fits(sheet, values, evidence), is_permitted(sheet.results, sheet.categories, statuses)
-  require every at in 0..values.size { covers(sheet, values, evidence, at) }
-  claim value_of(values, statuses) + total_credit(sheet, evidence, statuses)
-    <= range_list(0, values.size).sum(at => evidence.ceilings[at])
+  require fits(sheet, valuation, evidence), is_permitted(sheet.results, sheet.categories, statuses)
+  require every at in 0..sheet.results.size { covers(sheet, valuation, evidence, at) }
+  claim value_of(sheet.results, valuation, statuses) + total_credit(sheet, evidence, statuses)
+    <= range_list(0, sheet.results.size).sum(at => evidence.ceilings[at])
 
   // The ceilings cover whatever is done with a result, or with a substitute and what it replaces.
-  prove every at in 0..values.size { pair_shortfall(sheet, values, evidence, statuses, at) >= 0 }
+  prove every at in 0..sheet.results.size {
+    pair_shortfall(sheet, valuation, evidence, statuses, at) >= 0
+  }
 
-  shortfalls_add_up(sheet, values, evidence, statuses, values.size)
+  shortfalls_add_up(sheet, valuation, evidence, statuses, sheet.results.size)
   pairs_add_up(
-    range_list(0, values.size).map(at => shortfall(sheet, values, evidence, statuses, at)),
+    range_list(0, sheet.results.size)
+      .map(at => shortfall(sheet, valuation, evidence, statuses, at)),
     statuses,
     0,
   )
 }
 
-proof fn meets_ceilings(sheet: Sheet, values: [i128], evidence: Evidence, statuses: [Status]) {
-  require fits(sheet, values, evidence), statuses.size == values.size, are_paired(statuses)
-  require every at in 0..values.size { pair_shortfall(sheet, values, evidence, statuses, at) == 0 }
-  claim value_of(values, statuses) + total_credit(sheet, evidence, statuses)
-    >= range_list(0, values.size).sum(at => evidence.ceilings[at])
+proof fn meets_ceilings(
+  sheet: Sheet,
+  valuation: Valuation,
+  evidence: Evidence,
+  statuses: [Status],
+) {
+  require fits(sheet, valuation, evidence),
+    statuses.size == sheet.results.size,
+    are_paired(statuses)
+  require every at in 0..sheet.results.size {
+    pair_shortfall(sheet, valuation, evidence, statuses, at) == 0
+  }
 
-  shortfalls_add_up(sheet, values, evidence, statuses, values.size)
+  claim value_of(sheet.results, valuation, statuses) + total_credit(sheet, evidence, statuses)
+    >= range_list(0, sheet.results.size).sum(at => evidence.ceilings[at])
+
+  shortfalls_add_up(sheet, valuation, evidence, statuses, sheet.results.size)
   pairs_add_up(
-    range_list(0, values.size).map(at => -shortfall(sheet, values, evidence, statuses, at)),
+    range_list(0, sheet.results.size)
+      .map(at => -shortfall(sheet, valuation, evidence, statuses, at)),
     statuses,
     0,
   )

@@ -5,19 +5,16 @@ part best_proof
 
 import ../counted { Points, Result, Status, max_points }
 import ./audit
-import ./matching { is_bounded }
 import ./meaning {
-  earned_by, is_in_total, is_permitted, is_unbeaten_ratio, is_unbeaten_sum, is_weightiest,
-  possible_by, score_of, value_of,
+  earned_at, earned_by, is_permitted, is_unbeaten_ratio, is_unbeaten_sum, is_weightiest,
+  possible_at, possible_by,
 }
 import ./search
 import ./sheet { Sheet }
-import ./validity { all_earned, all_possible }
+import ./validity { all_earned, all_possible, largest_score }
+import ./valuation { Rates, Valuation, has_weight, is_valuation_for, value_at, value_of }
 
 pub data Selection { statuses: List<Status>, earned: Points, possible: Points }
-
-// What a unit of points earned is worth, and what a unit of points possible is.
-data Rates { earned: i128, possible: i128 }
 
 const by_earned = Rates { earned: 1, possible: 0 }
 const by_possible = Rates { earned: 0, possible: 1 }
@@ -102,17 +99,8 @@ fn best_rival(sheet: Sheet, rates: Rates) -> Selection? {
 
   // Only extra credit counts in `top`, so a result that gives it a ratio has to be brought in. The
   // first that's tried is the best, but the proof only relies on the loop to rule out the others.
-  values = values_at(sheet.results, rates)
-  prove every other: List<Status> {
-    if is_allowed(sheet, other) {
-      value_of(values, other) == exact_worth(sheet.results, rates, other)
-    }
-  } by {
-    value_is_worth(sheet.results, rates, values, other)
-  }
-
   var rival: Selection? = none, rival_margin: i128 = 0
-  var is_untried = sheet.results.map(entry => entry.possible > 0)
+  var is_untried = List.filled(sheet.results.size, true)
   while cheapest_to_count(sheet, rates, is_untried, margin, rival_margin) is some(at) {
     invariant if rival is some(found) {
       is_sound(sheet, found)
@@ -123,18 +111,16 @@ fn best_rival(sheet: Sheet, rates: Rates) -> Selection? {
       rival_margin == 0
     }
 
-    invariant is_untried.size == values.size and every done in 0..values.size {
-      if sheet.results[done].possible > 0 and not is_untried[done] {
-        gains_at_most(sheet, values, done, rival_margin)
-      }
+    invariant is_untried.size == sheet.results.size and every done in 0..is_untried.size {
+      is_untried[done] or gains_at_most(sheet, rates, done, rival_margin)
     }
 
     decreases is_untried.count(untried => untried)
 
     is_untried[at] = false
-    candidate = favoring(sheet, values, at, margin)
+    candidate = favoring(sheet, rates, at, margin)
     candidate_margin = worth(rates, candidate.earned, candidate.possible)
-    proof when_points_are_possible(sheet.results, candidate.statuses)
+    proof when_points_are_possible(sheet, candidate.statuses)
     if candidate.possible > 0 and candidate_margin > rival_margin {
       (rival, rival_margin) = (candidate, candidate_margin)
     }
@@ -143,8 +129,9 @@ fn best_rival(sheet: Sheet, rates: Rates) -> Selection? {
   rival
 }
 
-// Finds the untried result that costs least to bring into a selection that's worth `most`, or none
-// if no selection with one is worth more than `to_beat`. Of two that are alike, it's the earlier.
+// Finds the untried result that costs least to bring, with points possible, into a selection that's
+// worth `most`, or none if no selection with one is worth more than `to_beat`. Of two that are
+// alike, it's the earlier.
 //
 // Each pass lets in those that cost no more than an allowance. One of them costs no more than their
 // average, so that's the next allowance. Like the ratio, it takes only a few passes to settle.
@@ -163,7 +150,9 @@ fn cheapest_to_count(
 
   claim if result is some(at) { at < is_untried.size and is_untried[at] }
   claim every other: List<Status> {
-    if result is none and is_allowed(sheet, other) and counts_any(is_untried, other) {
+    if result is none
+        and is_allowed(sheet, other)
+        and weighs_any(sheet.results, is_untried, other) {
       exact_worth(sheet.results, rates, other) <= to_beat
     }
   }
@@ -180,8 +169,10 @@ fn cheapest_to_count(
     decreases allowance + 1
 
     selection = allowing(sheet, rates, is_untried, allowance)
-    is_let_in =
-      List.filled_by(is_untried.size, at => is_untried[at] and selection.statuses[at].counts())
+    is_let_in = List.filled_by(
+      is_untried.size,
+      at => is_untried[at] and counts_with_weight(sheet.results, selection.statuses, at),
+    )
     cheapest = is_let_in.find(true) else break
     cost = most - worth(rates, selection.earned, selection.possible)
     allowance = min(cost / is_let_in.count(is_in => is_in), allowance - 1)
@@ -190,8 +181,17 @@ fn cheapest_to_count(
   cheapest
 }
 
-// The most valuable selection, if each untried result is worth `allowance` and a half more. Without
-// the half, a tie would decide whether one that costs just the allowance counts.
+fn counts_with_weight(results: [Result], statuses: [Status], at: Int) -> Bool {
+  match statuses[at] {
+    :counted => results[at].possible > 0
+    :replaces(miss) => results[miss].possible > 0
+    :dropped | :excused | :replaced_by(_) | :unused => false
+  }
+}
+
+// The most valuable selection, if each untried result with points possible is worth `allowance` and
+// a half more. Without the half, a tie would decide whether one that costs just the allowance
+// counts.
 fn allowing(sheet: Sheet, rates: Rates, is_untried: [Bool], allowance: i128) -> Selection {
   proved require are_modest(rates) and is_untried.size == sheet.results.size
   proved require is_modest_worth(allowance) and allowance >= 0
@@ -200,28 +200,30 @@ fn allowing(sheet: Sheet, rates: Rates, is_untried: [Bool], allowance: i128) -> 
   // If none of them counts even so, each costs more than the allowance.
   claim every other: List<Status> {
     if is_allowed(sheet, other)
-        and counts_any(is_untried, other)
-        and not counts_any(is_untried, result.statuses) {
+        and weighs_any(sheet.results, is_untried, other)
+        and not weighs_any(sheet.results, is_untried, result.statuses) {
       exact_worth(sheet.results, rates, other) + allowance
         < exact_worth(sheet.results, rates, result.statuses)
     }
   }
 
-  values = values_at(sheet.results, rates)
   bonus = 2 * allowance + 1
-  doubled =
-    List.filled_by(values.size, at => 2 * values[at] + (if is_untried[at] { bonus } else { 0 }))
+  doubled = Valuation {
+    rates: Rates { earned: 2 * rates.earned, possible: 2 * rates.possible },
+    bonuses: is_untried.map(untried => if untried { bonus } else { 0 }),
+  }
+
   prove every other: List<Status> {
     if is_allowed(sheet, other) {
-      if counts_any(is_untried, other) {
-        value_of(doubled, other) >= 2 * exact_worth(sheet.results, rates, other) + bonus
+      if weighs_any(sheet.results, is_untried, other) {
+        value_of(sheet.results, doubled, other)
+          >= 2 * exact_worth(sheet.results, rates, other) + bonus
       } else {
-        value_of(doubled, other) == 2 * exact_worth(sheet.results, rates, other)
+        value_of(sheet.results, doubled, other) == 2 * exact_worth(sheet.results, rates, other)
       }
     }
   } by {
-    value_is_worth(sheet.results, rates, values, other)
-    bonus_adds(values, doubled, is_untried, bonus, other)
+    value_is_worth(sheet.results, doubled, other, other.size)
   }
 
   most_valuable(sheet, doubled)
@@ -229,34 +231,40 @@ fn allowing(sheet: Sheet, rates: Rates, is_untried: [Bool], allowance: i128) -> 
 
 // Adds `most`, which no selection is worth more than, to one result's value. That gets it picked
 // whenever a selection with it is worth more than 0.
-fn favoring(sheet: Sheet, values: [i128], at: Size, most: i128) -> Selection {
-  proved require values.size == sheet.results.size and at < values.size
-  proved require is_modest_worth(most) and every value in values { is_modest_worth(value) }
+fn favoring(sheet: Sheet, rates: Rates, at: Size, most: i128) -> Selection {
+  proved require are_modest(rates)
+    and at < sheet.results.size
+    and is_modest_worth(most)
+    and most >= 0
   proved require every other: List<Status> {
-    if is_allowed(sheet, other) { value_of(values, other) <= most }
+    if is_allowed(sheet, other) { exact_worth(sheet.results, rates, other) <= most }
   }
 
   claim is_sound(sheet, result)
   claim gains_at_most(
     sheet,
-    values,
+    rates,
     at,
-    if is_in_total(result.statuses[at]) { value_of(values, result.statuses) } else { 0 },
+    if has_weight(sheet.results, result.statuses, at) {
+      exact_worth(sheet.results, rates, result.statuses)
+    } else {
+      0
+    },
   )
 
-  var favored = copy values
-  favored[at] += most
-  selection = most_valuable(sheet, favored)
+  var favored = without_bonuses(sheet, rates)
+  favored.bonuses[at] = most
   prove every other: List<Status> {
     if is_allowed(sheet, other) {
-      value_of(favored, other)
-        == value_of(values, other) + (if is_in_total(other[at]) { most } else { 0 })
+      value_of(sheet.results, favored, other)
+        == exact_worth(sheet.results, rates, other)
+          + (if has_weight(sheet.results, other, at) { most } else { 0 })
     }
   } by {
-    favor_adds(values, favored, at, other)
+    value_is_worth(sheet.results, favored, other, other.size)
   }
 
-  selection
+  most_valuable(sheet, favored)
 }
 
 fn best_at(sheet: Sheet, rates: Rates) -> Selection {
@@ -268,57 +276,66 @@ fn best_at(sheet: Sheet, rates: Rates) -> Selection {
     }
   }
 
-  values = values_at(sheet.results, rates)
+  plain = without_bonuses(sheet, rates)
   prove every other: List<Status> {
     if is_allowed(sheet, other) {
-      value_of(values, other) == exact_worth(sheet.results, rates, other)
+      value_of(sheet.results, plain, other) == exact_worth(sheet.results, rates, other)
     }
   } by {
-    value_is_worth(sheet.results, rates, values, other)
+    value_is_worth(sheet.results, plain, other, other.size)
   }
 
-  most_valuable(sheet, values)
+  most_valuable(sheet, plain)
+}
+
+fn without_bonuses(sheet: Sheet, rates: Rates) -> Valuation {
+  Valuation { rates, bonuses: List.filled(sheet.results.size, i128(0)) }
 }
 
 fn worth(rates: Rates, earned: Points, possible: Points) -> i128 {
   proved require are_modest(rates) and is_modest(earned.units) and is_modest(possible.units)
   claim is_modest_worth(result)
 
-  rates.earned * earned.units + rates.possible * possible.units
+  rates.worth(earned, possible)
 }
 
-fn values_at(results: [Result], rates: Rates) -> List<i128> {
-  proved require are_modest(rates) and have_modest_points(results)
-  claim are_values_at(results, rates, result) and every value in result { is_modest_worth(value) }
-
-  results.map(entry => worth(rates, entry.earned(), entry.possible))
-}
-
-fn most_valuable(sheet: Sheet, values: [i128]) -> Selection {
-  proved require values.size == sheet.results.size and every value in values { is_bounded(value) }
+fn most_valuable(sheet: Sheet, valuation: Valuation) -> Selection {
+  proved require is_valuation_for(sheet.results, valuation)
   claim never panics
   claim is_sound(sheet, result)
   claim every other: List<Status> {
-    if is_allowed(sheet, other) { value_of(values, other) <= value_of(values, result.statuses) }
+    if is_allowed(sheet, other) {
+      value_of(sheet.results, valuation, other)
+        <= value_of(sheet.results, valuation, result.statuses)
+    }
   }
 
-  (statuses, evidence) = search.most_valuable(sheet, values)
-  if not audit.confirms(sheet, values, statuses, evidence) {
+  (statuses, evidence) = search.most_valuable(sheet, valuation)
+  if not audit.confirms(sheet, valuation, statuses, evidence) {
     panic("the search finds a permitted selection, and shows that none is better")
   }
 
   var earned: Points = 0, possible: Points = 0
   for at, entry in sheet.results {
-    invariant earned.units == earned_by(sheet.results[..at], statuses)
-    invariant possible.units == possible_by(sheet.results[..at], statuses) and possible >= 0
-    invariant -all_earned(sheet.results[..at]) <= earned.units <= all_earned(sheet.results[..at])
-    invariant possible.units <= all_possible(sheet.results[..at])
+    invariant earned.units
+      == range_list(0, at).sum(done => earned_at(sheet.results, statuses, done))
+    invariant possible.units
+      == range_list(0, at).sum(done => possible_at(sheet.results, statuses, done))
+    invariant max(earned.units, -earned.units)
+      <= sheet.results[..at].sum(done => largest_score(done, sheet.results))
+    invariant 0 <= possible.units <= all_possible(sheet.results[..at])
 
-    prove all_earned(sheet.results[..at + 1]) <= all_earned(sheet.results)
+    prove sheet.results[..at + 1].sum(done => largest_score(done, sheet.results))
+      <= all_earned(sheet.results)
     prove all_possible(sheet.results[..at + 1]) <= all_possible(sheet.results)
-    if statuses[at].counts() {
-      earned += entry.earned()
-      possible += entry.possible
+    match statuses[at] {
+      :counted => {
+        earned += entry.earned()
+        possible += entry.possible
+      }
+      :replaced_by(_) => possible += entry.possible
+      :replaces(miss) => earned += sheet.target(at, miss).earned
+      :dropped | :excused | :unused => {}
     }
   }
 

@@ -21,111 +21,54 @@ spec fn is_modest(units: Int) -> Bool { -max_points.units <= units <= max_points
 
 spec fn are_modest(rates: Rates) -> Bool { is_modest(rates.earned) and is_modest(rates.possible) }
 
-spec fn have_modest_points(results: [Result]) -> Bool {
-  every entry in results {
-    is_modest(score_of(entry)) and is_modest(entry.possible.units)
-  }
-}
-
 spec fn is_modest_worth(worth: Int) -> Bool {
   limit = 2 * max_points.units * max_points.units
   -limit <= worth <= limit
 }
 
-spec fn are_values_at(results: [Result], rates: Rates, values: [i128]) -> Bool {
-  values.size == results.size and every at in 0..results.size {
-    values[at] == rates.earned * score_of(results[at]) + rates.possible * results[at].possible.units
-  }
-}
-
 spec fn exact_worth(results: [Result], rates: Rates, statuses: [Status]) -> Int {
-  require statuses.size >= results.size
+  require statuses.size == results.size
 
   rates.earned * earned_by(results, statuses) + rates.possible * possible_by(results, statuses)
 }
 
-// No permitted selection in which this result counts is worth more than `gain`.
-spec fn gains_at_most(sheet: Sheet, values: [i128], at: Int, gain: Int) -> Bool {
-  require values.size == sheet.results.size, 0 <= at < values.size
+// No permitted selection in which this result counts with points possible is worth more than
+// `gain`.
+spec fn gains_at_most(sheet: Sheet, rates: Rates, at: Int, gain: Int) -> Bool {
+  require 0 <= at < sheet.results.size
 
   every other: List<Status> {
-    if is_allowed(sheet, other) and is_in_total(other[at]) { value_of(values, other) <= gain }
-  }
-}
-
-spec fn counts_any(is_marked: [Bool], statuses: [Status]) -> Bool {
-  require statuses.size >= is_marked.size
-
-  any at in 0..is_marked.size { is_marked[at] and is_in_total(statuses[at]) }
-}
-
-proof fn value_is_worth(results: [Result], rates: Rates, values: [i128], statuses: [Status]) {
-  require are_values_at(results, rates, values), statuses.size >= results.size
-  decreases results.size
-  claim value_of(values, statuses) == exact_worth(results, rates, statuses)
-
-  if results.size > 0 {
-    last = results.size - 1
-    value_is_worth(results[..last], rates, values[..last], statuses)
-    prove value_of(values, statuses)
-      == value_of(values[..last], statuses)
-        + (if is_in_total(statuses[last]) { values[last] } else { 0 })
-    prove earned_by(results, statuses)
-      == earned_by(results[..last], statuses)
-        + (if is_in_total(statuses[last]) { score_of(results[last]) } else { 0 })
-    prove possible_by(results, statuses)
-      == possible_by(results[..last], statuses)
-        + (if is_in_total(statuses[last]) { results[last].possible.units } else { 0 })
-    cases is_in_total(statuses[last])
-  }
-}
-
-proof fn favor_adds(values: [i128], favored: [i128], at: Int, statuses: [Status]) {
-  require favored.size == values.size, statuses.size == values.size, 0 <= at < values.size
-  require every other in 0..values.size { other == at or favored[other] == values[other] }
-  claim value_of(favored, statuses)
-    == value_of(values, statuses)
-      + (if is_in_total(statuses[at]) { favored[at] - values[at] } else { 0 })
-
-  sum_differs_at(
-    range_list(0, values.size),
-    at,
-    index => if is_in_total(statuses[index]) { favored[index] } else { 0 },
-    index => if is_in_total(statuses[index]) { values[index] } else { 0 },
-  )
-}
-
-proof fn bonus_adds(
-  values: [i128],
-  doubled: [i128],
-  is_marked: [Bool],
-  bonus: Int,
-  statuses: [Status],
-) {
-  require doubled.size == values.size, is_marked.size == values.size, statuses.size >= values.size
-  require bonus >= 0,
-    every at in 0..values.size {
-      doubled[at] == 2 * values[at] + (if is_marked[at] { bonus } else { 0 })
+    if is_allowed(sheet, other) and has_weight(sheet.results, other, at) {
+      exact_worth(sheet.results, rates, other) <= gain
     }
-
-  decreases values.size
-  claim if counts_any(is_marked, statuses) {
-    value_of(doubled, statuses) >= 2 * value_of(values, statuses) + bonus
-  } else {
-    value_of(doubled, statuses) == 2 * value_of(values, statuses)
-  }
-
-  if values.size > 0 {
-    last = values.size - 1
-    bonus_adds(values[..last], doubled[..last], is_marked[..last], bonus, statuses)
   }
 }
 
-proof fn when_points_are_possible(results: [Result], statuses: [Status]) {
-  require statuses.size >= results.size, every entry in results { entry.possible >= 0 }
-  claim possible_by(results, statuses) >= 0
-  claim (possible_by(results, statuses) > 0)
-    == any at in 0..results.size { is_in_total(statuses[at]) and results[at].possible > 0 }
+spec fn weighs_any(results: [Result], is_marked: [Bool], statuses: [Status]) -> Bool {
+  require statuses.size == results.size, is_marked.size == results.size
+
+  any at in 0..results.size { is_marked[at] and has_weight(results, statuses, at) }
+}
+
+proof fn value_is_worth(results: [Result], valuation: Valuation, statuses: [Status], count: Int) {
+  require valuation.bonuses.size == results.size, statuses.size == results.size
+  require 0 <= count <= results.size
+  decreases count
+
+  spec first = range_list(0, count)
+  claim first.sum(at => value_at(results, valuation, statuses, at))
+    == valuation.rates.earned * first.sum(at => earned_at(results, statuses, at))
+      + valuation.rates.possible * first.sum(at => possible_at(results, statuses, at))
+      + first.sum(at => if has_weight(results, statuses, at) { valuation.bonuses[at] } else { 0 })
+
+  if count > 0 { value_is_worth(results, valuation, statuses, count - 1) }
+}
+
+proof fn when_points_are_possible(sheet: Sheet, statuses: [Status]) {
+  require is_allowed(sheet, statuses)
+  claim possible_by(sheet.results, statuses) >= 0
+  claim (possible_by(sheet.results, statuses) > 0)
+    == any at in 0..statuses.size { has_weight(sheet.results, statuses, at) }
 }
 
 // How far a ratio is below the highest that there can be, in steps so fine that any two differ by

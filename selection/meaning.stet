@@ -98,18 +98,33 @@ pub spec fn earned_in_place(substitute: Result, miss: Result) -> Int {
   }
 }
 
-pub spec fn earned_by(results: [Result], statuses: [Status]) -> Int {
-  require statuses.size >= results.size
+// A substitute brings its scaled score, and the miss that it replaces keeps its points possible.
+pub spec fn earned_at(results: [Result], statuses: [Status], at: Int) -> Int {
+  require 0 <= at < results.size, statuses.size == results.size
 
-  range_list(0, results.size)
-    .sum(at => if is_in_total(statuses[at]) { score_of(results[at]) } else { 0 })
+  match statuses[at] {
+    :counted => score_of(results[at])
+    :replaces(miss) if miss < results.size => earned_in_place(results[at], results[miss])
+    else => 0
+  }
+}
+
+pub spec fn possible_at(results: [Result], statuses: [Status], at: Int) -> Int {
+  require 0 <= at < results.size, statuses.size == results.size
+
+  if statuses[at] is (:counted | :replaced_by(_)) { results[at].possible.units } else { 0 }
+}
+
+pub spec fn earned_by(results: [Result], statuses: [Status]) -> Int {
+  require statuses.size == results.size
+
+  range_list(0, results.size).sum(at => earned_at(results, statuses, at))
 }
 
 pub spec fn possible_by(results: [Result], statuses: [Status]) -> Int {
-  require statuses.size >= results.size
+  require statuses.size == results.size
 
-  range_list(0, results.size)
-    .sum(at => if is_in_total(statuses[at]) { results[at].possible.units } else { 0 })
+  range_list(0, results.size).sum(at => possible_at(results, statuses, at))
 }
 
 // No permitted selection earns more than this.
@@ -157,11 +172,4 @@ pub spec fn reaches(report: Report, goal: Goal, mark: Int) -> Bool {
     :ratio => report.possible > 0
       and report.earned.units * Points(100).units >= mark * report.possible.units
   }
-}
-
-// What a selection is worth, if each result has a value.
-pub spec fn value_of(values: [i128], statuses: [Status]) -> Int {
-  require statuses.size >= values.size
-
-  range_list(0, values.size).sum(at => if is_in_total(statuses[at]) { values[at] } else { 0 })
 }

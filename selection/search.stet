@@ -1,52 +1,67 @@
-// Given a value for each result, finds the permitted selection whose values have the greatest sum.
-// This puts the question to matching.stet, and turns its answer into statuses and evidence.
+// Given a valuation, finds the permitted selection whose values have the greatest sum. This puts
+// the question to auction.stet, and turns its answer into statuses and evidence.
 
 part search_proof
 
 import ../counted { Result, Status }
+import ./auction { Auction, can_auction, can_bid, discount_of, is_settled }
 import ./audit { Evidence, has_bounded_ceilings, is_convincing }
-import ./matching {
-  Fate, Remover, Solution, are_in_range, has_ranked_targets, held_by, is_best, is_bounded,
-  is_solvable, price_of,
-}
+import ./matching { Fate, Remover, has_ranked_targets, held_by, is_bounded }
 import ./meaning {
   can_replace, dropped_in, has_fitting_status, is_entered, is_optional, optional_in,
 }
-import ./sheet { Sheet, has_target, is_droppable, takes_a_place }
+import ./sheet { Sheet, Target, has_target, is_droppable, takes_a_place }
+import ./valuation { Valuation, is_valuation_for, own_value, replacement_value }
 
-pub fn most_valuable(sheet: Sheet, values: [i128]) -> (List<Status>, Evidence) {
-  proved require are_values_for(sheet, values)
-  claim is_convincing(sheet, values, result.0, result.1) and has_bounded_ceilings(result.1)
+pub fn most_valuable(sheet: Sheet, valuation: Valuation) -> (List<Status>, Evidence) {
+  proved require is_valuation_for(sheet.results, valuation)
+  claim is_convincing(sheet, valuation, result.0, result.1) and has_bounded_ceilings(result.1)
 
-  substitutes = useful_substitutes(sheet)
-  removers = removers_for(sheet, values, substitutes)
-  proof removers_are_solvable(sheet, values, substitutes, removers)
-  solution = matching.solve(values, removers)
-  statuses = statuses_of(sheet, substitutes, solution.fates)
-  evidence = evidence_of(sheet, values, statuses, solution)
-  proof best_is_convincing(sheet, values, substitutes, removers, solution, statuses, evidence)
+  values = List.filled_by(sheet.results.size, at => valuation.of_result(sheet, at))
+  (substitutes, even) = useful_substitutes(sheet)
+  removers = removers_for(sheet, valuation, values, substitutes)
+  proof removers_can_auction(sheet, valuation, values, substitutes, removers, even)
+  outcome = auction.solve(values, removers, Size(sheet.drops.size + even))
+  statuses = statuses_of(sheet, substitutes, outcome.fates)
+  evidence = evidence_of(sheet, valuation, statuses, outcome)
+  proof best_is_convincing(
+    sheet, valuation, values, substitutes, removers, outcome, statuses, evidence,
+  )
   (statuses, evidence)
 }
 
-// The positions of the substitutes that can replace something.
-fn useful_substitutes(sheet: Sheet) -> List<Size> {
-  claim are_useful_substitutes(sheet, result, sheet.results.size)
+// The positions of the substitutes that can replace something, and how many of them are even. Those
+// come first.
+fn useful_substitutes(sheet: Sheet) -> (List<Size>, Size) {
+  claim are_useful_substitutes(sheet, result.0, sheet.results.size)
+  claim start_with_even(sheet, result.0, result.1)
 
-  var substitutes = List<Size>()
+  var even = List<Size>(), uneven = List<Size>()
   for at, targets in sheet.targets_of {
-    if not targets.is_empty() { substitutes.push(at) }
+    if targets.is_empty() { continue }
+    if have_one_weight(targets) { even.push(at) } else { uneven.push(at) }
   }
 
-  substitutes
+  count = even.size
+  (even + uneven, count)
+}
+
+fn have_one_weight(targets: [Target]) -> Bool {
+  targets.all(target => target.possible == targets[0].possible)
 }
 
 // The categories' drops come first, in order, and then the substitutes.
-fn removers_for(sheet: Sheet, values: [i128], substitutes: [Size]) -> List<Remover> {
-  proved require are_values_for(sheet, values)
-    and are_useful_substitutes(sheet, substitutes, values.size)
-  claim are_removers_for(sheet, values, substitutes, result)
+fn removers_for(
+  sheet: Sheet,
+  valuation: Valuation,
+  values: [i128],
+  substitutes: [Size],
+) -> List<Remover> {
+  proved require are_values_for(sheet, values) and is_valuation_for(sheet.results, valuation)
+  proved require are_useful_substitutes(sheet, substitutes, values.size)
+  claim are_removers_for(sheet, valuation, values, substitutes, result)
 
-  drop_removers(sheet, values) + substitutes.map(at => substitute_remover(sheet, values, at))
+  drop_removers(sheet, values) + substitutes.map(at => substitute_remover(sheet, valuation, at))
 }
 
 fn drop_removers(sheet: Sheet, values: [i128]) -> List<Remover> {
@@ -81,12 +96,26 @@ fn drop_removers(sheet: Sheet, values: [i128]) -> List<Remover> {
   })
 }
 
-fn substitute_remover(sheet: Sheet, values: [i128], at: Size) -> Remover {
-  proved require are_values_for(sheet, values) and at < values.size
-  claim is_substitute_remover(sheet, values, at, result)
+fn substitute_remover(sheet: Sheet, valuation: Valuation, at: Size) -> Remover {
+  proved require is_valuation_for(sheet.results, valuation)
+  proved require at < sheet.results.size and sheet.targets_of[at].size > 0
+  claim is_substitute_remover(sheet, valuation, at, result)
 
-  targets = worst_first(sheet.targets_of[at].map(target => target.at), values)
-  Remover { value: values[at], least: 0, most: 1, targets, is_alone: false }
+  misses = sheet.targets_of[at]
+  var value = valuation.of_replacement(at, misses[0]), discounts = List<i128>()
+  if not have_one_weight(misses) {
+    for miss in misses { value = max(value, valuation.of_replacement(at, miss)) }
+    discounts = misses.map(miss => value - valuation.of_replacement(at, miss))
+  }
+
+  Remover {
+    value,
+    least: 0,
+    most: 1,
+    targets: misses.map(miss => miss.at),
+    is_alone: false,
+    discounts,
+  }
 }
 
 // Of two results that are worth the same, the later one goes first.
@@ -126,27 +155,23 @@ fn statuses_of(sheet: Sheet, substitutes: [Size], fates: [Fate]) -> List<Status>
   statuses
 }
 
-fn evidence_of(sheet: Sheet, values: [i128], statuses: [Status], solution: Solution) -> Evidence {
-  proved require are_values_for(sheet, values) and statuses.size == values.size
-  proved require solution.fates.size == values.size and solution.offers.size >= sheet.drops.size
-  proved require every at in 0..values.size { has_fitting_status(sheet.results, statuses, at) }
-  proved require every fate in solution.fates {
-    if fate is :removed_by(holder) { holder < solution.offers.size }
-  }
+fn evidence_of(
+  sheet: Sheet,
+  valuation: Valuation,
+  statuses: [Status],
+  outcome: Auction,
+) -> Evidence {
+  proved require is_valuation_for(sheet.results, valuation) and statuses.size == sheet.results.size
+  proved require outcome.prices.size == statuses.size and outcome.offers.size >= sheet.drops.size
+  proved require every at in 0..statuses.size { has_fitting_status(sheet.results, statuses, at) }
+  proved require every price in outcome.prices { is_bounded(price) }
+  claim is_evidence_of(sheet, valuation, statuses, outcome, result) and has_bounded_ceilings(result)
 
-  proved require every offer in solution.offers { is_bounded(offer) }
-  claim is_evidence_of(sheet, values, statuses, solution, result) and has_bounded_ceilings(result)
-
-  ceilings = List.filled_by(values.size, at => match statuses[at] {
-    :counted | :dropped | :replaced_by(_) => price(values, solution, at)
-    :replaces(other) => values[at] - price(values, solution, other)
+  ceilings = List.filled_by(statuses.size, at => match statuses[at] {
+    :counted | :dropped | :replaced_by(_) => outcome.prices[at]
+    :replaces(miss) => valuation.of_replacement(at, sheet.target(at, miss)) - outcome.prices[miss]
     :excused | :unused => i128(0)
   })
 
-  Evidence { ceilings, drop_values: solution.offers[..sheet.drops.size] }
-}
-
-// What it takes to get a result's place.
-fn price(values: [i128], solution: Solution, at: Int) -> i128 {
-  if solution.fates[at] is :removed_by(remover) { solution.offers[remover] } else { values[at] }
+  Evidence { ceilings, drop_values: outcome.offers[..sheet.drops.size] }
 }

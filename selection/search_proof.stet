@@ -1,4 +1,4 @@
-// Ties the matching's removers to the sheet.
+// Ties the auction's removers to the sheet.
 
 part of search
 
@@ -21,6 +21,16 @@ spec fn are_useful_substitutes(sheet: Sheet, substitutes: [Size], count: Int) ->
   }
 }
 
+spec fn is_even(targets: [Target]) -> Bool {
+  every target in targets { target.possible == targets[0].possible }
+}
+
+spec fn start_with_even(sheet: Sheet, substitutes: [Size], even: Int) -> Bool {
+  0 <= even <= substitutes.size and every index in 0..even {
+    substitutes[index] < sheet.results.size and is_even(sheet.targets_of[substitutes[index]])
+  }
+}
+
 spec fn can_drop(sheet: Sheet, category: Int, at: Size) -> Bool {
   at < sheet.results.size and is_optional(sheet.results[at]) and sheet.category_of[at] == category
 }
@@ -40,6 +50,7 @@ spec fn is_drop_remover(sheet: Sheet, values: [i128], category: Int, remover: Re
   require are_values_for(sheet, values), 0 <= category < sheet.drops.size
 
   remover.value == 0
+    and remover.discounts.size == 0
     and remover.least == sheet.drops[category].least
     and remover.most == sheet.drops[category].most
     and (every at: Size { remover.targets.has(at) == can_drop(sheet, category, at) })
@@ -51,44 +62,62 @@ spec fn is_drop_remover(sheet: Sheet, values: [i128], category: Int, remover: Re
     }
 }
 
-spec fn is_substitute_remover(sheet: Sheet, values: [i128], at: Size, remover: Remover) -> Bool {
-  require are_values_for(sheet, values), at < values.size
+spec fn is_substitute_remover(
+  sheet: Sheet,
+  valuation: Valuation,
+  at: Size,
+  remover: Remover,
+) -> Bool {
+  require is_valuation_for(sheet.results, valuation), at < sheet.results.size
 
-  remover.value == values[at]
+  is_bounded(remover.value)
     and remover.least == 0
     and remover.most == 1
     and not remover.is_alone
-    and every target: Size {
-      remover.targets.has(target) == has_target(sheet.targets_of[at], target)
+    and can_bid(remover)
+    and (remover.discounts.size == 0 or not is_even(sheet.targets_of[at]))
+    and (every target: Size {
+      remover.targets.has(target)
+        == (target < sheet.results.size and can_replace(sheet.results[at], sheet.results[target]))
+    })
+    and every index, target in remover.targets {
+      target < sheet.results.size
+        and remover.value - discount_of(remover, index)
+          == replacement_value(sheet.results, valuation, at, target)
     }
 }
 
 spec fn are_removers_for(
   sheet: Sheet,
+  valuation: Valuation,
   values: [i128],
   substitutes: [Size],
   removers: [Remover],
 ) -> Bool {
   are_values_for(sheet, values)
+    and is_valuation_for(sheet.results, valuation)
     and are_useful_substitutes(sheet, substitutes, values.size)
     and removers.size == sheet.drops.size + substitutes.size
     and every at, remover in removers {
       if at < sheet.drops.size {
         is_drop_remover(sheet, values, at, remover)
       } else {
-        is_substitute_remover(sheet, values, substitutes[at - sheet.drops.size], remover)
+        is_substitute_remover(sheet, valuation, substitutes[at - sheet.drops.size], remover)
       }
     }
 }
 
-proof fn removers_are_solvable(
+proof fn removers_can_auction(
   sheet: Sheet,
+  valuation: Valuation,
   values: [i128],
   substitutes: [Size],
   removers: [Remover],
+  even: Size,
 ) {
-  require are_removers_for(sheet, values, substitutes, removers)
-  claim is_solvable(values, removers)
+  require are_removers_for(sheet, valuation, values, substitutes, removers)
+  require start_with_even(sheet, substitutes, even), removers.size <= 1 << 56
+  claim can_auction(values, removers, Size(sheet.drops.size + even))
 }
 
 // Each result is removed by something that may remove it, and no substitute removes two.
@@ -146,23 +175,22 @@ spec fn show_fates(
 
 spec fn is_evidence_of(
   sheet: Sheet,
-  values: [i128],
+  valuation: Valuation,
   statuses: [Status],
-  solution: Solution,
+  outcome: Auction,
   evidence: Evidence,
 ) -> Bool {
-  require values.size == sheet.results.size,
-    statuses.size == values.size,
-    solution.fates.size == values.size
-  require solution.offers.size >= sheet.drops.size
+  require is_valuation_for(sheet.results, valuation), statuses.size == sheet.results.size
+  require outcome.prices.size == statuses.size, outcome.offers.size >= sheet.drops.size
 
-  evidence.drop_values == solution.offers[..sheet.drops.size]
-    and evidence.ceilings.size == values.size
+  evidence.drop_values == outcome.offers[..sheet.drops.size]
+    and evidence.ceilings.size == statuses.size
     and every at, ceiling in evidence.ceilings {
       match statuses[at] {
-        :counted | :dropped | :replaced_by(_) => ceiling == price_of(values, solution, at)
-        :replaces(other) =>
-          other < values.size and ceiling == values[at] - price_of(values, solution, other)
+        :counted | :dropped | :replaced_by(_) => ceiling == outcome.prices[at]
+        :replaces(other) => other < statuses.size
+          and ceiling
+            == replacement_value(sheet.results, valuation, at, other) - outcome.prices[other]
         :excused | :unused => ceiling == 0
       }
     }
@@ -196,49 +224,54 @@ proof fn drops_are_held(
 
 proof fn best_is_convincing(
   sheet: Sheet,
+  valuation: Valuation,
   values: [i128],
   substitutes: [Size],
   removers: [Remover],
-  solution: Solution,
+  outcome: Auction,
   statuses: [Status],
   evidence: Evidence,
 ) {
-  require are_removers_for(sheet, values, substitutes, removers), are_in_range(values, removers)
-  require is_best(values, removers, solution), are_lawful(sheet, substitutes, solution.fates)
-  require show_fates(sheet, substitutes, solution.fates, statuses, values.size)
-  require is_evidence_of(sheet, values, statuses, solution, evidence)
-  claim is_convincing(sheet, values, statuses, evidence)
+  require are_removers_for(sheet, valuation, values, substitutes, removers)
+  require every at, value in values { value == own_value(sheet.results, valuation, at) }
+  require is_settled(outcome, values, removers), outcome.offers.size == removers.size
+  require are_lawful(sheet, substitutes, outcome.fates)
+  require show_fates(sheet, substitutes, outcome.fates, statuses, values.size)
+  require is_evidence_of(sheet, valuation, statuses, outcome, evidence)
+  claim is_convincing(sheet, valuation, statuses, evidence)
 
-  statuses_fit(sheet, substitutes, solution.fates, statuses)
+  statuses_fit(sheet, substitutes, outcome.fates, statuses)
   prove every at, category in sheet.categories {
-    dropped_in(sheet.results, statuses, category.name) == held_by(solution.fates, at)
+    dropped_in(sheet.results, statuses, category.name) == held_by(outcome.fates, at)
   } by {
-    drops_are_held(sheet, substitutes, solution.fates, statuses, at, values.size)
+    drops_are_held(sheet, substitutes, outcome.fates, statuses, at, values.size)
   }
 
   // A substitute's ceiling is what it's worth beyond its offer.
   prove every index, at in substitutes {
+    remover = sheet.drops.size + index
     evidence.ceilings[at] >= 0
-      and evidence.ceilings[at] >= values[at] - solution.offers[sheet.drops.size + index]
+      and evidence.ceilings[at] >= removers[remover].value - outcome.offers[remover]
   } by {
     remover = sheet.drops.size + index
-    prove is_substitute_remover(sheet, values, at, removers[remover])
-    prove (held_by(solution.fates, remover) > 0) == (statuses[at] is :replaces(_))
+    prove is_substitute_remover(sheet, valuation, at, removers[remover])
+    prove (held_by(outcome.fates, remover) > 0) == (statuses[at] is :replaces(_))
   }
 
   prove every index, at in substitutes {
     every other in 0..values.size {
       if can_replace(sheet.results[at], sheet.results[other]) {
-        evidence.ceilings[at] + evidence.ceilings[other] >= values[at]
+        evidence.ceilings[at] + evidence.ceilings[other]
+          >= replacement_value(sheet.results, valuation, at, other)
       }
     }
   } by {
-    prove is_substitute_remover(sheet, values, at, removers[sheet.drops.size + index])
+    prove is_substitute_remover(sheet, valuation, at, removers[sheet.drops.size + index])
   }
 
   prove every at in 0..values.size {
     if is_optional(sheet.results[at]) {
-      evidence.ceilings[at] >= solution.offers[sheet.category_of[at]]
+      evidence.ceilings[at] >= outcome.offers[sheet.category_of[at]]
     }
   }
 }

@@ -108,6 +108,15 @@ pub fn Sheet.can_replace(self, substitute: Size, miss: Size) -> Bool {
   @targets_of[substitute].any(target => target.at == miss)
 }
 
+pub fn Sheet.target(self, substitute: Size, miss: Size) -> Target {
+  proved require substitute < @results.size and miss < @results.size
+  proved require can_replace(@results[substitute], @results[miss])
+  claim result.at == miss and @targets_of[substitute].has(result)
+
+  @targets_of[substitute].first_where(target => target.at == miss)
+    else panic("a substitute has a target for each miss that it can replace")
+}
+
 // Whether a result is one of those that its category's quota is about.
 pub fn takes_a_place(entry: Result) -> Bool {
   entry.score is not :excused and entry.role is not :substitute(_)

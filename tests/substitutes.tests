@@ -1,7 +1,7 @@
 import counted { Quota, Score, select }
 import ./builders { by_ratio, by_sum, compulsory, elsewhere, entry, scored, standing_in }
 
-test "a substitute brings its own points in place of a missed result" {
+test "a substitute brings its scaled score in place of a missed result" {
   work = [
     scored("a", 80, 100),
     entry("b", :missed, 100),
@@ -9,7 +9,7 @@ test "a substitute brings its own points in place of a missed result" {
   ]
   report = select(work, by_ratio(:all))
   expect report.statuses == [:counted, :replaced_by(2), :replaces(1)]
-  expect (report.earned, report.possible) == (105, 150)
+  expect (report.earned, report.possible) == (130, 200)
 }
 
 test "a result that was scored or excused isn't replaced" {
@@ -41,7 +41,7 @@ test "a substitute isn't used if a drop does more good" {
   expect select(work, by_ratio(:may_drop(1))).statuses == [:counted, :dropped, :unused]
 }
 
-test "a heavier substitute is used if it leaves the ratio as it was" {
+test "a substitute is used in place of a drop if it leaves the ratio as it was" {
   work = [
     scored("a", 5, 10),
     entry("b", :missed, 10),
