@@ -1,6 +1,6 @@
 // Runs inputs that are far larger than any real season or course, and prints how long each took.
 // It fails if a shape is far slower than the others. An argument multiplies the sizes.
-// No substitute here names misses of different weights.
+// No substitute here names misses of different weights. uneven.stet times those.
 
 import counted { Category, Goal, Points, Quota, Report, Result, Rules, Score }
 import random
