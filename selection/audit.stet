@@ -110,8 +110,8 @@ fn status_fits(sheet: Sheet, statuses: [Status], at: Size) -> Bool {
     :dropped => is_droppable(entry)
     :excused => entry.score is :excused
     :unused => entry.score is not :excused and entry.role is :substitute(_)
-    :replaced_by(other) => statuses.get(other) == :replaces(at) and sheet.can_replace(other, at)
-    :replaces(other) => statuses.get(other) == :replaced_by(at) and sheet.can_replace(at, other)
+    :replaced_by(other) => statuses.get(other) == :replaces(at) and sheet.targets_of[other].has(at)
+    :replaces(other) => statuses.get(other) == :replaced_by(at) and sheet.targets_of[at].has(other)
   }
 }
 
@@ -127,7 +127,7 @@ fn ceiling_covers(sheet: Sheet, valuation: Valuation, evidence: Evidence, at: Si
 
   ceiling >= 0
     and sheet.targets_of[at].all(
-      target => ceiling + evidence.ceilings[target.at] >= valuation.of_replacement(at, target)
+      target => ceiling + evidence.ceilings[target] >= valuation.of_replacement(sheet, at, target)
     )
 }
 
@@ -150,9 +150,9 @@ fn ceiling_is_reached(
     :dropped => ceiling == evidence.drop_values[sheet.category_of[at]]
     :excused | :unused => ceiling == 0
     :replaced_by(other) =>
-      ceiling + evidence.ceilings[other] == valuation.of_replacement(other, sheet.target(other, at))
+      ceiling + evidence.ceilings[other] == valuation.of_replacement(sheet, other, at)
     :replaces(other) =>
-      ceiling + evidence.ceilings[other] == valuation.of_replacement(at, sheet.target(at, other))
+      ceiling + evidence.ceilings[other] == valuation.of_replacement(sheet, at, other)
   }
 }
 

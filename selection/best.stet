@@ -334,7 +334,7 @@ fn most_valuable(sheet: Sheet, valuation: Valuation) -> Selection {
         possible += entry.possible
       }
       :replaced_by(_) => possible += entry.possible
-      :replaces(miss) => earned += sheet.target(at, miss).earned
+      :replaces(miss) => earned += sheet.replacement(at, miss).earned
       :dropped | :excused | :unused => {}
     }
   }

@@ -10,7 +10,7 @@ import ./matching { Fate, Remover, has_ranked_targets, held_by, is_bounded }
 import ./meaning {
   can_replace, dropped_in, has_fitting_status, is_entered, is_optional, optional_in,
 }
-import ./sheet { Sheet, Target, has_target, is_droppable, takes_a_place }
+import ./sheet { Sheet, is_droppable, takes_a_place }
 import ./valuation { Valuation, is_valuation_for, own_value, replacement_value }
 
 pub fn most_valuable(sheet: Sheet, valuation: Valuation) -> (List<Status>, Evidence) {
@@ -39,15 +39,11 @@ fn useful_substitutes(sheet: Sheet) -> (List<Size>, Size) {
   var even = List<Size>(), uneven = List<Size>()
   for at, targets in sheet.targets_of {
     if targets.is_empty() { continue }
-    if have_one_weight(targets) { even.push(at) } else { uneven.push(at) }
+    if sheet.even_replacements[at] is not none { even.push(at) } else { uneven.push(at) }
   }
 
   count = even.size
   (even + uneven, count)
-}
-
-fn have_one_weight(targets: [Target]) -> Bool {
-  targets.all(target => target.possible == targets[0].possible)
 }
 
 // The categories' drops come first, in order, and then the substitutes.
@@ -81,10 +77,10 @@ fn drop_removers(sheet: Sheet, values: [i128]) -> List<Remover> {
   var is_alone = List.filled(sheet.drops.size, true)
   for at, targets in sheet.targets_of {
     invariant every done in 0..at {
-      every target in sheet.targets_of[done] { not is_alone[sheet.category_of[target.at]] }
+      every target in sheet.targets_of[done] { not is_alone[sheet.category_of[target]] }
     }
 
-    for target in targets { is_alone[sheet.category_of[target.at]] = false }
+    for target in targets { is_alone[sheet.category_of[target]] = false }
   }
 
   List.filled_by(sheet.drops.size, at => Remover {
@@ -101,21 +97,15 @@ fn substitute_remover(sheet: Sheet, valuation: Valuation, at: Size) -> Remover {
   proved require at < sheet.results.size and sheet.targets_of[at].size > 0
   claim is_substitute_remover(sheet, valuation, at, result)
 
-  misses = sheet.targets_of[at]
-  var value = valuation.of_replacement(at, misses[0]), discounts = List<i128>()
-  if not have_one_weight(misses) {
-    for miss in misses { value = max(value, valuation.of_replacement(at, miss)) }
-    discounts = misses.map(miss => value - valuation.of_replacement(at, miss))
+  targets = sheet.targets_of[at]
+  var value = valuation.of_replacement(sheet, at, targets[0]), discounts = List<i128>()
+  if sheet.even_replacements[at] is none {
+    values = targets.map(target => valuation.of_replacement(sheet, at, target))
+    for other in values { value = max(value, other) }
+    discounts = values.map(other => value - other)
   }
 
-  Remover {
-    value,
-    least: 0,
-    most: 1,
-    targets: misses.map(miss => miss.at),
-    is_alone: false,
-    discounts,
-  }
+  Remover { value, least: 0, most: 1, targets, is_alone: false, discounts }
 }
 
 // Of two results that are worth the same, the later one goes first.
@@ -169,7 +159,7 @@ fn evidence_of(
 
   ceilings = List.filled_by(statuses.size, at => match statuses[at] {
     :counted | :dropped | :replaced_by(_) => outcome.prices[at]
-    :replaces(miss) => valuation.of_replacement(at, sheet.target(at, miss)) - outcome.prices[miss]
+    :replaces(miss) => valuation.of_replacement(sheet, at, miss) - outcome.prices[miss]
     :excused | :unused => i128(0)
   })
 

@@ -21,13 +21,10 @@ spec fn are_useful_substitutes(sheet: Sheet, substitutes: [Size], count: Int) ->
   }
 }
 
-spec fn is_even(targets: [Target]) -> Bool {
-  every target in targets { target.possible == targets[0].possible }
-}
-
 spec fn start_with_even(sheet: Sheet, substitutes: [Size], even: Int) -> Bool {
   0 <= even <= substitutes.size and every index in 0..even {
-    substitutes[index] < sheet.results.size and is_even(sheet.targets_of[substitutes[index]])
+    substitutes[index] < sheet.results.size
+      and sheet.even_replacements[substitutes[index]] is not none
   }
 }
 
@@ -57,7 +54,7 @@ spec fn is_drop_remover(sheet: Sheet, values: [i128], category: Int, remover: Re
     and has_ranked_targets(remover, values)
     and every targets in sheet.targets_of {
       every target in targets {
-        not remover.is_alone or sheet.category_of[target.at] != category
+        not remover.is_alone or sheet.category_of[target] != category
       }
     }
 }
@@ -75,11 +72,8 @@ spec fn is_substitute_remover(
     and remover.most == 1
     and not remover.is_alone
     and can_bid(remover)
-    and (remover.discounts.size == 0 or not is_even(sheet.targets_of[at]))
-    and (every target: Size {
-      remover.targets.has(target)
-        == (target < sheet.results.size and can_replace(sheet.results[at], sheet.results[target]))
-    })
+    and (remover.discounts.size == 0 or sheet.even_replacements[at] is none)
+    and remover.targets == sheet.targets_of[at]
     and every index, target in remover.targets {
       target < sheet.results.size
         and remover.value - discount_of(remover, index)

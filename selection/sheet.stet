@@ -14,16 +14,18 @@ import ./validity {
 // The fewest and the most results that a category may drop.
 pub data Drops { least: Int, most: Int }
 
-// A miss that a substitute names, and the points that count if it's replaced by that substitute.
-pub data Target { at: Size, earned: Points, possible: Points }
+// The points that count when a substitute replaces a miss.
+pub data Replacement { earned: Points, possible: Points }
 
 pub type Sheet {
   pub readonly results: [Result],
   pub readonly categories: [Category],
   // For each result, the position of its category.
   pub readonly category_of: List<Size>,
-  // For each result, those that it can replace, latest first.
-  pub readonly targets_of: List<List<Target>>,
+  // For each result, the positions of those that it can replace, latest first.
+  pub readonly targets_of: List<List<Size>>,
+  // For each result whose targets all have one weight, its replacement for any of them.
+  pub readonly even_replacements: List<Replacement?>,
   // One for each category.
   pub readonly drops: List<Drops>,
 }
@@ -32,6 +34,13 @@ pub type Sheet {
   claim are_categories_of(@results, @categories, @category_of)
   claim @targets_of.size == @results.size
   claim every at in 0..@results.size { are_targets_of(@results[at], @results, @targets_of[at]) }
+  claim @even_replacements.size == @results.size
+  claim every at, even in @even_replacements {
+    if even is some(found) {
+      is_replacement_for(@results[at], @results, @targets_of[at], found)
+    }
+  }
+
   claim @drops.size == @categories.size
   claim every at in 0..@categories.size { are_drops_of(@categories[at], @results, @drops[at]) }
 
@@ -43,29 +52,28 @@ spec fn are_categories_of(results: [Result], categories: [Category], category_of
   }
 }
 
-spec fn are_targets_of(entry: Result, results: [Result], targets: [Target]) -> Bool {
-  (every target in targets { is_scaled(entry, results, target) and target.earned > 0 })
-    and every at in 0..results.size {
-      if can_replace(entry, results[at]) { has_target(targets, at) }
-    }
+spec fn are_targets_of(entry: Result, results: [Result], targets: [Size]) -> Bool {
+  (every target in targets { target < results.size })
+    and every at in 0..results.size { targets.has(Size(at)) == can_replace(entry, results[at]) }
 }
 
 // These are the misses that a result has a score for, even one that's too low to replace them.
-spec fn are_misses_of(entry: Result, results: [Result], targets: [Target]) -> Bool {
-  (every target in targets { is_scaled(entry, results, target) }) and every at in 0..results.size {
-    if stands_in_for(entry, results[at]) { has_target(targets, at) }
+spec fn are_misses_of(entry: Result, results: [Result], misses: [Size]) -> Bool {
+  (every miss in misses { miss < results.size })
+    and every at in 0..results.size { misses.has(Size(at)) == stands_in_for(entry, results[at]) }
+}
+
+spec fn is_replacement_for(
+  entry: Result,
+  results: [Result],
+  targets: [Size],
+  found: Replacement,
+) -> Bool {
+  every target in targets {
+    target < results.size
+      and found.earned.units == earned_in_place(entry, results[target])
+      and found.possible == results[target].possible
   }
-}
-
-spec fn is_scaled(entry: Result, results: [Result], target: Target) -> Bool {
-  target.at < results.size
-    and stands_in_for(entry, results[target.at])
-    and target.earned.units == earned_in_place(entry, results[target.at])
-    and target.possible == results[target.at].possible
-}
-
-pub spec fn has_target(targets: [Target], at: Int) -> Bool {
-  any target in targets { target.at == at }
 }
 
 spec fn are_drops_of(category: Category, results: [Result], drops: Drops) -> Bool {
@@ -95,26 +103,20 @@ pub fn Sheet.new(results: [Result], categories: [Category]) -> Sheet fails Probl
 
   var targets_of = find_misses(results)
   check_limit(results, targets_of)
-  for edit targets in targets_of { keep_useful(edit targets) }
+  for at, entry in results { keep_useful(entry, results, edit targets_of[at]) }
+  even_replacements =
+    List.filled_by(results.size, at => even_replacement(results[at], results, targets_of[at]))
   category_of = find_categories(results, categories)
   drops = allowed_drops(results, categories, category_of)
-  Sheet { results, categories, category_of, targets_of, drops }
+  Sheet { results, categories, category_of, targets_of, even_replacements, drops }
 }
 
-pub fn Sheet.can_replace(self, substitute: Size, miss: Size) -> Bool {
-  proved require substitute < @results.size and miss < @results.size
-  claim result == can_replace(@results[substitute], @results[miss])
+pub fn Sheet.replacement(self, substitute: Size, miss: Size) -> Replacement {
+  proved require substitute < @results.size and @targets_of[substitute].has(miss)
+  claim result.earned.units == earned_in_place(@results[substitute], @results[miss])
+  claim result.possible == @results[miss].possible
 
-  @targets_of[substitute].any(target => target.at == miss)
-}
-
-pub fn Sheet.target(self, substitute: Size, miss: Size) -> Target {
-  proved require substitute < @results.size and miss < @results.size
-  proved require can_replace(@results[substitute], @results[miss])
-  claim result.at == miss and @targets_of[substitute].has(result)
-
-  @targets_of[substitute].first_where(target => target.at == miss)
-    else panic("a substitute has a target for each miss that it can replace")
+  @even_replacements[substitute] else replacement_for(@results[substitute], @results[miss])
 }
 
 // Whether a result is one of those that its category's quota is about.
@@ -124,7 +126,7 @@ pub fn takes_a_place(entry: Result) -> Bool {
 
 pub fn is_droppable(entry: Result) -> Bool { takes_a_place(entry) and entry.role is :regular }
 
-fn check_limit(results: [Result], misses_of: [List<Target>]) fails Problem {
+fn check_limit(results: [Result], misses_of: [List<Size>]) fails Problem {
   proved require have_weights(results) and misses_of.size == results.size
   proved require every at in 0..results.size { are_misses_of(results[at], results, misses_of[at]) }
   claim succeeds == are_within_limit(results)
@@ -135,28 +137,43 @@ fn check_limit(results: [Result], misses_of: [List<Target>]) fails Problem {
     invariant earned == results[..at].sum(done => largest_score(done, results))
     invariant possible == all_possible(results[..at])
 
-    earned += largest_of(entry.earned(), misses_of[at])
+    earned += largest_of(entry, results, misses_of[at])
     possible += entry.possible.units
     if max(earned, possible) > max_points.units { fail :too_many_points }
   }
 }
 
-// The largest of a score and its scaled scores, ignoring signs.
-fn largest_of(score: Points, misses: [Target]) -> i128 {
-  var largest = i128(score.units).abs()
-  for miss in misses { largest = max(largest, i128(miss.earned.units).abs()) }
-  largest
+// The largest of a result's score and its scaled scores, ignoring signs.
+fn largest_of(entry: Result, results: [Result], misses: [Size]) -> i128 fails Problem {
+  own = i128(entry.earned().units).abs()
+  heaviest = misses.max_by(at => results[at].possible) else return own
+  max(own, i128(entry.scaled_score(results[heaviest]).units).abs())
 }
 
-// Leaves out repeats, and replacements that would earn nothing or less.
-fn keep_useful(edit targets: List<Target>) {
-  claim every target: Target {
-    targets.has(target) == ((old targets).has(target) and target.earned > 0)
+// Leaves out repeats, and misses for which the substitute would earn nothing or less.
+fn keep_useful(entry: Result, results: [Result], edit misses: List<Size>) {
+  proved require have_weights(results)
+    and entry.possible >= 0
+    and are_misses_of(entry, results, misses)
+  claim are_targets_of(entry, results, misses)
+
+  misses.retain(at => entry.earned() > 0 and (entry.possible == 0 or results[at].possible > 0))
+  misses.sort_by_int(at => -Int(at))
+  misses.dedup()
+}
+
+fn even_replacement(entry: Result, results: [Result], targets: [Size]) -> Replacement? {
+  first = results[try targets.first()]
+  if targets.any(at => results[at].possible != first.possible) { return none }
+  replacement_for(entry, first)
+}
+
+fn replacement_for(substitute: Result, miss: Result) -> Replacement {
+  earned = substitute.scaled_score(miss) catch _ {
+    panic("the sheet's scores are within the limit")
   }
 
-  targets.retain(target => target.earned > 0)
-  targets.sort_by_int(target => -Int(target.at))
-  targets.dedup()
+  Replacement { earned, possible: miss.possible }
 }
 
 type Repeated { name: Text }
@@ -175,23 +192,15 @@ fn positions_by_name(names: [Text]) -> Map<Text, Size> fails Repeated {
   positions
 }
 
-fn find_misses(results: [Result]) -> List<List<Target>> fails Problem {
-  proved require have_weights(results)
+fn find_misses(results: [Result]) -> List<List<Size>> fails Problem {
   claim if succeeds {
     result.size == results.size
-      and (every at in 0..results.size { are_misses_of(results[at], results, result[at]) })
-      and have_valid_names(results)
+      and every at in 0..results.size { are_misses_of(results[at], results, result[at]) }
   }
 
-  claim if fails {
-    not (have_valid_names(results) and are_within_limit(results))
-  }
-
+  claim succeeds == have_valid_names(results)
   claim if fails problem {
-    problem is (:duplicate_result(_)
-        | :unknown_result(_)
-        | :replaces_substitute(_)
-        | :too_many_points)
+    problem is (:duplicate_result(_) | :unknown_result(_) | :replaces_substitute(_))
       and sheet_has_problem(results, [], problem)
   }
 
@@ -202,41 +211,27 @@ fn find_misses(results: [Result]) -> List<List<Target>> fails Problem {
   results.map(entry => misses_for(entry, results, positions))
 }
 
-fn misses_for(entry: Result, results: [Result], positions: Map<Text, Size>) -> List<Target>
+fn misses_for(entry: Result, results: [Result], positions: Map<Text, Size>) -> List<Size>
     fails Problem {
   proved require are_positions_of(results.map(other => other.name), positions)
-  proved require have_weights(results) and entry.possible >= 0
-  claim if succeeds {
-    are_misses_of(entry, results, result) and names_replaceable_results(entry, results)
-  }
-
-  claim if fails problem {
-    if problem is :too_many_points {
-      largest_score(entry, results) > max_points.units
-    } else {
-      is_named_wrongly(entry, results, problem) and not names_replaceable_results(entry, results)
-    }
-  }
+  claim if succeeds { are_misses_of(entry, results, result) }
+  claim succeeds == names_replaceable_results(entry, results)
+  claim if fails problem { is_named_wrongly(entry, results, problem) }
 
   :substitute(names) = entry.role else return []
-  var targets = List<Target>()
+  var misses = List<Size>()
   for done, name in names {
-    invariant every target in targets { is_scaled(entry, results, target) }
     invariant every at in 0..results.size {
-      if stands_in_for(entry, results[at]) and names[..done].has(results[at].name) {
-        has_target(targets, at)
-      }
+      misses.has(Size(at))
+        == (stands_in_for(entry, results[at]) and names[..done].has(results[at].name))
     }
 
-    at = positions.get(name) else fail :unknown_result(name)
-    named = results[at]
-    if named.role is :substitute(_) { fail :replaces_substitute(name) }
-    if entry.score is :scored(_) and named.score is :missed {
-      targets.push(Target { at, earned: entry.scaled_score(named), possible: named.possible })
-    }
+    named = positions.get(name) else fail :unknown_result(name)
+    if results[named].role is :substitute(_) { fail :replaces_substitute(name) }
+    if entry.score is :scored(_) and results[named].score is :missed { misses.push(named) }
   }
 
-  targets
+  misses
 }
 
 fn find_categories(results: [Result], categories: [Category]) -> List<Size> fails Problem {

@@ -4,7 +4,7 @@
 import ../counted { Points, Result, Status, max_points }
 import ./matching { is_bounded }
 import ./meaning { earned_at, earned_in_place, possible_at, score_of }
-import ./sheet { Sheet, Target }
+import ./sheet { Replacement, Sheet }
 
 // What a unit of points earned is worth, and what a unit of points possible is.
 pub data Rates { earned: i128, possible: i128 }
@@ -29,8 +29,13 @@ pub fn Valuation.of_result(self, sheet: Sheet, at: Int) -> i128 {
 }
 
 // What a substitute is worth in the place of a miss.
-pub fn Valuation.of_replacement(self, substitute: Int, target: Target) -> i128 {
-  @of_points(substitute, target.earned, target.possible)
+pub fn Valuation.of_replacement(self, sheet: Sheet, substitute: Size, miss: Size) -> i128 {
+  proved require is_valuation_for(sheet.results, self)
+  proved require substitute < sheet.results.size and sheet.targets_of[substitute].has(miss)
+  claim result == replacement_value(sheet.results, self, substitute, miss) and is_bounded(result)
+
+  Replacement { earned, possible } = sheet.replacement(substitute, miss)
+  @of_points(substitute, earned, possible)
 }
 
 fn Valuation.of_points(self, at: Int, earned: Points, possible: Points) -> i128 {
