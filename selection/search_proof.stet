@@ -228,7 +228,9 @@ proof fn best_is_convincing(
 ) {
   require are_removers_for(sheet, valuation, values, substitutes, removers)
   require every at, value in values { value == own_value(sheet.results, valuation, at) }
-  require is_settled(outcome, values, removers), outcome.offers.size == removers.size
+  require is_settled(outcome, removers),
+    covers_values(outcome, values),
+    outcome.offers.size == removers.size
   require are_lawful(sheet, substitutes, outcome.fates)
   require show_fates(sheet, substitutes, outcome.fates, statuses, values.size)
   require is_evidence_of(sheet, valuation, statuses, outcome, evidence)
