@@ -5,6 +5,7 @@ pub module
 
 import ./selection/bands
 import ./selection/best { Selection, best_ratio, best_sum }
+import ./selection/consequences
 import ./selection/meaning {
   earned_at, earned_by, earned_in_place, entered_in, is_entered, is_in_total, is_permitted,
   is_unbeaten_ratio, is_unbeaten_sum, is_weightiest, possible_by, reaches, score_of,
@@ -289,7 +290,16 @@ pub fn select(results: [Result], rules: Rules) -> Report fails Problem {
     has_best_ratio(results, rules.categories, selection.statuses)
   }
 
-  prove if are_ordinary(results) { 0 <= selection.earned <= selection.possible }
+  prove if are_ordinary(results) { 0 <= selection.earned <= selection.possible } by {
+    consequences.ordinary_scores_stay_ordinary(results, rules.categories, selection.statuses)
+  }
+
+  proof {
+    consequences.weights_are_kept(results, rules.categories, selection.statuses)
+    consequences.forced_drops_leave_one(results, rules.categories, selection.statuses)
+    consequences.scaled_scores_fit(results)
+  }
+
   total = total_of(selection, rules.goal)
 
   // A band starts at a whole number of Points' units, so rounding down never crosses its line.

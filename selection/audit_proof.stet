@@ -24,13 +24,13 @@ spec fn covers(sheet: Sheet, valuation: Valuation, evidence: Evidence, at: Int) 
 }
 
 // The result that this one replaces or is replaced by, or else itself.
-spec fn partner(statuses: [Status], at: Int) -> Int {
+pub spec fn partner(statuses: [Status], at: Int) -> Int {
   require 0 <= at < statuses.size
 
   if statuses[at] is (:replaced_by(other) | :replaces(other)) { other } else { at }
 }
 
-spec fn are_paired(statuses: [Status]) -> Bool {
+pub spec fn are_paired(statuses: [Status]) -> Bool {
   every at in 0..statuses.size {
     0 <= partner(statuses, at) < statuses.size and partner(statuses, partner(statuses, at)) == at
   }
@@ -83,7 +83,7 @@ spec fn has_least_credit(drops: Drops, drop_value: i128, dropped: Int) -> Bool {
 }
 
 // If no pair adds up to less than 0, neither does the whole. This clears one pair at a time.
-proof fn pairs_add_up(amounts: [Int], statuses: [Status], cleared: Int) {
+pub proof fn pairs_add_up(amounts: [Int], statuses: [Status], cleared: Int) {
   require amounts.size == statuses.size, are_paired(statuses), 0 <= cleared <= amounts.size
   require every at in 0..amounts.size { amounts[at] + amounts[partner(statuses, at)] >= 0 }
   require every at in 0..cleared { amounts[at] == 0 }

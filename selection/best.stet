@@ -6,8 +6,8 @@ part best_proof
 import ../counted { Points, Result, Status, max_points }
 import ./audit
 import ./meaning {
-  earned_at, earned_by, is_permitted, is_unbeaten_ratio, is_unbeaten_sum, is_weightiest,
-  possible_at, possible_by,
+  earned_at, earned_by, has_fitting_status, is_permitted, is_unbeaten_ratio, is_unbeaten_sum,
+  is_weightiest, possible_at, possible_by,
 }
 import ./search
 import ./sheet { Sheet }
@@ -182,6 +182,10 @@ fn cheapest_to_count(
 }
 
 fn counts_with_weight(results: [Result], statuses: [Status], at: Int) -> Bool {
+  proved require statuses.size == results.size and 0 <= at < results.size
+  proved require has_fitting_status(results, statuses, at)
+  claim result == has_weight(results, statuses, at)
+
   match statuses[at] {
     :counted => results[at].possible > 0
     :replaces(miss) => results[miss].possible > 0
@@ -224,6 +228,7 @@ fn allowing(sheet: Sheet, rates: Rates, is_untried: [Bool], allowance: i128) -> 
     }
   } by {
     value_is_worth(sheet.results, doubled, other, other.size)
+    bonuses_add_up(sheet.results, doubled.bonuses, is_untried, bonus, other, other.size)
   }
 
   most_valuable(sheet, doubled)
@@ -262,6 +267,7 @@ fn favoring(sheet: Sheet, rates: Rates, at: Size, most: i128) -> Selection {
     }
   } by {
     value_is_worth(sheet.results, favored, other, other.size)
+    one_bonus_adds(sheet.results, favored.bonuses, at, other, other.size)
   }
 
   most_valuable(sheet, favored)

@@ -50,6 +50,13 @@ spec fn weighs_any(results: [Result], is_marked: [Bool], statuses: [Status]) -> 
   any at in 0..results.size { is_marked[at] and has_weight(results, statuses, at) }
 }
 
+// The bonuses that a selection gets for its first `count` results.
+spec fn bonus_of(results: [Result], bonuses: [i128], statuses: [Status], count: Int) -> Int {
+  require bonuses.size == results.size, statuses.size == results.size, 0 <= count <= results.size
+
+  range_list(0, count).sum(at => if has_weight(results, statuses, at) { bonuses[at] } else { 0 })
+}
+
 proof fn value_is_worth(results: [Result], valuation: Valuation, statuses: [Status], count: Int) {
   require valuation.bonuses.size == results.size, statuses.size == results.size
   require 0 <= count <= results.size
@@ -59,9 +66,52 @@ proof fn value_is_worth(results: [Result], valuation: Valuation, statuses: [Stat
   claim first.sum(at => value_at(results, valuation, statuses, at))
     == valuation.rates.earned * first.sum(at => earned_at(results, statuses, at))
       + valuation.rates.possible * first.sum(at => possible_at(results, statuses, at))
-      + first.sum(at => if has_weight(results, statuses, at) { valuation.bonuses[at] } else { 0 })
+      + bonus_of(results, valuation.bonuses, statuses, count)
 
   if count > 0 { value_is_worth(results, valuation, statuses, count - 1) }
+}
+
+proof fn one_bonus_adds(
+  results: [Result],
+  bonuses: [i128],
+  at: Int,
+  statuses: [Status],
+  count: Int,
+) {
+  require bonuses.size == results.size, statuses.size == results.size, 0 <= count <= results.size
+  require 0 <= at < results.size, every other, bonus in bonuses { other == at or bonus == 0 }
+  decreases count
+  claim bonus_of(results, bonuses, statuses, count)
+    == if at < count and has_weight(results, statuses, at) { bonuses[at] } else { 0 }
+
+  if count > 0 { one_bonus_adds(results, bonuses, at, statuses, count - 1) }
+}
+
+proof fn bonuses_add_up(
+  results: [Result],
+  bonuses: [i128],
+  is_marked: [Bool],
+  bonus: Int,
+  statuses: [Status],
+  count: Int,
+) {
+  require bonuses.size == results.size, statuses.size == results.size, 0 <= count <= results.size
+  require is_marked.size == results.size, bonus >= 0
+  require every at in 0..results.size {
+    bonuses[at] == if is_marked[at] { bonus } else { 0 }
+  }
+
+  decreases count
+  claim bonus_of(results, bonuses, statuses, count) >= 0
+  claim if any at in 0..count { is_marked[at] and has_weight(results, statuses, at) } {
+    bonus_of(results, bonuses, statuses, count) >= bonus
+  } else {
+    bonus_of(results, bonuses, statuses, count) == 0
+  }
+
+  if count > 0 {
+    bonuses_add_up(results, bonuses, is_marked, bonus, statuses, count - 1)
+  }
 }
 
 proof fn when_points_are_possible(sheet: Sheet, statuses: [Status]) {

@@ -4,7 +4,9 @@
 part search_proof
 
 import ../counted { Result, Status }
-import ./auction { Auction, can_auction, can_bid, covers_values, discount_of, is_settled }
+import ./auction {
+  Auction, bids_price, can_auction, can_bid, covers_values, discount_of, is_settled,
+}
 import ./audit { Evidence, has_bounded_ceilings, is_convincing }
 import ./matching { Fate, Remover, has_ranked_targets, held_by, is_bounded }
 import ./meaning {
@@ -101,7 +103,7 @@ fn substitute_remover(sheet: Sheet, valuation: Valuation, at: Size) -> Remover {
   var value = valuation.of_replacement(sheet, at, targets[0]), discounts = List<i128>()
   if sheet.even_replacements[at] is none {
     values = targets.map(target => valuation.of_replacement(sheet, at, target))
-    for other in values { value = max(value, other) }
+    value = values.max() else value
     discounts = values.map(other => value - other)
   }
 

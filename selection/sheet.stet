@@ -8,7 +8,7 @@ import ./meaning {
 import ./validity {
   all_possible, are_distinct, are_within_limit, compulsory_in, has_category,
   has_room_for_compulsory, have_valid_names, have_weights, is_named_wrongly, is_repeated,
-  is_valid_sheet, largest_score, names_replaceable_results, sheet_has_problem,
+  is_valid_sheet, largest_score, magnitude, names_replaceable_results, sheet_has_problem,
 }
 
 // The fewest and the most results that a category may drop.
@@ -78,6 +78,7 @@ spec fn is_replacement_for(
 
 spec fn are_drops_of(category: Category, results: [Result], drops: Drops) -> Bool {
   0 <= drops.least <= min(drops.most, optional_in(results, category.name))
+    and (drops.least == 0 or drops.least == drops.most)
     and every dropped in 0..=results.size {
       allows(results, category, dropped) == (drops.least <= dropped <= drops.most)
     }
@@ -136,6 +137,7 @@ fn check_limit(results: [Result], misses_of: [List<Size>]) fails Problem {
   for at, entry in results {
     invariant earned == results[..at].sum(done => largest_score(done, results))
     invariant possible == all_possible(results[..at])
+    invariant max(earned, possible) <= max_points.units
 
     earned += largest_of(entry, results, misses_of[at])
     possible += entry.possible.units
@@ -145,9 +147,29 @@ fn check_limit(results: [Result], misses_of: [List<Size>]) fails Problem {
 
 // The largest of a result's score and its scaled scores, ignoring signs.
 fn largest_of(entry: Result, results: [Result], misses: [Size]) -> i128 fails Problem {
+  proved require have_weights(results)
+    and entry.possible >= 0
+    and are_misses_of(entry, results, misses)
+  claim if succeeds { result == largest_score(entry, results) }
+  claim if fails problem {
+    problem is :too_many_points and largest_score(entry, results) > max_points.units
+  }
+
   own = i128(entry.earned().units).abs()
   heaviest = misses.max_by(at => results[at].possible) else return own
+  prove every at in misses {
+    magnitude(earned_in_place(entry, results[at]))
+      <= magnitude(earned_in_place(entry, results[heaviest]))
+  } by {
+    heavier_scales_further(entry, results[at], results[heaviest])
+  }
+
   max(own, i128(entry.scaled_score(results[heaviest]).units).abs())
+}
+
+proof fn heavier_scales_further(entry: Result, light: Result, heavy: Result) {
+  require 0 <= light.possible <= heavy.possible
+  claim magnitude(earned_in_place(entry, light)) <= magnitude(earned_in_place(entry, heavy))
 }
 
 // Leaves out repeats, and misses for which the substitute would earn nothing or less.

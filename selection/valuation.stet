@@ -52,6 +52,8 @@ pub spec fn is_valuation_for(results: [Result], valuation: Valuation) -> Bool {
 }
 
 pub spec fn own_value(results: [Result], valuation: Valuation, at: Int) -> Int {
+  opaque
+
   require 0 <= at < results.size, valuation.bonuses.size == results.size
 
   valuation.rates.earned * score_of(results[at])
@@ -60,6 +62,8 @@ pub spec fn own_value(results: [Result], valuation: Valuation, at: Int) -> Int {
 }
 
 pub spec fn replacement_value(results: [Result], valuation: Valuation, at: Int, miss: Int) -> Int {
+  opaque
+
   require 0 <= at < results.size, 0 <= miss < results.size, valuation.bonuses.size == results.size
 
   valuation.rates.earned * earned_in_place(results[at], results[miss])
