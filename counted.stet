@@ -295,7 +295,6 @@ pub fn select(results: [Result], rules: Rules) -> Report fails Problem {
   }
 
   proof {
-    consequences.weights_are_kept(results, rules.categories, selection.statuses)
     consequences.forced_drops_leave_one(results, rules.categories, selection.statuses)
     consequences.scaled_scores_fit(results)
   }

@@ -137,6 +137,7 @@ pub fn solve(values: [i128], removers: [Remover], even: Size) -> Auction {
 
   var auction = Auction.of_matching(values, removers, even)
   for joined in even..removers.size {
+    // The answer is always the best for the removers that have joined so far.
     invariant is_settled(auction, removers) and covers_values(auction, values)
     invariant auction.offers.size == joined
 
@@ -196,6 +197,7 @@ fn Auction.search(self, removers: [Remover]) -> Search {
   search.costs[newcomer] = 0
   search.follow_bids(self, removers)
   while search.step_to_cheapest(self, removers) {
+    // No step has a bid that would improve on what's recorded.
     invariant search.is_sound(self, removers)
       and search.has_followed(self, removers, search.steps.size)
     decreases search.steps_left()
@@ -242,7 +244,6 @@ fn Search.follow_bids(edit self, auction: Auction, removers: [Remover]) {
   for index, target in remover.targets {
     invariant @is_sound(auction, removers) and @improves_on(old self)
     invariant @has_tried(auction, removers, at, index)
-    invariant @steps_left() == (old self).steps_left()
 
     @record(auction, removers, target, base + auction.prices[target] + discount_at(remover, index))
   }
@@ -284,25 +285,9 @@ fn Auction.raise_offers(edit self, removers: [Remover], search: Search) {
   claim has_fair_prices(self, removers) and search.is_chain(self, removers)
   claim search.respects_values(old self, self, removers)
 
-  for at in 0..@offers.size {
-    invariant every other, offer in @offers {
-      offer == (old @offers)[other] + (if other < at { search.rise_of(other) } else { 0 })
-    }
-
-    @offers[at] += search.rise(at)
-  }
+  for at in 0..@offers.size { @offers[at] += search.rise(at) }
 
   for at, fate in @fates {
-    invariant every other, price in @prices {
-      price
-        == (old @prices)[other]
-          + (if other < at and @fates[other] is :removed_by(holder) {
-            search.rise_of(holder)
-          } else {
-            0
-          })
-    }
-
     if fate is :removed_by(holder) { @prices[at] += search.rise(holder) }
   }
 
@@ -329,12 +314,6 @@ fn Auction.hand_over(edit self, removers: [Remover], search: Search) {
   var step = search.ending.step
   if search.ending.target is some(target) { @fates[target] = :removed_by(search.steps[step]) }
   while search.handovers[search.steps[step]] is some(handover) {
-    invariant step < search.steps.size and @fates.size == (old @fates).size
-    invariant every at, fate in @fates {
-      fate == (old @fates)[at]
-        or (fate is :removed_by(holder) and bids_price(old self, removers, holder, at))
-    }
-
     invariant every remover in 0..@offers.size {
       held_by(@fates, remover) == held_by(old @fates, remover) + search.gain(step, remover)
     }

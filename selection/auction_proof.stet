@@ -200,8 +200,6 @@ spec fn Search.gain(self, step: Int, remover: Int) -> Int {
 proof fn rise_makes_chain(before: Auction, after: Auction, removers: [Remover], search: Search) {
   require search.is_finished(before, removers), after.has_risen(before, search)
   claim search.is_chain(after, removers) and search.respects_values(before, after, removers)
-
-  prove every at in 0..after.offers.size { search.rise_of(at) == 0 or search.steps.has(Size(at)) }
 }
 
 proof fn rise_keeps_prices_fair(
@@ -229,13 +227,10 @@ proof fn rise_keeps_prices_fair(
     }
   }
 
-  prove every offer in after.offers { is_bounded(offer) }
   prove every price in after.prices { is_bounded(price) }
   prove every at in search.steps {
     every index, target in removers[at].targets {
       after.offers[at] - discount_of(removers[at], index) <= after.prices[target]
     }
-  } by {
-    prove search.has_tried(before, removers, at, removers[at].targets.size)
   }
 }

@@ -333,7 +333,6 @@ fn most_valuable(sheet: Sheet, valuation: Valuation) -> Selection {
 
     prove sheet.results[..at + 1].sum(done => largest_score(done, sheet.results))
       <= all_earned(sheet.results)
-    prove all_possible(sheet.results[..at + 1]) <= all_possible(sheet.results)
     match statuses[at] {
       :counted => {
         earned += entry.earned()

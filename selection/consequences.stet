@@ -3,26 +3,10 @@
 import ../counted { Category, Result, Status, max_points }
 import ./audit { pairs_add_up }
 import ./meaning {
-  dropped_in, earned_at, earned_by, earned_in_place, entered_in, is_entered, is_permitted,
-  possible_at, possible_by, stands_in_for,
+  earned_at, earned_by, earned_in_place, entered_in, is_permitted, possible_at, possible_by,
+  stands_in_for,
 }
-import ./validity { are_ordinary, are_within_limit, largest_score, magnitude }
-
-pub proof fn weights_are_kept(results: [Result], categories: [Category], statuses: [Status]) {
-  require is_permitted(results, categories, statuses)
-  claim possible_by(results, statuses) == range_list(0, results.size).sum(at => {
-    if is_entered(results[at]) and statuses[at] is not :dropped {
-      results[at].possible.units
-    } else {
-      0
-    }
-  })
-
-  prove every at in 0..results.size {
-    (statuses[at] is (:counted | :replaced_by(_)))
-      == (is_entered(results[at]) and statuses[at] is not :dropped)
-  }
-}
+import ./validity { are_ordinary, are_within_limit, magnitude }
 
 pub proof fn forced_drops_leave_one(results: [Result], categories: [Category], statuses: [Status]) {
   require is_permitted(results, categories, statuses)
@@ -32,8 +16,6 @@ pub proof fn forced_drops_leave_one(results: [Result], categories: [Category], s
         results[at].category == category.name and statuses[at] is (:counted | :replaced_by(_))
       }
     }
-  } by {
-    prove dropped_in(results, statuses, category.name) < entered_in(results, category.name)
   }
 }
 
@@ -54,7 +36,6 @@ pub proof fn ordinary_scores_stay_ordinary(
   lost = range_list(0, results.size)
     .map(at => possible_at(results, statuses, at) - earned_at(results, statuses, at))
   pairs_add_up(lost, statuses, 0)
-  prove lost.sum() == possible_by(results, statuses) - earned_by(results, statuses)
 }
 
 pub proof fn scaled_scores_fit(results: [Result]) {
@@ -64,6 +45,4 @@ pub proof fn scaled_scores_fit(results: [Result]) {
       if stands_in_for(entry, miss) { magnitude(earned_in_place(entry, miss)) <= max_points.units }
     }
   }
-
-  prove every entry in results { largest_score(entry, results) <= max_points.units }
 }

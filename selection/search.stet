@@ -4,9 +4,7 @@
 part search_proof
 
 import ../counted { Result, Status }
-import ./auction {
-  Auction, bids_price, can_auction, can_bid, covers_values, discount_of, is_settled,
-}
+import ./auction { Auction, can_auction, can_bid, covers_values, discount_of, is_settled }
 import ./audit { Evidence, has_bounded_ceilings, is_convincing }
 import ./matching { Fate, Remover, has_ranked_targets, held_by, is_bounded }
 import ./meaning {

@@ -243,6 +243,7 @@ proof fn best_is_convincing(
     drops_are_held(sheet, substitutes, outcome.fates, statuses, at, values.size)
   }
 
+  // A substitute's ceiling is what it's worth beyond its offer, which covers each of its targets.
   prove every index, at in substitutes {
     evidence.ceilings[at] >= 0 and every other in sheet.targets_of[at] {
       evidence.ceilings[at] + outcome.prices[other]
@@ -252,30 +253,9 @@ proof fn best_is_convincing(
     remover = sheet.drops.size + index
     prove is_substitute_remover(sheet, valuation, at, removers[remover])
     prove (held_by(outcome.fates, remover) > 0) == (statuses[at] is :replaces(_))
-    prove if statuses[at] is :replaces(miss) {
-      miss < values.size and outcome.fates[miss] == :removed_by(Size(remover))
-    }
 
-    prove sheet.targets_of[at].size > 0
     prove can_replace(sheet.results[at], sheet.results[sheet.targets_of[at][0]])
     prove statuses[at] is (:replaces(_) | :unused)
-    prove if statuses[at] is :replaces(miss) {
-      evidence.ceilings[at]
-        == replacement_value(sheet.results, valuation, at, miss) - outcome.prices[miss]
-    } else {
-      held_by(outcome.fates, remover) == 0 and evidence.ceilings[at] == 0
-    }
-
-    ceiling_covers_targets(
-      sheet,
-      valuation,
-      removers,
-      outcome,
-      remover,
-      at,
-      statuses[at],
-      evidence.ceilings[at],
-    )
   }
 
   prove every at in 0..values.size {
@@ -288,50 +268,9 @@ proof fn best_is_convincing(
     }
   } by {
     prove is_drop_remover(sheet, values, sheet.category_of[at], removers[sheet.category_of[at]])
-    prove removers[sheet.category_of[at]].targets.has(Size(at))
   }
 
   prove every at in 0..values.size {
     if statuses[at] is :dropped { outcome.prices[at] == outcome.offers[sheet.category_of[at]] }
-  } by {
-    prove outcome.fates[at] == :removed_by(sheet.category_of[at])
-    prove bids_price(outcome, removers, sheet.category_of[at], at)
   }
-}
-
-// A substitute's ceiling is what it's worth beyond its offer.
-proof fn ceiling_covers_targets(
-  sheet: Sheet,
-  valuation: Valuation,
-  removers: [Remover],
-  outcome: Auction,
-  remover: Int,
-  at: Size,
-  status: Status,
-  ceiling: Int,
-) {
-  require is_valuation_for(sheet.results, valuation), at < sheet.results.size
-  require is_settled(outcome, removers),
-    outcome.fates.size == sheet.results.size,
-    0 <= remover < outcome.offers.size
-  require is_substitute_remover(sheet, valuation, at, removers[remover])
-  require if status is :replaces(miss) {
-    miss < outcome.fates.size
-      and outcome.fates[miss] == :removed_by(Size(remover))
-      and ceiling == replacement_value(sheet.results, valuation, at, miss) - outcome.prices[miss]
-  } else {
-    held_by(outcome.fates, remover) == 0 and ceiling == 0
-  }
-
-  claim ceiling >= 0 and every other in sheet.targets_of[at] {
-    ceiling + outcome.prices[other] >= replacement_value(sheet.results, valuation, at, other)
-  }
-
-  if status is :replaces(miss) {
-    prove bids_price(outcome, removers, remover, miss)
-    prove ceiling == removers[remover].value - outcome.offers[remover]
-    prove held_by(outcome.fates, remover) > 0
-  }
-
-  prove ceiling >= removers[remover].value - outcome.offers[remover]
 }

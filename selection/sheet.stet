@@ -1,10 +1,7 @@
 // Checks the input, and turns its names into positions.
 
 import ../counted { Category, Points, Problem, Quota, Result, max_points }
-import ./meaning {
-  allows, can_replace, earned_in_place, entered_in, is_entered, is_optional, optional_in,
-  stands_in_for,
-}
+import ./meaning { allows, can_replace, earned_in_place, entered_in, optional_in, stands_in_for }
 import ./validity {
   all_possible, are_distinct, are_within_limit, compulsory_in, has_category,
   has_room_for_compulsory, have_valid_names, have_weights, is_named_wrongly, is_repeated,
