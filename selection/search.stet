@@ -30,8 +30,8 @@ pub fn most_valuable(sheet: Sheet, valuation: Valuation) -> (List<Status>, Evide
   (statuses, evidence)
 }
 
-// The positions of the substitutes that can replace something, and how many of them are even. Those
-// come first.
+// The positions of the substitutes that can replace something, and how many of them are even, which
+// is to say that their targets have one weight. Those come first.
 fn useful_substitutes(sheet: Sheet) -> (List<Size>, Size) {
   claim are_useful_substitutes(sheet, result.0, sheet.results.size)
   claim start_with_even(sheet, result.0, result.1)
@@ -98,13 +98,14 @@ fn substitute_remover(sheet: Sheet, valuation: Valuation, at: Size) -> Remover {
   claim is_substitute_remover(sheet, valuation, at, result)
 
   targets = sheet.targets_of[at]
-  var value = valuation.of_replacement(sheet, at, targets[0]), discounts = List<i128>()
-  if sheet.even_replacements[at] is none {
-    values = targets.map(target => valuation.of_replacement(sheet, at, target))
-    value = values.max() else value
-    discounts = values.map(other => value - other)
+  if sheet.even_replacements[at] is not none {
+    value = valuation.of_replacement(sheet, at, targets[0])
+    return Remover { value, least: 0, most: 1, targets, is_alone: false }
   }
 
+  values = targets.map(target => valuation.of_replacement(sheet, at, target))
+  value = values.max() else panic("a useful substitute has a target")
+  discounts = values.map(other => value - other)
   Remover { value, least: 0, most: 1, targets, is_alone: false, discounts }
 }
 
