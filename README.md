@@ -101,15 +101,19 @@ misses that it names.
 - Valid input gets a report, unless its best percentage is too large to give, which can't happen with
   scores from zero to full marks. Invalid input is refused.
 - A `Problem` is true of the input, and the name in it is that of what's at fault.
-- No selection that the rules allow has a better sum, or a better ratio.
+- No selection that the rules allow has a better sum, or a better ratio, with the substitutes scaled.
 - Of those with the best ratio, the report's has the most points possible. If none has a ratio, the
   report's has the best sum.
 - Each category keeps to its quota, and `:must_drop` never leaves nothing in one that had a result.
 - A compulsory result counts, unless it's excused, or it's missed and its substitute counts.
 - An excused result is in neither the points earned nor the points possible.
 - Only a missed result is replaced, by a substitute that names it, and no substitute is used twice.
-- `earned` and `possible` are the sums over the results that count, the total is worked out from them
-  exactly before it's rounded down, and the band is the highest one that's reached.
+- A miss that's replaced keeps its points possible, and the substitute adds none.
+- A replacement earns what `scaled_score` returns, which is above zero. Rounding never lowers that,
+  and raises it by less than 0.0001.
+- `earned` and `possible` are the sums over the results that count and the replacements, the total is
+  worked out from them exactly before it's rounded down, and the band is the highest one that's
+  reached.
 
 **Where the proofs stop.** They take the rules to mean what
 [selection/meaning.stet](selection/meaning.stet) says, and valid input to be what
@@ -125,7 +129,8 @@ first. Random cases of up to twelve results are compared with a model that tries
 which also checks the definitions that the proofs use.
 
 ## Speed
-These times were measured on one machine, and no bound is proved.
+These times were measured on one machine, and no bound is proved. They depend most on whether any
+substitute can replace misses of different weights. Where none can:
 
 | Input | Time |
 |-|-|
@@ -135,10 +140,24 @@ These times were measured on one machine, and no bound is proved.
 | A thousand substitutes that can each replace any of a thousand missed results | Under 1 s |
 | A hundred thousand, under rules that would let extra credit count alone | About 1 s |
 
-The scripts in [test/](test) run such shapes, and others that are drawn at random, and fail if one
-is far slower than a plain category. [slow/drawn.sh](slow/drawn.sh) does that with a million results.
+[test/large.stet](test/large.stet) runs such shapes, and [test/drawn.stet](test/drawn.stet) draws
+others at random. They fail if one is far slower than a plain category.
+[slow/drawn.sh](slow/drawn.sh) does that with a million results.
 
 The time can still grow faster than the input where substitutes compete for the same misses. The
 worst that's known has them in hundreds of layers, each naming misses in its own layer and the next.
-That took 0.6 s for 100,000 results, and 5.5 s for 400,000. So if strangers supply the input, limit
-its size or the time that a call may take.
+That took 0.6 s for 100,000 results, and 5.5 s for 400,000.
+
+Where many substitutes can replace misses of different weights, the time grows about as the cube of
+the number of results:
+
+| Input | Time |
+|-|-|
+| A thousand results, about half of them substitutes that each name up to all of the misses | Usually under 1 s. The slowest of 512 took 2.4 s |
+| Two thousand of the same kind | The slowest of 32 took 8 s |
+| Ten thousand, of which half are missed and half each name three of those at random | About 30 s |
+
+[test/uneven.stet](test/uneven.stet) draws inputs of the first kind, and fails if one takes 10 s.
+
+There's no limit on time, so if strangers supply the input, limit its size or the time that a call
+may take.
