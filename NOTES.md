@@ -1,13 +1,16 @@
 # Notes
 
 ## Open questions about the spec
-- **Does a negative scaled score count toward the limit of 10^14?** Such a replacement is never made,
-  but the ticket says "ignoring signs", so it does. A substitute of -1,000,000 out of 0.0001, for a
-  miss of 100,000, is refused for too many points.
+- **Is a category that goes on top refused with a sum or a ratio?** The ticket only says so of a
+  weight. It's refused too, since ignoring it would give a total that the caller didn't mean.
+- **Which misses count toward the limit of 1,024?** "Can replace" is read as it is elsewhere: those
+  for which the substitute would earn more than nothing, in any category, even one that's on top or
+  left out. So a substitute that scored zero doesn't count, whatever it names.
 
 ## Rules that must always hold
 1. No selection that the rules allow would have given me a better total, even one that keeps my
-   lowest score, with the substitutes scaled.
+   lowest score, with the substitutes scaled. For a weighted total, that's over all drops,
+   replacements and categories left out, together.
 2. No category drops more of my results, or fewer, than its rule says.
 3. A compulsory result is never dropped.
 4. An excused result adds nothing to my points earned or my points possible.
@@ -22,11 +25,15 @@
 10. A forced drop never leaves me with nothing in a category where I had a result.
 11. Replacing a miss never changes how much it weighs, so no substitute gets me out of a compulsory
     result.
+12. My weighted total is exactly what the weights and the breakdown work out to, and a category in
+    which I've had no work yet neither helps nor hurts me.
 
 ## Other rules
 - A higher total is always the better one. For low-point scoring, negate the scores.
 - Of selections with the same best ratio, the one with the most points possible is chosen. For a sum,
   no optional drop or replacement is made unless it raises the total.
+- Of selections with the same weighted total, the one that leaves out less weight is chosen. Within a
+  category, ties go as for a ratio, or as for a sum if it's on top.
 - Of two scored results in a category that are alike but for their names, the later one is dropped first.
 - Which selection wins any other tie isn't promised, nor which problem is given if there are several.
 - A substitute that was itself missed or excused replaces nothing.
@@ -36,5 +43,11 @@
 - Two bands may have the same name, and a substitute may name a result more than once.
 - If no permitted selection has any points possible, a ratio's report shows the one with the best sum,
   and has no band.
+- A weighted total is only missing if the rules allow no selection that has one. The report then
+  shows some permitted selection, and has no band.
+- In a category that's left out, a result with no points possible may still be shown as counted, and
+  its score is in the breakdown. It isn't in the total.
+- A category that's on top is never shown as left out.
 - Excused results and unused substitutes are checked like the others, and their points count toward
   the limit of 10^14. So do a substitute's own points possible, though they're in no total.
+- A negative scaled score counts toward that limit too, though such a replacement is never made.
