@@ -58,7 +58,15 @@ pub type Quota =
   // of the category's last result.
   | must_drop(Size)
 
-pub data Category { name: Text, quota: Quota }
+// A category's part in a weighted total.
+pub type Share =
+  // It has to be above zero. The weights needn't add up to 100.
+  | weight(Points)
+  // Each point earned adds one percentage point to the total, whatever the points possible.
+  | on_top
+
+// Every category has a share if the goal is a weighted total, and none has one otherwise.
+pub data Category { name: Text, quota: Quota, share: Share? = none }
 
 pub type Goal =
   // The most points earned.
@@ -107,6 +115,14 @@ Total is Shown {
       :nothing_possible => "no total"
     }
   }
+}
+
+// The points of what counts in one category. A replacement is in the category of its miss.
+pub data Subtotal {
+  earned: Points,
+  possible: Points,
+  // It has a weight but no points possible, so what it earned isn't in the total.
+  is_left_out: Bool,
 }
 
 pub data Report {
