@@ -26,6 +26,12 @@ pub fn best_sum(sheet: Sheet) -> Selection {
   best_at(sheet, by_earned)
 }
 
+// A selection with no points possible, if the rules allow one.
+pub fn emptied(sheet: Sheet) -> Selection? {
+  lightest = best_at(sheet, Rates { earned: 0, possible: -1 })
+  if lightest.possible == 0 { lightest } else { none }
+}
+
 // This is Dinkelbach's method. Each round looks for the selection that beats the best ratio so far
 // by the widest margin, and a few rounds are enough. Of selections with the same ratio, the one
 // with the most points possible has the widest margin, and so wins. A selection with no points

@@ -102,8 +102,7 @@ pub fn Sheet.new(results: [Result], categories: [Category]) -> Sheet fails Probl
   var targets_of = find_misses(results)
   check_limit(results, targets_of)
   for at, entry in results { keep_useful(entry, results, edit targets_of[at]) }
-  even_replacements =
-    List.filled_by(results.size, at => even_replacement(results[at], results, targets_of[at]))
+  even_replacements = even_replacements_of(results, targets_of)
   category_of = find_categories(results, categories)
   drops = allowed_drops(results, categories, category_of)
   Sheet { results, categories, category_of, targets_of, even_replacements, drops }
@@ -115,6 +114,33 @@ pub fn Sheet.replacement(self, substitute: Size, miss: Size) -> Replacement {
   claim result.possible == @results[miss].possible
 
   @even_replacements[substitute] else replacement_for(@results[substitute], @results[miss])
+}
+
+// The results at these positions. Each is put in this category, since a substitute's own has no
+// effect.
+pub fn Sheet.results_for(self, category: Size, members: [Size]) -> List<Result> {
+  members.map(at => Result { ..@results[at], category: @categories[category].name })
+}
+
+// A sheet for one category by itself. `members` has all that take a place in it, and any
+// substitutes, in order. `results` is what `results_for` gives for them.
+pub fn Sheet.narrowed(self, category: Size, members: [Size], results: [Result]) -> Sheet {
+  targets_of = members.map(at => @targets_among(category, members, at))
+  Sheet {
+    results,
+    categories: @categories[category..category + 1],
+    category_of: List.filled(members.size, Size(0)),
+    even_replacements: even_replacements_of(results, targets_of),
+    targets_of,
+    drops: [@drops[category]],
+  }
+}
+
+// A substitute's targets in one category, by their positions in `members`.
+fn Sheet.targets_among(self, category: Size, members: [Size], at: Size) -> List<Size> {
+  @targets_of[at]
+    .filter(target => @category_of[target] == category)
+    .map(target => Size(members.partition_point(member => member < target)))
 }
 
 // Whether a result is one of those that its category's quota is about.
@@ -179,6 +205,10 @@ fn keep_useful(entry: Result, results: [Result], edit misses: List<Size>) {
   misses.retain(at => entry.earned() > 0 and (entry.possible == 0 or results[at].possible > 0))
   misses.sort_by_int(at => -Int(at))
   misses.dedup()
+}
+
+fn even_replacements_of(results: [Result], targets_of: [List<Size>]) -> List<Replacement?> {
+  List.filled_by(results.size, at => even_replacement(results[at], results, targets_of[at]))
 }
 
 fn even_replacement(entry: Result, results: [Result], targets: [Size]) -> Replacement? {

@@ -1,0 +1,49 @@
+// Finds the best that one category can do by itself, with the substitutes that it's given.
+
+import ../counted { Subtotal }
+import ./average { Choice }
+import ./best { Selection, best_ratio, best_sum }
+import ./sheet { Sheet, takes_a_place }
+
+// The selections are of the members alone, and refer to them by their positions in `members`.
+pub data Group {
+  // The positions of the results that take a place in the category, and of its substitutes.
+  members: List<Size>,
+  // It has the best ratio, or the best sum if the category is on top.
+  best: Selection,
+  // It has no points possible, if the category has a weight and its quota allows that.
+  emptied: Selection?,
+}
+
+// For each category, the results that take a place in it or can replace one that does.
+pub fn all_members(sheet: Sheet) -> List<List<Size>> {
+  var members = List.filled(sheet.categories.size, List<Size>())
+  for at, entry in sheet.results {
+    if takes_a_place(entry) { members[sheet.category_of[at]].push(at) }
+    for target in sheet.targets_of[at] {
+      edit list = members[sheet.category_of[target]]
+      if list.last() != at { list.push(at) }
+    }
+  }
+
+  members
+}
+
+pub fn Group.new(sheet: Sheet, category: Size, take members: List<Size>) -> Group {
+  results = sheet.results_for(category, members)
+  alone = sheet.narrowed(category, members, results)
+  if sheet.categories[category].share is some(:on_top) {
+    return Group { best: best_sum(alone), emptied: none, members }
+  }
+
+  Group { best: best_ratio(alone), emptied: best.emptied(alone), members }
+}
+
+pub fn Group.choice(self) -> Choice {
+  Choice { best: @subtotal_of(@best), emptied: @emptied.map(emptied => @subtotal_of(emptied)) }
+}
+
+fn Group.subtotal_of(self, selection: Selection) -> Subtotal {
+  is_left_out = @emptied is not none and selection.possible == 0
+  Subtotal { earned: selection.earned, possible: selection.possible, is_left_out }
+}
