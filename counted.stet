@@ -6,12 +6,15 @@ pub module
 import ./selection/bands
 import ./selection/best { Selection, best_ratio, best_sum }
 import ./selection/consequences
+import ./selection/group
 import ./selection/meaning {
   earned_at, earned_by, earned_in_place, entered_in, is_entered, is_in_total, is_permitted,
   is_unbeaten_ratio, is_unbeaten_sum, is_weightiest, possible_by, reaches, score_of,
 }
+import ./selection/shares
 import ./selection/sheet { Sheet }
 import ./selection/validity { are_ordinary, has_best_ratio, has_problem, is_huge, is_valid }
+import ./selection/weighted { Outcome, best_weighted }
 
 // An exact number, with up to four decimal places.
 pub type Points = Decimal(4)
@@ -20,6 +23,10 @@ pub type Points = Decimal(4)
 // substitute counts for its largest scaled score, if that's more than its own. The limit lets
 // totals be compared exactly in 128 bits.
 pub const max_points: Points = 100_000_000_000_000
+
+// For a weighted total, take each substitute that can replace misses in several categories, and
+// multiply together their numbers of categories. This is the most that may come to.
+pub const max_combinations = 1024
 
 // One race, assignment or inspection. No two may have the same name.
 pub data Result {
@@ -73,9 +80,11 @@ pub type Goal =
   | sum
   // The most points earned per point possible, over all categories together.
   | ratio
+  // The highest average of the categories' percentages, by their weights, plus what's on top.
+  | weighted
 
-// A grade or a tier. `from` is the lowest total in it: points for a sum, and a percentage for a
-// ratio.
+// A grade or a tier. `from` is the lowest total in it: points for a sum, and otherwise a
+// percentage.
 pub data Band { name: Text, from: Points }
 
 // The bands may be in any order.
@@ -93,7 +102,7 @@ pub type Status =
   // A substitute that doesn't.
   | unused
 
-// Whether the result's score is in the total. A substitute's is scaled.
+// Whether the result's score is in the points earned. A substitute's is scaled.
 pub fn Status.counts(self) -> Bool {
   claim result == is_in_total(self)
 
@@ -102,9 +111,11 @@ pub fn Status.counts(self) -> Bool {
 
 pub type Total =
   | sum(Points)
-  // It's rounded down. The exact ratio is the report's `earned` over its `possible`.
+  // It's rounded down. The exact ratio is the report's `earned` over its `possible`, and an exact
+  // weighted total follows from its `breakdown`.
   | percent(Points)
-  // The goal is a ratio, and no permitted selection has any points possible.
+  // No permitted selection has any points possible, or for a weighted total, any in a category
+  // with a weight.
   | nothing_possible
 
 Total is Shown {
@@ -129,12 +140,14 @@ pub data Report {
   total: Total,
   // The highest band that the exact total reaches, if there is one.
   band: Band?,
-  // The points of the results that count. A replacement adds its scaled score, out of the miss's
-  // points possible.
+  // The points of the results that count, in all categories. A replacement adds its scaled score,
+  // out of the miss's points possible.
   earned: Points,
   possible: Points,
   // One for each result, in the order that they were given.
   statuses: List<Status>,
+  // For a weighted total, one for each category, in the order of the rules. Otherwise it's empty.
+  breakdown: List<Subtotal> = [],
 }
 
 // Why the input was refused. A Text is the name of the result, category or band at fault.
@@ -152,6 +165,13 @@ pub type Problem =
   | too_many_points
   // The percentage doesn't fit in Points.
   | ratio_too_large
+  | weight_not_positive(Text)
+  // The goal is a weighted total, and this category has no weight and isn't on top.
+  | missing_share(Text)
+  // The goal is a sum or a ratio, and this category has a weight or is on top.
+  | unexpected_share(Text)
+  // See `max_combinations`.
+  | too_many_combinations
 
 Problem is Shown {
   fn text(self) -> Text {
@@ -166,6 +186,11 @@ Problem is Shown {
       :too_many_compulsory(name) => "\"{name}\" has more compulsory results than may count"
       :too_many_points => "the points add up to more than {max_points.to_int(:down).with_commas()}"
       :ratio_too_large => "the ratio is too large to give as a percentage"
+      :weight_not_positive(name) => "\"{name}\" has a weight of zero or less"
+      :missing_share(name) => "\"{name}\" has no weight, and isn't on top"
+      :unexpected_share(name) =>
+        "\"{name}\" has a weight or is on top, but the total isn't weighted"
+      :too_many_combinations => "the substitutes can be shared among categories in over {max_combinations.with_commas()} ways"
     }
   }
 }
@@ -198,6 +223,7 @@ pub fn select(results: [Result], rules: Rules) -> Report fails Problem {
     match rules.goal {
       :sum => is_unbeaten_sum(results, rules.categories, result.earned)
       :ratio => is_unbeaten_ratio(results, rules.categories, result.earned, result.possible)
+      :weighted => true
     }
   }
 
@@ -296,26 +322,18 @@ pub fn select(results: [Result], rules: Rules) -> Report fails Problem {
   }
 
   bands.check(rules.bands)
+  shares.check(rules)
   sheet = Sheet.new(results, rules.categories)
-  selection = match rules.goal {
-    :sum => best_sum(sheet)
-    :ratio => best_ratio(sheet)
-  }
-
-  prove if rules.goal is :ratio and selection.possible > 0 {
-    has_best_ratio(results, rules.categories, selection.statuses)
-  }
-
-  prove if are_ordinary(results) { 0 <= selection.earned <= selection.possible } by {
-    consequences.ordinary_scores_stay_ordinary(results, rules.categories, selection.statuses)
+  (selection, total, breakdown) = match rules.goal {
+    :sum => by_sum(sheet)
+    :ratio => by_ratio(sheet)
+    :weighted => by_weights(sheet)
   }
 
   proof {
     consequences.forced_drops_leave_one(results, rules.categories, selection.statuses)
     consequences.scaled_scores_fit(results)
   }
-
-  total = total_of(selection, rules.goal)
 
   // A band starts at a whole number of Points' units, so rounding down never crosses its line.
   band = match total {
@@ -324,7 +342,7 @@ pub fn select(results: [Result], rules: Rules) -> Report fails Problem {
   }
 
   Selection { statuses, earned, possible } = take selection
-  Report { total, band, earned, possible, statuses }
+  Report { total, band, earned, possible, statuses, breakdown }
 }
 
 // The points that this result earns if it counts. For a substitute, see `scaled_score`.
@@ -366,19 +384,35 @@ pub fn Result.scaled_score(self, miss: Result) -> Points fails Problem {
   Points.units(Int(units))
 }
 
-fn total_of(selection: Selection, goal: Goal) -> Total fails Problem {
-  proved require selection.possible >= 0
-  claim if fails problem {
-    problem is :ratio_too_large
-      and goal is :ratio
-      and selection.possible > 0
-      and is_huge(selection.earned.units, selection.possible.units)
-  }
+// A selection, its total and any breakdown.
+type Answer = (Selection, Total, List<Subtotal>)
 
-  if goal is :sum { return :sum(selection.earned) }
-  if selection.possible == 0 { return :nothing_possible }
+fn by_sum(sheet: Sheet) -> Answer {
+  selection = best_sum(sheet)
+  total = Total.sum(selection.earned)
+  (selection, total, [])
+}
+
+fn by_ratio(sheet: Sheet) -> Answer fails Problem {
+  selection = best_ratio(sheet)
+  if selection.possible == 0 { return (selection, :nothing_possible, []) }
+
+  prove has_best_ratio(sheet.results, sheet.categories, selection.statuses)
+  prove if are_ordinary(sheet.results) { 0 <= selection.earned <= selection.possible } by {
+    consequences.ordinary_scores_stay_ordinary(sheet.results, sheet.categories, selection.statuses)
+  }
 
   scaled = i128(selection.earned.units) * Points(100).units
   units = Int.of(scaled.floor_div(selection.possible.units)) else fail :ratio_too_large
-  :percent(Points.units(units))
+  (selection, :percent(Points.units(units)), [])
+}
+
+fn by_weights(sheet: Sheet) -> Answer fails Problem {
+  members = group.all_members(sheet)
+  shares.check_combinations(sheet, members)
+  Outcome { statuses, breakdown, standing } = best_weighted(sheet, members)
+  selection = Selection.of(sheet, statuses)
+  exact = standing?.total else return (selection, :nothing_possible, breakdown)
+  units = exact.rounded_down() else fail :ratio_too_large
+  (selection, :percent(Points.units(units)), breakdown)
 }

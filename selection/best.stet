@@ -327,6 +327,14 @@ fn most_valuable(sheet: Sheet, valuation: Valuation) -> Selection {
     panic("the search finds a permitted selection, and shows that none is better")
   }
 
+  Selection.of(sheet, statuses)
+}
+
+// Adds up the points of a permitted selection.
+pub fn Selection.of(sheet: Sheet, take statuses: List<Status>) -> Selection {
+  proved require is_allowed(sheet, statuses)
+  claim is_sound(sheet, result) and result.statuses == statuses
+
   var earned: Points = 0, possible: Points = 0
   for at, entry in sheet.results {
     invariant earned.units

@@ -171,5 +171,6 @@ pub spec fn reaches(report: Report, goal: Goal, mark: Int) -> Bool {
     :sum => report.earned.units >= mark
     :ratio => report.possible > 0
       and report.earned.units * Points(100).units >= mark * report.possible.units
+    :weighted => false
   }
 }

@@ -120,7 +120,7 @@ pub spec fn sheet_has_problem(results: [Result], categories: [Category], problem
       category.name == name and not has_room_for_compulsory(results, category)
     }
     :too_many_points => not are_within_limit(results)
-    :duplicate_band(_) | :ratio_too_large => false
+    else => false
   }
 }
 

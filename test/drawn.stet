@@ -53,7 +53,7 @@ fn draw_recipe(edit rng: random.Rng, places: Int) -> Recipe {
   categories = pick(edit rng, [1, 4, 100, places / 20, places / 2])
   members = places / categories
   Recipe {
-    goal: pick(edit rng, Goal.all),
+    goal: pick(edit rng, [Goal.sum, Goal.ratio]),
     places,
     categories,
     scores: pick(edit rng, Order.all),

@@ -142,7 +142,7 @@ fn run_every_way(case: Case) -> Duration {
     :must_drop(Size(places / 10)),
   ]
   var longest = 0s
-  for goal in Goal.all {
+  for goal in [Goal.sum, Goal.ratio] {
     for quota in quotas { longest = max(longest, run(case, goal, quota)) }
   }
 

@@ -119,7 +119,7 @@ fn main() {
   var rng = random.new((Env.args().get(1)?.to_u64()) else 1)
   for naming in Naming.all {
     for dropping in Dropping.all {
-      for goal in Goal.all {
+      for goal in [Goal.sum, Goal.ratio] {
         misses = size * pick(edit rng, [3, 4, 4, 5]) / 8
         recipe = Recipe {
           goal,

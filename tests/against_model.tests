@@ -169,18 +169,25 @@ fn removals(statuses: [Status]) -> Int {
 
 fn times(a: Points, b: Points) -> i128 { i128(a.units) * b.units }
 
-test "the selection is permitted, and no permitted one is better" (seed: u64, goal: Goal) {
+fn goal_of(is_sum: Bool) -> Goal {
+  if is_sum { :sum } else { :ratio }
+}
+
+test "the selection is permitted, and no permitted one is better" (seed: u64, is_sum: Bool) {
   var rng = random.new(seed)
   for _ in 0..20 {
-    (results, rules) = draw_case(edit rng, goal, 10)
+    (results, rules) = draw_case(edit rng, goal_of(is_sum), 10)
     expect_the_best(results, rules)
   }
 }
 
-test "no permitted selection is better where substitutes name few results" (seed: u64, goal: Goal) {
+test "no permitted selection is better where substitutes name few results" (
+  seed: u64,
+  is_sum: Bool,
+) {
   var rng = random.new(seed)
   for _ in 0..10 {
-    (results, rules) = draw_sparse_case(edit rng, goal, 6)
+    (results, rules) = draw_sparse_case(edit rng, goal_of(is_sum), 6)
     expect_the_best(results, rules)
   }
 }
@@ -194,18 +201,18 @@ test "no permitted selection is better where extra credit could count alone" (se
 }
 
 // These are too large for the model, but `select` panics if its own audit fails.
-test "the order of the results doesn't change the total" (seed: u64, goal: Goal) {
+test "the order of the results doesn't change the total" (seed: u64, is_sum: Bool) {
   var rng = random.new(seed)
-  (results, rules) = draw_case(edit rng, goal, 80)
+  (results, rules) = draw_case(edit rng, goal_of(is_sum), 80)
   expect_same_total_shuffled(edit rng, results, rules)
 }
 
 test "the order doesn't change the total where hundreds of substitutes compete" (
   seed: u64,
-  goal: Goal,
+  is_sum: Bool,
 ) {
   var rng = random.new(seed)
-  (results, rules) = draw_sparse_case(edit rng, goal, 300)
+  (results, rules) = draw_sparse_case(edit rng, goal_of(is_sum), 300)
   expect_same_total_shuffled(edit rng, results, rules)
 }
 

@@ -1,4 +1,6 @@
-import counted { Band, Category, Goal, Points, Problem, Quota, Result, Rules, max_points, select }
+import counted {
+  Band, Category, Goal, Points, Problem, Quota, Result, Rules, Share, max_points, select,
+}
 import ./builders { by_ratio, by_sum, compulsory, scored, standing_in }
 
 test "a name that's repeated or unknown is refused" {
@@ -71,11 +73,17 @@ test "no input causes a panic" (
   results: List<Result>,
   quota: Quota,
   goal: Goal,
+  share: Share,
   bands: List<Band>,
 ) {
   named =
     List.filled_by(results.size, at => Result { ..results[at], name: "{at}", category: "main" })
-  _ = select(named, Rules { ..by_sum(quota), goal, bands }) catch _ { return }
+  var rules = Rules { ..by_sum(quota), goal, bands }
+  if goal is :weighted {
+    for edit category in rules.categories { category.share = share }
+  }
+
+  _ = select(named, rules) catch _ { return }
 }
 
 test "a problem's message names what's at fault" {
@@ -88,6 +96,9 @@ test "a problem's message names what's at fault" {
     Problem.replaces_substitute("x"),
     Problem.negative_possible("x"),
     Problem.too_many_compulsory("x"),
+    Problem.weight_not_positive("x"),
+    Problem.missing_share("x"),
+    Problem.unexpected_share("x"),
   )
 
   expect "{problem}".contains(`"x"`)
@@ -103,3 +114,11 @@ expect "{Problem.replaces_substitute("x")}" == `"x" is a substitute, so it can't
 expect "{Problem.negative_possible("x")}" == `"x" has a negative number of points possible`
 expect "{Problem.too_many_compulsory("x")}" == `"x" has more compulsory results than may count`
 expect "{Problem.ratio_too_large}" == "the ratio is too large to give as a percentage"
+expect "{Problem.weight_not_positive("x")}" == `"x" has a weight of zero or less`
+expect "{Problem.missing_share("x")}" == `"x" has no weight, and isn't on top`
+
+expect "{Problem.unexpected_share("x")}"
+  == `"x" has a weight or is on top, but the total isn't weighted`
+
+expect "{Problem.too_many_combinations}"
+  == "the substitutes can be shared among categories in over 1,024 ways"
