@@ -27,7 +27,7 @@ pub fn best_sum(sheet: Sheet) -> Selection {
 }
 
 // A selection with no points possible, if the rules allow one.
-pub fn emptied(sheet: Sheet) -> Selection? {
+pub fn without_weight(sheet: Sheet) -> Selection? {
   lightest = best_at(sheet, Rates { earned: 0, possible: -1 })
   if lightest.possible == 0 { lightest } else { none }
 }

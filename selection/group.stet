@@ -2,7 +2,7 @@
 
 import ../counted { Subtotal }
 import ./average { Choice }
-import ./best { Selection, best_ratio, best_sum }
+import ./best { Selection, best_ratio, best_sum, without_weight }
 import ./sheet { Sheet, takes_a_place }
 
 // The selections are of the members alone, and refer to them by their positions in `members`.
@@ -36,7 +36,8 @@ pub fn Group.new(sheet: Sheet, category: Size, take members: List<Size>) -> Grou
     return Group { best: best_sum(alone), emptied: none, members }
   }
 
-  Group { best: best_ratio(alone), emptied: best.emptied(alone), members }
+  best = best_ratio(alone)
+  Group { emptied: if best.possible == 0 { best } else { without_weight(alone) }, best, members }
 }
 
 pub fn Group.choice(self) -> Choice {

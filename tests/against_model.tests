@@ -2,7 +2,7 @@ import counted {
   Category, Goal, Points, Quota, Report, Result, Role, Rules, Score, Status, max_points, select,
 }
 import random
-import ./model { Outcome }
+import ./model { Outcome, Weighted }
 
 fn draw_quota(edit rng: random.Rng, max_count: Int = 4) -> Quota {
   count = Size(rng.below(max_count + 1))
@@ -115,6 +115,44 @@ fn draw_extra_credit_case(edit rng: random.Rng) -> (List<Result>, Rules) {
   (results, rules)
 }
 
+// Few results are spread over several categories, so most substitutes cross them and many
+// categories can be emptied.
+fn draw_crossing_case(edit rng: random.Rng) -> (List<Result>, Rules) {
+  categories = List.filled_by(2 + rng.below(3), at => Category {
+    name: "c{at}",
+    quota: if rng.below(2) == 0 { :may_drop(2) } else { draw_quota(edit rng, 2) },
+  })
+
+  top = if rng.below(2) == 0 { 3 } else { 100 }
+  places = 3 + rng.below(4)
+  results = List.filled_by(places + 1 + rng.below(3), at => {
+    var entry = draw_result(edit rng, "r{at}", "c{at % categories.size}", top)
+    if at >= places {
+      entry.score = :scored(Points.units(1 + rng.below(top)))
+      entry.role = :substitute(List.filled_by(places, _ => "r{rng.below(places)}"))
+    } else if rng.below(2) == 0 {
+      entry.score = :missed
+    }
+
+    entry
+  })
+
+  (results, Rules { goal: :weighted, categories })
+}
+
+// With a small `top`, many totals tie.
+fn draw_shares(edit rng: random.Rng, edit rules: Rules) {
+  tops: [Int; 3] = [2, 1_000_000, Int.max_value()]
+  top = tops[rng.below(3)]
+  for edit category in rules.categories {
+    category.share = if rng.below(5) == 0 {
+      :on_top
+    } else {
+      :weight(Points.units(1 + rng.below(top)))
+    }
+  }
+}
+
 fn expect_the_best(results: [Result], rules: Rules) {
   if model.has_too_many_points(results) {
     expect select(results, rules) fails :too_many_points
@@ -126,6 +164,8 @@ fn expect_the_best(results: [Result], rules: Rules) {
     expect select(results, rules) fails :too_many_compulsory(_)
     return
   }
+
+  if rules.goal is :weighted { return expect_the_best_weighted(results, rules, permitted) }
 
   report = select(results, rules)
   Report { statuses, earned, possible, .. } = report
@@ -153,6 +193,45 @@ fn expect_the_best(results: [Result], rules: Rules) {
     }
   }
 }
+
+fn expect_the_best_weighted(results: [Result], rules: Rules, permitted: [Outcome]) {
+  if model.has_too_many_combinations(results) {
+    expect select(results, rules) fails :too_many_combinations
+    return
+  }
+
+  totals = permitted.filter_map(
+    other => model.weighted_total(rules, model.breakdown(results, rules, other.statuses))
+  )
+  report = select(results, rules) catch :ratio_too_large {
+    expect totals.any(
+      total => rounded(total) is none and totals.all(other => order_of(total, other) >= 0)
+    )
+    return
+  }
+
+  Report { statuses, earned, possible, .. } = report
+  expect permitted.has(Outcome { statuses, earned, possible })
+  expect report.breakdown == model.breakdown(results, rules, statuses)
+  expect_earlier_twins_kept(results, statuses)
+
+  total = model.weighted_total(rules, report.breakdown) else {
+    expect report.total == :nothing_possible and totals.is_empty()
+    return
+  }
+
+  expect report.total is :percent(percent) and percent.units == rounded(total)
+  for other in totals {
+    expect order_of(total, other) > 0
+      or (order_of(total, other) == 0 and total.weight_left_out <= other.weight_left_out)
+  }
+}
+
+fn order_of(total: Weighted, other: Weighted) -> Int {
+  total.above.mul(other.below).compare(other.above.mul(total.below))
+}
+
+fn rounded(total: Weighted) -> Int? { total.above.div_rem_floor(total.below)?.quotient.to_int() }
 
 fn expect_earlier_twins_kept(results: [Result], statuses: [Status]) {
   for later, entry in results {
@@ -198,6 +277,34 @@ test "no permitted selection is better where extra credit could count alone" (se
     (results, rules) = draw_extra_credit_case(edit rng)
     expect_the_best(results, rules)
   }
+}
+
+test "no permitted selection has a better weighted total" (seed: u64) {
+  var rng = random.new(seed)
+  for kind in 0..20 {
+    var (results, rules) = match kind % 4 {
+      0 => draw_case(edit rng, :weighted, 9)
+      1 => draw_extra_credit_case(edit rng)
+      else => draw_crossing_case(edit rng)
+    }
+
+    rules.goal = :weighted
+    draw_shares(edit rng, edit rules)
+    expect_the_best(results, rules)
+  }
+}
+
+test "one weighted category, however heavy, has the same total as a ratio" (seed: u64) {
+  var rng = random.new(seed)
+  var (results, rules) = draw_sparse_case(edit rng, :ratio, 60)
+  rules.categories.truncate(1)
+  for edit entry in results { entry.category = "c0" }
+  plain = select(results, rules) catch :too_many_compulsory(_) { return }
+
+  rules.goal = :weighted
+  rules.categories[0].share = :weight(Points.units(1 + rng.below(Int.max_value())))
+  report = select(results, rules)
+  expect (report.total, report.possible) == (plain.total, plain.possible)
 }
 
 // These are too large for the model, but `select` panics if its own audit fails.

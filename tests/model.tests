@@ -1,7 +1,8 @@
 // A slow and obvious version of the package, which tries every selection. It calls none of the
 // package's functions.
 
-import counted { Category, Points, Result, Rules, Status }
+import big { Integer }
+import counted { Category, Points, Result, Rules, Status, Subtotal }
 
 pub data Outcome { statuses: List<Status>, earned: Points, possible: Points }
 
@@ -20,7 +21,7 @@ pub fn permitted_outcomes(results: [Result], rules: Rules) -> List<Outcome> {
 
   selections
     .filter(statuses => rules.categories.all(category => meets_quota(results, statuses, category)))
-    .map(statuses => add_up(results, statuses))
+    .map(statuses => add_up(results, statuses, _ => true))
 }
 
 fn choices(entry: Result) -> List<Status> {
@@ -103,10 +104,10 @@ fn meets_quota(results: [Result], statuses: [Status], category: Category) -> Boo
   }
 }
 
-fn add_up(results: [Result], statuses: [Status]) -> Outcome {
+fn add_up(results: [Result], statuses: [Status], is_wanted: fn(Result) -> Bool) -> Outcome {
   var earned: Points = 0, possible: Points = 0
   for at, entry in results {
-    if statuses[at] is not (:counted | :replaced_by(_)) { continue }
+    if statuses[at] is not (:counted | :replaced_by(_)) or not is_wanted(entry) { continue }
     if entry.score is :scored(points) { earned += points }
     if statuses[at] is :replaced_by(substitute) {
       earned += Points.units(Int(scaled_units(results[substitute], entry)))
@@ -116,4 +117,55 @@ fn add_up(results: [Result], statuses: [Status]) -> Outcome {
   }
 
   Outcome { statuses, earned, possible }
+}
+
+pub fn breakdown(results: [Result], rules: Rules, statuses: [Status]) -> List<Subtotal> {
+  rules.categories.map(category => {
+    Outcome { earned, possible, .. } =
+      add_up(results, statuses, entry => entry.category == category.name)
+    Subtotal { earned, possible, is_left_out: possible == 0 and category.share != :on_top }
+  })
+}
+
+// A percentage in units of 0.0001, as a fraction.
+pub data Weighted { above: Integer, below: Integer, weight_left_out: i128 }
+
+pub fn weighted_total(rules: Rules, subtotals: [Subtotal]) -> Weighted? {
+  var common = Integer.from_int(1)
+  for subtotal in subtotals {
+    if subtotal.possible > 0 { common = common.mul_int(subtotal.possible.units) }
+  }
+
+  zero = Integer.from_int(0)
+  var shares = copy zero, weights = copy zero, on_top = 0, weight_left_out: i128 = 0
+  for at, subtotal in subtotals {
+    some(:weight(weight)) = rules.categories[at].share else {
+      on_top += subtotal.earned.units
+      continue
+    }
+
+    if common.div_rem_floor(Integer.from_int(subtotal.possible.units)) is some(division) {
+      shares = shares.add(division.quotient.mul_int(subtotal.earned.units).mul_int(weight.units))
+      weights = weights.add_int(weight.units)
+    } else {
+      weight_left_out += weight.units
+    }
+  }
+
+  if weights.is_zero() { return none }
+  below = common.mul(weights)
+  Weighted { above: shares.mul_int(1_000_000).add(below.mul_int(on_top)), below, weight_left_out }
+}
+
+pub fn has_too_many_combinations(results: [Result]) -> Bool {
+  var combinations = Integer.from_int(1)
+  for entry in results {
+    :substitute(names) = entry.role else continue
+    replaceable = results.filter(
+      miss => names.has(miss.name) and miss.score is :missed and scaled_units(entry, miss) > 0
+    )
+    combinations = combinations.mul_int(max(Set.of(replaceable.map(miss => miss.category)).size, 1))
+  }
+
+  combinations.compare(Integer.from_int(1024)) > 0
 }

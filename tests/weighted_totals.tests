@@ -56,6 +56,13 @@ test "what a category earns with no points possible is left out with it" {
   expect report.breakdown[2] == Subtotal { ..left_out, earned: results[2].earned() }
 }
 
+test "the breakdown of a category that's left out is of the results that are shown as counted" {
+  extras = [work("Projects", "Poster", :scored(1), 0), work("Projects", "Talk", :scored(3), 0)]
+  report = select(term + extras, weighted(syllabus + [weighing("Projects", 20, :best(1))]))
+  expect report.statuses == [:counted, :counted, :dropped, :counted]
+  expect report.breakdown[2] == Subtotal { ..left_out, earned: 3 }
+}
+
 test "a category drops what's best for its own percentage" {
   rules = weighted([weighing("Homework", 50, :must_drop(1)), weighing("Exams", 50)])
   results = [
