@@ -341,7 +341,7 @@ pub fn select(results: [Result], rules: Rules) -> Report fails Problem {
     :nothing_possible => none
   }
 
-  Selection { statuses, earned, possible } = take selection
+  Selection { statuses, earned, possible, .. } = take selection
   Report { total, band, earned, possible, statuses, breakdown }
 }
 

@@ -14,7 +14,15 @@ import ./sheet { Sheet }
 import ./validity { all_earned, all_possible, largest_score }
 import ./valuation { Rates, Valuation, has_weight, is_valuation_for, value_at, value_of }
 
-pub data Selection { statuses: List<Status>, earned: Points, possible: Points }
+pub data Selection {
+  statuses: List<Status>,
+  earned: Points,
+  possible: Points,
+  // If a search found it, these are its evidence and what a unit earned was worth. They're only
+  // used for `guesses_without`.
+  ceilings: List<i128> = [],
+  rate: i128 = 0,
+}
 
 const by_earned = Rates { earned: 1, possible: 0 }
 const by_possible = Rates { earned: 0, possible: 1 }
@@ -36,7 +44,10 @@ pub fn without_weight(sheet: Sheet) -> Selection? {
 // by the widest margin, and a few rounds are enough. Of selections with the same ratio, the one
 // with the most points possible has the widest margin, and so wins. A selection with no points
 // possible has no ratio, so one is only returned if there's no other kind.
-pub fn best_ratio(sheet: Sheet) -> Selection {
+//
+// It starts from the first of `guesses` that can be beaten, which saves rounds if that's close.
+pub fn best_ratio(sheet: Sheet, guesses: [Rates] = []) -> Selection {
+  proved require every guess in guesses { are_modest(guess) and guess.earned > 0 }
   claim is_sound(sheet, result)
   claim is_unbeaten_ratio(sheet.results, sheet.categories, result.earned, result.possible)
   claim if result.possible > 0 {
@@ -45,7 +56,7 @@ pub fn best_ratio(sheet: Sheet) -> Selection {
     is_unbeaten_sum(sheet.results, sheet.categories, result.earned)
   }
 
-  var best = best_at(sheet, by_possible)
+  var best = first_rival(sheet, guesses) else best_at(sheet, by_possible)
   if best.possible == 0 { return best_sum(sheet) }
 
   while best_rival(sheet, margin_over(best)) is some(rival) {
@@ -75,6 +86,28 @@ pub fn best_ratio(sheet: Sheet) -> Selection {
   }
 
   best
+}
+
+fn first_rival(sheet: Sheet, guesses: [Rates]) -> Selection? {
+  for guess in guesses {
+    if best_rival(sheet, guess) is some(rival) { return rival }
+  }
+
+  none
+}
+
+// Margins over ratios a little below the best that's left, if the substitute at `at` is taken away.
+// `score` is what it earns here. Others may make up for some of that, and its ceiling says about
+// how much they can't. So the first guess is the closer, and the second can always be beaten.
+pub fn Selection.guesses_without(self, at: Size, score: Points) -> List<Rates> {
+  var losses: List<i128> = [score.units]
+  if @rate > 0 and @ceilings.get(at) is some(ceiling) and 0 <= ceiling / @rate < score.units {
+    losses.insert(0, ceiling / @rate * 17 / 16)
+  }
+
+  losses
+    .map(loss => Rates { earned: @possible.units, possible: loss + 1 - @earned.units })
+    .filter(guess => guess.earned > 0 and guess.possible.abs() <= max_points.units)
 }
 
 // At these rates, a selection is worth more than 0 exactly if its ratio beats that of `best`.
@@ -327,7 +360,8 @@ fn most_valuable(sheet: Sheet, valuation: Valuation) -> Selection {
     panic("the search finds a permitted selection, and shows that none is better")
   }
 
-  Selection.of(sheet, statuses)
+  selection = Selection.of(sheet, statuses)
+  Selection { ..selection, ceilings: take evidence.ceilings, rate: valuation.rates.earned }
 }
 
 // Adds up the points of a permitted selection.

@@ -1,9 +1,10 @@
 // Finds the best that one category can do by itself, with the substitutes that it's given.
 
-import ../counted { Subtotal }
+import ../counted { Points, Subtotal }
 import ./average { Choice }
 import ./best { Selection, best_ratio, best_sum, without_weight }
 import ./sheet { Sheet, takes_a_place }
+import ./valuation { Rates }
 
 // The selections are of the members alone, and refer to them by their positions in `members`.
 pub data Group {
@@ -29,15 +30,33 @@ pub fn all_members(sheet: Sheet) -> List<List<Size>> {
   members
 }
 
-pub fn Group.new(sheet: Sheet, category: Size, take members: List<Size>) -> Group {
+pub fn Group.new(
+  sheet: Sheet,
+  category: Size,
+  take members: List<Size>,
+  guesses: [Rates] = [],
+) -> Group {
   results = sheet.results_for(category, members)
   alone = sheet.narrowed(category, members, results)
   if sheet.categories[category].share is some(:on_top) {
     return Group { best: best_sum(alone), emptied: none, members }
   }
 
-  best = best_ratio(alone)
+  best = best_ratio(alone, guesses)
   Group { emptied: if best.possible == 0 { best } else { without_weight(alone) }, best, members }
+}
+
+// The same group without the substitute at this position among its members.
+pub fn Group.without(self, sheet: Sheet, category: Size, index: Size) -> Group {
+  score: Points = if @best.statuses[index] is :replaces(miss) {
+    sheet.replacement(@members[index], @members[miss]).earned
+  } else {
+    0
+  }
+
+  var members = copy @members
+  members.remove(index)
+  Group.new(sheet, category, members, @best.guesses_without(index, score))
 }
 
 pub fn Group.choice(self) -> Choice {

@@ -28,10 +28,11 @@ test "a substitute is a member wherever it can replace a miss" {
 
 test "a category only uses the substitutes that it's given" {
   sheet = Sheet.new(results, categories)
-  expect Group.new(sheet, 1, [1, 4]).best
-    == Selection { statuses: [:replaced_by(1), :replaces(0)], earned: 90, possible: 100 }
-  expect Group.new(sheet, 1, [1]).best
-    == Selection { statuses: [:counted], earned: 0, possible: 100 }
+  exams = Group.new(sheet, 1, [1, 4])
+  expect (exams.best.statuses, exams.best.earned) == ([:replaced_by(1), :replaces(0)], 90)
+
+  alone = exams.without(sheet, 1, 1)
+  expect (alone.members, alone.best.statuses, alone.best.earned) == ([1], [:counted], 0)
 }
 
 test "a category can be left out only if its quota lets it be emptied" {
@@ -46,4 +47,10 @@ test "a category can be left out only if its quota lets it be emptied" {
 
 test "a category on top goes by its sum" {
   expect Group.new(Sheet.new(results, categories), 2, [5, 6]).best.statuses == [:dropped, :counted]
+}
+
+test "a guess doesn't change the best ratio, however far off it is" (earned: i16, possible: u8) {
+  sheet = Sheet.new(results, categories)
+  guess = Rates { earned: 1 + i128(possible), possible: earned }
+  expect Group.new(sheet, 0, [0, 2, 4], [guess]).choice() == Group.new(sheet, 0, [0, 2, 4]).choice()
 }

@@ -92,9 +92,8 @@ fn Draft.outcome(self, sheet: Sheet, seats: [Seat?]) -> Outcome {
 // is last, so it's tried first and may rule out the others.
 fn Draft.split(self, sheet: Sheet, substitute: Size) -> List<Draft> {
   without = List.filled_by(@groups.size, at => {
-    members = @groups[at].members
-    if not members.has(substitute) { return @groups[at] }
-    Frozen.of(Group.new(sheet, at, members.filter(member => member != substitute)))
+    index = @groups[at].members.find(substitute) else return @groups[at]
+    Frozen.of(@groups[at].without(sheet, at, index))
   })
 
   var drafts = List<Draft>()
