@@ -1,6 +1,6 @@
 // Finds the best that one category can do by itself, with the substitutes that it's given.
 
-import ../counted { Points, Subtotal }
+import ../counted { Points, Result, Subtotal }
 import ./average { Choice }
 import ./best { Selection, best_ratio, best_sum, without_weight }
 import ./sheet { Sheet, takes_a_place }
@@ -16,11 +16,21 @@ pub data Group {
   emptied: Selection?,
 }
 
-// For each category, the results that take a place in it or can replace one that does.
+// For each category, the results that take a place in it or can replace one that does. The
+// substitutes come last, and best first, since the auction then has fewer of them to move.
 pub fn all_members(sheet: Sheet) -> List<List<Size>> {
   var members = List.filled(sheet.categories.size, List<Size>())
   for at, entry in sheet.results {
     if takes_a_place(entry) { members[sheet.category_of[at]].push(at) }
+  }
+
+  var substitutes = List<Size>()
+  for at, targets in sheet.targets_of {
+    if not targets.is_empty() { substitutes.push(at) }
+  }
+
+  substitutes.sort_with((a, b) => has_higher_share(sheet.results[a], sheet.results[b]))
+  for at in substitutes {
     for target in sheet.targets_of[at] {
       edit list = members[sheet.category_of[target]]
       if list.last() != at { list.push(at) }
@@ -28,6 +38,10 @@ pub fn all_members(sheet: Sheet) -> List<List<Size>> {
   }
 
   members
+}
+
+fn has_higher_share(a: Result, b: Result) -> Bool {
+  i128(a.earned().units) * b.possible.units > i128(b.earned().units) * a.possible.units
 }
 
 pub fn Group.new(
@@ -43,7 +57,13 @@ pub fn Group.new(
   }
 
   best = best_ratio(alone, guesses)
-  Group { emptied: if best.possible == 0 { best } else { without_weight(alone) }, best, members }
+  Group { emptied: if best.possible == 0 { best } else { emptied_of(alone) }, best, members }
+}
+
+// Most quotas are plainly too small to empty their category, which saves a search.
+fn emptied_of(alone: Sheet) -> Selection? {
+  with_weight = alone.results.count(entry => takes_a_place(entry) and entry.possible > 0)
+  if with_weight > alone.drops[0].most { none } else { without_weight(alone) }
 }
 
 // The same group without the substitute at this position among its members.

@@ -19,7 +19,7 @@ pub type Sheet {
   pub readonly categories: [Category],
   // For each result, the position of its category.
   pub readonly category_of: List<Size>,
-  // For each result, the positions of those that it can replace, latest first.
+  // For each result, the positions of those that it can replace. `new` puts the latest first.
   pub readonly targets_of: List<List<Size>>,
   // For each result whose targets all have one weight, its replacement for any of them.
   pub readonly even_replacements: List<Replacement?>,
@@ -123,9 +123,11 @@ pub fn Sheet.results_for(self, category: Size, members: [Size]) -> List<Result> 
 }
 
 // A sheet for one category by itself. `members` has all that take a place in it, and any
-// substitutes, in order. `results` is what `results_for` gives for them.
+// substitutes. `results` is what `results_for` gives for them.
 pub fn Sheet.narrowed(self, category: Size, members: [Size], results: [Result]) -> Sheet {
-  targets_of = members.map(at => @targets_among(category, members, at))
+  var indexes = Map<Size, Size>()
+  for index, at in members { indexes[at] = index }
+  targets_of = members.map(at => @targets_in(category, at).map(target => indexes[target]))
   Sheet {
     results,
     categories: @categories[category..category + 1],
@@ -136,11 +138,11 @@ pub fn Sheet.narrowed(self, category: Size, members: [Size], results: [Result]) 
   }
 }
 
-// A substitute's targets in one category, by their positions in `members`.
-fn Sheet.targets_among(self, category: Size, members: [Size], at: Size) -> List<Size> {
+// A substitute's targets in one category. The heaviest are first, which speeds up the auction.
+fn Sheet.targets_in(self, category: Size, at: Size) -> List<Size> {
   @targets_of[at]
     .filter(target => @category_of[target] == category)
-    .map(target => Size(members.partition_point(member => member < target)))
+    .sorted_by(target => -@results[target].possible.units)
 }
 
 // Whether a result is one of those that its category's quota is about.
