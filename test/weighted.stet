@@ -1,0 +1,192 @@
+// Times weighted totals at the sizes that README.md gives, and fails if a call takes ten seconds.
+// The arguments are how many inputs of 200 results to draw, the seed, and how many misses their
+// second category has. The fewer that is, the longer they take. slow/weighted.sh runs the slowest.
+
+import counted { Category, Points, Quota, Result, Rules }
+import random
+import tasks
+
+const time_limit = 10s
+
+// How the misses' weights, or the substitutes' scores, go from one to the next.
+type Order = shuffled | rising | falling | crowded | spread
+
+type Dropping =
+  | nothing
+  | may_drop_a_fifth
+  | must_drop_half
+  // Extra credit could then count alone, which takes many more searches.
+  | may_drop_all_with_extra_credit
+
+// There are 200 results. Ten substitutes cross the first two categories, which is the limit.
+data Recipe {
+  // The first category has what these two leave. Half of that is misses, and half is substitutes
+  // that name them all.
+  misses_in_second: Int,
+  categories_of_one: Int,
+  weights: Order,
+  scores: Order,
+  dropping: Dropping,
+  // The ten then have no points possible, and nor do the misses that they name in the first.
+  are_extra_credit: Bool,
+}
+
+fn pick<T: Copy + Owned>(edit rng: random.Rng, choices: [T]) -> T {
+  choices[rng.below(choices.size)]
+}
+
+// The points of one of `count` results, which are above 0 and at most a million.
+fn Order.points(self, edit rng: random.Rng, at: Int, count: Int) -> Points {
+  most = Points(1_000_000).units
+  Points.units(match self {
+    :shuffled => 1 + rng.below(most)
+    :rising => most * (at + 1) / count
+    :falling => most * (count - at) / count
+    :crowded => most / 2 + rng.below(count)
+    :spread => 1 + rng.below(most >> rng.below(33))
+  })
+}
+
+fn Dropping.quota(self, places: Int) -> Quota {
+  match self {
+    :nothing => :all
+    :may_drop_a_fifth => :may_drop(Size(places / 5))
+    :must_drop_half => :must_drop(Size(places / 2))
+    :may_drop_all_with_extra_credit => :may_drop(Size(places))
+  }
+}
+
+fn miss(name: Str, category: Str, possible: Points) -> Result {
+  Result { name, category, score: :missed, possible }
+}
+
+fn substitute(name: Str, score: Points, possible: Points, misses: [Result]) -> Result {
+  role = counted.Role.substitute(misses.map(entry => entry.name))
+  Result { name, category: "first", score: :scored(score), possible, role }
+}
+
+fn Recipe.input(self, edit rng: random.Rng) -> (List<Result>, Rules) {
+  var extras = List<Result>()
+  if @dropping is :may_drop_all_with_extra_credit {
+    extras.push(Result { name: "bonus", category: "first", score: :scored(5), possible: 0 })
+  }
+
+  free = List.filled_by(if @are_extra_credit { 10 } else { 0 }, at => miss("f{at}", "first", 0))
+  room = 190 - @misses_in_second - @categories_of_one - extras.size - free.size
+  count = min(room / 2 + 5, room)
+  first = List.filled_by(count, at => miss("a{at}", "first", @weights.points(edit rng, at, count)))
+  second =
+    List.filled_by(@misses_in_second, at => miss("b{at}", "second", 1_000_000 + Points.units(at)))
+  own = List.filled_by(room - count, at => {
+    substitute("s{at}", @scores.points(edit rng, at, room - count), 1_000_000, first)
+  })
+
+  named = (if @are_extra_credit { free } else { first }) + second
+  crossing = List.filled_by(10, at => {
+    score = Points.units(Points(1_000_000).units - rng.below(1000))
+    substitute("x{at}", score, if @are_extra_credit { 0 } else { 1_000_000 }, named)
+  })
+
+  var results = first + free + extras + second + own + crossing
+  var categories: List<Category> = [
+    Category { name: "first", quota: @dropping.quota(count), share: :weight(1) },
+    Category { name: "second", quota: :all, share: :weight(1) },
+  ]
+  balance(results, edit categories)
+
+  for at in 0..@categories_of_one {
+    possible = 1 + rng.below(1 << 50)
+    score = Points.units(rng.below(possible))
+    results.push(Result {
+      name: "o{at}",
+      category: "o{at}",
+      score: :scored(score),
+      possible: Points.units(possible),
+    })
+
+    weight = Order.spread.points(edit rng, at, @categories_of_one)
+    categories.push(Category { name: "o{at}", quota: :may_drop(1), share: :weight(weight) })
+  }
+
+  (results, Rules { goal: :weighted, categories })
+}
+
+// Sets the two weights so that the last ten results are worth about as much in either category.
+// Few ways of sharing them can then be ruled out without being tried.
+fn balance(results: [Result], edit categories: [Category]) {
+  gains = List.filled_by(2, at => {
+    ratio_of(results, categories, at) - ratio_of(results[..results.size - 10], categories, at)
+  })
+
+  for at in 0..2 {
+    weight = 1e15 * gains[1 - at] / (gains[0] + gains[1])
+    categories[at].share = :weight(Points.units(weight.to_int_clamped(1, 1 << 60)))
+  }
+}
+
+// The best ratio of one category, if the other counts for nothing.
+fn ratio_of(results: [Result], categories: [Category], wanted: Int) -> F64 {
+  alone = List.filled_by(2, at => Category {
+    name: categories[at].name,
+    quota: if at == wanted { categories[at].quota } else { :best(0) },
+  })
+
+  report = counted.select(results, Rules { goal: :ratio, categories: alone })
+  F64(report.earned.units) / F64(report.possible.units)
+}
+
+fn run(name: Str, results: [Result], rules: Rules) {
+  Console.print(name)
+  start = Clock.monotonic()
+  _ = tasks.isolated(
+    limits: tasks.Limits { cpu: :total(time_limit) },
+    () => counted.select(results, rules),
+  )
+  Console.print("  {(Clock.monotonic() - start).ms()} ms")
+}
+
+fn run_without_substitutes(edit rng: random.Rng, dropping: Dropping) {
+  results = List.filled_by(100_000, at => {
+    possible = Order.spread.points(edit rng, at, 100_000)
+    score = Points.units(rng.below(possible.units + 1))
+    is_bonus = at < 100 and dropping is :may_drop_all_with_extra_credit
+    Result {
+      name: "r{at}",
+      category: "c{at % 100}",
+      score: :scored(score),
+      possible: if is_bonus { 0 } else { possible },
+    }
+  })
+
+  categories = List.filled_by(100, at => Category {
+    name: "c{at}",
+    quota: dropping.quota(1000),
+    share: :weight(Order.spread.points(edit rng, at, 100)),
+  })
+
+  run("100,000 results in 100 categories, {dropping}", results, Rules {
+    goal: :weighted,
+    categories,
+  })
+}
+
+fn main() {
+  count = (Env.args().get(0)?.to_int()) else 8
+  var rng = random.new((Env.args().get(1)?.to_u64()) else 1)
+  for dropping in Dropping.all { run_without_substitutes(edit rng, dropping) }
+
+  for at in 0..count {
+    recipe = Recipe {
+      misses_in_second: (Env.args().get(2)?.to_int()) else 60,
+      categories_of_one: pick(edit rng, [0, 0, 0, 120]),
+      weights: pick(edit rng, Order.all),
+      scores: pick(edit rng, Order.all),
+      dropping: Dropping.all[at % 4],
+      are_extra_credit: rng.below(4) == 0,
+    }
+
+    (results, rules) = recipe.input(edit rng)
+    if results.size != 200 { panic("{recipe} has {results.size} results") }
+    run("{recipe}", results, rules)
+  }
+}
