@@ -8,8 +8,9 @@ import ./selection/best { Selection, best_ratio, best_sum }
 import ./selection/consequences
 import ./selection/group
 import ./selection/meaning {
-  earned_at, earned_by, earned_in_place, entered_in, is_entered, is_in_total, is_permitted,
-  is_unbeaten_ratio, is_unbeaten_sum, is_weightiest, possible_by, reaches, score_of,
+  earned_at, earned_by, earned_in_place, entered_in, is_breakdown_of, is_entered, is_in_total,
+  is_permitted, is_unbeaten_ratio, is_unbeaten_sum, is_unbeaten_weighted, is_weightiest,
+  kept_weight, possible_by, reaches, score_of, tallies_shown, weighted_total,
 }
 import ./selection/shares
 import ./selection/sheet { Sheet }
@@ -218,12 +219,17 @@ pub fn select(results: [Result], rules: Rules) -> Report fails Problem {
       and result.possible.units == possible_by(results, result.statuses)
   }
 
-  // No selection that the rules allow is better.
+  // No selection that the rules allow is better. A weighted total's breakdown is true.
   claim if succeeds {
     match rules.goal {
       :sum => is_unbeaten_sum(results, rules.categories, result.earned)
       :ratio => is_unbeaten_ratio(results, rules.categories, result.earned, result.possible)
-      :weighted => true
+      :weighted => is_breakdown_of(results, rules.categories, result.statuses, result.breakdown)
+        and is_unbeaten_weighted(
+          results,
+          rules.categories,
+          tallies_shown(rules.categories, result.breakdown),
+        )
     }
   }
 
@@ -234,6 +240,17 @@ pub fn select(results: [Result], rules: Rules) -> Report fails Problem {
       is_weightiest(results, rules.categories, result.earned, result.possible)
     } else {
       is_unbeaten_sum(results, rules.categories, result.earned)
+    }
+  }
+
+  // A category with no work in it yet is left out, and the total is the same without it.
+  claim if succeeds and rules.goal is :weighted {
+    every at, category in rules.categories {
+      if entered_in(results, category.name) == 0 {
+        tallies = tallies_shown(rules.categories, result.breakdown)
+        (result.breakdown[at].is_left_out or category.share is some(:on_top))
+          and weighted_total(tallies.without(at)) == weighted_total(tallies)
+      }
     }
   }
 
@@ -301,21 +318,25 @@ pub fn select(results: [Result], rules: Rules) -> Report fails Problem {
   claim if succeeds {
     match result.total {
       :sum(points) => rules.goal is :sum and points == result.earned
-      :percent(percent) => rules.goal is :ratio
-        and reaches(result, :ratio, percent.units)
-        and not reaches(result, :ratio, percent.units + 1)
-      :nothing_possible => rules.goal is :ratio and result.possible == 0
+      :percent(percent) => rules.goal is not :sum
+        and reaches(result, rules, percent.units)
+        and not reaches(result, rules, percent.units + 1)
+      :nothing_possible => match rules.goal {
+        :sum => false
+        :ratio => result.possible == 0
+        :weighted => kept_weight(tallies_shown(rules.categories, result.breakdown)) == 0
+      }
     }
   }
 
   // The band is one that the exact total reaches, and it reaches no higher one.
   claim if succeeds and result.band is some(band) {
-    rules.bands.has(band) and reaches(result, rules.goal, band.from.units)
+    rules.bands.has(band) and reaches(result, rules, band.from.units)
   }
 
   claim if succeeds {
     every other in rules.bands {
-      if reaches(result, rules.goal, other.from.units) {
+      if reaches(result, rules, other.from.units) {
         result.band is some(band) and band.from >= other.from
       }
     }

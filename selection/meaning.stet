@@ -1,7 +1,7 @@
 // What the rules mean, in the words that the package's claims use. None of this runs, and it calls
 // none of the code that it judges. Points are counted in their units here.
 
-import ../counted { Category, Goal, Points, Report, Result, Status }
+import ../counted { Category, Points, Report, Result, Rules, Share, Status, Subtotal }
 
 // Whether the rules allow this selection.
 pub spec fn is_permitted(results: [Result], categories: [Category], statuses: [Status]) -> Bool {
@@ -165,12 +165,141 @@ pub spec fn is_weightiest(
   }
 }
 
-// Whether a report's exact total is at least `mark`, which is a percentage if the goal is a ratio.
-pub spec fn reaches(report: Report, goal: Goal, mark: Int) -> Bool {
-  match goal {
+// Whether a result's points go to this category. A replacement's go to that of its miss.
+pub spec fn goes_to(results: [Result], statuses: [Status], at: Int, category: Str) -> Bool {
+  require 0 <= at < results.size, statuses.size == results.size
+
+  if statuses[at] is :replaces(miss) and miss < results.size {
+    results[miss].category == category
+  } else {
+    results[at].category == category
+  }
+}
+
+pub spec fn earned_in(results: [Result], statuses: [Status], category: Str) -> Int {
+  require statuses.size == results.size
+
+  range_list(0, results.size).sum(at => {
+    if goes_to(results, statuses, at, category) { earned_at(results, statuses, at) } else { 0 }
+  })
+}
+
+pub spec fn possible_in(results: [Result], statuses: [Status], category: Str) -> Int {
+  require statuses.size == results.size
+
+  range_list(0, results.size).sum(at => {
+    if goes_to(results, statuses, at, category) { possible_at(results, statuses, at) } else { 0 }
+  })
+}
+
+// All that a weighted total needs to know of a category.
+pub spec data Tally { share: Share?, earned: Int, possible: Int }
+
+pub spec data Rational { numerator: Int, denominator: Int }
+
+pub spec fn tallies_of(results: [Result], categories: [Category], statuses: [Status]) -> [Tally] {
+  require statuses.size == results.size
+
+  categories.map(category => Tally {
+    share: category.share,
+    earned: earned_in(results, statuses, category.name),
+    possible: possible_in(results, statuses, category.name),
+  })
+}
+
+pub spec fn tallies_shown(categories: [Category], breakdown: [Subtotal]) -> [Tally] {
+  require breakdown.size == categories.size
+
+  range_list(0, categories.size).map(at => Tally {
+    share: categories[at].share,
+    earned: breakdown[at].earned.units,
+    possible: breakdown[at].possible.units,
+  })
+}
+
+// It's 0 for a category that's left out or on top.
+pub spec fn weight_of(tally: Tally) -> Int {
+  if tally.share is some(:weight(weight)) and tally.possible > 0 { weight.units } else { 0 }
+}
+
+pub spec fn kept_weight(tallies: [Tally]) -> Int { tallies.sum(tally => weight_of(tally)) }
+
+pub spec fn points_on_top(tallies: [Tally]) -> Int {
+  tallies.sum(tally => if tally.share is some(:on_top) { tally.earned } else { 0 })
+}
+
+// The sum of each category's weight, times its points earned, over its points possible.
+pub spec fn weighted_sum(tallies: [Tally]) -> Rational {
+  claim result.denominator > 0
+
+  last = tallies.last() else return Rational { numerator: 0, denominator: 1 }
+  before = weighted_sum(tallies[..tallies.size - 1])
+  if weight_of(last) == 0 { return before }
+  Rational {
+    numerator: before.numerator * last.possible
+      + before.denominator * weight_of(last) * last.earned,
+    denominator: before.denominator * last.possible,
+  }
+}
+
+// The percentage is 100 times the weighted sum over the weight that's kept, plus the points on top.
+// If no weight is kept, its denominator is 0.
+pub spec fn weighted_total(tallies: [Tally]) -> Rational {
+  sum = weighted_sum(tallies)
+  denominator = sum.denominator * kept_weight(tallies)
+  Rational {
+    numerator: Points(100).units * sum.numerator + points_on_top(tallies) * denominator,
+    denominator,
+  }
+}
+
+// Any total is better than none. Of two that are equal, the one that leaves out less weight is.
+pub spec fn is_better(tallies: [Tally], other: [Tally]) -> Bool {
+  lead = weighted_total(tallies).numerator * weighted_total(other).denominator
+    - weighted_total(other).numerator * weighted_total(tallies).denominator
+  kept_weight(tallies) > 0
+    and (kept_weight(other) <= 0
+      or lead > 0
+      or (lead == 0 and kept_weight(tallies) > kept_weight(other)))
+}
+
+pub spec fn is_unbeaten_weighted(results: [Result], categories: [Category], best: [Tally]) -> Bool {
+  every other: List<Status> {
+    if is_permitted(results, categories, other) {
+      not is_better(tallies_of(results, categories, other), best)
+    }
+  }
+}
+
+// Whether each subtotal has the points of what counts in its category.
+pub spec fn is_breakdown_of(
+  results: [Result],
+  categories: [Category],
+  statuses: [Status],
+  breakdown: [Subtotal],
+) -> Bool {
+  statuses.size == results.size
+    and breakdown.size == categories.size
+    and every at, category in categories {
+      breakdown[at].earned.units == earned_in(results, statuses, category.name)
+        and breakdown[at].possible.units == possible_in(results, statuses, category.name)
+        and breakdown[at].is_left_out
+          == (category.share is some(:weight(_)) and breakdown[at].possible == 0)
+    }
+}
+
+// Whether a report's exact total is at least `mark`, which is a percentage unless the goal is a
+// sum.
+pub spec fn reaches(report: Report, rules: Rules, mark: Int) -> Bool {
+  match rules.goal {
     :sum => report.earned.units >= mark
     :ratio => report.possible > 0
       and report.earned.units * Points(100).units >= mark * report.possible.units
-    :weighted => false
+    :weighted => report.breakdown.size == rules.categories.size
+      and is_at_least(weighted_total(tallies_shown(rules.categories, report.breakdown)), mark)
   }
+}
+
+pub spec fn is_at_least(total: Rational, mark: Int) -> Bool {
+  total.denominator > 0 and total.numerator >= mark * total.denominator
 }

@@ -2,10 +2,39 @@
 // is only for the claims, and calls none of the code that it judges.
 
 import ../counted { Band, Category, Problem, Result, Rules, Status }
-import ./meaning { earned_by, earned_in_place, is_permitted, possible_by, score_of, stands_in_for }
+import ./meaning {
+  Rational, can_replace, earned_by, earned_in_place, is_at_least, is_permitted,
+  is_unbeaten_weighted, possible_by, score_of, stands_in_for, tallies_of, weighted_total,
+}
 
 pub spec fn is_valid(results: [Result], rules: Rules) -> Bool {
-  have_distinct_starts(rules.bands) and is_valid_sheet(results, rules.categories)
+  have_distinct_starts(rules.bands)
+    and is_valid_sheet(results, rules.categories)
+    and if rules.goal is :weighted {
+      have_shares(rules.categories) and combinations(results, results, rules.categories) <= 1024
+    } else {
+      every category in rules.categories { category.share is none }
+    }
+}
+
+pub spec fn have_shares(categories: [Category]) -> Bool {
+  every category in categories {
+    category.share is some(:on_top) or (category.share is some(:weight(weight)) and weight > 0)
+  }
+}
+
+// Of `entries`, takes each that can replace misses in two or more categories, and multiplies
+// together their numbers of categories.
+pub spec fn combinations(entries: [Result], results: [Result], categories: [Category]) -> Int {
+  claim result >= 1
+
+  last = entries.last() else return 1
+  reach = categories.count(category => can_replace_in(last, results, category.name))
+  combinations(entries[..entries.size - 1], results, categories) * max(reach, 1)
+}
+
+pub spec fn can_replace_in(entry: Result, results: [Result], category: Str) -> Bool {
+  any miss in results { miss.category == category and can_replace(entry, miss) }
 }
 
 pub spec fn is_valid_sheet(results: [Result], categories: [Category]) -> Bool {
@@ -101,7 +130,20 @@ pub spec fn are_ordinary(results: [Result]) -> Bool {
 pub spec fn has_problem(results: [Result], rules: Rules, problem: Problem) -> Bool {
   match problem {
     :duplicate_band(name) => repeats_a_start(rules.bands, name)
-    :ratio_too_large => rules.goal is :ratio and has_huge_best_ratio(results, rules.categories)
+    :ratio_too_large => match rules.goal {
+      :sum => false
+      :ratio => has_huge_best_ratio(results, rules.categories)
+      :weighted => has_huge_best_weighted(results, rules.categories)
+    }
+    :weight_not_positive(name) => any category in rules.categories {
+      category.name == name and category.share is some(:weight(weight)) and weight <= 0
+    }
+    :missing_share(name) => rules.goal is :weighted
+      and any category in rules.categories { category.name == name and category.share is none }
+    :unexpected_share(name) => rules.goal is not :weighted
+      and any category in rules.categories { category.name == name and category.share is not none }
+    :too_many_combinations =>
+      rules.goal is :weighted and combinations(results, results, rules.categories) > 1024
     else => sheet_has_problem(results, rules.categories, problem)
   }
 }
@@ -167,4 +209,16 @@ pub spec fn has_best_ratio(results: [Result], categories: [Category], best: [Sta
 // Whether a percentage, rounded down to four places, is beyond the 64 bits of Points.
 pub spec fn is_huge(earned: Int, possible: Int) -> Bool {
   earned * 1_000_000 >= (1 << 63) * possible or earned * 1_000_000 < -(1 << 63) * possible
+}
+
+pub spec fn has_huge_best_weighted(results: [Result], categories: [Category]) -> Bool {
+  any best: List<Status> {
+    is_permitted(results, categories, best)
+      and is_unbeaten_weighted(results, categories, tallies_of(results, categories, best))
+      and is_huge_total(weighted_total(tallies_of(results, categories, best)))
+  }
+}
+
+pub spec fn is_huge_total(total: Rational) -> Bool {
+  total.denominator > 0 and (is_at_least(total, 1 << 63) or not is_at_least(total, -(1 << 63)))
 }
