@@ -14,7 +14,9 @@ import ./selection/meaning {
 }
 import ./selection/shares
 import ./selection/sheet { Sheet }
-import ./selection/validity { are_ordinary, has_best_ratio, has_problem, is_huge, is_valid }
+import ./selection/validity {
+  are_ordinary, has_best_ratio, has_huge_best_ratio, has_problem, have_shares, is_valid,
+}
 import ./selection/weighted { Outcome, best_weighted }
 
 // An exact number, with up to four decimal places.
@@ -354,6 +356,9 @@ pub fn select(results: [Result], rules: Rules) -> Report fails Problem {
   proof {
     consequences.forced_drops_leave_one(results, rules.categories, selection.statuses)
     consequences.scaled_scores_fit(results)
+    if rules.goal is :weighted {
+      consequences.no_work_changes_nothing(results, rules.categories, selection.statuses, breakdown)
+    }
   }
 
   // A band starts at a whole number of Points' units, so rounding down never crosses its line.
@@ -415,6 +420,12 @@ fn by_sum(sheet: Sheet) -> Answer {
 }
 
 fn by_ratio(sheet: Sheet) -> Answer fails Problem {
+  claim if fails problem {
+    problem is :ratio_too_large
+      and has_huge_best_ratio(sheet.results, sheet.categories)
+      and not are_ordinary(sheet.results)
+  }
+
   selection = best_ratio(sheet)
   if selection.possible == 0 { return (selection, :nothing_possible, []) }
 
@@ -429,9 +440,16 @@ fn by_ratio(sheet: Sheet) -> Answer fails Problem {
 }
 
 fn by_weights(sheet: Sheet) -> Answer fails Problem {
+  proved require have_shares(sheet.categories)
+
   members = group.all_members(sheet)
   shares.check_combinations(sheet, members)
   Outcome { statuses, breakdown, standing } = best_weighted(sheet, members)
+  proof {
+    consequences.breakdown_shows_tallies(sheet.results, sheet.categories, statuses, breakdown)
+    if are_ordinary(sheet.results) { consequences.ordinary_total_fits(sheet, statuses) }
+  }
+
   selection = Selection.of(sheet, statuses)
   exact = standing?.total else return (selection, :nothing_possible, breakdown)
   units = exact.rounded_down() else fail :ratio_too_large

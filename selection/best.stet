@@ -36,6 +36,11 @@ pub fn best_sum(sheet: Sheet) -> Selection {
 
 // A selection with no points possible, if the rules allow one.
 pub fn without_weight(sheet: Sheet) -> Selection? {
+  claim if result is some(found) { is_sound(sheet, found) and found.possible == 0 }
+  claim every other: List<Status> {
+    if result is none and is_allowed(sheet, other) { possible_by(sheet.results, other) > 0 }
+  }
+
   lightest = best_at(sheet, Rates { earned: 0, possible: -1 })
   if lightest.possible == 0 { lightest } else { none }
 }
@@ -47,7 +52,7 @@ pub fn without_weight(sheet: Sheet) -> Selection? {
 //
 // It starts from the first of `guesses` that can be beaten, which saves rounds if that's close.
 pub fn best_ratio(sheet: Sheet, guesses: [Rates] = []) -> Selection {
-  proved require every guess in guesses { are_modest(guess) and guess.earned > 0 }
+  proved require are_guesses(guesses)
   claim is_sound(sheet, result)
   claim is_unbeaten_ratio(sheet.results, sheet.categories, result.earned, result.possible)
   claim if result.possible > 0 {
@@ -68,20 +73,7 @@ pub fn best_ratio(sheet: Sheet, guesses: [Rates] = []) -> Selection {
     decreases room_above(best.earned.units, best.possible.units)
 
     proof higher_leaves_less_room(best, rival)
-    prove every other: List<Status> {
-      if is_allowed(sheet, other) and possible_by(sheet.results, other) > rival.possible.units {
-        earned_by(sheet.results, other) * rival.possible.units
-          < rival.earned.units * possible_by(sheet.results, other)
-      }
-    } by {
-      heavier_is_lower(
-        best,
-        rival,
-        earned_by(sheet.results, other),
-        possible_by(sheet.results, other),
-      )
-    }
-
+    proof widest_is_weightiest(sheet, margin_over(best), rival)
     best = rival
   }
 
@@ -89,8 +81,17 @@ pub fn best_ratio(sheet: Sheet, guesses: [Rates] = []) -> Selection {
 }
 
 fn first_rival(sheet: Sheet, guesses: [Rates]) -> Selection? {
+  proved require are_guesses(guesses)
+  claim if result is some(rival) {
+    is_sound(sheet, rival)
+      and rival.possible > 0
+      and is_weightiest(sheet.results, sheet.categories, rival.earned, rival.possible)
+  }
+
   for guess in guesses {
-    if best_rival(sheet, guess) is some(rival) { return rival }
+    rival = best_rival(sheet, guess) else continue
+    proof widest_is_weightiest(sheet, guess, rival)
+    return rival
   }
 
   none
@@ -100,6 +101,8 @@ fn first_rival(sheet: Sheet, guesses: [Rates]) -> Selection? {
 // `score` is what it earns here. Others may make up for some of that, and its ceiling says about
 // how much they can't. So the first guess is the closer, and the second can always be beaten.
 pub fn Selection.guesses_without(self, at: Size, score: Points) -> List<Rates> {
+  claim are_guesses(result)
+
   var losses: List<i128> = [score.units]
   if @rate > 0 and @ceilings.get(at) is some(ceiling) and 0 <= ceiling / @rate < score.units {
     losses.insert(0, ceiling / @rate * 17 / 16)
@@ -107,7 +110,9 @@ pub fn Selection.guesses_without(self, at: Size, score: Points) -> List<Rates> {
 
   losses
     .map(loss => Rates { earned: @possible.units, possible: loss + 1 - @earned.units })
-    .filter(guess => guess.earned > 0 and guess.possible.abs() <= max_points.units)
+    .filter(
+      guess => 0 < guess.earned <= max_points.units and guess.possible.abs() <= max_points.units
+    )
 }
 
 // At these rates, a selection is worth more than 0 exactly if its ratio beats that of `best`.

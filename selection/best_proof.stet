@@ -7,7 +7,7 @@ spec fn is_allowed(sheet: Sheet, statuses: [Status]) -> Bool {
 }
 
 // The selection is permitted, and its points are those of the results that count.
-spec fn is_sound(sheet: Sheet, selection: Selection) -> Bool {
+pub spec fn is_sound(sheet: Sheet, selection: Selection) -> Bool {
   is_allowed(sheet, selection.statuses)
     and selection.earned.units == earned_by(sheet.results, selection.statuses)
     and selection.possible.units == possible_by(sheet.results, selection.statuses)
@@ -20,6 +20,10 @@ spec fn is_sound(sheet: Sheet, selection: Selection) -> Bool {
 spec fn is_modest(units: Int) -> Bool { -max_points.units <= units <= max_points.units }
 
 spec fn are_modest(rates: Rates) -> Bool { is_modest(rates.earned) and is_modest(rates.possible) }
+
+pub spec fn are_guesses(guesses: [Rates]) -> Bool {
+  every guess in guesses { are_modest(guess) and guess.earned > 0 }
+}
 
 spec fn is_modest_worth(worth: Int) -> Bool {
   limit = 2 * max_points.units * max_points.units
@@ -158,15 +162,42 @@ proof fn steps_apart(a: Int, p: Int, b: Int, q: Int) {
   prove (lower + 1) * q <= b * limit * limit
 }
 
-// If a heavier selection than `rival` beats `best` by no wider a margin, it has a lower ratio.
-proof fn heavier_is_lower(best: Selection, rival: Selection, earned: Int, possible: Int) {
-  spec margin = best.possible.units * rival.earned.units - best.earned.units * rival.possible.units
+// No heavier selection has as high a ratio as the one that wins by the widest margin.
+proof fn widest_is_weightiest(sheet: Sheet, rates: Rates, rival: Selection) {
+  require rates.earned > 0, is_sound(sheet, rival), rival.possible > 0
+  require exact_worth(sheet.results, rates, rival.statuses) > 0
+  require every other: List<Status> {
+    if is_allowed(sheet, other) and possible_by(sheet.results, other) > 0 {
+      exact_worth(sheet.results, rates, other) <= exact_worth(sheet.results, rates, rival.statuses)
+    }
+  }
 
-  require best.possible > 0, 0 < rival.possible.units < possible, margin > 0
-  require best.possible.units * earned - best.earned.units * possible <= margin
+  claim is_weightiest(sheet.results, sheet.categories, rival.earned, rival.possible)
+
+  prove every other: List<Status> {
+    if is_allowed(sheet, other) and possible_by(sheet.results, other) > rival.possible.units {
+      earned_by(sheet.results, other) * rival.possible.units
+        < rival.earned.units * possible_by(sheet.results, other)
+    }
+  } by {
+    heavier_is_lower(
+      rates,
+      rival,
+      earned_by(sheet.results, other),
+      possible_by(sheet.results, other),
+    )
+  }
+}
+
+// If a heavier selection than `rival` wins by no wider a margin, it has a lower ratio.
+proof fn heavier_is_lower(rates: Rates, rival: Selection, earned: Int, possible: Int) {
+  spec margin = rates.earned * rival.earned.units + rates.possible * rival.possible.units
+
+  require rates.earned > 0, 0 < rival.possible.units < possible, margin > 0
+  require rates.earned * earned + rates.possible * possible <= margin
 
   claim earned * rival.possible.units < rival.earned.units * possible
 
-  prove (best.possible.units * earned - best.earned.units * possible) * rival.possible.units
+  prove (rates.earned * earned + rates.possible * possible) * rival.possible.units
     < margin * possible
 }

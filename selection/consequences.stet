@@ -1,12 +1,14 @@
 // What follows from the rules for any selection that they permit, whichever is the best.
 
-import ../counted { Category, Result, Status, max_points }
+import ../counted { Category, Result, Status, Subtotal, max_points }
 import ./audit { pairs_add_up }
 import ./meaning {
-  earned_at, earned_by, earned_in_place, entered_in, is_permitted, possible_at, possible_by,
-  stands_in_for,
+  Tally, earned_at, earned_by, earned_in, earned_in_place, entered_in, goes_to, is_breakdown_of,
+  is_entered, is_permitted, kept_weight, points_on_top, possible_at, possible_by, possible_in,
+  stands_in_for, tallies_of, tallies_shown, weight_of, weighted_sum, weighted_total,
 }
-import ./validity { are_ordinary, are_within_limit, magnitude }
+import ./sheet { Sheet }
+import ./validity { are_ordinary, are_within_limit, have_shares, is_huge_total, magnitude }
 
 pub proof fn forced_drops_leave_one(results: [Result], categories: [Category], statuses: [Status]) {
   require is_permitted(results, categories, statuses)
@@ -44,5 +46,202 @@ pub proof fn scaled_scores_fit(results: [Result]) {
     every miss in results {
       if stands_in_for(entry, miss) { magnitude(earned_in_place(entry, miss)) <= max_points.units }
     }
+  }
+}
+
+pub proof fn breakdown_shows_tallies(
+  results: [Result],
+  categories: [Category],
+  statuses: [Status],
+  breakdown: [Subtotal],
+) {
+  require is_breakdown_of(results, categories, statuses, breakdown)
+  claim tallies_shown(categories, breakdown) == tallies_of(results, categories, statuses)
+}
+
+pub proof fn no_work_changes_nothing(
+  results: [Result],
+  categories: [Category],
+  statuses: [Status],
+  breakdown: [Subtotal],
+) {
+  require is_permitted(results, categories, statuses),
+    is_breakdown_of(results, categories, statuses, breakdown)
+
+  spec tallies = tallies_shown(categories, breakdown)
+  claim every at, category in categories {
+    if entered_in(results, category.name) == 0 {
+      breakdown[at].possible == 0 and weighted_total(tallies.without(at)) == weighted_total(tallies)
+    }
+  } by {
+    breakdown_shows_tallies(results, categories, statuses, breakdown)
+    no_work_in(results, categories, statuses, at)
+  }
+}
+
+proof fn no_work_in(results: [Result], categories: [Category], statuses: [Status], at: Int) {
+  require is_permitted(results, categories, statuses), 0 <= at < categories.size
+  require entered_in(results, categories[at].name) == 0
+
+  spec tallies = tallies_of(results, categories, statuses)
+  claim possible_in(results, statuses, categories[at].name) == 0
+  claim weighted_total(tallies.without(at)) == weighted_total(tallies)
+
+  prove every entry in results {
+    not (entry.category == categories[at].name and is_entered(entry))
+  }
+
+  prove every other in 0..results.size {
+    if goes_to(results, statuses, other, categories[at].name) {
+      earned_at(results, statuses, other) == 0 and possible_at(results, statuses, other) == 0
+    }
+  }
+
+  prove tallies[at].earned == 0 and tallies[at].possible == 0
+  no_weight_adds_nothing(tallies, at)
+  prove kept_weight(tallies.without(at)) == kept_weight(tallies)
+  prove points_on_top(tallies.without(at)) == points_on_top(tallies)
+}
+
+proof fn no_weight_adds_nothing(tallies: [Tally], at: Int) {
+  require 0 <= at < tallies.size, weight_of(tallies[at]) == 0
+  decreases tallies.size
+  claim weighted_sum(tallies.without(at)) == weighted_sum(tallies)
+
+  before = tallies[..tallies.size - 1]
+  if at < before.size {
+    no_weight_adds_nothing(before, at)
+    prove tallies.without(at)[..before.size - 1] == before.without(at)
+  } else {
+    prove tallies.without(at) == before
+  }
+}
+
+// Ordinary scores give from 0 to 100%, and what's on top is within the limit on points.
+pub proof fn ordinary_total_fits(sheet: Sheet, statuses: [Status]) {
+  require is_permitted(sheet.results, sheet.categories, statuses), are_ordinary(sheet.results)
+  require have_shares(sheet.categories)
+
+  spec tallies = tallies_of(sheet.results, sheet.categories, statuses)
+  claim not is_huge_total(weighted_total(tallies))
+
+  prove every at, tally in tallies {
+    0 <= tally.earned <= tally.possible and weight_of(tally) >= 0
+  } by {
+    ordinary_category(sheet.results, sheet.categories, statuses, sheet.categories[at].name)
+  }
+
+  ordinary_sum(tallies)
+  possible_by_category(sheet, statuses)
+  prove 0 <= points_on_top(tallies) <= tallies.sum(tally => tally.possible)
+  prove possible_by(sheet.results, statuses) <= sheet.results.sum(entry => entry.possible.units)
+  prove points_on_top(tallies) <= max_points.units
+  denominator = weighted_total(tallies).denominator
+  if denominator > 0 {
+    prove 0 <= points_on_top(tallies) * denominator <= max_points.units * denominator
+  }
+}
+
+proof fn ordinary_category(
+  results: [Result],
+  categories: [Category],
+  statuses: [Status],
+  category: Str,
+) {
+  require is_permitted(results, categories, statuses), are_ordinary(results)
+  claim 0 <= earned_in(results, statuses, category) <= possible_in(results, statuses, category)
+
+  prove every at, status in statuses {
+    if status is :replaces(miss) {
+      0 <= earned_in_place(results[at], results[miss]) <= results[miss].possible.units
+    }
+  }
+
+  lost = range_list(0, results.size).map(at => {
+    if goes_to(results, statuses, at, category) {
+      possible_at(results, statuses, at) - earned_at(results, statuses, at)
+    } else {
+      0
+    }
+  })
+
+  pairs_add_up(lost, statuses, 0)
+  prove lost.sum()
+    == possible_in(results, statuses, category) - earned_in(results, statuses, category)
+  prove every at in 0..results.size { earned_at(results, statuses, at) >= 0 }
+}
+
+proof fn ordinary_sum(tallies: [Tally]) {
+  require every tally in tallies {
+    0 <= tally.earned <= tally.possible and weight_of(tally) >= 0
+  }
+
+  decreases tallies.size
+
+  spec sum = weighted_sum(tallies)
+  claim 0 <= sum.numerator <= sum.denominator * kept_weight(tallies)
+
+  if tallies.last() is some(last) {
+    before = tallies[..tallies.size - 1]
+    ordinary_sum(before)
+    prove kept_weight(tallies) == kept_weight(before) + weight_of(last)
+    scale = weighted_sum(before).denominator * weight_of(last)
+    prove 0 <= scale * last.earned <= scale * last.possible
+    prove 0
+      <= weighted_sum(before).numerator * last.possible
+      <= weighted_sum(before).denominator * kept_weight(before) * last.possible
+  }
+}
+
+proof fn possible_by_category(sheet: Sheet, statuses: [Status]) {
+  require statuses.size == sheet.results.size
+
+  spec tallies = tallies_of(sheet.results, sheet.categories, statuses)
+  claim tallies.sum(tally => tally.possible) == possible_by(sheet.results, statuses)
+
+  prove every category, tally in tallies {
+    tally.possible == possible_of(sheet, statuses, category, statuses.size)
+  }
+
+  possible_adds_up(sheet, statuses, statuses.size)
+}
+
+// A category's points possible among the first `count` results.
+spec fn possible_of(sheet: Sheet, statuses: [Status], category: Int, count: Int) -> Int {
+  require statuses.size == sheet.results.size, 0 <= count <= statuses.size
+
+  range_list(0, count).sum(at => if sheet.category_of[at] == category {
+    possible_at(sheet.results, statuses, at)
+  } else {
+    0
+  })
+}
+
+proof fn possible_adds_up(sheet: Sheet, statuses: [Status], count: Int) {
+  require statuses.size == sheet.results.size, 0 <= count <= statuses.size
+  decreases count
+
+  spec all = range_list(0, sheet.categories.size)
+  claim all.sum(category => possible_of(sheet, statuses, category, count))
+    == range_list(0, count).sum(at => possible_at(sheet.results, statuses, at))
+
+  if count > 0 {
+    possible_adds_up(sheet, statuses, count - 1)
+    prove every category in 0..sheet.categories.size {
+      possible_of(sheet, statuses, category, count)
+        == possible_of(sheet, statuses, category, count - 1)
+          + (if category == sheet.category_of[count - 1] {
+            possible_at(sheet.results, statuses, count - 1)
+          } else {
+            0
+          })
+    }
+
+    sum_differs_at(
+      all,
+      sheet.category_of[count - 1],
+      category => possible_of(sheet, statuses, category, count),
+      category => possible_of(sheet, statuses, category, count - 1),
+    )
   }
 }

@@ -1,9 +1,20 @@
 // Exact fractions of any size. A sum of percentages outgrows an i128 after a few categories.
 
 import big { Integer }
+import ./meaning { Rational, is_at_least }
+import ./validity { is_huge_total }
 
 // It isn't kept in its lowest terms.
 pub data Fraction { numerator: Integer, denominator: Integer }
+
+pub spec fn Fraction.exact(self) -> Rational {
+  Rational { numerator: @numerator.value(), denominator: @denominator.value() }
+}
+
+// It has the sign of `a` minus `b`, if their denominators are positive.
+pub spec fn lead(a: Rational, b: Rational) -> Int {
+  a.numerator * b.denominator - b.numerator * a.denominator
+}
 
 pub fn Fraction.zero() -> Fraction {
   Fraction { numerator: Integer.from_int(0), denominator: Integer.from_int(1) }
@@ -35,11 +46,21 @@ pub fn Fraction.is_above(self, earned: Int, possible: Int) -> Bool {
 
 // Returns -1, 0 or 1, as this is less than, equal to or greater than `other`.
 pub fn Fraction.compare(self, other: Fraction) -> Int {
+  claim (result > 0) == (lead(@exact(), other.exact()) > 0)
+  claim (result == 0) == (lead(@exact(), other.exact()) == 0)
+
   product(@numerator, other.denominator).compare(product(other.numerator, @denominator))
 }
 
 // Returns none if the answer doesn't fit in an Int.
 pub fn Fraction.rounded_down(self) -> Int? {
+  proved require @denominator.value() > 0
+  claim if result is some(whole) {
+    is_at_least(@exact(), whole) and not is_at_least(@exact(), whole + 1)
+  } else {
+    is_huge_total(@exact())
+  }
+
   division = try @numerator.magnitude.long_div_rem(@denominator.magnitude)
   whole = division.quotient.to_integer()
   if not @numerator.negative { return whole.to_int() }
@@ -49,9 +70,15 @@ pub fn Fraction.rounded_down(self) -> Int? {
 // Long multiplication. `Integer.mul` recurses, as `div_rem_floor` does, so a caller of either can't
 // be proved never to panic.
 fn product(a: Integer, b: Integer) -> Integer {
+  claim result.value() == a.value() * b.value()
+
   var sum = Integer.from_int(0), left = copy b.magnitude
   var shifted = if b.negative { a.neg() } else { copy a }
   while not left.is_zero() {
+    invariant sum.value() + shifted.value() * left.value() == a.value() * b.value()
+    decreases left.value()
+
+    proof big.power_of_two_is_shift(62)
     digit = left.low_bits(62).to_u64() else panic("62 bits fit in a u64")
     sum = sum.add(shifted.mul_int(Int(digit)))
     shifted = shifted.shl(62)

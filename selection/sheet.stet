@@ -1,7 +1,13 @@
 // Checks the input, and turns its names into positions.
 
+part sheet_proof
+
 import ../counted { Category, Points, Problem, Quota, Result, max_points }
-import ./meaning { allows, can_replace, earned_in_place, entered_in, optional_in, stands_in_for }
+import ./meaning {
+  allows, can_replace, earned_in_place, entered_in, is_entered, is_optional, optional_in,
+  stands_in_for,
+}
+import ./subsets { is_subset, no_greater_sum, same_sum }
 import ./validity {
   all_possible, are_distinct, are_within_limit, compulsory_in, has_category,
   has_room_for_compulsory, have_valid_names, have_weights, is_named_wrongly, is_repeated,
@@ -119,15 +125,37 @@ pub fn Sheet.replacement(self, substitute: Size, miss: Size) -> Replacement {
 // The results at these positions. Each is put in this category, since a substitute's own has no
 // effect.
 pub fn Sheet.results_for(self, category: Size, members: [Size]) -> List<Result> {
+  proved require @are_members(category, members)
+  claim result == @member_results(category, members)
+
   members.map(at => Result { ..@results[at], category: @categories[category].name })
 }
 
 // A sheet for one category by itself. `members` has all that take a place in it, and any
 // substitutes. `results` is what `results_for` gives for them.
 pub fn Sheet.narrowed(self, category: Size, members: [Size], results: [Result]) -> Sheet {
+  proved require @are_members(category, members) and results == @member_results(category, members)
+  claim result.results == results and result.categories == @categories[category..category + 1]
+
   var indexes = Map<Size, Size>()
-  for index, at in members { indexes[at] = index }
-  targets_of = members.map(at => @targets_in(category, at).map(target => indexes[target]))
+  for index, at in members {
+    invariant every done in 0..index { indexes.get(members[done]) is some(found) and found == done }
+
+    indexes[at] = index
+  }
+
+  targets_of = members.map(at => @targets_among(category, members, indexes, at))
+  prove every index in 0..results.size {
+    are_targets_of(results[index], results, targets_of[index])
+  } by {
+    members_keep_targets(self, category, members, index, targets_of[index])
+  }
+
+  proof {
+    members_are_within_limit(self, category, members)
+    members_keep_drops(self, category, members)
+  }
+
   Sheet {
     results,
     categories: @categories[category..category + 1],
@@ -138,11 +166,35 @@ pub fn Sheet.narrowed(self, category: Size, members: [Size], results: [Result]) 
   }
 }
 
-// A substitute's targets in one category. The heaviest are first, which speeds up the auction.
-fn Sheet.targets_in(self, category: Size, at: Size) -> List<Size> {
-  @targets_of[at]
-    .filter(target => @category_of[target] == category)
-    .sorted_by(target => -@results[target].possible.units)
+// A substitute's targets in one category, by their positions in `members`. The heaviest are first,
+// which speeds up the auction.
+fn Sheet.targets_among(
+  self,
+  category: Size,
+  members: [Size],
+  indexes: Map<Size, Size>,
+  at: Size,
+) -> List<Size> {
+  proved require @are_members(category, members) and at < @results.size
+  proved require every index, member in members {
+    indexes.get(member) is some(found) and found == index
+  }
+
+  claim @are_targets_among(category, members, at, result)
+
+  var targets = List<Size>()
+  for done, target in @targets_of[at] {
+    invariant every found in targets { found < members.size }
+    invariant every index, member in members {
+      targets.has(Size(index)) == @targets_of[at][..done].has(member)
+    }
+
+    prove can_replace(@results[at], @results[target])
+    prove members.has(target) == (@category_of[target] == category)
+    if @category_of[target] == category { targets.push(indexes[target]) }
+  }
+
+  targets.sorted_by(index => -@results[members[index]].possible.units)
 }
 
 // Whether a result is one of those that its category's quota is about.
@@ -210,6 +262,19 @@ fn keep_useful(entry: Result, results: [Result], edit misses: List<Size>) {
 }
 
 fn even_replacements_of(results: [Result], targets_of: [List<Size>]) -> List<Replacement?> {
+  proved require have_weights(results)
+    and are_within_limit(results)
+    and targets_of.size == results.size
+  proved require every at in 0..results.size {
+    are_targets_of(results[at], results, targets_of[at])
+  }
+
+  claim result.size == results.size and every at, even in result {
+    if even is some(found) {
+      is_replacement_for(results[at], results, targets_of[at], found)
+    }
+  }
+
   List.filled_by(results.size, at => even_replacement(results[at], results, targets_of[at]))
 }
 

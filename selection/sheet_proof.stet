@@ -1,0 +1,110 @@
+// Why one category's results make a sheet of their own.
+
+part of sheet
+
+// They include all that take a place in the category, and none that take one elsewhere.
+pub spec fn Sheet.are_members(self, category: Int, members: [Size]) -> Bool {
+  0 <= category < @categories.size
+    and members.size <= Size.max_items()
+    and is_subset(members, @results.size)
+    and every at, entry in @results {
+      if is_entered(entry) { members.has(Size(at)) == (@category_of[at] == category) }
+    }
+}
+
+pub spec fn Sheet.member_results(self, category: Int, members: [Size]) -> [Result] {
+  require @are_members(category, members)
+
+  members.map(at => Result { ..@results[at], category: @categories[category].name })
+}
+
+pub proof fn members_keep_places(sheet: Sheet, category: Int, members: [Size]) {
+  require sheet.are_members(category, members)
+
+  spec results = sheet.member_results(category, members)
+  spec name = sheet.categories[category].name
+  claim entered_in(results, name) == entered_in(sheet.results, name)
+  claim optional_in(results, name) == optional_in(sheet.results, name)
+
+  same_sum(
+    sheet.results.map(entry => if entry.category == name and is_entered(entry) { 1 } else { 0 }),
+    members,
+    results.map(entry => if entry.category == name and is_entered(entry) { 1 } else { 0 }),
+  )
+  same_sum(
+    sheet.results.map(entry => if entry.category == name and is_optional(entry) { 1 } else { 0 }),
+    members,
+    results.map(entry => if entry.category == name and is_optional(entry) { 1 } else { 0 }),
+  )
+}
+
+proof fn members_keep_drops(sheet: Sheet, category: Int, members: [Size]) {
+  require sheet.are_members(category, members)
+
+  spec results = sheet.member_results(category, members)
+  spec rule = sheet.categories[category]
+  claim are_drops_of(rule, results, sheet.drops[category])
+
+  members_keep_places(sheet, category, members)
+  pigeonhole_in_range(members, at => at, 0, sheet.results.size)
+  prove results.size <= sheet.results.size
+    and are_drops_of(rule, sheet.results, sheet.drops[category])
+  prove every dropped in 0..=results.size {
+    allows(results, rule, dropped) == allows(sheet.results, rule, dropped)
+  }
+}
+
+proof fn members_are_within_limit(sheet: Sheet, category: Int, members: [Size]) {
+  require sheet.are_members(category, members)
+
+  spec results = sheet.member_results(category, members)
+  claim are_within_limit(results)
+
+  prove every index, at in members {
+    largest_score(results[index], results) <= largest_score(sheet.results[at], sheet.results)
+  }
+
+  no_greater_sum(
+    sheet.results.map(entry => largest_score(entry, sheet.results)),
+    members,
+    results.map(entry => largest_score(entry, results)),
+  )
+  no_greater_sum(
+    sheet.results.map(entry => entry.possible.units),
+    members,
+    results.map(entry => entry.possible.units),
+  )
+}
+
+proof fn members_keep_targets(
+  sheet: Sheet,
+  category: Int,
+  members: [Size],
+  index: Int,
+  targets: [Size],
+) {
+  require sheet.are_members(category, members), 0 <= index < members.size
+  require sheet.are_targets_among(category, members, members[index], targets)
+
+  spec results = sheet.member_results(category, members)
+  claim are_targets_of(results[index], results, targets)
+
+  prove every other, at in members {
+    can_replace(results[index], results[other])
+      == can_replace(sheet.results[members[index]], sheet.results[at])
+  }
+}
+
+// These are the positions in `members` of a result's targets in the category.
+spec fn Sheet.are_targets_among(
+  self,
+  category: Int,
+  members: [Size],
+  at: Size,
+  targets: [Size],
+) -> Bool {
+  require @are_members(category, members), at < @results.size
+
+  (every target in targets { target < members.size })
+    and every index, member in members { targets.has(Size(index)) == @targets_of[at].has(member) }
+}
