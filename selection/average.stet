@@ -92,6 +92,7 @@ pub fn best_breakdown(categories: [Category], choices: [Choice]) -> List<Subtota
 
   var breakdown = choices.map(choice => choice.best)
   while mean_of(categories, breakdown) is some((mean, _)) {
+    // The mean only rises, so a category that's been emptied stays below it.
     invariant empties_only_low(categories, choices, breakdown)
     decreases breakdown.count(subtotal => not subtotal.is_left_out)
 

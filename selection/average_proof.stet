@@ -81,10 +81,6 @@ proof fn when_it_outdoes(tally: Tally, other: Tally, mean: Rational) {
   margin = lead(excess_of(tally, mean), excess_of(other, mean))
   if weight_of(tally) > 0 and weight_of(other) > 0 {
     prove margin == weight_of(tally) * mean.denominator * lead(mine, theirs)
-  } else if weight_of(tally) > 0 {
-    prove margin == -weight_of(tally) * lead(mean, mine)
-  } else if weight_of(other) > 0 {
-    prove margin == weight_of(other) * lead(mean, theirs)
   }
 }
 
@@ -95,8 +91,6 @@ proof fn excess_grows(tallies: [Tally], mean: Rational) {
   spec last = tallies[tallies.size - 1]
   claim kept_weight(tallies) == kept_weight(before) + weight_of(last)
   claim excess(tallies, mean) == added(excess(before, mean), excess_of(last, mean))
-
-  prove kept_weight(tallies) == kept_weight(before) + weight_of(last)
 }
 
 proof fn leads_add_up(a: Rational, b: Rational, c: Rational, d: Rational) {
@@ -131,7 +125,7 @@ proof fn excesses_add_up(tallies: [Tally], other: [Tally], mean: Rational) {
   }
 }
 
-pub proof fn lead_is_transitive(a: Rational, b: Rational, c: Rational) {
+proof fn lead_is_transitive(a: Rational, b: Rational, c: Rational) {
   require a.denominator > 0, b.denominator > 0, c.denominator > 0, lead(a, b) >= 0, lead(b, c) >= 0
   claim lead(a, c) >= 0
   claim if lead(a, b) > 0 or lead(b, c) > 0 { lead(a, c) > 0 }
@@ -183,17 +177,13 @@ proof fn emptying_raises_mean(
 
   prove mean.denominator > 0
   prove every at in 0..next.size { 0 <= weight_of(after[at]) <= weight_of(before[at]) }
-  prove every at in 0..next.size { outdoes(after[at], before[at], mean) } by {
-    when_it_outdoes(after[at], before[at], mean)
-  }
+  prove every at in 0..next.size { outdoes(after[at], before[at], mean) }
 
-  prove any at in 0..next.size { weight_of(after[at]) < weight_of(before[at]) }
   prove kept_weight(after) < kept_weight(before)
   excesses_add_up(after, before, mean)
   excess_over_mean(before, after)
   prove lead(exact_mean(after), mean) > 0
   no_weight_no_sum(after)
-  prove kept_weight(after) > 0
   prove every at, choice in choices {
     if next[at] != choice.best { lead(exact_mean(after), ratio_of(choice.best)) > 0 }
   } by {
@@ -251,16 +241,6 @@ proof fn higher_mean_is_higher(tallies: [Tally], other: [Tally]) {
   claim not is_better(other, tallies)
 
   both = exact_mean(tallies).denominator * exact_mean(other).denominator
-  prove both > 0
   prove lead(weighted_total(tallies), weighted_total(other))
     == 1_000_000 * margin + (points_on_top(tallies) - points_on_top(other)) * both
-}
-
-pub proof fn no_better_is_transitive(low: [Tally], middle: [Tally], high: [Tally]) {
-  require not is_better(low, middle), not is_better(middle, high) or is_better(high, middle)
-  claim not is_better(low, high)
-
-  if kept_weight(low) > 0 {
-    lead_is_transitive(weighted_total(high), weighted_total(middle), weighted_total(low))
-  }
 }

@@ -197,7 +197,4 @@ proof fn heavier_is_lower(rates: Rates, rival: Selection, earned: Int, possible:
   require rates.earned * earned + rates.possible * possible <= margin
 
   claim earned * rival.possible.units < rival.earned.units * possible
-
-  prove (rates.earned * earned + rates.possible * possible) * rival.possible.units
-    < margin * possible
 }

@@ -87,10 +87,6 @@ proof fn no_work_in(results: [Result], categories: [Category], statuses: [Status
   claim possible_in(results, statuses, categories[at].name) == 0
   claim weighted_total(tallies.without(at)) == weighted_total(tallies)
 
-  prove every entry in results {
-    not (entry.category == categories[at].name and is_entered(entry))
-  }
-
   prove every other in 0..results.size {
     if goes_to(results, statuses, other, categories[at].name) {
       earned_at(results, statuses, other) == 0 and possible_at(results, statuses, other) == 0
@@ -99,8 +95,6 @@ proof fn no_work_in(results: [Result], categories: [Category], statuses: [Status
 
   prove tallies[at].earned == 0 and tallies[at].possible == 0
   no_weight_adds_nothing(tallies, at)
-  prove kept_weight(tallies.without(at)) == kept_weight(tallies)
-  prove points_on_top(tallies.without(at)) == points_on_top(tallies)
 }
 
 proof fn no_weight_adds_nothing(tallies: [Tally], at: Int) {
@@ -109,12 +103,7 @@ proof fn no_weight_adds_nothing(tallies: [Tally], at: Int) {
   claim weighted_sum(tallies.without(at)) == weighted_sum(tallies)
 
   before = tallies[..tallies.size - 1]
-  if at < before.size {
-    no_weight_adds_nothing(before, at)
-    prove tallies.without(at)[..before.size - 1] == before.without(at)
-  } else {
-    prove tallies.without(at) == before
-  }
+  if at < before.size { no_weight_adds_nothing(before, at) }
 }
 
 // Ordinary scores give from 0 to 100%, and what's on top is within the limit on points.
@@ -133,13 +122,8 @@ pub proof fn ordinary_total_fits(sheet: Sheet, statuses: [Status]) {
 
   ordinary_sum(tallies)
   possible_by_category(sheet, statuses)
-  prove 0 <= points_on_top(tallies) <= tallies.sum(tally => tally.possible)
   prove possible_by(sheet.results, statuses) <= sheet.results.sum(entry => entry.possible.units)
   prove points_on_top(tallies) <= max_points.units
-  denominator = weighted_total(tallies).denominator
-  if denominator > 0 {
-    prove 0 <= points_on_top(tallies) * denominator <= max_points.units * denominator
-  }
 }
 
 proof fn ordinary_category(
@@ -168,7 +152,6 @@ proof fn ordinary_category(
   pairs_add_up(lost, statuses, 0)
   prove lost.sum()
     == possible_in(results, statuses, category) - earned_in(results, statuses, category)
-  prove every at in 0..results.size { earned_at(results, statuses, at) >= 0 }
 }
 
 proof fn ordinary_sum(tallies: [Tally]) {
@@ -184,12 +167,6 @@ proof fn ordinary_sum(tallies: [Tally]) {
   if tallies.last() is some(last) {
     before = tallies[..tallies.size - 1]
     ordinary_sum(before)
-    prove kept_weight(tallies) == kept_weight(before) + weight_of(last)
-    scale = weighted_sum(before).denominator * weight_of(last)
-    prove 0 <= scale * last.earned <= scale * last.possible
-    prove 0
-      <= weighted_sum(before).numerator * last.possible
-      <= weighted_sum(before).denominator * kept_weight(before) * last.possible
   }
 }
 
@@ -227,15 +204,6 @@ proof fn possible_adds_up(sheet: Sheet, statuses: [Status], count: Int) {
 
   if count > 0 {
     possible_adds_up(sheet, statuses, count - 1)
-    prove every category in 0..sheet.categories.size {
-      possible_of(sheet, statuses, category, count)
-        == possible_of(sheet, statuses, category, count - 1)
-          + (if category == sheet.category_of[count - 1] {
-            possible_at(sheet.results, statuses, count - 1)
-          } else {
-            0
-          })
-    }
 
     sum_differs_at(
       all,

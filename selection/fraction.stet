@@ -78,7 +78,6 @@ fn product(a: Integer, b: Integer) -> Integer {
     invariant sum.value() + shifted.value() * left.value() == a.value() * b.value()
     decreases left.value()
 
-    proof big.power_of_two_is_shift(62)
     digit = left.low_bits(62).to_u64() else panic("62 bits fit in a u64")
     sum = sum.add(shifted.mul_int(Int(digit)))
     shifted = shifted.shl(62)

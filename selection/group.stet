@@ -85,10 +85,8 @@ pub fn all_members(sheet: Sheet) -> List<List<Size>> {
       and sheet.targets_of[at].size > 0
       and not substitutes[..done].has(at)
     prove can_replace(sheet.results[at], sheet.results[sheet.targets_of[at][0]])
-    prove every list in members { not list.has(at) }
     spec before = members
     enroll(sheet, at, edit members)
-    prove substitutes[..done + 1] == substitutes[..done] + [at]
     prove every category, list in members {
       has_enrolled(sheet, category, list, substitutes[..done + 1])
     } by {

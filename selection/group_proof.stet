@@ -58,12 +58,6 @@ proof fn reaches_by_name(sheet: Sheet, at: Int, category: Int) {
   require 0 <= at < sheet.results.size, 0 <= category < sheet.categories.size
   claim reaches(sheet, sheet.targets_of[at], category)
     == can_replace_in(sheet.results[at], sheet.results, sheet.categories[category].name)
-
-  prove every miss in 0..sheet.results.size {
-    (sheet.targets_of[at].has(Size(miss)) and sheet.category_of[miss] == category)
-      == (sheet.results[miss].category == sheet.categories[category].name
-        and can_replace(sheet.results[at], sheet.results[miss]))
-  }
 }
 
 // Only members replace the category's misses.
@@ -206,25 +200,6 @@ spec fn seen_among(members: [Size], status: Status) -> Status {
   }
 }
 
-proof fn seen_is_mirrored(
-  sheet: Sheet,
-  category: Int,
-  members: [Size],
-  statuses: [Status],
-  at: Size,
-) {
-  require sheet.are_members(category, members), all_fit(sheet.results, statuses), members.has(at)
-  require keeps_to(sheet, category, members, statuses)
-  claim is_mirrored(sheet, category, members, seen_among(members, statuses[at]), statuses[at])
-
-  prove has_fitting_status(sheet.results, statuses, at)
-
-  if statuses[at] is :replaced_by(other) {
-    prove sheet.category_of[at] == category and statuses[other] == :replaces(at)
-    prove members.has(other)
-  }
-}
-
 proof fn mirrored_status_fits(
   sheet: Sheet,
   category: Int,
@@ -236,12 +211,6 @@ proof fn mirrored_status_fits(
   require sheet.are_members(category, members), mirrors(sheet, category, members, local, statuses)
   require 0 <= index < members.size, has_fitting_status(sheet.results, statuses, members[index])
   claim has_fitting_status(sheet.member_results(category, members), local, index)
-
-  prove is_mirrored(sheet, category, members, local[index], statuses[members[index]])
-
-  if local[index] is (:replaced_by(other) | :replaces(other)) {
-    prove is_mirrored(sheet, category, members, local[other], statuses[members[other]])
-  }
 }
 
 proof fn seen_is_permitted(sheet: Sheet, category: Int, members: [Size], statuses: [Status]) {
@@ -257,8 +226,6 @@ proof fn seen_is_permitted(sheet: Sheet, category: Int, members: [Size], statuse
 
   prove every index, at in members {
     is_mirrored(sheet, category, members, local[index], statuses[at])
-  } by {
-    seen_is_mirrored(sheet, category, members, statuses, at)
   }
 
   prove every index in 0..members.size { has_fitting_status(results, local, index) } by {
@@ -275,7 +242,6 @@ proof fn emptying_drops_all(alone: Sheet, statuses: [Status]) {
   claim alone.results.count(entry => is_entered(entry) and entry.possible > 0)
     <= alone.drops[0].most
 
-  prove every at in 0..statuses.size { possible_at(alone.results, statuses, at) == 0 }
   prove every at, entry in alone.results {
     if is_entered(entry) and entry.possible > 0 {
       entry.category == alone.categories[0].name and statuses[at] is :dropped
@@ -284,5 +250,4 @@ proof fn emptying_drops_all(alone: Sheet, statuses: [Status]) {
 
   dropped = dropped_in(alone.results, statuses, alone.categories[0].name)
   prove alone.results.count(entry => is_entered(entry) and entry.possible > 0) <= dropped
-  prove allows(alone.results, alone.categories[0], dropped)
 }

@@ -84,15 +84,7 @@ proof fn memberships_are_reach(sheet: Sheet, members: [List<Size>], at: Size) {
     sheet.categories.count(category => can_replace_in(entry, sheet.results, category.name))
   claim max(members.count(list => list.has(at)), 1) == max(reach, 1)
 
-  if is_entered(entry) {
-    prove every category, list in members { list.has(at) == (category == sheet.category_of[at]) }
-    prove members.count(list => list.has(at)) <= 1
-    prove reach == 0
-  } else {
-    prove every category, list in members {
-      list.has(at) == can_replace_in(entry, sheet.results, sheet.categories[category].name)
-    }
-  }
+  if is_entered(entry) { prove members.count(list => list.has(at)) <= 1 }
 }
 
 proof fn combinations_only_grow(entries: [Result], count: Int, sheet: Sheet) {

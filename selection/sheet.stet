@@ -138,11 +138,7 @@ pub fn Sheet.narrowed(self, category: Size, members: [Size], results: [Result]) 
   claim result.results == results and result.categories == @categories[category..category + 1]
 
   var indexes = Map<Size, Size>()
-  for index, at in members {
-    invariant every done in 0..index { indexes.get(members[done]) is some(found) and found == done }
-
-    indexes[at] = index
-  }
+  for index, at in members { indexes[at] = index }
 
   targets_of = members.map(at => @targets_among(category, members, indexes, at))
   prove every index in 0..results.size {

@@ -47,11 +47,6 @@ proof fn members_keep_drops(sheet: Sheet, category: Int, members: [Size]) {
 
   members_keep_places(sheet, category, members)
   pigeonhole_in_range(members, at => at, 0, sheet.results.size)
-  prove results.size <= sheet.results.size
-    and are_drops_of(rule, sheet.results, sheet.drops[category])
-  prove every dropped in 0..=results.size {
-    allows(results, rule, dropped) == allows(sheet.results, rule, dropped)
-  }
 }
 
 proof fn members_are_within_limit(sheet: Sheet, category: Int, members: [Size]) {

@@ -8,9 +8,7 @@
 part weighted_proof
 
 import ../counted { Status, Subtotal }
-import ./average {
-  Standing, are_within, best_breakdown, is_standing_of, no_better_is_transitive, standing_of,
-}
+import ./average { Standing, are_within, best_breakdown, is_standing_of, standing_of }
 import ./best { Selection }
 import ./fraction { lead }
 import ./group {
@@ -86,7 +84,6 @@ fn Draft.follow(self, sheet: Sheet, edit best: Outcome?) -> List<Draft> {
     }
   }
 
-  proof unfold @is_sound(sheet)
   if best is some(found) and not beats(@standing, found.standing) {
     proof {
       beats_is_better(
@@ -95,7 +92,6 @@ fn Draft.follow(self, sheet: Sheet, edit best: Outcome?) -> List<Draft> {
         tallies_shown(sheet.categories, @breakdown),
         tallies_shown(sheet.categories, found.breakdown),
       )
-      rules_out_as_much(sheet, @breakdown, found.breakdown)
     }
 
     return []
@@ -103,15 +99,7 @@ fn Draft.follow(self, sheet: Sheet, edit best: Outcome?) -> List<Draft> {
 
   match @seating(sheet) {
     :settled(seats) => {
-      proof if best is some(found) {
-        beats_is_better(
-          @standing,
-          found.standing,
-          tallies_shown(sheet.categories, @breakdown),
-          tallies_shown(sheet.categories, found.breakdown),
-        )
-        rules_out_as_much(sheet, found.breakdown, @breakdown)
-      }
+      proof if best is some(found) { rules_out_as_much(sheet, found.breakdown, @breakdown) }
 
       best = @outcome(sheet, seats)
       []
@@ -178,8 +166,6 @@ fn Draft.seating(self, sheet: Sheet) -> Seating {
 
   var seats: List<Seat?> = List.filled_by(sheet.results.size, _ => none)
   for category, group in @groups {
-    invariant @are_seats(sheet, seats, category, 0)
-
     proof selection_is_sound(sheet, self, category)
     for index, status in @selection_in(category).statuses {
       invariant @are_seats(sheet, seats, category, index)
@@ -244,6 +230,7 @@ fn Draft.split(self, sheet: Sheet, substitute: Size) -> List<Draft> {
   without = @groups_without(sheet, substitute)
   var drafts = List<Draft>()
   for at, group in @groups {
+    // Each part has fewer members than the whole, which is why the splitting ends.
     invariant drafts.size <= at and every draft in drafts {
       draft.is_sound(sheet) and memberships(draft.groups) < memberships(@groups)
     }

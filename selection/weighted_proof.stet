@@ -65,14 +65,9 @@ proof fn parts_are_less_work(sheet: Sheet, whole: Draft, parts: [Draft]) {
   claim parts.sum(draft => work_in(sheet, draft)) < work_in(sheet, whole)
 
   most = descendants(sheet.categories.size, memberships(whole.groups) - 1)
-  prove memberships(parts[0].groups) >= 0
   prove every draft in parts { work_in(sheet, draft) <= most } by {
     deeper_has_more(sheet.categories.size, memberships(draft.groups), memberships(whole.groups) - 1)
   }
-
-  prove parts.sum(draft => work_in(sheet, draft))
-    <= parts.size * most
-    <= sheet.categories.size * most
 }
 
 spec fn is_ruled_out(sheet: Sheet, best: Outcome?, other: [Status]) -> Bool {
@@ -114,8 +109,6 @@ proof fn rules_out_as_much(sheet: Sheet, lower: [Subtotal], higher: [Subtotal]) 
         and not is_better(tallies_of(sheet.results, sheet.categories, other), low) {
       not is_better(tallies_of(sheet.results, sheet.categories, other), high)
     }
-  } by {
-    no_better_is_transitive(tallies_of(sheet.results, sheet.categories, other), low, high)
   }
 }
 
@@ -124,13 +117,6 @@ proof fn all_members_cover(sheet: Sheet, members: [List<Size>], category: Int, s
     all_fit(sheet.results, statuses),
     0 <= category < members.size
   claim keeps_to(sheet, category, members[category], statuses)
-
-  prove every at, status in statuses {
-    if status is :replaces(miss) and miss < statuses.size and sheet.category_of[miss] == category {
-      not is_entered(sheet.results[at])
-        and can_replace_in(sheet.results[at], sheet.results, sheet.categories[category].name)
-    }
-  }
 }
 
 // It's a substitute, and a member of two categories.
@@ -161,14 +147,6 @@ proof fn part_is_smaller(
 
   spec groups = without.with_item_at(at, draft.groups[at])
   claim memberships(groups) < memberships(draft.groups)
-
-  prove every other in 0..groups.size {
-    groups[other].members.size <= draft.groups[other].members.size
-  }
-
-  prove any other in 0..groups.size {
-    groups[other].members.size < draft.groups[other].members.size
-  }
 }
 
 proof fn one_part_covers(
@@ -185,11 +163,8 @@ proof fn one_part_covers(
     group.members.has(substitute) and covers(sheet, without.with_item_at(at, group), statuses)
   }
 
-  prove has_fitting_status(sheet.results, statuses, substitute)
-
   if statuses[substitute] is :replaces(miss) {
     at = sheet.category_of[miss]
-    prove keeps_to(sheet, at, draft.groups[at].members, statuses)
     prove covers(sheet, without.with_item_at(at, draft.groups[at]), statuses)
   } else {
     prove every at, group in draft.groups {
@@ -220,8 +195,6 @@ proof fn selection_is_sound(sheet: Sheet, draft: Draft, category: Int) {
   claim subtotal.earned == selection.earned and subtotal.possible == selection.possible
   claim subtotal.is_left_out
     == (sheet.categories[category].share is some(:weight(_)) and subtotal.possible == 0)
-
-  unfold draft.groups[category].is_for(sheet, category)
 }
 
 // The category makes use of the result at `at` there.
@@ -298,7 +271,6 @@ proof fn has_its_seat(
       and is_mirrored(sheet, category, members, local[index], statuses[members[index]])
   }
 
-  selection_is_sound(sheet, draft, category)
   if local[index] is not :unused {
     prove draft.is_seat_of(Seat { category, index }, members[index])
   }
@@ -317,10 +289,7 @@ proof fn seated_status_fits(
     seats[at] is some(seat) and seat.category == sheet.category_of[miss]
   }
 
-  prove draft.is_status_of(sheet, at, seats[at], statuses[at])
-
   if seats[at] is some(seat) {
-    selection_is_sound(sheet, draft, seat.category)
     local = draft.chosen_in(seat.category).statuses
     results = sheet.member_results(seat.category, draft.groups[seat.category].members)
     prove has_fitting_status(results, local, seat.index)
@@ -363,10 +332,7 @@ proof fn seated_member_is_mirrored(
   if local[index] is :unused {
     at = members[index]
     selection_is_sound(sheet, draft, category)
-    prove has_fitting_status(sheet.member_results(category, members), local, index)
     seated_status_fits(sheet, draft, seats, statuses, at)
-    prove draft.is_status_of(sheet, at, seats[at], statuses[at])
-    prove if seats[at] is some(seat) { seat.category != category }
   }
 }
 
@@ -399,12 +365,9 @@ proof fn seated_category_adds_up(
 
   prove every at, status in statuses {
     if status is :replaces(miss) and sheet.category_of[miss] == category { members.has(Size(at)) }
-  } by {
-    seated_status_fits(sheet, draft, seats, statuses, at)
   }
 
   mirrors_add_up(sheet, category, members, local, statuses)
-  prove sheet.categories[category..category + 1][0] == rule
 }
 
 proof fn seated_is_permitted(sheet: Sheet, draft: Draft, seats: [Seat?], statuses: [Status]) {
