@@ -32,8 +32,8 @@
 - A higher total is always the better one. For low-point scoring, negate the scores.
 - Of selections with the same best ratio, the one with the most points possible is chosen. For a sum,
   no optional drop or replacement is made unless it raises the total.
-- Of selections with the same weighted total, the one that leaves out less weight is chosen. Within a
-  category, ties go as for a ratio, or as for a sum if it's on top.
+- Of selections with the same weighted total, the one that leaves out less weight is chosen. Given
+  the substitutes that a category gets, its ties go as for a ratio, or as for a sum if it's on top.
 - Of two scored results in a category that are alike but for their names, the later one is dropped first.
 - Which selection wins any other tie isn't promised, nor which problem is given if there are several.
 - A substitute that was itself missed or excused replaces nothing.

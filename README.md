@@ -33,6 +33,54 @@ fn main() {
 Add it to your program with `stet add DIR school/counted`, where DIR is this folder and `school` is
 any scope that you like. [demo/main.stet](demo/main.stet) grades a course with every kind of result.
 
+## A weighted course
+Each category can have its own share of the total. Here there are no projects yet, so homework is 30%
+and exams are 70%. That gives 71.4%, and the bonus adds two percentage points.
+
+```stet
+import school/counted { Category, Result, Rules }
+
+fn main() {
+  rules = Rules {
+    goal: :weighted,
+    categories: [
+      Category { name: "Homework", quota: :all, share: :weight(30) },
+      Category { name: "Exams", quota: :all, share: :weight(70) },
+      Category { name: "Projects", quota: :all, share: :weight(20) },
+      Category { name: "Bonus", quota: :best(1), share: :on_top },
+    ],
+  }
+
+  results = [
+    Result { name: "Problem sets", category: "Homework", score: :scored(490), possible: 500 },
+    Result { name: "Final", category: "Exams", score: :scored(120), possible: 200 },
+    Result { name: "Talk", category: "Bonus", score: :scored(2), possible: 0 },
+  ]
+
+  report = counted.select(results, rules)
+  Console.print("{report.total}")  // 73.4%
+  for at, subtotal in report.breakdown {
+    if subtotal.is_left_out { Console.print("{rules.categories[at].name} is left out") }  // Projects
+  }
+}
+```
+
+| A category's `share` | Means |
+|-|-|
+| `:weight(w)` | The total is the average of these categories' percentages, by weight. A weight is above zero, with up to four places, and the weights needn't add up to 100. |
+| `:on_top` | Each point that it earns adds one percentage point, and each that it loses takes one away. Its quota applies, and its points possible don't matter. |
+
+A weighted category in which no points possible count is **left out**, with anything that it earned,
+and the others share its weight. If its quota lets it be emptied, it's left out where that gives a
+better total. Of two selections with the same total, the one that leaves out less weight wins. If
+every weighted category is left out, there's no total, whatever is on top. Only the final total is
+rounded.
+
+**The limit on substitutes.** Take each substitute that can replace misses in two or more categories,
+and multiply together their numbers of categories. If that's over 1,024, a weighted total is refused,
+with `:too_many_combinations`. So ten substitutes may each cross two categories, or six may cross
+three. Those that stay in one category don't count, and sums and ratios have no such limit.
+
 ## The input
 A **Result** has a name of its own, a category, a score and its points possible, which are its
 weight. Points are exact, with up to four decimal places.
@@ -57,8 +105,8 @@ earn nothing, or less, isn't made. A substitute may name misses of any weights, 
 A substitute doesn't count in its own right. If a final both counts and stands in for a missed
 midterm, enter it twice under two names, once as a substitute.
 
-The **Rules** have a `goal`, which is `:sum` (points earned) or `:ratio` (points earned over points
-possible, across all categories), a quota for each category, and any bands.
+The **Rules** have a `goal`, which is `:sum` (points earned), `:ratio` (points earned over points
+possible, across all categories) or `:weighted`, a quota for each category, and any bands.
 
 | A category's `quota` | Means |
 |-|-|
@@ -71,17 +119,25 @@ The result that `:must_drop` leaves may be a compulsory or a missed one, but not
 substitute. `:best(0)` and `:may_drop` can empty a category, so use `:may_drop` for one that counts
 only if it helps.
 
-Extra credit with no points possible takes a place in its category's quota, like any result. If it
-goes on top, give it a category of its own, with the quota `:all`.
+Extra credit with no points possible takes a place in its category's quota, like any result. To keep
+it out of that quota in a sum or a ratio, give it a category of its own, with the quota `:all`.
+
+In a weighted total, that category needs the share `:on_top`. With a weight it would be left out, and
+the extra credit with it. Each point on top is a whole percentage point, so to raise just one
+category's percentage, put the extra credit in that category, where it takes a place in the quota.
 
 Of two selections with the same ratio, the one with more points possible wins. So a miss is replaced
 and not dropped, where either gives the same ratio.
 
-A **Band** has a name and the lowest total in it: points for a sum, and a percentage for a ratio.
+A **Band** has a name and the lowest total in it: points for a sum, and otherwise a percentage.
 
 ## The report
 - `total` is `:sum(points)`, `:percent(p)` rounded down to four places, or `:nothing_possible` if no
-  permitted selection has a ratio. `earned` and `possible` are the exact points behind it.
+  permitted selection has a percentage.
+- `earned` and `possible` are the exact points of all that counts. A sum or a ratio follows from them.
+- A weighted total follows from `breakdown` instead, which has each category's `earned`, `possible`
+  and `is_left_out`, in the order of the rules. A replacement is in the category of its miss. For a
+  sum or a ratio, the list is empty.
 - `band` is the highest one that the exact total reaches, if any.
 - `statuses` has one for each result, in order: `:counted`, `:dropped`, `:excused`, `:replaced_by(i)`,
   and for a substitute, `:replaces(i)` or `:unused`. `i` is the other result's position.
@@ -94,6 +150,9 @@ negative, or a category has more compulsory results than its `:best(n)`. It also
 add up to more than 10^14, or the percentage is beyond about 9 × 10^14. Signs are ignored in
 that sum, and a substitute counts for the largest of its own score and its scaled scores for the
 misses that it names.
+
+For a weighted total, it also fails if a weight is zero or less, a category has no share, or the
+substitutes are over their limit. For a sum or a ratio, it fails if a category has a share.
 
 ## How sure it is
 **Proved, for every input:**
@@ -111,22 +170,33 @@ misses that it names.
 - A miss that's replaced keeps its points possible, and the substitute adds none.
 - A replacement earns what `scaled_score` returns, which is above zero. Rounding never lowers that,
   and raises it by less than 0.0001.
-- `earned` and `possible` are the sums over the results that count and the replacements, the total is
-  worked out from them exactly before it's rounded down, and the band is the highest one that's
-  reached.
+- `earned` and `possible` are the sums over the results that count and the replacements, a sum or a
+  ratio is worked out from them exactly before it's rounded down, and the band is the highest one
+  that the exact total reaches.
+
+All of that holds for a weighted total too, apart from what names a sum or a ratio. So does this:
+- The breakdown has the points of what counts in each category, and shows one as left out just if it
+  has a weight and no points possible.
+- The total is exactly what the shares and the breakdown work out to, rounded down once.
+- No selection that the rules allow has a better total, or the same one with less weight left out.
+  There's no total only if none of them has one.
+- A weighted category with no results, or only excused ones, is left out, and the breakdown works out
+  to the same total without it.
+- Input is refused for the limit on substitutes only if it's over 1,024, and never gets a report then.
 
 **Where the proofs stop.** They take the rules to mean what
 [selection/meaning.stet](selection/meaning.stet) says, and valid input to be what
-[selection/validity.stet](selection/validity.stet) says. They trust Stet's standard library, assume
-that memory doesn't run out, and don't say how long a call takes.
+[selection/validity.stet](selection/validity.stet) says. They trust Stet's standard library and
+its big integers, assume that memory doesn't run out, and don't say how long a call takes.
 
 **Checked on every call.** Each answer of the search also goes through an audit, which is proved
 always to pass.
 
 **Only tested.** The text of a `Problem` or a `Total`, and two rules on ties: that a sum makes no
 optional drop or replacement that doesn't raise it, and that the later of two like results is dropped
-first. Random cases of up to twelve results are compared with a model that tries every selection,
-which also checks the definitions that the proofs use.
+first. Of the ties within a weighted total's categories, only the second of those is tested. Random
+cases of up to twelve results are compared with a model that tries every selection, for each kind of
+total, which also checks the definitions that the proofs use.
 
 ## Speed
 These times were measured on one machine, and no bound is proved. They depend most on whether any
@@ -158,6 +228,22 @@ the number of results:
 | Ten thousand, of which half are missed and half each name three of those at random | About 30 s |
 
 [test/uneven.stet](test/uneven.stet) draws inputs of the first kind, and fails if one takes 10 s.
+
+A weighted total works out each category by itself, and again for each way of sharing the substitutes
+that it can't rule out:
+
+| Input, for a weighted total | Time |
+|-|-|
+| 100,000 results in 100 categories, with no substitutes | 0.1 to 0.4 s |
+| A million of the same | About 1 s |
+| 200 results at the limit on substitutes, with 60 misses in the smaller of two categories | Up to about 3 s |
+| The same, with 180 results in one category, half of them substitutes for all its misses | The slowest of 96 took 7 s |
+| 100,000 results, and one substitute that crosses 1,024 categories | About 20 s |
+| 100,000 categories of one result each | About 30 s, and it grows as the square |
+
+The inputs of 200 are made to be slow, with weights that leave almost no way of sharing ruled out.
+[test/weighted.stet](test/weighted.stet) runs the first and third kinds, and
+[slow/weighted.sh](slow/weighted.sh) the fourth. They fail if a call takes 10 s.
 
 There's no limit on time, so if strangers supply the input, limit its size or the time that a call
 may take.
