@@ -237,7 +237,7 @@ that it can't rule out:
 | 100,000 results in 100 categories, with no substitutes | 0.1 to 0.4 s |
 | A million of the same | About 1 s |
 | 200 results at the limit on substitutes, with 60 misses in the smaller of two categories | Up to about 3 s |
-| The same, with 180 results in one category, half of them substitutes for all its misses | The slowest of 96 took 7 s |
+| The same, with 180 results in one category, half of them substitutes for all its misses | The slowest of 128 took 8 s |
 | 100,000 results, and one substitute that crosses 1,024 categories | About 20 s |
 | 100,000 categories of one result each | About 30 s, and it grows as the square |
 
