@@ -1,11 +1,12 @@
 # Notes
 
 ## Open questions about the spec
-- **Is a category that goes on top refused with a sum or a ratio?** The ticket only says so of a
-  weight. It's refused too, since ignoring it would give a total that the caller didn't mean.
-- **Which misses count toward the limit of 1,024?** "Can replace" is read as it is elsewhere: those
-  for which the substitute would earn more than nothing, in any category, even one that's on top or
-  left out. So a substitute that scored zero doesn't count, whatever it names.
+- **What's given where the nearest number is across a band's line?** With an A from 90, 89.6% is a B,
+  and its nearest whole percent is 90%. The ticket on places asks for the nearest, but doesn't name
+  rule 7, so that rule wins: it's 89%, a B, which is within rule 13's one step. If rule 7 is only
+  meant to fix the band, it could be 90%, still a B.
+- **What if the band has no number with that many places?** With lines at 89.3 and 89.7, both 89% and
+  90% would move 89.5% across one. The total then keeps its four places, as if the rules didn't ask.
 
 ## Rules that must always hold
 1. No selection that the rules allow would have given me a better total, even one that keeps my
@@ -17,7 +18,7 @@
 5. Only a missed result is replaced, only by a substitute that names it, and no substitute is used
    twice.
 6. The total is exactly what the results that are shown as counting add up to, with each
-   substitute's score scaled to the miss that it replaces.
+   substitute's score scaled to the miss that it replaces. A percentage is then rounded once.
 7. My band is the highest one that my exact total reaches. Rounding never moves me across a line.
 8. If my input is valid, I get a report, unless my percentage is too large to give. It never crashes
    or hangs my program.
@@ -27,6 +28,9 @@
     result.
 12. My weighted total is exactly what the weights and the breakdown work out to, and a category in
     which I've had no work yet neither helps nor hurts me.
+13. The total that I'm given is less than one step from my exact total. A step is 1 for whole
+    percents, 0.1 for one place, and so on.
+14. Asking for fewer places never changes which of my results count.
 
 ## Other rules
 - A higher total is always the better one. For low-point scoring, negate the scores.
@@ -51,3 +55,7 @@
 - Excused results and unused substitutes are checked like the others, and their points count toward
   the limit of 10^14. So do a substitute's own points possible, though they're in no total.
 - A negative scaled score counts toward that limit too, though such a replacement is never made.
+- Toward the limit of 1,024, a substitute counts only the misses for which it would earn something,
+  in any category, even one that's on top or left out.
+- Whether a percentage is too large to give goes by the rounded number alone, so one that's just too
+  large at four places may be given at two.
