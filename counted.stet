@@ -12,6 +12,7 @@ import ./selection/meaning {
   is_permitted, is_unbeaten_ratio, is_unbeaten_sum, is_unbeaten_weighted, is_weightiest,
   kept_weight, possible_by, reaches, score_of, tallies_shown, weighted_total,
 }
+import ./selection/rounding
 import ./selection/shares
 import ./selection/sheet { Sheet }
 import ./selection/validity {
@@ -90,8 +91,16 @@ pub type Goal =
 // percentage.
 pub data Band { name: Text, from: Points }
 
-// The bands may be in any order.
-pub data Rules { goal: Goal, categories: List<Category>, bands: List<Band> = [] }
+pub data Rules {
+  goal: Goal,
+  categories: List<Category>,
+  // They may be in any order.
+  bands: List<Band> = [],
+  // Asks for a percentage to 0, 1, 2 or 3 decimal places. It's the nearest such number, and a half
+  // goes up. But it never crosses a band's line: it goes the other way, or if that would cross one
+  // too, it keeps four places.
+  places: Int? = none,
+}
 
 // A Size is the position of another result.
 pub type Status =
@@ -114,8 +123,8 @@ pub fn Status.counts(self) -> Bool {
 
 pub type Total =
   | sum(Points)
-  // It's rounded down. The exact ratio is the report's `earned` over its `possible`, and an exact
-  // weighted total follows from its `breakdown`.
+  // It's rounded down, unless the rules ask for `places`. The exact ratio is the report's `earned`
+  // over its `possible`, and an exact weighted total follows from its `breakdown`.
   | percent(Points)
   // No permitted selection has any points possible, or for a weighted total, any in a category
   // with a weight.
@@ -166,7 +175,7 @@ pub type Problem =
   | negative_possible(Text)
   | too_many_compulsory(Text)
   | too_many_points
-  // The percentage doesn't fit in Points.
+  // The percentage doesn't fit in Points, once it's rounded.
   | ratio_too_large
   | weight_not_positive(Text)
   // The goal is a weighted total, and this category has no weight and isn't on top.
@@ -175,6 +184,10 @@ pub type Problem =
   | unexpected_share(Text)
   // See `max_combinations`.
   | too_many_combinations
+  // The rules ask for this many places, which isn't from 0 to 3.
+  | places_out_of_range(Int)
+  // The goal is a sum, and the rules ask for places.
+  | unexpected_places
 
 Problem is Shown {
   fn text(self) -> Text {
@@ -194,6 +207,8 @@ Problem is Shown {
       :unexpected_share(name) =>
         "\"{name}\" has a weight or is on top, but the total isn't weighted"
       :too_many_combinations => "the substitutes can be shared among categories in over {max_combinations.with_commas()} ways"
+      :places_out_of_range(places) => "the rules may ask for 0 to 3 places, but ask for {places}"
+      :unexpected_places => "the rules ask for places, but the total isn't a percentage"
     }
   }
 }
@@ -346,11 +361,12 @@ pub fn select(results: [Result], rules: Rules) -> Report fails Problem {
 
   bands.check(rules.bands)
   shares.check(rules)
+  rounding.check(rules)
   sheet = Sheet.new(results, rules.categories)
   (selection, total, breakdown) = match rules.goal {
     :sum => by_sum(sheet)
-    :ratio => by_ratio(sheet)
-    :weighted => by_weights(sheet)
+    :ratio => by_ratio(sheet, rules)
+    :weighted => by_weights(sheet, rules)
   }
 
   proof {
@@ -361,7 +377,7 @@ pub fn select(results: [Result], rules: Rules) -> Report fails Problem {
     }
   }
 
-  // A band starts at a whole number of Points' units, so rounding down never crosses its line.
+  // Rounding never crosses a band's line, so this is the exact total's band too.
   band = match total {
     :sum(points) | :percent(points) => bands.highest_reached(rules.bands, points)
     :nothing_possible => none
@@ -419,7 +435,7 @@ fn by_sum(sheet: Sheet) -> Answer {
   (selection, total, [])
 }
 
-fn by_ratio(sheet: Sheet) -> Answer fails Problem {
+fn by_ratio(sheet: Sheet, rules: Rules) -> Answer fails Problem {
   claim if fails problem {
     problem is :ratio_too_large
       and has_huge_best_ratio(sheet.results, sheet.categories)
@@ -435,11 +451,12 @@ fn by_ratio(sheet: Sheet) -> Answer fails Problem {
   }
 
   scaled = i128(selection.earned.units) * Points(100).units
-  units = Int.of(scaled.floor_div(selection.possible.units)) else fail :ratio_too_large
-  (selection, :percent(Points.units(units)), [])
+  units = scaled.floor_div(selection.possible.units)
+  percent = rounding.percent(units, rules) else fail :ratio_too_large
+  (selection, :percent(percent), [])
 }
 
-fn by_weights(sheet: Sheet) -> Answer fails Problem {
+fn by_weights(sheet: Sheet, rules: Rules) -> Answer fails Problem {
   proved require have_shares(sheet.categories)
 
   members = group.all_members(sheet)
@@ -453,5 +470,6 @@ fn by_weights(sheet: Sheet) -> Answer fails Problem {
   selection = Selection.of(sheet, statuses)
   exact = standing?.total else return (selection, :nothing_possible, breakdown)
   units = exact.rounded_down() else fail :ratio_too_large
-  (selection, :percent(Points.units(units)), breakdown)
+  percent = rounding.percent(units, rules) else fail :ratio_too_large
+  (selection, :percent(percent), breakdown)
 }

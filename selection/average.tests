@@ -9,7 +9,7 @@ fn kept(earned: Points, possible: Points) -> Subtotal {
 const left_out = Subtotal { earned: 5, possible: 0, is_left_out: true }
 
 fn percent(categories: [Category], breakdown: [Subtotal]) -> Points? {
-  Points.units(try (try standing_of(categories, breakdown)).total.rounded_down())
+  Points.units(Int(try (try standing_of(categories, breakdown)).total.rounded_down()))
 }
 
 test "the total is the average by weight, of the categories that aren't left out" {

@@ -24,3 +24,8 @@ pub fn check(bands: [Band]) fails Problem {
 pub fn highest_reached(bands: [Band], total: Points) -> Band? {
   bands.filter(band => band.from <= total).max_by(band => band.from)
 }
+
+// Whether two totals, in the units of Points, are on the same side of every band's line.
+pub fn are_in_same_band(bands: [Band], total: i128, other: i128) -> Bool {
+  bands.all(band => (band.from.units <= total) == (band.from.units <= other))
+}

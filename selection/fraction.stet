@@ -52,8 +52,8 @@ pub fn Fraction.compare(self, other: Fraction) -> Int {
   product(@numerator, other.denominator).compare(product(other.numerator, @denominator))
 }
 
-// Returns none if the answer doesn't fit in an Int.
-pub fn Fraction.rounded_down(self) -> Int? {
+// Returns none if the answer doesn't fit in an i128.
+pub fn Fraction.rounded_down(self) -> i128? {
   proved require @denominator.value() > 0
   claim if result is some(whole) {
     is_at_least(@exact(), whole) and not is_at_least(@exact(), whole + 1)
@@ -63,8 +63,8 @@ pub fn Fraction.rounded_down(self) -> Int? {
 
   division = try @numerator.magnitude.long_div_rem(@denominator.magnitude)
   whole = division.quotient.to_integer()
-  if not @numerator.negative { return whole.to_int() }
-  whole.neg().sub_int(if division.remainder.is_zero() { 0 } else { 1 }).to_int()
+  if not @numerator.negative { return whole.to_i128() }
+  whole.neg().sub_int(if division.remainder.is_zero() { 0 } else { 1 }).to_i128()
 }
 
 // Long multiplication. `Integer.mul` recurses, as `div_rem_floor` does, so a caller of either can't

@@ -14,7 +14,7 @@ test "long multiplication agrees with the library's" (
 test "rounding down agrees with the library's" (a: List<u64>, b: List<u64>, is_negative: Bool) {
   (numerator, denominator) = (from_limbs(is_negative, a), from_limbs(false, b).add_int(1))
   expect Fraction { numerator, denominator }.rounded_down()
-    == numerator.div_rem_floor(denominator)?.quotient.to_int()
+    == numerator.div_rem_floor(denominator)?.quotient.to_i128()
 }
 
 test "thirds add up exactly" {
@@ -25,11 +25,11 @@ test "thirds add up exactly" {
   expect whole.is_above(999, 1000) and not whole.is_above(1000, 1000)
 }
 
-test "the ends of an Int are given, and nothing beyond them" {
-  lowest = Fraction.zero().plus_whole(Int.min_value())
-  highest = Fraction.zero().plus_whole(Int.max_value())
-  expect lowest.rounded_down() == Int.min_value()
+test "the ends of an i128 are given, and nothing beyond them" {
+  lowest = Fraction.zero().plus_whole(i128.min_value())
+  highest = Fraction.zero().plus_whole(i128.max_value())
+  expect lowest.rounded_down() == i128.min_value()
   expect lowest.plus(1, -1, 3).rounded_down() is none
-  expect highest.plus(1, 2, 3).rounded_down() == Int.max_value()
+  expect highest.plus(1, 2, 3).rounded_down() == i128.max_value()
   expect highest.plus_whole(1).rounded_down() is none
 }

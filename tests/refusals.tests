@@ -122,3 +122,6 @@ expect "{Problem.unexpected_share("x")}"
 
 expect "{Problem.too_many_combinations}"
   == "the substitutes can be shared among categories in over 1,024 ways"
+
+expect "{Problem.places_out_of_range(4)}" == "the rules may ask for 0 to 3 places, but ask for 4"
+expect "{Problem.unexpected_places}" == "the rules ask for places, but the total isn't a percentage"
