@@ -1,5 +1,7 @@
+import big { Integer }
 import counted {
-  Category, Goal, Points, Quota, Report, Result, Role, Rules, Score, Status, max_points, select,
+  Band, Category, Goal, Points, Quota, Report, Result, Role, Rules, Score, Status, max_points,
+  select,
 }
 import random
 import ./model { Outcome, Weighted }
@@ -291,6 +293,57 @@ test "no permitted selection has a better weighted total" (seed: u64) {
     rules.goal = :weighted
     draw_shares(edit rng, edit rules)
     expect_the_best(results, rules)
+  }
+}
+
+// Their lines are often between the total and the numbers that it could be rounded to, or on one.
+fn draw_bands_near(edit rng: random.Rng, total: Points) -> List<Band> {
+  starts = List.filled_by(rng.below(4), _ => {
+    step = 10.pow(rng.below(5))
+    (i128(total.units).floor_div(step) + rng.below(4) - 1) * step
+  })
+
+  Set.of(starts.filter_map(units => Int.of(units)))
+    .map(units => Band { name: "{units}", from: Points.units(units) })
+}
+
+fn expect_only_total_rounded(results: [Result], rules: Rules) {
+  plain = select(results, Rules { ..rules, places: none })
+  expected = if model.weighted_total(rules, plain.breakdown) is some(total) {
+    model.given_percent(total.above, total.below, rules)
+  } else {
+    above = Integer.from_i128(times(plain.earned, 100))
+    model.given_percent(above, Integer.from_int(plain.possible.units), rules)
+  }
+
+  if expected is some(percent) {
+    expect select(results, rules) == Report { ..plain, total: :percent(percent) }
+  } else {
+    expect select(results, rules) fails :ratio_too_large
+  }
+}
+
+test "places round the total as the model does, and change nothing else" (seed: u64) {
+  var rng = random.new(seed)
+  for kind in 0..10 {
+    var (results, rules) = draw_case(edit rng, if kind % 2 == 0 { :ratio } else { :weighted }, 10)
+    if rules.goal is :weighted { draw_shares(edit rng, edit rules) }
+    places = rng.below(4)
+    plain = select(results, rules) catch problem {
+      // Only a percentage at the very end of Points may be given with places and not without.
+      if problem is not :ratio_too_large {
+        expect select(results, Rules { ..rules, places }) fails same and same == problem
+      }
+
+      continue
+    }
+
+    if plain.total is :percent(percent) {
+      bands = draw_bands_near(edit rng, percent)
+      expect_only_total_rounded(results, Rules { ..rules, bands, places })
+    } else {
+      expect select(results, Rules { ..rules, places }) == plain
+    }
   }
 }
 

@@ -157,6 +157,31 @@ pub fn weighted_total(rules: Rules, subtotals: [Subtotal]) -> Weighted? {
   Weighted { above: shares.mul_int(1_000_000).add(below.mul_int(on_top)), below, weight_left_out }
 }
 
+// The percentage that's given for an exact one of `above` over `below`, if it fits in Points.
+pub fn given_percent(above: Integer, below: Integer, rules: Rules) -> Points? {
+  // These are in order of preference.
+  var candidates = List<Integer>()
+  if rules.places is some(places) {
+    step = 10.pow(4 - places)
+    lower = quotient(above, below.mul_int(step)).mul_int(step)
+    candidates = [lower.add_int(step), lower]
+    distances = candidates.map(units => units.mul(below).sub(above).abs())
+    if distances[1].compare(distances[0]) < 0 { candidates.reverse() }
+  }
+
+  candidates.push(quotient(above, below))
+  given = candidates.first_where(units => rules.bands.all(band => {
+    line = Integer.from_int(band.from.units)
+    (units.compare(line) >= 0) == (above.compare(line.mul(below)) >= 0)
+  })) else panic("rounding down to four places crosses no line")
+
+  Points.units(try given.to_int())
+}
+
+fn quotient(above: Integer, below: Integer) -> Integer {
+  above.div_rem_floor(below)?.quotient else panic("a total's denominator isn't zero")
+}
+
 pub fn has_too_many_combinations(results: [Result]) -> Bool {
   var combinations = Integer.from_int(1)
   for entry in results {

@@ -75,6 +75,7 @@ test "no input causes a panic" (
   goal: Goal,
   share: Share,
   bands: List<Band>,
+  places: Int?,
 ) {
   named =
     List.filled_by(results.size, at => Result { ..results[at], name: "{at}", category: "main" })
@@ -83,7 +84,8 @@ test "no input causes a panic" (
     for edit category in rules.categories { category.share = share }
   }
 
-  _ = select(named, rules) catch _ { return }
+  _ = select(named, rules) catch _ {}
+  _ = select(named, Rules { ..rules, places }) catch _ {}
 }
 
 test "a problem's message names what's at fault" {
