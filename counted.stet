@@ -8,15 +8,17 @@ import ./selection/best { Selection, best_ratio, best_sum }
 import ./selection/consequences
 import ./selection/group
 import ./selection/meaning {
-  earned_at, earned_by, earned_in_place, entered_in, is_breakdown_of, is_entered, is_in_total,
-  is_permitted, is_unbeaten_ratio, is_unbeaten_sum, is_unbeaten_weighted, is_weightiest,
+  earned_at, earned_by, earned_in_place, entered_in, has_places_if_band_allows, is_breakdown_of,
+  is_entered, is_in_band_of, is_in_total, is_nearest_if_in_band, is_permitted, is_rounded_down,
+  is_unbeaten_ratio, is_unbeaten_sum, is_unbeaten_weighted, is_weightiest, is_within_a_step,
   kept_weight, possible_by, reaches, score_of, tallies_shown, weighted_total,
 }
 import ./selection/rounding
 import ./selection/shares
 import ./selection/sheet { Sheet }
 import ./selection/validity {
-  are_ordinary, has_best_ratio, has_huge_best_ratio, has_problem, have_shares, is_valid,
+  are_ordinary, has_best_ratio, has_huge_best_ratio, has_problem, has_valid_places, have_shares,
+  is_valid,
 }
 import ./selection/weighted { Outcome, best_weighted }
 
@@ -331,19 +333,30 @@ pub fn select(results: [Result], rules: Rules) -> Report fails Problem {
     }
   }
 
-  // The total that's shown is the exact one, rounded down.
+  // The total that's shown is the exact one, rounded down unless the rules ask for places.
   claim if succeeds {
     match result.total {
       :sum(points) => rules.goal is :sum and points == result.earned
       :percent(percent) => rules.goal is not :sum
-        and reaches(result, rules, percent.units)
-        and not reaches(result, rules, percent.units + 1)
+        and (rules.places is not none or is_rounded_down(result, rules, percent.units))
       :nothing_possible => match rules.goal {
         :sum => false
         :ratio => result.possible == 0
         :weighted => kept_weight(tallies_shown(rules.categories, result.breakdown)) == 0
       }
     }
+  }
+
+  // A percentage is less than one step from the exact total, and never across a band's line.
+  claim if succeeds and result.total is :percent(percent) {
+    is_within_a_step(result, rules, percent.units) and is_in_band_of(result, rules, percent.units)
+  }
+
+  // It's the nearest number with the places that are asked for, unless that's across a line. It
+  // only has more places if no number in its band has so few, and then it's rounded down.
+  claim if succeeds and result.total is :percent(percent) {
+    is_nearest_if_in_band(result, rules, percent.units)
+      and has_places_if_band_allows(result, rules, percent.units)
   }
 
   // The band is one that the exact total reaches, and it reaches no higher one.
@@ -384,7 +397,12 @@ pub fn select(results: [Result], rules: Rules) -> Report fails Problem {
   }
 
   Selection { statuses, earned, possible, .. } = take selection
-  Report { total, band, earned, possible, statuses, breakdown }
+  report = Report { total, band, earned, possible, statuses, breakdown }
+  proof {
+    if total is :percent(percent) { rounding.given_is_right(report, rules, percent.units) }
+  }
+
+  report
 }
 
 // The points that this result earns if it counts. For a substitute, see `scaled_score`.
@@ -436,9 +454,10 @@ fn by_sum(sheet: Sheet) -> Answer {
 }
 
 fn by_ratio(sheet: Sheet, rules: Rules) -> Answer fails Problem {
+  proved require has_valid_places(rules) and sheet.categories == rules.categories
   claim if fails problem {
     problem is :ratio_too_large
-      and has_huge_best_ratio(sheet.results, sheet.categories)
+      and has_huge_best_ratio(sheet.results, rules)
       and not are_ordinary(sheet.results)
   }
 
@@ -457,14 +476,14 @@ fn by_ratio(sheet: Sheet, rules: Rules) -> Answer fails Problem {
 }
 
 fn by_weights(sheet: Sheet, rules: Rules) -> Answer fails Problem {
-  proved require have_shares(sheet.categories)
+  proved require has_valid_places(rules) and have_shares(sheet.categories)
 
   members = group.all_members(sheet)
   shares.check_combinations(sheet, members)
   Outcome { statuses, breakdown, standing } = best_weighted(sheet, members)
   proof {
     consequences.breakdown_shows_tallies(sheet.results, sheet.categories, statuses, breakdown)
-    if are_ordinary(sheet.results) { consequences.ordinary_total_fits(sheet, statuses) }
+    if are_ordinary(sheet.results) { consequences.ordinary_total_fits(sheet, statuses, rules) }
   }
 
   selection = Selection.of(sheet, statuses)

@@ -1,6 +1,6 @@
 // What follows from the rules for any selection that they permit, whichever is the best.
 
-import ../counted { Category, Result, Status, Subtotal, max_points }
+import ../counted { Category, Result, Rules, Status, Subtotal, max_points }
 import ./audit { pairs_add_up }
 import ./meaning {
   Tally, earned_at, earned_by, earned_in, earned_in_place, entered_in, goes_to, is_breakdown_of,
@@ -8,7 +8,7 @@ import ./meaning {
   stands_in_for, tallies_of, tallies_shown, weight_of, weighted_sum, weighted_total,
 }
 import ./sheet { Sheet }
-import ./validity { are_ordinary, are_within_limit, have_shares, is_huge_total, magnitude }
+import ./validity { are_ordinary, are_within_limit, have_shares, is_huge, magnitude }
 
 pub proof fn forced_drops_leave_one(results: [Result], categories: [Category], statuses: [Status]) {
   require is_permitted(results, categories, statuses)
@@ -107,12 +107,12 @@ proof fn no_weight_adds_nothing(tallies: [Tally], at: Int) {
 }
 
 // Ordinary scores give from 0 to 100%, and what's on top is within the limit on points.
-pub proof fn ordinary_total_fits(sheet: Sheet, statuses: [Status]) {
+pub proof fn ordinary_total_fits(sheet: Sheet, statuses: [Status], rules: Rules) {
   require is_permitted(sheet.results, sheet.categories, statuses), are_ordinary(sheet.results)
   require have_shares(sheet.categories)
 
   spec tallies = tallies_of(sheet.results, sheet.categories, statuses)
-  claim not is_huge_total(weighted_total(tallies))
+  claim not is_huge(weighted_total(tallies), rules)
 
   prove every at, tally in tallies {
     0 <= tally.earned <= tally.possible and weight_of(tally) >= 0
@@ -123,7 +123,13 @@ pub proof fn ordinary_total_fits(sheet: Sheet, statuses: [Status]) {
   ordinary_sum(tallies)
   possible_by_category(sheet, statuses)
   prove possible_by(sheet.results, statuses) <= sheet.results.sum(entry => entry.possible.units)
-  prove points_on_top(tallies) <= max_points.units
+  prove 0 <= points_on_top(tallies) <= max_points.units
+
+  total = weighted_total(tallies)
+  if total.denominator > 0 {
+    prove 0 <= total.numerator <= 2 * max_points.units * total.denominator
+    prove 0 <= total.numerator.floor_div(total.denominator) <= 2 * max_points.units
+  }
 }
 
 proof fn ordinary_category(

@@ -1,8 +1,7 @@
 // Exact fractions of any size. A sum of percentages outgrows an i128 after a few categories.
 
 import big { Integer }
-import ./meaning { Rational, is_at_least }
-import ./validity { is_huge_total }
+import ./meaning { Rational }
 
 // It isn't kept in its lowest terms.
 pub data Fraction { numerator: Integer, denominator: Integer }
@@ -55,11 +54,8 @@ pub fn Fraction.compare(self, other: Fraction) -> Int {
 // Returns none if the answer doesn't fit in an i128.
 pub fn Fraction.rounded_down(self) -> i128? {
   proved require @denominator.value() > 0
-  claim if result is some(whole) {
-    is_at_least(@exact(), whole) and not is_at_least(@exact(), whole + 1)
-  } else {
-    is_huge_total(@exact())
-  }
+  spec floor = @numerator.value().floor_div(@denominator.value())
+  claim if result is some(whole) { whole == floor } else { not (-(1 << 127) <= floor < 1 << 127) }
 
   division = try @numerator.magnitude.long_div_rem(@denominator.magnitude)
   whole = division.quotient.to_integer()

@@ -1,7 +1,7 @@
 // What the rules mean, in the words that the package's claims use. None of this runs, and it calls
 // none of the code that it judges. Points are counted in their units here.
 
-import ../counted { Category, Points, Report, Result, Rules, Share, Status, Subtotal }
+import ../counted { Band, Category, Points, Report, Result, Rules, Share, Status, Subtotal }
 
 // Whether the rules allow this selection.
 pub spec fn is_permitted(results: [Result], categories: [Category], statuses: [Status]) -> Bool {
@@ -302,4 +302,75 @@ pub spec fn reaches(report: Report, rules: Rules, mark: Int) -> Bool {
 
 pub spec fn is_at_least(total: Rational, mark: Int) -> Bool {
   total.denominator > 0 and total.numerator >= mark * total.denominator
+}
+
+// The percentage that's given for an exact one, however large.
+pub spec fn as_given(total: Rational, rules: Rules) -> Int {
+  require total.denominator > 0
+
+  with_places(total.numerator.floor_div(total.denominator), rules)
+}
+
+// The nearest number with the places that are asked for, or else the next nearest, so long as it's
+// in the same band.
+pub spec fn with_places(units: Int, rules: Rules) -> Int {
+  claim units - 10_000 < result < units + 10_000
+
+  step = step_of(rules.places)
+  nearest = (units + step / 2).floor_div(step) * step
+  next = if nearest > units { nearest - step } else { nearest + step }
+  if crosses_no_line(rules.bands, units, nearest) { return nearest }
+  if crosses_no_line(rules.bands, units, next) { next } else { units }
+}
+
+// How far it is from one number with this many places to the next.
+pub spec fn step_of(places: Int?) -> Int {
+  match places {
+    some(0) => 10_000
+    some(1) => 1_000
+    some(2) => 100
+    some(3) => 10
+    else => 1
+  }
+}
+
+pub spec fn crosses_no_line(bands: [Band], from: Int, to: Int) -> Bool {
+  every band in bands { not (min(from, to) < band.from.units <= max(from, to)) }
+}
+
+pub spec fn is_rounded_down(report: Report, rules: Rules, mark: Int) -> Bool {
+  reaches(report, rules, mark) and not reaches(report, rules, mark + 1)
+}
+
+// Whether `mark` is on the same side of every band's line as a report's exact total.
+pub spec fn is_in_band_of(report: Report, rules: Rules, mark: Int) -> Bool {
+  every band in rules.bands {
+    (mark >= band.from.units) == reaches(report, rules, band.from.units)
+  }
+}
+
+pub spec fn is_within_a_step(report: Report, rules: Rules, given: Int) -> Bool {
+  step = step_of(rules.places)
+  reaches(report, rules, given - step + 1) and not reaches(report, rules, given + step)
+}
+
+// A half goes up, so the nearest number is the one whose lower halfway point is the last reached.
+pub spec fn is_nearest_if_in_band(report: Report, rules: Rules, given: Int) -> Bool {
+  step = step_of(rules.places)
+  every nearest: Int {
+    if nearest % step == 0
+        and reaches(report, rules, nearest - step / 2)
+        and not reaches(report, rules, nearest + step / 2)
+        and is_in_band_of(report, rules, nearest) {
+      given == nearest
+    }
+  }
+}
+
+pub spec fn has_places_if_band_allows(report: Report, rules: Rules, given: Int) -> Bool {
+  step = step_of(rules.places)
+  given % step == 0
+    or (is_rounded_down(report, rules, given) and every other: Int {
+      if other % step == 0 { not is_in_band_of(report, rules, other) }
+    })
 }

@@ -3,18 +3,23 @@
 
 import ../counted { Band, Category, Problem, Result, Rules, Status }
 import ./meaning {
-  Rational, can_replace, earned_by, earned_in_place, is_at_least, is_permitted,
-  is_unbeaten_weighted, possible_by, score_of, stands_in_for, tallies_of, weighted_total,
+  Rational, as_given, can_replace, earned_by, earned_in_place, is_permitted, is_unbeaten_weighted,
+  possible_by, score_of, stands_in_for, tallies_of, weighted_total,
 }
 
 pub spec fn is_valid(results: [Result], rules: Rules) -> Bool {
   have_distinct_starts(rules.bands)
+    and has_valid_places(rules)
     and is_valid_sheet(results, rules.categories)
     and if rules.goal is :weighted {
       have_shares(rules.categories) and combinations(results, results, rules.categories) <= 1024
     } else {
       every category in rules.categories { category.share is none }
     }
+}
+
+pub spec fn has_valid_places(rules: Rules) -> Bool {
+  if rules.places is some(places) { 0 <= places <= 3 and rules.goal is not :sum } else { true }
 }
 
 pub spec fn have_shares(categories: [Category]) -> Bool {
@@ -132,8 +137,8 @@ pub spec fn has_problem(results: [Result], rules: Rules, problem: Problem) -> Bo
     :duplicate_band(name) => repeats_a_start(rules.bands, name)
     :ratio_too_large => match rules.goal {
       :sum => false
-      :ratio => has_huge_best_ratio(results, rules.categories)
-      :weighted => has_huge_best_weighted(results, rules.categories)
+      :ratio => has_huge_best_ratio(results, rules)
+      :weighted => has_huge_best_weighted(results, rules)
     }
     :weight_not_positive(name) => any category in rules.categories {
       category.name == name and category.share is some(:weight(weight)) and weight <= 0
@@ -144,6 +149,8 @@ pub spec fn has_problem(results: [Result], rules: Rules, problem: Problem) -> Bo
       and any category in rules.categories { category.name == name and category.share is not none }
     :too_many_combinations =>
       rules.goal is :weighted and combinations(results, results, rules.categories) > 1024
+    :places_out_of_range(places) => rules.places == places and (places < 0 or places > 3)
+    :unexpected_places => rules.goal is :sum and rules.places is not none
     else => sheet_has_problem(results, rules.categories, problem)
   }
 }
@@ -188,10 +195,10 @@ pub spec fn repeats_a_start(bands: [Band], name: Str) -> Bool {
   }
 }
 
-pub spec fn has_huge_best_ratio(results: [Result], categories: [Category]) -> Bool {
+pub spec fn has_huge_best_ratio(results: [Result], rules: Rules) -> Bool {
   any best: List<Status> {
-    has_best_ratio(results, categories, best)
-      and is_huge(earned_by(results, best), possible_by(results, best))
+    has_best_ratio(results, rules.categories, best)
+      and is_huge(percentage(earned_by(results, best), possible_by(results, best)), rules)
   }
 }
 
@@ -206,19 +213,20 @@ pub spec fn has_best_ratio(results: [Result], categories: [Category], best: [Sta
     }
 }
 
-// Whether a percentage, rounded down to four places, is beyond the 64 bits of Points.
-pub spec fn is_huge(earned: Int, possible: Int) -> Bool {
-  earned * 1_000_000 >= (1 << 63) * possible or earned * 1_000_000 < -(1 << 63) * possible
+pub spec fn percentage(earned: Int, possible: Int) -> Rational {
+  Rational { numerator: earned * 1_000_000, denominator: possible }
 }
 
-pub spec fn has_huge_best_weighted(results: [Result], categories: [Category]) -> Bool {
+pub spec fn has_huge_best_weighted(results: [Result], rules: Rules) -> Bool {
+  categories = rules.categories
   any best: List<Status> {
     is_permitted(results, categories, best)
       and is_unbeaten_weighted(results, categories, tallies_of(results, categories, best))
-      and is_huge_total(weighted_total(tallies_of(results, categories, best)))
+      and is_huge(weighted_total(tallies_of(results, categories, best)), rules)
   }
 }
 
-pub spec fn is_huge_total(total: Rational) -> Bool {
-  total.denominator > 0 and (is_at_least(total, 1 << 63) or not is_at_least(total, -(1 << 63)))
+// Whether a percentage, rounded as the rules ask, is beyond the 64 bits of Points.
+pub spec fn is_huge(total: Rational, rules: Rules) -> Bool {
+  total.denominator > 0 and not (-(1 << 63) <= as_given(total, rules) < 1 << 63)
 }
