@@ -5,9 +5,8 @@ part rounding_proof
 import ../counted { Points, Problem, Report, Rules }
 import ./bands { are_in_same_band }
 import ./meaning {
-  Rational, as_given, crosses_no_line, has_places_if_band_allows, is_at_least, is_in_band_of,
-  is_nearest_if_in_band, is_rounded_down, is_within_a_step, reaches, step_of, tallies_shown,
-  weighted_total, with_places,
+  as_given, crosses_no_line, has_places_if_band_allows, is_in_band_of, is_nearest_if_in_band,
+  is_rounded_down, is_within_a_step, reaches, step_of, tallies_shown, weighted_total, with_places,
 }
 import ./validity { has_valid_places, percentage }
 

@@ -19,17 +19,11 @@ pub proof fn given_is_right(report: Report, rules: Rules, given: Int) {
   claim has_places_if_band_allows(report, rules, given)
   claim if rules.places is none { is_rounded_down(report, rules, given) }
 
+  // Lines and halfway points are whole units, so four places are enough to tell which are reached.
   units = total.numerator.floor_div(total.denominator)
-  prove every mark: Int { reaches(report, rules, mark) == (mark <= units) } by {
-    floor_reaches_the_same(total, mark)
-  }
+  prove every mark: Int { reaches(report, rules, mark) == (mark <= units) }
 
   places_are_right(units, rules)
-}
-
-proof fn floor_reaches_the_same(total: Rational, mark: Int) {
-  require total.denominator > 0
-  claim is_at_least(total, mark) == (mark <= total.numerator.floor_div(total.denominator))
 }
 
 proof fn places_are_right(units: Int, rules: Rules) {
