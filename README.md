@@ -81,6 +81,39 @@ and multiply together their numbers of categories. If that's over 1,024, a weigh
 with `:too_many_combinations`. So ten substitutes may each cross two categories, or six may cross
 three. Those that stay in one category don't count, and sums and ratios have no such limit.
 
+## Fewer places
+A percentage has four places, and is rounded down. For a ratio or a weighted total, set the rules'
+`places` to 0, 1, 2 or 3 to get the nearest number with that many instead:
+
+```stet
+import school/counted { Category, Result, Rules }
+
+fn main() {
+  rules = Rules { goal: :ratio, categories: [Category { name: "work", quota: :all }], places: 1 }
+  results = [Result { name: "Quiz", category: "work", score: :scored(2), possible: 3 }]
+  Console.print("{counted.select(results, rules).total}")  // 66.7%
+}
+```
+
+The report's `total` is that number, and its text has no trailing zeros. It's rounded once, from the
+exact total, with anything on top already added. A half goes toward the higher number, so to 0 places
+84.5% is 85%, and -2.5% is -2%. Nothing else in the report changes: the same results count, the band
+goes by the exact total, and the points, the breakdown and scaled scores keep their four places.
+
+**Rounding never crosses a band's line,** so the total and the band on a card always agree. If the
+nearest number is across one, the total is rounded the other way. If that's across one too, it keeps
+its four places.
+
+| Bands start at | Exact total | To 0 places |
+|-|-|-|
+| There are none | 89.6% | 90% |
+| A 90, B 80 | 89.6% | 89%, a B |
+| A 89.5, B 79.5 | 89.6% | 90%, an A |
+| A 93.3, B 83.3 | 93.4% | 94%, an A |
+| A 89.7, B 89.3 | 89.6% | 89.6%, a B |
+
+So if all that rounds to 90% should get an A, start that band at 89.5.
+
 ## The input
 A **Result** has a name of its own, a category, a score and its points possible, which are its
 weight. Points are exact, with up to four decimal places.
@@ -106,7 +139,8 @@ A substitute doesn't count in its own right. If a final both counts and stands i
 midterm, enter it twice under two names, once as a substitute.
 
 The **Rules** have a `goal`, which is `:sum` (points earned), `:ratio` (points earned over points
-possible, across all categories) or `:weighted`, a quota for each category, and any bands.
+possible, across all categories) or `:weighted`, a quota for each category, any bands, and `places`
+if you want fewer than four.
 
 | A category's `quota` | Means |
 |-|-|
@@ -132,8 +166,8 @@ and not dropped, where either gives the same ratio.
 A **Band** has a name and the lowest total in it: points for a sum, and otherwise a percentage.
 
 ## The report
-- `total` is `:sum(points)`, `:percent(p)` rounded down to four places, or `:nothing_possible` if no
-  permitted selection has a percentage.
+- `total` is `:sum(points)`, `:percent(p)`, or `:nothing_possible` if no permitted selection has a
+  percentage. `p` is rounded down to four places, unless the rules ask for fewer.
 - `earned` and `possible` are the exact points of all that counts. A sum or a ratio follows from them.
 - A weighted total follows from `breakdown` instead, which has each category's `earned`, `possible`
   and `is_left_out`, in the order of the rules. A replacement is in the category of its miss. For a
@@ -147,12 +181,15 @@ A **Band** has a name and the lowest total in it: points for a sum, and otherwis
 `select` fails with a `Problem` if two results or two categories have the same name, a name is
 unknown, a substitute names a substitute, two bands start at the same total, points possible are
 negative, or a category has more compulsory results than its `:best(n)`. It also fails if the points
-add up to more than 10^14, or the percentage is beyond about 9 × 10^14. Signs are ignored in
+add up to more than 10^14, or the rounded percentage is beyond about 9 × 10^14. Signs are ignored in
 that sum, and a substitute counts for the largest of its own score and its scaled scores for the
 misses that it names.
 
 For a weighted total, it also fails if a weight is zero or less, a category has no share, or the
 substitutes are over their limit. For a sum or a ratio, it fails if a category has a share.
+
+It fails with `:places_out_of_range(n)` if `places` isn't from 0 to 3, and with `:unexpected_places`
+if the rules ask for places with a sum.
 
 ## How sure it is
 **Proved, for every input:**
@@ -171,18 +208,26 @@ substitutes are over their limit. For a sum or a ratio, it fails if a category h
 - A replacement earns what `scaled_score` returns, which is above zero. Rounding never lowers that,
   and raises it by less than 0.0001.
 - `earned` and `possible` are the sums over the results that count and the replacements, a sum or a
-  ratio is worked out from them exactly before it's rounded down, and the band is the highest one
+  ratio is worked out from them exactly before it's rounded, and the band is the highest one
   that the exact total reaches.
 
 All of that holds for a weighted total too, apart from what names a sum or a ratio. So does this:
 - The breakdown has the points of what counts in each category, and shows one as left out just if it
   has a weight and no points possible.
-- The total is exactly what the shares and the breakdown work out to, rounded down once.
+- The total is exactly what the shares and the breakdown work out to, rounded once.
 - No selection that the rules allow has a better total, or the same one with less weight left out.
   There's no total only if none of them has one.
 - A weighted category with no results, or only excused ones, is left out, and the breakdown works out
   to the same total without it.
 - Input is refused for the limit on substitutes only if it's over 1,024, and never gets a report then.
+
+And of rounding, for a ratio or a weighted total:
+- If the rules don't ask for places, the total is the exact one, rounded down to four.
+- If they do, it's the nearest number with that many, with a half going up, unless that's across a
+  band's line. It has more places only if no number in its band has so few.
+- It's less than one step from the exact total, and on the same side of every band's line. A step is
+  1 for whole percents, 0.1 for one place, and so on.
+- Two reports whose input differs only in `places` give every result the same status.
 
 **Where the proofs stop.** They take the rules to mean what
 [selection/meaning.stet](selection/meaning.stet) says, and valid input to be what
@@ -196,7 +241,8 @@ always to pass.
 optional drop or replacement that doesn't raise it, and that the later of two like results is dropped
 first. Of the ties within a weighted total's categories, only the second of those is tested. Random
 cases of up to twelve results are compared with a model that tries every selection, for each kind of
-total, which also checks the definitions that the proofs use.
+total, which also checks the definitions that the proofs use. Their rounding is compared too, with
+bands close to the total.
 
 ## Speed
 These times were measured on one machine, and no bound is proved. They depend most on whether any
