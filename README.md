@@ -200,34 +200,41 @@ if the rules ask for places with a sum.
 - No selection that the rules allow has a better sum, or a better ratio, with the substitutes scaled.
 - Of those with the best ratio, the report's has the most points possible. If none has a ratio, the
   report's has the best sum.
-- Each category keeps to its quota, and `:must_drop` never leaves nothing in one that had a result.
-- A compulsory result counts, unless it's excused, or it's missed and its substitute counts.
+- Each category keeps to its quota, and `:must_drop` never takes its last result.
+- A compulsory result is never dropped, though it may be excused, or missed and then replaced.
 - An excused result is in neither the points earned nor the points possible.
 - Only a missed result is replaced, by a substitute that names it, and no substitute is used twice.
 - A miss that's replaced keeps its points possible, and the substitute adds none.
 - A replacement earns what `scaled_score` returns, which is above zero. Rounding never lowers that,
   and raises it by less than 0.0001.
-- `earned` and `possible` are the sums over the results that count and the replacements, a sum or a
-  ratio is worked out from them exactly before it's rounded, and the band is the highest one
-  that the exact total reaches.
+- `earned` and `possible` are exactly the points of the results that count and the replacements.
+- A sum or a ratio is worked out exactly from those two, before any rounding.
+- The band is the highest one that the exact total reaches.
 
 All of that holds for a weighted total too, apart from what names a sum or a ratio. So does this:
-- The breakdown has the points of what counts in each category, and shows one as left out just if it
-  has a weight and no points possible.
+- The breakdown has the points of what counts in each category. A category is shown as left out
+  exactly when it has a weight, and nothing that counts in it has points possible.
 - The total is exactly what the shares and the breakdown work out to, rounded once.
 - No selection that the rules allow has a better total, or the same one with less weight left out.
   There's no total only if none of them has one.
 - A weighted category with no results, or only excused ones, is left out, and the breakdown works out
   to the same total without it.
-- Input is refused for the limit on substitutes only if it's over 1,024, and never gets a report then.
+- Input that's over the limit of 1,024 on substitutes is refused, and no other is refused for that.
 
 And of rounding, for a ratio or a weighted total:
 - If the rules don't ask for places, the total is the exact one, rounded down to four.
 - If they do, it's the nearest number with that many, with a half going up, unless that's across a
-  band's line. It has more places only if no number in its band has so few.
+  band's line. It keeps four places only if its band has no number with the places asked for.
 - It's less than one step from the exact total, and on the same side of every band's line. A step is
   1 for whole percents, 0.1 for one place, and so on.
 - Two reports whose input differs only in `places` give every result the same status.
+
+**A result that's kept isn't always in the total.** A compulsory result, or the one that `:must_drop`
+or `:best(n)` keeps, may be extra credit or a penalty with no points possible. If a weighted category
+keeps nothing else, it's left out, and those points with it, though they're shown as counted. So
+beside extra credit, `:must_drop(1)` can drop a category's only exam. A ratio that can keep nothing
+else has no total. To make a penalty stick in a weighted total, put it in a category that's on top,
+with the quota `:all`.
 
 **Where the proofs stop.** They take the rules to mean what
 [selection/meaning.stet](selection/meaning.stet) says, and valid input to be what
@@ -237,12 +244,16 @@ its big integers, assume that memory doesn't run out, and don't say how long a c
 **Checked on every call.** Each answer of the search also goes through an audit, which is proved
 always to pass.
 
-**Only tested.** The text of a `Problem` or a `Total`, and two rules on ties: that a sum makes no
-optional drop or replacement that doesn't raise it, and that the later of two like results is dropped
-first. Of the ties within a weighted total's categories, only the second of those is tested. Random
-cases of up to twelve results are compared with a model that tries every selection, for each kind of
-total, which also checks the definitions that the proofs use. Their rounding is compared too, with
-bands close to the total.
+**Only tested:**
+- The text of a `Problem` or a `Total`.
+- Of two scored results that are alike but for their names, the later one is dropped first.
+- A sum makes no optional drop or replacement that doesn't raise it.
+
+How other ties go within a weighted total's categories is neither proved nor in the tests.
+
+The tests also compare random cases of up to twelve results with a model that tries every selection.
+That covers each kind of total, and rounding close to a band's line, and so checks the definitions
+that the proofs use.
 
 ## Speed
 These times were measured on one machine, and no bound is proved. They depend most on whether any
