@@ -38,3 +38,53 @@ These follow the rules as README.md and NOTES.md give them, but could hurt a use
    A ratio of 10,000 results, in which each substitute names only its own two misses, of 10 and 100,
    took 22 s under `:must_drop(1666)`, and 0.1 s under `:all`. Both are beyond the sizes that the
    tickets ask for.
+
+## 2027-01-08, at 2dc3cdb
+**One bug found.** No wrong total was found.
+
+### The bug: a program that imports the package can't be released
+- **Input.** Run `stet new app tool`, empty its src/ and test/, and run `stet add DIR school/counted`
+  there. Save README.md's first example as src/main.stet, and run `stet release`.
+- **The right answer** is a release. SPEC.md asks for "a package that other programs import", and
+  the example has no claim or `must` line of its own. The same steps give one with the package at
+  ffe0af1, before weighted totals.
+- **What it did.** It built nothing, and exited with 1 after about 50 s. The program's `stet prove`
+  fails on the same two claims, even with `--thorough`.
+  ```
+  release: FAILED: 2 claims aren't proved (deps/school.counted/selection/best_proof.stet:124, deps/school.counted/selection/rounding_proof.stet:18).
+  ```
+  Each says "The search reached its limit". At a4ae114, before places, just the first one fails.
+- It happens with an empty STET_CACHE too, and copying proofs/ into the program doesn't help. It's
+  easy to miss: the program's `stet run`, `stet build` and `stet prove deps` pass, and so do the
+  package's own `stet prove --thorough` and `stet release`.
+
+### What else was tried
+- 20,000 inputs of 15 to 82 results, too many to try every selection, against a new exact solver.
+  They had up to 30 categories, points up to 10^12, the largest weights, near ties, penalties and
+  extra credit. The totals' texts agreed, as did a ratio's points and the weight left out. Each sum
+  made the fewest drops and replacements that it could.
+- A search that bred slow inputs: 4,000 weighted ones of 200 results, and 230 sums and ratios of
+  1,000. The slowest of the second kind took about 4 s. For the first, see below.
+- 60 weighted inputs of 100,000 results, made to take many rounds. The slowest took 0.9 s.
+- Substitutes on top, scaled scores at fewer places, and NOTES.md's advice on low-point scoring.
+
+### For the owner to decide
+The last review's four are still open. Of these, the worst is first.
+
+1. **In low-point scoring, missing a race beats winning it.** NOTES.md says to negate the scores, but
+   a miss earns 0, which is then the best score. In a sum under `:best(2)`, places 1, 2 and 3 give
+   -3. A win and two misses give 0, with the win dropped, and a make-up is never used. Should that
+   advice say to enter a miss as a penalty score?
+2. **On top, points possible do matter if there's a make-up.** README.md says that they don't, but
+   the scaling uses them. In its weighted course, a Talk that scored 2 gives 73.4%, whether it's out
+   of 0, 2 or 100. If it's missed and has a make-up of 2/2, those give 71.4%, 73.4% and 171.4%.
+   Should a make-up on top be scaled?
+3. **A weighted total of 1,000 results can take over a minute,** with ordinary numbers. Two
+   categories of equal weight and `:may_drop(2)` each have 250 misses of 10 to 100, and 200 make-ups
+   of 50 to 95 out of 100 that name all of those. Ten more, of 80 to 100, name all 500, and the other
+   90 results are scored. Two draws took 72 s and 76 s, and their ratios 0.1 s. No ticket gives a
+   time for this, and README.md's only one for a thousand such results is 2.4 s.
+4. **200 results can take 15 s,** where the ticket on weights asks for under ten, and README.md's
+   slowest is 8 s. The input is contrived. A, of weight 1 and `:may_drop(2)`, has 78 misses of 0, two
+   of 1,000, and 100 substitutes of 1/0 to 100/0 that name all 80. B, of weight 10 and `:all`, has
+   ten misses of 1,000. Ten substitutes of 1000/0 name all 90 misses.
