@@ -27,3 +27,25 @@ for example in $(seq "$examples"); do
     inside
   ' README.md | release "example$example"
 done
+
+# This one calls all of the package. An importer doesn't get proofs/, so a proof that only just
+# passes here can fail there. The cure is a step in that proof.
+release everything <<'END'
+import school/counted { Result, Rules }
+
+pub fn describe(results: [Result], rules: Rules) -> Text {
+  report = counted.select(results, rules) catch problem { return "{problem}" }
+  var text = "{report.total}"
+  for at, status in report.statuses {
+    if status is :replaces(miss) {
+      text.add(" {results[at].scaled_score(results[miss])}")
+    } else if status.counts() {
+      text.add(" {results[at].earned()}")
+    }
+  }
+
+  text
+}
+
+fn main() { Console.print(describe([], Rules { goal: :sum, categories: [] })) }
+END
