@@ -11,7 +11,7 @@ import ./meaning {
 }
 import ./search
 import ./sheet { Sheet }
-import ./validity { all_earned, all_possible, largest_score }
+import ./validity { all_earned, all_possible, have_weights, largest_score }
 import ./valuation { Rates, Valuation, has_weight, is_valuation_for, value_at, value_of }
 
 pub data Selection {

@@ -123,6 +123,31 @@ proof fn when_points_are_possible(sheet: Sheet, statuses: [Status]) {
   claim possible_by(sheet.results, statuses) >= 0
   claim (possible_by(sheet.results, statuses) > 0)
     == any at in 0..statuses.size { has_weight(sheet.results, statuses, at) }
+
+  // A substitute's points possible are in the sum at its miss.
+  prove every at in 0..statuses.size {
+    if has_weight(sheet.results, statuses, at) { possible_by(sheet.results, statuses) > 0 }
+  } by {
+    place = if statuses[at] is :replaces(miss) { miss } else { at }
+    prove has_fitting_status(sheet.results, statuses, at)
+    one_is_within_possible(sheet.results, statuses, place)
+  }
+
+  // And a miss that's replaced has its weight at its substitute.
+  prove every at in 0..statuses.size {
+    if possible_at(sheet.results, statuses, at) > 0 {
+      any other in 0..statuses.size { has_weight(sheet.results, statuses, other) }
+    }
+  } by {
+    counting = if statuses[at] is :replaced_by(substitute) { substitute } else { at }
+    prove has_fitting_status(sheet.results, statuses, at)
+    prove has_weight(sheet.results, statuses, counting)
+  }
+}
+
+proof fn one_is_within_possible(results: [Result], statuses: [Status], at: Int) {
+  require have_weights(results), statuses.size == results.size, 0 <= at < results.size
+  claim possible_at(results, statuses, at) <= possible_by(results, statuses)
 }
 
 // How far a ratio is below the highest that there can be, in steps so fine that any two differ by

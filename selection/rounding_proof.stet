@@ -21,9 +21,47 @@ pub proof fn given_is_right(report: Report, rules: Rules, given: Int) {
 
   // Lines and halfway points are whole units, so four places are enough to tell which are reached.
   units = total.numerator.floor_div(total.denominator)
-  prove every mark: Int { reaches(report, rules, mark) == (mark <= units) }
-
+  step = step_of(rules.places)
+  prove is_rounded_down(report, rules, units)
   places_are_right(units, rules)
+
+  // An `every` over Int only covers 64 bits, so each mark that may be beyond those is named.
+  prove is_within_a_step(report, rules, given) by {
+    reaches_up_to(report, rules, units, given - step + 1)
+    reaches_up_to(report, rules, units, given + step)
+  }
+
+  prove every nearest: Int {
+    reaches(report, rules, nearest - step / 2) == (nearest - step / 2 <= units)
+      and reaches(report, rules, nearest + step / 2) == (nearest + step / 2 <= units)
+  } by {
+    reaches_up_to(report, rules, units, nearest - step / 2)
+    reaches_up_to(report, rules, units, nearest + step / 2)
+  }
+
+  // A number is in the exact total's band if it's in that of the four places.
+  same_band(report, rules, units, given)
+  prove every other: Int {
+    is_in_band_of(report, rules, other) == crosses_no_line(rules.bands, units, other)
+  } by {
+    same_band(report, rules, units, other)
+  }
+}
+
+proof fn reaches_up_to(report: Report, rules: Rules, units: Int, mark: Int) {
+  require is_rounded_down(report, rules, units)
+  claim reaches(report, rules, mark) == (mark <= units)
+}
+
+proof fn same_band(report: Report, rules: Rules, units: Int, other: Int) {
+  require is_rounded_down(report, rules, units)
+  claim is_in_band_of(report, rules, other) == crosses_no_line(rules.bands, units, other)
+
+  prove every band in rules.bands {
+    reaches(report, rules, band.from.units) == (band.from.units <= units)
+  } by {
+    reaches_up_to(report, rules, units, band.from.units)
+  }
 }
 
 proof fn places_are_right(units: Int, rules: Rules) {
