@@ -56,9 +56,9 @@ pub fn confirms(
   proved require is_valuation_for(sheet.results, valuation) and has_bounded_ceilings(evidence)
   claim never panics
   claim if is_convincing(sheet, valuation, statuses, evidence) { result }
-  claim if result { is_permitted(sheet.results, sheet.categories, statuses) }
+  claim if result { sheet.permits(statuses) }
   claim every other: List<Status> {
-    if result and is_permitted(sheet.results, sheet.categories, other) {
+    if result and sheet.permits(other) {
       value_of(sheet.results, valuation, other) <= value_of(sheet.results, valuation, statuses)
     }
   }
@@ -88,7 +88,7 @@ pub fn confirms(
   proof {
     meets_ceilings(sheet, valuation, evidence, statuses)
     prove every other: List<Status> {
-      if is_permitted(sheet.results, sheet.categories, other) {
+      if sheet.permits(other) {
         value_of(sheet.results, valuation, other) <= value_of(sheet.results, valuation, statuses)
       }
     } by {

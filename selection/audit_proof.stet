@@ -178,7 +178,7 @@ proof fn stays_under_ceilings(
   evidence: Evidence,
   statuses: [Status],
 ) {
-  require fits(sheet, valuation, evidence), is_permitted(sheet.results, sheet.categories, statuses)
+  require fits(sheet, valuation, evidence), sheet.permits(statuses)
   require every at in 0..sheet.results.size { covers(sheet, valuation, evidence, at) }
   claim value_of(sheet.results, valuation, statuses) + total_credit(sheet, evidence, statuses)
     <= range_list(0, sheet.results.size).sum(at => evidence.ceilings[at])
@@ -224,7 +224,7 @@ proof fn meets_ceilings(
 
 proof fn gets_least_credit(sheet: Sheet, evidence: Evidence, statuses: [Status], other: [Status]) {
   require statuses.size == sheet.results.size, evidence.drop_values.size == sheet.categories.size
-  require is_permitted(sheet.results, sheet.categories, other)
+  require sheet.permits(other)
   require every at in 0..sheet.categories.size {
     has_least_credit(
       sheet.drops[at],

@@ -38,7 +38,7 @@ pub fn best_sum(sheet: Sheet) -> Selection {
 pub fn without_weight(sheet: Sheet) -> Selection? {
   claim if result is some(found) { is_sound(sheet, found) and found.possible == 0 }
   claim every other: List<Status> {
-    if result is none and is_allowed(sheet, other) { possible_by(sheet.results, other) > 0 }
+    if result is none and sheet.permits(other) { possible_by(sheet.results, other) > 0 }
   }
 
   lightest = best_at(sheet, Rates { earned: 0, possible: -1 })
@@ -130,7 +130,7 @@ fn best_rival(sheet: Sheet, rates: Rates) -> Selection? {
   }
 
   claim every other: List<Status> {
-    if is_allowed(sheet, other) and possible_by(sheet.results, other) > 0 {
+    if sheet.permits(other) and possible_by(sheet.results, other) > 0 {
       exact_worth(sheet.results, rates, other)
         <= if result is some(rival) { exact_worth(sheet.results, rates, rival.statuses) } else { 0 }
     }
@@ -189,14 +189,12 @@ fn cheapest_to_count(
   proved require are_modest(rates) and is_untried.size == sheet.results.size
   proved require is_modest_worth(most) and to_beat >= 0
   proved require every other: List<Status> {
-    if is_allowed(sheet, other) { exact_worth(sheet.results, rates, other) <= most }
+    if sheet.permits(other) { exact_worth(sheet.results, rates, other) <= most }
   }
 
   claim if result is some(at) { at < is_untried.size and is_untried[at] }
   claim every other: List<Status> {
-    if result is none
-        and is_allowed(sheet, other)
-        and weighs_any(sheet.results, is_untried, other) {
+    if result is none and sheet.permits(other) and weighs_any(sheet.results, is_untried, other) {
       exact_worth(sheet.results, rates, other) <= to_beat
     }
   }
@@ -247,7 +245,7 @@ fn allowing(sheet: Sheet, rates: Rates, is_untried: [Bool], allowance: i128) -> 
 
   // If none of them counts even so, each costs more than the allowance.
   claim every other: List<Status> {
-    if is_allowed(sheet, other)
+    if sheet.permits(other)
         and weighs_any(sheet.results, is_untried, other)
         and not weighs_any(sheet.results, is_untried, result.statuses) {
       exact_worth(sheet.results, rates, other) + allowance
@@ -262,7 +260,7 @@ fn allowing(sheet: Sheet, rates: Rates, is_untried: [Bool], allowance: i128) -> 
   }
 
   prove every other: List<Status> {
-    if is_allowed(sheet, other) {
+    if sheet.permits(other) {
       if weighs_any(sheet.results, is_untried, other) {
         value_of(sheet.results, doubled, other)
           >= 2 * exact_worth(sheet.results, rates, other) + bonus
@@ -286,7 +284,7 @@ fn favoring(sheet: Sheet, rates: Rates, at: Size, most: i128) -> Selection {
     and is_modest_worth(most)
     and most >= 0
   proved require every other: List<Status> {
-    if is_allowed(sheet, other) { exact_worth(sheet.results, rates, other) <= most }
+    if sheet.permits(other) { exact_worth(sheet.results, rates, other) <= most }
   }
 
   claim is_sound(sheet, result)
@@ -304,7 +302,7 @@ fn favoring(sheet: Sheet, rates: Rates, at: Size, most: i128) -> Selection {
   var favored = without_bonuses(sheet, rates)
   favored.bonuses[at] = most
   prove every other: List<Status> {
-    if is_allowed(sheet, other) {
+    if sheet.permits(other) {
       value_of(sheet.results, favored, other)
         == exact_worth(sheet.results, rates, other)
           + (if has_weight(sheet.results, other, at) { most } else { 0 })
@@ -321,14 +319,14 @@ fn best_at(sheet: Sheet, rates: Rates) -> Selection {
   proved require are_modest(rates)
   claim is_sound(sheet, result)
   claim every other: List<Status> {
-    if is_allowed(sheet, other) {
+    if sheet.permits(other) {
       exact_worth(sheet.results, rates, other) <= exact_worth(sheet.results, rates, result.statuses)
     }
   }
 
   plain = without_bonuses(sheet, rates)
   prove every other: List<Status> {
-    if is_allowed(sheet, other) {
+    if sheet.permits(other) {
       value_of(sheet.results, plain, other) == exact_worth(sheet.results, rates, other)
     }
   } by {
@@ -354,7 +352,7 @@ fn most_valuable(sheet: Sheet, valuation: Valuation) -> Selection {
   claim never panics
   claim is_sound(sheet, result)
   claim every other: List<Status> {
-    if is_allowed(sheet, other) {
+    if sheet.permits(other) {
       value_of(sheet.results, valuation, other)
         <= value_of(sheet.results, valuation, result.statuses)
     }
@@ -371,7 +369,7 @@ fn most_valuable(sheet: Sheet, valuation: Valuation) -> Selection {
 
 // Adds up the points of a permitted selection.
 pub fn Selection.of(sheet: Sheet, take statuses: List<Status>) -> Selection {
-  proved require is_allowed(sheet, statuses)
+  proved require sheet.permits(statuses)
   claim is_sound(sheet, result) and result.statuses == statuses
 
   var earned: Points = 0, possible: Points = 0

@@ -2,13 +2,9 @@
 
 part of best
 
-spec fn is_allowed(sheet: Sheet, statuses: [Status]) -> Bool {
-  is_permitted(sheet.results, sheet.categories, statuses)
-}
-
 // The selection is permitted, and its points are those of the results that count.
 pub spec fn is_sound(sheet: Sheet, selection: Selection) -> Bool {
-  is_allowed(sheet, selection.statuses)
+  sheet.permits(selection.statuses)
     and selection.earned.units == earned_by(sheet.results, selection.statuses)
     and selection.possible.units == possible_by(sheet.results, selection.statuses)
     and selection.possible >= 0
@@ -42,7 +38,7 @@ spec fn gains_at_most(sheet: Sheet, rates: Rates, at: Int, gain: Int) -> Bool {
   require 0 <= at < sheet.results.size
 
   every other: List<Status> {
-    if is_allowed(sheet, other) and has_weight(sheet.results, other, at) {
+    if sheet.permits(other) and has_weight(sheet.results, other, at) {
       exact_worth(sheet.results, rates, other) <= gain
     }
   }
@@ -119,7 +115,7 @@ proof fn bonuses_add_up(
 }
 
 proof fn when_points_are_possible(sheet: Sheet, statuses: [Status]) {
-  require is_allowed(sheet, statuses)
+  require sheet.permits(statuses)
   claim possible_by(sheet.results, statuses) >= 0
   claim (possible_by(sheet.results, statuses) > 0)
     == any at in 0..statuses.size { has_weight(sheet.results, statuses, at) }
@@ -192,7 +188,7 @@ proof fn widest_is_weightiest(sheet: Sheet, rates: Rates, rival: Selection) {
   require rates.earned > 0, is_sound(sheet, rival), rival.possible > 0
   require exact_worth(sheet.results, rates, rival.statuses) > 0
   require every other: List<Status> {
-    if is_allowed(sheet, other) and possible_by(sheet.results, other) > 0 {
+    if sheet.permits(other) and possible_by(sheet.results, other) > 0 {
       exact_worth(sheet.results, rates, other) <= exact_worth(sheet.results, rates, rival.statuses)
     }
   }
@@ -200,7 +196,7 @@ proof fn widest_is_weightiest(sheet: Sheet, rates: Rates, rival: Selection) {
   claim is_weightiest(sheet.results, sheet.categories, rival.earned, rival.possible)
 
   prove every other: List<Status> {
-    if is_allowed(sheet, other) and possible_by(sheet.results, other) > rival.possible.units {
+    if sheet.permits(other) and possible_by(sheet.results, other) > rival.possible.units {
       earned_by(sheet.results, other) * rival.possible.units
         < rival.earned.units * possible_by(sheet.results, other)
     }

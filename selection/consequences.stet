@@ -108,7 +108,7 @@ proof fn no_weight_adds_nothing(tallies: [Tally], at: Int) {
 
 // Ordinary scores give from 0 to 100%, and what's on top is within the limit on points.
 pub proof fn ordinary_total_fits(sheet: Sheet, statuses: [Status], rules: Rules) {
-  require is_permitted(sheet.results, sheet.categories, statuses), are_ordinary(sheet.results)
+  require sheet.permits(statuses), are_ordinary(sheet.results)
   require have_shares(sheet.categories)
 
   spec tallies = tallies_of(sheet.results, sheet.categories, statuses)

@@ -38,8 +38,7 @@ pub spec fn Group.is_for(self, sheet: Sheet, category: Int) -> Bool {
       true
     })
     and every other: List<Status> {
-      if is_permitted(sheet.results, sheet.categories, other)
-          and keeps_to(sheet, category, @members, other) {
+      if sheet.permits(other) and keeps_to(sheet, category, @members, other) {
         is_within(tally_in(sheet, category, other), @choice())
       }
     }
@@ -171,10 +170,9 @@ pub fn Group.new(
   results = sheet.results_for(category, members)
   alone = sheet.narrowed(category, members, results)
   prove every other: List<Status> {
-    if is_permitted(sheet.results, sheet.categories, other)
-        and keeps_to(sheet, category, members, other) {
+    if sheet.permits(other) and keeps_to(sheet, category, members, other) {
       any local: List<Status> {
-        is_permitted(alone.results, alone.categories, local)
+        alone.permits(local)
           and earned_by(alone.results, local) == tally_in(sheet, category, other).earned
           and 0 <= possible_by(alone.results, local) == tally_in(sheet, category, other).possible
       }
@@ -196,15 +194,12 @@ fn emptied_of(alone: Sheet) -> Selection? {
   proved require alone.categories.size == 1
   claim if result is some(found) { is_sound(alone, found) and found.possible == 0 }
   claim every other: List<Status> {
-    if result is none and is_permitted(alone.results, alone.categories, other) {
-      possible_by(alone.results, other) > 0
-    }
+    if result is none and alone.permits(other) { possible_by(alone.results, other) > 0 }
   }
 
   with_weight = alone.results.count(entry => takes_a_place(entry) and entry.possible > 0)
   prove every other: List<Status> {
-    if is_permitted(alone.results, alone.categories, other)
-        and possible_by(alone.results, other) <= 0 {
+    if alone.permits(other) and possible_by(alone.results, other) <= 0 {
       with_weight <= alone.drops[0].most
     }
   } by {

@@ -214,8 +214,7 @@ proof fn mirrored_status_fits(
 }
 
 proof fn seen_is_permitted(sheet: Sheet, category: Int, members: [Size], statuses: [Status]) {
-  require sheet.are_members(category, members),
-    is_permitted(sheet.results, sheet.categories, statuses)
+  require sheet.are_members(category, members), sheet.permits(statuses)
   require keeps_to(sheet, category, members, statuses)
 
   spec results = sheet.member_results(category, members)
@@ -237,7 +236,7 @@ proof fn seen_is_permitted(sheet: Sheet, category: Int, members: [Size], statuse
 
 // A selection with no points possible has dropped every result that has some.
 proof fn emptying_drops_all(alone: Sheet, statuses: [Status]) {
-  require alone.categories.size == 1, is_permitted(alone.results, alone.categories, statuses)
+  require alone.categories.size == 1, alone.permits(statuses)
   require possible_by(alone.results, statuses) <= 0
   claim alone.results.count(entry => is_entered(entry) and entry.possible > 0)
     <= alone.drops[0].most

@@ -2,10 +2,10 @@
 
 part sheet_proof
 
-import ../counted { Category, Points, Problem, Quota, Result, max_points }
+import ../counted { Category, Points, Problem, Quota, Result, Status, max_points }
 import ./meaning {
-  allows, can_replace, earned_in_place, entered_in, is_entered, is_optional, optional_in,
-  stands_in_for,
+  allows, can_replace, earned_in_place, entered_in, is_entered, is_optional, is_permitted,
+  optional_in, stands_in_for,
 }
 import ./subsets { is_subset, no_greater_sum, same_sum }
 import ./validity {
@@ -46,6 +46,10 @@ pub type Sheet {
 
   claim @drops.size == @categories.size
   claim every at in 0..@categories.size { are_drops_of(@categories[at], @results, @drops[at]) }
+
+pub spec fn Sheet.permits(self, statuses: [Status]) -> Bool {
+  is_permitted(@results, @categories, statuses)
+}
 
 spec fn are_categories_of(results: [Result], categories: [Category], category_of: [Size]) -> Bool {
   category_of.size == results.size and every at in 0..results.size {

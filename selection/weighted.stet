@@ -37,7 +37,7 @@ type Seating =
 
 // The selection is permitted, and the breakdown and the standing are its own.
 pub spec fn Outcome.is_sound(self, sheet: Sheet) -> Bool {
-  is_permitted(sheet.results, sheet.categories, @statuses)
+  sheet.permits(@statuses)
     and is_breakdown_of(sheet.results, sheet.categories, @statuses, @breakdown)
     and is_standing_of(@standing, tallies_shown(sheet.categories, @breakdown))
 }
@@ -57,7 +57,7 @@ pub fn best_weighted(sheet: Sheet, members: [List<Size>]) -> Outcome {
     invariant every open in drafts { open.is_sound(sheet) }
     invariant if best is some(found) { found.is_sound(sheet) } else { drafts.size > 0 }
     invariant every other: List<Status> {
-      if is_permitted(sheet.results, sheet.categories, other) {
+      if sheet.permits(other) {
         is_ruled_out(sheet, best, other) or any open in drafts { covers(sheet, open.groups, other) }
       }
     }
@@ -78,7 +78,7 @@ fn Draft.follow(self, sheet: Sheet, edit best: Outcome?) -> List<Draft> {
   claim if best is some(found) { found.is_sound(sheet) } else { result.size > 0 }
   claim result.sum(draft => work_in(sheet, draft)) < work_in(sheet, self)
   claim every other: List<Status> {
-    if is_permitted(sheet.results, sheet.categories, other)
+    if sheet.permits(other)
         and (is_ruled_out(sheet, old best, other) or covers(sheet, @groups, other)) {
       is_ruled_out(sheet, best, other) or any draft in result { covers(sheet, draft.groups, other) }
     }
@@ -120,12 +120,12 @@ fn Draft.first(sheet: Sheet, members: [List<Size>]) -> Draft {
   proved require have_shares(sheet.categories) and are_all_members(sheet, members)
   claim result.is_sound(sheet)
   claim every other: List<Status> {
-    if is_permitted(sheet.results, sheet.categories, other) { covers(sheet, result.groups, other) }
+    if sheet.permits(other) { covers(sheet, result.groups, other) }
   }
 
   groups = List.filled_by(members.size, at => Frozen.of(Group.new(sheet, at, members[at])))
   prove every other: List<Status> {
-    if is_permitted(sheet.results, sheet.categories, other) { covers(sheet, groups, other) }
+    if sheet.permits(other) { covers(sheet, groups, other) }
   } by {
     prove every at in 0..members.size { keeps_to(sheet, at, members[at], other) } by {
       all_members_cover(sheet, members, at, other)
@@ -142,7 +142,7 @@ fn Draft.new(sheet: Sheet, take groups: List<Frozen<Group>>) -> Draft {
   choices = groups.map(group => group.choice())
   breakdown = best_breakdown(sheet.categories, choices)
   prove every other: List<Status> {
-    if is_permitted(sheet.results, sheet.categories, other) and covers(sheet, groups, other) {
+    if sheet.permits(other) and covers(sheet, groups, other) {
       are_within(tallies_of(sheet.results, sheet.categories, other), sheet.categories, choices)
     }
   }
@@ -222,7 +222,7 @@ fn Draft.split(self, sheet: Sheet, substitute: Size) -> List<Draft> {
   claim result.size > 0 and every draft in result { draft.is_sound(sheet) }
   claim result.sum(draft => work_in(sheet, draft)) < work_in(sheet, self)
   claim every other: List<Status> {
-    if is_permitted(sheet.results, sheet.categories, other) and covers(sheet, @groups, other) {
+    if sheet.permits(other) and covers(sheet, @groups, other) {
       any draft in result { covers(sheet, draft.groups, other) }
     }
   }
@@ -252,7 +252,7 @@ fn Draft.split(self, sheet: Sheet, substitute: Size) -> List<Draft> {
 
   proof parts_are_less_work(sheet, self, drafts)
   prove every other: List<Status> {
-    if is_permitted(sheet.results, sheet.categories, other) and covers(sheet, @groups, other) {
+    if sheet.permits(other) and covers(sheet, @groups, other) {
       any draft in drafts { covers(sheet, draft.groups, other) }
     }
   } by {

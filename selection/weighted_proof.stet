@@ -9,7 +9,7 @@ spec fn Draft.is_sound(self, sheet: Sheet) -> Bool {
   @is_shaped(sheet)
     and is_standing_of(@standing, tallies_shown(sheet.categories, @breakdown))
     and every other: List<Status> {
-      if is_permitted(sheet.results, sheet.categories, other) and covers(sheet, @groups, other) {
+      if sheet.permits(other) and covers(sheet, @groups, other) {
         not is_better(
           tallies_of(sheet.results, sheet.categories, other),
           tallies_shown(sheet.categories, @breakdown),
@@ -372,7 +372,7 @@ proof fn seated_category_adds_up(
 
 proof fn seated_is_permitted(sheet: Sheet, draft: Draft, seats: [Seat?], statuses: [Status]) {
   require draft.are_seated(sheet, seats, statuses)
-  claim is_permitted(sheet.results, sheet.categories, statuses)
+  claim sheet.permits(statuses)
   claim is_breakdown_of(sheet.results, sheet.categories, statuses, draft.breakdown)
 
   prove every at in 0..statuses.size { has_fitting_status(sheet.results, statuses, at) } by {
