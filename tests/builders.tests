@@ -26,3 +26,17 @@ pub fn by_sum(quota: Quota) -> Rules {
 }
 
 pub fn by_ratio(quota: Quota) -> Rules { Rules { ..by_sum(quota), goal: :ratio } }
+
+pub fn weighing(name: Str, weight: Points, quota: Quota = :all) -> Category {
+  Category { name, quota, share: :weight(weight) }
+}
+
+pub fn on_top(name: Str, quota: Quota = :all) -> Category {
+  Category { name, quota, share: :on_top }
+}
+
+pub fn weighted(take categories: List<Category>) -> Rules { Rules { goal: :weighted, categories } }
+
+pub fn work(category: Str, name: Str, score: Score, possible: Points) -> Result {
+  Result { name, category, score, possible }
+}

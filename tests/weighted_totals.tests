@@ -1,25 +1,13 @@
 // A weighted total averages the categories' percentages.
 
 import counted { Band, Category, Points, Quota, Result, Rules, Score, Subtotal, max_points, select }
-import ./builders { compulsory, standing_in }
-
-fn weighing(name: Str, weight: Points, quota: Quota = :all) -> Category {
-  Category { name, quota, share: :weight(weight) }
-}
-
-fn on_top(name: Str, quota: Quota = :all) -> Category { Category { name, quota, share: :on_top } }
-
-fn weighted(take categories: List<Category>) -> Rules { Rules { goal: :weighted, categories } }
+import ./builders { compulsory, on_top, standing_in, weighing, weighted, work }
 
 fn as_ratio(rules: Rules) -> Rules {
   Rules {
     goal: :ratio,
     categories: rules.categories.map(category => Category { ..category, share: none }),
   }
-}
-
-fn work(category: Str, name: Str, score: Score, possible: Points) -> Result {
-  Result { name, category, score, possible }
 }
 
 fn kept(earned: Points, possible: Points) -> Subtotal {

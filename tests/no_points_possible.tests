@@ -1,0 +1,102 @@
+// In a ratio or a weighted category, a result with no points possible is outside the quota.
+
+import counted { Category, Points, Quota, Report, Result, Rules, Score, select }
+import ./builders {
+  by_ratio, by_sum, compulsory, elsewhere, entry, on_top, scored, standing_in, weighing, weighted,
+  work,
+}
+
+const homework = work("Homework", "Problem sets", :scored(95), 100)
+
+// The results are in the category "main", which has 70% of the total.
+fn beside_homework(exams: [Result], quota: Quota) -> Report {
+  select(exams + [homework], weighted([weighing("main", 70, quota), weighing("Homework", 30)]))
+}
+
+test "extra credit doesn't get a student out of an exam" {
+  quota = each(Quota.must_drop(1), Quota.best(1))
+  (score, percent) = each((Score.missed, Points(42.5)), (Score.scored(2), Points(43.9)))
+  report = beside_homework([scored("exam", 20, 100), entry("extra", score, 0)], quota)
+  expect (report.total, report.statuses) == (:percent(percent), [:counted, :counted, :counted])
+}
+
+test "extra credit doesn't keep its category in" {
+  extra = entry("extra", each(Score.missed, Score.scored(2)), 0)
+  report = beside_homework([scored("exam", 20, 100), extra], :may_drop(1))
+  expect (report.total, report.statuses) == (:percent(95), [:dropped, :counted, :counted])
+  expect report.breakdown[0].is_left_out
+}
+
+test "missed extra credit isn't one of the best two" {
+  results = [scored("a", 90, 100), scored("b", 20, 100), entry("extra", :missed, 0)]
+  expect select(results, by_ratio(:best(2))).total == :percent(55)
+}
+
+test "extra credit takes a place in a sum, and not in a ratio" {
+  results = [
+    scored("a", 90, 100),
+    scored("b", 80, 100),
+    scored("c", 20, 100),
+    scored("extra", 5, 0),
+  ]
+  ratio = select(results, by_ratio(:best(2)))
+  expect (ratio.total, ratio.earned, ratio.possible) == (:percent(87.5), 175, 200)
+  expect ratio.statuses == [:counted, :counted, :dropped, :counted]
+
+  sum = select(results, by_sum(:best(2)))
+  expect (sum.total, sum.statuses) == (:sum(170), [:counted, :counted, :dropped, :dropped])
+}
+
+test "compulsory extra credit isn't the last result, or one too many" {
+  exam = scored("exam", 90, 100)
+  extra = compulsory(scored("extra", 1, 0))
+  quota = each(Quota.must_drop(1), Quota.best(1))
+  report = select([each(exam, compulsory(exam)), extra], by_ratio(quota))
+  expect (report.total, report.statuses) == (:percent(91), [:counted, :counted])
+}
+
+test "too many are compulsory in a sum, under best(0), or if they have points possible" {
+  results = [compulsory(scored("exam", 90, 100)), compulsory(scored("extra", 1, 0))]
+  expect select(results, by_sum(:best(1))) fails :too_many_compulsory("main")
+  expect select(
+    [scored("exam", 90, 100), results[1]],
+    by_ratio(:best(0)),
+  ) fails :too_many_compulsory("main")
+  expect select(
+    results + [compulsory(scored("quiz", 1, 10))],
+    by_ratio(:best(1)),
+  ) fails :too_many_compulsory("main")
+}
+
+test "a penalty isn't dropped from a ratio" {
+  results = [scored("a", 90, 100), scored("b", 80, 100), scored("late", -30, 0)]
+  report = select(results, by_ratio(:may_drop(1)))
+  expect (report.total, report.statuses) == (:percent(70), [:counted, :counted, :counted])
+}
+
+test "a miss with no points possible can be replaced, though it can't be dropped" {
+  make_up = standing_in(scored("make-up", 4, 0), ["extra"])
+  results = [scored("exam", 20, 100), entry("extra", :missed, 0), make_up]
+  report = select(results, by_ratio(:must_drop(1)))
+  expect (report.total, report.statuses)
+    == (:percent(24), [:counted, :replaced_by(2), :replaces(1)])
+}
+
+test "a category in which nothing has points possible keeps to its quota" {
+  results = [elsewhere(scored("exam", 80, 100)), scored("a", 2, 0), scored("b", 1.5, 0)]
+  ignored = [entry("excused", :excused, 10), standing_in(scored("make-up", 9, 10), [])]
+  report = select(results + ignored[..each(0..3)], by_ratio(:best(1)))
+  expect (report.total, report.statuses[..3]) == (:percent(82), [:counted, :counted, :dropped])
+}
+
+test "best(0) drops extra credit too" {
+  results = [elsewhere(scored("exam", 80, 100)), scored("extra", 2, 0), scored("quiz", 9, 10)]
+  report = select(results, by_ratio(:best(0)))
+  expect (report.total, report.statuses) == (:percent(80), [:counted, :dropped, :dropped])
+}
+
+test "on top, extra credit takes a place" {
+  results = [scored("talk", 2, 0), scored("essay", 3, 5), homework]
+  report = select(results, weighted([on_top("main", :best(1)), weighing("Homework", 30)]))
+  expect (report.total, report.statuses) == (:percent(98), [:dropped, :counted, :counted])
+}
