@@ -31,6 +31,9 @@
 13. The total that I'm given is less than one step from my exact total. A step is 1 for whole
     percents, 0.1 for one place, and so on.
 14. Asking for fewer places never changes which of my results count.
+15. A program that imports the package can be proved and released.
+16. In a ratio or a weighted category, a result with no points possible never lets me drop more of
+    those that have some.
 
 ## Other rules
 - A higher total is always the better one. For low-point scoring, negate the scores.

@@ -8,10 +8,11 @@ import ./selection/best { Selection, best_ratio, best_sum }
 import ./selection/consequences
 import ./selection/group
 import ./selection/meaning {
-  earned_at, earned_by, earned_in_place, entered_in, has_places_if_band_allows, is_breakdown_of,
-  is_entered, is_in_band_of, is_in_total, is_nearest_if_in_band, is_permitted, is_rounded_down,
-  is_unbeaten_ratio, is_unbeaten_sum, is_unbeaten_weighted, is_weightiest, is_within_a_step,
-  kept_weight, possible_by, reaches, score_of, tallies_shown, weighted_total,
+  dropped_with_points_in, is_percentage, with_points_in, earned_at, earned_by, earned_in_place,
+  entered_in, has_places_if_band_allows, is_breakdown_of, is_entered, is_in_band_of, is_in_total,
+  is_nearest_if_in_band, is_permitted, is_rounded_down, is_unbeaten_ratio, is_unbeaten_sum,
+  is_unbeaten_weighted, is_weightiest, is_within_a_step, kept_weight, possible_by, reaches,
+  score_of, tallies_shown, weighted_total,
 }
 import ./selection/rounding
 import ./selection/shares
@@ -312,6 +313,23 @@ pub fn select(results: [Result], rules: Rules) -> Report fails Problem {
         any at in 0..results.size {
           results[at].category == category.name
             and result.statuses[at] is (:counted | :replaced_by(_))
+        }
+      }
+    }
+  }
+
+  // In a ratio or a weighted category, a result with no points possible never lets more be dropped
+  // of those that have some.
+  claim if succeeds {
+    every category in rules.categories {
+      if is_percentage(category, rules.goal) {
+        present = with_points_in(results, category.name)
+        dropped = dropped_with_points_in(results, result.statuses, category.name)
+        match category.quota {
+          :all => dropped == 0
+          :best(count) => present - dropped >= min(count, present)
+          :may_drop(count) => dropped <= count
+          :must_drop(count) => dropped <= min(count, max(present - 1, 0))
         }
       }
     }

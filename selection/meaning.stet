@@ -1,7 +1,7 @@
 // What the rules mean, in the words that the package's claims use. None of this runs, and it calls
 // none of the code that it judges. Points are counted in their units here.
 
-import ../counted { Band, Category, Points, Report, Result, Rules, Share, Status, Subtotal }
+import ../counted { Band, Category, Goal, Points, Report, Result, Rules, Share, Status, Subtotal }
 
 // Whether the rules allow this selection.
 pub spec fn is_permitted(results: [Result], categories: [Category], statuses: [Status]) -> Bool {
@@ -81,6 +81,23 @@ pub spec fn dropped_in(results: [Result], statuses: [Status], category: Str) -> 
 
   range_list(0, results.size)
     .count(at => results[at].category == category and statuses[at] is :dropped)
+}
+
+// Whether a category's points earned are divided by points possible.
+pub spec fn is_percentage(category: Category, goal: Goal) -> Bool {
+  goal is :ratio or category.share is some(:weight(_))
+}
+
+pub spec fn with_points_in(results: [Result], category: Str) -> Int {
+  results.count(entry => entry.category == category and is_entered(entry) and entry.possible > 0)
+}
+
+pub spec fn dropped_with_points_in(results: [Result], statuses: [Status], category: Str) -> Int {
+  require statuses.size >= results.size
+
+  range_list(0, results.size).count(at => {
+    results[at].category == category and results[at].possible > 0 and statuses[at] is :dropped
+  })
 }
 
 pub spec fn is_in_total(status: Status) -> Bool { status is :counted | :replaces(_) }

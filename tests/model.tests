@@ -2,7 +2,7 @@
 // package's functions.
 
 import big { Integer }
-import counted { Category, Points, Result, Rules, Status, Subtotal }
+import counted { Category, Goal, Points, Result, Rules, Status, Subtotal }
 
 pub data Outcome { statuses: List<Status>, earned: Points, possible: Points }
 
@@ -20,7 +20,11 @@ pub fn permitted_outcomes(results: [Result], rules: Rules) -> List<Outcome> {
   }
 
   selections
-    .filter(statuses => rules.categories.all(category => meets_quota(results, statuses, category)))
+    .filter(
+      statuses => rules.categories.all(
+        category => meets_quota(results, statuses, category, rules.goal)
+      )
+    )
     .map(statuses => add_up(results, statuses, _ => true))
 }
 
@@ -82,12 +86,24 @@ pub fn has_too_many_points(results: [Result]) -> Bool {
   max(earned, possible) > Points(100_000_000_000_000).units
 }
 
-fn meets_quota(results: [Result], statuses: [Status], category: Category) -> Bool {
+fn belongs_to(entry: Result, category: Category) -> Bool {
+  entry.category == category.name
+    and entry.score is not :excused
+    and entry.role is not :substitute(_)
+}
+
+fn meets_quota(results: [Result], statuses: [Status], category: Category, goal: Goal) -> Bool {
+  is_about_all = goal is :sum
+    or category.share == :on_top
+    or category.quota == :best(0)
+    or results.all(entry => not belongs_to(entry, category) or entry.possible == 0)
+
   var kept = 0, dropped = 0, could_drop_more = false
   for at, entry in results {
-    if entry.category != category.name or statuses[at] is :excused { continue }
-    if entry.role is :substitute(_) { continue }
-    if statuses[at] is :dropped {
+    if not belongs_to(entry, category) { continue }
+    if entry.possible == 0 and not is_about_all {
+      if statuses[at] is :dropped { return false }
+    } else if statuses[at] is :dropped {
       dropped += 1
     } else {
       kept += 1
