@@ -153,12 +153,19 @@ The result that `:must_drop` leaves may be a compulsory or a missed one, but not
 substitute. `:best(0)` and `:may_drop` can empty a category, so use `:may_drop` for one that counts
 only if it helps.
 
-Extra credit with no points possible takes a place in its category's quota, like any result. To keep
-it out of that quota in a sum or a ratio, give it a category of its own, with the quota `:all`.
+**Extra credit and penalties.** In a ratio, or in a category with a weight, a result with no points
+possible always counts, unless it's excused or a substitute. If it's missed, it can still be
+replaced. The quota applies as if it weren't there, also in deciding which result is the last one,
+and whether too many are compulsory. So under `:best(2)`, 90/100, 80/100, 20/100 and 5 points of
+extra credit give 175 of 200.
 
-In a weighted total, that category needs the share `:on_top`. With a weight it would be left out, and
-the extra credit with it. Each point on top is a whole percentage point, so to raise just one
-category's percentage, put the extra credit in that category, where it takes a place in the quota.
+Such a result takes a place in the quota like any other in a sum, on top, under `:best(0)`, and in a
+category in which no result has points possible, leaving aside excused results and substitutes. To
+keep it out of a quota in a sum, give it a category of its own, with the quota `:all`.
+
+In a weighted total, a category of extra credit alone needs the share `:on_top`. With a weight it
+would be left out, and the extra credit with it. Each point on top is a whole percentage point, so to
+raise just one category's percentage, put the extra credit in that category.
 
 Of two selections with the same ratio, the one with more points possible wins. So a miss is replaced
 and not dropped, where either gives the same ratio.
@@ -201,6 +208,8 @@ if the rules ask for places with a sum.
 - Of those with the best ratio, the report's has the most points possible. If none has a ratio, the
   report's has the best sum.
 - Each category keeps to its quota, and `:must_drop` never takes its last result.
+- A result with no points possible isn't dropped where it always counts. In a ratio or a weighted
+  category, it never lets more be dropped of those that have some.
 - A compulsory result is never dropped, though it may be excused, or missed and then replaced.
 - An excused result is in neither the points earned nor the points possible.
 - Only a missed result is replaced, by a substitute that names it, and no substitute is used twice.
@@ -229,12 +238,9 @@ And of rounding, for a ratio or a weighted total:
   1 for whole percents, 0.1 for one place, and so on.
 - Two reports whose input differs only in `places` give every result the same status.
 
-**A result that's kept isn't always in the total.** A compulsory result, or the one that `:must_drop`
-or `:best(n)` keeps, may be extra credit or a penalty with no points possible. If a weighted category
-keeps nothing else, it's left out, and those points with it, though they're shown as counted. So
-beside extra credit, `:must_drop(1)` can drop a category's only exam. A ratio that can keep nothing
-else has no total. To make a penalty stick in a weighted total, put it in a category that's on top,
-with the quota `:all`.
+**A result that's kept isn't always in the total.** If a weighted category keeps nothing with points
+possible, it's left out with its extra credit and penalties, though they're shown as counted. To make
+a penalty stick in a weighted total, put it in a category that's on top, with the quota `:all`.
 
 **Where the proofs stop.** They take the rules to mean what
 [selection/meaning.stet](selection/meaning.stet) says, and valid input to be what

@@ -8,11 +8,11 @@ import ./selection/best { Selection, best_ratio, best_sum }
 import ./selection/consequences
 import ./selection/group
 import ./selection/meaning {
-  dropped_with_points_in, is_percentage, with_points_in, earned_at, earned_by, earned_in_place,
-  entered_in, has_places_if_band_allows, is_breakdown_of, is_entered, is_in_band_of, is_in_total,
-  is_nearest_if_in_band, is_permitted, is_rounded_down, is_unbeaten_ratio, is_unbeaten_sum,
-  is_unbeaten_weighted, is_weightiest, is_within_a_step, kept_weight, possible_by, reaches,
-  score_of, tallies_shown, weighted_total,
+  drops_no_more_work, earned_at, earned_by, earned_in_place, entered_in, has_places_if_band_allows,
+  is_breakdown_of, is_entered, is_in_band_of, is_in_total, is_nearest_if_in_band, is_percentage,
+  is_permitted, is_rounded_down, is_unbeaten_ratio, is_unbeaten_sum, is_unbeaten_weighted,
+  is_weightiest, is_within_a_step, kept_weight, possible_by, reaches, score_of, tallies_shown,
+  weighted_total,
 }
 import ./selection/rounding
 import ./selection/shares
@@ -62,6 +62,9 @@ pub type Role =
   | substitute(List<Text>)
 
 // How many of a category's results count. Excused results and substitutes are left out.
+//
+// In a ratio or a category with a weight, so are results with no points possible, which always
+// count. That's unless the quota is `:best(0)`, or none of the category's results has any.
 pub type Quota =
   | all
   // This many count, including the compulsory ones. If there are fewer, they all do.
@@ -234,7 +237,7 @@ pub fn select(results: [Result], rules: Rules) -> Report fails Problem {
 
   // The rules allow the selection, and its points are those of the results that count.
   claim if succeeds {
-    is_permitted(results, rules.categories, result.statuses)
+    is_permitted(results, rules.categories, rules.goal, result.statuses)
       and result.earned.units == earned_by(results, result.statuses)
       and result.possible.units == possible_by(results, result.statuses)
   }
@@ -242,12 +245,14 @@ pub fn select(results: [Result], rules: Rules) -> Report fails Problem {
   // No selection that the rules allow is better. A weighted total's breakdown is true.
   claim if succeeds {
     match rules.goal {
-      :sum => is_unbeaten_sum(results, rules.categories, result.earned)
-      :ratio => is_unbeaten_ratio(results, rules.categories, result.earned, result.possible)
+      :sum => is_unbeaten_sum(results, rules.categories, rules.goal, result.earned)
+      :ratio =>
+        is_unbeaten_ratio(results, rules.categories, rules.goal, result.earned, result.possible)
       :weighted => is_breakdown_of(results, rules.categories, result.statuses, result.breakdown)
         and is_unbeaten_weighted(
           results,
           rules.categories,
+          rules.goal,
           tallies_shown(rules.categories, result.breakdown),
         )
     }
@@ -257,9 +262,9 @@ pub fn select(results: [Result], rules: Rules) -> Report fails Problem {
   // has the best sum.
   claim if succeeds and rules.goal is :ratio {
     if result.possible > 0 {
-      is_weightiest(results, rules.categories, result.earned, result.possible)
+      is_weightiest(results, rules.categories, rules.goal, result.earned, result.possible)
     } else {
-      is_unbeaten_sum(results, rules.categories, result.earned)
+      is_unbeaten_sum(results, rules.categories, rules.goal, result.earned)
     }
   }
 
@@ -323,14 +328,7 @@ pub fn select(results: [Result], rules: Rules) -> Report fails Problem {
   claim if succeeds {
     every category in rules.categories {
       if is_percentage(category, rules.goal) {
-        present = with_points_in(results, category.name)
-        dropped = dropped_with_points_in(results, result.statuses, category.name)
-        match category.quota {
-          :all => dropped == 0
-          :best(count) => present - dropped >= min(count, present)
-          :may_drop(count) => dropped <= count
-          :must_drop(count) => dropped <= min(count, max(present - 1, 0))
-        }
+        drops_no_more_work(results, category, result.statuses)
       }
     }
   }
@@ -393,7 +391,7 @@ pub fn select(results: [Result], rules: Rules) -> Report fails Problem {
   bands.check(rules.bands)
   shares.check(rules)
   rounding.check(rules)
-  sheet = Sheet.new(results, rules.categories)
+  sheet = Sheet.new(results, rules.categories, rules.goal)
   (selection, total, breakdown) = match rules.goal {
     :sum => by_sum(sheet)
     :ratio => by_ratio(sheet, rules)
@@ -401,10 +399,13 @@ pub fn select(results: [Result], rules: Rules) -> Report fails Problem {
   }
 
   proof {
-    consequences.forced_drops_leave_one(results, rules.categories, selection.statuses)
+    consequences.forced_drops_leave_one(results, rules.categories, rules.goal, selection.statuses)
+    consequences.extras_free_no_drop(results, rules.categories, rules.goal, selection.statuses)
     consequences.scaled_scores_fit(results)
     if rules.goal is :weighted {
-      consequences.no_work_changes_nothing(results, rules.categories, selection.statuses, breakdown)
+      consequences.no_work_changes_nothing(
+        results, rules.categories, rules.goal, selection.statuses, breakdown,
+      )
     }
   }
 
@@ -472,7 +473,9 @@ fn by_sum(sheet: Sheet) -> Answer {
 }
 
 fn by_ratio(sheet: Sheet, rules: Rules) -> Answer fails Problem {
-  proved require has_valid_places(rules) and sheet.categories == rules.categories
+  proved require has_valid_places(rules)
+    and sheet.categories == rules.categories
+    and sheet.goal is :ratio
   claim if fails problem {
     problem is :ratio_too_large
       and has_huge_best_ratio(sheet.results, rules)
@@ -484,7 +487,9 @@ fn by_ratio(sheet: Sheet, rules: Rules) -> Answer fails Problem {
 
   prove has_best_ratio(sheet.results, sheet.categories, selection.statuses)
   prove if are_ordinary(sheet.results) { 0 <= selection.earned <= selection.possible } by {
-    consequences.ordinary_scores_stay_ordinary(sheet.results, sheet.categories, selection.statuses)
+    consequences.ordinary_scores_stay_ordinary(
+      sheet.results, sheet.categories, :ratio, selection.statuses,
+    )
   }
 
   scaled = i128(selection.earned.units) * Points(100).units

@@ -5,10 +5,8 @@
 part audit_proof
 
 import ../counted { Status }
-import ./meaning {
-  allows, can_replace, dropped_in, has_fitting_status, is_entered, is_optional, is_permitted,
-}
-import ./sheet { Drops, Sheet, is_droppable, takes_a_place }
+import ./meaning { allows, can_replace, dropped_in, has_fitting_status, is_entered, is_permitted }
+import ./sheet { Drops, Sheet, takes_a_place }
 import ./valuation { Valuation, is_valuation_for, own_value, replacement_value, value_at, value_of }
 
 // A solution to the dual of the matching problem. Each result is given a ceiling that covers all
@@ -30,7 +28,7 @@ pub spec fn is_convincing(
 ) -> Bool {
   fits(sheet, valuation, evidence)
     and statuses.size == sheet.results.size
-    and (every at in 0..sheet.results.size { has_fitting_status(sheet.results, statuses, at) })
+    and (every at in 0..sheet.results.size { may_have_status(sheet, statuses, at) })
     and (every at in 0..sheet.results.size { covers(sheet, valuation, evidence, at) })
     and (every at in 0..sheet.results.size {
       pair_shortfall(sheet, valuation, evidence, statuses, at) == 0
@@ -40,6 +38,13 @@ pub spec fn is_convincing(
       sheet.drops[at].least <= dropped <= sheet.drops[at].most
         and has_least_credit(sheet.drops[at], evidence.drop_values[at], dropped)
     }
+}
+
+pub spec fn may_have_status(sheet: Sheet, statuses: [Status], at: Int) -> Bool {
+  require 0 <= at < sheet.results.size, statuses.size == sheet.results.size
+
+  has_fitting_status(sheet.results, statuses, at)
+    and (statuses[at] is not :dropped or sheet.may_drop(at))
 }
 
 // Any two of these ceilings can be added up in an i128.
@@ -69,7 +74,7 @@ pub fn confirms(
 
   for at in 0..count {
     invariant every done in 0..at {
-      has_fitting_status(sheet.results, statuses, done)
+      may_have_status(sheet, statuses, done)
         and covers(sheet, valuation, evidence, done)
         and pair_shortfall(sheet, valuation, evidence, statuses, done) == 0
     }
@@ -102,12 +107,12 @@ pub fn confirms(
 
 fn status_fits(sheet: Sheet, statuses: [Status], at: Size) -> Bool {
   proved require at < statuses.size and statuses.size == sheet.results.size
-  claim result == has_fitting_status(sheet.results, statuses, at)
+  claim result == may_have_status(sheet, statuses, at)
 
   entry = sheet.results[at]
   match statuses[at] {
     :counted => takes_a_place(entry)
-    :dropped => is_droppable(entry)
+    :dropped => sheet.is_droppable(at)
     :excused => entry.score is :excused
     :unused => entry.score is not :excused and entry.role is :substitute(_)
     :replaced_by(other) => statuses.get(other) == :replaces(at) and sheet.targets_of[other].has(at)
@@ -122,7 +127,10 @@ fn ceiling_covers(sheet: Sheet, valuation: Valuation, evidence: Evidence, at: Si
 
   entry = sheet.results[at]
   ceiling = evidence.ceilings[at]
-  if is_droppable(entry) and ceiling < evidence.drop_values[sheet.category_of[at]] { return false }
+  if sheet.is_droppable(at) and ceiling < evidence.drop_values[sheet.category_of[at]] {
+    return false
+  }
+
   if takes_a_place(entry) { return ceiling >= valuation.of_result(sheet, at) }
 
   ceiling >= 0

@@ -19,7 +19,7 @@ const categories: List<Category> = [Category { name: "main", quota: :must_drop(1
 fn is_confirmed(statuses: [Status], ceilings: [i128], drop_value: i128) -> Bool {
   evidence = Evidence { ceilings, drop_values: [drop_value] }
   valuation = Valuation { rates: Rates { earned: 1, possible: 0 }, bonuses: [0, 0, 0, 0, 0] }
-  confirms(Sheet.new(results, categories), valuation, statuses, evidence)
+  confirms(Sheet.new(results, categories, :sum), valuation, statuses, evidence)
 }
 
 expect is_confirmed(

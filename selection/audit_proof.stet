@@ -15,7 +15,7 @@ spec fn covers(sheet: Sheet, valuation: Valuation, evidence: Evidence, at: Int) 
   entry = sheet.results[at]
   ceiling = evidence.ceilings[at]
   ceiling >= (if is_entered(entry) { own_value(sheet.results, valuation, at) } else { 0 })
-    and (not is_optional(entry) or ceiling >= evidence.drop_values[sheet.category_of[at]])
+    and (not sheet.may_drop(at) or ceiling >= evidence.drop_values[sheet.category_of[at]])
     and every other in 0..sheet.results.size {
       if can_replace(entry, sheet.results[other]) {
         ceiling + evidence.ceilings[other] >= replacement_value(sheet.results, valuation, at, other)
@@ -244,7 +244,7 @@ proof fn gets_least_credit(sheet: Sheet, evidence: Evidence, statuses: [Status],
   } by {
     dropped = dropped_in(sheet.results, other, sheet.categories[at].name)
     prove sheet.results[..count] == sheet.results
-    prove allows(sheet.results, sheet.categories[at], dropped)
+    prove allows(sheet.results, sheet.categories[at], sheet.goal, dropped)
     prove sheet.drops[at].least <= dropped <= sheet.drops[at].most
   }
 }

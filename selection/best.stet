@@ -29,7 +29,7 @@ const by_possible = Rates { earned: 0, possible: 1 }
 
 pub fn best_sum(sheet: Sheet) -> Selection {
   claim is_sound(sheet, result)
-  claim is_unbeaten_sum(sheet.results, sheet.categories, result.earned)
+  claim is_unbeaten_sum(sheet.results, sheet.categories, sheet.goal, result.earned)
 
   best_at(sheet, by_earned)
 }
@@ -54,11 +54,13 @@ pub fn without_weight(sheet: Sheet) -> Selection? {
 pub fn best_ratio(sheet: Sheet, guesses: [Rates] = []) -> Selection {
   proved require are_guesses(guesses)
   claim is_sound(sheet, result)
-  claim is_unbeaten_ratio(sheet.results, sheet.categories, result.earned, result.possible)
+  claim is_unbeaten_ratio(
+    sheet.results, sheet.categories, sheet.goal, result.earned, result.possible,
+  )
   claim if result.possible > 0 {
-    is_weightiest(sheet.results, sheet.categories, result.earned, result.possible)
+    is_weightiest(sheet.results, sheet.categories, sheet.goal, result.earned, result.possible)
   } else {
-    is_unbeaten_sum(sheet.results, sheet.categories, result.earned)
+    is_unbeaten_sum(sheet.results, sheet.categories, sheet.goal, result.earned)
   }
 
   var best = first_rival(sheet, guesses) else best_at(sheet, by_possible)
@@ -69,7 +71,7 @@ pub fn best_ratio(sheet: Sheet, guesses: [Rates] = []) -> Selection {
     invariant is_sound(sheet, best) and best.possible > 0
 
     // It keeps to the heaviest selection that reaches that ratio.
-    invariant is_weightiest(sheet.results, sheet.categories, best.earned, best.possible)
+    invariant is_weightiest(sheet.results, sheet.categories, sheet.goal, best.earned, best.possible)
     decreases room_above(best.earned.units, best.possible.units)
 
     proof higher_leaves_less_room(best, rival)
@@ -85,7 +87,7 @@ fn first_rival(sheet: Sheet, guesses: [Rates]) -> Selection? {
   claim if result is some(rival) {
     is_sound(sheet, rival)
       and rival.possible > 0
-      and is_weightiest(sheet.results, sheet.categories, rival.earned, rival.possible)
+      and is_weightiest(sheet.results, sheet.categories, sheet.goal, rival.earned, rival.possible)
   }
 
   for guess in guesses {

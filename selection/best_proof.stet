@@ -193,7 +193,7 @@ proof fn widest_is_weightiest(sheet: Sheet, rates: Rates, rival: Selection) {
     }
   }
 
-  claim is_weightiest(sheet.results, sheet.categories, rival.earned, rival.possible)
+  claim is_weightiest(sheet.results, sheet.categories, sheet.goal, rival.earned, rival.possible)
 
   prove every other: List<Status> {
     if sheet.permits(other) and possible_by(sheet.results, other) > rival.possible.units {

@@ -1,17 +1,24 @@
 // What follows from the rules for any selection that they permit, whichever is the best.
 
-import ../counted { Category, Result, Rules, Status, Subtotal, max_points }
+import ../counted { Category, Goal, Result, Rules, Status, Subtotal, max_points }
 import ./audit { pairs_add_up }
 import ./meaning {
-  Tally, earned_at, earned_by, earned_in, earned_in_place, entered_in, goes_to, is_breakdown_of,
-  is_entered, is_permitted, kept_weight, points_on_top, possible_at, possible_by, possible_in,
-  stands_in_for, tallies_of, tallies_shown, weight_of, weighted_sum, weighted_total,
+  Tally, dropped_in, dropped_with_points_in, drops_no_more_work, earned_at, earned_by, earned_in,
+  earned_in_place, entered_in, goes_to, has_fitting_status, is_breakdown_of, is_entered,
+  is_percentage, is_permitted, kept_weight, meets_quota, places_in, points_on_top, possible_at,
+  possible_by, possible_in, spares_extras, stands_in_for, tallies_of, tallies_shown, weight_of,
+  weighted_sum, weighted_total, with_points_in,
 }
 import ./sheet { Sheet }
 import ./validity { are_ordinary, are_within_limit, have_shares, is_huge, magnitude }
 
-pub proof fn forced_drops_leave_one(results: [Result], categories: [Category], statuses: [Status]) {
-  require is_permitted(results, categories, statuses)
+pub proof fn forced_drops_leave_one(
+  results: [Result],
+  categories: [Category],
+  goal: Goal,
+  statuses: [Status],
+) {
+  require is_permitted(results, categories, goal, statuses)
   claim every category in categories {
     if category.quota is :must_drop(_) and entered_in(results, category.name) > 0 {
       any at in 0..results.size {
@@ -21,12 +28,46 @@ pub proof fn forced_drops_leave_one(results: [Result], categories: [Category], s
   }
 }
 
+pub proof fn extras_free_no_drop(
+  results: [Result],
+  categories: [Category],
+  goal: Goal,
+  statuses: [Status],
+) {
+  require is_permitted(results, categories, goal, statuses)
+  claim every category in categories {
+    if is_percentage(category, goal) { drops_no_more_work(results, category, statuses) }
+  } by {
+    extras_free_no_drop_in(results, category, goal, statuses)
+  }
+}
+
+proof fn extras_free_no_drop_in(
+  results: [Result],
+  category: Category,
+  goal: Goal,
+  statuses: [Status],
+) {
+  require is_percentage(category, goal), statuses.size == results.size
+  require every at in 0..results.size { has_fitting_status(results, statuses, at) }
+  require meets_quota(results, category, goal, statuses)
+  claim drops_no_more_work(results, category, statuses)
+
+  dropped = dropped_with_points_in(results, statuses, category.name)
+  prove 0 <= dropped <= with_points_in(results, category.name)
+  if spares_extras(results, category, goal) {
+    prove dropped == dropped_in(results, statuses, category.name)
+    prove with_points_in(results, category.name) == places_in(results, category.name, true)
+  }
+}
+
 pub proof fn ordinary_scores_stay_ordinary(
   results: [Result],
   categories: [Category],
+  goal: Goal,
   statuses: [Status],
 ) {
-  require is_permitted(results, categories, statuses), are_ordinary(results)
+  require is_permitted(results, categories, goal, statuses), are_ordinary(results)
   claim 0 <= earned_by(results, statuses) <= possible_by(results, statuses)
 
   prove every at, status in statuses {
@@ -62,10 +103,11 @@ pub proof fn breakdown_shows_tallies(
 pub proof fn no_work_changes_nothing(
   results: [Result],
   categories: [Category],
+  goal: Goal,
   statuses: [Status],
   breakdown: [Subtotal],
 ) {
-  require is_permitted(results, categories, statuses),
+  require is_permitted(results, categories, goal, statuses),
     is_breakdown_of(results, categories, statuses, breakdown)
 
   spec tallies = tallies_shown(categories, breakdown)
@@ -75,12 +117,18 @@ pub proof fn no_work_changes_nothing(
     }
   } by {
     breakdown_shows_tallies(results, categories, statuses, breakdown)
-    no_work_in(results, categories, statuses, at)
+    no_work_in(results, categories, goal, statuses, at)
   }
 }
 
-proof fn no_work_in(results: [Result], categories: [Category], statuses: [Status], at: Int) {
-  require is_permitted(results, categories, statuses), 0 <= at < categories.size
+proof fn no_work_in(
+  results: [Result],
+  categories: [Category],
+  goal: Goal,
+  statuses: [Status],
+  at: Int,
+) {
+  require is_permitted(results, categories, goal, statuses), 0 <= at < categories.size
   require entered_in(results, categories[at].name) == 0
 
   spec tallies = tallies_of(results, categories, statuses)
@@ -117,7 +165,13 @@ pub proof fn ordinary_total_fits(sheet: Sheet, statuses: [Status], rules: Rules)
   prove every at, tally in tallies {
     0 <= tally.earned <= tally.possible and weight_of(tally) >= 0
   } by {
-    ordinary_category(sheet.results, sheet.categories, statuses, sheet.categories[at].name)
+    ordinary_category(
+      sheet.results,
+      sheet.categories,
+      sheet.goal,
+      statuses,
+      sheet.categories[at].name,
+    )
   }
 
   ordinary_sum(tallies)
@@ -135,10 +189,11 @@ pub proof fn ordinary_total_fits(sheet: Sheet, statuses: [Status], rules: Rules)
 proof fn ordinary_category(
   results: [Result],
   categories: [Category],
+  goal: Goal,
   statuses: [Status],
   category: Str,
 ) {
-  require is_permitted(results, categories, statuses), are_ordinary(results)
+  require is_permitted(results, categories, goal, statuses), are_ordinary(results)
   claim 0 <= earned_in(results, statuses, category) <= possible_in(results, statuses, category)
 
   prove every at, status in statuses {

@@ -6,10 +6,10 @@ import ../counted { Points, Result, Status, Subtotal }
 import ./average { Choice, is_choice_for, is_within }
 import ./best { Selection, are_guesses, best_ratio, best_sum, is_sound, without_weight }
 import ./meaning {
-  Tally, allows, can_replace, dropped_in, earned_at, earned_by, earned_in, goes_to,
-  has_fitting_status, is_entered, is_permitted, possible_at, possible_by, possible_in,
+  Tally, can_replace, dropped_in, earned_at, earned_by, earned_in, goes_to, has_fitting_status,
+  is_entered, is_permitted, meets_quota, possible_at, possible_by, possible_in,
 }
-import ./sheet { Sheet, members_keep_places, takes_a_place }
+import ./sheet { Sheet, members_keep_quota, takes_a_place }
 import ./subsets { is_subset, same_sum }
 import ./validity { can_replace_in, have_shares }
 import ./valuation { Rates }

@@ -23,11 +23,11 @@ const results: List<Result> = [
 ]
 
 test "a substitute is a member wherever it can replace a miss" {
-  expect all_members(Sheet.new(results, categories)) == [[0, 2, 4], [1, 4], [5, 6]]
+  expect all_members(Sheet.new(results, categories, :weighted)) == [[0, 2, 4], [1, 4], [5, 6]]
 }
 
 test "a category only uses the substitutes that it's given" {
-  sheet = Sheet.new(results, categories)
+  sheet = Sheet.new(results, categories, :weighted)
   exams = Group.new(sheet, 1, [1, 4])
   expect (exams.best.statuses, exams.best.earned) == ([:replaced_by(1), :replaces(0)], 90)
 
@@ -36,7 +36,7 @@ test "a category only uses the substitutes that it's given" {
 }
 
 test "a category can be left out only if its quota lets it be emptied" {
-  sheet = Sheet.new(results, categories)
+  sheet = Sheet.new(results, categories, :weighted)
   expect Group.new(sheet, 0, [0, 2, 4]).choice() == Choice {
     best: Subtotal { earned: 9, possible: 10, is_left_out: false },
     emptied: Subtotal { earned: 0, possible: 0, is_left_out: true },
@@ -46,11 +46,12 @@ test "a category can be left out only if its quota lets it be emptied" {
 }
 
 test "a category on top goes by its sum" {
-  expect Group.new(Sheet.new(results, categories), 2, [5, 6]).best.statuses == [:dropped, :counted]
+  expect Group.new(Sheet.new(results, categories, :weighted), 2, [5, 6]).best.statuses
+    == [:dropped, :counted]
 }
 
 test "a guess doesn't change the best ratio, however far off it is" (earned: i16, possible: u8) {
-  sheet = Sheet.new(results, categories)
+  sheet = Sheet.new(results, categories, :weighted)
   guess = Rates { earned: 1 + i128(possible), possible: earned }
   expect Group.new(sheet, 0, [0, 2, 4], [guess]).choice() == Group.new(sheet, 0, [0, 2, 4]).choice()
 }

@@ -12,7 +12,7 @@ pub spec fn is_selection_of(
   require sheet.are_members(category, members)
 
   results = sheet.member_results(category, members)
-  is_permitted(results, sheet.categories[category..category + 1], selection.statuses)
+  is_permitted(results, sheet.categories[category..category + 1], sheet.goal, selection.statuses)
     and selection.earned.units == earned_by(results, selection.statuses)
     and selection.possible.units == possible_by(results, selection.statuses)
     and selection.possible >= 0
@@ -137,8 +137,8 @@ pub proof fn mirrors_add_up(
   spec rule = sheet.categories[category]
   claim earned_by(results, local) == earned_in(sheet.results, statuses, rule.name)
   claim possible_by(results, local) == possible_in(sheet.results, statuses, rule.name)
-  claim allows(results, rule, dropped_in(results, local, rule.name))
-    == allows(sheet.results, rule, dropped_in(sheet.results, statuses, rule.name))
+  claim meets_quota(results, rule, sheet.goal, local)
+    == meets_quota(sheet.results, rule, sheet.goal, statuses)
 
   all = range_list(0, sheet.results.size)
   indexes = range_list(0, members.size)
@@ -182,7 +182,7 @@ pub proof fn mirrors_add_up(
     )
   }
 
-  members_keep_places(sheet, category, members)
+  members_keep_quota(sheet, category, members)
 }
 
 // What a status comes to among one category's members.
@@ -219,7 +219,7 @@ proof fn seen_is_permitted(sheet: Sheet, category: Int, members: [Size], statuse
 
   spec results = sheet.member_results(category, members)
   spec local = members.map(at => seen_among(members, statuses[at]))
-  claim is_permitted(results, sheet.categories[category..category + 1], local)
+  claim is_permitted(results, sheet.categories[category..category + 1], sheet.goal, local)
   claim earned_by(results, local) == tally_in(sheet, category, statuses).earned
   claim 0 <= possible_by(results, local) == tally_in(sheet, category, statuses).possible
 

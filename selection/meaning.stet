@@ -4,12 +4,15 @@
 import ../counted { Band, Category, Goal, Points, Report, Result, Rules, Share, Status, Subtotal }
 
 // Whether the rules allow this selection.
-pub spec fn is_permitted(results: [Result], categories: [Category], statuses: [Status]) -> Bool {
+pub spec fn is_permitted(
+  results: [Result],
+  categories: [Category],
+  goal: Goal,
+  statuses: [Status],
+) -> Bool {
   statuses.size == results.size
     and (every at in 0..results.size { has_fitting_status(results, statuses, at) })
-    and (every category in categories {
-      allows(results, category, dropped_in(results, statuses, category.name))
-    })
+    and (every category in categories { meets_quota(results, category, goal, statuses) })
 }
 
 pub spec fn has_fitting_status(results: [Result], statuses: [Status], at: Int) -> Bool {
@@ -54,16 +57,50 @@ pub spec fn stands_in_for(substitute: Result, entry: Result) -> Bool {
     and is_entered(entry)
 }
 
+// A category drops as many results as it may, and only those that its quota is about.
+pub spec fn meets_quota(
+  results: [Result],
+  category: Category,
+  goal: Goal,
+  statuses: [Status],
+) -> Bool {
+  require statuses.size == results.size
+
+  allows(results, category, goal, dropped_in(results, statuses, category.name))
+    and every at, entry in results {
+      if entry.category == category.name and statuses[at] is :dropped {
+        is_under_quota(entry, spares_extras(results, category, goal))
+      }
+    }
+}
+
+// An extra is a result with no points possible, such as extra credit or a penalty. Where they're
+// spared, they always count, and the quota applies as if they weren't there.
+pub spec fn spares_extras(results: [Result], category: Category, goal: Goal) -> Bool {
+  is_percentage(category, goal)
+    and category.quota is not :best(0)
+    and with_points_in(results, category.name) > 0
+}
+
+pub spec fn is_under_quota(entry: Result, is_sparing: Bool) -> Bool {
+  is_entered(entry) and (entry.possible > 0 or not is_sparing)
+}
+
+pub spec fn can_be_dropped(entry: Result, is_sparing: Bool) -> Bool {
+  is_optional(entry) and is_under_quota(entry, is_sparing)
+}
+
 // Whether a category may drop just this many results.
-pub spec fn allows(results: [Result], category: Category, dropped: Int) -> Bool {
-  entered = entered_in(results, category.name)
+pub spec fn allows(results: [Result], category: Category, goal: Goal, dropped: Int) -> Bool {
+  is_sparing = spares_extras(results, category, goal)
+  places = places_in(results, category.name, is_sparing)
   match category.quota {
     :all => dropped == 0
-    :best(count) => entered - dropped == min(count, entered)
+    :best(count) => places - dropped == min(count, places)
     :may_drop(count) => 0 <= dropped <= count
     :must_drop(count) => {
-      all_but_one = max(entered - 1, 0)
-      dropped == min(count, min(optional_in(results, category.name), all_but_one))
+      all_but_one = max(places - 1, 0)
+      dropped == min(count, min(optional_in(results, category.name, is_sparing), all_but_one))
     }
   }
 }
@@ -72,8 +109,12 @@ pub spec fn entered_in(results: [Result], category: Str) -> Int {
   results.count(entry => entry.category == category and is_entered(entry))
 }
 
-pub spec fn optional_in(results: [Result], category: Str) -> Int {
-  results.count(entry => entry.category == category and is_optional(entry))
+pub spec fn places_in(results: [Result], category: Str, is_sparing: Bool) -> Int {
+  results.count(entry => entry.category == category and is_under_quota(entry, is_sparing))
+}
+
+pub spec fn optional_in(results: [Result], category: Str, is_sparing: Bool) -> Int {
+  results.count(entry => entry.category == category and can_be_dropped(entry, is_sparing))
 }
 
 pub spec fn dropped_in(results: [Result], statuses: [Status], category: Str) -> Int {
@@ -98,6 +139,20 @@ pub spec fn dropped_with_points_in(results: [Result], statuses: [Status], catego
   range_list(0, results.size).count(at => {
     results[at].category == category and results[at].possible > 0 and statuses[at] is :dropped
   })
+}
+
+// No more results with points possible are dropped than if the category had no others.
+pub spec fn drops_no_more_work(results: [Result], category: Category, statuses: [Status]) -> Bool {
+  require statuses.size == results.size
+
+  present = with_points_in(results, category.name)
+  dropped = dropped_with_points_in(results, statuses, category.name)
+  match category.quota {
+    :all => dropped == 0
+    :best(count) => present - dropped >= min(count, present)
+    :may_drop(count) => dropped <= count
+    :must_drop(count) => dropped <= min(count, max(present - 1, 0))
+  }
 }
 
 pub spec fn is_in_total(status: Status) -> Bool { status is :counted | :replaces(_) }
@@ -145,9 +200,14 @@ pub spec fn possible_by(results: [Result], statuses: [Status]) -> Int {
 }
 
 // No permitted selection earns more than this.
-pub spec fn is_unbeaten_sum(results: [Result], categories: [Category], earned: Points) -> Bool {
+pub spec fn is_unbeaten_sum(
+  results: [Result],
+  categories: [Category],
+  goal: Goal,
+  earned: Points,
+) -> Bool {
   every other: List<Status> {
-    if is_permitted(results, categories, other) { earned_by(results, other) <= earned.units }
+    if is_permitted(results, categories, goal, other) { earned_by(results, other) <= earned.units }
   }
 }
 
@@ -155,11 +215,12 @@ pub spec fn is_unbeaten_sum(results: [Result], categories: [Category], earned: P
 pub spec fn is_unbeaten_ratio(
   results: [Result],
   categories: [Category],
+  goal: Goal,
   earned: Points,
   possible: Points,
 ) -> Bool {
   every other: List<Status> {
-    if is_permitted(results, categories, other) and possible_by(results, other) > 0 {
+    if is_permitted(results, categories, goal, other) and possible_by(results, other) > 0 {
       possible > 0
         and earned_by(results, other) * possible.units <= earned.units * possible_by(results, other)
     }
@@ -170,11 +231,12 @@ pub spec fn is_unbeaten_ratio(
 pub spec fn is_weightiest(
   results: [Result],
   categories: [Category],
+  goal: Goal,
   earned: Points,
   possible: Points,
 ) -> Bool {
   every other: List<Status> {
-    if is_permitted(results, categories, other)
+    if is_permitted(results, categories, goal, other)
         and earned_by(results, other) * possible.units
           >= earned.units * possible_by(results, other) {
       possible_by(results, other) <= possible.units
@@ -280,9 +342,14 @@ pub spec fn is_better(tallies: [Tally], other: [Tally]) -> Bool {
       or (lead == 0 and kept_weight(tallies) > kept_weight(other)))
 }
 
-pub spec fn is_unbeaten_weighted(results: [Result], categories: [Category], best: [Tally]) -> Bool {
+pub spec fn is_unbeaten_weighted(
+  results: [Result],
+  categories: [Category],
+  goal: Goal,
+  best: [Tally],
+) -> Bool {
   every other: List<Status> {
-    if is_permitted(results, categories, other) {
+    if is_permitted(results, categories, goal, other) {
       not is_better(tallies_of(results, categories, other), best)
     }
   }

@@ -10,7 +10,7 @@ import ./matching { Fate, Remover, has_ranked_targets, held_by, is_bounded }
 import ./meaning {
   can_replace, dropped_in, has_fitting_status, is_entered, is_optional, optional_in,
 }
-import ./sheet { Sheet, is_droppable, takes_a_place }
+import ./sheet { Sheet, takes_a_place }
 import ./valuation { Valuation, is_valuation_for, own_value, replacement_value }
 
 pub fn most_valuable(sheet: Sheet, valuation: Valuation) -> (List<Status>, Evidence) {
@@ -66,12 +66,12 @@ fn drop_removers(sheet: Sheet, values: [i128]) -> List<Remover> {
   claim every at in 0..result.size { is_drop_remover(sheet, values, at, result[at]) }
 
   var members = List.filled(sheet.drops.size, List<Size>())
-  for at, entry in sheet.results {
+  for at in 0..sheet.results.size {
     invariant every category in 0..members.size {
       are_members_of(sheet, category, members[category], at)
     }
 
-    if is_droppable(entry) { members[sheet.category_of[at]].push(at) }
+    if sheet.is_droppable(at) { members[sheet.category_of[at]].push(at) }
   }
 
   var is_alone = List.filled(sheet.drops.size, true)

@@ -29,7 +29,7 @@ spec fn start_with_even(sheet: Sheet, substitutes: [Size], even: Int) -> Bool {
 }
 
 spec fn can_drop(sheet: Sheet, category: Int, at: Size) -> Bool {
-  at < sheet.results.size and is_optional(sheet.results[at]) and sheet.category_of[at] == category
+  at < sheet.results.size and sheet.may_drop(at) and sheet.category_of[at] == category
 }
 
 // These are the results that a category can drop, among the first `count`.
@@ -37,7 +37,11 @@ spec fn are_members_of(sheet: Sheet, category: Int, members: [Size], count: Int)
   require 0 <= count <= sheet.results.size, 0 <= category < sheet.categories.size
 
   are_all_different(members)
-    and members.size == optional_in(sheet.results[..count], sheet.categories[category].name)
+    and members.size == optional_in(
+      sheet.results[..count],
+      sheet.categories[category].name,
+      sheet.drops[category].is_sparing,
+    )
     and every at: Size {
       members.has(at) == (at < count and can_drop(sheet, category, at))
     }
@@ -263,9 +267,7 @@ proof fn best_is_convincing(
   }
 
   prove every at in 0..values.size {
-    if is_optional(sheet.results[at]) {
-      outcome.prices[at] >= outcome.offers[sheet.category_of[at]]
-    }
+    if sheet.may_drop(at) { outcome.prices[at] >= outcome.offers[sheet.category_of[at]] }
   } by {
     prove is_drop_remover(sheet, values, sheet.category_of[at], removers[sheet.category_of[at]])
   }

@@ -2,20 +2,21 @@
 
 part sheet_proof
 
-import ../counted { Category, Points, Problem, Quota, Result, Status, max_points }
+import ../counted { Category, Goal, Points, Problem, Quota, Result, Status, max_points }
 import ./meaning {
-  allows, can_replace, earned_in_place, entered_in, is_entered, is_optional, is_permitted,
-  optional_in, stands_in_for,
+  allows, can_be_dropped, can_replace, earned_in_place, is_entered, is_permitted, is_under_quota,
+  optional_in, places_in, spares_extras, stands_in_for, with_points_in,
 }
-import ./subsets { is_subset, no_greater_sum, same_sum }
+import ./subsets { is_subset, no_greater_sum, same_count }
 import ./validity {
   all_possible, are_distinct, are_within_limit, compulsory_in, has_category,
   has_room_for_compulsory, have_valid_names, have_weights, is_named_wrongly, is_repeated,
   is_valid_sheet, largest_score, magnitude, names_replaceable_results, sheet_has_problem,
 }
 
-// The fewest and the most results that a category may drop.
-pub data Drops { least: Int, most: Int }
+// The fewest and the most results that a category may drop. If it's sparing, they all have to have
+// points possible.
+pub data Drops { least: Int, most: Int, is_sparing: Bool }
 
 // The points that count when a substitute replaces a miss.
 pub data Replacement { earned: Points, possible: Points }
@@ -23,6 +24,7 @@ pub data Replacement { earned: Points, possible: Points }
 pub type Sheet {
   pub readonly results: [Result],
   pub readonly categories: [Category],
+  pub readonly goal: Goal,
   // For each result, the position of its category.
   pub readonly category_of: List<Size>,
   // For each result, the positions of those that it can replace. `new` puts the latest first.
@@ -45,10 +47,18 @@ pub type Sheet {
   }
 
   claim @drops.size == @categories.size
-  claim every at in 0..@categories.size { are_drops_of(@categories[at], @results, @drops[at]) }
+  claim every at in 0..@categories.size {
+    are_drops_of(@categories[at], @results, @goal, @drops[at])
+  }
 
 pub spec fn Sheet.permits(self, statuses: [Status]) -> Bool {
-  is_permitted(@results, @categories, statuses)
+  is_permitted(@results, @categories, @goal, statuses)
+}
+
+pub spec fn Sheet.may_drop(self, at: Int) -> Bool {
+  require 0 <= at < @results.size
+
+  can_be_dropped(@results[at], @drops[@category_of[at]].is_sparing)
 }
 
 spec fn are_categories_of(results: [Result], categories: [Category], category_of: [Size]) -> Bool {
@@ -83,11 +93,12 @@ spec fn is_replacement_for(
   }
 }
 
-spec fn are_drops_of(category: Category, results: [Result], drops: Drops) -> Bool {
-  0 <= drops.least <= min(drops.most, optional_in(results, category.name))
+spec fn are_drops_of(category: Category, results: [Result], goal: Goal, drops: Drops) -> Bool {
+  drops.is_sparing == spares_extras(results, category, goal)
+    and 0 <= drops.least <= min(drops.most, optional_in(results, category.name, drops.is_sparing))
     and (drops.least == 0 or drops.least == drops.most)
     and every dropped in 0..=results.size {
-      allows(results, category, dropped) == (drops.least <= dropped <= drops.most)
+      allows(results, category, goal, dropped) == (drops.least <= dropped <= drops.most)
     }
 }
 
@@ -96,13 +107,13 @@ spec fn are_positions_of(names: [Text], positions: Map<Text, Size>) -> Bool {
     and every name, at in positions { at < names.size and names[at] == name }
 }
 
-pub fn Sheet.new(results: [Result], categories: [Category]) -> Sheet fails Problem {
+pub fn Sheet.new(results: [Result], categories: [Category], goal: Goal) -> Sheet fails Problem {
   claim if succeeds {
-    result.results == results and result.categories == categories
+    result.results == results and result.categories == categories and result.goal == goal
   }
 
-  claim succeeds == is_valid_sheet(results, categories)
-  claim if fails problem { sheet_has_problem(results, categories, problem) }
+  claim succeeds == is_valid_sheet(results, categories, goal)
+  claim if fails problem { sheet_has_problem(results, categories, goal, problem) }
 
   // This comes first, since the sums are only known to be too large if nothing can lower them.
   for entry in results {
@@ -114,8 +125,8 @@ pub fn Sheet.new(results: [Result], categories: [Category]) -> Sheet fails Probl
   for at, entry in results { keep_useful(entry, results, edit targets_of[at]) }
   even_replacements = even_replacements_of(results, targets_of)
   category_of = find_categories(results, categories)
-  drops = allowed_drops(results, categories, category_of)
-  Sheet { results, categories, category_of, targets_of, even_replacements, drops }
+  drops = allowed_drops(results, categories, goal, category_of)
+  Sheet { results, categories, goal, category_of, targets_of, even_replacements, drops }
 }
 
 pub fn Sheet.replacement(self, substitute: Size, miss: Size) -> Replacement {
@@ -140,6 +151,7 @@ pub fn Sheet.results_for(self, category: Size, members: [Size]) -> List<Result> 
 pub fn Sheet.narrowed(self, category: Size, members: [Size], results: [Result]) -> Sheet {
   proved require @are_members(category, members) and results == @member_results(category, members)
   claim result.results == results and result.categories == @categories[category..category + 1]
+  claim result.goal == @goal
 
   var indexes = Map<Size, Size>()
   for index, at in members { indexes[at] = index }
@@ -159,6 +171,7 @@ pub fn Sheet.narrowed(self, category: Size, members: [Size], results: [Result]) 
   Sheet {
     results,
     categories: @categories[category..category + 1],
+    goal: @goal,
     category_of: List.filled(members.size, Size(0)),
     even_replacements: even_replacements_of(results, targets_of),
     targets_of,
@@ -197,12 +210,23 @@ fn Sheet.targets_among(
   targets.sorted_by(index => -@results[members[index]].possible.units)
 }
 
-// Whether a result is one of those that its category's quota is about.
+// Whether a result counts unless it's dropped or replaced.
 pub fn takes_a_place(entry: Result) -> Bool {
   entry.score is not :excused and entry.role is not :substitute(_)
 }
 
-pub fn is_droppable(entry: Result) -> Bool { takes_a_place(entry) and entry.role is :regular }
+// Whether a result is one of those that its category's quota is about.
+fn is_in_quota(entry: Result, is_sparing: Bool) -> Bool {
+  takes_a_place(entry) and (entry.possible > 0 or not is_sparing)
+}
+
+pub fn Sheet.is_droppable(self, at: Size) -> Bool {
+  proved require at < @results.size
+  claim result == @may_drop(at)
+
+  entry = @results[at]
+  entry.role is :regular and is_in_quota(entry, @drops[@category_of[at]].is_sparing)
+}
 
 fn check_limit(results: [Result], misses_of: [List<Size>]) fails Problem {
   proved require have_weights(results) and misses_of.size == results.size
@@ -317,7 +341,7 @@ fn find_misses(results: [Result]) -> List<List<Size>> fails Problem {
   claim succeeds == have_valid_names(results)
   claim if fails problem {
     problem is (:duplicate_result(_) | :unknown_result(_) | :replaces_substitute(_))
-      and sheet_has_problem(results, [], problem)
+      and sheet_has_problem(results, [], :sum, problem)
   }
 
   positions = positions_by_name(results.map(entry => entry.name)) catch repeated {
@@ -355,7 +379,10 @@ fn find_categories(results: [Result], categories: [Category]) -> List<Size> fail
   claim succeeds
     == (are_distinct(categories.map(category => category.name))
       and every entry in results { has_category(categories, entry.category) })
-  claim if fails problem { sheet_has_problem(results, categories, problem) }
+  claim if fails problem {
+    problem is (:duplicate_category(_) | :unknown_category(_))
+      and sheet_has_problem(results, categories, :sum, problem)
+  }
 
   positions = positions_by_name(categories.map(category => category.name)) catch repeated {
     fail :duplicate_category(repeated.name)
@@ -369,48 +396,82 @@ fn find_categories(results: [Result], categories: [Category]) -> List<Size> fail
   category_of
 }
 
-fn allowed_drops(results: [Result], categories: [Category], category_of: [Size]) -> List<Drops>
-    fails Problem {
+fn allowed_drops(
+  results: [Result],
+  categories: [Category],
+  goal: Goal,
+  category_of: [Size],
+) -> List<Drops> fails Problem {
   proved require are_categories_of(results, categories, category_of)
   claim if succeeds {
     result.size == categories.size
-      and every at in 0..categories.size { are_drops_of(categories[at], results, result[at]) }
+      and every at in 0..categories.size { are_drops_of(categories[at], results, goal, result[at]) }
   }
 
-  claim succeeds == every category in categories { has_room_for_compulsory(results, category) }
-  claim if fails problem { sheet_has_problem(results, categories, problem) }
+  claim succeeds
+    == every category in categories { has_room_for_compulsory(results, category, goal) }
+  claim if fails problem { sheet_has_problem(results, categories, goal, problem) }
 
+  is_sparing = find_sparing(results, categories, goal, category_of)
   var places = List.filled(categories.size, 0), droppable = List.filled(categories.size, 0)
   for at, entry in results {
     invariant every index, category in categories {
-      places[index] == entered_in(results[..at], category.name)
-        and droppable[index] == optional_in(results[..at], category.name)
+      places[index] == places_in(results[..at], category.name, is_sparing[index])
+        and droppable[index] == optional_in(results[..at], category.name, is_sparing[index])
     }
 
-    if takes_a_place(entry) { places[category_of[at]] += 1 }
-    if is_droppable(entry) { droppable[category_of[at]] += 1 }
+    if not is_in_quota(entry, is_sparing[category_of[at]]) { continue }
+    places[category_of[at]] += 1
+    if entry.role is :regular { droppable[category_of[at]] += 1 }
   }
 
   var allowed = List<Drops>()
   for at, category in categories {
     invariant allowed.size == at
 
-    prove compulsory_in(results, category.name) == places[at] - droppable[at]
-    drops = drops_for(category.quota, places[at], droppable[at])
-    if drops.least > droppable[at] { fail :too_many_compulsory(category.name) }
-    allowed.push(drops)
+    prove compulsory_in(results, category.name, is_sparing[at]) == places[at] - droppable[at]
+    (least, most) = drops_for(category.quota, places[at], droppable[at])
+    if least > droppable[at] { fail :too_many_compulsory(category.name) }
+    allowed.push(Drops { least, most, is_sparing: is_sparing[at] })
   }
 
   allowed
 }
 
-fn drops_for(quota: Quota, places: Int, droppable: Int) -> Drops {
+// For each category, whether its results with no points possible always count.
+fn find_sparing(
+  results: [Result],
+  categories: [Category],
+  goal: Goal,
+  category_of: [Size],
+) -> List<Bool> {
+  proved require are_categories_of(results, categories, category_of)
+  claim result.size == categories.size
+    and every at, category in categories { result[at] == spares_extras(results, category, goal) }
+
+  var has_points = List.filled(categories.size, false)
+  for at, entry in results {
+    invariant every index, category in categories {
+      has_points[index] == (with_points_in(results[..at], category.name) > 0)
+    }
+
+    if takes_a_place(entry) and entry.possible > 0 { has_points[category_of[at]] = true }
+  }
+
+  List.filled_by(categories.size, at => {
+    Category { quota, share, .. } = categories[at]
+    (goal is :ratio or share is some(:weight(_))) and quota is not :best(0) and has_points[at]
+  })
+}
+
+// The fewest and the most.
+fn drops_for(quota: Quota, places: Int, droppable: Int) -> (Int, Int) {
   match quota {
     :all => exactly(0)
     :best(count) => exactly(max(places - count, 0))
-    :may_drop(count) => Drops { least: 0, most: count }
+    :may_drop(count) => (0, count)
     :must_drop(count) => exactly(min(count, min(droppable, max(places - 1, 0))))
   }
 }
 
-fn exactly(count: Int) -> Drops { Drops { least: count, most: count } }
+fn exactly(count: Int) -> (Int, Int) { (count, count) }

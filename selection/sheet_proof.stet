@@ -18,23 +18,41 @@ pub spec fn Sheet.member_results(self, category: Int, members: [Size]) -> [Resul
   members.map(at => Result { ..@results[at], category: @categories[category].name })
 }
 
-pub proof fn members_keep_places(sheet: Sheet, category: Int, members: [Size]) {
+// The quota asks the same of the members as it does of all the results.
+pub proof fn members_keep_quota(sheet: Sheet, category: Int, members: [Size]) {
+  require sheet.are_members(category, members)
+
+  spec results = sheet.member_results(category, members)
+  spec rule = sheet.categories[category]
+  spec is_sparing = sheet.drops[category].is_sparing
+  claim spares_extras(results, rule, sheet.goal) == spares_extras(sheet.results, rule, sheet.goal)
+  claim places_in(results, rule.name, is_sparing) == places_in(sheet.results, rule.name, is_sparing)
+  claim optional_in(results, rule.name, is_sparing)
+    == optional_in(sheet.results, rule.name, is_sparing)
+
+  members_keep_places(sheet, category, members, true)
+  members_keep_places(sheet, category, members, is_sparing)
+  prove with_points_in(results, rule.name) == places_in(results, rule.name, true)
+  prove with_points_in(sheet.results, rule.name) == places_in(sheet.results, rule.name, true)
+}
+
+proof fn members_keep_places(sheet: Sheet, category: Int, members: [Size], is_sparing: Bool) {
   require sheet.are_members(category, members)
 
   spec results = sheet.member_results(category, members)
   spec name = sheet.categories[category].name
-  claim entered_in(results, name) == entered_in(sheet.results, name)
-  claim optional_in(results, name) == optional_in(sheet.results, name)
+  claim places_in(results, name, is_sparing) == places_in(sheet.results, name, is_sparing)
+  claim optional_in(results, name, is_sparing) == optional_in(sheet.results, name, is_sparing)
 
-  same_sum(
-    sheet.results.map(entry => if entry.category == name and is_entered(entry) { 1 } else { 0 }),
+  same_count(
+    sheet.results.map(entry => entry.category == name and is_under_quota(entry, is_sparing)),
     members,
-    results.map(entry => if entry.category == name and is_entered(entry) { 1 } else { 0 }),
+    results.map(entry => entry.category == name and is_under_quota(entry, is_sparing)),
   )
-  same_sum(
-    sheet.results.map(entry => if entry.category == name and is_optional(entry) { 1 } else { 0 }),
+  same_count(
+    sheet.results.map(entry => entry.category == name and can_be_dropped(entry, is_sparing)),
     members,
-    results.map(entry => if entry.category == name and is_optional(entry) { 1 } else { 0 }),
+    results.map(entry => entry.category == name and can_be_dropped(entry, is_sparing)),
   )
 }
 
@@ -43,9 +61,9 @@ proof fn members_keep_drops(sheet: Sheet, category: Int, members: [Size]) {
 
   spec results = sheet.member_results(category, members)
   spec rule = sheet.categories[category]
-  claim are_drops_of(rule, results, sheet.drops[category])
+  claim are_drops_of(rule, results, sheet.goal, sheet.drops[category])
 
-  members_keep_places(sheet, category, members)
+  members_keep_quota(sheet, category, members)
   pigeonhole_in_range(members, at => at, 0, sheet.results.size)
 }
 

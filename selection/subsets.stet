@@ -20,6 +20,19 @@ pub proof fn same_sum(whole: [Int], members: [Size], part: [Int]) {
   }
 }
 
+pub proof fn same_count(whole: [Bool], members: [Size], part: [Bool]) {
+  require is_subset(members, whole.size), part.size == members.size
+  require every index, at in members { part[index] == whole[at] }
+  require every at in 0..whole.size { not whole[at] or members.has(Size(at)) }
+  claim part.count(is_in => is_in) == whole.count(is_in => is_in)
+
+  same_sum(whole.map(is_in => if is_in { 1 } else { 0 }), members, part.map(is_in => if is_in {
+    1
+  } else {
+    0
+  }))
+}
+
 pub proof fn no_greater_sum(whole: [Int], members: [Size], part: [Int]) {
   require is_subset(members, whole.size), part.size == members.size
   require every index, at in members { part[index] <= whole[at] }

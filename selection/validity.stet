@@ -1,16 +1,16 @@
 // Which input is valid, and what each Problem says about input that isn't. Like meaning.stet, this
 // is only for the claims, and calls none of the code that it judges.
 
-import ../counted { Band, Category, Problem, Result, Rules, Status }
+import ../counted { Band, Category, Goal, Problem, Result, Rules, Status }
 import ./meaning {
   Rational, as_given, can_replace, earned_by, earned_in_place, is_permitted, is_unbeaten_weighted,
-  possible_by, score_of, stands_in_for, tallies_of, weighted_total,
+  is_under_quota, possible_by, score_of, spares_extras, stands_in_for, tallies_of, weighted_total,
 }
 
 pub spec fn is_valid(results: [Result], rules: Rules) -> Bool {
   have_distinct_starts(rules.bands)
     and has_valid_places(rules)
-    and is_valid_sheet(results, rules.categories)
+    and is_valid_sheet(results, rules.categories, rules.goal)
     and if rules.goal is :weighted {
       have_shares(rules.categories) and combinations(results, results, rules.categories) <= 1024
     } else {
@@ -42,13 +42,13 @@ pub spec fn can_replace_in(entry: Result, results: [Result], category: Str) -> B
   any miss in results { miss.category == category and can_replace(entry, miss) }
 }
 
-pub spec fn is_valid_sheet(results: [Result], categories: [Category]) -> Bool {
+pub spec fn is_valid_sheet(results: [Result], categories: [Category], goal: Goal) -> Bool {
   have_weights(results)
     and are_within_limit(results)
     and have_valid_names(results)
     and are_distinct(categories.map(category => category.name))
     and (every entry in results { has_category(categories, entry.category) })
-    and (every category in categories { has_room_for_compulsory(results, category) })
+    and (every category in categories { has_room_for_compulsory(results, category, goal) })
 }
 
 pub spec fn have_distinct_starts(bands: [Band]) -> Bool {
@@ -117,13 +117,14 @@ pub spec fn has_category(categories: [Category], name: Str) -> Bool {
   any category in categories { category.name == name }
 }
 
-pub spec fn has_room_for_compulsory(results: [Result], category: Category) -> Bool {
-  if category.quota is :best(count) { compulsory_in(results, category.name) <= count } else { true }
+pub spec fn has_room_for_compulsory(results: [Result], category: Category, goal: Goal) -> Bool {
+  compulsory = compulsory_in(results, category.name, spares_extras(results, category, goal))
+  if category.quota is :best(count) { compulsory <= count } else { true }
 }
 
-pub spec fn compulsory_in(results: [Result], category: Str) -> Int {
+pub spec fn compulsory_in(results: [Result], category: Str, is_sparing: Bool) -> Int {
   results.count(entry => {
-    entry.category == category and entry.role is :compulsory and entry.score is not :excused
+    entry.category == category and entry.role is :compulsory and is_under_quota(entry, is_sparing)
   })
 }
 
@@ -151,11 +152,16 @@ pub spec fn has_problem(results: [Result], rules: Rules, problem: Problem) -> Bo
       rules.goal is :weighted and combinations(results, results, rules.categories) > 1024
     :places_out_of_range(places) => rules.places == places and (places < 0 or places > 3)
     :unexpected_places => rules.goal is :sum and rules.places is not none
-    else => sheet_has_problem(results, rules.categories, problem)
+    else => sheet_has_problem(results, rules.categories, rules.goal, problem)
   }
 }
 
-pub spec fn sheet_has_problem(results: [Result], categories: [Category], problem: Problem) -> Bool {
+pub spec fn sheet_has_problem(
+  results: [Result],
+  categories: [Category],
+  goal: Goal,
+  problem: Problem,
+) -> Bool {
   match problem {
     :duplicate_result(name) => is_repeated(results.map(entry => entry.name), name)
     :duplicate_category(name) => is_repeated(categories.map(category => category.name), name)
@@ -166,7 +172,7 @@ pub spec fn sheet_has_problem(results: [Result], categories: [Category], problem
     }
     :negative_possible(name) => any entry in results { entry.name == name and entry.possible < 0 }
     :too_many_compulsory(name) => any category in categories {
-      category.name == name and not has_room_for_compulsory(results, category)
+      category.name == name and not has_room_for_compulsory(results, category, goal)
     }
     :too_many_points => not are_within_limit(results)
     else => false
@@ -203,10 +209,10 @@ pub spec fn has_huge_best_ratio(results: [Result], rules: Rules) -> Bool {
 }
 
 pub spec fn has_best_ratio(results: [Result], categories: [Category], best: [Status]) -> Bool {
-  is_permitted(results, categories, best)
+  is_permitted(results, categories, :ratio, best)
     and possible_by(results, best) > 0
     and every other: List<Status> {
-      if is_permitted(results, categories, other) and possible_by(results, other) > 0 {
+      if is_permitted(results, categories, :ratio, other) and possible_by(results, other) > 0 {
         earned_by(results, other) * possible_by(results, best)
           <= earned_by(results, best) * possible_by(results, other)
       }
@@ -220,8 +226,13 @@ pub spec fn percentage(earned: Int, possible: Int) -> Rational {
 pub spec fn has_huge_best_weighted(results: [Result], rules: Rules) -> Bool {
   categories = rules.categories
   any best: List<Status> {
-    is_permitted(results, categories, best)
-      and is_unbeaten_weighted(results, categories, tallies_of(results, categories, best))
+    is_permitted(results, categories, :weighted, best)
+      and is_unbeaten_weighted(
+        results,
+        categories,
+        :weighted,
+        tallies_of(results, categories, best),
+      )
       and is_huge(weighted_total(tallies_of(results, categories, best)), rules)
   }
 }

@@ -15,8 +15,8 @@ import ./group {
   Group, all_fit, are_all_members, is_mirrored, is_selection_of, keeps_to, mirrors_add_up,
 }
 import ./meaning {
-  Tally, allows, dropped_in, earned_in, has_fitting_status, is_better, is_breakdown_of, is_entered,
-  is_permitted, is_unbeaten_weighted, possible_in, tallies_of, tallies_shown,
+  Tally, earned_in, has_fitting_status, is_better, is_breakdown_of, is_entered, is_permitted,
+  is_unbeaten_weighted, meets_quota, possible_in, tallies_of, tallies_shown,
 }
 import ./sheet { Sheet }
 import ./validity { can_replace_in, have_shares }
@@ -48,6 +48,7 @@ pub fn best_weighted(sheet: Sheet, members: [List<Size>]) -> Outcome {
   claim is_unbeaten_weighted(
     sheet.results,
     sheet.categories,
+    sheet.goal,
     tallies_shown(sheet.categories, result.breakdown),
   )
 

@@ -18,7 +18,7 @@ fn outcome_of(weights: [Points], scores: [Points], quota: Quota = :all) -> Outco
     role: :substitute(names),
   })
 
-  sheet = Sheet.new(results, categories)
+  sheet = Sheet.new(results, categories, :weighted)
   best_weighted(sheet, group.all_members(sheet))
 }
 

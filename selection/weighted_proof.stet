@@ -349,7 +349,7 @@ proof fn seated_category_adds_up(
 
   spec rule = sheet.categories[category]
   spec subtotal = draft.breakdown[category]
-  claim allows(sheet.results, rule, dropped_in(sheet.results, statuses, rule.name))
+  claim meets_quota(sheet.results, rule, sheet.goal, statuses)
   claim subtotal.earned.units == earned_in(sheet.results, statuses, rule.name)
   claim subtotal.possible.units == possible_in(sheet.results, statuses, rule.name)
   claim subtotal.is_left_out == (rule.share is some(:weight(_)) and subtotal.possible == 0)
@@ -380,7 +380,7 @@ proof fn seated_is_permitted(sheet: Sheet, draft: Draft, seats: [Seat?], statuse
   }
 
   prove every at, rule in sheet.categories {
-    allows(sheet.results, rule, dropped_in(sheet.results, statuses, rule.name))
+    meets_quota(sheet.results, rule, sheet.goal, statuses)
       and draft.breakdown[at].earned.units == earned_in(sheet.results, statuses, rule.name)
       and draft.breakdown[at].possible.units == possible_in(sheet.results, statuses, rule.name)
       and draft.breakdown[at].is_left_out

@@ -66,7 +66,7 @@ fn draw_recipe(edit rng: random.Rng, places: Int) -> Recipe {
   }
 }
 
-// A ratio whose quotas would let the extra credit count alone.
+// A ratio whose quotas drop all that they can. With `:may_drop`, extra credit could count alone.
 fn draw_extra_credit_recipe(edit rng: random.Rng, places: Int) -> Recipe {
   base = draw_recipe(edit rng, places)
   Recipe {
@@ -144,9 +144,12 @@ fn Recipe.results(self, edit rng: random.Rng) -> List<Result> {
 }
 
 fn Recipe.rules(self) -> Rules {
+  kept = @places / @categories - @drops
   quota: Quota = match @quota {
     :keep_all => :all
-    :best => :best(Size(@places / @categories + @bonuses - @drops))
+    :best if @goal is :sum => :best(Size(kept + @bonuses))
+    // In a ratio the bonuses take no place, but `:best(0)` would drop them.
+    :best => :best(Size(max(kept, min(@bonuses, 1))))
     :may_drop => :may_drop(Size(@drops))
     :must_drop => :must_drop(Size(@drops))
   }

@@ -105,8 +105,11 @@ fn Shape.case(self, size: Int) -> Case {
   }
 }
 
-fn is_entered(entry: Result) -> Bool {
-  entry.score is not :excused and entry.role is not :substitute(_)
+// Every category here has some results with points possible.
+fn is_under_quota(entry: Result, goal: Goal) -> Bool {
+  entry.score is not :excused
+    and entry.role is not :substitute(_)
+    and (goal is :sum or entry.possible > 0)
 }
 
 // Returns how long `select` took.
@@ -117,7 +120,7 @@ fn run(case: Case, goal: Goal, quota: Quota) -> Duration {
   time = Clock.monotonic() - start
 
   dropped = report.statuses.count(status => status is :dropped)
-  places = case.results.count(entry => is_entered(entry))
+  places = case.results.count(entry => is_under_quota(entry, goal))
   meets_quota = match quota {
     :all => dropped == 0
     :best(count) => places - dropped == count * case.categories
@@ -134,7 +137,7 @@ fn run(case: Case, goal: Goal, quota: Quota) -> Duration {
 
 // Returns the longest that a call took.
 fn run_every_way(case: Case) -> Duration {
-  places = case.results.count(entry => is_entered(entry)) / case.categories
+  places = case.results.count(entry => is_under_quota(entry, :sum)) / case.categories
   quotas: List<Quota> = [
     :all,
     :best(Size(places / 2)),
