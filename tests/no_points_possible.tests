@@ -100,3 +100,36 @@ test "on top, extra credit takes a place" {
   report = select(results, weighted([on_top("main", :best(1)), weighing("Homework", 30)]))
   expect (report.total, report.statuses) == (:percent(98), [:dropped, :counted, :counted])
 }
+
+test "a penalty keeps its weighted category in" {
+  penalty = scored("late", -50, 0)
+  (score, percent) = each((Score.scored(100), Points(63.5)), (Score.missed, Points(-6.5)))
+  exams = [entry("exam", score, 100), each(penalty, compulsory(penalty))]
+  report = beside_homework(exams, :may_drop(1))
+  expect (report.total, report.statuses) == (:percent(percent), [:counted, :counted, :counted])
+}
+
+test "a penalty keeps just one result in, whatever extra credit there is" {
+  exams = [scored("a", 1, 10), scored("b", 50, 100), scored("late", -1, 0), scored("extra", 1, 0)]
+  report = beside_homework(exams, :may_drop(9))
+  expect (report.total, report.statuses[..4])
+    == (:percent(63.5), [:dropped, :counted, :counted, :counted])
+}
+
+test "a penalty is left out if its category has no work, or its quota is best(0)" {
+  penalty = scored("late", -50, 0)
+  expect beside_homework([entry("exam", :excused, 100), penalty], :may_drop(1)).total
+    == :percent(95)
+  expect beside_homework([scored("exam", 100, 100), penalty], :best(0)).total == :percent(95)
+}
+
+test "a substitute, or a score below zero with points possible, isn't a penalty" {
+  other = each(standing_in(scored("make-up", -5, 0), []), scored("quiz", -5, 10))
+  expect beside_homework([scored("exam", 20, 100), other], :may_drop(2)).total == :percent(95)
+}
+
+test "in a ratio, a penalty doesn't make its category keep anything" {
+  results = [scored("quiz", 2, 10), scored("late", -5, 0), elsewhere(scored("exam", 95, 100))]
+  report = select(results, by_ratio(:may_drop(1)))
+  expect (report.total, report.statuses) == (:percent(90), [:dropped, :counted, :counted])
+}
