@@ -34,6 +34,8 @@
 15. A program that imports the package can be proved and released.
 16. In a ratio or a weighted category, a result with no points possible never lets me drop more of
     those that have some.
+17. If I have a penalty in a weighted category that has work with points possible, and its quota
+    isn't `:best(0)`, the penalty is in my total.
 
 ## Other rules
 - A higher total is always the better one. For low-point scoring, negate the scores.

@@ -9,10 +9,10 @@ import ./selection/consequences
 import ./selection/group
 import ./selection/meaning {
   drops_no_more_work, earned_at, earned_by, earned_in_place, entered_in, has_places_if_band_allows,
-  is_breakdown_of, is_entered, is_in_band_of, is_in_total, is_nearest_if_in_band, is_percentage,
-  is_permitted, is_rounded_down, is_unbeaten_ratio, is_unbeaten_sum, is_unbeaten_weighted,
-  is_weightiest, is_within_a_step, kept_weight, possible_by, reaches, score_of, tallies_shown,
-  weighted_total,
+  is_breakdown_of, is_entered, is_in_band_of, is_in_total, is_nearest_if_in_band, is_penalty,
+  is_percentage, is_permitted, is_rounded_down, is_unbeaten_ratio, is_unbeaten_sum,
+  is_unbeaten_weighted, is_weightiest, is_within_a_step, kept_weight, possible_by, reaches,
+  score_of, tallies_shown, weighted_total, with_points_in,
 }
 import ./selection/rounding
 import ./selection/shares
@@ -329,6 +329,22 @@ pub fn select(results: [Result], rules: Rules) -> Report fails Problem {
     every category in rules.categories {
       if is_percentage(category, rules.goal) {
         drops_no_more_work(results, category, result.statuses)
+      }
+    }
+  }
+
+  // A penalty in a weighted category that has work with points possible is in the total, unless the
+  // quota is `:best(0)`.
+  claim if succeeds and rules.goal is :weighted {
+    every index, category in rules.categories {
+      every at, entry in results {
+        if entry.category == category.name
+            and is_penalty(entry)
+            and category.share is some(:weight(_))
+            and category.quota is not :best(0)
+            and with_points_in(results, category.name) > 0 {
+          result.statuses[at] is :counted and not result.breakdown[index].is_left_out
+        }
       }
     }
   }

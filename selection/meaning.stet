@@ -44,6 +44,10 @@ pub spec fn is_optional(entry: Result) -> Bool {
   entry.score is not :excused and entry.role is :regular
 }
 
+pub spec fn is_penalty(entry: Result) -> Bool {
+  is_entered(entry) and entry.possible == 0 and score_of(entry) < 0
+}
+
 pub spec fn can_replace(substitute: Result, entry: Result) -> Bool {
   stands_in_for(substitute, entry) and earned_in_place(substitute, entry) > 0
 }

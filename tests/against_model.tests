@@ -117,6 +117,18 @@ fn draw_extra_credit_case(edit rng: random.Rng) -> (List<Result>, Rules) {
   (results, rules)
 }
 
+// Half of its results with no points possible are penalties.
+fn draw_penalty_case(edit rng: random.Rng) -> (List<Result>, Rules) {
+  var (results, rules) = draw_extra_credit_case(edit rng)
+  for edit entry in results {
+    if entry.possible == 0 and entry.score is :scored(points) and rng.below(2) == 0 {
+      entry.score = :scored(-points)
+    }
+  }
+
+  (results, rules)
+}
+
 // Few results are spread over several categories, so most substitutes cross them and many
 // categories can be emptied.
 fn draw_crossing_case(edit rng: random.Rng) -> (List<Result>, Rules) {
@@ -283,10 +295,11 @@ test "no permitted selection is better where extra credit could count alone" (se
 
 test "no permitted selection has a better weighted total" (seed: u64) {
   var rng = random.new(seed)
-  for kind in 0..20 {
-    var (results, rules) = match kind % 4 {
+  for kind in 0..25 {
+    var (results, rules) = match kind % 5 {
       0 => draw_case(edit rng, :weighted, 9)
       1 => draw_extra_credit_case(edit rng)
+      2 => draw_penalty_case(edit rng)
       else => draw_crossing_case(edit rng)
     }
 

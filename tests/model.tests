@@ -98,11 +98,12 @@ fn meets_quota(results: [Result], statuses: [Status], category: Category, goal: 
     or category.quota == :best(0)
     or results.all(entry => not belongs_to(entry, category) or entry.possible == 0)
 
-  var kept = 0, dropped = 0, could_drop_more = false
+  var kept = 0, dropped = 0, could_drop_more = false, has_penalty = false
   for at, entry in results {
     if not belongs_to(entry, category) { continue }
     if entry.possible == 0 and not is_about_all {
       if statuses[at] is :dropped { return false }
+      if own_units(entry) < 0 { has_penalty = true }
     } else if statuses[at] is :dropped {
       dropped += 1
     } else {
@@ -111,6 +112,7 @@ fn meets_quota(results: [Result], statuses: [Status], category: Category, goal: 
     }
   }
 
+  if has_penalty and goal is :weighted and kept == 0 { return false }
   match category.quota {
     :all => dropped == 0
     :best(count) => kept == count or (kept < count and dropped == 0)
