@@ -76,6 +76,10 @@ better total. Of two selections with the same total, the one that leaves out les
 every weighted category is left out, there's no total, whatever is on top. Only the final total is
 rounded.
 
+A **penalty** is a score below zero with no points possible. A weighted category that has one must
+keep a result with points possible, if it has any and its quota isn't `:best(0)`. So dropping results
+doesn't escape a penalty. Extra credit doesn't keep a category in.
+
 **The limit on substitutes.** Take each substitute that can replace misses in two or more categories,
 and multiply together their numbers of categories. If that's over 1,024, a weighted total is refused,
 with `:too_many_combinations`. So ten substitutes may each cross two categories, or six may cross
@@ -228,6 +232,8 @@ All of that holds for a weighted total too, apart from what names a sum or a rat
   There's no total only if none of them has one.
 - A weighted category with no results, or only excused ones, is left out, and the breakdown works out
   to the same total without it.
+- A penalty in a weighted category that has work with points possible counts, and the category isn't
+  left out, unless its quota is `:best(0)`.
 - Input that's over the limit of 1,024 on substitutes is refused, and no other is refused for that.
 
 And of rounding, for a ratio or a weighted total:
@@ -238,9 +244,10 @@ And of rounding, for a ratio or a weighted total:
   1 for whole percents, 0.1 for one place, and so on.
 - Two reports whose input differs only in `places` give every result the same status.
 
-**A result that's kept isn't always in the total.** If a weighted category keeps nothing with points
-possible, it's left out with its extra credit and penalties, though they're shown as counted. To make
-a penalty stick in a weighted total, put it in a category that's on top, with the quota `:all`.
+**A result that's kept isn't always in the total.** Extra credit is left out with its weighted
+category, though it's shown as counted. So is a penalty, if the category has no work with points
+possible, as when its only exam was excused. To make a penalty stick even then, put it in a category
+that's on top, with the quota `:all`.
 
 **Where the proofs stop.** They take the rules to mean what
 [selection/meaning.stet](selection/meaning.stet) says, and valid input to be what

@@ -69,7 +69,8 @@ pub type Quota =
   | all
   // This many count, including the compulsory ones. If there are fewer, they all do.
   | best(Size)
-  // Up to this many are dropped, where that improves the total.
+  // Up to this many are dropped, where that improves the total. If a penalty always counts in a
+  // category with a weight, that keeps a result with points possible.
   | may_drop(Size)
   // This many are dropped, even if that lowers the total. It stops short of compulsory results, and
   // of the category's last result.
@@ -419,6 +420,7 @@ pub fn select(results: [Result], rules: Rules) -> Report fails Problem {
     consequences.extras_free_no_drop(results, rules.categories, rules.goal, selection.statuses)
     consequences.scaled_scores_fit(results)
     if rules.goal is :weighted {
+      consequences.penalties_stay_in(results, rules.categories, rules.goal, selection.statuses)
       consequences.no_work_changes_nothing(
         results, rules.categories, rules.goal, selection.statuses, breakdown,
       )

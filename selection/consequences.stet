@@ -5,12 +5,12 @@ import ./audit { pairs_add_up }
 import ./meaning {
   Tally, dropped_in, dropped_with_points_in, drops_no_more_work, earned_at, earned_by, earned_in,
   earned_in_place, entered_in, goes_to, has_fitting_status, is_breakdown_of, is_entered,
-  is_percentage, is_permitted, kept_weight, meets_quota, places_in, points_on_top, possible_at,
-  possible_by, possible_in, spares_extras, stands_in_for, tallies_of, tallies_shown, weight_of,
-  weighted_sum, weighted_total, with_points_in,
+  is_held_by_penalty, is_penalty, is_percentage, is_permitted, is_under_quota, kept_weight,
+  meets_quota, places_in, points_on_top, possible_at, possible_by, possible_in, spares_extras,
+  stands_in_for, tallies_of, tallies_shown, weight_of, weighted_sum, weighted_total, with_points_in,
 }
 import ./sheet { Sheet }
-import ./validity { are_ordinary, are_within_limit, have_shares, is_huge, magnitude }
+import ./validity { are_ordinary, are_within_limit, have_shares, have_weights, is_huge, magnitude }
 
 pub proof fn forced_drops_leave_one(
   results: [Result],
@@ -58,6 +58,46 @@ proof fn extras_free_no_drop_in(
   if spares_extras(results, category, goal) {
     prove dropped == dropped_in(results, statuses, category.name)
     prove with_points_in(results, category.name) == places_in(results, category.name, true)
+  }
+}
+
+pub proof fn penalties_stay_in(
+  results: [Result],
+  categories: [Category],
+  goal: Goal,
+  statuses: [Status],
+) {
+  require have_weights(results), is_permitted(results, categories, goal, statuses)
+  claim every category in categories {
+    every at, entry in results {
+      if entry.category == category.name
+          and is_penalty(entry)
+          and category.share is some(:weight(_))
+          and spares_extras(results, category, goal) {
+        statuses[at] is :counted and possible_in(results, statuses, category.name) > 0
+      }
+    }
+  } by {
+    prove is_held_by_penalty(results, category, goal)
+    held_category_has_points(results, category, goal, statuses)
+  }
+}
+
+proof fn held_category_has_points(
+  results: [Result],
+  category: Category,
+  goal: Goal,
+  statuses: [Status],
+) {
+  require have_weights(results), statuses.size == results.size
+  require every at in 0..results.size { has_fitting_status(results, statuses, at) }
+  require meets_quota(results, category, goal, statuses),
+    is_held_by_penalty(results, category, goal)
+  claim possible_in(results, statuses, category.name) > 0
+
+  prove dropped_in(results, statuses, category.name) < places_in(results, category.name, true)
+  prove any at, entry in results {
+    entry.category == category.name and is_under_quota(entry, true) and statuses[at] is not :dropped
   }
 }
 

@@ -86,6 +86,14 @@ pub spec fn spares_extras(results: [Result], category: Category, goal: Goal) -> 
     and with_points_in(results, category.name) > 0
 }
 
+// Whether a category has to keep a result with points possible, so as not to be left out with a
+// penalty. Only `:may_drop` could keep none.
+pub spec fn is_held_by_penalty(results: [Result], category: Category, goal: Goal) -> Bool {
+  category.share is some(:weight(_))
+    and spares_extras(results, category, goal)
+    and penalties_in(results, category.name) > 0
+}
+
 pub spec fn is_under_quota(entry: Result, is_sparing: Bool) -> Bool {
   is_entered(entry) and (entry.possible > 0 or not is_sparing)
 }
@@ -102,6 +110,7 @@ pub spec fn allows(results: [Result], category: Category, goal: Goal, dropped: I
     :all => dropped == 0
     :best(count) => places - dropped == min(count, places)
     :may_drop(count) => 0 <= dropped <= count
+      and (dropped < places or not is_held_by_penalty(results, category, goal))
     :must_drop(count) => {
       all_but_one = max(places - 1, 0)
       dropped == min(count, min(optional_in(results, category.name, is_sparing), all_but_one))
@@ -111,6 +120,10 @@ pub spec fn allows(results: [Result], category: Category, goal: Goal, dropped: I
 
 pub spec fn entered_in(results: [Result], category: Str) -> Int {
   results.count(entry => entry.category == category and is_entered(entry))
+}
+
+pub spec fn penalties_in(results: [Result], category: Str) -> Int {
+  results.count(entry => entry.category == category and is_penalty(entry))
 }
 
 pub spec fn places_in(results: [Result], category: Str, is_sparing: Bool) -> Int {

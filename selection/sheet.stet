@@ -4,8 +4,9 @@ part sheet_proof
 
 import ../counted { Category, Goal, Points, Problem, Quota, Result, Status, max_points }
 import ./meaning {
-  allows, can_be_dropped, can_replace, earned_in_place, is_entered, is_permitted, is_under_quota,
-  optional_in, places_in, spares_extras, stands_in_for, with_points_in,
+  allows, can_be_dropped, can_replace, earned_in_place, is_entered, is_penalty, is_permitted,
+  is_under_quota, optional_in, penalties_in, places_in, spares_extras, stands_in_for,
+  with_points_in,
 }
 import ./subsets { is_subset, no_greater_sum, same_count }
 import ./validity {
@@ -414,10 +415,16 @@ fn allowed_drops(
 
   is_sparing = find_sparing(results, categories, goal, category_of)
   var places = List.filled(categories.size, 0), droppable = List.filled(categories.size, 0)
+  var has_penalty = List.filled(categories.size, false)
   for at, entry in results {
     invariant every index, category in categories {
       places[index] == places_in(results[..at], category.name, is_sparing[index])
         and droppable[index] == optional_in(results[..at], category.name, is_sparing[index])
+        and has_penalty[index] == (penalties_in(results[..at], category.name) > 0)
+    }
+
+    if takes_a_place(entry) and entry.possible == 0 and entry.earned() < 0 {
+      has_penalty[category_of[at]] = true
     }
 
     if not is_in_quota(entry, is_sparing[category_of[at]]) { continue }
@@ -430,7 +437,8 @@ fn allowed_drops(
     invariant allowed.size == at
 
     prove compulsory_in(results, category.name, is_sparing[at]) == places[at] - droppable[at]
-    (least, most) = drops_for(category.quota, places[at], droppable[at])
+    is_held = has_penalty[at] and is_sparing[at] and category.share is some(:weight(_))
+    (least, most) = drops_for(category.quota, places[at], droppable[at], is_held)
     if least > droppable[at] { fail :too_many_compulsory(category.name) }
     allowed.push(Drops { least, most, is_sparing: is_sparing[at] })
   }
@@ -464,12 +472,12 @@ fn find_sparing(
   })
 }
 
-// The fewest and the most.
-fn drops_for(quota: Quota, places: Int, droppable: Int) -> (Int, Int) {
+// The fewest and the most. If a penalty holds the category in, it has to keep a result.
+fn drops_for(quota: Quota, places: Int, droppable: Int, is_held: Bool) -> (Int, Int) {
   match quota {
     :all => exactly(0)
     :best(count) => exactly(max(places - count, 0))
-    :may_drop(count) => (0, count)
+    :may_drop(count) => (0, if is_held { min(count, places - 1) } else { count })
     :must_drop(count) => exactly(min(count, min(droppable, max(places - 1, 0))))
   }
 }

@@ -26,6 +26,7 @@ pub proof fn members_keep_quota(sheet: Sheet, category: Int, members: [Size]) {
   spec rule = sheet.categories[category]
   spec is_sparing = sheet.drops[category].is_sparing
   claim spares_extras(results, rule, sheet.goal) == spares_extras(sheet.results, rule, sheet.goal)
+  claim penalties_in(results, rule.name) == penalties_in(sheet.results, rule.name)
   claim places_in(results, rule.name, is_sparing) == places_in(sheet.results, rule.name, is_sparing)
   claim optional_in(results, rule.name, is_sparing)
     == optional_in(sheet.results, rule.name, is_sparing)
@@ -34,6 +35,11 @@ pub proof fn members_keep_quota(sheet: Sheet, category: Int, members: [Size]) {
   members_keep_places(sheet, category, members, is_sparing)
   prove with_points_in(results, rule.name) == places_in(results, rule.name, true)
   prove with_points_in(sheet.results, rule.name) == places_in(sheet.results, rule.name, true)
+  same_count(
+    sheet.results.map(entry => entry.category == rule.name and is_penalty(entry)),
+    members,
+    results.map(entry => entry.category == rule.name and is_penalty(entry)),
+  )
 }
 
 proof fn members_keep_places(sheet: Sheet, category: Int, members: [Size], is_sparing: Bool) {
