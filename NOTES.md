@@ -1,6 +1,9 @@
 # Notes
 
 ## Open questions about the spec
+- **Should places 1, 2 and 3 stand for 6 points under `:best(2)`?** Case 7 of the ticket on extra
+  credit says so, but 6 is their cost if all three count. The best two cost 3, which agrees with that
+  ticket's item 4, and it asks that no answer change. So it's 3.
 - **What's given where the nearest number is across a band's line?** With an A from 90, 89.6% is a B,
   and its nearest whole percent is 90%. The ticket on places asks for the nearest, but doesn't name
   rule 7, so that rule wins: it's 89%, a B, which is within rule 13's one step. If rule 7 is only
@@ -38,7 +41,6 @@
     isn't `:best(0)`, the penalty is in my total.
 
 ## Other rules
-- A higher total is always the better one. For low-point scoring, negate the scores.
 - Of selections with the same best ratio, the one with the most points possible is chosen. For a sum,
   no optional drop or replacement is made unless it raises the total.
 - Of selections with the same weighted total, the one that leaves out less weight is chosen. Given

@@ -118,6 +118,18 @@ its four places.
 
 So if all that rounds to 90% should get an A, start that band at 89.5.
 
+## Low-point scoring
+A higher total is always the better one, and `:missed` earns 0. So where the fewest points win, use a
+sum, negate every score, and **enter a miss as a score too**: `:scored(-11)` if it costs 11. Under
+`:best(2)`, places 1, 2 and 3 then give -3, and a win with two misses gives -12, which is worse.
+Negate the bands' lines too.
+
+**A make-up is never used that way,** since it only replaces a result that's `:missed`, and only if
+it earns more than 0. If the series has make-ups, score each race and make-up by what it saves over a
+miss, so that a win is 10, and enter a miss as `:missed`. Give them all no points possible, so that
+none is scaled. The series then costs 11 for each race that counts or is replaced, less the total.
+That needs a quota that fixes how many count, so not `:may_drop`.
+
 ## The input
 A **Result** has a name of its own, a category, a score and its points possible, which are its
 weight. Points are exact, with up to four decimal places.
@@ -261,6 +273,7 @@ always to pass.
 - The text of a `Problem` or a `Total`.
 - Of two scored results that are alike but for their names, the later one is dropped first.
 - A sum makes no optional drop or replacement that doesn't raise it.
+- The advice on low-point scoring.
 
 How other ties go within a weighted total's categories is neither proved nor in the tests.
 

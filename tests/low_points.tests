@@ -1,18 +1,15 @@
 // In low-point scoring a race costs its place, a miss costs more, and the lowest total wins.
 
 import counted { Points, Quota, Result, select }
-import ./builders { by_sum, entry, scored }
+import ./builders { by_sum, entry, scored, standing_in }
 
 const miss_cost = 11
 
 type Place = Int where 1 <= it < miss_cost
 
-// A place of none is a miss. This follows the advice on low-point scoring.
+// A place of none is a miss. This follows README.md's advice.
 fn as_advised(places: [Place?]) -> List<Result> {
-  List.filled_by(places.size, at => {
-    place = places[at] else return entry("race {at}", :missed, 0)
-    scored("race {at}", Points(-place), 0)
-  })
+  List.filled_by(places.size, at => scored("race {at}", Points(-(places[at] else miss_cost)), 0))
 }
 
 fn cost_of(places: [Place?], quota: Quota) -> Points {
@@ -29,4 +26,30 @@ test "any series costs what its best races do" (places: List<Place?>, count: u8)
   kept = count % (places.size + 2)
   costs = places.map(place => place else miss_cost).sorted()
   expect cost_of(places, :best(Size(kept))) == Points(costs.first_items(kept).sum())
+}
+
+test "a make-up isn't used for a miss that's entered as a score" {
+  results = as_advised([1, none, none]) + [standing_in(scored("make-up", -2, 0), ["race 1"])]
+  report = select(results, by_sum(:best(2)))
+  expect (report.total, report.statuses[3]) == (:sum(-12), :unused)
+}
+
+test "a make-up is used if each race scores what it saves over a miss" (
+  places: List<Place?>,
+  make_up: Place,
+  count: u8,
+) {
+  races = List.filled_by(places.size, at => {
+    place = places[at] else return entry("race {at}", :missed, 0)
+    scored("race {at}", Points(miss_cost - place), 0)
+  })
+
+  substitute =
+    standing_in(scored("make-up", Points(miss_cost - make_up), 0), races.map(race => race.name))
+  kept = count % (places.size + 1)
+  saved = select(races + [substitute], by_sum(:best(Size(kept)))).earned
+
+  var made_up = copy places
+  if places.find(none) is some(miss) { made_up[miss] = make_up }
+  expect Points(miss_cost * kept) - saved == cost_of(made_up, :best(Size(kept)))
 }
