@@ -4,12 +4,6 @@
 - **Should places 1, 2 and 3 stand for 6 points under `:best(2)`?** Case 7 of the ticket on extra
   credit says so, but 6 is their cost if all three count. The best two cost 3, which agrees with that
   ticket's item 4, and it asks that no answer change. So it's 3.
-- **What's given where the nearest number is across a band's line?** With an A from 90, 89.6% is a B,
-  and its nearest whole percent is 90%. The ticket on places asks for the nearest, but doesn't name
-  rule 7, so that rule wins: it's 89%, a B, which is within rule 13's one step. If rule 7 is only
-  meant to fix the band, it could be 90%, still a B.
-- **What if the band has no number with that many places?** With lines at 89.3 and 89.7, both 89% and
-  90% would move 89.5% across one. The total then keeps its four places, as if the rules didn't ask.
 
 ## Rules that must always hold
 1. No selection that the rules allow would have given me a better total, even one that keeps my

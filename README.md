@@ -68,7 +68,7 @@ fn main() {
 | A category's `share` | Means |
 |-|-|
 | `:weight(w)` | The total is the average of these categories' percentages, by weight. A weight is above zero, with up to four places, and the weights needn't add up to 100. |
-| `:on_top` | Each point that it earns adds one percentage point, and each that it loses takes one away. Its quota applies, and its points possible don't matter. |
+| `:on_top` | Each point that it earns adds one percentage point, and each that it loses takes one away. Its quota applies. Its points possible only matter for a make-up, which is scaled to them as anywhere else. |
 
 A weighted category in which no points possible count is **left out**, with anything that it earned,
 and the others share its weight. If its quota lets it be emptied, it's left out where that gives a

@@ -80,7 +80,8 @@ pub type Quota =
 pub type Share =
   // It has to be above zero. The weights needn't add up to 100.
   | weight(Points)
-  // Each point earned adds one percentage point to the total, whatever the points possible.
+  // Each point earned adds one percentage point to the total. The points possible only matter for
+  // scaling a substitute.
   | on_top
 
 // Every category has a share if the goal is a weighted total, and none has one otherwise.

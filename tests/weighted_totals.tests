@@ -150,6 +150,14 @@ test "each point on top adds a percentage point, but makes no total by itself" {
   expect alone.total == :nothing_possible and alone.band is none
 }
 
+test "a make-up is scaled on top, as anywhere else" {
+  (possible, percent) =
+    each((Points(0), Points(71.4)), (Points(2), Points(73.4)), (Points(100), Points(171.4)))
+  make_up = standing_in(work("Bonus", "Make-up", :scored(2), 2), ["Talk"])
+  results = term + [work("Bonus", "Talk", :missed, possible), make_up]
+  expect select(results, weighted(syllabus + [on_top("Bonus")])).total == :percent(percent)
+}
+
 test "extra credit in a weighted category raises that category's percentage" {
   results = term + [work("Homework", "Extra", :scored(10), 0)]
   expect select(results, weighted(syllabus)).total == :percent(72)
