@@ -2,7 +2,7 @@
 // The arguments are how many inputs of 200 results to draw, the seed, and how many misses their
 // second category has. The fewer that is, the longer they take. slow/weighted.sh runs the slowest.
 
-import counted { Category, Points, Quota, Result, Rules }
+import counted { Category, Points, Quota, Report, Result, Rules }
 import random
 import tasks
 
@@ -135,14 +135,36 @@ fn ratio_of(results: [Result], categories: [Category], wanted: Int) -> F64 {
   F64(report.earned.units) / F64(report.possible.units)
 }
 
-fn run(name: Str, results: [Result], rules: Rules) {
+fn run(name: Str, results: [Result], rules: Rules) -> Report {
   Console.print(name)
   start = Clock.monotonic()
-  _ = tasks.isolated(
+  report = tasks.isolated(
     limits: tasks.Limits { cpu: :total(time_limit) },
     () => counted.select(results, rules),
   )
   Console.print("  {(Clock.monotonic() - start).ms()} ms")
+  report
+}
+
+// The first category could drop both of its misses with points possible, and keep only extra
+// credit.
+fn run_with_extra_credit_alone() {
+  first = List.filled_by(80, at => miss("a{at}", "first", if at < 78 { 0 } else { 1000 }))
+  second = List.filled_by(10, at => miss("b{at}", "second", 1000))
+  own = List.filled_by(100, at => substitute("s{at}", Points(at + 1), 0, first))
+  misses = first + second
+  crossing = List.filled_by(10, at => substitute("x{at}", 1000, 0, misses))
+  categories: List<Category> = [
+    Category { name: "first", quota: :may_drop(2), share: :weight(1) },
+    Category { name: "second", quota: :all, share: :weight(10) },
+  ]
+
+  report = run("extra credit that could count alone", misses + own + crossing, Rules {
+    goal: :weighted,
+    categories,
+  })
+
+  if report.total != :percent(134.7181) { panic("the total is {report.total}") }
 }
 
 fn run_without_substitutes(edit rng: random.Rng, dropping: Dropping) {
@@ -164,7 +186,7 @@ fn run_without_substitutes(edit rng: random.Rng, dropping: Dropping) {
     share: :weight(Order.spread.points(edit rng, at, 100)),
   })
 
-  run("100,000 results in 100 categories, {dropping}", results, Rules {
+  _ = run("100,000 results in 100 categories, {dropping}", results, Rules {
     goal: :weighted,
     categories,
   })
@@ -174,6 +196,7 @@ fn main() {
   count = (Env.args().get(0)?.to_int()) else 8
   var rng = random.new((Env.args().get(1)?.to_u64()) else 1)
   for dropping in Dropping.all { run_without_substitutes(edit rng, dropping) }
+  run_with_extra_credit_alone()
 
   for at in 0..count {
     recipe = Recipe {
@@ -187,6 +210,6 @@ fn main() {
 
     (results, rules) = recipe.input(edit rng)
     if results.size != 200 { panic("{recipe} has {results.size} results") }
-    run("{recipe}", results, rules)
+    _ = run("{recipe}", results, rules)
   }
 }
