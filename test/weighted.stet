@@ -15,8 +15,16 @@ type Dropping =
   | nothing
   | may_drop_a_fifth
   | must_drop_half
-  // Extra credit could then count alone, which takes many more searches.
+  // Extra credit could then count alone.
   | may_drop_all_with_extra_credit
+
+// Which substitutes have no points possible.
+type ExtraCredit =
+  | none_at_all
+  // The ten that cross. Nor do the ten misses that they name in the first category.
+  | the_ten
+  // Nor do any but a few of the first category's misses.
+  | every_one
 
 // There are 200 results. Ten substitutes cross the first two categories, which is the limit.
 data Recipe {
@@ -27,8 +35,7 @@ data Recipe {
   weights: Order,
   scores: Order,
   dropping: Dropping,
-  // The ten then have no points possible, and nor do the misses that they name in the first.
-  are_extra_credit: Bool,
+  extra_credit: ExtraCredit,
 }
 
 fn pick<T: Copy + Owned>(edit rng: random.Rng, choices: [T]) -> T {
@@ -71,20 +78,30 @@ fn Recipe.input(self, edit rng: random.Rng) -> (List<Result>, Rules) {
     extras.push(Result { name: "bonus", category: "first", score: :scored(5), possible: 0 })
   }
 
-  free = List.filled_by(if @are_extra_credit { 10 } else { 0 }, at => miss("f{at}", "first", 0))
+  free =
+    List.filled_by(if @extra_credit is :the_ten { 10 } else { 0 }, at => miss("f{at}", "first", 0))
   room = 190 - @misses_in_second - @categories_of_one - extras.size - free.size
   count = min(room / 2 + 5, room)
-  first = List.filled_by(count, at => miss("a{at}", "first", @weights.points(edit rng, at, count)))
+  weighty = if @extra_credit is :every_one { 2 + rng.below(4) } else { count }
+  first = List.filled_by(count, at => {
+    miss(
+      "a{at}",
+      "first",
+      if at < count - weighty { 0 } else { @weights.points(edit rng, at, count) },
+    )
+  })
+
   second =
     List.filled_by(@misses_in_second, at => miss("b{at}", "second", 1_000_000 + Points.units(at)))
   own = List.filled_by(room - count, at => {
-    substitute("s{at}", @scores.points(edit rng, at, room - count), 1_000_000, first)
+    possible: Points = if @extra_credit is :every_one { 0 } else { 1_000_000 }
+    substitute("s{at}", @scores.points(edit rng, at, room - count), possible, first)
   })
 
-  named = (if @are_extra_credit { free } else { first }) + second
+  named = (if @extra_credit is :the_ten { free } else { first }) + second
   crossing = List.filled_by(10, at => {
     score = Points.units(Points(1_000_000).units - rng.below(1000))
-    substitute("x{at}", score, if @are_extra_credit { 0 } else { 1_000_000 }, named)
+    substitute("x{at}", score, if @extra_credit is :none_at_all { 1_000_000 } else { 0 }, named)
   })
 
   var results = first + free + extras + second + own + crossing
@@ -146,6 +163,12 @@ fn run(name: Str, results: [Result], rules: Rules) -> Report {
   report
 }
 
+fn Recipe.run(self, edit rng: random.Rng) {
+  (results, rules) = @input(edit rng)
+  if results.size != 200 { panic("{self} has {results.size} results") }
+  _ = run("{self}", results, rules)
+}
+
 // The first category could drop both of its misses with points possible, and keep only extra
 // credit.
 fn run_with_extra_credit_alone() {
@@ -205,11 +228,25 @@ fn main() {
       weights: pick(edit rng, Order.all),
       scores: pick(edit rng, Order.all),
       dropping: Dropping.all[at % 4],
-      are_extra_credit: rng.below(4) == 0,
+      extra_credit: if rng.below(4) == 0 { :the_ten } else { :none_at_all },
     }
 
-    (results, rules) = recipe.input(edit rng)
-    if results.size != 200 { panic("{recipe} has {results.size} results") }
-    _ = run("{recipe}", results, rules)
+    recipe.run(edit rng)
+  }
+
+  for _ in 0..count / 4 {
+    recipe = Recipe {
+      misses_in_second: 10,
+      categories_of_one: 0,
+      weights: pick(edit rng, Order.all),
+      scores: pick(edit rng, Order.all),
+      dropping: pick(edit rng, [
+        Dropping.may_drop_a_fifth,
+        Dropping.may_drop_all_with_extra_credit,
+      ]),
+      extra_credit: :every_one,
+    }
+
+    recipe.run(edit rng)
   }
 }
