@@ -320,13 +320,22 @@ that it can't rule out:
 | 100,000 results in 100 categories, with no substitutes | 0.1 to 0.4 s |
 | A million of the same | About 1 s |
 | 200 results at the limit on substitutes, with 60 misses in the smaller of two categories | Up to about 3 s |
-| The same, with 180 results in one category, half of them substitutes for all its misses | The slowest of 128 took 8 s |
+| The same, with 180 results in one category, half of them substitutes for all its misses | The slowest of 160 took under 5 s |
 | 100,000 results, and one substitute that crosses 1,024 categories | About 20 s |
 | 100,000 categories of one result each | About 30 s, and it grows as the square |
 
 The inputs of 200 are made to be slow, with weights that leave almost no way of sharing ruled out.
-[test/weighted.stet](test/weighted.stet) runs the first and third kinds, and
-[slow/weighted.sh](slow/weighted.sh) the fourth. They fail if a call takes 10 s.
+[test/weighted.stet](test/weighted.stet) runs the first and third kinds and a few of the fourth, and
+[slow/weighted.sh](slow/weighted.sh) runs many of the fourth. They fail if a call takes 10 s.
+
+**Larger inputs can be slow, even with ordinary numbers.** These three are from
+[REVIEWS.md](REVIEWS.md):
+
+| Input | Time |
+|-|-|
+| A weighted total of 1,000 results. Two categories each have 250 misses of different weights, and 200 make-ups that name them all. Ten more name all 500 | About 75 s |
+| A weighted total of 100,000 results in two categories, with ten substitutes that cross them | 30 to 45 s |
+| A ratio of 10,000 results under `:must_drop(1666)`, in which each substitute names its own two misses, of 10 and 100 | About 26 s |
 
 There's no limit on time, so if strangers supply the input, limit its size or the time that a call
 may take.

@@ -2,12 +2,13 @@
 
 part group_proof
 
-import ../counted { Points, Result, Status, Subtotal }
+import ../counted { Category, Points, Result, Status, Subtotal }
 import ./average { Choice, is_choice_for, is_within }
 import ./best { Selection, are_guesses, best_ratio, best_sum, is_sound, without_weight }
 import ./meaning {
-  Tally, can_replace, dropped_in, earned_at, earned_by, earned_in, goes_to, has_fitting_status,
-  is_entered, is_permitted, meets_quota, possible_at, possible_by, possible_in,
+  Tally, allows, can_replace, dropped_in, earned_at, earned_by, earned_in, goes_to,
+  has_fitting_status, is_entered, is_permitted, is_unbeaten_ratio, meets_quota, places_in,
+  possible_at, possible_by, possible_in, with_points_in,
 }
 import ./sheet { Sheet, members_keep_quota, takes_a_place }
 import ./subsets { is_subset, same_sum }
@@ -185,8 +186,42 @@ pub fn Group.new(
     return Group { best: best_sum(alone), emptied: none, members }
   }
 
-  best = best_ratio(alone, guesses)
+  best = best_ratio_of(alone, guesses)
   Group { emptied: if best.possible == 0 { best } else { emptied_of(alone) }, best, members }
+}
+
+// `best_ratio` takes several times as many searches if extra credit could count alone. That has no
+// ratio anyway, so it's given a quota that keeps a result.
+fn best_ratio_of(alone: Sheet, guesses: [Rates]) -> Selection {
+  proved require alone.categories.size == 1 and are_guesses(guesses)
+  claim is_sound(alone, result)
+  claim is_unbeaten_ratio(
+    alone.results, alone.categories, alone.goal, result.earned, result.possible,
+  )
+
+  with_weight = count_with_weight(alone)
+  could_count_alone = alone.drops[0].is_sparing
+    and with_weight <= alone.drops[0].most
+    and alone.results.any(entry => takes_a_place(entry) and entry.possible == 0)
+  if not could_count_alone { return best_ratio(alone, guesses) }
+
+  most = Size(with_weight - 1)
+  stricter = [Category { ..alone.categories[0], quota: :may_drop(most) }]
+  keeping = alone.with_fewer_drops(stricter, most)
+  prove every other: List<Status> {
+    keeping.permits(other) == (alone.permits(other) and possible_by(alone.results, other) > 0)
+  } by {
+    keeping_one_has_a_ratio(alone, stricter, other)
+  }
+
+  best_ratio(keeping, guesses)
+}
+
+fn count_with_weight(alone: Sheet) -> Int {
+  proved require alone.categories.size == 1
+  claim result == with_points_in(alone.results, alone.categories[0].name)
+
+  alone.results.count(entry => takes_a_place(entry) and entry.possible > 0)
 }
 
 // Most quotas are plainly too small to empty their category, which saves a search.
@@ -197,7 +232,7 @@ fn emptied_of(alone: Sheet) -> Selection? {
     if result is none and alone.permits(other) { possible_by(alone.results, other) > 0 }
   }
 
-  with_weight = alone.results.count(entry => takes_a_place(entry) and entry.possible > 0)
+  with_weight = count_with_weight(alone)
   prove every other: List<Status> {
     if alone.permits(other) and possible_by(alone.results, other) <= 0 {
       with_weight <= alone.drops[0].most

@@ -180,6 +180,19 @@ pub fn Sheet.narrowed(self, category: Size, members: [Size], results: [Result]) 
   }
 }
 
+// The same sheet of one category, under a quota that may drop up to `most`, and so keeps a result
+// with points possible. A sheet borrows its categories, so the caller makes that one.
+pub fn Sheet.with_fewer_drops(self, stricter: [Category], most: Size) -> Sheet {
+  proved require @categories.size == 1 and @drops[0].is_sparing
+  proved require stricter.size == 1
+    and stricter[0] == Category { ..@categories[0], quota: :may_drop(most) }
+  proved require most < with_points_in(@results, @categories[0].name)
+  claim result.results == @results and result.categories == stricter and result.goal == @goal
+
+  prove with_points_in(@results, stricter[0].name) == places_in(@results, stricter[0].name, true)
+  Sheet { ..self, categories: stricter, drops: [Drops { least: 0, most, is_sparing: true }] }
+}
+
 // A substitute's targets in one category, by their positions in `members`. The heaviest are first,
 // which speeds up the auction.
 fn Sheet.targets_among(

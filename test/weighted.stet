@@ -1,6 +1,7 @@
 // Times weighted totals at the sizes that README.md gives, and fails if a call takes ten seconds.
 // The arguments are how many inputs of 200 results to draw, the seed, and how many misses their
 // second category has. The fewer that is, the longer they take. slow/weighted.sh runs the slowest.
+// For every four, it draws one more that's nearly all extra credit.
 
 import counted { Category, Points, Quota, Report, Result, Rules }
 import random
