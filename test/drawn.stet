@@ -66,14 +66,14 @@ fn draw_recipe(edit rng: random.Rng, places: Int) -> Recipe {
   }
 }
 
-// A ratio whose quotas drop all that they can. With `:may_drop`, extra credit could count alone.
+// A ratio whose quotas would let the extra credit count alone.
 fn draw_extra_credit_recipe(edit rng: random.Rng, places: Int) -> Recipe {
   base = draw_recipe(edit rng, places)
   Recipe {
     ..base,
     goal: :ratio,
     bonuses: max(base.bonuses, 1),
-    quota: pick(edit rng, [QuotaKind.best, QuotaKind.may_drop, QuotaKind.must_drop]),
+    quota: :may_drop,
     drops: base.places / base.categories,
   }
 }
