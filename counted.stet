@@ -504,7 +504,6 @@ fn by_ratio(sheet: Sheet, rules: Rules) -> Answer fails Problem {
   selection = best_ratio(sheet)
   if selection.possible == 0 { return (selection, :nothing_possible, []) }
 
-  prove has_best_ratio(sheet.results, sheet.categories, selection.statuses)
   prove if are_ordinary(sheet.results) { 0 <= selection.earned <= selection.possible } by {
     consequences.ordinary_scores_stay_ordinary(
       sheet.results, sheet.categories, :ratio, selection.statuses,

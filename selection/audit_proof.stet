@@ -241,10 +241,5 @@ proof fn gets_least_credit(sheet: Sheet, evidence: Evidence, statuses: [Status],
   prove every at in 0..sheet.categories.size {
     category_credit(sheet, evidence, statuses, at, count)
       <= category_credit(sheet, evidence, other, at, count)
-  } by {
-    dropped = dropped_in(sheet.results, other, sheet.categories[at].name)
-    prove sheet.results[..count] == sheet.results
-    prove allows(sheet.results, sheet.categories[at], sheet.goal, dropped)
-    prove sheet.drops[at].least <= dropped <= sheet.drops[at].most
   }
 }

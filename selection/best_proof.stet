@@ -125,7 +125,6 @@ proof fn when_points_are_possible(sheet: Sheet, statuses: [Status]) {
     if has_weight(sheet.results, statuses, at) { possible_by(sheet.results, statuses) > 0 }
   } by {
     place = if statuses[at] is :replaces(miss) { miss } else { at }
-    prove has_fitting_status(sheet.results, statuses, at)
     one_is_within_possible(sheet.results, statuses, place)
   }
 
@@ -136,7 +135,6 @@ proof fn when_points_are_possible(sheet: Sheet, statuses: [Status]) {
     }
   } by {
     counting = if statuses[at] is :replaced_by(substitute) { substitute } else { at }
-    prove has_fitting_status(sheet.results, statuses, at)
     prove has_weight(sheet.results, statuses, counting)
   }
 }

@@ -57,7 +57,6 @@ proof fn extras_free_no_drop_in(
   prove 0 <= dropped <= with_points_in(results, category.name)
   if spares_extras(results, category, goal) {
     prove dropped == dropped_in(results, statuses, category.name)
-    prove with_points_in(results, category.name) == places_in(results, category.name, true)
   }
 }
 
@@ -78,7 +77,6 @@ pub proof fn penalties_stay_in(
       }
     }
   } by {
-    prove is_held_by_penalty(results, category, goal)
     held_category_has_points(results, category, goal, statuses)
   }
 }

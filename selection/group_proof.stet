@@ -269,7 +269,6 @@ proof fn keeping_one_has_a_ratio(alone: Sheet, stricter: [Category], statuses: [
   prove places == places_in(alone.results, rule.name, true)
   prove allows(alone.results, rule, alone.goal, alone.drops[0].most)
     or alone.drops[0].most > alone.results.size
-  prove alone.drops[0].least == 0
   if all_fit(alone.results, statuses)
       and every at, entry in alone.results { statuses[at] is not :dropped or entry.possible > 0 } {
     points_are_kept(alone, statuses)
@@ -289,4 +288,7 @@ proof fn points_are_kept(alone: Sheet, statuses: [Status]) {
   kept = range_list(0, statuses.size).count(at => possible_at(alone.results, statuses, at) > 0)
   prove every entry in alone.results { entry.category == name }
   prove kept + dropped == with_points_in(alone.results, name)
+
+  // No result's points possible are below 0, so they add up to more just if one has some.
+  prove (possible_by(alone.results, statuses) > 0) == (kept > 0)
 }

@@ -31,6 +31,7 @@ pub proof fn given_is_right(report: Report, rules: Rules, given: Int) {
     reaches_up_to(report, rules, units, given + step)
   }
 
+  // So are the halfway points. Without these steps, an importer's search may not find the proof.
   prove every nearest: Int {
     reaches(report, rules, nearest - step / 2) == (nearest - step / 2 <= units)
       and reaches(report, rules, nearest + step / 2) == (nearest + step / 2 <= units)
@@ -40,12 +41,13 @@ pub proof fn given_is_right(report: Report, rules: Rules, given: Int) {
   }
 
   // A number is in the exact total's band if it's in that of the four places.
-  same_band(report, rules, units, given)
   prove every other: Int {
     is_in_band_of(report, rules, other) == crosses_no_line(rules.bands, units, other)
   } by {
     same_band(report, rules, units, other)
   }
+
+  same_band(report, rules, units, given)
 }
 
 proof fn reaches_up_to(report: Report, rules: Rules, units: Int, mark: Int) {
@@ -56,12 +58,6 @@ proof fn reaches_up_to(report: Report, rules: Rules, units: Int, mark: Int) {
 proof fn same_band(report: Report, rules: Rules, units: Int, other: Int) {
   require is_rounded_down(report, rules, units)
   claim is_in_band_of(report, rules, other) == crosses_no_line(rules.bands, units, other)
-
-  prove every band in rules.bands {
-    reaches(report, rules, band.from.units) == (band.from.units <= units)
-  } by {
-    reaches_up_to(report, rules, units, band.from.units)
-  }
 }
 
 proof fn places_are_right(units: Int, rules: Rules) {

@@ -83,8 +83,6 @@ proof fn memberships_are_reach(sheet: Sheet, members: [List<Size>], at: Size) {
   spec reach =
     sheet.categories.count(category => can_replace_in(entry, sheet.results, category.name))
   claim max(members.count(list => list.has(at)), 1) == max(reach, 1)
-
-  if is_entered(entry) { prove members.count(list => list.has(at)) <= 1 }
 }
 
 proof fn combinations_only_grow(entries: [Result], count: Int, sheet: Sheet) {

@@ -4,8 +4,8 @@ part sheet_proof
 
 import ../counted { Category, Goal, Points, Problem, Quota, Result, Status, max_points }
 import ./meaning {
-  allows, can_be_dropped, can_replace, earned_in_place, is_entered, is_penalty, is_permitted,
-  is_under_quota, optional_in, penalties_in, places_in, spares_extras, stands_in_for,
+  allows, can_be_dropped, can_replace, earned_in_place, is_entered, is_held_by_penalty, is_penalty,
+  is_permitted, is_under_quota, optional_in, penalties_in, places_in, spares_extras, stands_in_for,
   with_points_in,
 }
 import ./subsets { is_subset, no_greater_sum, same_count }
@@ -189,7 +189,6 @@ pub fn Sheet.with_fewer_drops(self, stricter: [Category], most: Size) -> Sheet {
   proved require most < with_points_in(@results, @categories[0].name)
   claim result.results == @results and result.categories == stricter and result.goal == @goal
 
-  prove with_points_in(@results, stricter[0].name) == places_in(@results, stricter[0].name, true)
   Sheet { ..self, categories: stricter, drops: [Drops { least: 0, most, is_sparing: true }] }
 }
 
@@ -447,10 +446,20 @@ fn allowed_drops(
 
   var allowed = List<Drops>()
   for at, category in categories {
-    invariant allowed.size == at
+    // Each category so far has room for its compulsory results.
+    invariant allowed.size == at and every done in 0..at {
+      are_drops_of(categories[done], results, goal, allowed[done])
+        and has_room_for_compulsory(results, categories[done], goal)
+    }
 
     prove compulsory_in(results, category.name, is_sparing[at]) == places[at] - droppable[at]
     is_held = has_penalty[at] and is_sparing[at] and category.share is some(:weight(_))
+
+    // The counts are those that the rules speak of.
+    prove places[at] == places_in(results, category.name, is_sparing[at])
+      and droppable[at] == optional_in(results, category.name, is_sparing[at])
+      and is_held == is_held_by_penalty(results, category, goal)
+      and (not is_held or places[at] > 0)
     (least, most) = drops_for(category.quota, places[at], droppable[at], is_held)
     if least > droppable[at] { fail :too_many_compulsory(category.name) }
     allowed.push(Drops { least, most, is_sparing: is_sparing[at] })

@@ -33,7 +33,6 @@ pub proof fn members_keep_quota(sheet: Sheet, category: Int, members: [Size]) {
 
   members_keep_places(sheet, category, members, true)
   members_keep_places(sheet, category, members, is_sparing)
-  prove with_points_in(results, rule.name) == places_in(results, rule.name, true)
   prove with_points_in(sheet.results, rule.name) == places_in(sheet.results, rule.name, true)
   same_count(
     sheet.results.map(entry => entry.category == rule.name and is_penalty(entry)),

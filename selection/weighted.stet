@@ -100,6 +100,7 @@ fn Draft.follow(self, sheet: Sheet, edit best: Outcome?) -> List<Draft> {
 
   match @seating(sheet) {
     :settled(seats) => {
+      // The new best rules out all that the old one did.
       proof if best is some(found) { rules_out_as_much(sheet, found.breakdown, @breakdown) }
 
       best = @outcome(sheet, seats)
@@ -205,7 +206,6 @@ fn Draft.status_of(self, sheet: Sheet, at: Size, seat: Seat?) -> Status {
     return if sheet.results[at].score is :excused { :excused } else { :unused }
   }
 
-  proof selection_is_sound(sheet, self, category)
   members = @groups[category].members
   match @selection_in(category).statuses[index] {
     :replaced_by(other) => :replaced_by(members[other])

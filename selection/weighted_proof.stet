@@ -301,11 +301,6 @@ proof fn seated_status_fits(
     selection_is_sound(sheet, draft, category)
     members = draft.groups[category].members
     if members.find(at) is some(index) {
-      prove has_fitting_status(
-        sheet.member_results(category, members),
-        draft.chosen_in(category).statuses,
-        index,
-      )
       has_its_seat(sheet, draft, seats, statuses, category, index)
     }
   }
