@@ -76,9 +76,9 @@ better total. Of two selections with the same total, the one that leaves out les
 every weighted category is left out, there's no total, whatever is on top. Only the final total is
 rounded.
 
-A **penalty** is a score below zero with no points possible. A weighted category that has one must
-keep a result with points possible, if it has any and its quota isn't `:best(0)`. So dropping results
-doesn't escape a penalty. Extra credit doesn't keep a category in.
+A **penalty** is a score below zero with no points possible, and isn't a substitute's. A weighted
+category that has one must keep a result with points possible, if it has any and its quota isn't
+`:best(0)`. So dropping results doesn't escape a penalty. Extra credit doesn't keep a category in.
 
 **The limit on substitutes.** Take each substitute that can replace misses in two or more categories,
 and multiply together their numbers of categories. If that's over 1,024, a weighted total is refused,
@@ -274,6 +274,7 @@ always to pass.
 - Of two scored results that are alike but for their names, the later one is dropped first.
 - A sum makes no optional drop or replacement that doesn't raise it.
 - The advice on low-point scoring.
+- A program that adds the package can be proved and released, for each example on this page.
 
 How other ties go within a weighted total's categories is neither proved nor in the tests.
 
