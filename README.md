@@ -329,8 +329,7 @@ The inputs of 200 are made to be slow, with weights that leave almost no way of 
 [test/weighted.stet](test/weighted.stet) runs the first and third kinds and a few of the fourth, and
 [slow/weighted.sh](slow/weighted.sh) runs many of the fourth. They fail if a call takes 10 s.
 
-**Larger inputs can be slow, even with ordinary numbers.** These three are from
-[REVIEWS.md](REVIEWS.md):
+**Larger inputs can be slow, even with ordinary numbers:**
 
 | Input | Time |
 |-|-|
