@@ -2,9 +2,13 @@
 
 import counted { Category, Points, Quota, Result, Rules, Score }
 
+pub fn entry_in(category: Str, name: Str, score: Score, possible: Points) -> Result {
+  Result { name, category, score, possible }
+}
+
 // A result in the category "main".
 pub fn entry(name: Str, score: Score, possible: Points) -> Result {
-  Result { name, category: "main", score, possible }
+  entry_in("main", name, score, possible)
 }
 
 pub fn scored(name: Str, earned: Points, possible: Points) -> Result {
@@ -37,6 +41,10 @@ pub fn on_top(name: Str, quota: Quota = :all) -> Category {
 
 pub fn weighted(take categories: List<Category>) -> Rules { Rules { goal: :weighted, categories } }
 
-pub fn work(category: Str, name: Str, score: Score, possible: Points) -> Result {
-  Result { name, category, score, possible }
-}
+// A weighted course, in which `term` gets 71.4%.
+pub const syllabus: List<Category> = [weighing("Homework", 30), weighing("Exams", 70)]
+
+pub const term: List<Result> = [
+  entry_in("Homework", "Problem sets", :scored(490), 500),
+  entry_in("Exams", "Final", :scored(120), 200),
+]

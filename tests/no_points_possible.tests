@@ -2,11 +2,11 @@
 
 import counted { Category, Points, Quota, Report, Result, Rules, Score, select }
 import ./builders {
-  by_ratio, by_sum, compulsory, elsewhere, entry, on_top, scored, standing_in, weighing, weighted,
-  work,
+  by_ratio, by_sum, compulsory, elsewhere, entry, entry_in, on_top, scored, standing_in, weighing,
+  weighted,
 }
 
-const homework = work("Homework", "Problem sets", :scored(95), 100)
+const homework = entry_in("Homework", "Problem sets", :scored(95), 100)
 
 // The results are in the category "main", which has 70% of the total.
 fn beside_homework(exams: [Result], quota: Quota) -> Report {

@@ -1,7 +1,9 @@
 // The rules may ask for a percentage to fewer places.
 
-import counted { Band, Category, Points, Report, Result, Rules, select }
-import ./builders { by_ratio, by_sum, entry, scored }
+import counted { Band, Points, Rules, select }
+import ./builders {
+  by_ratio, by_sum, entry, entry_in, on_top, scored, syllabus, term, weighing, weighted,
+}
 
 const grades: List<Band> = [Band { name: "A", from: 90 }, Band { name: "B", from: 80 }]
 
@@ -35,20 +37,12 @@ test "a negative half goes toward the higher number" {
 }
 
 test "a weighted total is rounded with what's on top already added" {
-  categories: List<Category> = [
-    Category { name: "Homework", quota: :all, share: :weight(30) },
-    Category { name: "Exams", quota: :all, share: :weight(70) },
-  ]
-  term: List<Result> = [
-    Result { ..scored("Problem sets", 490, 500), category: "Homework" },
-    Result { ..scored("Final", 120, 200), category: "Exams" },
-  ]
-  var rules = Rules { goal: :weighted, categories, places: 0 }
+  var rules = Rules { ..weighted(syllabus), places: 0 }
   expect "{select(term, rules).total}" == "71%"
   expect "{select(term, Rules { ..rules, places: 2 }).total}" == "71.4%"
 
-  rules.categories.push(Category { name: "Bonus", quota: :all, share: :on_top })
-  report = select(term + [Result { ..scored("Talk", 0.3, 0), category: "Bonus" }], rules)
+  rules.categories.push(on_top("Bonus"))
+  report = select(term + [entry_in("Bonus", "Talk", :scored(0.3), 0)], rules)
   expect (report.total, report.breakdown[2].earned) == (:percent(72), 0.3)
 }
 
@@ -101,15 +95,12 @@ test "a total keeps four places in a band that has no number with fewer" {
 
 // A weighted total of 922,337,203,685,400% and `more`, times `sign`. Points end at 77.5807 more.
 fn near_the_limit(sign: Int, more: Points, places: Int?) -> Text {
-  categories: List<Category> = [
-    Category { name: "main", quota: :all, share: :weight(1) },
-    Category { name: "Bonus", quota: :all, share: :on_top },
-  ]
+  rules = Rules { ..weighted([weighing("main", 1), on_top("Bonus")]), places }
   results = [
     scored("a", Points(922_337_203.6854) * sign, 0.0001),
-    Result { ..scored("b", more * sign, 0), category: "Bonus" },
+    entry_in("Bonus", "b", :scored(more * sign), 0),
   ]
-  "{select(results, Rules { goal: :weighted, categories, places }).total}"
+  "{select(results, rules).total}"
 }
 
 test "a total that's too large once it's rounded is refused" {

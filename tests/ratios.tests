@@ -24,9 +24,9 @@ test "which result to drop depends on the other categories" {
 }
 
 test "may_drop keeps results that raise the ratio or leave it alone, and must_drop doesn't" {
-  work = [scored("a", 9, 10), scored("b", each(7, 5), 10), elsewhere(scored("exam", 1, 10))]
-  expect select(work, by_ratio(:may_drop(1))).statuses == [:counted, :counted, :counted]
-  expect select(work, by_ratio(:must_drop(1))).statuses == [:counted, :dropped, :counted]
+  results = [scored("a", 9, 10), scored("b", each(7, 5), 10), elsewhere(scored("exam", 1, 10))]
+  expect select(results, by_ratio(:may_drop(1))).statuses == [:counted, :counted, :counted]
+  expect select(results, by_ratio(:must_drop(1))).statuses == [:counted, :dropped, :counted]
 }
 
 test "a missed result counts as zero, and an excused one not at all" {
@@ -49,15 +49,15 @@ test "something is kept if that's the only way to have a ratio" {
 }
 
 test "extra credit never counts alone, and goes with the result that it helps most" {
-  work = [elsewhere(scored("bonus", 5, 0)), scored("a", 90, 100), scored("b", 6, 10)]
-  report = select(work, by_ratio(:may_drop(2)))
+  results = [elsewhere(scored("bonus", 5, 0)), scored("a", 90, 100), scored("b", 6, 10)]
+  report = select(results, by_ratio(:may_drop(2)))
   expect report.statuses == [:counted, :dropped, :counted]
   expect report.total == :percent(110)
 }
 
 test "of two equal results, the earlier one goes with the extra credit" {
-  work = [elsewhere(scored("bonus", 5, 0)), scored("a", 6, 10), scored("b", 6, 10)]
-  expect select(work, by_ratio(:may_drop(2))).statuses == [:counted, :counted, :dropped]
+  results = [elsewhere(scored("bonus", 5, 0)), scored("a", 6, 10), scored("b", 6, 10)]
+  expect select(results, by_ratio(:may_drop(2))).statuses == [:counted, :counted, :dropped]
 }
 
 test "with no points possible there's no ratio" {

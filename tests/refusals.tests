@@ -36,8 +36,8 @@ test "negative points possible are refused" {
 }
 
 test "points possible that cancel out aren't said to add up to too many" {
-  work = [scored("a", 1, max_points + 1), scored("b", 1, -max_points)]
-  expect select(work, by_sum(:all)) fails :negative_possible("b")
+  results = [scored("a", 1, max_points + 1), scored("b", 1, -max_points)]
+  expect select(results, by_sum(:all)) fails :negative_possible("b")
 }
 
 test "points may add up to the limit, and no further" {

@@ -1,7 +1,7 @@
 // A weighted total averages the categories' percentages.
 
 import counted { Band, Category, Points, Quota, Result, Rules, Score, Subtotal, max_points, select }
-import ./builders { compulsory, on_top, standing_in, weighing, weighted, work }
+import ./builders { compulsory, entry_in, on_top, standing_in, syllabus, term, weighing, weighted }
 
 fn as_ratio(rules: Rules) -> Rules {
   Rules {
@@ -16,13 +16,6 @@ fn kept(earned: Points, possible: Points) -> Subtotal {
 
 const left_out = Subtotal { earned: 0, possible: 0, is_left_out: true }
 
-const syllabus: List<Category> = [weighing("Homework", 30), weighing("Exams", 70)]
-
-const term: List<Result> = [
-  work("Homework", "Problem sets", :scored(490), 500),
-  work("Exams", "Final", :scored(120), 200),
-]
-
 test "each category has its share of the total, whatever the weights add up to" {
   report = select(term, weighted(syllabus))
   expect (report.total, report.earned, report.possible) == (:percent(71.4), 610, 700)
@@ -31,21 +24,29 @@ test "each category has its share of the total, whatever the weights add up to" 
 }
 
 test "a category with no work yet is left out" {
-  results = if each(true, false) { term + [work("Projects", "Model", :excused, 50)] } else { term }
+  results = if each(true, false) {
+    term + [entry_in("Projects", "Model", :excused, 50)]
+  } else {
+    term
+  }
+
   report = select(results, weighted(syllabus + [weighing("Projects", 20)]))
   expect report.total == :percent(71.4)
   expect report.breakdown == [kept(490, 500), kept(120, 200), left_out]
 }
 
 test "what a category earns with no points possible is left out with it" {
-  results = term + [work("Projects", "Poster", :scored(each(Points(5), Points(-5))), 0)]
+  results = term + [entry_in("Projects", "Poster", :scored(each(Points(5), Points(-5))), 0)]
   report = select(results, weighted(syllabus + [weighing("Projects", 20)]))
   expect report.total == :percent(71.4)
   expect report.breakdown[2] == Subtotal { ..left_out, earned: results[2].earned() }
 }
 
 test "the breakdown of a category that's left out is of the results that are shown as counted" {
-  extras = [work("Projects", "Poster", :scored(1), 0), work("Projects", "Talk", :scored(3), 0)]
+  extras = [
+    entry_in("Projects", "Poster", :scored(1), 0),
+    entry_in("Projects", "Talk", :scored(3), 0),
+  ]
   report = select(term + extras, weighted(syllabus + [weighing("Projects", 20, :best(1))]))
   expect report.statuses == [:counted, :counted, :dropped, :counted]
   expect report.breakdown[2] == Subtotal { ..left_out, earned: 3 }
@@ -54,10 +55,10 @@ test "the breakdown of a category that's left out is of the results that are sho
 test "a category drops what's best for its own percentage" {
   rules = weighted([weighing("Homework", 50, :must_drop(1)), weighing("Exams", 50)])
   results = [
-    work("Homework", "Worksheet", :scored(2), 10),
-    work("Homework", "Essay", :scored(55), 100),
-    work("Homework", "Lab", :scored(47.5), 50),
-    work("Exams", "Final", :scored(40), 100),
+    entry_in("Homework", "Worksheet", :scored(2), 10),
+    entry_in("Homework", "Essay", :scored(55), 100),
+    entry_in("Homework", "Lab", :scored(47.5), 50),
+    entry_in("Exams", "Final", :scored(40), 100),
   ]
 
   report = select(results, rules)
@@ -76,17 +77,17 @@ test "only the final total is rounded" {
     bands: [Band { name: "A", from: 90 }, Band { name: "B", from: 80 }],
   }
 
-  first = work("a", "first", :scored(28), 30)
-  exact = select([first, work("b", "second", :scored(26), 30)], rules)
+  first = entry_in("a", "first", :scored(28), 30)
+  exact = select([first, entry_in("b", "second", :scored(26), 30)], rules)
   expect exact.total == :percent(90) and exact.band?.name == "A"
 
-  short = select([first, work("b", "second", :scored(86.6666), 100)], rules)
+  short = select([first, entry_in("b", "second", :scored(86.6666), 100)], rules)
   expect short.total == :percent(89.9999) and short.band?.name == "B"
 }
 
 fn with_quiz(quiz: Result, quota: Quota) -> counted.Report {
   select(
-    [quiz, work("Labs", "Lab", :scored(10), 10), work("Exams", "Final", :scored(60), 100)],
+    [quiz, entry_in("Labs", "Lab", :scored(10), 10), entry_in("Exams", "Final", :scored(60), 100)],
     weighted([
       weighing("Quizzes", 20, quota),
       weighing("Labs", 40, :may_drop(1)),
@@ -96,29 +97,29 @@ fn with_quiz(quiz: Result, quota: Quota) -> counted.Report {
 }
 
 test "a category that may be emptied is left out only where that raises the total" {
-  low = with_quiz(work("Quizzes", "Quiz", :scored(7), 10), :may_drop(1))
+  low = with_quiz(entry_in("Quizzes", "Quiz", :scored(7), 10), :may_drop(1))
   expect (low.total, low.statuses) == (:percent(80), [:dropped, :counted, :counted])
   expect low.breakdown == [left_out, kept(10, 10), kept(60, 100)]
 
-  level = with_quiz(work("Quizzes", "Quiz", :scored(8), 10), :may_drop(1))
+  level = with_quiz(entry_in("Quizzes", "Quiz", :scored(8), 10), :may_drop(1))
   expect (level.total, level.statuses) == (:percent(80), [:counted, :counted, :counted])
 }
 
 test "neither a forced drop nor a compulsory miss lets a category be left out" {
-  expect with_quiz(work("Quizzes", "Quiz", :scored(7), 10), :must_drop(1)).total == :percent(78)
-  expect with_quiz(compulsory(work("Quizzes", "Quiz", :missed, 10)), :may_drop(1)).total
+  expect with_quiz(entry_in("Quizzes", "Quiz", :scored(7), 10), :must_drop(1)).total == :percent(78)
+  expect with_quiz(compulsory(entry_in("Quizzes", "Quiz", :missed, 10)), :may_drop(1)).total
     == :percent(64)
 }
 
 test "a substitute goes to the category where it does the most good" {
   results = [
-    work("Quizzes", "Quiz 1", :scored(8), 10),
-    work("Quizzes", "Quiz 2", :missed, 10),
-    work("Exams", "Exam 1", :scored(70), 100),
-    work("Exams", "Exam 2", :scored(80), 100),
-    work("Exams", "Exam 3", :scored(90), 100),
-    work("Exams", "Exam 4", :missed, 100),
-    standing_in(work("Exams", "Make-up", :scored(16), 20), ["Quiz 2", "Exam 4"]),
+    entry_in("Quizzes", "Quiz 1", :scored(8), 10),
+    entry_in("Quizzes", "Quiz 2", :missed, 10),
+    entry_in("Exams", "Exam 1", :scored(70), 100),
+    entry_in("Exams", "Exam 2", :scored(80), 100),
+    entry_in("Exams", "Exam 3", :scored(90), 100),
+    entry_in("Exams", "Exam 4", :missed, 100),
+    standing_in(entry_in("Exams", "Make-up", :scored(16), 20), ["Quiz 2", "Exam 4"]),
   ]
 
   report = select(results, weighted([weighing("Quizzes", 40), weighing("Exams", 60)]))
@@ -138,8 +139,8 @@ test "each point on top adds a percentage point, but makes no total by itself" {
   }
 
   bonuses: List<Result> = [
-    work("Bonus", "Talk", :scored(2), 0),
-    work("Bonus", "Essay", :scored(1.5), 5),
+    entry_in("Bonus", "Talk", :scored(2), 0),
+    entry_in("Bonus", "Essay", :scored(1.5), 5),
   ]
   report = select(term + bonuses, rules)
   expect (report.total, report.statuses)
@@ -153,25 +154,25 @@ test "each point on top adds a percentage point, but makes no total by itself" {
 test "a make-up is scaled on top, as anywhere else" {
   (possible, percent) =
     each((Points(0), Points(71.4)), (Points(2), Points(73.4)), (Points(100), Points(171.4)))
-  make_up = standing_in(work("Bonus", "Make-up", :scored(2), 2), ["Talk"])
-  results = term + [work("Bonus", "Talk", :missed, possible), make_up]
+  make_up = standing_in(entry_in("Bonus", "Make-up", :scored(2), 2), ["Talk"])
+  results = term + [entry_in("Bonus", "Talk", :missed, possible), make_up]
   expect select(results, weighted(syllabus + [on_top("Bonus")])).total == :percent(percent)
 }
 
 test "extra credit in a weighted category raises that category's percentage" {
-  results = term + [work("Homework", "Extra", :scored(10), 0)]
+  results = term + [entry_in("Homework", "Extra", :scored(10), 0)]
   expect select(results, weighted(syllabus)).total == :percent(72)
 }
 
 test "a weighted total that no percentage can hold is refused" {
-  results = [work("Homework", "Essay", :scored(each(max_points, -max_points)), 1)]
+  results = [entry_in("Homework", "Essay", :scored(each(max_points, -max_points)), 1)]
   expect select(results, weighted(syllabus)) fails :ratio_too_large
 }
 
 test "a category's percentage may be too large to give, if the total isn't" {
   results = [
-    work("a", "up", :scored(1_000_000_000_000), 0.0001),
-    work("b", "down", :scored(-1_000_000_000_000), 0.0001),
+    entry_in("a", "up", :scored(1_000_000_000_000), 0.0001),
+    entry_in("b", "down", :scored(-1_000_000_000_000), 0.0001),
   ]
   heaviest = Points.units(Int.max_value())
   expect select(results, weighted([weighing("a", heaviest), weighing("b", heaviest)])).total
@@ -194,9 +195,13 @@ test "a bad share is refused, and its category is named" {
 
 // Two categories have eleven misses each, and every substitute names them all.
 fn with_make_ups(scores: [Points]) -> List<Result> {
-  misses = List.filled_by(22, at => work(if at < 11 { "a" } else { "b" }, "miss {at}", :missed, 10))
+  misses =
+    List.filled_by(22, at => entry_in(if at < 11 { "a" } else { "b" }, "miss {at}", :missed, 10))
   misses + List.filled_by(scores.size, at => {
-    standing_in(work("a", "make-up {at}", :scored(scores[at]), 10), misses.map(miss => miss.name))
+    standing_in(
+      entry_in("a", "make-up {at}", :scored(scores[at]), 10),
+      misses.map(miss => miss.name),
+    )
   })
 }
 

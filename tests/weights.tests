@@ -22,54 +22,58 @@ test "a light substitute is scaled up" {
   expect (report.total, report.earned, report.possible) == (:percent(70), 140, 200)
   expect report.statuses == [:counted, :replaced_by(2), :replaces(1)]
 
-  work = [scored("a", 60, 100), entry("b", :missed, 100), standing_in(scored("c", 10, 10), ["b"])]
-  expect select(work, by_ratio(:all)).total == :percent(80)
+  results = [
+    scored("a", 60, 100),
+    entry("b", :missed, 100),
+    standing_in(scored("c", 10, 10), ["b"]),
+  ]
+  expect select(results, by_ratio(:all)).total == :percent(80)
 }
 
 test "a heavy substitute is scaled down, in a sum too" {
-  work = [
+  results = [
     scored("Quiz 1", 8, 10),
     entry("Quiz 2", :missed, 10),
     standing_in(scored("Make-up", 190, 200), ["Quiz 2"]),
   ]
-  report = select(work, by_sum(:all))
+  report = select(results, by_sum(:all))
   expect (report.total, report.possible) == (:sum(17.5), 20)
-  expect work[2].scaled_score(work[1]) == 9.5
+  expect results[2].scaled_score(results[1]) == 9.5
 }
 
 test "a poor substitute takes the light miss and leaves the drop for the heavy one" {
-  work = [scored("Essay", 80, 100), entry("Exam", :missed, 100), entry("Quiz", :missed, 20)]
+  results = [scored("Essay", 80, 100), entry("Exam", :missed, 100), entry("Quiz", :missed, 20)]
   rules = by_ratio(:may_drop(1))
-  poor = select(work + [standing_in(scored("Make-up", 5, 10), ["Exam", "Quiz"])], rules)
+  poor = select(results + [standing_in(scored("Make-up", 5, 10), ["Exam", "Quiz"])], rules)
   expect (poor.total, poor.earned, poor.possible) == (:percent(75), 90, 120)
   expect poor.statuses == [:counted, :dropped, :replaced_by(3), :replaces(2)]
 
-  good = select(work + [standing_in(scored("Make-up", 10, 10), ["Exam", "Quiz"])], rules)
+  good = select(results + [standing_in(scored("Make-up", 10, 10), ["Exam", "Quiz"])], rules)
   expect (good.total, good.earned, good.possible) == (:percent(90), 180, 200)
   expect good.statuses == [:counted, :replaced_by(3), :dropped, :replaces(1)]
 }
 
 test "the better substitute takes the heavier miss" {
-  work = [
+  results = [
     entry("Quiz", :missed, 20),
     entry("Exam", :missed, 100),
     standing_in(scored("X", 25, 50), ["Quiz", "Exam"]),
     standing_in(scored("Y", 9, 10), ["Quiz", "Exam"]),
   ]
-  report = select(work, by_ratio(:all))
+  report = select(results, by_ratio(:all))
   expect (report.total, report.earned, report.possible) == (:percent(83.3333), 100, 120)
   expect report.statuses == [:replaced_by(2), :replaced_by(3), :replaces(0), :replaces(1)]
 }
 
 test "rounding a scaled score doesn't cost a band" {
-  work = [
+  results = [
     entry("Exam 1", :missed, 100),
     entry("Exam 2", :missed, 100),
     standing_in(scored("Make-up 1", 28, 30), ["Exam 1"]),
     standing_in(scored("Make-up 2", 26, 30), ["Exam 2"]),
   ]
   bands = [Band { name: "A", from: 90 }, Band { name: "B", from: 80 }]
-  report = select(work, Rules { ..by_ratio(:all), bands })
+  report = select(results, Rules { ..by_ratio(:all), bands })
   expect (report.total, report.earned, report.possible) == (:percent(90), 180.0001, 200)
   expect report.band == bands[0]
 }
@@ -80,21 +84,21 @@ test "a substitute with no points possible earns its score" {
 }
 
 test "a miss with no points possible is only replaced by a score that isn't scaled" {
-  work = [scored("a", 5, 10), entry("b", :missed, 0)]
+  results = [scored("a", 5, 10), entry("b", :missed, 0)]
   rules = each(by_sum(:all), by_ratio(:all))
-  expect select(work + [standing_in(scored("c", 9, 10), ["b"])], rules).statuses[2] == :unused
-  expect select(work + [standing_in(scored("c", 2, 0), ["b"])], rules).earned == 7
+  expect select(results + [standing_in(scored("c", 9, 10), ["b"])], rules).statuses[2] == :unused
+  expect select(results + [standing_in(scored("c", 2, 0), ["b"])], rules).earned == 7
 }
 
 test "a substitute that could count alone takes the miss that gives it a ratio" {
-  work = [
+  results = [
     elsewhere(scored("bonus", 50, 0)),
     entry("light", :missed, 0),
     entry("heavy", :missed, 10),
     standing_in(scored("make-up", 7, 0), ["light", "heavy"]),
     scored("quiz", 1, 20),
   ]
-  report = select(work, by_ratio(:may_drop(3)))
+  report = select(results, by_ratio(:may_drop(3)))
   expect (report.total, report.statuses[3]) == (:percent(570), :replaces(2))
 }
 
