@@ -1,6 +1,6 @@
 // In a ratio or a weighted category, a result with no points possible is outside the quota.
 
-import counted { Category, Points, Quota, Report, Result, Rules, Score, select }
+import counted { Points, Quota, Report, Result, Score, select }
 import ./builders {
   by_ratio, by_sum, compulsory, elsewhere, entry, entry_in, on_top, scored, standing_in, weighing,
   weighted,

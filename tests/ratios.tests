@@ -1,4 +1,4 @@
-import counted { Quota, Total, select }
+import counted { Total, select }
 import ./builders { by_ratio, compulsory, elsewhere, entry, scored }
 
 test "the lowest score is kept when dropping a heavier one does more good" {

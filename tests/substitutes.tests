@@ -1,16 +1,7 @@
+// Which misses are replaced, and by which substitutes. scaling.tests has what they earn.
+
 import counted { Quota, Score, select }
 import ./builders { by_ratio, by_sum, compulsory, elsewhere, entry, scored, standing_in }
-
-test "a substitute brings its scaled score in place of a missed result" {
-  results = [
-    scored("a", 80, 100),
-    entry("b", :missed, 100),
-    standing_in(scored("retake", 25, 50), ["b"]),
-  ]
-  report = select(results, by_ratio(:all))
-  expect report.statuses == [:counted, :replaced_by(2), :replaces(1)]
-  expect (report.earned, report.possible) == (130, 200)
-}
 
 test "a result that was scored or excused isn't replaced" {
   exam = entry("exam", each(Score.scored(0), Score.excused), 100)
@@ -34,6 +25,42 @@ test "a substitute is used once, for the miss that costs most" {
     standing_in(scored("retake", 9, 10), ["b", "a", "a"]),
   ]
   expect select(results, by_ratio(:all)).statuses == [:replaced_by(2), :counted, :replaces(0)]
+}
+
+test "a poor substitute takes the small miss and leaves the drop for the large one" {
+  results = [scored("Essay", 80, 100), entry("Exam", :missed, 100), entry("Quiz", :missed, 20)]
+  rules = by_ratio(:may_drop(1))
+  poor = select(results + [standing_in(scored("Make-up", 5, 10), ["Exam", "Quiz"])], rules)
+  expect (poor.total, poor.earned, poor.possible) == (:percent(75), 90, 120)
+  expect poor.statuses == [:counted, :dropped, :replaced_by(3), :replaces(2)]
+
+  good = select(results + [standing_in(scored("Make-up", 10, 10), ["Exam", "Quiz"])], rules)
+  expect (good.total, good.earned, good.possible) == (:percent(90), 180, 200)
+  expect good.statuses == [:counted, :replaced_by(3), :dropped, :replaces(1)]
+}
+
+test "the better substitute takes the larger miss" {
+  results = [
+    entry("Quiz", :missed, 20),
+    entry("Exam", :missed, 100),
+    standing_in(scored("X", 25, 50), ["Quiz", "Exam"]),
+    standing_in(scored("Y", 9, 10), ["Quiz", "Exam"]),
+  ]
+  report = select(results, by_ratio(:all))
+  expect (report.total, report.earned, report.possible) == (:percent(83.3333), 100, 120)
+  expect report.statuses == [:replaced_by(2), :replaced_by(3), :replaces(0), :replaces(1)]
+}
+
+test "a substitute that could count alone takes the miss that gives it a ratio" {
+  results = [
+    elsewhere(scored("bonus", 50, 0)),
+    entry("extra", :missed, 0),
+    entry("exam", :missed, 10),
+    standing_in(scored("make-up", 7, 0), ["extra", "exam"]),
+    scored("quiz", 1, 20),
+  ]
+  report = select(results, by_ratio(:may_drop(3)))
+  expect (report.total, report.statuses[3]) == (:percent(570), :replaces(2))
 }
 
 test "a substitute isn't used if a drop does more good" {

@@ -1,6 +1,6 @@
 // A weighted total averages the categories' percentages.
 
-import counted { Band, Category, Points, Quota, Result, Rules, Score, Subtotal, max_points, select }
+import counted { Band, Category, Points, Quota, Result, Rules, Subtotal, max_points, select }
 import ./builders { compulsory, entry_in, on_top, standing_in, syllabus, term, weighing, weighted }
 
 fn as_ratio(rules: Rules) -> Rules {
@@ -149,14 +149,6 @@ test "each point on top adds a percentage point, but makes no total by itself" {
 
   alone = select(bonuses, rules)
   expect alone.total == :nothing_possible and alone.band is none
-}
-
-test "a make-up is scaled on top, as anywhere else" {
-  (possible, percent) =
-    each((Points(0), Points(71.4)), (Points(2), Points(73.4)), (Points(100), Points(171.4)))
-  make_up = standing_in(entry_in("Bonus", "Make-up", :scored(2), 2), ["Talk"])
-  results = term + [entry_in("Bonus", "Talk", :missed, possible), make_up]
-  expect select(results, weighted(syllabus + [on_top("Bonus")])).total == :percent(percent)
 }
 
 test "extra credit in a weighted category raises that category's percentage" {

@@ -1,7 +1,55 @@
-// A substitute takes the weight of the miss that it replaces.
+// A substitute's score is scaled to the points possible of the miss that it replaces.
 
 import counted { Band, Points, Result, Rules, max_points, select }
-import ./builders { by_ratio, by_sum, compulsory, elsewhere, entry, scored, standing_in }
+import ./builders {
+  by_ratio, by_sum, compulsory, entry, entry_in, on_top, scored, standing_in, syllabus, term,
+  weighted,
+}
+
+fn scale(earned: Points, possible: Points, miss_possible: Points) -> Points {
+  scored("make-up", earned, possible).scaled_score(entry("exam", :missed, miss_possible))
+}
+
+test "a score is scaled to the miss's points possible" {
+  expect scale(10, 20, 100) == 50
+  expect scale(190, 200, 10) == 9.5
+  expect scale(12, 10, 100) == 120
+  expect scale(5, 10, 0) == 0
+}
+
+test "a scaled score is rounded up, whatever its sign" {
+  expect scale(28, 30, 100) == 93.3334
+  expect scale(26, 30, 100) == 86.6667
+  expect scale(0.0001, max_points, 0.0001) == 0.0001
+  expect scale(-2, 3, 1) == -0.6666
+}
+
+test "a score with no points possible is taken as it is" {
+  expect scale(7, 0, each(Points(0), Points(10))) == 7
+}
+
+test "a score isn't scaled past the limit on points, or by negative points possible" {
+  expect scale(max_points, max_points, max_points) == max_points
+  expect scale(each(Points(1_000_000), Points(-1_000_000)), 0.0001, 100_000) fails :too_many_points
+  expect scale(
+    Points.units(Int.min_value()),
+    0.0001,
+    Points.units(Int.max_value()),
+  ) fails :too_many_points
+  expect scale(1, -1, 10) fails :negative_possible("make-up")
+  expect scale(1, 1, -10) fails :negative_possible("exam")
+}
+
+test "a substitute brings its scaled score in place of a missed result" {
+  results = [
+    scored("a", 80, 100),
+    entry("b", :missed, 100),
+    standing_in(scored("retake", 25, 50), ["b"]),
+  ]
+  report = select(results, by_ratio(:all))
+  expect report.statuses == [:counted, :replaced_by(2), :replaces(1)]
+  expect (report.earned, report.possible) == (130, 200)
+}
 
 fn with_missed_final(earned: Points, possible: Points) -> List<Result> {
   [
@@ -17,7 +65,7 @@ test "a substitute that earns nothing, or less, leaves a compulsory miss as it w
   expect report.statuses == [:counted, :counted, :unused]
 }
 
-test "a light substitute is scaled up" {
+test "a substitute with fewer points possible is scaled up" {
   report = select(with_missed_final(10, 20), by_ratio(:all))
   expect (report.total, report.earned, report.possible) == (:percent(70), 140, 200)
   expect report.statuses == [:counted, :replaced_by(2), :replaces(1)]
@@ -30,7 +78,7 @@ test "a light substitute is scaled up" {
   expect select(results, by_ratio(:all)).total == :percent(80)
 }
 
-test "a heavy substitute is scaled down, in a sum too" {
+test "a substitute with more points possible is scaled down, in a sum too" {
   results = [
     scored("Quiz 1", 8, 10),
     entry("Quiz 2", :missed, 10),
@@ -41,28 +89,12 @@ test "a heavy substitute is scaled down, in a sum too" {
   expect results[2].scaled_score(results[1]) == 9.5
 }
 
-test "a poor substitute takes the light miss and leaves the drop for the heavy one" {
-  results = [scored("Essay", 80, 100), entry("Exam", :missed, 100), entry("Quiz", :missed, 20)]
-  rules = by_ratio(:may_drop(1))
-  poor = select(results + [standing_in(scored("Make-up", 5, 10), ["Exam", "Quiz"])], rules)
-  expect (poor.total, poor.earned, poor.possible) == (:percent(75), 90, 120)
-  expect poor.statuses == [:counted, :dropped, :replaced_by(3), :replaces(2)]
-
-  good = select(results + [standing_in(scored("Make-up", 10, 10), ["Exam", "Quiz"])], rules)
-  expect (good.total, good.earned, good.possible) == (:percent(90), 180, 200)
-  expect good.statuses == [:counted, :replaced_by(3), :dropped, :replaces(1)]
-}
-
-test "the better substitute takes the heavier miss" {
-  results = [
-    entry("Quiz", :missed, 20),
-    entry("Exam", :missed, 100),
-    standing_in(scored("X", 25, 50), ["Quiz", "Exam"]),
-    standing_in(scored("Y", 9, 10), ["Quiz", "Exam"]),
-  ]
-  report = select(results, by_ratio(:all))
-  expect (report.total, report.earned, report.possible) == (:percent(83.3333), 100, 120)
-  expect report.statuses == [:replaced_by(2), :replaced_by(3), :replaces(0), :replaces(1)]
+test "a make-up is scaled on top, as anywhere else" {
+  (possible, percent) =
+    each((Points(0), Points(71.4)), (Points(2), Points(73.4)), (Points(100), Points(171.4)))
+  make_up = standing_in(entry_in("Bonus", "Make-up", :scored(2), 2), ["Talk"])
+  results = term + [entry_in("Bonus", "Talk", :missed, possible), make_up]
+  expect select(results, weighted(syllabus + [on_top("Bonus")])).total == :percent(percent)
 }
 
 test "rounding a scaled score doesn't cost a band" {
@@ -88,18 +120,6 @@ test "a miss with no points possible is only replaced by a score that isn't scal
   rules = each(by_sum(:all), by_ratio(:all))
   expect select(results + [standing_in(scored("c", 9, 10), ["b"])], rules).statuses[2] == :unused
   expect select(results + [standing_in(scored("c", 2, 0), ["b"])], rules).earned == 7
-}
-
-test "a substitute that could count alone takes the miss that gives it a ratio" {
-  results = [
-    elsewhere(scored("bonus", 50, 0)),
-    entry("light", :missed, 0),
-    entry("heavy", :missed, 10),
-    standing_in(scored("make-up", 7, 0), ["light", "heavy"]),
-    scored("quiz", 1, 20),
-  ]
-  report = select(results, by_ratio(:may_drop(3)))
-  expect (report.total, report.statuses[3]) == (:percent(570), :replaces(2))
 }
 
 test "a scaled score that's beyond the limit on points is refused, whatever its sign" {
