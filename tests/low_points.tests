@@ -1,19 +1,23 @@
-// In low-point scoring a race costs its place, a miss costs more, and the lowest total wins.
+// In low-point scoring a race costs its finishing position, a miss costs more, and the lowest total
+// wins.
 
 import counted { Points, Quota, Result, select }
 import ./builders { by_sum, entry, scored, standing_in }
 
 const miss_cost = 11
 
-type Place = Int where 1 <= it < miss_cost
+type Finish = Int where 1 <= it < miss_cost
 
-// A place of none is a miss. This follows README.md's advice.
-fn as_advised(places: [Place?]) -> List<Result> {
-  List.filled_by(places.size, at => scored("race {at}", Points(-(places[at] else miss_cost)), 0))
+// A finish of none is a miss. This follows README.md's advice.
+fn as_advised(finishes: [Finish?]) -> List<Result> {
+  List.filled_by(
+    finishes.size,
+    at => scored("race {at}", Points(-(finishes[at] else miss_cost)), 0),
+  )
 }
 
-fn cost_of(places: [Place?], quota: Quota) -> Points {
-  -select(as_advised(places), by_sum(quota)).earned
+fn cost_of(finishes: [Finish?], quota: Quota) -> Points {
+  -select(as_advised(finishes), by_sum(quota)).earned
 }
 
 test "missing a race doesn't beat winning it" {
@@ -22,10 +26,10 @@ test "missing a race doesn't beat winning it" {
   expect cost_of([1, none, none], :best(2)) == 12
 }
 
-test "any series costs what its best races do" (places: List<Place?>, count: u8) {
-  kept = count % (places.size + 2)
-  costs = places.map(place => place else miss_cost).sorted()
-  expect cost_of(places, :best(Size(kept))) == Points(costs.first_items(kept).sum())
+test "any series costs what its best races do" (finishes: List<Finish?>, count: u8) {
+  kept = count % (finishes.size + 2)
+  costs = finishes.map(finish => finish else miss_cost).sorted()
+  expect cost_of(finishes, :best(Size(kept))) == Points(costs.first_items(kept).sum())
 }
 
 test "a make-up isn't used for a miss that's entered as a score" {
@@ -35,21 +39,21 @@ test "a make-up isn't used for a miss that's entered as a score" {
 }
 
 test "a make-up is used if each race scores what it saves over a miss" (
-  places: List<Place?>,
-  make_up: Place,
+  finishes: List<Finish?>,
+  make_up: Finish,
   count: u8,
 ) {
-  races = List.filled_by(places.size, at => {
-    place = places[at] else return entry("race {at}", :missed, 0)
-    scored("race {at}", Points(miss_cost - place), 0)
+  races = List.filled_by(finishes.size, at => {
+    finish = finishes[at] else return entry("race {at}", :missed, 0)
+    scored("race {at}", Points(miss_cost - finish), 0)
   })
 
   substitute =
     standing_in(scored("make-up", Points(miss_cost - make_up), 0), races.map(race => race.name))
-  kept = count % (places.size + 1)
+  kept = count % (finishes.size + 1)
   saved = select(races + [substitute], by_sum(:best(Size(kept)))).earned
 
-  var made_up = copy places
-  if places.find(none) is some(miss) { made_up[miss] = make_up }
+  var made_up = copy finishes
+  if finishes.find(none) is some(miss) { made_up[miss] = make_up }
   expect Points(miss_cost * kept) - saved == cost_of(made_up, :best(Size(kept)))
 }

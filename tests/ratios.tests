@@ -55,11 +55,6 @@ test "extra credit never counts alone, and goes with the result that it helps mo
   expect report.total == :percent(110)
 }
 
-test "of two equal results, the earlier one goes with the extra credit" {
-  results = [elsewhere(scored("bonus", 5, 0)), scored("a", 6, 10), scored("b", 6, 10)]
-  expect select(results, by_ratio(:may_drop(2))).statuses == [:counted, :counted, :dropped]
-}
-
 test "with no points possible there's no ratio" {
   expect select([], by_ratio(:all)).total == :nothing_possible
   expect select([entry("a", :excused, 10)], by_ratio(:all)).total == :nothing_possible

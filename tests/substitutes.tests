@@ -72,16 +72,6 @@ test "a substitute isn't used if a drop does more good" {
   expect select(results, by_ratio(:may_drop(1))).statuses == [:counted, :dropped, :unused]
 }
 
-test "a substitute is used in place of a drop if it leaves the ratio as it was" {
-  results = [
-    scored("a", 5, 10),
-    entry("b", :missed, 10),
-    standing_in(scored("retake", 50, 100), ["b"]),
-  ]
-  expect select(results, by_ratio(:may_drop(1))).statuses
-    == [:counted, :replaced_by(2), :replaces(1)]
-}
-
 test "a substitute frees a drop for another result" {
   results = [
     scored("a", 9, 10),

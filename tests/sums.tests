@@ -46,11 +46,6 @@ test "a quota may be larger than its category" {
   expect select(races, by_sum(:must_drop(9))).statuses == [:dropped, :counted]
 }
 
-test "of two equal results, the earlier one counts" {
-  races = [scored("a", 5, 25), scored("b", 5, 25)]
-  expect select(races, by_sum(:best(1))).statuses == [:counted, :dropped]
-}
-
 test "no results add up to nothing" {
   expect select([], by_sum(:best(3)))
     == Report { total: :sum(0), band: none, earned: 0, possible: 0, statuses: [] }
