@@ -48,3 +48,7 @@ pub const term: List<Result> = [
   entry_in("Homework", "Problem sets", :scored(490), 500),
   entry_in("Exams", "Final", :scored(120), 200),
 ]
+
+// A category that's at 95%, and its one result.
+pub const homework = weighing("Homework", 30)
+pub const problem_sets = entry_in("Homework", "Problem sets", :scored(95), 100)

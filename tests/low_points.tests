@@ -1,7 +1,7 @@
 // In low-point scoring a race costs its finishing position, a miss costs more, and the lowest total
 // wins.
 
-import counted { Points, Quota, Result, select }
+import counted { Band, Points, Quota, Result, Rules, select }
 import ./builders { by_sum, entry, scored, standing_in }
 
 const miss_cost = 11
@@ -24,6 +24,19 @@ test "missing a race doesn't beat winning it" {
   expect cost_of([1, 2, 3], :best(2)) == 3
   expect cost_of([1, 2, 3], :all) == 6
   expect cost_of([1, none, none], :best(2)) == 12
+}
+
+test "the bands' lines are negated too" {
+  bands = [Band { name: "Gold", from: -5 }, Band { name: "Silver", from: -12 }]
+  rules = Rules { ..by_sum(:best(2)), bands }
+  steady = select(as_advised([1, 2, 3]), rules)
+  expect steady.total == :sum(-3) and steady.band?.name == "Gold"
+
+  one_win = select(as_advised([1, none, none]), rules)
+  expect one_win.total == :sum(-12) and one_win.band?.name == "Silver"
+
+  one_second = select(as_advised([2, none, none]), rules)
+  expect one_second.total == :sum(-13) and one_second.band is none
 }
 
 test "any series costs what its best races do" (finishes: List<Finish?>, count: u8) {

@@ -1,16 +1,14 @@
 // In a ratio or a weighted category, a result with no points possible is outside the quota.
 
-import counted { Points, Quota, Report, Result, Score, select }
+import counted { Band, Points, Quota, Report, Result, Rules, Score, Status, select }
 import ./builders {
-  by_ratio, by_sum, compulsory, elsewhere, entry, entry_in, on_top, scored, standing_in, weighing,
-  weighted,
+  by_ratio, by_sum, compulsory, elsewhere, entry, entry_in, homework, on_top, problem_sets, scored,
+  standing_in, weighing, weighted,
 }
-
-const homework = entry_in("Homework", "Problem sets", :scored(95), 100)
 
 // The results are in the category "main", which has 70% of the total.
 fn beside_homework(exams: [Result], quota: Quota) -> Report {
-  select(exams + [homework], weighted([weighing("main", 70, quota), weighing("Homework", 30)]))
+  select(exams + [problem_sets], weighted([weighing("main", 70, quota), homework]))
 }
 
 test "extra credit doesn't get a student out of an exam" {
@@ -95,9 +93,16 @@ test "best(0) drops extra credit too" {
   expect (report.total, report.statuses) == (:percent(80), [:counted, :dropped, :dropped])
 }
 
+test "extra credit alone has no ratio or band, and the best of it is shown" {
+  rules = Rules { ..by_ratio(:best(1)), bands: [Band { name: "any", from: 0 }] }
+  report = select([scored("a", 2, 0), scored("b", 3, 0)], rules)
+  expect report.total == :nothing_possible and report.band is none
+  expect (report.statuses, report.earned) == ([:dropped, :counted], 3)
+}
+
 test "on top, extra credit takes a place" {
-  results = [scored("talk", 2, 0), scored("essay", 3, 5), homework]
-  report = select(results, weighted([on_top("main", :best(1)), weighing("Homework", 30)]))
+  results = [scored("talk", 2, 0), scored("essay", 3, 5), problem_sets]
+  report = select(results, weighted([on_top("main", :best(1)), homework]))
   expect (report.total, report.statuses) == (:percent(98), [:dropped, :counted, :counted])
 }
 
@@ -121,6 +126,15 @@ test "a penalty is left out if its category has no work, or its quota is best(0)
   expect beside_homework([entry("exam", :excused, 100), penalty], :may_drop(1)).total
     == :percent(95)
   expect beside_homework([scored("exam", 100, 100), penalty], :best(0)).total == :percent(95)
+}
+
+test "on top, a penalty is in the total unless its quota drops it" {
+  (quota, percent, status) =
+    each((Quota.all, Points(90), Status.counted), (Quota.may_drop(1), Points(95), Status.dropped))
+  results = [problem_sets, entry_in("Exams", "exam", :excused, 100), scored("late", -5, 0)]
+  report = select(results, weighted([homework, weighing("Exams", 70), on_top("main", quota)]))
+  expect (report.total, report.statuses) == (:percent(percent), [:counted, :excused, status])
+  expect report.breakdown.map(subtotal => subtotal.is_left_out) == [false, true, false]
 }
 
 test "a substitute, or a score below zero with points possible, isn't a penalty" {

@@ -1,8 +1,9 @@
 // The rules may ask for a percentage to fewer places.
 
-import counted { Band, Points, Rules, select }
+import counted { Band, Points, Rules, Subtotal, select }
 import ./builders {
-  by_ratio, by_sum, entry, entry_in, on_top, scored, syllabus, term, weighing, weighted,
+  by_ratio, by_sum, entry, entry_in, homework, on_top, problem_sets, scored, standing_in, syllabus,
+  term, weighing, weighted,
 }
 
 const grades: List<Band> = [Band { name: "A", from: 90 }, Band { name: "B", from: 80 }]
@@ -44,6 +45,22 @@ test "a weighted total is rounded with what's on top already added" {
   rules.categories.push(on_top("Bonus"))
   report = select(term + [entry_in("Bonus", "Talk", :scored(0.3), 0)], rules)
   expect (report.total, report.breakdown[2].earned) == (:percent(72), 0.3)
+}
+
+test "a weighted total with a make-up and a penalty is rounded within its band" {
+  make_up = standing_in(scored("make-up", 17, 20), ["exam"])
+  results = [entry("exam", :missed, 100), scored("late", -5, 0), make_up, problem_sets]
+  rules = weighted([weighing("main", 70, :may_drop(1)), homework])
+  exact = select(results, rules)
+  expect exact.statuses == [:replaced_by(2), :counted, :replaces(0), :counted]
+  expect make_up.scaled_score(results[0]) == 85
+  expect exact.breakdown[0] == Subtotal { earned: 80, possible: 100, is_left_out: false }
+  expect exact.total == :percent(84.5)
+  expect select(results, Rules { ..rules, places: 0 }).total == :percent(85)
+
+  bands = [Band { name: "B", from: 85 }, Band { name: "C", from: 70 }]
+  graded = select(results, Rules { ..rules, bands, places: 0 })
+  expect graded.total == :percent(84) and graded.band?.name == "C"
 }
 
 test "what counts goes by the exact total, and its points keep their places" {

@@ -1,7 +1,7 @@
 import counted {
   Band, Category, Goal, Points, Problem, Quota, Result, Rules, Share, max_points, select,
 }
-import ./builders { by_ratio, by_sum, compulsory, scored, standing_in }
+import ./builders { by_ratio, by_sum, compulsory, entry, entry_in, scored, standing_in }
 
 test "a name that's repeated or unknown is refused" {
   first = scored("a", 1, 2)
@@ -52,6 +52,15 @@ test "points may add up to the limit, and no further" {
   )
 
   expect select([largest, extra], by_sum(:all)) fails :too_many_points
+}
+
+test "a result is checked even if it could never count" {
+  (first, rules) = (scored("a", 1, 1), by_sum(:all))
+  expect select([first, entry("b", :excused, -1)], rules) fails :negative_possible("b")
+  expect select([first, entry("b", :excused, max_points)], rules) fails :too_many_points
+
+  stray = standing_in(entry_in("retakes", "b", :scored(1), 1), ["a"])
+  expect select([first, stray], rules) fails :unknown_category("retakes")
 }
 
 test "a ratio that no percentage can hold is refused" {

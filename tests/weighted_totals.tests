@@ -210,3 +210,16 @@ test "ten substitutes may each cross two categories, and eleven may not" {
   // One that would earn nothing can't replace anything.
   expect select(with_make_ups(ten + [0]), rules).total == :percent(45.4545)
 }
+
+test "six substitutes may each cross three categories, and seven may not" {
+  rules = weighted(List.filled_by(3, at => weighing("c{at}", 1)))
+  misses = List.filled_by(9, at => entry_in("c{at % 3}", "miss {at}", :missed, 10))
+  make_ups = List.filled_by(7, at => {
+    standing_in(entry_in("c0", "make-up {at}", :scored(10), 10), misses.map(miss => miss.name))
+  })
+
+  report = select(misses + make_ups[..6], rules)
+  expect report.total == :percent(66.6666)
+  expect report.statuses.count(status => status is :replaces(_)) == 6
+  expect select(misses + make_ups, rules) fails :too_many_combinations
+}
