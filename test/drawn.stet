@@ -3,13 +3,15 @@
 
 import counted { Category, Goal, Points, Quota, Result, Rules, Score }
 import random
-import tasks
+import ./timing { Order, pick, run_within, time }
 
 // How many times as long as a plain category an input may take. The slowest take about 8 times.
 const max_slowdown = 30
 
-// How a number varies from one result to the next.
-type Order = shuffled | rising | falling | equal
+// The most points that a result scores, or is out of.
+const top: Points = 100
+
+const orders: List<Order> = [:shuffled, :rising, :falling, :equal]
 
 // Which misses each substitute names.
 type Naming =
@@ -29,11 +31,11 @@ type QuotaKind = keep_all | best | may_drop | must_drop
 data Recipe {
   goal: Goal,
   // This many results have points possible and aren't substitutes. They're dealt to the categories.
-  places: Int,
+  entered: Int,
   categories: Int,
   scores: Order,
-  // Misses that share substitutes all weigh the same, whatever this is.
-  weights: Order,
+  // Misses that share substitutes all have the same points possible, whatever this is.
+  possibles: Order,
   // Each miss brings a substitute with it.
   percent_missed: Int,
   naming: Naming = :own,
@@ -45,43 +47,39 @@ data Recipe {
   drops: Int,
 }
 
-fn pick<T: Copy + Owned>(edit rng: random.Rng, choices: [T]) -> T {
-  choices[rng.below(choices.size)]
-}
-
-fn draw_recipe(edit rng: random.Rng, places: Int) -> Recipe {
-  categories = pick(edit rng, [1, 4, 100, places / 20, places / 2])
-  members = places / categories
+fn draw_recipe(edit rng: random.Rng, entered: Int) -> Recipe {
+  categories = pick(edit rng, [1, 4, 100, entered / 20, entered / 2])
+  members = entered / categories
   Recipe {
     goal: pick(edit rng, [Goal.sum, Goal.ratio]),
-    places,
+    entered,
     categories,
-    scores: pick(edit rng, Order.all),
-    weights: pick(edit rng, Order.all),
+    scores: pick(edit rng, orders),
+    possibles: pick(edit rng, orders),
     percent_missed: pick(edit rng, [0, 50, 100]),
     bonuses: pick(edit rng, [0, 1, members]),
-    bonus_scores: pick(edit rng, Order.all),
+    bonus_scores: pick(edit rng, orders),
     quota: pick(edit rng, QuotaKind.all),
     drops: pick(edit rng, [1, members / 10, members / 2, members]),
   }
 }
 
 // A ratio whose quotas would let the extra credit count alone.
-fn draw_extra_credit_recipe(edit rng: random.Rng, places: Int) -> Recipe {
-  base = draw_recipe(edit rng, places)
+fn draw_extra_credit_recipe(edit rng: random.Rng, entered: Int) -> Recipe {
+  base = draw_recipe(edit rng, entered)
   Recipe {
     ..base,
     goal: :ratio,
     bonuses: max(base.bonuses, 1),
     quota: :may_drop,
-    drops: base.places / base.categories,
+    drops: base.entered / base.categories,
   }
 }
 
 // A ratio with many substitutes, which name the same misses.
 fn draw_competing_recipe(edit rng: random.Rng, naming: Naming, size: Int) -> Recipe {
-  places = if naming is :own_and_earlier | :own_and_later { (40 * size).isqrt() } else { size }
-  Recipe { ..draw_recipe(edit rng, places), goal: :ratio, percent_missed: 100, naming, bonuses: 0 }
+  entered = if naming is :own_and_earlier | :own_and_later { (40 * size).isqrt() } else { size }
+  Recipe { ..draw_recipe(edit rng, entered), goal: :ratio, percent_missed: 100, naming, bonuses: 0 }
 }
 
 // Which of `count` misses the substitute for the one at `at` names.
@@ -101,24 +99,18 @@ fn Naming.misses(self, edit rng: random.Rng, at: Int, count: Int) -> List<Int> {
   }
 }
 
-// The points of one of `count` results, which are above 0 and at most 100.
-fn Order.points(self, edit rng: random.Rng, at: Int, count: Int) -> Points {
-  most = Points(100).units
-  Points.units(match self {
-    :shuffled => 1 + rng.below(most)
-    :rising => most * (at + 1) / count
-    :falling => most * (count - at) / count
-    :equal => most / 2
-  })
-}
-
 fn Recipe.results(self, edit rng: random.Rng) -> List<Result> {
   var results = List<Result>(), misses = List<Text>()
-  for at in 0..@places {
+  for at in 0..@entered {
     is_missed = rng.below(100) < @percent_missed
-    score: Score = if is_missed { :missed } else { :scored(@scores.points(edit rng, at, @places)) }
-    weights = if is_missed and @naming is not :own { Order.equal } else { @weights }
-    possible = weights.points(edit rng, at, @places)
+    score: Score = if is_missed {
+      :missed
+    } else {
+      :scored(@scores.points(edit rng, at, @entered, top))
+    }
+
+    possibles = if is_missed and @naming is not :own { Order.equal } else { @possibles }
+    possible = possibles.points(edit rng, at, @entered, top)
     results.push(Result { name: "r{at}", category: "c{at % @categories}", score, possible })
     if is_missed { misses.push("r{at}") }
   }
@@ -128,15 +120,15 @@ fn Recipe.results(self, edit rng: random.Rng) -> List<Result> {
     results.push(Result {
       name: "s{at}",
       category: "c0",
-      score: :scored(@scores.points(edit rng, at, misses.size)),
-      possible: 100,
+      score: :scored(@scores.points(edit rng, at, misses.size, top)),
+      possible: top,
       role: :substitute(names),
     })
   }
 
   bonuses = @bonuses * @categories
   for at in 0..bonuses {
-    score = Score.scored(@bonus_scores.points(edit rng, at, bonuses))
+    score = Score.scored(@bonus_scores.points(edit rng, at, bonuses, top))
     results.push(Result { name: "b{at}", category: "c{at % @categories}", score, possible: 0 })
   }
 
@@ -144,11 +136,11 @@ fn Recipe.results(self, edit rng: random.Rng) -> List<Result> {
 }
 
 fn Recipe.rules(self) -> Rules {
-  kept = @places / @categories - @drops
+  kept = @entered / @categories - @drops
   quota: Quota = match @quota {
     :keep_all => :all
     :best if @goal is :sum => :best(Size(kept + @bonuses))
-    // In a ratio the bonuses take no place, but `:best(0)` would drop them.
+    // In a ratio the bonuses are outside the quota, but `:best(0)` would drop them.
     :best => :best(Size(max(kept, min(@bonuses, 1))))
     :may_drop => :may_drop(Size(@drops))
     :must_drop => :must_drop(Size(@drops))
@@ -167,10 +159,10 @@ fn plain_time() -> Duration {
   var rng = random.new(1)
   recipe = Recipe {
     goal: :ratio,
-    places: size,
+    entered: size,
     categories: 1,
     scores: :shuffled,
-    weights: :shuffled,
+    possibles: :shuffled,
     percent_missed: 0,
     bonuses: 0,
     bonus_scores: :equal,
@@ -178,28 +170,16 @@ fn plain_time() -> Duration {
     drops: size / 2,
   }
 
-  time(recipe.results(edit rng), recipe.rules()) * 1000 / size
-}
-
-fn time(results: [Result], rules: Rules) -> Duration {
-  start = Clock.monotonic()
-  _ = counted.select(results, rules)
-  Clock.monotonic() - start
+  time(recipe.results(edit rng), recipe.rules()).taken * 1000 / size
 }
 
 fn run(recipe: Recipe, edit rng: random.Rng, plain: Duration) {
-  Console.print("{recipe}")
   results = recipe.results(edit rng)
 
   // A name in a substitute's list costs about a tenth of what a result does.
   names = results.sum(entry => if entry.role is :substitute(named) { named.size } else { 0 })
   expected = plain * (results.size + names / 10) / 1000
-  taken = tasks.isolated(
-    limits: tasks.Limits { cpu: :total(expected * max_slowdown) },
-    () => time(results, recipe.rules()),
-  )
-
-  Console.print("  {taken.ms()} ms, against {expected.ms()} for a plain category")
+  _ = run_within(expected * max_slowdown, "{recipe}", results, recipe.rules())
 }
 
 fn main() {

@@ -1,10 +1,10 @@
 // Runs inputs that are far larger than any real season or course, and prints how long each took.
 // It fails if a shape is far slower than the others. An argument multiplies the sizes.
-// No substitute here names misses of different weights. uneven.stet times those.
+// No substitute here names misses with different points possible. uneven.stet times those.
 
-import counted { Category, Goal, Points, Quota, Report, Result, Rules, Score }
+import counted { Category, Goal, Points, Quota, Report, Result, Rules }
 import random
-import tasks
+import ./timing { Timed, run_within, time }
 
 // Each shape is run for both goals, and with each kind of quota.
 type Shape =
@@ -22,6 +22,10 @@ type Shape =
   | any_substitute_for_any_miss
 
 data Case { results: List<Result>, categories: Int }
+
+fn Case.rules(self, goal: Goal, quota: Quota) -> Rules {
+  Rules { goal, categories: List.filled_by(@categories, at => Category { name: "c{at}", quota }) }
+}
 
 fn drawn(edit rng: random.Rng, size: Int, categories: Int) -> List<Result> {
   List.filled_by(size, at => {
@@ -54,11 +58,12 @@ fn with_substitutes(
   }
 
   names_several = results.any(entry => entry.role is :substitute(names) and names.size > 1)
-  if names_several { give_misses_one_weight(edit results) }
+  if names_several { make_misses_even(edit results) }
   Case { results, categories }
 }
 
-fn give_misses_one_weight(edit results: [Result]) {
+// Gives them all the same points possible.
+fn make_misses_even(edit results: [Result]) {
   for edit entry in results {
     if entry.score is :missed { entry.possible = 50 }
   }
@@ -84,7 +89,7 @@ fn everything_at_once(edit rng: random.Rng, size: Int) -> Case {
     }
   }
 
-  give_misses_one_weight(edit results)
+  make_misses_even(edit results)
   Case { results, categories: 100 }
 }
 
@@ -114,35 +119,31 @@ fn is_under_quota(entry: Result, goal: Goal) -> Bool {
 
 // Returns how long `select` took.
 fn run(case: Case, goal: Goal, quota: Quota) -> Duration {
-  categories = List.filled_by(case.categories, at => Category { name: "c{at}", quota })
-  start = Clock.monotonic()
-  report = counted.select(case.results, Rules { goal, categories })
-  time = Clock.monotonic() - start
-
+  Timed { report, taken } = time(case.results, case.rules(goal, quota))
   dropped = report.statuses.count(status => status is :dropped)
-  places = case.results.count(entry => is_under_quota(entry, goal))
+  under_quota = case.results.count(entry => is_under_quota(entry, goal))
   meets_quota = match quota {
     :all => dropped == 0
-    :best(count) => places - dropped == count * case.categories
+    :best(count) => under_quota - dropped == count * case.categories
     :may_drop(count) => dropped <= count * case.categories
     :must_drop(count) => dropped == count * case.categories
   }
 
   if not meets_quota {
-    panic("{dropped} of {places} results were dropped under {quota}")
+    panic("{dropped} of {under_quota} results were dropped under {quota}")
   }
 
-  time
+  taken
 }
 
 // Returns the longest that a call took.
 fn run_every_way(case: Case) -> Duration {
-  places = case.results.count(entry => is_under_quota(entry, :sum)) / case.categories
+  under_quota = case.results.count(entry => is_under_quota(entry, :sum)) / case.categories
   quotas: List<Quota> = [
     :all,
-    :best(Size(places / 2)),
-    :may_drop(Size(places / 3)),
-    :must_drop(Size(places / 10)),
+    :best(Size(under_quota / 2)),
+    :may_drop(Size(under_quota / 3)),
+    :must_drop(Size(under_quota / 10)),
   ]
   var longest = 0s
   for goal in [Goal.sum, Goal.ratio] {
@@ -152,19 +153,8 @@ fn run_every_way(case: Case) -> Duration {
   longest
 }
 
-// Works out a ratio, and fails if that takes longer than `limit`.
-fn run_within(limit: Duration, name: Str, case: Case, quota: Quota) -> Report {
-  categories = List.filled_by(case.categories, at => Category { name: "c{at}", quota })
-  start = Clock.monotonic()
-  report = tasks.isolated(
-    limits: tasks.Limits { cpu: :total(limit) },
-    () => counted.select(case.results, Rules { goal: :ratio, categories }),
-  ) catch tasks.StopReport(stop) {
-    panic("{name}: {stop}")
-  }
-
-  Console.print("{name}: {case.results.size} results, {(Clock.monotonic() - start).ms()} ms")
-  report
+fn run_ratio(limit: Duration, name: Str, case: Case, quota: Quota) -> Report {
+  run_within(limit, name, case.results, case.rules(:ratio, quota))
 }
 
 // Every result may be dropped, so the extra credit could count alone.
@@ -172,7 +162,7 @@ fn run_with_extra_credit_alone(size: Size, limit: Duration) {
   var rng = random.new(1)
   bonus = Result { name: "bonus", category: "c0", score: :scored(5), possible: 0 }
   case = Case { results: drawn(edit rng, size, 1) + [bonus], categories: 1 }
-  report = run_within(limit, "extra credit that could count alone", case, :may_drop(size))
+  report = run_ratio(limit, "extra credit that could count alone", case, :may_drop(size))
   kept = report.statuses.count(status => status.counts())
   if kept != 2 {
     panic("extra credit counts with {kept - 1} results, and not with one")
@@ -197,7 +187,7 @@ fn run_with_three_random_misses(misses: Int, limit: Duration) {
     _ => List.filled_by(3, _ => naming.below(misses)),
   )
   case.put_in_falling_order()
-  _ = run_within(limit, "three random misses each", case, :must_drop(2))
+  _ = run_ratio(limit, "three random misses each", case, :must_drop(2))
 }
 
 // The first substitute names one miss, the second two, and so on.
@@ -205,16 +195,16 @@ fn run_with_nested_lists(misses: Int, limit: Duration) {
   var rng = random.new(1)
   var case = with_substitutes(edit rng, misses, 1, last => List.filled_by(last + 1, at => at))
   case.put_in_falling_order()
-  _ = run_within(limit, "nested lists of misses", case, :must_drop(Size(misses / 10)))
+  _ = run_ratio(limit, "nested lists of misses", case, :must_drop(Size(misses / 10)))
 }
 
 fn main() {
   scale = (Env.args().first()?.to_int()) else 1
   times = Shape.all.map(shape => {
     case = shape.case(100_000 * scale)
-    time = run_every_way(case)
-    Console.print("{shape.name}: {case.results.size} results, {time.ms()} ms")
-    time
+    taken = run_every_way(case)
+    Console.print("{shape.name}: {case.results.size} results, {taken.ms()} ms")
+    taken
   })
 
   // Comparing the shapes leaves the machine's speed out of it. The slowest takes about 8 times as

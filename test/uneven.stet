@@ -1,21 +1,14 @@
-// Runs a thousand results whose substitutes name misses of different weights, and fails if a call
-// takes ten seconds. The arguments are another number of results, and another seed.
+// Runs a thousand results whose substitutes name misses with different points possible, and fails
+// if a call takes ten seconds. The arguments are another number of results, and another seed.
 
 import counted { Category, Goal, Points, Quota, Result, Rules }
 import random
-import tasks
+import ./timing { Order, pick, run_within, uneven_orders }
 
 const time_limit = 10s
 
-// How the misses' weights, or the substitutes' scores, go from one to the next.
-type Order =
-  | shuffled
-  | rising
-  | falling
-  // So close together that rounding decides.
-  | crowded
-  // Over many powers of ten, which takes the most rounds to find the best ratio.
-  | spread
+// The most points that a result scores, or is out of.
+const top: Points = 1_000_000
 
 type Naming = every_miss | half_at_random | own_and_earlier | three_at_random
 
@@ -31,26 +24,10 @@ data Recipe {
   misses: Int,
   substitutes: Int,
   categories: Int,
-  weights: Order,
+  possibles: Order,
   scores: Order,
   naming: Naming,
   dropping: Dropping,
-}
-
-fn pick<T: Copy + Owned>(edit rng: random.Rng, choices: [T]) -> T {
-  choices[rng.below(choices.size)]
-}
-
-// The points of one of `count` results, which are above 0 and at most a million.
-fn Order.points(self, edit rng: random.Rng, at: Int, count: Int) -> Points {
-  most = Points(1_000_000).units
-  Points.units(match self {
-    :shuffled => 1 + rng.below(most)
-    :rising => most * (at + 1) / count
-    :falling => most * (count - at) / count
-    :crowded => most / 2 + rng.below(count)
-    :spread => 1 + rng.below(most >> rng.below(33))
-  })
 }
 
 fn Naming.misses(self, edit rng: random.Rng, at: Int, count: Int) -> List<Int> {
@@ -68,15 +45,15 @@ fn Recipe.results(self, edit rng: random.Rng) -> List<Result> {
     name: "r{at}",
     category: "c{at % @categories}",
     score: :missed,
-    possible: @weights.points(edit rng, at, @misses),
+    possible: @possibles.points(edit rng, at, @misses, top),
   })
 
   for at in 0..@substitutes {
     results.push(Result {
       name: "s{at}",
       category: "c0",
-      score: :scored(@scores.points(edit rng, at, @substitutes)),
-      possible: 1_000_000,
+      score: :scored(@scores.points(edit rng, at, @substitutes, top)),
+      possible: top,
       role: :substitute(@naming.misses(edit rng, at, @misses).map(miss => "r{miss}")),
     })
   }
@@ -103,17 +80,6 @@ fn Recipe.rules(self) -> Rules {
   }
 }
 
-fn run(recipe: Recipe, edit rng: random.Rng) {
-  Console.print("{recipe}")
-  (results, rules) = (recipe.results(edit rng), recipe.rules())
-  start = Clock.monotonic()
-  _ = tasks.isolated(
-    limits: tasks.Limits { cpu: :total(time_limit) },
-    () => counted.select(results, rules),
-  )
-  Console.print("  {(Clock.monotonic() - start).ms()} ms")
-}
-
 fn main() {
   size = (Env.args().get(0)?.to_int()) else 1000
   var rng = random.new((Env.args().get(1)?.to_u64()) else 1)
@@ -126,13 +92,13 @@ fn main() {
           misses,
           substitutes: size - misses,
           categories: pick(edit rng, [1, 10, misses / 4]),
-          weights: pick(edit rng, Order.all),
-          scores: pick(edit rng, Order.all),
+          possibles: pick(edit rng, uneven_orders),
+          scores: pick(edit rng, uneven_orders),
           naming,
           dropping,
         }
 
-        run(recipe, edit rng)
+        _ = run_within(time_limit, "{recipe}", recipe.results(edit rng), recipe.rules())
       }
     }
   }

@@ -3,14 +3,14 @@
 // second category has. The fewer that is, the longer they take. slow/weighted.sh runs the slowest.
 // For every four, it draws one more that's nearly all extra credit.
 
-import counted { Category, Points, Quota, Report, Result, Rules }
+import counted { Category, Points, Quota, Result, Rules }
 import random
-import tasks
+import ./timing { Order, pick, run_within, uneven_orders }
 
 const time_limit = 10s
 
-// How the misses' weights, or the substitutes' scores, go from one to the next.
-type Order = shuffled | rising | falling | crowded | spread
+// The most points that a result scores, or is out of.
+const top: Points = 1_000_000
 
 type Dropping =
   | nothing
@@ -33,34 +33,18 @@ data Recipe {
   // that name them all.
   misses_in_second: Int,
   categories_of_one: Int,
-  weights: Order,
+  possibles: Order,
   scores: Order,
   dropping: Dropping,
   extra_credit: ExtraCredit,
 }
 
-fn pick<T: Copy + Owned>(edit rng: random.Rng, choices: [T]) -> T {
-  choices[rng.below(choices.size)]
-}
-
-// The points of one of `count` results, which are above 0 and at most a million.
-fn Order.points(self, edit rng: random.Rng, at: Int, count: Int) -> Points {
-  most = Points(1_000_000).units
-  Points.units(match self {
-    :shuffled => 1 + rng.below(most)
-    :rising => most * (at + 1) / count
-    :falling => most * (count - at) / count
-    :crowded => most / 2 + rng.below(count)
-    :spread => 1 + rng.below(most >> rng.below(33))
-  })
-}
-
-fn Dropping.quota(self, places: Int) -> Quota {
+fn Dropping.quota(self, count: Int) -> Quota {
   match self {
     :nothing => :all
-    :may_drop_a_fifth => :may_drop(Size(places / 5))
-    :must_drop_half => :must_drop(Size(places / 2))
-    :may_drop_all_with_extra_credit => :may_drop(Size(places))
+    :may_drop_a_fifth => :may_drop(Size(count / 5))
+    :must_drop_half => :must_drop(Size(count / 2))
+    :may_drop_all_with_extra_credit => :may_drop(Size(count))
   }
 }
 
@@ -88,7 +72,7 @@ fn Recipe.input(self, edit rng: random.Rng) -> (List<Result>, Rules) {
     miss(
       "a{at}",
       "first",
-      if at < count - weighty { 0 } else { @weights.points(edit rng, at, count) },
+      if at < count - weighty { 0 } else { @possibles.points(edit rng, at, count, top) },
     )
   })
 
@@ -96,7 +80,7 @@ fn Recipe.input(self, edit rng: random.Rng) -> (List<Result>, Rules) {
     List.filled_by(@misses_in_second, at => miss("b{at}", "second", 1_000_000 + Points.units(at)))
   own = List.filled_by(room - count, at => {
     possible: Points = if @extra_credit is :every_one { 0 } else { 1_000_000 }
-    substitute("s{at}", @scores.points(edit rng, at, room - count), possible, first)
+    substitute("s{at}", @scores.points(edit rng, at, room - count, top), possible, first)
   })
 
   named = (if @extra_credit is :the_ten { free } else { first }) + second
@@ -122,7 +106,7 @@ fn Recipe.input(self, edit rng: random.Rng) -> (List<Result>, Rules) {
       possible: Points.units(possible),
     })
 
-    weight = Order.spread.points(edit rng, at, @categories_of_one)
+    weight = Order.spread.points(edit rng, at, @categories_of_one, top)
     categories.push(Category { name: "o{at}", quota: :may_drop(1), share: :weight(weight) })
   }
 
@@ -153,21 +137,10 @@ fn ratio_of(results: [Result], categories: [Category], wanted: Int) -> F64 {
   F64(report.earned.units) / F64(report.possible.units)
 }
 
-fn run(name: Str, results: [Result], rules: Rules) -> Report {
-  Console.print(name)
-  start = Clock.monotonic()
-  report = tasks.isolated(
-    limits: tasks.Limits { cpu: :total(time_limit) },
-    () => counted.select(results, rules),
-  )
-  Console.print("  {(Clock.monotonic() - start).ms()} ms")
-  report
-}
-
 fn Recipe.run(self, edit rng: random.Rng) {
   (results, rules) = @input(edit rng)
   if results.size != 200 { panic("{self} has {results.size} results") }
-  _ = run("{self}", results, rules)
+  _ = run_within(time_limit, "{self}", results, rules)
 }
 
 // The first category could drop both of its misses with points possible, and keep only extra
@@ -183,17 +156,19 @@ fn run_with_extra_credit_alone() {
     Category { name: "second", quota: :all, share: :weight(10) },
   ]
 
-  report = run("extra credit that could count alone", misses + own + crossing, Rules {
-    goal: :weighted,
-    categories,
-  })
+  report = run_within(
+    time_limit,
+    "extra credit that could count alone",
+    misses + own + crossing,
+    Rules { goal: :weighted, categories },
+  )
 
   if report.total != :percent(134.7181) { panic("the total is {report.total}") }
 }
 
 fn run_without_substitutes(edit rng: random.Rng, dropping: Dropping) {
   results = List.filled_by(100_000, at => {
-    possible = Order.spread.points(edit rng, at, 100_000)
+    possible = Order.spread.points(edit rng, at, 100_000, top)
     score = Points.units(rng.below(possible.units + 1))
     is_bonus = at < 100 and dropping is :may_drop_all_with_extra_credit
     Result {
@@ -207,10 +182,10 @@ fn run_without_substitutes(edit rng: random.Rng, dropping: Dropping) {
   categories = List.filled_by(100, at => Category {
     name: "c{at}",
     quota: dropping.quota(1000),
-    share: :weight(Order.spread.points(edit rng, at, 100)),
+    share: :weight(Order.spread.points(edit rng, at, 100, top)),
   })
 
-  _ = run("100,000 results in 100 categories, {dropping}", results, Rules {
+  _ = run_within(time_limit, "100,000 results in 100 categories, {dropping}", results, Rules {
     goal: :weighted,
     categories,
   })
@@ -226,8 +201,8 @@ fn main() {
     recipe = Recipe {
       misses_in_second: (Env.args().get(2)?.to_int()) else 60,
       categories_of_one: pick(edit rng, [0, 0, 0, 120]),
-      weights: pick(edit rng, Order.all),
-      scores: pick(edit rng, Order.all),
+      possibles: pick(edit rng, uneven_orders),
+      scores: pick(edit rng, uneven_orders),
       dropping: Dropping.all[at % 4],
       extra_credit: if rng.below(4) == 0 { :the_ten } else { :none_at_all },
     }
@@ -239,8 +214,8 @@ fn main() {
     recipe = Recipe {
       misses_in_second: 10,
       categories_of_one: 0,
-      weights: pick(edit rng, Order.all),
-      scores: pick(edit rng, Order.all),
+      possibles: pick(edit rng, uneven_orders),
+      scores: pick(edit rng, uneven_orders),
       dropping: pick(edit rng, [
         Dropping.may_drop_a_fifth,
         Dropping.may_drop_all_with_extra_credit,
