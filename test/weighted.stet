@@ -57,41 +57,18 @@ fn substitute(name: Str, score: Points, possible: Points, misses: [Result]) -> R
   Result { name, category: "first", score: :scored(score), possible, role }
 }
 
+// The results of the first two categories, with the ten that cross them last.
+data Pair { results: List<Result>, first_quota: Quota }
+
 fn Recipe.input(self, edit rng: random.Rng) -> (List<Result>, Rules) {
-  var extras = List<Result>()
-  if @dropping is :may_drop_all_with_extra_credit {
-    extras.push(Result { name: "bonus", category: "first", score: :scored(5), possible: 0 })
+  var Pair { results, first_quota } = match @extra_credit {
+    :none_at_all => @pair_without_extra_credit(edit rng)
+    :the_ten => @pair_crossed_by_extra_credit(edit rng)
+    :every_one => @pair_of_mostly_extra_credit(edit rng)
   }
 
-  free =
-    List.filled_by(if @extra_credit is :the_ten { 10 } else { 0 }, at => miss("f{at}", "first", 0))
-  room = 190 - @misses_in_second - @categories_of_one - extras.size - free.size
-  count = min(room / 2 + 5, room)
-  weighty = if @extra_credit is :every_one { 2 + rng.below(4) } else { count }
-  first = List.filled_by(count, at => {
-    miss(
-      "a{at}",
-      "first",
-      if at < count - weighty { 0 } else { @possibles.points(edit rng, at, count, top) },
-    )
-  })
-
-  second =
-    List.filled_by(@misses_in_second, at => miss("b{at}", "second", 1_000_000 + Points.units(at)))
-  own = List.filled_by(room - count, at => {
-    possible: Points = if @extra_credit is :every_one { 0 } else { 1_000_000 }
-    substitute("s{at}", @scores.points(edit rng, at, room - count, top), possible, first)
-  })
-
-  named = (if @extra_credit is :the_ten { free } else { first }) + second
-  crossing = List.filled_by(10, at => {
-    score = Points.units(Points(1_000_000).units - rng.below(1000))
-    substitute("x{at}", score, if @extra_credit is :none_at_all { 1_000_000 } else { 0 }, named)
-  })
-
-  var results = first + free + extras + second + own + crossing
   var categories: List<Category> = [
-    Category { name: "first", quota: @dropping.quota(count), share: :weight(1) },
+    Category { name: "first", quota: first_quota, share: :weight(1) },
     Category { name: "second", quota: :all, share: :weight(1) },
   ]
   balance(results, edit categories)
@@ -111,6 +88,92 @@ fn Recipe.input(self, edit rng: random.Rng) -> (List<Result>, Rules) {
   }
 
   (results, Rules { goal: :weighted, categories })
+}
+
+fn Recipe.pair_without_extra_credit(self, edit rng: random.Rng) -> Pair {
+  (miss_count, own_count) = halves(@room())
+  (first, second) = (@first_misses(edit rng, 0, miss_count), @second_misses())
+  own = @own_substitutes(edit rng, own_count, top, first)
+  crossing = crossing_substitutes(edit rng, top, first + second)
+  Pair {
+    results: first + @bonus() + second + own + crossing,
+    first_quota: @dropping.quota(miss_count),
+  }
+}
+
+fn Recipe.pair_crossed_by_extra_credit(self, edit rng: random.Rng) -> Pair {
+  extras = List.filled_by(10, at => miss("f{at}", "first", 0))
+  (miss_count, own_count) = halves(@room() - extras.size)
+  (first, second) = (@first_misses(edit rng, 0, miss_count), @second_misses())
+  own = @own_substitutes(edit rng, own_count, top, first)
+  crossing = crossing_substitutes(edit rng, 0, extras + second)
+  Pair {
+    results: first + extras + @bonus() + second + own + crossing,
+    first_quota: @dropping.quota(miss_count),
+  }
+}
+
+fn Recipe.pair_of_mostly_extra_credit(self, edit rng: random.Rng) -> Pair {
+  (miss_count, own_count) = halves(@room())
+  extra_count = miss_count - (2 + rng.below(4))
+  (first, second) = (@first_misses(edit rng, extra_count, miss_count), @second_misses())
+  own = @own_substitutes(edit rng, own_count, 0, first)
+  crossing = crossing_substitutes(edit rng, 0, first + second)
+  Pair {
+    results: first + @bonus() + second + own + crossing,
+    first_quota: @dropping.quota(miss_count),
+  }
+}
+
+// How many of the 200 results are left for the first category's misses and its own substitutes.
+fn Recipe.room(self) -> Int { 190 - @misses_in_second - @categories_of_one - @bonus().size }
+
+// Splits the room so that there are about as many misses as substitutes, with the ten that cross.
+fn halves(room: Int) -> (Int, Int) {
+  misses = min(room / 2 + 5, room)
+  (misses, room - misses)
+}
+
+fn Recipe.bonus(self) -> List<Result> {
+  if @dropping is not :may_drop_all_with_extra_credit { return [] }
+  [Result { name: "bonus", category: "first", score: :scored(5), possible: 0 }]
+}
+
+// The first `extra_count` have no points possible.
+fn Recipe.first_misses(self, edit rng: random.Rng, extra_count: Int, count: Int) -> List<Result> {
+  List.filled_by(count, at => {
+    possible: Points = if at < extra_count {
+      0
+    } else {
+      @possibles.points(edit rng, at, count, top)
+    }
+
+    miss("a{at}", "first", possible)
+  })
+}
+
+fn Recipe.second_misses(self) -> List<Result> {
+  List.filled_by(@misses_in_second, at => miss("b{at}", "second", top + Points.units(at)))
+}
+
+fn Recipe.own_substitutes(
+  self,
+  edit rng: random.Rng,
+  count: Int,
+  possible: Points,
+  misses: [Result],
+) -> List<Result> {
+  List.filled_by(
+    count,
+    at => substitute("s{at}", @scores.points(edit rng, at, count, top), possible, misses),
+  )
+}
+
+fn crossing_substitutes(edit rng: random.Rng, possible: Points, misses: [Result]) -> List<Result> {
+  List.filled_by(
+    10,
+    at => substitute("x{at}", top - Points.units(rng.below(1000)), possible, misses),
+  )
 }
 
 // Sets the two weights so that the last ten results are worth about as much in either category.
