@@ -18,8 +18,7 @@ import ./selection/rounding
 import ./selection/shares
 import ./selection/sheet { Sheet }
 import ./selection/validity {
-  are_ordinary, has_best_ratio, has_huge_best_ratio, has_problem, has_valid_places, have_shares,
-  is_valid,
+  are_ordinary, has_huge_best_ratio, has_problem, has_valid_places, have_shares, is_valid,
 }
 import ./selection/weighted { Outcome, best_weighted }
 

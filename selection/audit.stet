@@ -5,7 +5,7 @@
 part audit_proof
 
 import ../counted { Status }
-import ./meaning { allows, can_replace, dropped_in, has_fitting_status, is_entered, is_permitted }
+import ./meaning { can_replace, dropped_in, has_fitting_status, is_entered }
 import ./sheet { Drops, Sheet, takes_a_place }
 import ./valuation { Valuation, is_valuation_for, own_value, replacement_value, value_at, value_of }
 

@@ -6,8 +6,8 @@ part best_proof
 import ../counted { Points, Result, Status, max_points }
 import ./audit
 import ./meaning {
-  earned_at, earned_by, has_fitting_status, is_permitted, is_unbeaten_ratio, is_unbeaten_sum,
-  is_weightiest, possible_at, possible_by,
+  earned_at, earned_by, has_fitting_status, is_unbeaten_ratio, is_unbeaten_sum, is_weightiest,
+  possible_at, possible_by,
 }
 import ./search
 import ./sheet { Sheet }

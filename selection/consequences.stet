@@ -4,10 +4,10 @@ import ../counted { Category, Goal, Result, Rules, Status, Subtotal, max_points 
 import ./audit { pairs_add_up }
 import ./meaning {
   Tally, dropped_in, dropped_with_points_in, drops_no_more_work, earned_at, earned_by, earned_in,
-  earned_in_place, entered_in, goes_to, has_fitting_status, is_breakdown_of, is_entered,
-  is_held_by_penalty, is_penalty, is_percentage, is_permitted, is_under_quota, kept_weight,
-  meets_quota, places_in, points_on_top, possible_at, possible_by, possible_in, spares_extras,
-  stands_in_for, tallies_of, tallies_shown, weight_of, weighted_sum, weighted_total, with_points_in,
+  earned_in_place, entered_in, goes_to, has_fitting_status, is_breakdown_of, is_held_by_penalty,
+  is_penalty, is_percentage, is_permitted, is_under_quota, kept_weight, meets_quota, places_in,
+  points_on_top, possible_at, possible_by, possible_in, spares_extras, stands_in_for, tallies_of,
+  tallies_shown, weight_of, weighted_sum, weighted_total, with_points_in,
 }
 import ./sheet { Sheet }
 import ./validity { are_ordinary, are_within_limit, have_shares, have_weights, is_huge, magnitude }

@@ -7,9 +7,7 @@ import ../counted { Result, Status }
 import ./auction { Auction, can_auction, can_bid, covers_values, discount_of, is_settled }
 import ./audit { Evidence, has_bounded_ceilings, is_convincing }
 import ./matching { Fate, Remover, has_ranked_targets, held_by, is_bounded }
-import ./meaning {
-  can_replace, dropped_in, has_fitting_status, is_entered, is_optional, optional_in,
-}
+import ./meaning { can_replace, dropped_in, has_fitting_status, is_entered, optional_in }
 import ./sheet { Sheet, takes_a_place }
 import ./valuation { Valuation, is_valuation_for, own_value, replacement_value }
 

@@ -2,7 +2,6 @@
 
 import ../counted { Problem, Result, Rules, max_combinations }
 import ./group { are_all_members }
-import ./meaning { is_entered }
 import ./sheet { Sheet }
 import ./subsets { is_subset }
 import ./validity { can_replace_in, combinations, has_problem, have_shares }

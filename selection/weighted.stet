@@ -15,11 +15,11 @@ import ./group {
   Group, all_fit, are_all_members, is_mirrored, is_selection_of, keeps_to, mirrors_add_up,
 }
 import ./meaning {
-  Tally, earned_in, has_fitting_status, is_better, is_breakdown_of, is_entered, is_permitted,
+  Tally, earned_in, has_fitting_status, is_better, is_breakdown_of, is_entered,
   is_unbeaten_weighted, meets_quota, possible_in, tallies_of, tallies_shown,
 }
 import ./sheet { Sheet }
-import ./validity { can_replace_in, have_shares }
+import ./validity { have_shares }
 
 pub data Outcome { statuses: List<Status>, breakdown: List<Subtotal>, standing: Standing? }
 
