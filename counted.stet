@@ -8,11 +8,11 @@ import ./selection/best { Selection, best_ratio, best_sum }
 import ./selection/consequences
 import ./selection/group
 import ./selection/meaning {
-  drops_no_more_work, earned_at, earned_by, earned_in_place, entered_in, has_places_if_band_allows,
-  is_breakdown_of, is_entered, is_in_band_of, is_in_total, is_nearest_if_in_band, is_penalty,
-  is_percentage, is_permitted, is_rounded_down, is_unbeaten_ratio, is_unbeaten_sum,
-  is_unbeaten_weighted, is_weightiest, is_within_a_step, kept_weight, possible_by, reaches,
-  score_of, tallies_shown, weighted_total, with_points_in,
+  drops_no_more_work, earned_at, earned_by, earned_in_place, entered_in, has_most_possible,
+  has_places_if_band_allows, is_breakdown_of, is_entered, is_in_band_of, is_in_total,
+  is_nearest_if_in_band, is_penalty, is_percentage, is_permitted, is_rounded_down,
+  is_unbeaten_ratio, is_unbeaten_sum, is_unbeaten_weighted, is_within_a_step, kept_weight,
+  possible_by, reaches, score_of, tallies_shown, weighted_total, with_points_in,
 }
 import ./selection/rounding
 import ./selection/shares
@@ -263,7 +263,7 @@ pub fn select(results: [Result], rules: Rules) -> Report fails Problem {
   // has the best sum.
   claim if succeeds and rules.goal is :ratio {
     if result.possible > 0 {
-      is_weightiest(results, rules.categories, rules.goal, result.earned, result.possible)
+      has_most_possible(results, rules.categories, rules.goal, result.earned, result.possible)
     } else {
       is_unbeaten_sum(results, rules.categories, rules.goal, result.earned)
     }
@@ -292,7 +292,7 @@ pub fn select(results: [Result], rules: Rules) -> Report fails Problem {
     }
   }
 
-  // Only a drop takes a result's weight out of the total, and a substitute adds none.
+  // Only a drop takes a result's points possible out of the total, and a substitute adds none.
   claim if succeeds {
     result.possible.units == range_list(0, results.size).sum(at => {
       if is_entered(results[at]) and result.statuses[at] is not :dropped {

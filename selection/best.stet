@@ -6,13 +6,13 @@ part best_proof
 import ../counted { Points, Result, Status, max_points }
 import ./audit
 import ./meaning {
-  earned_at, earned_by, has_fitting_status, is_unbeaten_ratio, is_unbeaten_sum, is_weightiest,
+  earned_at, earned_by, has_fitting_status, has_most_possible, is_unbeaten_ratio, is_unbeaten_sum,
   possible_at, possible_by,
 }
 import ./search
 import ./sheet { Sheet }
-import ./validity { all_earned, all_possible, have_weights, largest_score }
-import ./valuation { Rates, Valuation, has_weight, is_valuation_for, value_at, value_of }
+import ./validity { all_earned, all_possible, have_no_negative_possible, largest_score }
+import ./valuation { Rates, Valuation, adds_possible, is_valuation_for, value_at, value_of }
 
 pub data Selection {
   statuses: List<Status>,
@@ -35,14 +35,14 @@ pub fn best_sum(sheet: Sheet) -> Selection {
 }
 
 // A selection with no points possible, if the rules allow one.
-pub fn without_weight(sheet: Sheet) -> Selection? {
+pub fn with_nothing_possible(sheet: Sheet) -> Selection? {
   claim if result is some(found) { is_sound(sheet, found) and found.possible == 0 }
   claim every other: List<Status> {
     if result is none and sheet.permits(other) { possible_by(sheet.results, other) > 0 }
   }
 
-  lightest = best_at(sheet, Rates { earned: 0, possible: -1 })
-  if lightest.possible == 0 { lightest } else { none }
+  least = best_at(sheet, Rates { earned: 0, possible: -1 })
+  if least.possible == 0 { least } else { none }
 }
 
 // This is Dinkelbach's method. Each round looks for the selection that beats the best ratio so far
@@ -58,7 +58,7 @@ pub fn best_ratio(sheet: Sheet, guesses: [Rates] = []) -> Selection {
     sheet.results, sheet.categories, sheet.goal, result.earned, result.possible,
   )
   claim if result.possible > 0 {
-    is_weightiest(sheet.results, sheet.categories, sheet.goal, result.earned, result.possible)
+    has_most_possible(sheet.results, sheet.categories, sheet.goal, result.earned, result.possible)
   } else {
     is_unbeaten_sum(sheet.results, sheet.categories, sheet.goal, result.earned)
   }
@@ -70,12 +70,14 @@ pub fn best_ratio(sheet: Sheet, guesses: [Rates] = []) -> Selection {
     // Each round raises the ratio.
     invariant is_sound(sheet, best) and best.possible > 0
 
-    // It keeps to the heaviest selection that reaches that ratio.
-    invariant is_weightiest(sheet.results, sheet.categories, sheet.goal, best.earned, best.possible)
+    // Of the selections that reach that ratio, it keeps to the one with the most points possible.
+    invariant has_most_possible(
+      sheet.results, sheet.categories, sheet.goal, best.earned, best.possible,
+    )
     decreases room_above(best.earned.units, best.possible.units)
 
     proof higher_leaves_less_room(best, rival)
-    proof widest_is_weightiest(sheet, margin_over(best), rival)
+    proof widest_has_most_possible(sheet, margin_over(best), rival)
     best = rival
   }
 
@@ -87,12 +89,14 @@ fn first_rival(sheet: Sheet, guesses: [Rates]) -> Selection? {
   claim if result is some(rival) {
     is_sound(sheet, rival)
       and rival.possible > 0
-      and is_weightiest(sheet.results, sheet.categories, sheet.goal, rival.earned, rival.possible)
+      and has_most_possible(
+        sheet.results, sheet.categories, sheet.goal, rival.earned, rival.possible,
+      )
   }
 
   for guess in guesses {
     rival = best_rival(sheet, guess) else continue
-    proof widest_is_weightiest(sheet, guess, rival)
+    proof widest_has_most_possible(sheet, guess, rival)
     return rival
   }
 
@@ -196,7 +200,9 @@ fn cheapest_to_count(
 
   claim if result is some(at) { at < is_untried.size and is_untried[at] }
   claim every other: List<Status> {
-    if result is none and sheet.permits(other) and weighs_any(sheet.results, is_untried, other) {
+    if result is none
+        and sheet.permits(other)
+        and any_adds_possible(sheet.results, is_untried, other) {
       exact_worth(sheet.results, rates, other) <= to_beat
     }
   }
@@ -215,7 +221,7 @@ fn cheapest_to_count(
     selection = allowing(sheet, rates, is_untried, allowance)
     is_let_in = List.filled_by(
       is_untried.size,
-      at => is_untried[at] and counts_with_weight(sheet.results, selection.statuses, at),
+      at => is_untried[at] and counts_with_possible(sheet.results, selection.statuses, at),
     )
     cheapest = is_let_in.find(true) else break
     cost = most - worth(rates, selection.earned, selection.possible)
@@ -225,10 +231,10 @@ fn cheapest_to_count(
   cheapest
 }
 
-fn counts_with_weight(results: [Result], statuses: [Status], at: Int) -> Bool {
+fn counts_with_possible(results: [Result], statuses: [Status], at: Int) -> Bool {
   proved require statuses.size == results.size and 0 <= at < results.size
   proved require has_fitting_status(results, statuses, at)
-  claim result == has_weight(results, statuses, at)
+  claim result == adds_possible(results, statuses, at)
 
   match statuses[at] {
     :counted => results[at].possible > 0
@@ -248,8 +254,8 @@ fn allowing(sheet: Sheet, rates: Rates, is_untried: [Bool], allowance: i128) -> 
   // If none of them counts even so, each costs more than the allowance.
   claim every other: List<Status> {
     if sheet.permits(other)
-        and weighs_any(sheet.results, is_untried, other)
-        and not weighs_any(sheet.results, is_untried, result.statuses) {
+        and any_adds_possible(sheet.results, is_untried, other)
+        and not any_adds_possible(sheet.results, is_untried, result.statuses) {
       exact_worth(sheet.results, rates, other) + allowance
         < exact_worth(sheet.results, rates, result.statuses)
     }
@@ -263,7 +269,7 @@ fn allowing(sheet: Sheet, rates: Rates, is_untried: [Bool], allowance: i128) -> 
 
   prove every other: List<Status> {
     if sheet.permits(other) {
-      if weighs_any(sheet.results, is_untried, other) {
+      if any_adds_possible(sheet.results, is_untried, other) {
         value_of(sheet.results, doubled, other)
           >= 2 * exact_worth(sheet.results, rates, other) + bonus
       } else {
@@ -294,7 +300,7 @@ fn favoring(sheet: Sheet, rates: Rates, at: Size, most: i128) -> Selection {
     sheet,
     rates,
     at,
-    if has_weight(sheet.results, result.statuses, at) {
+    if adds_possible(sheet.results, result.statuses, at) {
       exact_worth(sheet.results, rates, result.statuses)
     } else {
       0
@@ -307,7 +313,7 @@ fn favoring(sheet: Sheet, rates: Rates, at: Size, most: i128) -> Selection {
     if sheet.permits(other) {
       value_of(sheet.results, favored, other)
         == exact_worth(sheet.results, rates, other)
-          + (if has_weight(sheet.results, other, at) { most } else { 0 })
+          + (if adds_possible(sheet.results, other, at) { most } else { 0 })
     }
   } by {
     value_is_worth(sheet.results, favored, other, other.size)

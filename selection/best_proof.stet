@@ -38,23 +38,23 @@ spec fn gains_at_most(sheet: Sheet, rates: Rates, at: Int, gain: Int) -> Bool {
   require 0 <= at < sheet.results.size
 
   every other: List<Status> {
-    if sheet.permits(other) and has_weight(sheet.results, other, at) {
+    if sheet.permits(other) and adds_possible(sheet.results, other, at) {
       exact_worth(sheet.results, rates, other) <= gain
     }
   }
 }
 
-spec fn weighs_any(results: [Result], is_marked: [Bool], statuses: [Status]) -> Bool {
+spec fn any_adds_possible(results: [Result], is_marked: [Bool], statuses: [Status]) -> Bool {
   require statuses.size == results.size, is_marked.size == results.size
 
-  any at in 0..results.size { is_marked[at] and has_weight(results, statuses, at) }
+  any at in 0..results.size { is_marked[at] and adds_possible(results, statuses, at) }
 }
 
 // The bonuses that a selection gets for its first `count` results.
 spec fn bonus_of(results: [Result], bonuses: [i128], statuses: [Status], count: Int) -> Int {
   require bonuses.size == results.size, statuses.size == results.size, 0 <= count <= results.size
 
-  range_list(0, count).sum(at => if has_weight(results, statuses, at) { bonuses[at] } else { 0 })
+  range_list(0, count).sum(at => if adds_possible(results, statuses, at) { bonuses[at] } else { 0 })
 }
 
 proof fn value_is_worth(results: [Result], valuation: Valuation, statuses: [Status], count: Int) {
@@ -82,7 +82,7 @@ proof fn one_bonus_adds(
   require 0 <= at < results.size, every other, bonus in bonuses { other == at or bonus == 0 }
   decreases count
   claim bonus_of(results, bonuses, statuses, count)
-    == if at < count and has_weight(results, statuses, at) { bonuses[at] } else { 0 }
+    == if at < count and adds_possible(results, statuses, at) { bonuses[at] } else { 0 }
 
   if count > 0 { one_bonus_adds(results, bonuses, at, statuses, count - 1) }
 }
@@ -103,7 +103,7 @@ proof fn bonuses_add_up(
 
   decreases count
   claim bonus_of(results, bonuses, statuses, count) >= 0
-  claim if any at in 0..count { is_marked[at] and has_weight(results, statuses, at) } {
+  claim if any at in 0..count { is_marked[at] and adds_possible(results, statuses, at) } {
     bonus_of(results, bonuses, statuses, count) >= bonus
   } else {
     bonus_of(results, bonuses, statuses, count) == 0
@@ -118,29 +118,29 @@ proof fn when_points_are_possible(sheet: Sheet, statuses: [Status]) {
   require sheet.permits(statuses)
   claim possible_by(sheet.results, statuses) >= 0
   claim (possible_by(sheet.results, statuses) > 0)
-    == any at in 0..statuses.size { has_weight(sheet.results, statuses, at) }
+    == any at in 0..statuses.size { adds_possible(sheet.results, statuses, at) }
 
   // A substitute's points possible are in the sum at its miss.
   prove every at in 0..statuses.size {
-    if has_weight(sheet.results, statuses, at) { possible_by(sheet.results, statuses) > 0 }
+    if adds_possible(sheet.results, statuses, at) { possible_by(sheet.results, statuses) > 0 }
   } by {
     place = if statuses[at] is :replaces(miss) { miss } else { at }
     one_is_within_possible(sheet.results, statuses, place)
   }
 
-  // And a miss that's replaced has its weight at its substitute.
+  // And a miss that's replaced adds its points possible at its substitute.
   prove every at in 0..statuses.size {
     if possible_at(sheet.results, statuses, at) > 0 {
-      any other in 0..statuses.size { has_weight(sheet.results, statuses, other) }
+      any other in 0..statuses.size { adds_possible(sheet.results, statuses, other) }
     }
   } by {
     counting = if statuses[at] is :replaced_by(substitute) { substitute } else { at }
-    prove has_weight(sheet.results, statuses, counting)
+    prove adds_possible(sheet.results, statuses, counting)
   }
 }
 
 proof fn one_is_within_possible(results: [Result], statuses: [Status], at: Int) {
-  require have_weights(results), statuses.size == results.size, 0 <= at < results.size
+  require have_no_negative_possible(results), statuses.size == results.size, 0 <= at < results.size
   claim possible_at(results, statuses, at) <= possible_by(results, statuses)
 }
 
@@ -181,8 +181,9 @@ proof fn steps_apart(a: Int, p: Int, b: Int, q: Int) {
   prove (lower + 1) * q <= b * limit * limit
 }
 
-// No heavier selection has as high a ratio as the one that wins by the widest margin.
-proof fn widest_is_weightiest(sheet: Sheet, rates: Rates, rival: Selection) {
+// No selection with more points possible has as high a ratio as the one that wins by the widest
+// margin.
+proof fn widest_has_most_possible(sheet: Sheet, rates: Rates, rival: Selection) {
   require rates.earned > 0, is_sound(sheet, rival), rival.possible > 0
   require exact_worth(sheet.results, rates, rival.statuses) > 0
   require every other: List<Status> {
@@ -191,7 +192,7 @@ proof fn widest_is_weightiest(sheet: Sheet, rates: Rates, rival: Selection) {
     }
   }
 
-  claim is_weightiest(sheet.results, sheet.categories, sheet.goal, rival.earned, rival.possible)
+  claim has_most_possible(sheet.results, sheet.categories, sheet.goal, rival.earned, rival.possible)
 
   prove every other: List<Status> {
     if sheet.permits(other) and possible_by(sheet.results, other) > rival.possible.units {
@@ -199,7 +200,7 @@ proof fn widest_is_weightiest(sheet: Sheet, rates: Rates, rival: Selection) {
         < rival.earned.units * possible_by(sheet.results, other)
     }
   } by {
-    heavier_is_lower(
+    more_possible_is_lower(
       rates,
       rival,
       earned_by(sheet.results, other),
@@ -208,8 +209,8 @@ proof fn widest_is_weightiest(sheet: Sheet, rates: Rates, rival: Selection) {
   }
 }
 
-// If a heavier selection than `rival` wins by no wider a margin, it has a lower ratio.
-proof fn heavier_is_lower(rates: Rates, rival: Selection, earned: Int, possible: Int) {
+// If one with more points possible than `rival` wins by no wider a margin, it has a lower ratio.
+proof fn more_possible_is_lower(rates: Rates, rival: Selection, earned: Int, possible: Int) {
   spec margin = rates.earned * rival.earned.units + rates.possible * rival.possible.units
 
   require rates.earned > 0, 0 < rival.possible.units < possible, margin > 0

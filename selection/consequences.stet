@@ -10,7 +10,9 @@ import ./meaning {
   tallies_shown, weight_of, weighted_sum, weighted_total, with_points_in,
 }
 import ./sheet { Sheet }
-import ./validity { are_ordinary, are_within_limit, have_shares, have_weights, is_huge, magnitude }
+import ./validity {
+  are_ordinary, are_within_limit, have_no_negative_possible, have_shares, is_huge, magnitude,
+}
 
 pub proof fn forced_drops_leave_one(
   results: [Result],
@@ -66,7 +68,7 @@ pub proof fn penalties_stay_in(
   goal: Goal,
   statuses: [Status],
 ) {
-  require have_weights(results), is_permitted(results, categories, goal, statuses)
+  require have_no_negative_possible(results), is_permitted(results, categories, goal, statuses)
   claim every category in categories {
     every at, entry in results {
       if entry.category == category.name
@@ -87,7 +89,7 @@ proof fn held_category_has_points(
   goal: Goal,
   statuses: [Status],
 ) {
-  require have_weights(results), statuses.size == results.size
+  require have_no_negative_possible(results), statuses.size == results.size
   require every at in 0..results.size { has_fitting_status(results, statuses, at) }
   require meets_quota(results, category, goal, statuses),
     is_held_by_penalty(results, category, goal)

@@ -4,7 +4,7 @@ part group_proof
 
 import ../counted { Category, Points, Result, Status, Subtotal }
 import ./average { Choice, is_choice_for, is_within }
-import ./best { Selection, are_guesses, best_ratio, best_sum, is_sound, without_weight }
+import ./best { Selection, are_guesses, best_ratio, best_sum, is_sound, with_nothing_possible }
 import ./meaning {
   Tally, allows, can_replace, dropped_in, earned_at, earned_by, earned_in, goes_to,
   has_fitting_status, is_entered, is_permitted, is_unbeaten_ratio, meets_quota, places_in,
@@ -199,13 +199,13 @@ fn best_ratio_of(alone: Sheet, guesses: [Rates]) -> Selection {
     alone.results, alone.categories, alone.goal, result.earned, result.possible,
   )
 
-  with_weight = count_with_weight(alone)
+  with_points = count_with_points(alone)
   could_count_alone = alone.drops[0].is_sparing
-    and with_weight <= alone.drops[0].most
+    and with_points <= alone.drops[0].most
     and alone.results.any(entry => takes_a_place(entry) and entry.possible == 0)
   if not could_count_alone { return best_ratio(alone, guesses) }
 
-  most = Size(with_weight - 1)
+  most = Size(with_points - 1)
   stricter = [Category { ..alone.categories[0], quota: :may_drop(most) }]
   keeping = alone.with_fewer_drops(stricter, most)
   prove every other: List<Status> {
@@ -217,7 +217,7 @@ fn best_ratio_of(alone: Sheet, guesses: [Rates]) -> Selection {
   best_ratio(keeping, guesses)
 }
 
-fn count_with_weight(alone: Sheet) -> Int {
+fn count_with_points(alone: Sheet) -> Int {
   proved require alone.categories.size == 1
   claim result == with_points_in(alone.results, alone.categories[0].name)
 
@@ -232,16 +232,16 @@ fn emptied_of(alone: Sheet) -> Selection? {
     if result is none and alone.permits(other) { possible_by(alone.results, other) > 0 }
   }
 
-  with_weight = count_with_weight(alone)
+  with_points = count_with_points(alone)
   prove every other: List<Status> {
     if alone.permits(other) and possible_by(alone.results, other) <= 0 {
-      with_weight <= alone.drops[0].most
+      with_points <= alone.drops[0].most
     }
   } by {
     emptying_drops_all(alone, other)
   }
 
-  if with_weight > alone.drops[0].most { none } else { without_weight(alone) }
+  if with_points > alone.drops[0].most { none } else { with_nothing_possible(alone) }
 }
 
 // The same group without the substitute at this position among its members.

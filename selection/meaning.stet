@@ -245,7 +245,7 @@ pub spec fn is_unbeaten_ratio(
 }
 
 // No permitted selection with this ratio, or a higher one, has more points possible.
-pub spec fn is_weightiest(
+pub spec fn has_most_possible(
   results: [Result],
   categories: [Category],
   goal: Goal,

@@ -29,7 +29,7 @@ pub fn most_valuable(sheet: Sheet, valuation: Valuation) -> (List<Status>, Evide
 }
 
 // The positions of the substitutes that can replace something, and how many of them are even, which
-// is to say that their targets have one weight. Those come first.
+// is to say that their targets all have the same points possible. Those come first.
 fn useful_substitutes(sheet: Sheet) -> (List<Size>, Size) {
   claim are_useful_substitutes(sheet, result.0, sheet.results.size)
   claim start_with_even(sheet, result.0, result.1)

@@ -11,8 +11,9 @@ import ./meaning {
 import ./subsets { is_subset, no_greater_sum, same_count }
 import ./validity {
   all_possible, are_distinct, are_within_limit, compulsory_in, has_category,
-  has_room_for_compulsory, have_valid_names, have_weights, is_named_wrongly, is_repeated,
-  is_valid_sheet, largest_score, magnitude, names_replaceable_results, sheet_has_problem,
+  has_room_for_compulsory, have_no_negative_possible, have_valid_names, is_named_wrongly,
+  is_repeated, is_valid_sheet, largest_score, magnitude, names_replaceable_results,
+  sheet_has_problem,
 }
 
 // The fewest and the most results that a category may drop. If it's sparing, they all have to have
@@ -30,12 +31,13 @@ pub type Sheet {
   pub readonly category_of: List<Size>,
   // For each result, the positions of those that it can replace. `new` puts the latest first.
   pub readonly targets_of: List<List<Size>>,
-  // For each result whose targets all have one weight, its replacement for any of them.
+  // For each result whose targets all have the same points possible, its replacement for any of
+  // them.
   pub readonly even_replacements: List<Replacement?>,
   // One for each category.
   pub readonly drops: List<Drops>,
 }
-  claim have_weights(@results)
+  claim have_no_negative_possible(@results)
   claim are_within_limit(@results)
   claim are_categories_of(@results, @categories, @category_of)
   claim @targets_of.size == @results.size
@@ -192,8 +194,8 @@ pub fn Sheet.with_fewer_drops(self, stricter: [Category], most: Size) -> Sheet {
   Sheet { ..self, categories: stricter, drops: [Drops { least: 0, most, is_sparing: true }] }
 }
 
-// A substitute's targets in one category, by their positions in `members`. The heaviest are first,
-// which speeds up the auction.
+// A substitute's targets in one category, by their positions in `members`. Those with the most
+// points possible are first, which speeds up the auction.
 fn Sheet.targets_among(
   self,
   category: Size,
@@ -242,7 +244,7 @@ pub fn Sheet.is_droppable(self, at: Size) -> Bool {
 }
 
 fn check_limit(results: [Result], misses_of: [List<Size>]) fails Problem {
-  proved require have_weights(results) and misses_of.size == results.size
+  proved require have_no_negative_possible(results) and misses_of.size == results.size
   proved require every at in 0..results.size { are_misses_of(results[at], results, misses_of[at]) }
   claim succeeds == are_within_limit(results)
   claim if fails problem { problem is :too_many_points }
@@ -261,7 +263,7 @@ fn check_limit(results: [Result], misses_of: [List<Size>]) fails Problem {
 
 // The largest of a result's score and its scaled scores, ignoring signs.
 fn largest_of(entry: Result, results: [Result], misses: [Size]) -> i128 fails Problem {
-  proved require have_weights(results)
+  proved require have_no_negative_possible(results)
     and entry.possible >= 0
     and are_misses_of(entry, results, misses)
   claim if succeeds { result == largest_score(entry, results) }
@@ -270,25 +272,25 @@ fn largest_of(entry: Result, results: [Result], misses: [Size]) -> i128 fails Pr
   }
 
   own = i128(entry.earned().units).abs()
-  heaviest = misses.max_by(at => results[at].possible) else return own
+  largest = misses.max_by(at => results[at].possible) else return own
   prove every at in misses {
     magnitude(earned_in_place(entry, results[at]))
-      <= magnitude(earned_in_place(entry, results[heaviest]))
+      <= magnitude(earned_in_place(entry, results[largest]))
   } by {
-    heavier_scales_further(entry, results[at], results[heaviest])
+    larger_scales_further(entry, results[at], results[largest])
   }
 
-  max(own, i128(entry.scaled_score(results[heaviest]).units).abs())
+  max(own, i128(entry.scaled_score(results[largest]).units).abs())
 }
 
-proof fn heavier_scales_further(entry: Result, light: Result, heavy: Result) {
-  require 0 <= light.possible <= heavy.possible
-  claim magnitude(earned_in_place(entry, light)) <= magnitude(earned_in_place(entry, heavy))
+proof fn larger_scales_further(entry: Result, small: Result, large: Result) {
+  require 0 <= small.possible <= large.possible
+  claim magnitude(earned_in_place(entry, small)) <= magnitude(earned_in_place(entry, large))
 }
 
 // Leaves out repeats, and misses for which the substitute would earn nothing or less.
 fn keep_useful(entry: Result, results: [Result], edit misses: List<Size>) {
-  proved require have_weights(results)
+  proved require have_no_negative_possible(results)
     and entry.possible >= 0
     and are_misses_of(entry, results, misses)
   claim are_targets_of(entry, results, misses)
@@ -299,7 +301,7 @@ fn keep_useful(entry: Result, results: [Result], edit misses: List<Size>) {
 }
 
 fn even_replacements_of(results: [Result], targets_of: [List<Size>]) -> List<Replacement?> {
-  proved require have_weights(results)
+  proved require have_no_negative_possible(results)
     and are_within_limit(results)
     and targets_of.size == results.size
   proved require every at in 0..results.size {

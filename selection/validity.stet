@@ -43,7 +43,7 @@ pub spec fn can_replace_in(entry: Result, results: [Result], category: Str) -> B
 }
 
 pub spec fn is_valid_sheet(results: [Result], categories: [Category], goal: Goal) -> Bool {
-  have_weights(results)
+  have_no_negative_possible(results)
     and are_within_limit(results)
     and have_valid_names(results)
     and are_distinct(categories.map(category => category.name))
@@ -63,7 +63,7 @@ pub spec fn are_distinct(names: [Text]) -> Bool {
   }
 }
 
-pub spec fn have_weights(results: [Result]) -> Bool {
+pub spec fn have_no_negative_possible(results: [Result]) -> Bool {
   every entry in results { entry.possible >= 0 }
 }
 

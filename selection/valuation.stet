@@ -72,7 +72,7 @@ pub spec fn replacement_value(results: [Result], valuation: Valuation, at: Int, 
 }
 
 // Whether a result counts with points possible, which for a substitute are the miss's.
-pub spec fn has_weight(results: [Result], statuses: [Status], at: Int) -> Bool {
+pub spec fn adds_possible(results: [Result], statuses: [Status], at: Int) -> Bool {
   require 0 <= at < results.size, statuses.size == results.size
 
   match statuses[at] {
@@ -89,7 +89,7 @@ pub spec fn value_at(results: [Result], valuation: Valuation, statuses: [Status]
 
   valuation.rates.earned * earned_at(results, statuses, at)
     + valuation.rates.possible * possible_at(results, statuses, at)
-    + (if has_weight(results, statuses, at) { valuation.bonuses[at] } else { 0 })
+    + (if adds_possible(results, statuses, at) { valuation.bonuses[at] } else { 0 })
 }
 
 pub spec fn value_of(results: [Result], valuation: Valuation, statuses: [Status]) -> Int {
