@@ -57,7 +57,7 @@ pub type Role =
   // Is never dropped. If it's missed, a substitute that names it can still replace it.
   | compulsory
   // Counts only in place of one of the results with these names, which has to be missed. That
-  // result keeps its points possible and its place in its category, and earns the `scaled_score`.
+  // result keeps its points possible and stays in its category, and earns the `scaled_score`.
   | substitute(List<Text>)
 
 // How many of a category's results count. Excused results and substitutes are left out.

@@ -1,7 +1,7 @@
 // Places the uneven removers, which add more in place of one result than of another. An order of
 // turns can't settle those, so matching.stet places the even ones, and the others join one by one.
 //
-// A newcomer raises its offer until it wins a place. A remover that it outbids raises its own, and
+// A newcomer raises its offer until it wins a slot. A remover that it outbids raises its own, and
 // so on, until one takes a result that was kept, or can't offer more and gives up. (This is the
 // Hungarian method, with Dijkstra's search for the cheapest such chain.)
 
@@ -14,7 +14,7 @@ import ./matching {
 pub data Auction {
   // One for each result.
   fates: List<Fate>,
-  // For each result, what it takes to get its place.
+  // For each result, what it takes to get its slot.
   prices: List<i128>,
   // One for each remover that has joined. It bids that for each target, less its discount there.
   offers: List<i128>,
@@ -55,12 +55,12 @@ pub spec fn can_bid(remover: Remover) -> Bool {
 }
 
 // Removers that have to remove something don't compete with each other.
-pub spec fn are_bidders(removers: [Remover], places: Int) -> Bool {
+pub spec fn are_bidders(removers: [Remover], result_count: Int) -> Bool {
   (every remover in removers {
     can_bid(remover)
       and is_bounded(remover.value)
       and remover.least >= 0
-      and every target in remover.targets { target < places }
+      and every target in remover.targets { target < result_count }
   })
     and every at, remover in removers {
       every other in 0..removers.size {

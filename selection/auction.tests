@@ -4,7 +4,7 @@ fn uneven(value: i128, take targets: List<Size>, take discounts: List<i128>) -> 
   Remover { value, least: 0, most: 1, targets, is_alone: false, discounts }
 }
 
-test "a newcomer moves another to a place where less is lost" {
+test "a newcomer moves another to a slot where less is lost" {
   removers = [uneven(50, [0, 1], [40, 0]), uneven(90, [0, 1], [72, 0])]
   expect solve([0, 0], removers, 0).fates == [:removed_by(0), :removed_by(1)]
 }
@@ -21,7 +21,7 @@ test "two results aren't removed where one does as much good" {
   expect solve([0, 0], removers.reversed(), 0).fates == [:removed_by(1), :kept]
 }
 
-// What the places add up to, and the number of removals, negated. It's none if a limit is broken.
+// What the slots add up to, and the number of removals, negated. It's none if a limit is broken.
 fn merit(values: [i128], removers: [Remover], fates: [Fate]) -> (i128, Int)? {
   var total: i128 = 0, held = List.filled(removers.size, 0)
   for at, fate in fates {
@@ -59,13 +59,13 @@ test "no outcome is worth more, or as much with fewer removals" (seed: u64) {
   var rng = random.new(seed)
   for _ in 0..10 {
     values = List.filled_by(5, _ => i128(rng.below(9) - 4))
-    places = List.filled_by(5, at => Size(at)).sorted_by(at => values[at])
+    ranked = List.filled_by(5, at => Size(at)).sorted_by(at => values[at])
     most = rng.below(4)
-    drop = Remover { value: 0, least: most * rng.below(2), most, targets: places, is_alone: false }
+    drop = Remover { value: 0, least: most * rng.below(2), most, targets: ranked, is_alone: false }
     var removers: List<Remover> = [drop]
     even = Size(1 + rng.below(3))
     for at in 1..5 {
-      targets = places.filter(_ => rng.below(2) == 0)
+      targets = ranked.filter(_ => rng.below(2) == 0)
       discounts = List.filled_by(if at < even { 0 } else { targets.size }, _ => i128(rng.below(5)))
       removers.push(uneven(rng.below(8), targets, discounts))
     }

@@ -6,7 +6,7 @@ part audit_proof
 
 import ../counted { Status }
 import ./meaning { can_replace, dropped_in, has_fitting_status, is_entered }
-import ./sheet { Drops, Sheet, takes_a_place }
+import ./sheet { Drops, Sheet, counts_by_default }
 import ./valuation { Valuation, is_valuation_for, own_value, replacement_value, value_at, value_of }
 
 // A solution to the dual of the matching problem. Each result is given a ceiling that covers all
@@ -111,7 +111,7 @@ fn status_fits(sheet: Sheet, statuses: [Status], at: Size) -> Bool {
 
   entry = sheet.results[at]
   match statuses[at] {
-    :counted => takes_a_place(entry)
+    :counted => counts_by_default(entry)
     :dropped => sheet.is_droppable(at)
     :excused => entry.score is :excused
     :unused => entry.score is not :excused and entry.role is :substitute(_)
@@ -131,7 +131,7 @@ fn ceiling_covers(sheet: Sheet, valuation: Valuation, evidence: Evidence, at: Si
     return false
   }
 
-  if takes_a_place(entry) { return ceiling >= valuation.of_result(sheet, at) }
+  if counts_by_default(entry) { return ceiling >= valuation.of_result(sheet, at) }
 
   ceiling >= 0
     and sheet.targets_of[at].all(

@@ -124,8 +124,8 @@ proof fn when_points_are_possible(sheet: Sheet, statuses: [Status]) {
   prove every at in 0..statuses.size {
     if adds_possible(sheet.results, statuses, at) { possible_by(sheet.results, statuses) > 0 }
   } by {
-    place = if statuses[at] is :replaces(miss) { miss } else { at }
-    one_is_within_possible(sheet.results, statuses, place)
+    holder = if statuses[at] is :replaces(miss) { miss } else { at }
+    one_is_within_possible(sheet.results, statuses, holder)
   }
 
   // And a miss that's replaced adds its points possible at its substitute.

@@ -5,9 +5,9 @@ import ./audit { pairs_add_up }
 import ./meaning {
   Tally, dropped_in, dropped_with_points_in, drops_no_more_work, earned_at, earned_by, earned_in,
   earned_in_place, entered_in, goes_to, has_fitting_status, is_breakdown_of, is_held_by_penalty,
-  is_penalty, is_percentage, is_permitted, is_under_quota, kept_weight, meets_quota, places_in,
-  points_on_top, possible_at, possible_by, possible_in, spares_extras, stands_in_for, tallies_of,
-  tallies_shown, weight_of, weighted_sum, weighted_total, with_points_in,
+  is_penalty, is_percentage, is_permitted, is_under_quota, kept_weight, meets_quota, points_on_top,
+  possible_at, possible_by, possible_in, spares_extras, stands_in_for, tallies_of, tallies_shown,
+  under_quota_in, weight_of, weighted_sum, weighted_total, with_points_in,
 }
 import ./sheet { Sheet }
 import ./validity {
@@ -95,7 +95,7 @@ proof fn held_category_has_points(
     is_held_by_penalty(results, category, goal)
   claim possible_in(results, statuses, category.name) > 0
 
-  prove dropped_in(results, statuses, category.name) < places_in(results, category.name, true)
+  prove dropped_in(results, statuses, category.name) < under_quota_in(results, category.name, true)
   prove any at, entry in results {
     entry.category == category.name and is_under_quota(entry, true) and statuses[at] is not :dropped
   }

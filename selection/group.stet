@@ -7,17 +7,17 @@ import ./average { Choice, is_choice_for, is_within }
 import ./best { Selection, are_guesses, best_ratio, best_sum, is_sound, with_nothing_possible }
 import ./meaning {
   Tally, allows, can_replace, dropped_in, earned_at, earned_by, earned_in, goes_to,
-  has_fitting_status, is_entered, is_permitted, is_unbeaten_ratio, meets_quota, places_in,
-  possible_at, possible_by, possible_in, with_points_in,
+  has_fitting_status, is_entered, is_permitted, is_unbeaten_ratio, meets_quota, possible_at,
+  possible_by, possible_in, under_quota_in, with_points_in,
 }
-import ./sheet { Sheet, members_keep_quota, takes_a_place }
+import ./sheet { Sheet, counts_by_default, members_keep_quota }
 import ./subsets { is_subset, same_sum }
 import ./validity { can_replace_in, have_shares }
 import ./valuation { Rates }
 
 // The selections are of the members alone, and refer to them by their positions in `members`.
 pub data Group {
-  // The positions of the results that take a place in the category, and of its substitutes.
+  // The positions of the results that count in the category by default, and of its substitutes.
   members: List<Size>,
   // It has the best ratio, or the best sum if the category is on top.
   best: Selection,
@@ -58,7 +58,7 @@ pub spec fn are_all_members(sheet: Sheet, members: [List<Size>]) -> Bool {
   }
 }
 
-// For each category, the results that take a place in it or can replace one that does. The
+// For each category, the results that count in it by default or can replace one that does. The
 // substitutes come last, and best first, since the auction then has fewer of them to move.
 pub fn all_members(sheet: Sheet) -> List<List<Size>> {
   claim are_all_members(sheet, result)
@@ -72,7 +72,7 @@ pub fn all_members(sheet: Sheet) -> List<List<Size>> {
       }
     }
 
-    if takes_a_place(entry) { members[sheet.category_of[at]].push(at) }
+    if counts_by_default(entry) { members[sheet.category_of[at]].push(at) }
   }
 
   substitutes = best_substitutes_first(sheet)
@@ -202,7 +202,7 @@ fn best_ratio_of(alone: Sheet, guesses: [Rates]) -> Selection {
   with_points = count_with_points(alone)
   could_count_alone = alone.drops[0].is_sparing
     and with_points <= alone.drops[0].most
-    and alone.results.any(entry => takes_a_place(entry) and entry.possible == 0)
+    and alone.results.any(entry => counts_by_default(entry) and entry.possible == 0)
   if not could_count_alone { return best_ratio(alone, guesses) }
 
   most = Size(with_points - 1)
@@ -221,7 +221,7 @@ fn count_with_points(alone: Sheet) -> Int {
   proved require alone.categories.size == 1
   claim result == with_points_in(alone.results, alone.categories[0].name)
 
-  alone.results.count(entry => takes_a_place(entry) and entry.possible > 0)
+  alone.results.count(entry => counts_by_default(entry) and entry.possible > 0)
 }
 
 // Most quotas are plainly too small to empty their category, which saves a search.

@@ -24,7 +24,8 @@ spec fn reaches(sheet: Sheet, targets: [Size], category: Int) -> Bool {
   }
 }
 
-// The places are all members, and so are these substitutes, wherever they can replace a miss.
+// All that count by default are members, and so are these substitutes, wherever they can replace a
+// miss.
 spec fn has_enrolled(sheet: Sheet, category: Int, list: [Size], substitutes: [Size]) -> Bool {
   is_subset(list, sheet.results.size) and every at, entry in sheet.results {
     list.has(Size(at))
@@ -257,16 +258,16 @@ proof fn keeping_one_has_a_ratio(alone: Sheet, stricter: [Category], statuses: [
   require alone.categories.size == 1, stricter.size == 1
 
   spec rule = alone.categories[0]
-  spec places = with_points_in(alone.results, rule.name)
+  spec with_points = with_points_in(alone.results, rule.name)
 
-  require alone.drops[0].is_sparing, places <= alone.drops[0].most
+  require alone.drops[0].is_sparing, with_points <= alone.drops[0].most
   require stricter[0].name == rule.name, stricter[0].share == rule.share
-  require stricter[0].quota is :may_drop(most) and most == places - 1
+  require stricter[0].quota is :may_drop(most) and most == with_points - 1
 
   claim is_permitted(alone.results, stricter, alone.goal, statuses)
     == (alone.permits(statuses) and possible_by(alone.results, statuses) > 0)
 
-  prove places == places_in(alone.results, rule.name, true)
+  prove with_points == under_quota_in(alone.results, rule.name, true)
   prove allows(alone.results, rule, alone.goal, alone.drops[0].most)
     or alone.drops[0].most > alone.results.size
   if all_fit(alone.results, statuses)

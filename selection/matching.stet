@@ -1,9 +1,9 @@
 // Decides which results to take out of the total, and what takes each one out.
 //
 // A result can be taken out by one of its category's drops, or by a substitute. Both are called
-// removers here. Each result's place is filled either by that result or by a remover, so the
-// results and the removers compete for places. They get their turns in order of value, and each is
-// let in if room can be made for it by moving removers to other places. (This is the greedy
+// removers here. Each result's slot is filled either by that result or by a remover, so the
+// results and the removers compete for slots. They get their turns in order of value, and each is
+// let in if room can be made for it by moving removers to other slots. (This is the greedy
 // algorithm for a transversal matroid.)
 
 part matching_proof
@@ -32,7 +32,7 @@ pub type Fate = open | kept | removed_by(Size)
 pub data Solution {
   // One for each result.
   fates: List<Fate>,
-  // For each remover, the value that it took to get one of the places that it competes for.
+  // For each remover, the value that it took to get one of the slots that it competes for.
   offers: List<i128>,
 }
 
@@ -139,7 +139,7 @@ pub spec fn price_of(values: [i128], solution: Solution, at: Int) -> Int {
   }
 }
 
-// Nothing that's left out of a place is worth more than its price.
+// Nothing that's left out of a slot is worth more than its price.
 pub spec fn is_best(values: [i128], removers: [Remover], solution: Solution) -> Bool {
   require are_in_range(values, removers)
 
@@ -405,7 +405,7 @@ fn Matching.make_optional_removals(edit self, remover: Size) {
   }
 }
 
-// A result that has been removed gets its place back if its remover can find another.
+// A result that has been removed gets its slot back if its remover can find another.
 fn Matching.try_to_keep(edit self, at: Size) {
   proved require @is_sound() and at < @values.size and @level == @values[at]
   claim @is_sound() and @follows(old self) and not @is_waiting(at)

@@ -1,4 +1,4 @@
-// Why the matching ends up with the best solution. Every place has a price, and every remover an
+// Why the matching ends up with the best solution. Every slot has a price, and every remover an
 // offer. Those that are still undecided stand at the level, and fall with it. The conditions of
 // `is_best` hold of them all along, since a turn changes no price and no offer.
 
@@ -65,7 +65,7 @@ spec fn Matching.wants_more(self, remover: Int) -> Bool {
   @stuck_at[remover] is none and held_by(@fates, remover) < @removers[remover].most
 }
 
-// No result is worth more than the price of its place, and no remover offers more than that.
+// No result is worth more than the price of its slot, and no remover offers more than that.
 spec fn Matching.has_fair_prices(self) -> Bool {
   @is_shaped()
     and is_bounded(@level)

@@ -105,14 +105,14 @@ pub spec fn can_be_dropped(entry: Result, is_sparing: Bool) -> Bool {
 // Whether a category may drop just this many results.
 pub spec fn allows(results: [Result], category: Category, goal: Goal, dropped: Int) -> Bool {
   is_sparing = spares_extras(results, category, goal)
-  places = places_in(results, category.name, is_sparing)
+  under_quota = under_quota_in(results, category.name, is_sparing)
   match category.quota {
     :all => dropped == 0
-    :best(count) => places - dropped == min(count, places)
+    :best(count) => under_quota - dropped == min(count, under_quota)
     :may_drop(count) => 0 <= dropped <= count
-      and (dropped < places or not is_held_by_penalty(results, category, goal))
+      and (dropped < under_quota or not is_held_by_penalty(results, category, goal))
     :must_drop(count) => {
-      all_but_one = max(places - 1, 0)
+      all_but_one = max(under_quota - 1, 0)
       dropped == min(count, min(optional_in(results, category.name, is_sparing), all_but_one))
     }
   }
@@ -126,7 +126,7 @@ pub spec fn penalties_in(results: [Result], category: Str) -> Int {
   results.count(entry => entry.category == category and is_penalty(entry))
 }
 
-pub spec fn places_in(results: [Result], category: Str, is_sparing: Bool) -> Int {
+pub spec fn under_quota_in(results: [Result], category: Str, is_sparing: Bool) -> Int {
   results.count(entry => entry.category == category and is_under_quota(entry, is_sparing))
 }
 

@@ -8,7 +8,7 @@ import ./auction { Auction, can_auction, can_bid, covers_values, discount_of, is
 import ./audit { Evidence, has_bounded_ceilings, is_convincing }
 import ./matching { Fate, Remover, has_ranked_targets, held_by, is_bounded }
 import ./meaning { can_replace, dropped_in, has_fitting_status, is_entered, optional_in }
-import ./sheet { Sheet, takes_a_place }
+import ./sheet { Sheet, counts_by_default }
 import ./valuation { Valuation, is_valuation_for, own_value, replacement_value }
 
 pub fn most_valuable(sheet: Sheet, valuation: Valuation) -> (List<Status>, Evidence) {
@@ -124,7 +124,7 @@ fn statuses_of(sheet: Sheet, substitutes: [Size], fates: [Fate]) -> List<Status>
   claim show_fates(sheet, substitutes, fates, result, fates.size)
 
   var statuses = sheet.results.map(entry => {
-    if takes_a_place(entry) { return Status.counted }
+    if counts_by_default(entry) { return Status.counted }
     if entry.score is :excused { Status.excused } else { Status.unused }
   })
 

@@ -5,8 +5,8 @@ part sheet_proof
 import ../counted { Category, Goal, Points, Problem, Quota, Result, Status, max_points }
 import ./meaning {
   allows, can_be_dropped, can_replace, earned_in_place, is_entered, is_held_by_penalty, is_penalty,
-  is_permitted, is_under_quota, optional_in, penalties_in, places_in, spares_extras, stands_in_for,
-  with_points_in,
+  is_permitted, is_under_quota, optional_in, penalties_in, spares_extras, stands_in_for,
+  under_quota_in, with_points_in,
 }
 import ./subsets { is_subset, no_greater_sum, same_count }
 import ./validity {
@@ -149,7 +149,7 @@ pub fn Sheet.results_for(self, category: Size, members: [Size]) -> List<Result> 
   members.map(at => Result { ..@results[at], category: @categories[category].name })
 }
 
-// A sheet for one category by itself. `members` has all that take a place in it, and any
+// A sheet for one category by itself. `members` has all that count in it by default, and any
 // substitutes. `results` is what `results_for` gives for them.
 pub fn Sheet.narrowed(self, category: Size, members: [Size], results: [Result]) -> Sheet {
   proved require @are_members(category, members) and results == @member_results(category, members)
@@ -226,13 +226,13 @@ fn Sheet.targets_among(
 }
 
 // Whether a result counts unless it's dropped or replaced.
-pub fn takes_a_place(entry: Result) -> Bool {
+pub fn counts_by_default(entry: Result) -> Bool {
   entry.score is not :excused and entry.role is not :substitute(_)
 }
 
 // Whether a result is one of those that its category's quota is about.
 fn is_in_quota(entry: Result, is_sparing: Bool) -> Bool {
-  takes_a_place(entry) and (entry.possible > 0 or not is_sparing)
+  counts_by_default(entry) and (entry.possible > 0 or not is_sparing)
 }
 
 pub fn Sheet.is_droppable(self, at: Size) -> Bool {
@@ -428,21 +428,21 @@ fn allowed_drops(
   claim if fails problem { sheet_has_problem(results, categories, goal, problem) }
 
   is_sparing = find_sparing(results, categories, goal, category_of)
-  var places = List.filled(categories.size, 0), droppable = List.filled(categories.size, 0)
+  var under_quota = List.filled(categories.size, 0), droppable = List.filled(categories.size, 0)
   var has_penalty = List.filled(categories.size, false)
   for at, entry in results {
     invariant every index, category in categories {
-      places[index] == places_in(results[..at], category.name, is_sparing[index])
+      under_quota[index] == under_quota_in(results[..at], category.name, is_sparing[index])
         and droppable[index] == optional_in(results[..at], category.name, is_sparing[index])
         and has_penalty[index] == (penalties_in(results[..at], category.name) > 0)
     }
 
-    if takes_a_place(entry) and entry.possible == 0 and entry.earned() < 0 {
+    if counts_by_default(entry) and entry.possible == 0 and entry.earned() < 0 {
       has_penalty[category_of[at]] = true
     }
 
     if not is_in_quota(entry, is_sparing[category_of[at]]) { continue }
-    places[category_of[at]] += 1
+    under_quota[category_of[at]] += 1
     if entry.role is :regular { droppable[category_of[at]] += 1 }
   }
 
@@ -454,15 +454,15 @@ fn allowed_drops(
         and has_room_for_compulsory(results, categories[done], goal)
     }
 
-    prove compulsory_in(results, category.name, is_sparing[at]) == places[at] - droppable[at]
+    prove compulsory_in(results, category.name, is_sparing[at]) == under_quota[at] - droppable[at]
     is_held = has_penalty[at] and is_sparing[at] and category.share is some(:weight(_))
 
     // The counts are those that the rules speak of.
-    prove places[at] == places_in(results, category.name, is_sparing[at])
+    prove under_quota[at] == under_quota_in(results, category.name, is_sparing[at])
       and droppable[at] == optional_in(results, category.name, is_sparing[at])
       and is_held == is_held_by_penalty(results, category, goal)
-      and (not is_held or places[at] > 0)
-    (least, most) = drops_for(category.quota, places[at], droppable[at], is_held)
+      and (not is_held or under_quota[at] > 0)
+    (least, most) = drops_for(category.quota, under_quota[at], droppable[at], is_held)
     if least > droppable[at] { fail :too_many_compulsory(category.name) }
     allowed.push(Drops { least, most, is_sparing: is_sparing[at] })
   }
@@ -487,7 +487,7 @@ fn find_sparing(
       has_points[index] == (with_points_in(results[..at], category.name) > 0)
     }
 
-    if takes_a_place(entry) and entry.possible > 0 { has_points[category_of[at]] = true }
+    if counts_by_default(entry) and entry.possible > 0 { has_points[category_of[at]] = true }
   }
 
   List.filled_by(categories.size, at => {
@@ -497,12 +497,12 @@ fn find_sparing(
 }
 
 // The fewest and the most. If a penalty holds the category in, it has to keep a result.
-fn drops_for(quota: Quota, places: Int, droppable: Int, is_held: Bool) -> (Int, Int) {
+fn drops_for(quota: Quota, under_quota: Int, droppable: Int, is_held: Bool) -> (Int, Int) {
   match quota {
     :all => exactly(0)
-    :best(count) => exactly(max(places - count, 0))
-    :may_drop(count) => (0, if is_held { min(count, places - 1) } else { count })
-    :must_drop(count) => exactly(min(count, min(droppable, max(places - 1, 0))))
+    :best(count) => exactly(max(under_quota - count, 0))
+    :may_drop(count) => (0, if is_held { min(count, under_quota - 1) } else { count })
+    :must_drop(count) => exactly(min(count, min(droppable, max(under_quota - 1, 0))))
   }
 }
 

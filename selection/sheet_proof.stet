@@ -2,7 +2,7 @@
 
 part of sheet
 
-// They include all that take a place in the category, and none that take one elsewhere.
+// They include all that count in the category by default, and none that do so elsewhere.
 pub spec fn Sheet.are_members(self, category: Int, members: [Size]) -> Bool {
   0 <= category < @categories.size
     and members.size <= Size.max_items()
@@ -27,13 +27,14 @@ pub proof fn members_keep_quota(sheet: Sheet, category: Int, members: [Size]) {
   spec is_sparing = sheet.drops[category].is_sparing
   claim spares_extras(results, rule, sheet.goal) == spares_extras(sheet.results, rule, sheet.goal)
   claim penalties_in(results, rule.name) == penalties_in(sheet.results, rule.name)
-  claim places_in(results, rule.name, is_sparing) == places_in(sheet.results, rule.name, is_sparing)
+  claim under_quota_in(results, rule.name, is_sparing)
+    == under_quota_in(sheet.results, rule.name, is_sparing)
   claim optional_in(results, rule.name, is_sparing)
     == optional_in(sheet.results, rule.name, is_sparing)
 
-  members_keep_places(sheet, category, members, true)
-  members_keep_places(sheet, category, members, is_sparing)
-  prove with_points_in(sheet.results, rule.name) == places_in(sheet.results, rule.name, true)
+  members_keep_counts(sheet, category, members, true)
+  members_keep_counts(sheet, category, members, is_sparing)
+  prove with_points_in(sheet.results, rule.name) == under_quota_in(sheet.results, rule.name, true)
   same_count(
     sheet.results.map(entry => entry.category == rule.name and is_penalty(entry)),
     members,
@@ -41,12 +42,12 @@ pub proof fn members_keep_quota(sheet: Sheet, category: Int, members: [Size]) {
   )
 }
 
-proof fn members_keep_places(sheet: Sheet, category: Int, members: [Size], is_sparing: Bool) {
+proof fn members_keep_counts(sheet: Sheet, category: Int, members: [Size], is_sparing: Bool) {
   require sheet.are_members(category, members)
 
   spec results = sheet.member_results(category, members)
   spec name = sheet.categories[category].name
-  claim places_in(results, name, is_sparing) == places_in(sheet.results, name, is_sparing)
+  claim under_quota_in(results, name, is_sparing) == under_quota_in(sheet.results, name, is_sparing)
   claim optional_in(results, name, is_sparing) == optional_in(sheet.results, name, is_sparing)
 
   same_count(

@@ -20,7 +20,7 @@ pub fn Rates.worth(self, earned: Points, possible: Points) -> i128 {
   @earned * earned.units + @possible * possible.units
 }
 
-// What a result is worth in its own place.
+// What a result is worth if it counts in its own right.
 pub fn Valuation.of_result(self, sheet: Sheet, at: Int) -> i128 {
   proved require is_valuation_for(sheet.results, self) and 0 <= at < sheet.results.size
   claim result == own_value(sheet.results, self, at) and is_bounded(result)
