@@ -3,17 +3,16 @@
 part sheet_proof
 
 import ../counted { Category, Goal, Points, Problem, Quota, Result, Status, max_points }
+import ./lookup { are_categories_of, are_misses_of, find_categories, find_misses }
 import ./meaning {
   allows, can_be_dropped, can_replace, earned_in_place, is_entered, is_held_by_penalty, is_penalty,
-  is_permitted, is_under_quota, optional_in, penalties_in, spares_extras, stands_in_for,
-  under_quota_in, with_points_in,
+  is_permitted, is_under_quota, optional_in, penalties_in, spares_extras, under_quota_in,
+  with_points_in,
 }
 import ./subsets { is_subset, no_greater_sum, same_count }
 import ./validity {
-  all_possible, are_distinct, are_within_limit, compulsory_in, has_category,
-  has_room_for_compulsory, have_no_negative_possible, have_valid_names, is_named_wrongly,
-  is_repeated, is_valid_sheet, largest_score, magnitude, names_replaceable_results,
-  sheet_has_problem,
+  all_possible, are_within_limit, compulsory_in, has_room_for_compulsory, have_no_negative_possible,
+  is_valid_sheet, largest_score, magnitude, sheet_has_problem,
 }
 
 // The fewest and the most results that a category may drop. If it's sparing, they all have to have
@@ -64,23 +63,9 @@ pub spec fn Sheet.may_drop(self, at: Int) -> Bool {
   can_be_dropped(@results[at], @drops[@category_of[at]].is_sparing)
 }
 
-spec fn are_categories_of(results: [Result], categories: [Category], category_of: [Size]) -> Bool {
-  category_of.size == results.size and every at in 0..results.size {
-    category_of[at] < categories.size and every category in 0..categories.size {
-      (category_of[at] == category) == (results[at].category == categories[category].name)
-    }
-  }
-}
-
 spec fn are_targets_of(entry: Result, results: [Result], targets: [Size]) -> Bool {
   (every target in targets { target < results.size })
     and every at in 0..results.size { targets.has(Size(at)) == can_replace(entry, results[at]) }
-}
-
-// These are the misses that a result has a score for, even one that's too low to replace them.
-spec fn are_misses_of(entry: Result, results: [Result], misses: [Size]) -> Bool {
-  (every miss in misses { miss < results.size })
-    and every at in 0..results.size { misses.has(Size(at)) == stands_in_for(entry, results[at]) }
 }
 
 spec fn is_replacement_for(
@@ -103,11 +88,6 @@ spec fn are_drops_of(category: Category, results: [Result], goal: Goal, drops: D
     and every dropped in 0..=results.size {
       allows(results, category, goal, dropped) == (drops.least <= dropped <= drops.most)
     }
-}
-
-spec fn are_positions_of(names: [Text], positions: Map<Text, Size>) -> Bool {
-  (every at, name in names { positions.get(name) is some(found) and found == at })
-    and every name, at in positions { at < names.size and names[at] == name }
 }
 
 pub fn Sheet.new(results: [Result], categories: [Category], goal: Goal) -> Sheet fails Problem {
@@ -329,86 +309,6 @@ fn replacement_for(substitute: Result, miss: Result) -> Replacement {
   }
 
   Replacement { earned, possible: miss.possible }
-}
-
-type Repeated { name: Text }
-
-fn positions_by_name(names: [Text]) -> Map<Text, Size> fails Repeated {
-  claim if succeeds { are_positions_of(names, result) }
-  claim succeeds == are_distinct(names)
-  claim if fails repeated { is_repeated(names, repeated.name) }
-
-  var positions = Map<Text, Size>()
-  for at, name in names {
-    if positions.has(name) { fail Repeated { name } }
-    positions[name] = at
-  }
-
-  positions
-}
-
-fn find_misses(results: [Result]) -> List<List<Size>> fails Problem {
-  claim if succeeds {
-    result.size == results.size
-      and every at in 0..results.size { are_misses_of(results[at], results, result[at]) }
-  }
-
-  claim succeeds == have_valid_names(results)
-  claim if fails problem {
-    problem is (:duplicate_result(_) | :unknown_result(_) | :replaces_substitute(_))
-      and sheet_has_problem(results, [], :sum, problem)
-  }
-
-  positions = positions_by_name(results.map(entry => entry.name)) catch repeated {
-    fail :duplicate_result(repeated.name)
-  }
-
-  results.map(entry => misses_for(entry, results, positions))
-}
-
-fn misses_for(entry: Result, results: [Result], positions: Map<Text, Size>) -> List<Size>
-    fails Problem {
-  proved require are_positions_of(results.map(other => other.name), positions)
-  claim if succeeds { are_misses_of(entry, results, result) }
-  claim succeeds == names_replaceable_results(entry, results)
-  claim if fails problem { is_named_wrongly(entry, results, problem) }
-
-  :substitute(names) = entry.role else return []
-  var misses = List<Size>()
-  for done, name in names {
-    invariant every at in 0..results.size {
-      misses.has(Size(at))
-        == (stands_in_for(entry, results[at]) and names[..done].has(results[at].name))
-    }
-
-    named = positions.get(name) else fail :unknown_result(name)
-    if results[named].role is :substitute(_) { fail :replaces_substitute(name) }
-    if entry.score is :scored(_) and results[named].score is :missed { misses.push(named) }
-  }
-
-  misses
-}
-
-fn find_categories(results: [Result], categories: [Category]) -> List<Size> fails Problem {
-  claim if succeeds { are_categories_of(results, categories, result) }
-  claim succeeds
-    == (are_distinct(categories.map(category => category.name))
-      and every entry in results { has_category(categories, entry.category) })
-  claim if fails problem {
-    problem is (:duplicate_category(_) | :unknown_category(_))
-      and sheet_has_problem(results, categories, :sum, problem)
-  }
-
-  positions = positions_by_name(categories.map(category => category.name)) catch repeated {
-    fail :duplicate_category(repeated.name)
-  }
-
-  var category_of = List<Size>()
-  for entry in results {
-    category_of.push(positions.get(entry.category) else fail :unknown_category(entry.category))
-  }
-
-  category_of
 }
 
 fn allowed_drops(

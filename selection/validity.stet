@@ -163,18 +163,35 @@ pub spec fn sheet_has_problem(
   problem: Problem,
 ) -> Bool {
   match problem {
-    :duplicate_result(name) => is_repeated(results.map(entry => entry.name), name)
-    :duplicate_category(name) => is_repeated(categories.map(category => category.name), name)
-    :unknown_category(name) => not has_category(categories, name)
-      and any entry in results { entry.category == name }
-    :unknown_result(_) | :replaces_substitute(_) => any entry in results {
-      is_named_wrongly(entry, results, problem)
-    }
     :negative_possible(name) => any entry in results { entry.name == name and entry.possible < 0 }
     :too_many_compulsory(name) => any category in categories {
       category.name == name and not has_room_for_compulsory(results, category, goal)
     }
     :too_many_points => not are_within_limit(results)
+    else => has_result_name_problem(results, problem)
+      or has_category_name_problem(results, categories, problem)
+  }
+}
+
+pub spec fn has_result_name_problem(results: [Result], problem: Problem) -> Bool {
+  match problem {
+    :duplicate_result(name) => is_repeated(results.map(entry => entry.name), name)
+    :unknown_result(_) | :replaces_substitute(_) => any entry in results {
+      is_named_wrongly(entry, results, problem)
+    }
+    else => false
+  }
+}
+
+pub spec fn has_category_name_problem(
+  results: [Result],
+  categories: [Category],
+  problem: Problem,
+) -> Bool {
+  match problem {
+    :duplicate_category(name) => is_repeated(categories.map(category => category.name), name)
+    :unknown_category(name) => not has_category(categories, name)
+      and any entry in results { entry.category == name }
     else => false
   }
 }
