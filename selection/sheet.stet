@@ -2,25 +2,27 @@
 
 part sheet_proof
 
-import ../counted { Category, Goal, Points, Problem, Quota, Result, Status, max_points }
-import ./lookup { are_categories_of, are_misses_of, find_categories, find_misses }
+import ../counted { Category, Goal, Problem, Quota, Result, Status }
+import ./lookup { are_categories_of, find_categories, find_misses }
 import ./meaning {
   allows, can_be_dropped, can_replace, earned_in_place, is_entered, is_held_by_penalty, is_penalty,
   is_permitted, is_under_quota, optional_in, penalties_in, spares_extras, under_quota_in,
   with_points_in,
 }
+import ./points_limit
+import ./scaling {
+  Replacement, are_targets_of, even_replacements_of, is_replacement_for, keep_useful,
+  replacement_for,
+}
 import ./subsets { is_subset, no_greater_sum, same_count }
 import ./validity {
-  all_possible, are_within_limit, compulsory_in, has_room_for_compulsory, have_no_negative_possible,
-  is_valid_sheet, largest_score, magnitude, sheet_has_problem,
+  are_within_limit, compulsory_in, has_room_for_compulsory, have_no_negative_possible,
+  is_valid_sheet, largest_score, sheet_has_problem,
 }
 
 // The fewest and the most results that a category may drop. If it's sparing, they all have to have
 // points possible.
 pub data Drops { least: Int, most: Int, is_sparing: Bool }
-
-// The points that count when a substitute replaces a miss.
-pub data Replacement { earned: Points, possible: Points }
 
 pub type Sheet {
   pub readonly results: [Result],
@@ -28,7 +30,7 @@ pub type Sheet {
   pub readonly goal: Goal,
   // For each result, the position of its category.
   pub readonly category_of: List<Size>,
-  // For each result, the positions of those that it can replace. `new` puts the latest first.
+  // For each result, the positions of those that it can replace.
   pub readonly targets_of: List<List<Size>>,
   // For each result whose targets all have the same points possible, its replacement for any of
   // them.
@@ -63,24 +65,6 @@ pub spec fn Sheet.may_drop(self, at: Int) -> Bool {
   can_be_dropped(@results[at], @drops[@category_of[at]].is_sparing)
 }
 
-spec fn are_targets_of(entry: Result, results: [Result], targets: [Size]) -> Bool {
-  (every target in targets { target < results.size })
-    and every at in 0..results.size { targets.has(Size(at)) == can_replace(entry, results[at]) }
-}
-
-spec fn is_replacement_for(
-  entry: Result,
-  results: [Result],
-  targets: [Size],
-  found: Replacement,
-) -> Bool {
-  every target in targets {
-    target < results.size
-      and found.earned.units == earned_in_place(entry, results[target])
-      and found.possible == results[target].possible
-  }
-}
-
 spec fn are_drops_of(category: Category, results: [Result], goal: Goal, drops: Drops) -> Bool {
   drops.is_sparing == spares_extras(results, category, goal)
     and 0 <= drops.least <= min(drops.most, optional_in(results, category.name, drops.is_sparing))
@@ -104,7 +88,7 @@ pub fn Sheet.new(results: [Result], categories: [Category], goal: Goal) -> Sheet
   }
 
   var targets_of = find_misses(results)
-  check_limit(results, targets_of)
+  points_limit.check(results, targets_of)
   for at, entry in results { keep_useful(entry, results, edit targets_of[at]) }
   even_replacements = even_replacements_of(results, targets_of)
   category_of = find_categories(results, categories)
@@ -221,94 +205,6 @@ pub fn Sheet.is_droppable(self, at: Size) -> Bool {
 
   entry = @results[at]
   entry.role is :regular and is_in_quota(entry, @drops[@category_of[at]].is_sparing)
-}
-
-fn check_limit(results: [Result], misses_of: [List<Size>]) fails Problem {
-  proved require have_no_negative_possible(results) and misses_of.size == results.size
-  proved require every at in 0..results.size { are_misses_of(results[at], results, misses_of[at]) }
-  claim succeeds == are_within_limit(results)
-  claim if fails problem { problem is :too_many_points }
-
-  var earned: i128 = 0, possible: i128 = 0
-  for at, entry in results {
-    invariant earned == results[..at].sum(done => largest_score(done, results))
-    invariant possible == all_possible(results[..at])
-    invariant max(earned, possible) <= max_points.units
-
-    earned += largest_of(entry, results, misses_of[at])
-    possible += entry.possible.units
-    if max(earned, possible) > max_points.units { fail :too_many_points }
-  }
-}
-
-// The largest of a result's score and its scaled scores, ignoring signs.
-fn largest_of(entry: Result, results: [Result], misses: [Size]) -> i128 fails Problem {
-  proved require have_no_negative_possible(results)
-    and entry.possible >= 0
-    and are_misses_of(entry, results, misses)
-  claim if succeeds { result == largest_score(entry, results) }
-  claim if fails problem {
-    problem is :too_many_points and largest_score(entry, results) > max_points.units
-  }
-
-  own = i128(entry.earned().units).abs()
-  largest = misses.max_by(at => results[at].possible) else return own
-  prove every at in misses {
-    magnitude(earned_in_place(entry, results[at]))
-      <= magnitude(earned_in_place(entry, results[largest]))
-  } by {
-    larger_scales_further(entry, results[at], results[largest])
-  }
-
-  max(own, i128(entry.scaled_score(results[largest]).units).abs())
-}
-
-proof fn larger_scales_further(entry: Result, small: Result, large: Result) {
-  require 0 <= small.possible <= large.possible
-  claim magnitude(earned_in_place(entry, small)) <= magnitude(earned_in_place(entry, large))
-}
-
-// Leaves out repeats, and misses for which the substitute would earn nothing or less.
-fn keep_useful(entry: Result, results: [Result], edit misses: List<Size>) {
-  proved require have_no_negative_possible(results)
-    and entry.possible >= 0
-    and are_misses_of(entry, results, misses)
-  claim are_targets_of(entry, results, misses)
-
-  misses.retain(at => entry.earned() > 0 and (entry.possible == 0 or results[at].possible > 0))
-  misses.sort_by_int(at => -Int(at))
-  misses.dedup()
-}
-
-fn even_replacements_of(results: [Result], targets_of: [List<Size>]) -> List<Replacement?> {
-  proved require have_no_negative_possible(results)
-    and are_within_limit(results)
-    and targets_of.size == results.size
-  proved require every at in 0..results.size {
-    are_targets_of(results[at], results, targets_of[at])
-  }
-
-  claim result.size == results.size and every at, even in result {
-    if even is some(found) {
-      is_replacement_for(results[at], results, targets_of[at], found)
-    }
-  }
-
-  List.filled_by(results.size, at => even_replacement(results[at], results, targets_of[at]))
-}
-
-fn even_replacement(entry: Result, results: [Result], targets: [Size]) -> Replacement? {
-  first = results[try targets.first()]
-  if targets.any(at => results[at].possible != first.possible) { return none }
-  replacement_for(entry, first)
-}
-
-fn replacement_for(substitute: Result, miss: Result) -> Replacement {
-  earned = substitute.scaled_score(miss) catch _ {
-    panic("the sheet's scores are within the limit")
-  }
-
-  Replacement { earned, possible: miss.possible }
 }
 
 fn allowed_drops(

@@ -4,7 +4,8 @@
 import ../counted { Points, Result, Status, max_points }
 import ./matching { is_bounded }
 import ./meaning { earned_at, earned_in_place, possible_at, score_of }
-import ./sheet { Replacement, Sheet }
+import ./scaling { Replacement }
+import ./sheet { Sheet }
 
 // What a unit of points earned is worth, and what a unit of points possible is.
 pub data Rates { earned: i128, possible: i128 }
