@@ -6,7 +6,8 @@ part audit_proof
 
 import ../counted { Status }
 import ./meaning { can_replace, dropped_in, has_fitting_status, is_entered }
-import ./sheet { Drops, Sheet, counts_by_default }
+import ./quotas { Drops, counts_by_default }
+import ./sheet { Sheet }
 import ./valuation { Valuation, is_valuation_for, own_value, replacement_value, value_at, value_of }
 
 // A solution to the dual of the matching problem. Each result is given a ceiling that covers all

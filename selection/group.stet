@@ -10,7 +10,8 @@ import ./meaning {
   has_fitting_status, is_entered, is_permitted, is_unbeaten_ratio, meets_quota, possible_at,
   possible_by, possible_in, under_quota_in, with_points_in,
 }
-import ./sheet { Sheet, counts_by_default, members_keep_quota }
+import ./quotas { counts_by_default }
+import ./sheet { Sheet, members_keep_quota }
 import ./subsets { is_subset, same_sum }
 import ./validity { can_replace_in, have_shares }
 import ./valuation { Rates }

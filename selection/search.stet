@@ -8,7 +8,8 @@ import ./auction { Auction, can_auction, can_bid, covers_values, discount_of, is
 import ./audit { Evidence, has_bounded_ceilings, is_convincing }
 import ./matching { Fate, Remover, has_ranked_targets, held_by, is_bounded }
 import ./meaning { can_replace, dropped_in, has_fitting_status, is_entered, optional_in }
-import ./sheet { Sheet, counts_by_default }
+import ./quotas { counts_by_default }
+import ./sheet { Sheet }
 import ./valuation { Valuation, is_valuation_for, own_value, replacement_value }
 
 pub fn most_valuable(sheet: Sheet, valuation: Valuation) -> (List<Status>, Evidence) {

@@ -2,27 +2,22 @@
 
 part sheet_proof
 
-import ../counted { Category, Goal, Problem, Quota, Result, Status }
+import ../counted { Category, Goal, Problem, Result, Status }
 import ./lookup { are_categories_of, find_categories, find_misses }
 import ./meaning {
-  allows, can_be_dropped, can_replace, earned_in_place, is_entered, is_held_by_penalty, is_penalty,
-  is_permitted, is_under_quota, optional_in, penalties_in, spares_extras, under_quota_in,
-  with_points_in,
+  can_be_dropped, can_replace, earned_in_place, is_entered, is_penalty, is_permitted,
+  is_under_quota, optional_in, penalties_in, spares_extras, under_quota_in, with_points_in,
 }
 import ./points_limit
+import ./quotas { Drops, allowed_drops, are_drops_of }
 import ./scaling {
   Replacement, are_targets_of, even_replacements_of, is_replacement_for, keep_useful,
   replacement_for,
 }
 import ./subsets { is_subset, no_greater_sum, same_count }
 import ./validity {
-  are_within_limit, compulsory_in, has_room_for_compulsory, have_no_negative_possible,
-  is_valid_sheet, largest_score, sheet_has_problem,
+  are_within_limit, have_no_negative_possible, is_valid_sheet, largest_score, sheet_has_problem,
 }
-
-// The fewest and the most results that a category may drop. If it's sparing, they all have to have
-// points possible.
-pub data Drops { least: Int, most: Int, is_sparing: Bool }
 
 pub type Sheet {
   pub readonly results: [Result],
@@ -63,15 +58,6 @@ pub spec fn Sheet.may_drop(self, at: Int) -> Bool {
   require 0 <= at < @results.size
 
   can_be_dropped(@results[at], @drops[@category_of[at]].is_sparing)
-}
-
-spec fn are_drops_of(category: Category, results: [Result], goal: Goal, drops: Drops) -> Bool {
-  drops.is_sparing == spares_extras(results, category, goal)
-    and 0 <= drops.least <= min(drops.most, optional_in(results, category.name, drops.is_sparing))
-    and (drops.least == 0 or drops.least == drops.most)
-    and every dropped in 0..=results.size {
-      allows(results, category, goal, dropped) == (drops.least <= dropped <= drops.most)
-    }
 }
 
 pub fn Sheet.new(results: [Result], categories: [Category], goal: Goal) -> Sheet fails Problem {
@@ -189,117 +175,9 @@ fn Sheet.targets_among(
   targets.sorted_by(index => -@results[members[index]].possible.units)
 }
 
-// Whether a result counts unless it's dropped or replaced.
-pub fn counts_by_default(entry: Result) -> Bool {
-  entry.score is not :excused and entry.role is not :substitute(_)
-}
-
-// Whether a result is one of those that its category's quota is about.
-fn is_in_quota(entry: Result, is_sparing: Bool) -> Bool {
-  counts_by_default(entry) and (entry.possible > 0 or not is_sparing)
-}
-
 pub fn Sheet.is_droppable(self, at: Size) -> Bool {
   proved require at < @results.size
   claim result == @may_drop(at)
 
-  entry = @results[at]
-  entry.role is :regular and is_in_quota(entry, @drops[@category_of[at]].is_sparing)
+  @drops[@category_of[at]].may_take(@results[at])
 }
-
-fn allowed_drops(
-  results: [Result],
-  categories: [Category],
-  goal: Goal,
-  category_of: [Size],
-) -> List<Drops> fails Problem {
-  proved require are_categories_of(results, categories, category_of)
-  claim if succeeds {
-    result.size == categories.size
-      and every at in 0..categories.size { are_drops_of(categories[at], results, goal, result[at]) }
-  }
-
-  claim succeeds
-    == every category in categories { has_room_for_compulsory(results, category, goal) }
-  claim if fails problem { sheet_has_problem(results, categories, goal, problem) }
-
-  is_sparing = find_sparing(results, categories, goal, category_of)
-  var under_quota = List.filled(categories.size, 0), droppable = List.filled(categories.size, 0)
-  var has_penalty = List.filled(categories.size, false)
-  for at, entry in results {
-    invariant every index, category in categories {
-      under_quota[index] == under_quota_in(results[..at], category.name, is_sparing[index])
-        and droppable[index] == optional_in(results[..at], category.name, is_sparing[index])
-        and has_penalty[index] == (penalties_in(results[..at], category.name) > 0)
-    }
-
-    if counts_by_default(entry) and entry.possible == 0 and entry.earned() < 0 {
-      has_penalty[category_of[at]] = true
-    }
-
-    if not is_in_quota(entry, is_sparing[category_of[at]]) { continue }
-    under_quota[category_of[at]] += 1
-    if entry.role is :regular { droppable[category_of[at]] += 1 }
-  }
-
-  var allowed = List<Drops>()
-  for at, category in categories {
-    // Each category so far has room for its compulsory results.
-    invariant allowed.size == at and every done in 0..at {
-      are_drops_of(categories[done], results, goal, allowed[done])
-        and has_room_for_compulsory(results, categories[done], goal)
-    }
-
-    prove compulsory_in(results, category.name, is_sparing[at]) == under_quota[at] - droppable[at]
-    is_held = has_penalty[at] and is_sparing[at] and category.share is some(:weight(_))
-
-    // The counts are those that the rules speak of.
-    prove under_quota[at] == under_quota_in(results, category.name, is_sparing[at])
-      and droppable[at] == optional_in(results, category.name, is_sparing[at])
-      and is_held == is_held_by_penalty(results, category, goal)
-      and (not is_held or under_quota[at] > 0)
-    (least, most) = drops_for(category.quota, under_quota[at], droppable[at], is_held)
-    if least > droppable[at] { fail :too_many_compulsory(category.name) }
-    allowed.push(Drops { least, most, is_sparing: is_sparing[at] })
-  }
-
-  allowed
-}
-
-// For each category, whether its results with no points possible always count.
-fn find_sparing(
-  results: [Result],
-  categories: [Category],
-  goal: Goal,
-  category_of: [Size],
-) -> List<Bool> {
-  proved require are_categories_of(results, categories, category_of)
-  claim result.size == categories.size
-    and every at, category in categories { result[at] == spares_extras(results, category, goal) }
-
-  var has_points = List.filled(categories.size, false)
-  for at, entry in results {
-    invariant every index, category in categories {
-      has_points[index] == (with_points_in(results[..at], category.name) > 0)
-    }
-
-    if counts_by_default(entry) and entry.possible > 0 { has_points[category_of[at]] = true }
-  }
-
-  List.filled_by(categories.size, at => {
-    Category { quota, share, .. } = categories[at]
-    (goal is :ratio or share is some(:weight(_))) and quota is not :best(0) and has_points[at]
-  })
-}
-
-// The fewest and the most. If a penalty holds the category in, it has to keep a result.
-fn drops_for(quota: Quota, under_quota: Int, droppable: Int, is_held: Bool) -> (Int, Int) {
-  match quota {
-    :all => exactly(0)
-    :best(count) => exactly(max(under_quota - count, 0))
-    :may_drop(count) => (0, if is_held { min(count, under_quota - 1) } else { count })
-    :must_drop(count) => exactly(min(count, min(droppable, max(under_quota - 1, 0))))
-  }
-}
-
-fn exactly(count: Int) -> (Int, Int) { (count, count) }
