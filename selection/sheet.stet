@@ -1,6 +1,6 @@
-// Checks the input, and turns its names into positions.
+// The input once it has been checked, with all that the search needs to know of it.
 
-part sheet_proof
+part narrowing, narrowing_proof
 
 import ../counted { Category, Goal, Problem, Result, Status }
 import ./lookup { are_categories_of, find_categories, find_misses }
@@ -88,91 +88,6 @@ pub fn Sheet.replacement(self, substitute: Size, miss: Size) -> Replacement {
   claim result.possible == @results[miss].possible
 
   @even_replacements[substitute] else replacement_for(@results[substitute], @results[miss])
-}
-
-// The results at these positions. Each is put in this category, since a substitute's own has no
-// effect.
-pub fn Sheet.results_for(self, category: Size, members: [Size]) -> List<Result> {
-  proved require @are_members(category, members)
-  claim result == @member_results(category, members)
-
-  members.map(at => Result { ..@results[at], category: @categories[category].name })
-}
-
-// A sheet for one category by itself. `members` has all that count in it by default, and any
-// substitutes. `results` is what `results_for` gives for them.
-pub fn Sheet.narrowed(self, category: Size, members: [Size], results: [Result]) -> Sheet {
-  proved require @are_members(category, members) and results == @member_results(category, members)
-  claim result.results == results and result.categories == @categories[category..category + 1]
-  claim result.goal == @goal
-
-  var indexes = Map<Size, Size>()
-  for index, at in members { indexes[at] = index }
-
-  targets_of = members.map(at => @targets_among(category, members, indexes, at))
-  prove every index in 0..results.size {
-    are_targets_of(results[index], results, targets_of[index])
-  } by {
-    members_keep_targets(self, category, members, index, targets_of[index])
-  }
-
-  proof {
-    members_are_within_limit(self, category, members)
-    members_keep_drops(self, category, members)
-  }
-
-  Sheet {
-    results,
-    categories: @categories[category..category + 1],
-    goal: @goal,
-    category_of: List.filled(members.size, Size(0)),
-    even_replacements: even_replacements_of(results, targets_of),
-    targets_of,
-    drops: [@drops[category]],
-  }
-}
-
-// The same sheet of one category, under a quota that may drop up to `most`, and so keeps a result
-// with points possible. A sheet borrows its categories, so the caller makes that one.
-pub fn Sheet.with_fewer_drops(self, stricter: [Category], most: Size) -> Sheet {
-  proved require @categories.size == 1 and @drops[0].is_sparing
-  proved require stricter.size == 1
-    and stricter[0] == Category { ..@categories[0], quota: :may_drop(most) }
-  proved require most < with_points_in(@results, @categories[0].name)
-  claim result.results == @results and result.categories == stricter and result.goal == @goal
-
-  Sheet { ..self, categories: stricter, drops: [Drops { least: 0, most, is_sparing: true }] }
-}
-
-// A substitute's targets in one category, by their positions in `members`. Those with the most
-// points possible are first, which speeds up the auction.
-fn Sheet.targets_among(
-  self,
-  category: Size,
-  members: [Size],
-  indexes: Map<Size, Size>,
-  at: Size,
-) -> List<Size> {
-  proved require @are_members(category, members) and at < @results.size
-  proved require every index, member in members {
-    indexes.get(member) is some(found) and found == index
-  }
-
-  claim @are_targets_among(category, members, at, result)
-
-  var targets = List<Size>()
-  for done, target in @targets_of[at] {
-    invariant every found in targets { found < members.size }
-    invariant every index, member in members {
-      targets.has(Size(index)) == @targets_of[at][..done].has(member)
-    }
-
-    prove can_replace(@results[at], @results[target])
-    prove members.has(target) == (@category_of[target] == category)
-    if @category_of[target] == category { targets.push(indexes[target]) }
-  }
-
-  targets.sorted_by(index => -@results[members[index]].possible.units)
 }
 
 pub fn Sheet.is_droppable(self, at: Size) -> Bool {
