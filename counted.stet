@@ -433,7 +433,7 @@ pub fn select(results: [Result], rules: Rules) -> Report fails Problem {
     :nothing_possible => none
   }
 
-  Selection { statuses, earned, possible, .. } = take selection
+  Selection { statuses, earned, possible } = take selection
   report = Report { total, band, earned, possible, statuses, breakdown }
   proof {
     if total is :percent(percent) { rounding.given_is_right(report, rules, percent.units) }
@@ -500,7 +500,7 @@ fn by_ratio(sheet: Sheet, rules: Rules) -> Answer fails Problem {
       and not are_ordinary(sheet.results)
   }
 
-  selection = best_ratio(sheet)
+  selection = best_ratio(sheet).selection
   if selection.possible == 0 { return (selection, :nothing_possible, []) }
 
   prove if are_ordinary(sheet.results) { 0 <= selection.earned <= selection.possible } by {

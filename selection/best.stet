@@ -5,6 +5,7 @@ part best_proof
 
 import ../counted { Points, Result, Status, max_points }
 import ./audit
+import ./guesses { Hints, are_guesses }
 import ./meaning {
   earned_at, earned_by, has_fitting_status, has_most_possible, is_unbeaten_ratio, is_unbeaten_sum,
   possible_at, possible_by,
@@ -14,15 +15,10 @@ import ./sheet { Sheet }
 import ./validity { all_earned, all_possible, have_no_negative_possible, largest_score }
 import ./valuation { Rates, Valuation, adds_possible, is_valuation_for, value_at, value_of }
 
-pub data Selection {
-  statuses: List<Status>,
-  earned: Points,
-  possible: Points,
-  // If a search found it, these are its evidence and what a unit earned was worth. They're only
-  // used for `guesses_without`.
-  ceilings: List<i128> = [],
-  rate: i128 = 0,
-}
+pub data Selection { statuses: List<Status>, earned: Points, possible: Points }
+
+// A selection, and the hints left by the search that found it.
+pub data Found { selection: Selection, hints: Hints }
 
 const by_earned = Rates { earned: 1, possible: 0 }
 const by_possible = Rates { earned: 0, possible: 1 }
@@ -31,7 +27,7 @@ pub fn best_sum(sheet: Sheet) -> Selection {
   claim is_sound(sheet, result)
   claim is_unbeaten_sum(sheet.results, sheet.categories, sheet.goal, result.earned)
 
-  best_at(sheet, by_earned)
+  best_at(sheet, by_earned).selection
 }
 
 // A selection with no points possible, if the rules allow one.
@@ -41,7 +37,7 @@ pub fn with_nothing_possible(sheet: Sheet) -> Selection? {
     if result is none and sheet.permits(other) { possible_by(sheet.results, other) > 0 }
   }
 
-  least = best_at(sheet, Rates { earned: 0, possible: -1 })
+  least = best_at(sheet, Rates { earned: 0, possible: -1 }).selection
   if least.possible == 0 { least } else { none }
 }
 
@@ -51,74 +47,47 @@ pub fn with_nothing_possible(sheet: Sheet) -> Selection? {
 // possible has no ratio, so one is only returned if there's no other kind.
 //
 // It starts from the first of `guesses` that can be beaten, which saves rounds if that's close.
-pub fn best_ratio(sheet: Sheet, guesses: [Rates] = []) -> Selection {
+pub fn best_ratio(sheet: Sheet, guesses: [Rates] = []) -> Found {
   proved require are_guesses(guesses)
-  claim is_sound(sheet, result)
-  claim is_unbeaten_ratio(
-    sheet.results, sheet.categories, sheet.goal, result.earned, result.possible,
-  )
-  claim if result.possible > 0 {
-    has_most_possible(sheet.results, sheet.categories, sheet.goal, result.earned, result.possible)
+  claim is_best_ratio(sheet, result.selection)
+  claim if result.selection.possible > 0 {
+    has_most_at_its_ratio(sheet, result.selection)
   } else {
-    is_unbeaten_sum(sheet.results, sheet.categories, sheet.goal, result.earned)
+    is_unbeaten_sum(sheet.results, sheet.categories, sheet.goal, result.selection.earned)
   }
 
   var best = first_rival(sheet, guesses) else best_at(sheet, by_possible)
-  if best.possible == 0 { return best_sum(sheet) }
+  if best.selection.possible == 0 { return best_at(sheet, by_earned) }
 
-  while best_rival(sheet, margin_over(best)) is some(rival) {
+  while best_rival(sheet, margin_over(best.selection)) is some(rival) {
     // Each round raises the ratio.
-    invariant is_sound(sheet, best) and best.possible > 0
+    invariant is_sound(sheet, best.selection) and best.selection.possible > 0
 
     // Of the selections that reach that ratio, it keeps to the one with the most points possible.
-    invariant has_most_possible(
-      sheet.results, sheet.categories, sheet.goal, best.earned, best.possible,
-    )
-    decreases room_above(best.earned.units, best.possible.units)
+    invariant has_most_at_its_ratio(sheet, best.selection)
+    decreases room_above(best.selection.earned.units, best.selection.possible.units)
 
-    proof higher_leaves_less_room(best, rival)
-    proof widest_has_most_possible(sheet, margin_over(best), rival)
+    proof higher_leaves_less_room(best.selection, rival.selection)
+    proof widest_has_most_possible(sheet, margin_over(best.selection), rival.selection)
     best = rival
   }
 
   best
 }
 
-fn first_rival(sheet: Sheet, guesses: [Rates]) -> Selection? {
+fn first_rival(sheet: Sheet, guesses: [Rates]) -> Found? {
   proved require are_guesses(guesses)
-  claim if result is some(rival) {
-    is_sound(sheet, rival)
-      and rival.possible > 0
-      and has_most_possible(
-        sheet.results, sheet.categories, sheet.goal, rival.earned, rival.possible,
-      )
+  claim if result?.selection is some(rival) {
+    is_sound(sheet, rival) and rival.possible > 0 and has_most_at_its_ratio(sheet, rival)
   }
 
   for guess in guesses {
     rival = best_rival(sheet, guess) else continue
-    proof widest_has_most_possible(sheet, guess, rival)
+    proof widest_has_most_possible(sheet, guess, rival.selection)
     return rival
   }
 
   none
-}
-
-// Margins over ratios a little below the best that's left, if the substitute at `at` is taken away.
-// `score` is what it earns here. Others may make up for some of that, and its ceiling says about
-// how much they can't. So the first guess is the closer, and the second can always be beaten.
-pub fn Selection.guesses_without(self, at: Size, score: Points) -> List<Rates> {
-  claim are_guesses(result)
-
-  var losses: List<i128> = [score.units]
-  if @rate > 0 and @ceilings.get(at) is some(ceiling) and 0 <= ceiling / @rate < score.units {
-    losses.insert(0, ceiling / @rate * 17 / 16)
-  }
-
-  losses
-    .map(loss => Rates { earned: @possible.units, possible: loss + 1 - @earned.units })
-    .filter(
-      guess => 0 < guess.earned <= max_points.units and guess.possible.abs() <= max_points.units
-    )
 }
 
 // At these rates, a selection is worth more than 0 exactly if its ratio beats that of `best`.
@@ -127,9 +96,9 @@ fn margin_over(best: Selection) -> Rates {
 }
 
 // Of the selections that have a ratio and are worth more than 0, returns the one that's worth most.
-fn best_rival(sheet: Sheet, rates: Rates) -> Selection? {
+fn best_rival(sheet: Sheet, rates: Rates) -> Found? {
   proved require are_modest(rates)
-  claim if result is some(rival) {
+  claim if result?.selection is some(rival) {
     is_sound(sheet, rival)
       and rival.possible > 0
       and exact_worth(sheet.results, rates, rival.statuses) > 0
@@ -138,21 +107,25 @@ fn best_rival(sheet: Sheet, rates: Rates) -> Selection? {
   claim every other: List<Status> {
     if sheet.permits(other) and possible_by(sheet.results, other) > 0 {
       exact_worth(sheet.results, rates, other)
-        <= if result is some(rival) { exact_worth(sheet.results, rates, rival.statuses) } else { 0 }
+        <= if result?.selection is some(rival) {
+          exact_worth(sheet.results, rates, rival.statuses)
+        } else {
+          0
+        }
     }
   }
 
   top = best_at(sheet, rates)
-  margin = worth(rates, top.earned, top.possible)
+  margin = worth(rates, top.selection.earned, top.selection.possible)
   if margin <= 0 { return none }
-  if top.possible > 0 { return top }
+  if top.selection.possible > 0 { return top }
 
   // Only extra credit counts in `top`, so a result that gives it a ratio has to be brought in. The
   // first that's tried is the best, but the proof only relies on the loop to rule out the others.
-  var rival: Selection? = none, rival_margin: i128 = 0
+  var rival: Found? = none, rival_margin: i128 = 0
   var is_untried = List.filled(sheet.results.size, true)
   while cheapest_to_count(sheet, rates, is_untried, margin, rival_margin) is some(at) {
-    invariant if rival is some(found) {
+    invariant if rival?.selection is some(found) {
       is_sound(sheet, found)
         and found.possible > 0
         and exact_worth(sheet.results, rates, found.statuses) == rival_margin
@@ -169,9 +142,9 @@ fn best_rival(sheet: Sheet, rates: Rates) -> Selection? {
 
     is_untried[at] = false
     candidate = favoring(sheet, rates, at, margin)
-    candidate_margin = worth(rates, candidate.earned, candidate.possible)
-    proof when_points_are_possible(sheet, candidate.statuses)
-    if candidate.possible > 0 and candidate_margin > rival_margin {
+    candidate_margin = worth(rates, candidate.selection.earned, candidate.selection.possible)
+    proof when_points_are_possible(sheet, candidate.selection.statuses)
+    if candidate.selection.possible > 0 and candidate_margin > rival_margin {
       (rival, rival_margin) = (candidate, candidate_margin)
     }
   }
@@ -281,12 +254,12 @@ fn allowing(sheet: Sheet, rates: Rates, is_untried: [Bool], allowance: i128) -> 
     bonuses_add_up(sheet.results, doubled.bonuses, is_untried, bonus, other, other.size)
   }
 
-  most_valuable(sheet, doubled)
+  most_valuable(sheet, doubled).selection
 }
 
 // Adds `most`, which no selection is worth more than, to one result's value. That gets it picked
 // whenever a selection with it is worth more than 0.
-fn favoring(sheet: Sheet, rates: Rates, at: Size, most: i128) -> Selection {
+fn favoring(sheet: Sheet, rates: Rates, at: Size, most: i128) -> Found {
   proved require are_modest(rates)
     and at < sheet.results.size
     and is_modest_worth(most)
@@ -295,13 +268,13 @@ fn favoring(sheet: Sheet, rates: Rates, at: Size, most: i128) -> Selection {
     if sheet.permits(other) { exact_worth(sheet.results, rates, other) <= most }
   }
 
-  claim is_sound(sheet, result)
+  claim is_sound(sheet, result.selection)
   claim gains_at_most(
     sheet,
     rates,
     at,
-    if adds_possible(sheet.results, result.statuses, at) {
-      exact_worth(sheet.results, rates, result.statuses)
+    if adds_possible(sheet.results, result.selection.statuses, at) {
+      exact_worth(sheet.results, rates, result.selection.statuses)
     } else {
       0
     },
@@ -323,12 +296,13 @@ fn favoring(sheet: Sheet, rates: Rates, at: Size, most: i128) -> Selection {
   most_valuable(sheet, favored)
 }
 
-fn best_at(sheet: Sheet, rates: Rates) -> Selection {
+fn best_at(sheet: Sheet, rates: Rates) -> Found {
   proved require are_modest(rates)
-  claim is_sound(sheet, result)
+  claim is_sound(sheet, result.selection)
   claim every other: List<Status> {
     if sheet.permits(other) {
-      exact_worth(sheet.results, rates, other) <= exact_worth(sheet.results, rates, result.statuses)
+      exact_worth(sheet.results, rates, other)
+        <= exact_worth(sheet.results, rates, result.selection.statuses)
     }
   }
 
@@ -355,14 +329,14 @@ fn worth(rates: Rates, earned: Points, possible: Points) -> i128 {
   rates.worth(earned, possible)
 }
 
-fn most_valuable(sheet: Sheet, valuation: Valuation) -> Selection {
+fn most_valuable(sheet: Sheet, valuation: Valuation) -> Found {
   proved require is_valuation_for(sheet.results, valuation)
   claim never panics
-  claim is_sound(sheet, result)
+  claim is_sound(sheet, result.selection)
   claim every other: List<Status> {
     if sheet.permits(other) {
       value_of(sheet.results, valuation, other)
-        <= value_of(sheet.results, valuation, result.statuses)
+        <= value_of(sheet.results, valuation, result.selection.statuses)
     }
   }
 
@@ -371,8 +345,8 @@ fn most_valuable(sheet: Sheet, valuation: Valuation) -> Selection {
     panic("the search finds a permitted selection, and shows that none is better")
   }
 
-  selection = Selection.of(sheet, statuses)
-  Selection { ..selection, ceilings: take evidence.ceilings, rate: valuation.rates.earned }
+  hints = Hints { ceilings: take evidence.ceilings, rate: valuation.rates.earned }
+  Found { selection: Selection.of(sheet, statuses), hints }
 }
 
 // Adds up the points of a permitted selection.

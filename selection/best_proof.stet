@@ -12,13 +12,24 @@ pub spec fn is_sound(sheet: Sheet, selection: Selection) -> Bool {
     and is_modest(selection.possible.units)
 }
 
+pub spec fn is_best_ratio(sheet: Sheet, selection: Selection) -> Bool {
+  is_sound(sheet, selection)
+    and is_unbeaten_ratio(
+      sheet.results, sheet.categories, sheet.goal, selection.earned, selection.possible,
+    )
+}
+
+pub spec fn has_most_at_its_ratio(sheet: Sheet, selection: Selection) -> Bool {
+  has_most_possible(
+    sheet.results, sheet.categories, sheet.goal, selection.earned, selection.possible,
+  )
+}
+
 // The limit on points keeps every product and sum far inside an i128.
 spec fn is_modest(units: Int) -> Bool { -max_points.units <= units <= max_points.units }
 
-spec fn are_modest(rates: Rates) -> Bool { is_modest(rates.earned) and is_modest(rates.possible) }
-
-pub spec fn are_guesses(guesses: [Rates]) -> Bool {
-  every guess in guesses { are_modest(guess) and guess.earned > 0 }
+pub spec fn are_modest(rates: Rates) -> Bool {
+  is_modest(rates.earned) and is_modest(rates.possible)
 }
 
 spec fn is_modest_worth(worth: Int) -> Bool {

@@ -4,11 +4,14 @@ part group_proof
 
 import ../counted { Category, Points, Result, Status, Subtotal }
 import ./average { Choice, is_choice_for, is_within }
-import ./best { Selection, are_guesses, best_ratio, best_sum, is_sound, with_nothing_possible }
+import ./best {
+  Found, Selection, best_ratio, best_sum, is_best_ratio, is_sound, with_nothing_possible,
+}
+import ./guesses { Hints, are_guesses }
 import ./meaning {
   Tally, allows, can_replace, dropped_in, earned_at, earned_by, earned_in, goes_to,
-  has_fitting_status, is_entered, is_permitted, is_unbeaten_ratio, meets_quota, possible_at,
-  possible_by, possible_in, under_quota_in, with_points_in,
+  has_fitting_status, is_entered, is_permitted, meets_quota, possible_at, possible_by, possible_in,
+  under_quota_in, with_points_in,
 }
 import ./quotas { counts_by_default }
 import ./sheet { Sheet, members_keep_quota }
@@ -24,6 +27,8 @@ pub data Group {
   best: Selection,
   // It has no points possible, if the category has a weight and its quota allows that.
   emptied: Selection?,
+  // For finding the best ratio again, if the group loses a substitute.
+  hints: Hints = Hints {},
 }
 
 // Its selections are permitted, and no selection that keeps to its members does better there.
@@ -187,18 +192,15 @@ pub fn Group.new(
     return Group { best: best_sum(alone), emptied: none, members }
   }
 
-  best = best_ratio_of(alone, guesses)
-  Group { emptied: if best.possible == 0 { best } else { emptied_of(alone) }, best, members }
+  Found { selection: best, hints } = best_ratio_of(alone, guesses)
+  Group { emptied: if best.possible == 0 { best } else { emptied_of(alone) }, best, members, hints }
 }
 
 // `best_ratio` takes several times as many searches if extra credit could count alone. That has no
 // ratio anyway, so it's given a quota that keeps a result.
-fn best_ratio_of(alone: Sheet, guesses: [Rates]) -> Selection {
+fn best_ratio_of(alone: Sheet, guesses: [Rates]) -> Found {
   proved require alone.categories.size == 1 and are_guesses(guesses)
-  claim is_sound(alone, result)
-  claim is_unbeaten_ratio(
-    alone.results, alone.categories, alone.goal, result.earned, result.possible,
-  )
+  claim is_best_ratio(alone, result.selection)
 
   with_points = count_with_points(alone)
   could_count_alone = alone.drops[0].is_sparing
@@ -264,7 +266,7 @@ pub fn Group.without(self, sheet: Sheet, category: Size, index: Size) -> Group {
 
   var members = copy @members
   members.remove(index)
-  Group.new(sheet, category, members, @best.guesses_without(index, score))
+  Group.new(sheet, category, members, @hints.guesses_without(@best, index, score))
 }
 
 pub fn Group.choice(self) -> Choice {
