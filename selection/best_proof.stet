@@ -43,22 +43,25 @@ spec fn exact_worth(results: [Result], rates: Rates, statuses: [Status]) -> Int 
   rates.earned * earned_by(results, statuses) + rates.possible * possible_by(results, statuses)
 }
 
-// No permitted selection in which this result counts with points possible is worth more than
-// `gain`.
-spec fn gains_at_most(sheet: Sheet, rates: Rates, at: Int, gain: Int) -> Bool {
-  require 0 <= at < sheet.results.size
-
-  every other: List<Status> {
-    if sheet.permits(other) and adds_possible(sheet.results, other, at) {
-      exact_worth(sheet.results, rates, other) <= gain
+// Of the selections that have a ratio and are worth more than 0, it's the one that's worth most.
+spec fn is_best_rival(sheet: Sheet, rates: Rates, rival: Selection?) -> Bool {
+  (if rival is some(found) {
+    is_sound(sheet, found)
+      and found.possible > 0
+      and exact_worth(sheet.results, rates, found.statuses) > 0
+  } else {
+    true
+  })
+    and every other: List<Status> {
+      if sheet.permits(other) and possible_by(sheet.results, other) > 0 {
+        exact_worth(sheet.results, rates, other)
+          <= if rival is some(found) {
+            exact_worth(sheet.results, rates, found.statuses)
+          } else {
+            0
+          }
+      }
     }
-  }
-}
-
-spec fn any_adds_possible(results: [Result], is_marked: [Bool], statuses: [Status]) -> Bool {
-  require statuses.size == results.size, is_marked.size == results.size
-
-  any at in 0..results.size { is_marked[at] and adds_possible(results, statuses, at) }
 }
 
 // The bonuses that a selection gets for its first `count` results.
@@ -80,79 +83,6 @@ proof fn value_is_worth(results: [Result], valuation: Valuation, statuses: [Stat
       + bonus_of(results, valuation.bonuses, statuses, count)
 
   if count > 0 { value_is_worth(results, valuation, statuses, count - 1) }
-}
-
-proof fn one_bonus_adds(
-  results: [Result],
-  bonuses: [i128],
-  at: Int,
-  statuses: [Status],
-  count: Int,
-) {
-  require bonuses.size == results.size, statuses.size == results.size, 0 <= count <= results.size
-  require 0 <= at < results.size, every other, bonus in bonuses { other == at or bonus == 0 }
-  decreases count
-  claim bonus_of(results, bonuses, statuses, count)
-    == if at < count and adds_possible(results, statuses, at) { bonuses[at] } else { 0 }
-
-  if count > 0 { one_bonus_adds(results, bonuses, at, statuses, count - 1) }
-}
-
-proof fn bonuses_add_up(
-  results: [Result],
-  bonuses: [i128],
-  is_marked: [Bool],
-  bonus: Int,
-  statuses: [Status],
-  count: Int,
-) {
-  require bonuses.size == results.size, statuses.size == results.size, 0 <= count <= results.size
-  require is_marked.size == results.size, bonus >= 0
-  require every at in 0..results.size {
-    bonuses[at] == if is_marked[at] { bonus } else { 0 }
-  }
-
-  decreases count
-  claim bonus_of(results, bonuses, statuses, count) >= 0
-  claim if any at in 0..count { is_marked[at] and adds_possible(results, statuses, at) } {
-    bonus_of(results, bonuses, statuses, count) >= bonus
-  } else {
-    bonus_of(results, bonuses, statuses, count) == 0
-  }
-
-  if count > 0 {
-    bonuses_add_up(results, bonuses, is_marked, bonus, statuses, count - 1)
-  }
-}
-
-proof fn when_points_are_possible(sheet: Sheet, statuses: [Status]) {
-  require sheet.permits(statuses)
-  claim possible_by(sheet.results, statuses) >= 0
-  claim (possible_by(sheet.results, statuses) > 0)
-    == any at in 0..statuses.size { adds_possible(sheet.results, statuses, at) }
-
-  // A substitute's points possible are in the sum at its miss.
-  prove every at in 0..statuses.size {
-    if adds_possible(sheet.results, statuses, at) { possible_by(sheet.results, statuses) > 0 }
-  } by {
-    holder = if statuses[at] is :replaces(miss) { miss } else { at }
-    one_is_within_possible(sheet.results, statuses, holder)
-  }
-
-  // And a miss that's replaced adds its points possible at its substitute.
-  prove every at in 0..statuses.size {
-    if possible_at(sheet.results, statuses, at) > 0 {
-      any other in 0..statuses.size { adds_possible(sheet.results, statuses, other) }
-    }
-  } by {
-    counting = if statuses[at] is :replaced_by(substitute) { substitute } else { at }
-    prove adds_possible(sheet.results, statuses, counting)
-  }
-}
-
-proof fn one_is_within_possible(results: [Result], statuses: [Status], at: Int) {
-  require have_no_negative_possible(results), statuses.size == results.size, 0 <= at < results.size
-  claim possible_at(results, statuses, at) <= possible_by(results, statuses)
 }
 
 // How far a ratio is below the highest that there can be, in steps so fine that any two differ by

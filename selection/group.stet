@@ -2,16 +2,13 @@
 
 part group_proof
 
-import ../counted { Category, Points, Result, Status, Subtotal }
+import ../counted { Points, Result, Status, Subtotal }
 import ./average { Choice, is_choice_for, is_within }
-import ./best {
-  Found, Selection, best_ratio, best_sum, is_best_ratio, is_sound, with_nothing_possible,
-}
+import ./best { Selection, best_in_category, best_sum }
 import ./guesses { Hints, are_guesses }
 import ./meaning {
-  Tally, allows, can_replace, dropped_in, earned_at, earned_by, earned_in, goes_to,
+  Tally, all_fit, can_replace, dropped_in, earned_at, earned_by, earned_in, goes_to,
   has_fitting_status, is_entered, is_permitted, meets_quota, possible_at, possible_by, possible_in,
-  under_quota_in, with_points_in,
 }
 import ./quotas { counts_by_default }
 import ./sheet { Sheet, members_keep_quota }
@@ -192,59 +189,8 @@ pub fn Group.new(
     return Group { best: best_sum(alone), emptied: none, members }
   }
 
-  Found { selection: best, hints } = best_ratio_of(alone, guesses)
-  Group { emptied: if best.possible == 0 { best } else { emptied_of(alone) }, best, members, hints }
-}
-
-// `best_ratio` takes several times as many searches if extra credit could count alone. That has no
-// ratio anyway, so it's given a quota that keeps a result.
-fn best_ratio_of(alone: Sheet, guesses: [Rates]) -> Found {
-  proved require alone.categories.size == 1 and are_guesses(guesses)
-  claim is_best_ratio(alone, result.selection)
-
-  with_points = count_with_points(alone)
-  could_count_alone = alone.drops[0].is_sparing
-    and with_points <= alone.drops[0].most
-    and alone.results.any(entry => counts_by_default(entry) and entry.possible == 0)
-  if not could_count_alone { return best_ratio(alone, guesses) }
-
-  most = Size(with_points - 1)
-  stricter = [Category { ..alone.categories[0], quota: :may_drop(most) }]
-  keeping = alone.with_fewer_drops(stricter, most)
-  prove every other: List<Status> {
-    keeping.permits(other) == (alone.permits(other) and possible_by(alone.results, other) > 0)
-  } by {
-    keeping_one_has_a_ratio(alone, stricter, other)
-  }
-
-  best_ratio(keeping, guesses)
-}
-
-fn count_with_points(alone: Sheet) -> Int {
-  proved require alone.categories.size == 1
-  claim result == with_points_in(alone.results, alone.categories[0].name)
-
-  alone.results.count(entry => counts_by_default(entry) and entry.possible > 0)
-}
-
-// Most quotas are plainly too small to empty their category, which saves a search.
-fn emptied_of(alone: Sheet) -> Selection? {
-  proved require alone.categories.size == 1
-  claim if result is some(found) { is_sound(alone, found) and found.possible == 0 }
-  claim every other: List<Status> {
-    if result is none and alone.permits(other) { possible_by(alone.results, other) > 0 }
-  }
-
-  with_points = count_with_points(alone)
-  prove every other: List<Status> {
-    if alone.permits(other) and possible_by(alone.results, other) <= 0 {
-      with_points <= alone.drops[0].most
-    }
-  } by {
-    emptying_drops_all(alone, other)
-  }
-
-  if with_points > alone.drops[0].most { none } else { with_nothing_possible(alone) }
+  (found, emptied) = best_in_category(alone, guesses)
+  Group { members, best: take found.selection, emptied, hints: take found.hints }
 }
 
 // The same group without the substitute at this position among its members.

@@ -118,11 +118,6 @@ pub spec fn tally_in(sheet: Sheet, category: Int, statuses: [Status]) -> Tally {
   }
 }
 
-pub spec fn all_fit(results: [Result], statuses: [Status]) -> Bool {
-  statuses.size == results.size
-    and every at in 0..results.size { has_fitting_status(results, statuses, at) }
-}
-
 pub proof fn mirrors_add_up(
   sheet: Sheet,
   category: Int,
@@ -233,63 +228,4 @@ proof fn seen_is_permitted(sheet: Sheet, category: Int, members: [Size], statuse
   }
 
   mirrors_add_up(sheet, category, members, local, statuses)
-}
-
-// A selection with no points possible has dropped every result that has some.
-proof fn emptying_drops_all(alone: Sheet, statuses: [Status]) {
-  require alone.categories.size == 1, alone.permits(statuses)
-  require possible_by(alone.results, statuses) <= 0
-  claim alone.results.count(entry => is_entered(entry) and entry.possible > 0)
-    <= alone.drops[0].most
-
-  prove every at, entry in alone.results {
-    if is_entered(entry) and entry.possible > 0 {
-      entry.category == alone.categories[0].name and statuses[at] is :dropped
-    }
-  }
-
-  dropped = dropped_in(alone.results, statuses, alone.categories[0].name)
-  prove alone.results.count(entry => is_entered(entry) and entry.possible > 0) <= dropped
-}
-
-// If a category may drop all its results with points possible, a quota of one fewer rules out just
-// the selections that have no ratio.
-proof fn keeping_one_has_a_ratio(alone: Sheet, stricter: [Category], statuses: [Status]) {
-  require alone.categories.size == 1, stricter.size == 1
-
-  spec rule = alone.categories[0]
-  spec with_points = with_points_in(alone.results, rule.name)
-
-  require alone.drops[0].is_sparing, with_points <= alone.drops[0].most
-  require stricter[0].name == rule.name, stricter[0].share == rule.share
-  require stricter[0].quota is :may_drop(most) and most == with_points - 1
-
-  claim is_permitted(alone.results, stricter, alone.goal, statuses)
-    == (alone.permits(statuses) and possible_by(alone.results, statuses) > 0)
-
-  prove with_points == under_quota_in(alone.results, rule.name, true)
-  prove allows(alone.results, rule, alone.goal, alone.drops[0].most)
-    or alone.drops[0].most > alone.results.size
-  if all_fit(alone.results, statuses)
-      and every at, entry in alone.results { statuses[at] is not :dropped or entry.possible > 0 } {
-    points_are_kept(alone, statuses)
-  }
-}
-
-proof fn points_are_kept(alone: Sheet, statuses: [Status]) {
-  require alone.categories.size == 1, all_fit(alone.results, statuses)
-  require every at, entry in alone.results { statuses[at] is not :dropped or entry.possible > 0 }
-
-  spec name = alone.categories[0].name
-  spec dropped = dropped_in(alone.results, statuses, name)
-  claim dropped <= with_points_in(alone.results, name)
-  claim (possible_by(alone.results, statuses) > 0)
-    == (dropped < with_points_in(alone.results, name))
-
-  kept = range_list(0, statuses.size).count(at => possible_at(alone.results, statuses, at) > 0)
-  prove every entry in alone.results { entry.category == name }
-  prove kept + dropped == with_points_in(alone.results, name)
-
-  // No result's points possible are below 0, so they add up to more just if one has some.
-  prove (possible_by(alone.results, statuses) > 0) == (kept > 0)
 }

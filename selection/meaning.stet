@@ -35,6 +35,11 @@ pub spec fn has_fitting_status(results: [Result], statuses: [Status], at: Int) -
   }
 }
 
+pub spec fn all_fit(results: [Result], statuses: [Status]) -> Bool {
+  statuses.size == results.size
+    and every at in 0..results.size { has_fitting_status(results, statuses, at) }
+}
+
 // Whether a result counts unless it's dropped or replaced.
 pub spec fn is_entered(entry: Result) -> Bool {
   entry.score is not :excused and entry.role is not :substitute(_)

@@ -45,16 +45,26 @@ pub fn Sheet.narrowed(self, category: Size, members: [Size], results: [Result]) 
   }
 }
 
-// The same sheet of one category, under a quota that may drop up to `most`, and so keeps a result
-// with points possible. A sheet borrows its categories, so the caller makes that one.
-pub fn Sheet.with_fewer_drops(self, stricter: [Category], most: Size) -> Sheet {
+// The same sheet of one category, which has to keep a result with points possible. emptying.stet
+// says why.
+pub fn Sheet.keeping_one(self) -> Sheet {
   proved require @categories.size == 1 and @drops[0].is_sparing
-  proved require stricter.size == 1
-    and stricter[0] == Category { ..@categories[0], quota: :may_drop(most) }
-  proved require most < with_points_in(@results, @categories[0].name)
-  claim result.results == @results and result.categories == stricter and result.goal == @goal
+  proved require with_points_in(@results, @categories[0].name) <= @drops[0].most
+  claim result.results == @results
+  claim every other: List<Status> {
+    result.permits(other) == (@permits(other) and possible_by(result.results, other) > 0)
+  }
 
-  Sheet { ..self, categories: stricter, drops: [Drops { least: 0, most, is_sparing: true }] }
+  most = Size(@results.count(entry => counts_by_default(entry) and entry.possible > 0) - 1)
+  categories: List<Category> = [Category { ..@categories[0], quota: :may_drop(most) }]
+  prove every other: List<Status> {
+    is_permitted(@results, categories, @goal, other)
+      == (@permits(other) and possible_by(@results, other) > 0)
+  } by {
+    keeping_one_has_a_ratio(self, categories, other)
+  }
+
+  Sheet { ..self, categories, drops: [Drops { least: 0, most, is_sparing: true }] }
 }
 
 // A substitute's targets in one category, by their positions in `members`. Those with the most

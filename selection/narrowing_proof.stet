@@ -127,3 +127,45 @@ spec fn Sheet.are_targets_among(
   (every target in targets { target < members.size })
     and every index, member in members { targets.has(Size(index)) == @targets_of[at].has(member) }
 }
+
+// If a category may drop all its results with points possible, a quota of one fewer rules out just
+// the selections that have no ratio.
+proof fn keeping_one_has_a_ratio(alone: Sheet, stricter: [Category], statuses: [Status]) {
+  require alone.categories.size == 1, stricter.size == 1
+
+  spec rule = alone.categories[0]
+  spec with_points = with_points_in(alone.results, rule.name)
+
+  require alone.drops[0].is_sparing, with_points <= alone.drops[0].most
+  require stricter[0].name == rule.name, stricter[0].share == rule.share
+  require stricter[0].quota is :may_drop(most) and most == with_points - 1
+
+  claim is_permitted(alone.results, stricter, alone.goal, statuses)
+    == (alone.permits(statuses) and possible_by(alone.results, statuses) > 0)
+
+  prove with_points == under_quota_in(alone.results, rule.name, true)
+  prove allows(alone.results, rule, alone.goal, alone.drops[0].most)
+    or alone.drops[0].most > alone.results.size
+  if all_fit(alone.results, statuses)
+      and every at, entry in alone.results { statuses[at] is not :dropped or entry.possible > 0 } {
+    points_are_kept(alone, statuses)
+  }
+}
+
+proof fn points_are_kept(alone: Sheet, statuses: [Status]) {
+  require alone.categories.size == 1, all_fit(alone.results, statuses)
+  require every at, entry in alone.results { statuses[at] is not :dropped or entry.possible > 0 }
+
+  spec name = alone.categories[0].name
+  spec dropped = dropped_in(alone.results, statuses, name)
+  claim dropped <= with_points_in(alone.results, name)
+  claim (possible_by(alone.results, statuses) > 0)
+    == (dropped < with_points_in(alone.results, name))
+
+  kept = range_list(0, statuses.size).count(at => possible_at(alone.results, statuses, at) > 0)
+  prove every entry in alone.results { entry.category == name }
+  prove kept + dropped == with_points_in(alone.results, name)
+
+  // No result's points possible are below 0, so they add up to more just if one has some.
+  prove (possible_by(alone.results, statuses) > 0) == (kept > 0)
+}

@@ -5,11 +5,12 @@ part narrowing, narrowing_proof
 import ../counted { Category, Goal, Problem, Result, Status }
 import ./lookup { are_categories_of, find_categories, find_misses }
 import ./meaning {
-  can_be_dropped, can_replace, earned_in_place, is_entered, is_penalty, is_permitted,
-  is_under_quota, optional_in, penalties_in, spares_extras, under_quota_in, with_points_in,
+  all_fit, allows, can_be_dropped, can_replace, dropped_in, earned_in_place, is_entered, is_penalty,
+  is_permitted, is_under_quota, optional_in, penalties_in, possible_at, possible_by, spares_extras,
+  under_quota_in, with_points_in,
 }
 import ./points_limit
-import ./quotas { Drops, allowed_drops, are_drops_of }
+import ./quotas { Drops, allowed_drops, are_drops_of, counts_by_default }
 import ./scaling {
   Replacement, are_targets_of, even_replacements_of, is_replacement_for, keep_useful,
   replacement_for,
@@ -21,7 +22,7 @@ import ./validity {
 
 pub type Sheet {
   pub readonly results: [Result],
-  pub readonly categories: [Category],
+  pub readonly categories: List<Category>,
   pub readonly goal: Goal,
   // For each result, the position of its category.
   pub readonly category_of: List<Size>,

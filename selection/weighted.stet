@@ -11,11 +11,9 @@ import ../counted { Status, Subtotal }
 import ./average { Standing, are_within, best_breakdown, is_standing_of, standing_of }
 import ./best { Selection }
 import ./fraction { lead }
-import ./group {
-  Group, all_fit, are_all_members, is_mirrored, is_selection_of, keeps_to, mirrors_add_up,
-}
+import ./group { Group, are_all_members, is_mirrored, is_selection_of, keeps_to, mirrors_add_up }
 import ./meaning {
-  Tally, earned_in, has_fitting_status, is_better, is_breakdown_of, is_entered,
+  Tally, all_fit, earned_in, has_fitting_status, is_better, is_breakdown_of, is_entered,
   is_unbeaten_weighted, meets_quota, possible_in, tallies_of, tallies_shown,
 }
 import ./sheet { Sheet }
