@@ -26,7 +26,7 @@ pub spec fn are_misses_of(entry: Result, results: [Result], misses: [Size]) -> B
     and every at in 0..results.size { misses.has(Size(at)) == stands_in_for(entry, results[at]) }
 }
 
-spec fn are_positions_of(names: [Text], positions: Map<Text, Size>) -> Bool {
+spec fn are_positions_of(names: [Str], positions: Map<Str, Size>) -> Bool {
   (every at, name in names { positions.get(name) is some(found) and found == at })
     and every name, at in positions { at < names.size and names[at] == name }
 }
@@ -41,16 +41,15 @@ pub fn find_misses(results: [Result]) -> List<List<Size>> fails Problem {
   claim succeeds == have_valid_names(results)
   claim if fails problem { has_result_name_problem(results, problem) }
 
-  positions = positions_by_name(results.map(entry => entry.name)) catch repeated {
-    fail :duplicate_result(repeated.name)
-  }
+  names = results.map(entry => entry.name[..])
+  positions = positions_by_name(names) catch repeated { fail :duplicate_result(repeated.name) }
 
   results.map(entry => misses_for(entry, results, positions))
 }
 
-fn misses_for(entry: Result, results: [Result], positions: Map<Text, Size>) -> List<Size>
+fn misses_for(entry: Result, results: [Result], positions: Map<Str, Size>) -> List<Size>
     fails Problem {
-  proved require are_positions_of(results.map(other => other.name), positions)
+  proved require are_positions_of(results.map(other => other.name[..]), positions)
   claim if succeeds { are_misses_of(entry, results, result) }
   claim succeeds == names_replaceable_results(entry, results)
   claim if fails problem { is_named_wrongly(entry, results, problem) }
@@ -75,13 +74,12 @@ fn misses_for(entry: Result, results: [Result], positions: Map<Text, Size>) -> L
 pub fn find_categories(results: [Result], categories: [Category]) -> List<Size> fails Problem {
   claim if succeeds { are_categories_of(results, categories, result) }
   claim succeeds
-    == (are_distinct(categories.map(category => category.name))
+    == (are_distinct(categories.map(category => category.name[..]))
       and every entry in results { has_category(categories, entry.category) })
   claim if fails problem { has_category_name_problem(results, categories, problem) }
 
-  positions = positions_by_name(categories.map(category => category.name)) catch repeated {
-    fail :duplicate_category(repeated.name)
-  }
+  names = categories.map(category => category.name[..])
+  positions = positions_by_name(names) catch repeated { fail :duplicate_category(repeated.name) }
 
   var category_of = List<Size>()
   for entry in results {
@@ -93,12 +91,12 @@ pub fn find_categories(results: [Result], categories: [Category]) -> List<Size> 
 
 type Repeated { name: Text }
 
-fn positions_by_name(names: [Text]) -> Map<Text, Size> fails Repeated {
+fn positions_by_name(names: [Str]) -> Map<Str, Size> fails Repeated {
   claim if succeeds { are_positions_of(names, result) }
   claim succeeds == are_distinct(names)
   claim if fails repeated { is_repeated(names, repeated.name) }
 
-  var positions = Map<Text, Size>()
+  var positions = Map<Str, Size>()
   for at, name in names {
     if positions.has(name) { fail Repeated { name } }
     positions[name] = at

@@ -46,7 +46,7 @@ pub spec fn is_valid_sheet(results: [Result], categories: [Category], goal: Goal
   have_no_negative_possible(results)
     and are_within_limit(results)
     and have_valid_names(results)
-    and are_distinct(categories.map(category => category.name))
+    and are_distinct(categories.map(category => category.name[..]))
     and (every entry in results { has_category(categories, entry.category) })
     and (every category in categories { has_room_for_compulsory(results, category, goal) })
 }
@@ -57,7 +57,7 @@ pub spec fn have_distinct_starts(bands: [Band]) -> Bool {
   }
 }
 
-pub spec fn are_distinct(names: [Text]) -> Bool {
+pub spec fn are_distinct(names: [Str]) -> Bool {
   every later in 0..names.size {
     every at in 0..later { names[at] != names[later] }
   }
@@ -68,7 +68,7 @@ pub spec fn have_no_negative_possible(results: [Result]) -> Bool {
 }
 
 pub spec fn have_valid_names(results: [Result]) -> Bool {
-  are_distinct(results.map(entry => entry.name))
+  are_distinct(results.map(entry => entry.name[..]))
     and every entry in results { names_replaceable_results(entry, results) }
 }
 
@@ -175,7 +175,7 @@ pub spec fn sheet_has_problem(
 
 pub spec fn has_result_name_problem(results: [Result], problem: Problem) -> Bool {
   match problem {
-    :duplicate_result(name) => is_repeated(results.map(entry => entry.name), name)
+    :duplicate_result(name) => is_repeated(results.map(entry => entry.name[..]), name)
     :unknown_result(_) | :replaces_substitute(_) => any entry in results {
       is_named_wrongly(entry, results, problem)
     }
@@ -189,7 +189,7 @@ pub spec fn has_category_name_problem(
   problem: Problem,
 ) -> Bool {
   match problem {
-    :duplicate_category(name) => is_repeated(categories.map(category => category.name), name)
+    :duplicate_category(name) => is_repeated(categories.map(category => category.name[..]), name)
     :unknown_category(name) => not has_category(categories, name)
       and any entry in results { entry.category == name }
     else => false
@@ -206,7 +206,7 @@ pub spec fn is_named_wrongly(entry: Result, results: [Result], problem: Problem)
   }
 }
 
-pub spec fn is_repeated(names: [Text], name: Str) -> Bool {
+pub spec fn is_repeated(names: [Str], name: Str) -> Bool {
   any later in 0..names.size {
     names[later] == name and any at in 0..later { names[at] == name }
   }
