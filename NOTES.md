@@ -26,10 +26,8 @@
 11. A program that imports the package can be proved and released.
 
 ## Other rules
-- Given the substitutes that a category of a weighted total gets, its ties go as for a ratio, or as
-  for a sum if it's on top.
-- Which selection wins a tie that no rule settles isn't promised, nor which problem is given if there
-  are several.
+- Which selection wins a tie that README.md doesn't settle isn't promised, nor which problem is
+  given if there are several.
 - A substitute that was itself missed or excused replaces nothing.
 - A substitute that replaces a miss in another category comes under the quota there, as that miss.
   Its own category has to exist, but has no effect.
