@@ -101,6 +101,8 @@ proof fn when_points_are_possible(sheet: Sheet, statuses: [Status]) {
     }
   } by {
     counting = if statuses[at] is :replaced_by(substitute) { substitute } else { at }
+
+    // Naming the result that adds them keeps an importer's search short.
     prove adds_possible(sheet.results, statuses, counting)
   }
 }

@@ -28,6 +28,8 @@ pub proof fn given_is_right(report: Report, rules: Rules, given: Int) {
   // An `every` over Int only covers 64 bits, so each mark that may be beyond those is named.
   prove is_within_a_step(report, rules, given) by {
     reaches_up_to(report, rules, units, given - step + 1)
+
+    // This is the mark a step above.
     reaches_up_to(report, rules, units, given + step)
   }
 
@@ -36,7 +38,10 @@ pub proof fn given_is_right(report: Report, rules: Rules, given: Int) {
     reaches(report, rules, nearest - step / 2) == (nearest - step / 2 <= units)
       and reaches(report, rules, nearest + step / 2) == (nearest + step / 2 <= units)
   } by {
+    // This is the lower one.
     reaches_up_to(report, rules, units, nearest - step / 2)
+
+    // This is the upper one.
     reaches_up_to(report, rules, units, nearest + step / 2)
   }
 
@@ -47,6 +52,7 @@ pub proof fn given_is_right(report: Report, rules: Rules, given: Int) {
     same_band(report, rules, units, other)
   }
 
+  // So is the number that's given, which may be beyond 64 bits.
   same_band(report, rules, units, given)
 }
 

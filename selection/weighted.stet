@@ -84,6 +84,7 @@ fn Draft.follow(self, sheet: Sheet, edit best: Outcome?) -> List<Draft> {
   }
 
   if best is some(found) and not beats(@standing, found.standing) {
+    // Nothing that the draft covers is better than its standing, so it can all be discarded.
     proof {
       beats_is_better(
         @standing,
