@@ -22,6 +22,7 @@ import ./validity {
 
 pub type Sheet {
   pub readonly results: [Result],
+  // The sheet has its own copy, so that `keeping_one` can return one with another quota.
   pub readonly categories: List<Category>,
   pub readonly goal: Goal,
   // For each result, the position of its category.

@@ -1,7 +1,7 @@
 import counted { Total, select }
 import ./builders { by_ratio, compulsory, elsewhere, entry, scored }
 
-test "the lowest score is kept when dropping a heavier one does more good" {
+test "the lowest score is kept when dropping a larger one does more good" {
   quizzes = [scored("a", 80, 100), scored("b", 20, 100), scored("c", 1, 20)]
   report = select(quizzes, by_ratio(:may_drop(1)))
   expect report.statuses == [:counted, :dropped, :counted]
